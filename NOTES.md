@@ -1,0 +1,22 @@
+# Notes
+
+## Open questions
+- **What if a held-back query has a protected result?** Choosing other weights for its sake would
+  let it influence the choice, and ignoring it would return weights that must be rejected. So the
+  weights are chosen without it, and if they then displace it, tuning fails and names it. No other
+  weights are tried.
+- **Is a required position exact, or a lowest position?** The caller says which, for each result.
+  Either is from 1 to 10, since a lane knows only its top ten.
+- **Is a result's number its place in the list?** It's taken to be a number that the caller gives,
+  unique within its query. The lower number wins a tie, whatever the order of the list.
+- **What is a gain measured in?** The spec names no measure. It's NDCG at ten, with the grade itself
+  as a result's worth.
+
+## Rules that must always hold
+1. Every top ten is the one that a plain stable sort gives, with ties broken by result number.
+2. My held-back queries never influence which weights are chosen.
+3. I'm never given weights that push a protected result out of its required position.
+4. If my starting weights keep every protected result in place, the tuned weights are no worse on
+   the training queries.
+5. The report lists every held-back query that got worse, and no other.
+6. The same input and seed give me the same weights, on any number of cores.

@@ -1,0 +1,3 @@
+# ranksweep
+
+Tunes a search engine's scoring weights against human relevance grades.
