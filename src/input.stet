@@ -1,0 +1,49 @@
+// What callers pass in, and the reasons that it can be refused.
+
+// How relevant a person judged a result to be, where 0 is not at all.
+pub type Grade = u8
+
+// A judged result. Its number is unique within its query, and the lower number wins a tie.
+pub data Candidate { number: Int, signals: List<F32>, grade: Grade }
+
+pub data Query { name: Text, candidates: List<Candidate> }
+
+// One weight for each signal.
+pub type Weights = List<F32>
+
+// Keeps scores finite, since a NaN has no place in a sort. A product is then at most 1e30, and a
+// sum of such F32s stops growing near 2e37, however many there are.
+pub const max_magnitude: F32 = 1.0e15
+
+pub type Problem =
+  | weight_out_of_range(Int)  // Holds the index of the weight's signal.
+  | bad_query(Text, Flaw)     // Holds the query's name.
+
+// What's wrong with a query. Each case holds a result's number.
+pub type Flaw = repeated_result(Int) | wrong_signal_count(Int) | signal_out_of_range(Int)
+
+pub Problem is Shown {
+  fn text(self) -> Text {
+    match self {
+      :weight_out_of_range(signal) => "weight {signal} isn't a number from -1e15 to 1e15"
+      :bad_query(name, flaw) => "query \"{name}\": {describe(flaw)}"
+    }
+  }
+}
+
+fn describe(flaw: Flaw) -> Text {
+  match flaw {
+    :repeated_result(number) => "result {number} is listed twice"
+    :wrong_signal_count(number) => "result {number} doesn't have one signal for each weight"
+    :signal_out_of_range(number) => "a signal of result {number} isn't a number from -1e15 to 1e15"
+  }
+}
+
+// This is false of a NaN.
+pub fn is_in_range(value: F32) -> Bool { value.abs() <= max_magnitude }
+
+pub fn check_weights(weights: [F32]) {
+  if weights.find_where(weight => not is_in_range(weight)) is some(signal) {
+    fail Problem.weight_out_of_range(signal)
+  }
+}
