@@ -17,7 +17,8 @@ pub const max_magnitude: F32 = 1.0e15
 
 pub type Problem =
   | weight_out_of_range(Int)  // Holds the index of the weight's signal.
-  | bad_query(Text, Flaw)     // Holds the query's name.
+  | uneven_weight_sets
+  | bad_query(Text, Flaw)  // Holds the query's name.
 
 // What's wrong with a query. Each case holds a result's number.
 pub type Flaw = repeated_result(Int) | wrong_signal_count(Int) | signal_out_of_range(Int)
@@ -26,6 +27,7 @@ pub Problem is Shown {
   fn text(self) -> Text {
     match self {
       :weight_out_of_range(signal) => "weight {signal} isn't a number from -1e15 to 1e15"
+      :uneven_weight_sets => "the sets of weights differ in size"
       :bad_query(name, flaw) => "query \"{name}\": {describe(flaw)}"
     }
   }

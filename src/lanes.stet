@@ -1,0 +1,126 @@
+// The vector code. Each lane has one set of weights, and keeps its own top ten while a query's
+// results stream past.
+
+import ./input { Weights }
+import ./packing { Column, PackedQuery, block_size }
+
+// One AVX-512 vector of F32s, or two of AVX2's.
+pub const lane_count = 16
+pub const top_size = 10
+
+// A value for each lane.
+type Row = [F32; lane_count]
+
+// Up to `lane_count` sets of weights, as a row for each signal. Lanes from `size` on are unused.
+pub type Batch { rows: List<Row>, pub readonly size: Size } where size <= lane_count
+
+// Each lane's best `size` results, as their indexes in a PackedQuery.
+pub type TopTens { indexes: [[u32; lane_count]; top_size], pub readonly size: Size }
+  where size <= top_size
+
+// Gives each set of weights a lane, in order.
+pub fn batches(weight_sets: [Weights]) -> List<Batch> {
+  weight_sets.chunks(lane_count).map(Batch.new)
+}
+
+pub fn Batch.new(weight_sets: [Weights]) -> Batch {
+  require 1 <= weight_sets.size <= lane_count
+  require weight_sets.all(weights => weights.size == weight_sets[0].size)
+
+  var rows = List.filled(weight_sets[0].size, [F32(0); lane_count])
+  for lane, weights in weight_sets {
+    for signal, weight in weights { rows[signal][lane] = weight }
+  }
+
+  Batch { rows, size: weight_sets.size }
+}
+
+// The index of the result that a lane has in a place, where place 0 is the best.
+pub fn TopTens.index_at(self, lane: Int, place: Int) -> Size {
+  require 0 <= lane < lane_count, 0 <= place < @size
+
+  @indexes[place][lane]
+}
+
+// A lane's top ten as result numbers, best first.
+pub fn TopTens.numbers(self, lane: Int, query: PackedQuery) -> List<Int> {
+  List.filled_by(@size, place => query.numbers[@index_at(lane, place)])
+}
+
+pub simd fn rank(query: PackedQuery, batch: Batch) -> TopTens {
+  require batch.rows.size == query.signal_count
+
+  result_count = query.numbers.size
+
+  // Scores are finite, so any result beats an empty place.
+  var top_scores = [[-F32.infinity(); lane_count]; top_size]
+  var indexes = [[u32(0); lane_count]; top_size]
+  for block in 0..result_count.ceil_div(block_size) {
+    columns = query.columns[block * query.signal_count..][..query.signal_count]
+    scores = score_block(columns, batch.rows)
+    for slot in 0..block_size {
+      index = block * block_size + slot
+
+      // In a long list, most results enter no lane's top ten.
+      if index < result_count and any_greater(scores[slot], top_scores[top_size - 1]) {
+        insert(edit top_scores, edit indexes, scores[slot], u32(index))
+      }
+    }
+  }
+
+  TopTens { indexes, size: min(result_count, top_size) }
+}
+
+// Adds the products in order, and doesn't fuse them, since any other rounding would make and break
+// ties that a plain loop doesn't.
+inline fn score_block(columns: [Column], weights: [Row]) -> [Row; block_size] {
+  require columns.size == weights.size
+
+  var scores = [[F32(0); lane_count]; block_size]
+  for signal in 0..weights.size {
+    for slot in 0..block_size {
+      for lane in 0..lane_count {
+        scores[slot][lane] += weights[signal][lane] * columns[signal][slot]
+      }
+    }
+  }
+
+  scores
+}
+
+inline fn any_greater(left: Row, right: Row) -> Bool {
+  var mask: u32 = 0
+  for lane in 0..lane_count {
+    mask |= if left[lane] > right[lane] { u32(1) << lane } else { 0 }
+  }
+
+  mask != 0
+}
+
+// Carries a result down every lane's top ten. It swaps with the first entry that it beats, and each
+// displaced entry then swaps with the next. Results arrive in order of their numbers, so one that
+// only ties stays below.
+inline fn insert(
+  edit top_scores: [Row; top_size],
+  edit indexes: [[u32; lane_count]; top_size],
+  scores: Row,
+  index: u32,
+) {
+  var carried_scores = copy scores, carried_indexes = [index; lane_count]
+  for place in 0..top_size {
+    for lane in 0..lane_count {
+      (score, carried) = (scores[lane], carried_scores[lane])
+      (held, held_index) = (top_scores[place][lane], indexes[place][lane])
+
+      // Written this way, the scores' swap is a vector maximum and a minimum.
+      top_scores[place][lane] = if carried > held { carried } else { held }
+      carried_scores[lane] = if held < score { held } else { score }
+
+      // This compares the new score and not the carried one, since a displaced entry has to stay
+      // ahead of those that it ties with.
+      swaps = score > held
+      indexes[place][lane] = if swaps { carried_indexes[lane] } else { held_index }
+      carried_indexes[lane] = if swaps { held_index } else { index }
+    }
+  }
+}

@@ -1,0 +1,40 @@
+// Builds queries and weights for the tests.
+
+import random { Rng }
+import ranksweep { Candidate, Grade, Query, Weights }
+
+// The kinds of number that ranking could get wrong.
+pub type Values = often_tied | smooth | rounded | extreme
+
+const extremes: [F32; 8] = [1.0e15, -1.0e15, 0.0, -0.0, 1.0e-30, -1.0e-30, 1.0e-44, 1.0]
+
+pub fn draw_values(edit rng: Rng, kind: Values, count: Size) -> Weights {
+  List.filled_by(count, _ => match kind {
+    :often_tied => F32(rng.between(-1, 1))
+    :smooth => F32(rng.normal())
+    :rounded => F32(rng.between(1, 3)) / 10.0  // Whether sums of these tie depends on rounding.
+    :extreme => extremes[rng.below(extremes.size)]
+  })
+}
+
+// The results' numbers are shuffled, have gaps, and may be negative.
+pub fn draw_query(edit rng: Rng, name: Str, kind: Values, size: Size, signal_count: Size) -> Query {
+  var candidates = List.filled_by(size, at => Candidate {
+    number: at * 3 - 10,
+    signals: draw_values(edit rng, kind, signal_count),
+    grade: u8(rng.below(4)),
+  })
+
+  rng.shuffle(edit candidates)
+  Query { name, candidates }
+}
+
+// Numbers the results from 1.
+pub fn query_of(name: Str, results: [(List<F32>, Grade)]) -> Query {
+  candidates = List.filled_by(results.size, at => {
+    (signals, grade) = results[at]
+    Candidate { number: at + 1, signals, grade }
+  })
+
+  Query { name, candidates }
+}
