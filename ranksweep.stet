@@ -4,25 +4,32 @@
 
 pub module
 
+import ./src/comparison
 import ./src/input
 import ./src/lanes
 import ./src/packing
+import ./src/quality
 
 pub type Candidate = input.Candidate
+pub type Comparison = comparison.Comparison
 pub type Flaw = input.Flaw
 pub type Grade = input.Grade
+pub type Ndcg = quality.Ndcg
 pub type Problem = input.Problem
 pub type Query = input.Query
+pub type QueryChange = comparison.QueryChange
 pub type Weights = input.Weights
+
+// Reports what changing the weights from `before` to `after` does to the queries.
+pub fn compare(queries: [Query], before: Weights, after: Weights) -> Comparison fails Problem {
+  input.check_weight_sets([before, after])
+  comparison.compare(packing.pack_all(queries, before.size), before, after)
+}
 
 // Returns the query's top ten under each set of weights, as result numbers with the best first.
 pub fn top_tens(query: Query, weight_sets: [Weights]) -> List<List<Int>> fails Problem {
+  input.check_weight_sets(weight_sets)
   first = weight_sets.first() else return []
-  for weights in weight_sets {
-    if weights.size != first.size { fail :uneven_weight_sets }
-    input.check_weights(weights)
-  }
-
   packed = packing.pack(query, first.size)
   lanes.batches(weight_sets).flat_map(batch => {
     tops = lanes.rank(packed, batch)

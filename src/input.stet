@@ -49,3 +49,10 @@ pub fn check_weights(weights: [F32]) {
     fail Problem.weight_out_of_range(signal)
   }
 }
+
+pub fn check_weight_sets(weight_sets: [Weights]) {
+  for weights in weight_sets {
+    if weights.size != weight_sets[0].size { fail Problem.uneven_weight_sets }
+    check_weights(weights)
+  }
+}

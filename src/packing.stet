@@ -1,5 +1,6 @@
 // Checks a query once, and lays it out in the order that the lanes read it.
 
+import parallel
 import ./input { Candidate, Flaw, Grade, Problem, Query }
 
 // The lanes score this many results together, so that their sums don't wait for each other. Eight
@@ -18,6 +19,10 @@ pub type PackedQuery {
 
   // Each block has `signal_count` columns. The last block is padded with zeros.
   pub readonly columns: List<Column>,
+}
+
+pub fn pack_all(queries: [Query], signal_count: Size) -> List<PackedQuery> {
+  parallel.map(queries, query => pack(query, signal_count))
 }
 
 pub fn pack(query: Query, signal_count: Size) -> PackedQuery {

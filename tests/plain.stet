@@ -15,3 +15,21 @@ pub fn top_ten(query: Query, weights: [F32]) -> List<Int> {
   scored.sort_with((a, b) => a.1 > b.1)
   scored.first_items(10).map(((number, _)) => number)
 }
+
+// NDCG at ten, by the textbook's formula.
+pub fn ndcg(query: Query, weights: [F32]) -> F64 {
+  ideal = discounted_gain(query.candidates.map(candidate => candidate.grade).sorted().reversed())
+  found = top_ten(query, weights).map(number => {
+    candidate = query.candidates.first_where(each => each.number == number)
+      else panic("a top ten has only its query's results")
+    candidate.grade
+  })
+
+  if ideal == 0.0 { 0.0 } else { discounted_gain(found) / ideal }
+}
+
+fn discounted_gain(grades: [u8]) -> F64 {
+  var sum = 0.0
+  for place, grade in grades.first_items(10) { sum += F64(grade) / F64(place + 2).log2() }
+  sum
+}

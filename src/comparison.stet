@@ -1,0 +1,57 @@
+// Reports what a change of weights does to some queries.
+
+import parallel
+import ./input { Weights }
+import ./lanes { Batch }
+import ./packing { PackedQuery }
+import ./quality { Ndcg }
+
+// One query's NDCG and top ten, under the old weights and the new.
+pub data QueryChange {
+  name: Text,
+  before: Ndcg,
+  after: Ndcg,
+  top_ten_before: List<Int>,
+  top_ten_after: List<Int>,
+}
+
+pub data Comparison {
+  // The queries' mean NDCG.
+  before: Ndcg,
+  after: Ndcg,
+
+  // Every query, in the order given.
+  queries: List<QueryChange>,
+
+  // The queries whose NDCG fell, with the largest fall first.
+  worse: List<QueryChange>,
+}
+
+pub fn QueryChange.gain(self) -> Ndcg { @after - @before }
+pub fn Comparison.gain(self) -> Ndcg { @after - @before }
+
+pub fn compare(queries: [PackedQuery], before: Weights, after: Weights) -> Comparison {
+  batch = Batch.new([before, after])
+  changes = parallel.map(queries, query => change_in(query, batch))
+  Comparison {
+    before: quality.mean(changes.sum(change => change.before), changes.size),
+    after: quality.mean(changes.sum(change => change.after), changes.size),
+    worse: changes
+      .filter(change => change.after < change.before)
+      .sorted_by(change => change.gain()),
+    queries: changes,
+  }
+}
+
+// The batch has the old weights in lane 0, and the new in lane 1.
+fn change_in(query: PackedQuery, batch: Batch) -> QueryChange {
+  tops = lanes.rank(query, batch)
+  ideal = quality.ideal_gain(query.grades)
+  QueryChange {
+    name: query.name,
+    before: quality.ndcg(query, ideal, tops, 0),
+    after: quality.ndcg(query, ideal, tops, 1),
+    top_ten_before: tops.numbers(0, query),
+    top_ten_after: tops.numbers(1, query),
+  }
+}

@@ -1,0 +1,54 @@
+import random
+import ranksweep { Ndcg, compare }
+import ./plain
+import ./samples { Values, draw_query, draw_values, query_of }
+
+// The package rounds each discount to six places, which can move an NDCG by about a millionth.
+pub fn is_near(ndcg: Ndcg, textbook: F64) -> Bool {
+  (F64(ndcg.units) / 1.0e9 - textbook).abs() < 1.0e-6
+}
+
+test "a comparison agrees with the plain model" (seed: Int, kind: Values) {
+  var rng = random.new(seed)
+  queries = List.filled_by(8, at => draw_query(edit rng, "q{at}", kind, at * 4, 3))
+  (before, after) = (draw_values(edit rng, kind, 3), draw_values(edit rng, kind, 3))
+  report = compare(queries, before, after)
+
+  expect report.queries.map(change => change.name) == queries.map(query => query.name)
+  for at, change in report.queries {
+    expect change.top_ten_before == plain.top_ten(queries[at], before)
+    expect change.top_ten_after == plain.top_ten(queries[at], after)
+    expect is_near(change.before, plain.ndcg(queries[at], before))
+    expect is_near(change.after, plain.ndcg(queries[at], after))
+    expect report.worse.has(change) == (change.gain() < 0)
+  }
+
+  expect is_near(report.before, queries.sum(query => plain.ndcg(query, before)) / 8.0)
+  expect is_near(report.after, queries.sum(query => plain.ndcg(query, after)) / 8.0)
+}
+
+test "the queries that got worse are listed with the largest fall first" {
+  queries = [
+    query_of("slips", [([1.0], 2), ([0.0], 1)]),
+    query_of("rises", [([1.0], 0), ([0.0], 1)]),
+    query_of("only reorders", [([1.0], 1), ([0.0], 1)]),
+    query_of("falls", [([1.0], 1), ([0.0], 0)]),
+    query_of("falls as far", [([1.0], 3), ([0.0], 0)]),
+  ]
+  report = compare(queries, [1.0], [-1.0])
+  expect report.worse.map(change => change.name) == ["falls", "falls as far", "slips"]
+  expect report.worse[0].gain() == -0.36907
+  expect report.gain() == -0.101870239
+}
+
+test "the highest grades don't overflow" {
+  query = query_of("tea", List.filled_by(11, _ => ([1.0], 255)))
+  expect compare([query], [1.0], [1.0]).after == 1
+}
+
+test "with nothing relevant, or no queries, the NDCG is 0" {
+  expect compare([query_of("tea", [([1.0], 0)]), query_of("empty", [])], [1.0], [2.0]).after == 0
+  expect compare([], [1.0], [2.0]).after == 0
+}
+
+expect compare([], [1.0], []) fails :uneven_weight_sets
