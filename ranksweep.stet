@@ -15,6 +15,8 @@ pub type Comparison = comparison.Comparison
 pub type Flaw = input.Flaw
 pub type Grade = input.Grade
 pub type Ndcg = quality.Ndcg
+pub type Placement = input.Placement
+pub type Position = input.Position
 pub type Problem = input.Problem
 pub type Query = input.Query
 pub type QueryChange = comparison.QueryChange

@@ -3,8 +3,26 @@
 // How relevant a person judged a result to be, where 0 is not at all.
 pub type Grade = u8
 
+// A position in a top ten, where 1 is the best.
+pub type Position = Int where 1 <= it <= 10
+
+// Where a protected result has to be: exactly at a position, or at least that high.
+pub type Placement = at(Position) | in_top(Position)
+
+pub fn Placement.allows(self, position: Position) -> Bool {
+  match self {
+    :at(required) => position == required
+    :in_top(lowest) => position <= lowest
+  }
+}
+
 // A judged result. Its number is unique within its query, and the lower number wins a tie.
-pub data Candidate { number: Int, signals: List<F32>, grade: Grade }
+pub data Candidate {
+  number: Int,
+  signals: List<F32>,
+  grade: Grade,
+  required: Placement? = none,  // Setting this protects the result.
+}
 
 pub data Query { name: Text, candidates: List<Candidate> }
 

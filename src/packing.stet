@@ -1,7 +1,7 @@
 // Checks a query once, and lays it out in the order that the lanes read it.
 
 import parallel
-import ./input { Candidate, Flaw, Grade, Problem, Query }
+import ./input { Candidate, Flaw, Grade, Placement, Problem, Query }
 
 // The lanes score this many results together, so that their sums don't wait for each other. Eight
 // would no longer fit in AVX2's registers.
@@ -10,11 +10,14 @@ pub const block_size = 4
 // One signal's values for the results of a block.
 pub type Column = [F32; block_size]
 
+pub data Protected { index: Size, required: Placement }
+
 // A result's *index* is its place among its query's results, in order of their numbers.
 pub type PackedQuery {
   pub readonly name: Text,
   pub readonly numbers: List<Int>,
   pub readonly grades: List<Grade>,
+  pub readonly protected: List<Protected>,
   pub readonly signal_count: Size,
 
   // Each block has `signal_count` columns. The last block is padded with zeros.
@@ -48,8 +51,13 @@ fn pack_results(query: Query, signal_count: Size) -> PackedQuery {
     }
   }
 
+  var protected = List<Protected>()
+  for index, at in order {
+    if candidates[at].required is some(required) { protected.push(Protected { index, required }) }
+  }
+
   grades = order.map(at => candidates[at].grade)
-  PackedQuery { name: query.name, numbers, grades, signal_count, columns }
+  PackedQuery { name: query.name, numbers, grades, protected, signal_count, columns }
 }
 
 fn check_signals(candidate: Candidate, signal_count: Size) {

@@ -1,12 +1,7 @@
 import random
-import ranksweep { Ndcg, compare }
+import ranksweep { compare }
 import ./plain
-import ./samples { Values, draw_query, draw_values, query_of }
-
-// The package rounds each discount to six places, which can move an NDCG by about a millionth.
-pub fn is_near(ndcg: Ndcg, textbook: F64) -> Bool {
-  (F64(ndcg.units) / 1.0e9 - textbook).abs() < 1.0e-6
-}
+import ./samples { Values, draw_query, draw_values, is_near, query_of }
 
 test "a comparison agrees with the plain model" (seed: Int, kind: Values) {
   var rng = random.new(seed)

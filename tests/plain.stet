@@ -33,3 +33,17 @@ fn discounted_gain(grades: [u8]) -> F64 {
   for place, grade in grades.first_items(10) { sum += F64(grade) / F64(place + 2).log2() }
   sum
 }
+
+// The numbers of the protected results that aren't where they're required.
+pub fn displaced(query: Query, weights: [F32]) -> List<Int> {
+  top = top_ten(query, weights)
+  query.candidates.filter(candidate => is_displaced(candidate, top)).map(each => each.number)
+}
+
+fn is_displaced(candidate: Candidate, top: [Int]) -> Bool {
+  match candidate.required {
+    none => false
+    some(:at(position)) => top.get(position - 1) != candidate.number
+    some(:in_top(count)) => not top.first_items(count).has(candidate.number)
+  }
+}

@@ -1,7 +1,8 @@
 // Builds queries and weights for the tests.
 
 import random { Rng }
-import ranksweep { Candidate, Grade, Query, Weights }
+import ranksweep { Candidate, Grade, Ndcg, Placement, Query, Weights }
+import ./plain
 
 // The kinds of number that ranking could get wrong.
 pub type Values = often_tied | smooth | rounded | extreme
@@ -37,4 +38,25 @@ pub fn query_of(name: Str, results: [(List<F32>, Grade)]) -> Query {
   })
 
   Query { name, candidates }
+}
+
+// Protects a result in a way that the weights satisfy, unless the query is empty.
+pub fn protect_one(edit rng: Rng, edit query: Query, weights: [F32]) {
+  top = plain.top_ten(query, weights)
+  if top.is_empty() { return }
+  position = rng.between(1, top.size)
+  required: Placement = if rng.chance(0.5) {
+    :at(position)
+  } else {
+    :in_top(rng.between(position, 10))
+  }
+
+  for edit candidate in query.candidates {
+    if candidate.number == top[position - 1] { candidate.required = required }
+  }
+}
+
+// The package rounds each discount to six places, which can move an NDCG by about a millionth.
+pub fn is_near(ndcg: Ndcg, textbook: F64) -> Bool {
+  (F64(ndcg.units) / 1.0e9 - textbook).abs() < 1.0e-6
 }
