@@ -24,6 +24,10 @@ pub type PackedQuery {
   pub readonly columns: List<Column>,
 }
 
+pub fn PackedQuery.value(self, index: Size, signal: Size) -> F32 {
+  @columns[index / block_size * @signal_count + signal][index % block_size]
+}
+
 pub fn pack_all(queries: [Query], signal_count: Size) -> List<PackedQuery> {
   parallel.map(queries, query => pack(query, signal_count))
 }

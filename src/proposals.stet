@@ -1,0 +1,83 @@
+// Suggests weights to try. Signals come in any units, such as seconds and probabilities, so a step
+// is measured by how much it moves the scores.
+
+import parallel
+import random { Rng }
+import ./input { Weights, max_magnitude }
+import ./packing { PackedQuery }
+
+// Steps are fractions of the scores' spread. Each round tries sizes from all of this range, so it
+// can both leave a bad start and creep along the edge of what protected results allow.
+const largest_step = 2.0
+const smallest_step = 1.0 / 64.0
+
+pub type Proposer { rng: Rng, spreads: List<F64> }
+
+pub fn Proposer.new(queries: [PackedQuery], signal_count: Size, seed: Int) -> Proposer {
+  spreads = parallel.filled_by(signal_count, signal => spread_of(queries, signal))
+  Proposer { rng: random.new(seed), spreads }
+}
+
+// A signal's standard deviation within queries. Differences between queries don't affect a ranking.
+fn spread_of(queries: [PackedQuery], signal: Size) -> F64 {
+  var squares = 0.0, result_count = 0
+  for query in queries {
+    size = query.numbers.size
+    if size == 0 { continue }
+    var sum = 0.0
+    for index in 0..size { sum += query.value(index, signal) }
+    mean = sum / F64(size)
+    for index in 0..size { squares += (query.value(index, signal) - mean).powi(2) }
+    result_count += size
+  }
+
+  if result_count == 0 { 0.0 } else { (squares / F64(result_count)).sqrt() }
+}
+
+// Steps in a random direction.
+pub fn Proposer.move_all(edit self, weights: [F32]) -> Weights { @step(weights, 0, weights.size) }
+
+// Changes the weight of one signal.
+pub fn Proposer.move_one(edit self, weights: [F32]) -> Weights {
+  require not weights.is_empty()
+
+  signal = @rng.below(weights.size)
+  @step(weights, signal, signal + 1)
+}
+
+// Moves the weights of the signals in `start..end`.
+fn Proposer.step(edit self, weights: [F32], start: Size, end: Size) -> Weights {
+  fraction = largest_step * (smallest_step / largest_step).pow(@rng.float())
+  length = fraction * @score_spread(weights) / F64(end - start).sqrt()
+  var moved = weights.map(weight => F64(weight))
+  for signal in start..end {
+    // The queries say nothing about a signal that never varies, so its weight stays.
+    if @spreads[signal] > 0.0 { moved[signal] += length * @rng.normal() / @spreads[signal] }
+  }
+
+  scaled_into_range(moved)
+}
+
+// Roughly how far apart the weights put a query's scores. If they tie everything, any scale will
+// do.
+fn Proposer.score_spread(self, weights: [F32]) -> F64 {
+  var squares = 0.0
+  for signal, weight in weights { squares += (F64(weight) * @spreads[signal]).powi(2) }
+  if squares == 0.0 { 1.0 } else { squares.sqrt() }
+}
+
+// Only the weights' ratios matter to a ranking, so if one is too large, they all shrink.
+fn scaled_into_range(weights: [F64]) -> Weights {
+  limit = F64(max_magnitude)
+  var largest = copy limit
+  for weight in weights { largest = max(largest, weight.abs()) }
+  weights.map(weight => F32(weight * (limit / largest)))
+}
+
+pub fn average(weight_sets: [Weights]) -> Weights {
+  require not weight_sets.is_empty()
+
+  List.filled_by(weight_sets[0].size, signal => {
+    F32(weight_sets.sum(weights => F64(weights[signal])) / F64(weight_sets.size))
+  })
+}
