@@ -8,19 +8,64 @@ import ./src/comparison
 import ./src/input
 import ./src/lanes
 import ./src/packing
+import ./src/protection
 import ./src/quality
+import ./src/search
 
 pub type Candidate = input.Candidate
 pub type Comparison = comparison.Comparison
 pub type Flaw = input.Flaw
 pub type Grade = input.Grade
 pub type Ndcg = quality.Ndcg
+pub type Options = search.Options
 pub type Placement = input.Placement
 pub type Position = input.Position
 pub type Problem = input.Problem
 pub type Query = input.Query
 pub type QueryChange = comparison.QueryChange
 pub type Weights = input.Weights
+
+pub data Report {
+  weights: Weights,
+
+  // These compare the starting weights with the tuned ones. Only `held_back` is a fair estimate of
+  // what new queries will gain.
+  held_back: Comparison,
+  training: Comparison,
+
+  // The training queries' mean NDCG after each round.
+  progress: List<Ndcg>,
+}
+
+// Improves the `start` weights on the training queries, and then measures them on the held-back
+// ones. It fails with `:displaced` rather than return weights that move a protected result.
+pub fn tune(
+  training: [Query],
+  held_back: [Query],
+  start: Weights,
+  options: Options = Options {},
+) -> Report fails Problem {
+  if start.is_empty() { fail :no_weights }
+  if training.is_empty() { fail :no_training_queries }
+  input.check_weights(start)
+  input.check_names(training, held_back)
+  packed_training = packing.pack_all(training, start.size)
+  packed_held_back = packing.pack_all(held_back, start.size)
+
+  choice = search.choose(packed_training, start, options)
+  weights = choice.best.weights
+  protection.check(packed_training, weights)
+
+  // Trying other weights after this fails would let held-back queries into the choice.
+  protection.check(packed_held_back, weights)
+
+  Report {
+    weights,
+    held_back: comparison.compare(packed_held_back, start, weights),
+    training: comparison.compare(packed_training, start, weights),
+    progress: choice.progress,
+  }
+}
 
 // Reports what changing the weights from `before` to `after` does to the queries.
 pub fn compare(queries: [Query], before: Weights, after: Weights) -> Comparison fails Problem {

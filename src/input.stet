@@ -36,7 +36,11 @@ pub const max_magnitude: F32 = 1.0e15
 pub type Problem =
   | weight_out_of_range(Int)  // Holds the index of the weight's signal.
   | uneven_weight_sets
+  | no_weights
+  | no_training_queries
+  | repeated_query(Text)
   | bad_query(Text, Flaw)  // Holds the query's name.
+  | displaced(Text, Int)   // Holds the query's name, and the protected result's number.
 
 // What's wrong with a query. Each case holds a result's number.
 pub type Flaw = repeated_result(Int) | wrong_signal_count(Int) | signal_out_of_range(Int)
@@ -46,7 +50,12 @@ pub Problem is Shown {
     match self {
       :weight_out_of_range(signal) => "weight {signal} isn't a number from -1e15 to 1e15"
       :uneven_weight_sets => "the sets of weights differ in size"
+      :no_weights => "there are no weights to tune"
+      :no_training_queries => "there are no training queries"
+      :repeated_query(name) => "query \"{name}\" is listed twice"
       :bad_query(name, flaw) => "query \"{name}\": {describe(flaw)}"
+      :displaced(name, number) =>
+        "query \"{name}\": the best weights found put protected result {number} out of position"
     }
   }
 }
@@ -72,5 +81,14 @@ pub fn check_weight_sets(weight_sets: [Weights]) {
   for weights in weight_sets {
     if weights.size != weight_sets[0].size { fail Problem.uneven_weight_sets }
     check_weights(weights)
+  }
+}
+
+// A query that's in both lists isn't held back, and a report couldn't tell apart two in one list.
+pub fn check_names(training: [Query], held_back: [Query]) {
+  var seen = Set<Text>()
+  for name in training.map(query => query.name) + held_back.map(query => query.name) {
+    if seen.has(name) { fail Problem.repeated_query(name) }
+    seen.add(name)
   }
 }

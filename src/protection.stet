@@ -1,7 +1,8 @@
 // Decides whether a lane's top ten has the protected results where they're required.
 
-import ./lanes { TopTens }
-import ./packing { Protected }
+import ./input { Problem, Weights }
+import ./lanes { Batch, TopTens }
+import ./packing { PackedQuery, Protected }
 
 pub fn is_in_place(protected: Protected, tops: TopTens, lane: Int) -> Bool {
   for place in 0..tops.size {
@@ -9,4 +10,16 @@ pub fn is_in_place(protected: Protected, tops: TopTens, lane: Int) -> Bool {
   }
 
   false
+}
+
+// Fails with the first protected result that the weights put out of its place.
+pub fn check(queries: [PackedQuery], weights: Weights) {
+  batch = Batch.new([weights])
+  for query in queries {
+    if query.protected.is_empty() { continue }
+    tops = lanes.rank(query, batch)
+    if query.protected.first_where(each => not is_in_place(each, tops, 0)) is some(protected) {
+      fail Problem.displaced(query.name, query.numbers[protected.index])
+    }
+  }
 }
