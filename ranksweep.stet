@@ -23,6 +23,7 @@ pub type Position = input.Position
 pub type Problem = input.Problem
 pub type Query = input.Query
 pub type QueryChange = comparison.QueryChange
+pub type SetCount = search.SetCount
 pub type Weights = input.Weights
 
 pub data Report {

@@ -4,6 +4,7 @@
 import parallel
 import random { Rng }
 import ./input { Weights, max_magnitude }
+import ./lanes { lane_count }
 import ./packing { PackedQuery }
 
 // Steps are fractions of the scores' spread. Each round tries sizes from all of this range, so it
@@ -64,6 +65,17 @@ fn Proposer.score_spread(self, weights: [F32]) -> F64 {
   var squares = 0.0
   for signal, weight in weights { squares += (F64(weight) * @spreads[signal]).powi(2) }
   if squares == 0.0 { 1.0 } else { squares.sqrt() }
+}
+
+// One set for each lane, from halfway to `toward` to eight times as far.
+pub fn along_line(from: [F32], toward: [F32]) -> List<Weights> {
+  require from.size == toward.size
+
+  List.filled_by(lane_count, lane => {
+    distance = F64(lane + 1) / 2.0
+    moved = List.filled_by(from.size, at => from[at] + distance * (F64(toward[at]) - from[at]))
+    scaled_into_range(moved)
+  })
 }
 
 // Only the weights' ratios matter to a ranking, so if one is too large, they all shrink.

@@ -12,6 +12,7 @@ fn sample_proposer() -> Proposer {
 
 expect sample_proposer().spreads == [1.0e6, 1.0, 0.0]
 expect average([[1.0, 0.1], [2.0, 0.1], [6.0, 0.1]]) == [3.0, 0.1]
+expect along_line([1.0, 0.1], [3.0, 0.1])[..3] == [[2.0, 0.1], [3.0, 0.1], [4.0, 0.1]]
 
 test "a step suits its signal's units, and leaves a signal that never varies alone" {
   var proposer = sample_proposer()
@@ -28,7 +29,9 @@ test "proposals stay in range, so that scores stay finite" (seed: Int, kind: Val
   var proposer = Proposer.new([query], 4, seed), weights = draw_values(edit rng, :extreme, 4)
   for _ in 0..20 {
     moved = [proposer.move_all(weights), proposer.move_one(weights)]
-    weights = average(moved)
-    expect input.check_weight_sets([moved[0], moved[1], weights]) succeeds
+    ahead = along_line(weights, average(moved))
+    expect input.check_weight_sets([moved[0], moved[1], average(moved)]) succeeds
+    expect input.check_weight_sets(ahead) succeeds
+    weights = ahead[rng.below(ahead.size)]
   }
 }

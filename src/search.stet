@@ -6,11 +6,13 @@ import ./proposals { Proposer }
 import ./quality { Ndcg }
 import ./sweep { Outcome }
 
+pub type SetCount = Size where it >= 1
+
 pub data Options {
   rounds: Size = 20,
 
-  // A multiple of 16 fills every lane.
-  sets_per_round: Size = 256,
+  // How many random sets of weights a round tries. A multiple of 16 fills every lane.
+  sets_per_round: SetCount = 256,
 
   seed: Int = 0,
 }
@@ -29,12 +31,13 @@ pub fn choose(training: [PackedQuery], start: Weights, options: Options) -> Choi
   var best = run_trials(training, [start])[0], center = copy start, progress = List<Ndcg>()
   for _ in 0..options.rounds {
     weight_sets = propose_round(edit proposer, center, best.weights, options.sets_per_round)
-    trials = run_trials(training, weight_sets)
-    for trial in trials {
-      if trial.outcome.beats(best.outcome) { best = trial }
-    }
+    scattered = run_trials(training, weight_sets)
+    ahead = run_trials(training, proposals.along_line(center, elite_average(scattered)))
 
-    if not trials.is_empty() { center = elite_average(trials) }
+    // The center moves even if nothing improved, so that the search can cross a plateau.
+    center = ahead[0].weights
+    if scattered[0].outcome.beats(best.outcome) { best = scattered[0] }
+    if ahead[0].outcome.beats(best.outcome) { best = ahead[0] }
     progress.push(quality.mean(best.outcome.total, training.size))
   }
 
@@ -50,25 +53,22 @@ fn propose_round(
   count: Size,
 ) -> List<Weights> {
   List.filled_by(count, at => {
-    if at == 0 {
-      copy center
-    } else if at % 4 == 3 {
-      proposer.move_one(best)
-    } else {
-      proposer.move_all(center)
-    }
+    if at % 4 == 3 { proposer.move_one(best) } else { proposer.move_all(center) }
   })
 }
 
+// Returns the trials with the best first.
 fn run_trials(training: [PackedQuery], weight_sets: [Weights]) -> List<Trial> {
   outcomes = sweep.sweep(training, weight_sets)
-  List.filled_by(weight_sets.size, at => Trial { weights: weight_sets[at], outcome: outcomes[at] })
+  var trials = List<Trial>()
+  for at, weights in weight_sets { trials.push(Trial { weights, outcome: outcomes[at] }) }
+  trials.sort_with((a, b) => a.outcome.beats(b.outcome))
+  trials
 }
 
-// The best trials' random errors largely cancel, so with many signals their average is a better
-// place to search from than any one of them.
-fn elite_average(take trials: List<Trial>) -> Weights {
-  trials.sort_with((a, b) => a.outcome.beats(b.outcome))
+// The best trials' random errors largely cancel, so with many signals their average points uphill
+// better than any one of them does.
+fn elite_average(trials: [Trial]) -> Weights {
   elite = trials.first_items(trials.size.ceil_div(elite_share))
   proposals.average(elite.map(trial => trial.weights))
 }

@@ -31,8 +31,7 @@ test "weights that can't be beaten are returned unchanged" {
 }
 
 test "so are weights that get no trials" {
-  options = each(Options { rounds: 0 }, Options { sets_per_round: 0 })
-  expect tune([backward("tea")], [], [1.0], options).weights == [1.0]
+  expect tune([backward("tea")], [], [1.0], Options { rounds: 0 }).weights == [1.0]
 }
 
 test "the seed decides the weights" {
