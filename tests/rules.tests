@@ -1,0 +1,75 @@
+// Tests the rules in NOTES.md through `tune`, and judges its answers by the plain model.
+
+import random { Rng }
+import ranksweep { Options, Placement, Query, tune }
+import ./plain
+import ./samples { Values, draw_query, draw_values, protect_one, query_of }
+
+fn draw_queries(edit rng: Rng, prefix: Str, kind: Values, count: Size) -> List<Query> {
+  List.filled_by(count, at => {
+    size = rng.below(25)
+    draw_query(edit rng, "{prefix} {at}", kind, size, 3)
+  })
+}
+
+fn brief(seed: Int) -> Options { Options { rounds: 3, sets_per_round: 20, seed } }
+
+test "held-back queries don't influence the weights" (seed: Int, kind: Values, other: Values) {
+  var rng = random.new(seed)
+  (training, start) = (draw_queries(edit rng, "training", kind, 4), draw_values(edit rng, kind, 3))
+  held_back = draw_queries(edit rng, "held back", other, 6)
+  alone = tune(training, [], start, brief(seed))
+  expect tune(training, held_back, start, brief(seed)).weights == alone.weights
+}
+
+test "protected results stay in place, and training gets no worse" (seed: Int, kind: Values) {
+  var rng = random.new(seed)
+  var training = draw_queries(edit rng, "training", kind, 4)
+  start = draw_values(edit rng, kind, 3)
+  for edit query in training { protect_one(edit rng, edit query, start) }
+
+  report = tune(training, [], start, brief(seed))
+  expect training.all(query => plain.displaced(query, report.weights).is_empty())
+  expect report.training.gain() >= 0
+}
+
+// Result 1 is irrelevant, and leads on the first signal. The grades want it last.
+fn with_notice(name: Str, required: Placement?) -> Query {
+  var query = query_of(name, [([1.0, 0.0], 0), ([0.0, 2.0], 2), ([0.0, 1.0], 1)])
+  query.candidates[0].required = required
+  query
+}
+
+fn tuned_order(required: Placement?, start: List<F32>) -> List<Int> {
+  query = with_notice("recall", required)
+  plain.top_ten(query, tune([query], [], start).weights)
+}
+
+test "tuning takes all the gain that a protected result allows, and no more" {
+  expect tuned_order(none, [1.0, 0.1]) == [2, 3, 1]
+  expect tuned_order(:in_top(2), [1.0, 0.1]) == [2, 1, 3]
+  expect tuned_order(:at(1), [1.0, 0.1]) == [1, 2, 3]
+}
+
+test "starting weights that displace a result are rejected, even if their NDCG is perfect" {
+  expect tuned_order(:at(1), [0.0, 1.0]) == [1, 2, 3]
+  expect tuned_order(:at(2), [0.0, 1.0]) == [2, 1, 3]
+  expect tune([with_notice("recall", :at(1))], [], [0.0, 1.0], Options {
+    rounds: 0,
+  }) fails :displaced("recall", 1)
+}
+
+test "requirements that no weights can meet make tuning fail" {
+  expect tuned_order(:at(4), [1.0, 0.1]) fails :displaced("recall", 1)
+
+  var crowded = with_notice("recall", :at(1))
+  crowded.candidates[1].required = :at(1)
+  expect tune([crowded], [], [1.0, 0.1]) fails :displaced("recall", 1)
+}
+
+test "a held-back protected result can reject the weights, but can't steer them" {
+  training = [with_notice("tea", none)]
+  alone = tune(training, [], [1.0, 0.1])
+  expect tune(training, [with_notice("recall", :in_top(3))], [1.0, 0.1]).weights == alone.weights
+  expect tune(training, [with_notice("recall", :at(1))], [1.0, 0.1]) fails :displaced("recall", 1)
+}
