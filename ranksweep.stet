@@ -46,6 +46,23 @@ pub fn tune(
   start: Weights,
   options: Options = Options {},
 ) -> Report fails Problem {
+  claim if succeeds {
+    every query in packing.pack_all(training, start.size) {
+      protection.first_displaced(query, result.weights) is none
+    }
+  }
+
+  claim if succeeds {
+    every query in packing.pack_all(held_back, start.size) {
+      protection.first_displaced(query, result.weights) is none
+    }
+  }
+
+  claim if succeeds {
+    result.held_back
+      == comparison.compare(packing.pack_all(held_back, start.size), start, result.weights)
+  }
+
   if start.is_empty() { fail :no_weights }
   if training.is_empty() { fail :no_training_queries }
   input.check_weights(start)

@@ -31,6 +31,13 @@ pub fn QueryChange.gain(self) -> Ndcg { @after - @before }
 pub fn Comparison.gain(self) -> Ndcg { @after - @before }
 
 pub fn compare(queries: [PackedQuery], before: Weights, after: Weights) -> Comparison {
+  claim result.queries.size == queries.size
+  claim every change in result.queries {
+    if change.after < change.before { result.worse.has(change) }
+  }
+
+  claim every change in result.worse { change.after < change.before and result.queries.has(change) }
+
   batch = Batch.new([before, after])
   changes = parallel.map(queries, query => change_in(query, batch))
   Comparison {

@@ -25,10 +25,10 @@ pub fn batches(weight_sets: [Weights]) -> List<Batch> {
 
 pub fn Batch.new(weight_sets: [Weights]) -> Batch {
   require 1 <= weight_sets.size <= lane_count
-  require weight_sets.all(weights => weights.size == weight_sets[0].size)
 
   var rows = List.filled(weight_sets[0].size, [F32(0); lane_count])
   for lane, weights in weight_sets {
+    if weights.size != rows.size { panic("every set has one weight for each signal") }
     for signal, weight in weights { rows[signal][lane] = weight }
   }
 

@@ -5,6 +5,16 @@ import ./lanes { Batch, TopTens }
 import ./packing { PackedQuery, Protected }
 
 pub fn is_in_place(protected: Protected, tops: TopTens, lane: Int) -> Bool {
+  claim if result {
+    match protected.required {
+      :at(position) =>
+        position <= tops.size and tops.index_at(lane, position - 1) == protected.index
+      :in_top(count) => any place in 0..min(count, tops.size) {
+        tops.index_at(lane, place) == protected.index
+      }
+    }
+  }
+
   for place in 0..tops.size {
     if tops.index_at(lane, place) == protected.index { return protected.required.allows(place + 1) }
   }
@@ -12,14 +22,24 @@ pub fn is_in_place(protected: Protected, tops: TopTens, lane: Int) -> Bool {
   false
 }
 
-// Fails with the first protected result that the weights put out of its place.
+// The number of the query's first protected result that the weights put out of its place.
+pub fn first_displaced(query: PackedQuery, weights: Weights) -> Int? {
+  claim (result is none) == every protected in query.protected {
+    is_in_place(protected, lanes.rank(query, Batch.new([weights])), 0)
+  }
+
+  if query.protected.is_empty() { return none }
+  tops = lanes.rank(query, Batch.new([weights]))
+  displaced = try query.protected.first_where(each => not is_in_place(each, tops, 0))
+  query.numbers[displaced.index]
+}
+
 pub fn check(queries: [PackedQuery], weights: Weights) {
-  batch = Batch.new([weights])
+  claim succeeds == every query in queries { first_displaced(query, weights) is none }
+
   for query in queries {
-    if query.protected.is_empty() { continue }
-    tops = lanes.rank(query, batch)
-    if query.protected.first_where(each => not is_in_place(each, tops, 0)) is some(protected) {
-      fail Problem.displaced(query.name, query.numbers[protected.index])
+    if first_displaced(query, weights) is some(number) {
+      fail Problem.displaced(query.name, number)
     }
   }
 }
