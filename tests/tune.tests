@@ -1,5 +1,5 @@
 import ranksweep { Options, Query, compare, tune }
-import /bench/synthetic
+import /src/bench/synthetic
 import ./samples { query_of }
 
 // Ranks perfectly exactly when its one weight is negative.
