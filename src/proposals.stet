@@ -78,6 +78,17 @@ pub fn along_line(from: [F32], toward: [F32]) -> List<Weights> {
   })
 }
 
+// Scales the weights so that they spread scores as far as `model` does.
+pub fn Proposer.scaled_like(self, weights: [F32], model: [F32]) -> Weights {
+  factor = @score_spread(model) / @score_spread(weights)
+  var scaled = weights.map(weight => F64(weight))
+  for signal, spread in @spreads {
+    if spread > 0.0 { scaled[signal] *= factor }
+  }
+
+  scaled_into_range(scaled)
+}
+
 // Only the weights' ratios matter to a ranking, so if one is too large, they all shrink.
 fn scaled_into_range(weights: [F64]) -> Weights {
   limit = F64(max_magnitude)

@@ -11,6 +11,7 @@ fn sample_proposer() -> Proposer {
 }
 
 expect sample_proposer().spreads == [1.0e6, 1.0, 0.0]
+expect sample_proposer().scaled_like([0.0, -8.0, 5.0], [0.0, 2.0, 1.0]) == [0.0, -2.0, 5.0]
 expect average([[1.0, 0.1], [2.0, 0.1], [6.0, 0.1]]) == [3.0, 0.1]
 expect along_line([1.0, 0.1], [3.0, 0.1])[..3] == [[2.0, 0.1], [3.0, 0.1], [4.0, 0.1]]
 

@@ -30,12 +30,15 @@ pub fn choose(training: [PackedQuery], start: Weights, options: Options) -> Choi
   var proposer = Proposer.new(training, start.size, options.seed)
   var best = run_trials(training, [start])[0], center = copy start, progress = List<Ndcg>()
   for _ in 0..options.rounds {
-    weight_sets = propose_round(edit proposer, center, best.weights, options.sets_per_round)
+    // The trials are averaged below, so they all have to be on one scale.
+    scaled_best = proposer.scaled_like(best.weights, start)
+    weight_sets = propose_round(edit proposer, center, scaled_best, options.sets_per_round)
     scattered = run_trials(training, weight_sets)
     ahead = run_trials(training, proposals.along_line(center, elite_average(scattered)))
 
-    // The center moves even if nothing improved, so that the search can cross a plateau.
-    center = ahead[0].weights
+    // The center moves even if nothing improved, so that the search can cross a plateau. Steps tend
+    // to lengthen it, so without scaling it would grow in every round.
+    center = proposer.scaled_like(ahead[0].weights, start)
     if scattered[0].outcome.beats(best.outcome) { best = scattered[0] }
     if ahead[0].outcome.beats(best.outcome) { best = ahead[0] }
     progress.push(quality.mean(best.outcome.total, training.size))

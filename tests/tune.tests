@@ -34,6 +34,13 @@ test "so are weights that get no trials" {
   expect tune([backward("tea")], [], [1.0], Options { rounds: 0 }).weights == [1.0]
 }
 
+test "weights keep their scale over many rounds" {
+  options = Options { rounds: 500, sets_per_round: 1 }
+  start = synthetic.even_weights(7)
+  tuned = tune(synthetic.queries(1, 5, 20, 7), [], start, options).weights
+  for signal, weight in tuned { expect weight.abs() < 50.0 * start[signal] }
+}
+
 test "the seed decides the weights" {
   (queries, start) = (synthetic.queries(1, 5, 20, 7), synthetic.even_weights(7))
   found = [1, 1, 2].map(seed => tune(queries, [], start, Options { rounds: 2, seed }).weights)
