@@ -20,3 +20,12 @@
    the training queries.
 5. The report lists every held-back query that got worse, and no other.
 6. The same input and seed give me the same weights, on any number of cores.
+
+## Other rules
+- A query with nothing relevant has an NDCG of 0, and still counts toward the mean.
+- The held-back list may be empty. Its means and its gain are then 0.
+- The starting weights are returned unchanged unless others do strictly better on training queries.
+- If the starting weights displace a protected training result, the search first looks for weights
+  that don't, and takes them even if their NDCG is lower.
+- A signal that never varies within a training query keeps its weight, unless all the weights have
+  to shrink to stay within 1e15.

@@ -1,3 +1,89 @@
 # ranksweep
 
-Tunes a search engine's scoring weights against human relevance grades.
+A Stet package that tunes a search engine's scoring weights against human relevance grades. Each of
+16 SIMD lanes tries one set of weights, and keeps its own top ten by comparisons and swaps while the
+judged results stream past. You get better weights, their gain on queries that you held back, and
+the queries that got worse.
+
+## Using it
+
+In your project, run `stet add PATH_TO_THIS_FOLDER search/ranksweep`. Then:
+
+```stet
+import search/ranksweep { Candidate, Query }
+
+fn main() {
+  // The signals are text match and freshness.
+  training = [Query { name: "kettle", candidates: [
+    Candidate { number: 1, signals: [0.2, 0.9], grade: 0 },
+    Candidate { number: 2, signals: [0.9, 0.1], grade: 3 },
+    Candidate { number: 3, signals: [0.6, 1.0], grade: 1, required: :at(1) },
+  ] }]
+  held_back = [Query { name: "warranty", candidates: [
+    Candidate { number: 1, signals: [0.1, 0.8], grade: 0 },
+    Candidate { number: 2, signals: [0.9, 0.2], grade: 2 },
+  ] }]
+
+  report = ranksweep.tune(training, held_back, [1.0, 2.0])
+  Console.print("{report.weights} gain {report.held_back.gain()}")
+  for change in report.held_back.worse { Console.print("{change.name}: {change.gain()}") }
+}
+```
+
+demo/main.stet is a longer example: `stet build demo/main.stet -o tmp/demo && tmp/demo`.
+
+| Call | Returns |
+|-|-|
+| `tune(training, held_back, start, options)` | The tuned `weights`, a comparison for `held_back` and one for `training`, and the `progress` of each round |
+| `compare(queries, before, after)` | A comparison of any two sets of weights: the mean `gain()`, each query's NDCG and top ten before and after, and the queries that got `worse`, worst first |
+| `top_tens(query, weight_sets)` | The query's top ten under each set of weights |
+
+- **A score** is the sum of each signal times its weight, added in order as F32s with no fused
+  multiply-add. Higher scores come first, and the lower result number wins a tie. Signals can be in
+  any units, and tuned weights can be negative.
+- **Quality** is NDCG at ten, from 0 to 1. A result is worth its grade, from 0 to 255. For the
+  exponential form of NDCG, pass grades of 0, 1, 3, 7 and 15.
+- **A protected result** has `required: :at(n)` for exactly position n, or `:in_top(n)` for n or
+  higher, where n is from 1 to 10. If the search finds no weights that keep them all in place, `tune`
+  fails with `:displaced`. Put their queries in `training`, since a held-back query can't steer the
+  search, and can only make it fail.
+- **Options** default to `Options { rounds: 20, sets_per_round: 256, seed: 0 }`. A round tries that
+  many random sets, and then 16 more in the direction of the best ones. It may miss the best possible
+  weights. If `progress` is still rising at its end, add rounds.
+- **Bad input fails** with a `Problem` that says where: a signal or weight that isn't a number from
+  -1e15 to 1e15, a wrong count of signals, or a repeated result number. `tune` also refuses a repeated
+  query name, and needs at least one weight and one training query.
+
+## Speed
+
+These are times for `tune` with the default options, on four AMD EPYC cores and made-up data. It
+keeps one packed copy of the signals while it runs.
+
+| Queries | Results in each | Signals | AVX-512 | AVX2 |
+|-:|-:|-:|-:|-:|
+| 10,000 | 100 | 16 | 1.2 s | 1.7 s |
+| 1,000 | 1,000 | 16 | 0.6 s | 0.9 s |
+| 24,000 | 120 | 136 | 10 s | 16 s |
+
+On one core, `top_tens` is about 10 times as fast as scoring and sorting 100 results, and 50 times
+with 1,000. To measure: `stet build src/bench/main.stet -o tmp/bench && tmp/bench 10000 100 16`.
+
+## What's proved, checked and tested
+
+Proved, for calls that return a report:
+- The weights are the same whichever queries are held back (proved.stet).
+- A comparison's `worse` has every query whose reported NDCG fell, and no other. Working out each
+  NDCG is only tested.
+
+Checked on every call:
+- Before `tune` returns, it ranks each query that has a protected result again, and fails if one is
+  out of position. It's proved that no weights skip this check. Collecting the protected results,
+  and the ranking that the check reads, are only tested.
+
+Only tested, mostly against the plain model in tests/plain.stet:
+- Every top ten equals a plain stable sort's, including ties, short lists and extreme values.
+- NDCG is within a millionth of the textbook formula's.
+- If the starting weights keep every protected result in place, the training queries' mean NDCG
+  never falls.
+- Tuning comes close to weights that are known to be right.
+- The same input and seed give the same weights, on one core or four.
