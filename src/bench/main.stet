@@ -1,13 +1,27 @@
 // Times the lanes against a plain sort, and then a whole tuning run, on made-up queries.
 
 import random
-import ranksweep { Candidate, Query, Weights }
+import ranksweep { Candidate, Placement, Query, Weights }
 import /tests/plain
 import ./synthetic
+import ./web
 
-const usage = "usage: bench QUERIES RESULTS SIGNALS, each a whole number from 1 up"
+const usage = "usage: bench QUERIES RESULTS SIGNALS, or bench web QUERIES TOP OVERLAP"
 
+// The web load's protected results have to stay in the TOP 1 to 10, and with 0 there are none. Its
+// signals have OVERLAP percent of their variance in common.
 fn main() -> u8 {
+  if Env.args() is [mode, queries, top, overlap]
+      and mode == "web"
+      and count_in(queries.to_int()) is some(count)
+      and top.to_int() is some(lowest)
+      and 0 <= lowest <= 10
+      and overlap.to_int() is some(percent)
+      and 0 <= percent <= 100 {
+    time_web(count, if lowest == 0 { none } else { :in_top(lowest) }, F64(percent) / 100.0)
+    return 0
+  }
+
   counts = Env.args().map(arg => count_in(arg.to_int()))
   [some(query_count), some(result_count), some(signal_count)] = counts else {
     Log.line(usage)
@@ -69,4 +83,16 @@ fn time_tuning(training: [Query], held_back: [Query], signal_count: Size) {
   Console.print("  held-back NDCG went from {report.held_back.before} to {report.held_back.after}")
   Console.print("  the judges' own weights get {target}")
   Console.print("  the tuned weights begin {report.weights.first_items(6)}")
+}
+
+fn time_web(query_count: Size, required: Placement?, overlap: F64) {
+  training = web.queries(1, query_count, required, overlap)
+  held_back = web.queries(2, query_count.ceil_div(4), none, overlap)
+  began = Clock.monotonic()
+  report = ranksweep.tune(training, held_back, web.start())
+  Console.print("Tuning took {Clock.monotonic() - began}:")
+  Console.print("  held-back NDCG went from {report.held_back.before} to {report.held_back.after}")
+  Console.print("  {report.held_back.worse.size} held-back queries got worse")
+  Console.print("  the training NDCG rose through {report.progress}")
+  Console.print("  the tuned weights are {report.weights}")
 }
