@@ -16,16 +16,18 @@ pub fn top_ten(query: Query, weights: [F32]) -> List<Int> {
   scored.first_items(10).map(((number, _)) => number)
 }
 
-// NDCG at ten, by the textbook's formula.
-pub fn ndcg(query: Query, weights: [F32]) -> F64 {
-  ideal = discounted_gain(query.candidates.map(candidate => candidate.grade).sorted().reversed())
-  found = top_ten(query, weights).map(number => {
+pub fn top_grades(query: Query, weights: [F32]) -> List<u8> {
+  top_ten(query, weights).map(number => {
     candidate = query.candidates.first_where(each => each.number == number)
       else panic("a top ten has only its query's results")
     candidate.grade
   })
+}
 
-  if ideal == 0.0 { 0.0 } else { discounted_gain(found) / ideal }
+// NDCG at ten, by the textbook's formula.
+pub fn ndcg(query: Query, weights: [F32]) -> F64 {
+  ideal = discounted_gain(query.candidates.map(candidate => candidate.grade).sorted().reversed())
+  if ideal == 0.0 { 0.0 } else { discounted_gain(top_grades(query, weights)) / ideal }
 }
 
 fn discounted_gain(grades: [u8]) -> F64 {

@@ -1,0 +1,127 @@
+// The search with no shortcuts: every set of weights is tried on every query, by a plain sort. The
+// package has to choose these very weights. It shares only types with the package.
+
+import random { Rng }
+import ranksweep { Ndcg, Options, Query, Weights }
+import ./plain
+
+pub data Choice { weights: Weights, progress: List<Ndcg> }
+
+// `total` is in billionths of an NDCG.
+data Trial { weights: Weights, displaced_count: Int, total: Int }
+
+fn Trial.beats(self, other: Trial) -> Bool {
+  (@displaced_count, -@total) < (other.displaced_count, -other.total)
+}
+
+pub fn choose(training: [Query], start: Weights, options: Options) -> Choice {
+  spreads = List.filled_by(start.size, signal => spread_of(training, signal))
+  var rng = random.new(options.seed), progress = List<Ndcg>()
+  var best = run_trials(training, [start])[0], center = copy start
+  for _ in 0..options.rounds {
+    scaled_best = scaled_like(best.weights, start, spreads)
+    weight_sets = List.filled_by(options.sets_per_round, at => {
+      if at % 4 == 3 {
+        signal = rng.below(start.size)
+        step(edit rng, scaled_best, spreads, signal, signal + 1)
+      } else {
+        step(edit rng, center, spreads, 0, start.size)
+      }
+    })
+
+    scattered = run_trials(training, weight_sets)
+    elite = scattered.first_items(scattered.size.ceil_div(8))
+    toward = List.filled_by(start.size, signal => {
+      F32(elite.sum(trial => F64(trial.weights[signal])) / F64(elite.size))
+    })
+
+    ahead = run_trials(training, List.filled_by(16, at => along(center, toward, F64(at + 1) / 2.0)))
+    center = scaled_like(ahead[0].weights, start, spreads)
+    if scattered[0].beats(best) { best = scattered[0] }
+    if ahead[0].beats(best) { best = ahead[0] }
+    progress.push(Ndcg.units(best.total / training.size))
+  }
+
+  Choice { weights: best.weights, progress }
+}
+
+fn run_trials(training: [Query], weight_sets: [Weights]) -> List<Trial> {
+  var trials = weight_sets.map(weights => Trial {
+    weights,
+    displaced_count: training.sum(query => plain.displaced(query, weights).size),
+    total: training.sum(query => billionths(query, weights)),
+  })
+
+  trials.sort_with((a, b) => a.beats(b))
+  trials
+}
+
+// NDCG, with each discount rounded to six places and the quotient rounded down.
+pub fn billionths(query: Query, weights: [F32]) -> Int {
+  ideal = gain(query.candidates.map(candidate => candidate.grade).sorted().reversed())
+  if ideal == 0 {
+    0
+  } else {
+    gain(plain.top_grades(query, weights)) * 1_000_000_000 / ideal
+  }
+}
+
+fn gain(grades: [u8]) -> Int {
+  var sum = 0
+  for place, grade in grades.first_items(10) {
+    sum += grade * (1.0e6 / F64(place + 2).log2()).round().to_int_clamped(0, 1_000_000)
+  }
+
+  sum
+}
+
+// A signal's standard deviation within queries, added up in order of the results' numbers.
+pub fn spread_of(queries: [Query], signal: Int) -> F64 {
+  var squares = 0.0, result_count = 0
+  for query in queries {
+    values = query.candidates
+      .map(candidate => (candidate.number, F64(candidate.signals[signal])))
+      .sorted_by(pair => pair.0)
+    var sum = 0.0
+    for (_, value) in values { sum += value }
+    for (_, value) in values { squares += (value - sum / F64(values.size)).powi(2) }
+    result_count += values.size
+  }
+
+  if result_count == 0 { 0.0 } else { (squares / F64(result_count)).sqrt() }
+}
+
+fn step(edit rng: Rng, weights: [F32], spreads: [F64], start: Int, end: Int) -> Weights {
+  fraction = 2.0 * (1.0 / 128.0).pow(rng.float())
+  length = fraction * score_spread(weights, spreads) / F64(end - start).sqrt()
+  var moved = weights.map(weight => F64(weight))
+  for signal in start..end {
+    if spreads[signal] > 0.0 { moved[signal] += length * rng.normal() / spreads[signal] }
+  }
+
+  into_range(moved)
+}
+
+fn along(from: [F32], toward: [F32], distance: F64) -> Weights {
+  into_range(List.filled_by(from.size, at => from[at] + distance * (F64(toward[at]) - from[at])))
+}
+
+fn scaled_like(weights: [F32], model: [F32], spreads: [F64]) -> Weights {
+  factor = score_spread(model, spreads) / score_spread(weights, spreads)
+  into_range(List.filled_by(weights.size, signal => {
+    if spreads[signal] > 0.0 { F64(weights[signal]) * factor } else { F64(weights[signal]) }
+  }))
+}
+
+fn score_spread(weights: [F32], spreads: [F64]) -> F64 {
+  var squares = 0.0
+  for signal, weight in weights { squares += (F64(weight) * spreads[signal]).powi(2) }
+  if squares == 0.0 { 1.0 } else { squares.sqrt() }
+}
+
+fn into_range(weights: [F64]) -> Weights {
+  limit = F64(F32(1.0e15))
+  var largest = copy limit
+  for weight in weights { largest = max(largest, weight.abs()) }
+  weights.map(weight => F32(weight * (limit / largest)))
+}

@@ -1,0 +1,41 @@
+// Tests that no shortcut changes which weights are chosen.
+
+import random
+import ranksweep { Options, Query, Weights, tune }
+import /src/bench/web
+import ./plain
+import ./plain_search
+import ./samples { Values, draw_query, draw_values, protect_one }
+
+fn expect_plain_choice(training: [Query], start: Weights, options: Options) {
+  expected = plain_search.choose(training, start, options)
+  if training.any(query => not plain.displaced(query, expected.weights).is_empty()) {
+    expect tune(training, [], start, options) fails :displaced(_, _)
+  } else {
+    report = tune(training, [], start, options)
+    expect report.weights == expected.weights and report.progress == expected.progress
+  }
+}
+
+test "tuning chooses what the plain search does" (seed: Int, kind: Values, protected_count: u8) {
+  var rng = random.new(seed)
+  signal_count = rng.between(1, 5)
+  var training = List.filled_by(4, at => {
+    size = rng.below(30)
+    draw_query(edit rng, "q{at}", kind, size, signal_count)
+  })
+
+  // Some of the requirements suit other weights, so the search may have to mend them.
+  (start, other) =
+    (draw_values(edit rng, kind, signal_count), draw_values(edit rng, kind, signal_count))
+  for at in 0..protected_count % 5 {
+    protect_one(edit rng, edit training[at], if at == 2 { other } else { start })
+  }
+
+  expect_plain_choice(training, start, Options { rounds: 3, sets_per_round: 20, seed })
+}
+
+test "so it does on a web search engine's queries" {
+  training = web.queries(1, 5, :at(1), each(0.0, 0.2))
+  expect_plain_choice(training, web.start(), Options { rounds: 2, sets_per_round: 40 })
+}
