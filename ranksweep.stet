@@ -7,7 +7,7 @@ pub module
 import ./src/comparison
 import ./src/input
 import ./src/lanes
-import ./src/packing
+import ./src/judged
 import ./src/protection
 import ./src/quality
 import ./src/search
@@ -47,40 +47,40 @@ pub fn tune(
   options: Options = Options {},
 ) -> Report fails Problem {
   claim if succeeds {
-    every query in packing.pack_all(training, start.size) {
+    every query in judged.check_all(training, start.size) {
       protection.first_displaced(query, result.weights) is none
     }
   }
 
   claim if succeeds {
-    every query in packing.pack_all(held_back, start.size) {
+    every query in judged.check_all(held_back, start.size) {
       protection.first_displaced(query, result.weights) is none
     }
   }
 
   claim if succeeds {
     result.held_back
-      == comparison.compare(packing.pack_all(held_back, start.size), start, result.weights)
+      == comparison.compare(judged.check_all(held_back, start.size), start, result.weights)
   }
 
   if start.is_empty() { fail :no_weights }
   if training.is_empty() { fail :no_training_queries }
   input.check_weights(start)
   input.check_names(training, held_back)
-  packed_training = packing.pack_all(training, start.size)
-  packed_held_back = packing.pack_all(held_back, start.size)
+  checked_training = judged.check_all(training, start.size)
+  checked_held_back = judged.check_all(held_back, start.size)
 
-  choice = search.choose(packed_training, start, options)
+  choice = search.choose(checked_training, start, options)
   weights = choice.best.weights
-  protection.check(packed_training, weights)
+  protection.check(checked_training, weights)
 
   // Trying other weights after this fails would let held-back queries into the choice.
-  protection.check(packed_held_back, weights)
+  protection.check(checked_held_back, weights)
 
   Report {
     weights,
-    held_back: comparison.compare(packed_held_back, start, weights),
-    training: comparison.compare(packed_training, start, weights),
+    held_back: comparison.compare(checked_held_back, start, weights),
+    training: comparison.compare(checked_training, start, weights),
     progress: choice.progress,
   }
 }
@@ -88,16 +88,16 @@ pub fn tune(
 // Reports what changing the weights from `before` to `after` does to the queries.
 pub fn compare(queries: [Query], before: Weights, after: Weights) -> Comparison fails Problem {
   input.check_weight_sets([before, after])
-  comparison.compare(packing.pack_all(queries, before.size), before, after)
+  comparison.compare(judged.check_all(queries, before.size), before, after)
 }
 
 // Returns the query's top ten under each set of weights, as result numbers with the best first.
 pub fn top_tens(query: Query, weight_sets: [Weights]) -> List<List<Int>> fails Problem {
   input.check_weight_sets(weight_sets)
   first = weight_sets.first() else return []
-  packed = packing.pack(query, first.size)
+  checked = judged.check(query, first.size)
   lanes.batches(weight_sets).flat_map(batch => {
-    tops = lanes.rank(packed, batch)
-    List.filled_by(batch.size, lane => tops.numbers(lane, packed))
+    tops = lanes.rank(checked, batch)
+    List.filled_by(batch.size, lane => tops.numbers(lane, checked))
   })
 }

@@ -3,7 +3,7 @@
 import parallel
 import ./input { Weights }
 import ./lanes { Batch }
-import ./packing { PackedQuery }
+import ./judged { JudgedQuery }
 import ./quality { Ndcg }
 
 // One query's NDCG and top ten, under the old weights and the new.
@@ -30,7 +30,7 @@ pub data Comparison {
 pub fn QueryChange.gain(self) -> Ndcg { @after - @before }
 pub fn Comparison.gain(self) -> Ndcg { @after - @before }
 
-pub fn compare(queries: [PackedQuery], before: Weights, after: Weights) -> Comparison {
+pub fn compare(queries: [JudgedQuery], before: Weights, after: Weights) -> Comparison {
   claim result.queries.size == queries.size
   claim every change in result.queries {
     if change.after < change.before { result.worse.has(change) }
@@ -51,7 +51,7 @@ pub fn compare(queries: [PackedQuery], before: Weights, after: Weights) -> Compa
 }
 
 // The batch has the old weights in lane 0, and the new in lane 1.
-fn change_in(query: PackedQuery, batch: Batch) -> QueryChange {
+fn change_in(query: JudgedQuery, batch: Batch) -> QueryChange {
   tops = lanes.rank(query, batch)
   ideal = quality.ideal_gain(query.grades)
   QueryChange {

@@ -1,12 +1,17 @@
 // The vector code. Each lane has one set of weights, and keeps its own top ten while a query's
 // results stream past.
 
+import arrays
 import ./input { Weights }
-import ./packing { Column, PackedQuery, block_size }
+import ./judged { JudgedQuery }
 
 // One AVX-512 vector of F32s, or two of AVX2's.
 pub const lane_count = 16
 pub const top_size = 10
+
+// The lanes score this many results together, so that their sums don't wait for each other. Eight
+// would no longer fit in AVX2's registers.
+const block_size = 4
 
 // A value for each lane.
 type Row = [F32; lane_count]
@@ -14,7 +19,7 @@ type Row = [F32; lane_count]
 // Up to `lane_count` sets of weights, as a row for each signal. Lanes from `size` on are unused.
 pub type Batch { rows: List<Row>, pub readonly size: Size } where size <= lane_count
 
-// Each lane's best `size` results, as their indexes in a PackedQuery.
+// Each lane's best `size` results, as their indexes in a JudgedQuery.
 pub type TopTens { indexes: [[u32; lane_count]; top_size], pub readonly size: Size }
   where size <= top_size
 
@@ -43,21 +48,29 @@ pub fn TopTens.index_at(self, lane: Int, place: Int) -> Size {
 }
 
 // A lane's top ten as result numbers, best first.
-pub fn TopTens.numbers(self, lane: Int, query: PackedQuery) -> List<Int> {
-  List.filled_by(@size, place => query.numbers[@index_at(lane, place)])
+pub fn TopTens.numbers(self, lane: Int, query: JudgedQuery) -> List<Int> {
+  List.filled_by(@size, place => query.number(@index_at(lane, place)))
 }
 
-pub simd fn rank(query: PackedQuery, batch: Batch) -> TopTens {
+pub simd fn rank(query: JudgedQuery, batch: Batch) -> TopTens {
   require batch.rows.size == query.signal_count
 
-  result_count = query.numbers.size
+  result_count = query.size()
 
   // Scores are finite, so any result beats an empty place.
   var top_scores = [[-F32.infinity(); lane_count]; top_size]
   var indexes = [[u32(0); lane_count]; top_size]
   for block in 0..result_count.ceil_div(block_size) {
-    columns = query.columns[block * query.signal_count..][..query.signal_count]
-    scores = score_block(columns, batch.rows)
+    for index in (block + 1) * block_size..min((block + 2) * block_size, result_count) {
+      judged.prefetch(query.signals(index))
+    }
+
+    // The last block is filled up by repeating the last result.
+    results = arrays.map([0, 1, 2, 3], slot => {
+      query.signals(min(block * block_size + slot, result_count - 1))[..batch.rows.size]
+    })
+
+    scores = score_block(results, batch.rows)
     for slot in 0..block_size {
       index = block * block_size + slot
 
@@ -73,14 +86,12 @@ pub simd fn rank(query: PackedQuery, batch: Batch) -> TopTens {
 
 // Adds the products in order, and doesn't fuse them, since any other rounding would make and break
 // ties that a plain loop doesn't.
-inline fn score_block(columns: [Column], weights: [Row]) -> [Row; block_size] {
-  require columns.size == weights.size
-
+inline fn score_block(results: [[F32]; block_size], weights: [Row]) -> [Row; block_size] {
   var scores = [[F32(0); lane_count]; block_size]
   for signal in 0..weights.size {
     for slot in 0..block_size {
       for lane in 0..lane_count {
-        scores[slot][lane] += weights[signal][lane] * columns[signal][slot]
+        scores[slot][lane] += weights[signal][lane] * results[slot][signal]
       }
     }
   }

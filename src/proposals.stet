@@ -1,11 +1,9 @@
 // Suggests weights to try. Signals come in any units, such as seconds and probabilities, so a step
 // is measured by how much it moves the scores.
 
-import parallel
 import random { Rng }
 import ./input { Weights, max_magnitude }
 import ./lanes { lane_count }
-import ./packing { PackedQuery }
 
 // Steps are fractions of the scores' spread. Each round tries sizes from all of this range, so it
 // can both leave a bad start and creep along the edge of what protected results allow.
@@ -14,25 +12,9 @@ const smallest_step = 1.0 / 64.0
 
 pub type Proposer { rng: Rng, spreads: List<F64> }
 
-pub fn Proposer.new(queries: [PackedQuery], signal_count: Size, seed: Int) -> Proposer {
-  spreads = parallel.filled_by(signal_count, signal => spread_of(queries, signal))
+// `spreads` has each signal's standard deviation within queries.
+pub fn Proposer.new(spreads: [F64], seed: Int) -> Proposer {
   Proposer { rng: random.new(seed), spreads }
-}
-
-// A signal's standard deviation within queries. Differences between queries don't affect a ranking.
-fn spread_of(queries: [PackedQuery], signal: Size) -> F64 {
-  var squares = 0.0, result_count = 0
-  for query in queries {
-    size = query.numbers.size
-    if size == 0 { continue }
-    var sum = 0.0
-    for index in 0..size { sum += query.value(index, signal) }
-    mean = sum / F64(size)
-    for index in 0..size { squares += (query.value(index, signal) - mean).powi(2) }
-    result_count += size
-  }
-
-  if result_count == 0 { 0.0 } else { (squares / F64(result_count)).sqrt() }
 }
 
 // Steps in a random direction.

@@ -1,16 +1,10 @@
-import /tests/samples { Values, draw_query, draw_values, query_of }
+import /src/judged
+import /src/spreads
+import /tests/samples { Values, draw_query, draw_values }
 
-// The first signal is a million times the second, and the third differs only between queries.
-fn sample_proposer() -> Proposer {
-  queries = [
-    query_of("tea", [([0.0, 0.0, 0.1], 0), ([2.0e6, 2.0, 0.1], 0)]),
-    query_of("empty", []),
-    query_of("jam", [([4.0e6, 4.0, 7.0], 0), ([6.0e6, 6.0, 7.0], 0)]),
-  ]
-  Proposer.new(packing.pack_all(queries, 3), 3, 1)
-}
+// The first signal is a million times the second, and the third never varies.
+fn sample_proposer() -> Proposer { Proposer.new([1.0e6, 1.0, 0.0], 1) }
 
-expect sample_proposer().spreads == [1.0e6, 1.0, 0.0]
 expect sample_proposer().scaled_like([0.0, -8.0, 5.0], [0.0, 2.0, 1.0]) == [0.0, -2.0, 5.0]
 expect average([[1.0, 0.1], [2.0, 0.1], [6.0, 0.1]]) == [3.0, 0.1]
 expect along_line([1.0, 0.1], [3.0, 0.1])[..3] == [[2.0, 0.1], [3.0, 0.1], [4.0, 0.1]]
@@ -26,8 +20,9 @@ test "a step suits its signal's units, and leaves a signal that never varies alo
 
 test "proposals stay in range, so that scores stay finite" (seed: Int, kind: Values) {
   var rng = random.new(seed)
-  query = packing.pack(draw_query(edit rng, "tea", kind, 2, 4), 4)
-  var proposer = Proposer.new([query], 4, seed), weights = draw_values(edit rng, :extreme, 4)
+  query = draw_query(edit rng, "tea", kind, 2, 4)
+  var proposer = Proposer.new(spreads.within([judged.check(query, 4)], 4), seed)
+  var weights = draw_values(edit rng, :extreme, 4)
   for _ in 0..20 {
     moved = [proposer.move_all(weights), proposer.move_one(weights)]
     ahead = along_line(weights, average(moved))

@@ -2,7 +2,7 @@
 
 import ./input { Problem, Weights }
 import ./lanes { Batch, TopTens }
-import ./packing { PackedQuery, Protected }
+import ./judged { JudgedQuery, Protected }
 
 pub fn is_in_place(protected: Protected, tops: TopTens, lane: Int) -> Bool {
   claim if result {
@@ -23,7 +23,7 @@ pub fn is_in_place(protected: Protected, tops: TopTens, lane: Int) -> Bool {
 }
 
 // The number of the query's first protected result that the weights put out of its place.
-pub fn first_displaced(query: PackedQuery, weights: Weights) -> Int? {
+pub fn first_displaced(query: JudgedQuery, weights: Weights) -> Int? {
   claim (result is none) == every protected in query.protected {
     is_in_place(protected, lanes.rank(query, Batch.new([weights])), 0)
   }
@@ -31,10 +31,10 @@ pub fn first_displaced(query: PackedQuery, weights: Weights) -> Int? {
   if query.protected.is_empty() { return none }
   tops = lanes.rank(query, Batch.new([weights]))
   displaced = try query.protected.first_where(each => not is_in_place(each, tops, 0))
-  query.numbers[displaced.index]
+  query.number(displaced.index)
 }
 
-pub fn check(queries: [PackedQuery], weights: Weights) {
+pub fn check(queries: [JudgedQuery], weights: Weights) {
   claim succeeds == every query in queries { first_displaced(query, weights) is none }
 
   for query in queries {

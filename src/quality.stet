@@ -3,7 +3,7 @@
 
 import ./input { Grade }
 import ./lanes { TopTens, top_size }
-import ./packing { PackedQuery }
+import ./judged { JudgedQuery }
 
 // A top ten's is 1 if it has the best grades in the best order, and 0 if it has nothing relevant.
 pub type Ndcg = Decimal(9)
@@ -27,7 +27,7 @@ pub fn ideal_gain(grades: [Grade]) -> Int {
 }
 
 // `ideal` is the query's `ideal_gain`, which all lanes share.
-pub fn ndcg(query: PackedQuery, ideal: Int, tops: TopTens, lane: Int) -> Ndcg {
+pub fn ndcg(query: JudgedQuery, ideal: Int, tops: TopTens, lane: Int) -> Ndcg {
   if ideal == 0 { return 0 }
 
   var gain = 0

@@ -1,9 +1,10 @@
 // Improves weights over several rounds. Nothing here is given a held-back query.
 
 import ./input { Weights }
-import ./packing { PackedQuery }
+import ./judged { JudgedQuery }
 import ./proposals { Proposer }
 import ./quality { Ndcg }
+import ./spreads
 import ./sweep { Outcome }
 
 pub type SetCount = Size where it >= 1
@@ -26,8 +27,8 @@ pub data Choice { best: Trial, progress: List<Ndcg> }
 // One in this many of a round's trials steers the next round.
 const elite_share = 8
 
-pub fn choose(training: [PackedQuery], start: Weights, options: Options) -> Choice {
-  var proposer = Proposer.new(training, start.size, options.seed)
+pub fn choose(training: [JudgedQuery], start: Weights, options: Options) -> Choice {
+  var proposer = Proposer.new(spreads.within(training, start.size), options.seed)
   var best = run_trials(training, [start])[0], center = copy start, progress = List<Ndcg>()
   for _ in 0..options.rounds {
     // The trials are averaged below, so they all have to be on one scale.
@@ -61,7 +62,7 @@ fn propose_round(
 }
 
 // Returns the trials with the best first.
-fn run_trials(training: [PackedQuery], weight_sets: [Weights]) -> List<Trial> {
+fn run_trials(training: [JudgedQuery], weight_sets: [Weights]) -> List<Trial> {
   outcomes = sweep.sweep(training, weight_sets)
   var trials = List<Trial>()
   for at, weights in weight_sets { trials.push(Trial { weights, outcome: outcomes[at] }) }

@@ -3,7 +3,7 @@
 import parallel
 import ./input { Weights }
 import ./lanes { Batch, lane_count }
-import ./packing { PackedQuery }
+import ./judged { JudgedQuery }
 import ./protection
 import ./quality { Ndcg }
 
@@ -20,7 +20,7 @@ pub fn Outcome.beats(self, other: Outcome) -> Bool {
 }
 
 // Returns an outcome for each set of weights.
-pub fn sweep(queries: [PackedQuery], weight_sets: [Weights]) -> List<Outcome> {
+pub fn sweep(queries: [JudgedQuery], weight_sets: [Weights]) -> List<Outcome> {
   batches = lanes.batches(weight_sets)
   parallel.fold(
     queries.size,
@@ -34,7 +34,7 @@ pub fn sweep(queries: [PackedQuery], weight_sets: [Weights]) -> List<Outcome> {
 }
 
 // Runs every batch while the query's signals are in the cache.
-fn add_query(edit outcomes: [Outcome], query: PackedQuery, batches: [Batch]) {
+fn add_query(edit outcomes: [Outcome], query: JudgedQuery, batches: [Batch]) {
   ideal = quality.ideal_gain(query.grades)
   for at, batch in batches {
     tops = lanes.rank(query, batch)

@@ -11,7 +11,7 @@ test "a sweep agrees with the plain model" (seed: Int, kind: Values) {
     for weights in weight_sets[..2] { protect_one(edit rng, edit query, weights) }
   }
 
-  outcomes = sweep(packing.pack_all(queries, 2), weight_sets)
+  outcomes = sweep(judged.check_all(queries, 2), weight_sets)
   expect outcomes.size == weight_sets.size
   for at, weights in weight_sets {
     expect outcomes[at].displaced_count
@@ -24,7 +24,7 @@ test "a sweep agrees with the plain model" (seed: Int, kind: Values) {
 test "every query counts once, when there are more queries than parts" {
   var query = query_of("tea", [([1.0], 1), ([0.0], 0)])
   query.candidates[0].required = :at(1)
-  outcomes = sweep(packing.pack_all(List.filled(1000, query), 1), [[1.0], [-1.0]])
+  outcomes = sweep(judged.check_all(List.filled(1000, query), 1), [[1.0], [-1.0]])
   expect outcomes == [Outcome { total: 1000 }, Outcome { displaced_count: 1000, total: 630.93 }]
 }
 
@@ -32,7 +32,7 @@ test "every query counts once, when there are more queries than parts" {
 fn is_displaced(position: Int, required: Placement) -> Bool {
   var query = query_of("tea", List.filled_by(12, _ => ([1.0], 0)))
   query.candidates[position - 1].required = required
-  sweep([packing.pack(query, 1)], [[1.0]])[0].displaced_count == 1
+  sweep([judged.check(query, 1)], [[1.0]])[0].displaced_count == 1
 }
 
 test "every position is judged against every requirement" {
