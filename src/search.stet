@@ -5,7 +5,7 @@ import ./judged { JudgedQuery }
 import ./proposals { Proposer }
 import ./quality { Ndcg }
 import ./spreads
-import ./sweep { Outcome }
+import ./trials { Judge, Trial }
 
 pub type SetCount = Size where it >= 1
 
@@ -18,9 +18,6 @@ pub data Options {
   seed: Int = 0,
 }
 
-// Some weights, and how they did on the training queries.
-pub data Trial { weights: Weights, outcome: Outcome }
-
 // `progress` has the best trial's mean NDCG after each round.
 pub data Choice { best: Trial, progress: List<Ndcg> }
 
@@ -29,18 +26,23 @@ const elite_share = 8
 
 pub fn choose(training: [JudgedQuery], start: Weights, options: Options) -> Choice {
   var proposer = Proposer.new(spreads.within(training, start.size), options.seed)
-  var best = run_trials(training, [start])[0], center = copy start, progress = List<Ndcg>()
+  judge = Judge.new(training)
+  var best = judge.best_trials([start], 1)[0], center = copy start, progress = List<Ndcg>()
   for _ in 0..options.rounds {
     // The trials are averaged below, so they all have to be on one scale.
     scaled_best = proposer.scaled_like(best.weights, start)
     weight_sets = propose_round(edit proposer, center, scaled_best, options.sets_per_round)
-    scattered = run_trials(training, weight_sets)
-    ahead = run_trials(training, proposals.along_line(center, elite_average(scattered)))
+    elite = judge.best_trials(weight_sets, weight_sets.size.ceil_div(elite_share))
+
+    // The best trials' random errors largely cancel, so with many signals their average points
+    // uphill better than any one of them does.
+    uphill = proposals.average(elite.map(trial => trial.weights))
+    ahead = judge.best_trials(proposals.along_line(center, uphill), 1)
 
     // The center moves even if nothing improved, so that the search can cross a plateau. Steps tend
     // to lengthen it, so without scaling it would grow in every round.
     center = proposer.scaled_like(ahead[0].weights, start)
-    if scattered[0].outcome.beats(best.outcome) { best = scattered[0] }
+    if elite[0].outcome.beats(best.outcome) { best = elite[0] }
     if ahead[0].outcome.beats(best.outcome) { best = ahead[0] }
     progress.push(quality.mean(best.outcome.total, training.size))
   }
@@ -59,20 +61,4 @@ fn propose_round(
   List.filled_by(count, at => {
     if at % 4 == 3 { proposer.move_one(best) } else { proposer.move_all(center) }
   })
-}
-
-// Returns the trials with the best first.
-fn run_trials(training: [JudgedQuery], weight_sets: [Weights]) -> List<Trial> {
-  outcomes = sweep.sweep(training, weight_sets)
-  var trials = List<Trial>()
-  for at, weights in weight_sets { trials.push(Trial { weights, outcome: outcomes[at] }) }
-  trials.sort_with((a, b) => a.outcome.beats(b.outcome))
-  trials
-}
-
-// The best trials' random errors largely cancel, so with many signals their average points uphill
-// better than any one of them does.
-fn elite_average(trials: [Trial]) -> Weights {
-  elite = trials.first_items(trials.size.ceil_div(elite_share))
-  proposals.average(elite.map(trial => trial.weights))
 }

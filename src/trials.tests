@@ -1,0 +1,22 @@
+import /tests/samples { query_of }
+
+test "sets that displace a result fill up the best, fewest displaced and then highest NDCG first" {
+  // Each query is ranked by one signal. Two want its weight positive, and the third negative.
+  var queries = [
+    query_of("tea", [([0.0, 0.0, 0.0], 0), ([1.0, 0.0, 0.0], 0)]),
+    query_of("jam", [([0.0, 0.0, 0.0], 0), ([0.0, 1.0, 0.0], 0)]),
+    query_of("milk", [([0.0, 0.0, 1.0], 0), ([0.0, 0.0, 0.0], 1)]),
+  ]
+  for edit query in queries[..2] { query.candidates[1].required = :at(1) }
+  ranked: List<Weights> = [
+    [1.0, 1.0, 1.0],
+    [1.0, -1.0, -1.0],
+    [-1.0, 1.0, 1.0],
+    [1.0, -1.0, 1.0],
+    [-1.0, -1.0, -1.0],
+  ]
+  checked = judged.check_all(queries, 3)
+  count = each(1..=5)
+  best = Judge.new(checked).best_trials([4, 2, 3, 1, 0].map(at => ranked[at]), count)
+  expect best.map(trial => trial.weights) == ranked[..count]
+}
