@@ -4,17 +4,14 @@
 import arrays
 import ./input { Weights }
 import ./judged { JudgedQuery }
+import ./vectors { Row }
 
-// One AVX-512 vector of F32s, or two of AVX2's.
-pub const lane_count = 16
+pub const lane_count = vectors.width
 pub const top_size = 10
 
 // The lanes score this many results together, so that their sums don't wait for each other. Eight
 // would no longer fit in AVX2's registers.
 const block_size = 4
-
-// A value for each lane.
-type Row = [F32; lane_count]
 
 // Up to `lane_count` sets of weights, as a row for each signal. Lanes from `size` on are unused.
 pub type Batch { rows: List<Row>, pub readonly size: Size } where size <= lane_count
@@ -52,31 +49,42 @@ pub fn TopTens.numbers(self, lane: Int, query: JudgedQuery) -> List<Int> {
   List.filled_by(@size, place => query.number(@index_at(lane, place)))
 }
 
-pub simd fn rank(query: JudgedQuery, batch: Batch) -> TopTens {
+// The most that `count` roundings in a row can change a number, as a share of it.
+pub fn rounding_share(count: Size) -> F64 { 1.01 * (F64(count) * F64(F32.epsilon()) / 2.0).expm1() }
+
+// The most that `count` products can lose by being too small for an F32.
+pub fn underflow(count: Size) -> F64 { F64(count) * 2.0e-45 }
+
+pub fn rank(query: JudgedQuery, batch: Batch) -> TopTens {
+  rank_among(query, List.filled_by(query.size(), index => u32(index)), batch)
+}
+
+// Ranks just the results that are listed, in rising order of their indexes.
+pub simd fn rank_among(query: JudgedQuery, listed: [u32], batch: Batch) -> TopTens {
   require batch.rows.size == query.signal_count
 
-  result_count = query.size()
+  result_count = listed.size
 
   // Scores are finite, so any result beats an empty place.
   var top_scores = [[-F32.infinity(); lane_count]; top_size]
   var indexes = [[u32(0); lane_count]; top_size]
   for block in 0..result_count.ceil_div(block_size) {
-    for index in (block + 1) * block_size..min((block + 2) * block_size, result_count) {
-      judged.prefetch(query.signals(index))
+    for at in (block + 1) * block_size..min((block + 2) * block_size, result_count) {
+      judged.prefetch(query.signals(listed[at]))
     }
 
     // The last block is filled up by repeating the last result.
     results = arrays.map([0, 1, 2, 3], slot => {
-      query.signals(min(block * block_size + slot, result_count - 1))[..batch.rows.size]
+      query.signals(listed[min(block * block_size + slot, result_count - 1)])[..batch.rows.size]
     })
 
     scores = score_block(results, batch.rows)
     for slot in 0..block_size {
-      index = block * block_size + slot
+      at = block * block_size + slot
 
       // In a long list, most results enter no lane's top ten.
-      if index < result_count and any_greater(scores[slot], top_scores[top_size - 1]) {
-        insert(edit top_scores, edit indexes, scores[slot], u32(index))
+      if at < result_count and any_greater(scores[slot], top_scores[top_size - 1]) {
+        insert(edit top_scores, edit indexes, scores[slot], listed[at])
       }
     }
   }

@@ -21,7 +21,7 @@ test "a step suits its signal's units, and leaves a signal that never varies alo
 test "proposals stay in range, so that scores stay finite" (seed: Int, kind: Values) {
   var rng = random.new(seed)
   query = draw_query(edit rng, "tea", kind, 2, 4)
-  var proposer = Proposer.new(spreads.within([judged.check(query, 4)], 4), seed)
+  var proposer = Proposer.new(spreads.survey([judged.check(query, 4)], 4).spreads, seed)
   var weights = draw_values(edit rng, :extreme, 4)
   for _ in 0..20 {
     moved = [proposer.move_all(weights), proposer.move_one(weights)]

@@ -8,13 +8,13 @@ test "differences between queries don't count" {
     query_of("empty", []),
     query_of("jam", [([4.0e6, 4.0, 7.0], 0), ([6.0e6, 6.0, 7.0], 0)]),
   ]
-  expect within(judged.check_all(queries, 3), 3) == [1.0e6, 1.0, 0.0]
+  expect survey(judged.check_all(queries, 3), 3).spreads == [1.0e6, 1.0, 0.0]
 }
 
 test "every spread is the plain one, to the last bit" (seed: Int, kind: Values, shape: u8) {
   var rng = random.new(seed)
   signal_count = shape % 45
   queries = List.filled_by(3, at => draw_query(edit rng, "q{at}", kind, at * 11, signal_count))
-  expect within(judged.check_all(queries, signal_count), signal_count)
+  expect survey(judged.check_all(queries, signal_count), signal_count).spreads
     == List.filled_by(signal_count, signal => plain_search.spread_of(queries, signal))
 }

@@ -46,7 +46,7 @@ fn add_query(edit outcomes: [Outcome], query: JudgedQuery, batches: [Batch]) {
   }
 }
 
-pub fn Outcome.add(edit self, other: Outcome) {
+fn Outcome.add(edit self, other: Outcome) {
   @displaced_count += other.displaced_count
   @total += other.total
 }

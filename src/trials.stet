@@ -2,23 +2,26 @@
 
 import ./input { Weights }
 import ./judged { JudgedQuery }
+import ./screening { Screen }
+import ./spreads { Survey }
 import ./sweep { Outcome }
 
 // Some weights, and how they did on the training queries.
 pub data Trial { weights: Weights, outcome: Outcome }
 
-// The training queries, divided by whether they have a protected result.
-pub type Judge { guarded: List<JudgedQuery>, unguarded: List<JudgedQuery> }
+// `guarded` has the training queries with a protected result, and `screen` has them all.
+pub type Judge { guarded: List<JudgedQuery>, screen: Screen }
 
-pub fn Judge.new(training: [JudgedQuery]) -> Judge {
+pub fn Judge.new(training: [JudgedQuery], survey: Survey) -> Judge {
   Judge {
     guarded: training.filter(query => not query.protected.is_empty()),
-    unguarded: training.filter(query => query.protected.is_empty()),
+    screen: Screen.new(training, survey),
   }
 }
 
-// Returns the `count` best trials, with the best first. Of two that tie, the earlier set wins.
-pub fn Judge.best_trials(self, weight_sets: [Weights], count: Size) -> List<Trial> {
+// Returns the `count` best trials, with the best first. Of two that tie, the earlier set wins. It's
+// fastest if most of the sets are near `center`.
+pub fn Judge.best_trials(self, center: [F32], weight_sets: [Weights], count: Size) -> List<Trial> {
   require 1 <= count <= weight_sets.size
 
   // A set that displaces more results than `count` others do can't be among the best, whatever its
@@ -32,8 +35,8 @@ pub fn Judge.best_trials(self, weight_sets: [Weights], count: Size) -> List<Tria
     }
   }
 
-  late = sweep.sweep(@unguarded, trials.map(trial => trial.weights))
-  for at, outcome in late { trials[at].outcome.add(outcome) }
+  totals = @screen.totals(center, trials.map(trial => trial.weights))
+  for at, total in totals { trials[at].outcome.total = total }
   trials.sort_with((a, b) => a.outcome.beats(b.outcome))
   trials.truncate(count)
   trials

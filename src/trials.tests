@@ -17,6 +17,8 @@ test "sets that displace a result fill up the best, fewest displaced and then hi
   ]
   checked = judged.check_all(queries, 3)
   count = each(1..=5)
-  best = Judge.new(checked).best_trials([4, 2, 3, 1, 0].map(at => ranked[at]), count)
+  survey = spreads.survey(checked, 3)
+  best =
+    Judge.new(checked, survey).best_trials(ranked[0], [4, 2, 3, 1, 0].map(at => ranked[at]), count)
   expect best.map(trial => trial.weights) == ranked[..count]
 }

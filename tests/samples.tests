@@ -5,7 +5,7 @@ import ranksweep { Candidate, Grade, Ndcg, Placement, Query, Weights }
 import ./plain
 
 // The kinds of number that ranking could get wrong.
-pub type Values = often_tied | smooth | rounded | extreme
+pub type Values = often_tied | smooth | rounded | extreme | crowded | underflowing | uneven
 
 const extremes: [F32; 8] = [1.0e15, -1.0e15, 0.0, -0.0, 1.0e-30, -1.0e-30, 1.0e-44, 1.0]
 
@@ -15,6 +15,21 @@ pub fn draw_values(edit rng: Rng, kind: Values, count: Size) -> Weights {
     :smooth => F32(rng.normal())
     :rounded => F32(rng.between(1, 3)) / 10.0  // Whether sums of these tie depends on rounding.
     :extreme => extremes[rng.below(extremes.size)]
+    :crowded => F32(1.0 + 1.0e-6 * rng.normal())  // These differ by about as much as sums round.
+    :underflowing => F32(4.0e-23 * rng.normal())  // Their products have only a bit or two.
+    :uneven => F32(rng.normal() * F64(10).powi(rng.between(-4, 4)))
+  })
+}
+
+// Sets of weights from far off to a few bits away. Some move one weight, and some all of them.
+pub fn draw_around(edit rng: Rng, anchor: [F32], count: Size) -> List<Weights> {
+  List.filled_by(count, _ => {
+    share = F64(10).powi(rng.between(-7, 0))
+    only = rng.below(2 * anchor.size)
+    List.filled_by(anchor.size, signal => {
+      moves = only >= anchor.size or only == signal
+      F32(anchor[signal] * (if moves { 1.0 - 2.0 * share * rng.float() } else { 1.0 }))
+    })
   })
 }
 

@@ -1,0 +1,95 @@
+// Adds up the NDCG of many sets of weights that lie around one anchor, and only reads the signals
+// of the results on each query's shortlist.
+
+import parallel
+import cpu/simd512
+import sorted/numbers
+import ./input { Weights }
+import ./judged { JudgedQuery }
+import ./lanes { Batch, lane_count, top_size }
+import ./quality { Ndcg }
+import ./shortlist { Anchor, Estimates, Offsets }
+import ./sketch { Sketch }
+import ./spreads { Survey }
+
+// Enough parts to keep every core busy when queries differ in size.
+const part_count = 128
+
+// A query with no more results than a top ten has no sketch.
+type Entry { query: read JudgedQuery, ideal: Int, sketch: Sketch? }
+
+pub type Screen { entries: List<Entry>, survey: read Survey }
+
+// `survey` has to cover the queries.
+pub fn Screen.new(queries: [JudgedQuery], survey: Survey) -> Screen {
+  factors = sketch.factors(survey)
+  var entries = parallel.filled_by(queries.size, at => {
+    query = queries[at]
+    ideal = quality.ideal_gain(query.grades)
+    is_long = ideal > 0 and query.size() > top_size
+    Entry { query, ideal, sketch: if is_long { Sketch.new(query, factors) } else { none } }
+  })
+
+  // With nothing relevant, every set's NDCG is 0.
+  entries.retain(entry => entry.ideal > 0)
+  Screen { entries, survey }
+}
+
+// Up to `lane_count` sets, in the forms that the shortlist and the ranking need.
+type Team { offsets: Offsets, batch: Batch }
+
+// Returns each set's total NDCG. Any anchor gives the same totals, but a near one is faster.
+pub fn Screen.totals(self, anchor_weights: [F32], weight_sets: [Weights]) -> List<Ndcg> {
+  anchor = Anchor.new(anchor_weights, weight_sets, @survey)
+  order = team_order(anchor, weight_sets)
+  teams = order.map(at => weight_sets[at]).chunks(lane_count).map(sets => {
+    Team { offsets: Offsets.new(anchor, sets), batch: Batch.new(sets) }
+  })
+
+  parts = @entries.chunks(max(@entries.size.ceil_div(part_count), 1)).list()
+  var totals = List.filled(weight_sets.size, Ndcg.units(0))
+  for part in parallel.map(parts, entries => add_up(entries, anchor, teams)) {
+    for place, at in order {
+      totals[at] += Ndcg.units(part[place / lane_count][place % lane_count])
+    }
+  }
+
+  totals
+}
+
+// A team's work depends on its farthest set, and on how many signals its sets move. So the sets
+// that move many come first, from far to near, and then those that move one, from near to far.
+fn team_order(anchor: Anchor, weight_sets: [Weights]) -> List<Int> {
+  keys = weight_sets.map(weights => {
+    offset = anchor.offset(weights)
+    squares = offset.sum(part => part * part)
+    if offset.count(part => part != 0.0) <= 1 { squares } else { -squares }
+  })
+
+  List.filled_by(weight_sets.size, at => at).sorted_by(at => keys[at])
+}
+
+// Returns each lane's total, in units of an Ndcg.
+simd fn add_up(entries: [Entry], anchor: Anchor, teams: [Team]) -> List<[Int; lane_count]> {
+  simd512.enable()
+  var totals = List.filled(teams.size, [0; lane_count])
+  var estimates = Estimates.new(), shortlist = List<u32>()
+  for entry in entries {
+    if entry.sketch is some(sketch) { estimates.update(sketch, anchor) }
+    for at, team in teams {
+      if entry.sketch is some(sketch) {
+        estimates.list(sketch, team.offsets, edit shortlist)
+        numbers.sort_u32s(edit shortlist)
+      } else {
+        shortlist = List.filled_by(entry.query.size(), index => u32(index))
+      }
+
+      tops = lanes.rank_among(entry.query, shortlist, team.batch)
+      for lane in 0..team.batch.size {
+        totals[at][lane] += quality.ndcg(entry.query, entry.ideal, tops, lane).units
+      }
+    }
+  }
+
+  totals
+}

@@ -1,0 +1,353 @@
+// Works out from a query's sketch which of its results could reach a top ten.
+//
+// The sets of weights in a sweep lie around one *anchor*. Each result's score under the anchor is
+// estimated once, and each lane then estimates how far its own set moves that score. Every estimate
+// comes with a bound on its error, since a dot product is at most the product of the two lengths. A
+// result is only left out if, in every lane, ten others are sure to score strictly more.
+
+import masks
+import cpu/simd512
+import ./input { Weights }
+import ./lanes { lane_count, top_size }
+import ./sketch { Codes, Sketch, group_size, most_steps, zero_code }
+import ./spreads { Survey }
+import ./vectors { Row, at_least, larger, smaller, width }
+
+// The lanes estimate this many results together, so that their sums don't wait for each other.
+const block_size = 8
+
+// The search for the tenth best estimate halves its range at most this often. Stopping short only
+// makes a shortlist longer.
+const most_halvings = 12
+
+// Weights in the sketch's units, rounded to whole multiples of `step`. `length` is at least the
+// length of the real weights and of the rounded ones, and `blur` at least the distance between
+// them.
+data Rounded { multiples: List<i8>, step: F64, length: F64, blur: F64 }
+
+fn round(weights: [F64]) -> Rounded {
+  // A sum of products with codes has to fit in an i32.
+  limit = min(127, Int(i32.max_value()) / (255 * weights.size))
+  peak = weights.map(F64.abs).max() else 0.0
+  step = if peak == 0.0 { 1.0 } else { peak / F64(max(limit, 1)) }
+  var multiples = List.filled(weights.size.round_up(group_size), i8(0))
+  var squares = 0.0, errors = 0.0
+  for signal, weight in weights {
+    multiples[signal] = i8((weight / step).round_half_even().to_int_clamped(-limit, limit))
+    squares += weight.powi(2)
+    errors += (weight - step * F64(multiples[signal])).powi(2)
+  }
+
+  // The extra share covers the rounding of all the F32s that an estimate is worked out in.
+  length = squares.sqrt() + errors.sqrt()
+  Rounded { multiples, step, length, blur: errors.sqrt() + 1.0e-5 * length }
+}
+
+// What the codes' offset adds to a sum of products.
+fn Rounded.bias(self) -> i32 { i32(zero_code * @multiples.sum(multiple => Int(multiple))) }
+
+pub type Anchor {
+  // The anchor is rounded twice, the second time for what the first left over.
+  coarse: List<[i8; group_size]>,
+  fine: List<[i8; group_size]>,
+  biases: (i32, i32),
+  steps: (F32, F32),
+  length: F32,
+  blur: F32,
+
+  // How far rounding can move a real score, under any of the sweep's sets.
+  rounding: F32,
+
+  // The anchor itself, and what puts each weight in the sketch's units.
+  weights: Weights,
+  scales: List<F64>,
+}
+
+pub fn Anchor.new(weights: [F32], weight_sets: [Weights], survey: Survey) -> Anchor {
+  var reach = weights.map(weight => F64(weight.abs()))
+  for set in weight_sets {
+    for signal, weight in set { reach[signal] = max(reach[signal], weight.abs()) }
+  }
+
+  // Dividing by the largest weight keeps every estimate well inside an F32's range.
+  var scales =
+    sketch.factors(survey).map(factor => if factor == 0.0 { 0.0 } else { 1.0 / F64(factor) })
+  largest = List.filled_by(scales.size, signal => reach[signal] * scales[signal]).max() else 0.0
+  unit = if largest == 0.0 { 1.0 } else { largest }
+  for edit scale in scales { scale /= unit }
+
+  scaled = List.filled_by(scales.size, signal => weights[signal] * scales[signal])
+  coarse = round(scaled)
+  fine =
+    round(List.filled_by(scaled.size, at => scaled[at] - coarse.step * F64(coarse.multiples[at])))
+  magnitude = List.filled_by(reach.size, signal => reach[signal] * survey.peaks[signal]).sum()
+  rounding = (lanes.rounding_share(reach.size + 1) * magnitude + lanes.underflow(reach.size)) / unit
+  Anchor {
+    coarse: groups_of(coarse.multiples),
+    fine: groups_of(fine.multiples),
+    biases: (coarse.bias(), fine.bias()),
+    steps: (F32(coarse.step), F32(fine.step)),
+    length: F32(coarse.length + fine.length),
+    blur: F32(fine.blur + 1.0e-5 * coarse.length),
+
+    // 1e30 already outweighs any estimate, and 1e-25 covers those that underflow.
+    rounding: F32(min(rounding, 1.0e30) + 1.0e-25),
+    weights,
+    scales,
+  }
+}
+
+fn groups_of(multiples: [i8]) -> List<[i8; group_size]> {
+  multiples.chunks(group_size).map(group => [group[0], group[1], group[2], group[3]])
+}
+
+// How far a set is from the anchor, in the sketch's units.
+pub fn Anchor.offset(self, weights: [F32]) -> List<F64> {
+  List.filled_by(
+    weights.size,
+    signal => (F64(weights[signal]) - @weights[signal]) * @scales[signal],
+  )
+}
+
+// Every lane's offset for one group of signals.
+type Term { group: Size, multiples: [i8; lane_count * group_size] }
+
+// A batch's offsets from the anchor. Unused lanes repeat the first.
+pub type Offsets {
+  // Groups in which no lane differs from the anchor are left out.
+  terms: List<Term>,
+  biases: [i32; lane_count],
+  steps: Row,
+  lengths: Row,
+  blurs: Row,
+
+  // The longest offset, measured straight and as the sum of its parts.
+  longest: F32,
+  longest_path: F32,
+}
+
+pub fn Offsets.new(anchor: Anchor, weight_sets: [Weights]) -> Offsets {
+  require 1 <= weight_sets.size <= lane_count
+
+  var terms = List.filled_by(anchor.coarse.size, group => Term {
+    group,
+    multiples: [0; lane_count * group_size],
+  })
+
+  var biases = [i32(0); lane_count]
+  var steps = [F32(0); lane_count]
+  var lengths = copy steps
+  var blurs = copy steps
+  var longest_path = 0.0
+  for lane in 0..lane_count {
+    offset = anchor.offset(weight_sets[if lane < weight_sets.size { lane } else { 0 }])
+    rounded = round(offset)
+    for signal, multiple in rounded.multiples {
+      terms[signal / group_size].multiples[lane * group_size + signal % group_size] = multiple
+    }
+
+    (biases[lane], steps[lane]) = (rounded.bias(), F32(rounded.step))
+    (lengths[lane], blurs[lane]) = (F32(rounded.length), F32(rounded.blur))
+    longest_path = max(longest_path, offset.sum(F64.abs))
+  }
+
+  terms.retain(term => term.multiples.any(multiple => multiple != 0))
+  longest = 1.001 * vectors.highest(lengths)
+  Offsets { terms, biases, steps, lengths, blurs, longest, longest_path: F32(1.001 * longest_path) }
+}
+
+// What one query's results score under the anchor. It's reused from query to query.
+pub type Estimates {
+  lows: List<Row> = [],
+  highs: List<Row> = [],
+
+  // Ten results that are about the best. The others' `highs` say whether they can pass these.
+  leaders: [u32; top_size] = [0; top_size],
+  rivals: List<u32> = [],
+}
+
+pub fn Estimates.new() -> Estimates { Estimates {} }
+
+pub simd fn Estimates.update(edit self, sketch: Sketch, anchor: Anchor) {
+  require sketch.size >= top_size
+
+  simd512.enable()
+  part_count = sketch.steps.size
+  @lows.grow_to(part_count, [0; width])
+  @highs.grow_to(part_count, [0; width])
+  @rivals.grow_to(sketch.size + block_size, 0)
+  var floors = [F32.infinity(); width], ceilings = [-F32.infinity(); width]
+  for part in 0..part_count {
+    var coarse = [i32(0); width], fine = [i32(0); width]
+    for group in 0..anchor.coarse.size {
+      codes = sketch.codes[group * sketch.size + part * width..][..width]
+      (coarse_group, fine_group) = (anchor.coarse[group], anchor.fine[group])
+      for lane in 0..width {
+        coarse[lane] = coarse[lane] +% dot(codes[lane], coarse_group)
+        fine[lane] = fine[lane] +% dot(codes[lane], fine_group)
+      }
+    }
+
+    (steps, lengths) = (sketch.steps[part], sketch.lengths[part])
+    var lows = [F32(0); width], highs = [F32(0); width]
+    for lane in 0..width {
+      estimate = steps[lane] * (
+        F32(coarse[lane] -% anchor.biases.0) * anchor.steps.0
+          + F32(fine[lane] -% anchor.biases.1) * anchor.steps.1
+      )
+      error =
+        anchor.length * sketch.blur * steps[lane] + anchor.blur * lengths[lane] + anchor.rounding
+      is_padding = steps[lane] == 0.0
+      lows[lane] = if is_padding { -F32.infinity() } else { estimate - error }
+      highs[lane] = if is_padding { -F32.infinity() } else { estimate + error }
+      floors[lane] = smaller(floors[lane], if is_padding { F32.infinity() } else { lows[lane] })
+      ceilings[lane] = larger(ceilings[lane], lows[lane])
+    }
+
+    (@lows[part], @highs[part]) = (lows, highs)
+  }
+
+  cut = [tenth_best(@lows[..part_count], vectors.lowest(floors), vectors.highest(ceilings)); width]
+  _ = select(edit @rivals, part_count, part => at_least(@lows[part], cut))
+  @leaders.copy_from(@rivals[..top_size])
+  for leader in @leaders { @highs[leader / width][leader % width] = -F32.infinity() }
+}
+
+inline fn dot(codes: Codes, multiples: [i8; group_size]) -> i32 {
+  i32(codes[0]) * i32(multiples[0])
+    + i32(codes[1]) * i32(multiples[1])
+    + i32(codes[2]) * i32(multiples[2])
+    + i32(codes[3]) * i32(multiples[3])
+}
+
+// Returns a value that ten of the values reach, and usually no more.
+inline fn tenth_best(values: [Row], lowest: F32, highest: F32) -> F32 {
+  var low = copy lowest, high = copy highest
+  for _ in 0..most_halvings {
+    middle = 0.5 * (low + high)
+    var count = 0
+    for row in values { count += at_least(row, [middle; width]).count_ones() }
+    (low, high) =
+      (if count >= top_size { middle } else { low }, if count >= top_size { high } else { middle })
+    if count == top_size { break }
+  }
+
+  low
+}
+
+// Lists the results whose bits are set in their part's mask, and returns how many there are.
+inline fn select(edit indexes: [u32], part_count: Size, mask_of: fn(Int) -> u32) -> Size {
+  var count = 0
+  for first in 0..part_count by 4 {
+    var mask: u64 = 0
+    for part in first..min(first + 4, part_count) {
+      mask |= u64(mask_of(part)) << ((part - first) * width)
+    }
+
+    while mask != 0 {
+      indexes[count] = u32(first * width + masks.first_set_bit(mask))
+      count += 1
+      mask = masks.clear_first_set_bit(mask)
+    }
+  }
+
+  count
+}
+
+// Sets `shortlist` to the indexes of all the results that could be in some lane's top ten.
+pub simd fn Estimates.list(edit self, sketch: Sketch, offsets: Offsets, edit shortlist: List<u32>) {
+  simd512.enable()
+
+  // In each lane, all ten leaders score at least this much.
+  var bar = [F32.infinity(); lane_count]
+  leader_sums = sums_of(sketch, offsets, @leaders)
+  for slot in 0..top_size {
+    index = @leaders[slot]
+    low = @lows[index / width][index % width]
+    scores = shifted(low, leader_sums[slot], sketch, index, offsets, -1.0)
+    for lane in 0..lane_count { bar[lane] = smaller(bar[lane], scores[lane]) }
+  }
+
+  // Most results would fall short even if an offset pointed straight at them.
+  lowest_bar = [vectors.lowest(bar); width]
+  rival_count = select(edit @rivals, sketch.steps.size, part => {
+    var bounds = copy @highs[part]
+    for lane in 0..width {
+      bounds[lane] += smaller(
+        offsets.longest * sketch.lengths[part][lane],
+        offsets.longest_path * most_steps * sketch.steps[part][lane],
+      )
+    }
+
+    at_least(bounds, lowest_bar)
+  })
+
+  var kept = 0
+  @rivals[rival_count..][..block_size].fill(0)
+  for first in 0..rival_count by block_size {
+    var block = [u32(0); block_size]
+    block.copy_from(@rivals[first..][..block_size])
+    sums = sums_of(sketch, offsets, block)
+    for slot in 0..block_size {
+      index = block[slot]
+      high = @highs[index / width][index % width]
+      scores = shifted(high, sums[slot], sketch, index, offsets, 1.0)
+      @rivals[kept] = index
+      kept += Int((at_least(scores, bar) != 0) & (first + slot < rival_count))
+    }
+  }
+
+  shortlist.clear()
+  shortlist.extend(@leaders)
+  shortlist.extend(@rivals[..kept])
+}
+
+// Multiplies some results' codes by every lane's offset.
+inline fn sums_of<count>(
+  sketch: Sketch,
+  offsets: Offsets,
+  indexes: [u32; count],
+) -> [[i32; lane_count]; count] {
+  size = sketch.size
+  for slot in 0..count {
+    if indexes[slot] >= size { panic("an index is of one of the sketch's results") }
+  }
+
+  var sums = [[i32(0); lane_count]; count]
+  for term in offsets.terms {
+    column = sketch.codes[term.group * size..][..size]
+    multiples = term.multiples
+    for slot in 0..count {
+      codes = column[indexes[slot]]
+      for lane in 0..lane_count {
+        at = lane * group_size
+        sums[slot][lane] = sums[slot][lane]
+          +% dot(codes, [multiples[at], multiples[at + 1], multiples[at + 2], multiples[at + 3]])
+      }
+    }
+  }
+
+  sums
+}
+
+// Moves a bound on a result's score from the anchor to each lane. `side` is 1 for an upper bound,
+// and -1 for a lower one.
+inline fn shifted(
+  bound: F32,
+  sums: [i32; lane_count],
+  sketch: Sketch,
+  index: u32,
+  offsets: Offsets,
+  side: F32,
+) -> Row {
+  step = sketch.steps[index / width][index % width]
+  length = sketch.lengths[index / width][index % width]
+  var bounds = [F32(0); lane_count]
+  for lane in 0..lane_count {
+    steps = F32(sums[lane] -% offsets.biases[lane])
+      .mul_add(offsets.steps[lane], side * sketch.blur * offsets.lengths[lane])
+    bounds[lane] = steps.mul_add(step, (side * offsets.blurs[lane]).mul_add(length, bound))
+  }
+
+  bounds
+}

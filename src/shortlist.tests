@@ -1,0 +1,41 @@
+import random
+import /src/bench/web
+import /src/input { Query }
+import /src/judged
+import /tests/plain
+import /tests/samples { Values, draw_around, draw_query, draw_values }
+
+// Returns the shortlist as result numbers.
+fn shortlist_of(query: Query, weights: Weights, weight_sets: [Weights]) -> List<Int> {
+  checked = judged.check(query, weights.size)
+  survey = spreads.survey([checked], weights.size)
+  rough = Sketch.new(checked, sketch.factors(survey))
+  anchor = Anchor.new(weights, weight_sets, survey)
+  var estimates = Estimates.new(), indexes = List<u32>()
+  estimates.update(rough, anchor)
+  estimates.list(rough, Offsets.new(anchor, weight_sets), edit indexes)
+  indexes.map(index => checked.number(index))
+}
+
+test "a shortlist has every lane's top ten" (seed: Int, kind: Values, weight_kind: Values) {
+  var rng = random.new(seed)
+  (size, signal_count, set_count) = (rng.between(10, 90), rng.between(1, 9), rng.between(1, 16))
+  query = draw_query(edit rng, "tea", kind, size, signal_count)
+  anchor = draw_values(edit rng, weight_kind, signal_count)
+  weight_sets = draw_around(edit rng, anchor, set_count)
+  listed = shortlist_of(query, anchor, weight_sets)
+  expect Set.of(listed).size == listed.size
+  for weights in weight_sets {
+    expect plain.top_ten(query, weights).all(top => listed.has(top))
+  }
+}
+
+test "it has few others, if the sets are near the anchor" {
+  var rng = random.new(1)
+  start = web.start()
+  weight_sets =
+    List.filled_by(16, _ => start.map(weight => weight * F32(1.0 + 0.05 * rng.normal())))
+  for query in web.queries(1, 6, none, 0.0) {
+    expect shortlist_of(query, start, weight_sets).size <= 24
+  }
+}

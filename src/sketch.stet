@@ -1,0 +1,123 @@
+// Keeps a rough copy of a query's signals, at one byte each. It's enough to show that most results
+// are too far down to reach a top ten, so that their real signals needn't be read.
+//
+// A result's *position* is its signals less the query's means, in units of each signal's spread.
+// Weights in the same units give scores that differ from the real ones by one constant for the
+// whole query, and so rank alike.
+
+import cpu/simd512
+import ./judged { JudgedQuery }
+import ./spreads { Survey }
+import ./vectors { Row, width }
+
+// Four signals of one result, which one instruction multiplies and adds up.
+pub const group_size = 4
+pub type Codes = [u8; group_size]
+
+// A code stands for `code - zero_code` steps, which is at most `most_steps` either way.
+pub const zero_code = 128
+pub const most_steps = 127
+
+pub type Sketch {
+  pub readonly size: Size,
+
+  // A column of `size` items for each group of signals, and then a vector's worth of padding.
+  pub readonly codes: List<Codes>,
+
+  // The size of each result's steps, and at least the length of its position. Padded with zeros.
+  pub readonly steps: List<Row>,
+  pub readonly lengths: List<Row>,
+
+  // No result's codes are more than this many of its steps away from its position.
+  pub readonly blur: F32,
+}
+
+// What each signal is multiplied by, to put it in units of its spread. Any factor would give true
+// bounds, so a tiny spread's can be cut to what an F32 holds.
+pub fn factors(survey: Survey) -> List<F32> {
+  survey.spreads.map(spread => if spread == 0.0 { 0.0 } else { F32(min(1.0 / spread, 1.0e30)) })
+}
+
+pub simd fn Sketch.new(query: JudgedQuery, factors: [F32]) -> Sketch {
+  require query.size() > 0
+
+  simd512.enable()
+  (size, signal_count) = (query.size(), factors.size)
+  group_count = signal_count.ceil_div(group_size)
+  means = means_of(query)
+  var codes = List.filled(group_count * size + width, [u8(zero_code); group_size])
+  var steps = List.filled(size.ceil_div(width), [F32(0); width]), lengths = copy steps
+  var position = List.filled(signal_count.round_up(width), F32(0))
+  var bytes = List.filled(position.size, u8(0)), blur = F32(0)
+
+  // These cover the rounding of the F32s below.
+  margin = F32(0.001 * F64(signal_count).sqrt())
+  growth = F32(1.001 + F64(signal_count) * 1.0e-7)
+  for index in 0..size {
+    locate(edit position[..signal_count], query.signals(index), means, factors)
+    step = max(peak_of(position), 1.0e-6) / most_steps
+    (squares, errors) = encode(edit bytes, position, 1.0 / step)
+    steps[index / width][index % width] = step
+    lengths[index / width][index % width] = (squares.sqrt() * growth + margin) * step
+    blur = max(blur, errors.sqrt() * growth + margin)
+    for group in 0..group_count {
+      codes[group * size + index].copy_from(bytes[group * group_size..][..group_size])
+    }
+  }
+
+  Sketch { size, codes, steps, lengths, blur }
+}
+
+// Measuring from the first result keeps a large value that never varies from blurring the mean.
+inline fn means_of(query: JudgedQuery) -> List<F32> {
+  first = query.signals(0)
+  var sums = List.filled(first.size, F32(0))
+  for index in 1..query.size() {
+    if index + 6 < query.size() { judged.prefetch(query.signals(index + 6)) }
+    signals = query.signals(index)[..first.size]
+    for signal in 0..first.size { sums[signal] += signals[signal] - first[signal] }
+  }
+
+  for signal, edit sum in sums { sum = first[signal] + sum / F32(query.size()) }
+  sums
+}
+
+inline fn locate(edit position: [F32], signals: [F32], means: [F32], factors: [F32]) {
+  require signals.size == position.size, means.size == position.size, factors.size == position.size
+
+  for signal in 0..position.size {
+    position[signal] = (signals[signal] - means[signal]) * factors[signal]
+  }
+}
+
+inline fn peak_of(position: [F32]) -> F32 {
+  var peaks = [F32(0); width]
+  for part in 0..position.size / width {
+    values = position[part * width..][..width]
+    for lane in 0..width {
+      peaks[lane] = vectors.larger(peaks[lane], values[lane].abs())
+    }
+  }
+
+  vectors.highest(peaks)
+}
+
+// Returns the sums of the squares of the position and of its codes' errors, both in steps.
+inline fn encode(edit bytes: [u8], position: [F32], steps_per_unit: F32) -> (F32, F32) {
+  require bytes.size == position.size
+
+  var squares = [F32(0); width], errors = [F32(0); width]
+  for part in 0..position.size / width {
+    values = position[part * width..][..width]
+    edit part_bytes = bytes[part * width..][..width]
+    for lane in 0..width {
+      exact = values[lane] * steps_per_unit
+      rounded = exact.round_half_even()
+      part_bytes[lane] = u8(rounded.to_int_clamped(-most_steps, most_steps) + zero_code)
+      squares[lane] = exact.mul_add(exact, squares[lane])
+      errors[lane] = (exact - rounded).mul_add(exact - rounded, errors[lane])
+    }
+  }
+
+  (vectors.total(squares), vectors.total(errors))
+}

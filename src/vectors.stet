@@ -1,0 +1,37 @@
+// Small helpers for vector code.
+
+// One AVX-512 vector of F32s, or two of AVX2's.
+pub const width = 16
+pub type Row = [F32; width]
+
+// Unlike `max` and `min`, these don't look for NaNs, so each is one instruction.
+pub inline fn larger(a: F32, b: F32) -> F32 {
+  if a > b { a } else { b }
+}
+
+pub inline fn smaller(a: F32, b: F32) -> F32 {
+  if a < b { a } else { b }
+}
+
+pub inline fn highest(row: Row) -> F32 { combine(row, larger) }
+pub inline fn lowest(row: Row) -> F32 { combine(row, smaller) }
+
+// Each value goes through four additions.
+pub inline fn total(row: Row) -> F32 { combine(row, (a, b) => a + b) }
+
+inline fn combine(row: Row, join: fn(F32, F32) -> F32) -> F32 {
+  var eight = [F32(0); 8], four = [F32(0); 4]
+  for lane in 0..8 { eight[lane] = join(row[lane], row[lane + 8]) }
+  for lane in 0..4 { four[lane] = join(eight[lane], eight[lane + 4]) }
+  join(join(four[0], four[2]), join(four[1], four[3]))
+}
+
+// Has a bit for each lane in which `left` is at least `right`.
+pub inline fn at_least(left: Row, right: Row) -> u32 {
+  var mask: u32 = 0
+  for lane in 0..width {
+    mask |= if left[lane] >= right[lane] { u32(1) << lane } else { 0 }
+  }
+
+  mask
+}
