@@ -37,6 +37,19 @@ pub fn Batch.new(weight_sets: [Weights]) -> Batch {
   Batch { rows, size: weight_sets.size }
 }
 
+// Two results' scores in one lane.
+pub fn Batch.score_pair(self, lane: Int, first: [F32], second: [F32]) -> (F32, F32) {
+  require 0 <= lane < lane_count, first.size == @rows.size, second.size == @rows.size
+
+  var first_score = F32(0), second_score = F32(0)
+  for signal, weights in @rows {
+    first_score += weights[lane] * first[signal]
+    second_score += weights[lane] * second[signal]
+  }
+
+  (first_score, second_score)
+}
+
 // The index of the result that a lane has in a place, where place 0 is the best.
 pub fn TopTens.index_at(self, lane: Int, place: Int) -> Size {
   require 0 <= lane < lane_count, 0 <= place < @size

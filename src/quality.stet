@@ -2,7 +2,7 @@
 // integers, so that a total doesn't depend on how its queries were divided among cores.
 
 import ./input { Grade }
-import ./lanes { TopTens, top_size }
+import ./lanes { TopTens, lane_count, top_size }
 import ./judged { JudgedQuery }
 
 // A top ten's is 1 if it has the best grades in the best order, and 0 if it has nothing relevant.
@@ -11,9 +11,12 @@ pub type Ndcg = Decimal(9)
 const perfect: Ndcg = 1
 
 // A million times 1 / log2(position + 1).
-const discounts: [Int; top_size] = [
+pub const discounts: [u32; top_size] = [
   1_000_000, 630_930, 500_000, 430_677, 386_853, 356_207, 333_333, 315_465, 301_030, 289_065,
 ]
+
+// The discounted gain of each lane's top ten.
+pub type Gains = [u32; lane_count]
 
 // The discounted gain of the best possible top ten.
 pub fn ideal_gain(grades: [Grade]) -> Int {
@@ -26,16 +29,37 @@ pub fn ideal_gain(grades: [Grade]) -> Int {
   gain
 }
 
-// `ideal` is the query's `ideal_gain`, which all lanes share.
-pub fn ndcg(query: JudgedQuery, ideal: Int, tops: TopTens, lane: Int) -> Ndcg {
-  if ideal == 0 { return 0 }
-
-  var gain = 0
+pub fn gain(query: JudgedQuery, tops: TopTens, lane: Int) -> u32 {
+  var sum: u32 = 0
   for place in 0..tops.size {
-    gain += discounts[place] * query.grades[tops.index_at(lane, place)]
+    sum += discounts[place] * query.grades[tops.index_at(lane, place)]
   }
 
-  Ndcg.units(gain * perfect.units / ideal)
+  sum
+}
+
+// `ideal` is the query's `ideal_gain`, which all lanes share.
+pub fn ndcg(query: JudgedQuery, ideal: Int, tops: TopTens, lane: Int) -> Ndcg {
+  if ideal == 0 {
+    0
+  } else {
+    Ndcg.units(Int(gain(query, tops, lane)) * perfect.units / ideal)
+  }
+}
+
+// Adds each lane's `ndcg`, in units, to its total. Vectors can't divide integers, so this takes the
+// nearest quotient in F64s, and then rounds it down by the sign of its remainder. That's exact,
+// since a gain has 31 bits, a billion is 21 bits and a power of two, and the remainder is fused.
+pub inline fn add_ndcgs(edit totals: [Int; lane_count], gains: Gains, ideal: Int) {
+  require ideal > 0
+
+  inverse = 1.0 / F64(ideal)
+  for lane in 0..lane_count {
+    scaled = F64(gains[lane]) * F64(perfect.units)
+    nearest = (scaled * inverse).round_half_even()
+    is_over = nearest.mul_add(-F64(ideal), scaled) < 0.0
+    totals[lane] += (if is_over { nearest - 1.0 } else { nearest }).to_int_clamped(0, perfect.units)
+  }
 }
 
 // The mean of no queries is 0.

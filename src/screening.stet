@@ -1,13 +1,15 @@
 // Adds up the NDCG of many sets of weights that lie around one anchor, and only reads the signals
 // of the results on each query's shortlist.
 
+import hint
 import parallel
 import cpu/simd512
 import sorted/numbers
+import ./fused { Finals, Shifts }
 import ./input { Weights }
 import ./judged { JudgedQuery }
 import ./lanes { Batch, lane_count, top_size }
-import ./quality { Ndcg }
+import ./quality { Gains, Ndcg }
 import ./shortlist { Anchor, Estimates, Offsets }
 import ./sketch { Sketch }
 import ./spreads { Survey }
@@ -36,14 +38,18 @@ pub fn Screen.new(queries: [JudgedQuery], survey: Survey) -> Screen {
 }
 
 // Up to `lane_count` sets, in the forms that the shortlist and the ranking need.
-type Team { offsets: Offsets, batch: Batch }
+type Team { offsets: Offsets, shifts: Shifts, batch: Batch }
 
 // Returns each set's total NDCG. Any anchor gives the same totals, but a near one is faster.
 pub fn Screen.totals(self, anchor_weights: [F32], weight_sets: [Weights]) -> List<Ndcg> {
   anchor = Anchor.new(anchor_weights, weight_sets, @survey)
   order = team_order(anchor, weight_sets)
   teams = order.map(at => weight_sets[at]).chunks(lane_count).map(sets => {
-    Team { offsets: Offsets.new(anchor, sets), batch: Batch.new(sets) }
+    Team {
+      offsets: Offsets.new(anchor, sets),
+      shifts: Shifts.new(anchor_weights, sets),
+      batch: Batch.new(sets),
+    }
   })
 
   parts = @entries.chunks(max(@entries.size.ceil_div(part_count), 1)).list()
@@ -72,24 +78,54 @@ fn team_order(anchor: Anchor, weight_sets: [Weights]) -> List<Int> {
 // Returns each lane's total, in units of an Ndcg.
 simd fn add_up(entries: [Entry], anchor: Anchor, teams: [Team]) -> List<[Int; lane_count]> {
   simd512.enable()
-  var totals = List.filled(teams.size, [0; lane_count])
-  var estimates = Estimates.new(), shortlist = List<u32>()
+  var totals = List.filled(teams.size, [0; lane_count]), estimates = Estimates.new()
+  var shortlists = List.filled(teams.size, List<u32>())
+  var finals = Finals.new(anchor.weights.size), indexes = List<u32>(), is_listed = List<Bool>()
   for entry in entries {
-    if entry.sketch is some(sketch) { estimates.update(sketch, anchor) }
-    for at, team in teams {
-      if entry.sketch is some(sketch) {
-        estimates.list(sketch, team.offsets, edit shortlist)
-        numbers.sort_u32s(edit shortlist)
-      } else {
-        shortlist = List.filled_by(entry.query.size(), index => u32(index))
+    query = entry.query
+    if entry.sketch is some(sketch) {
+      estimates.update(sketch, anchor)
+      for at, team in teams { estimates.list(sketch, team.offsets, edit shortlists[at]) }
+    } else {
+      for edit shortlist in shortlists {
+        shortlist.clear()
+        for index in 0..query.size() { shortlist.push(u32(index)) }
       }
+    }
 
-      tops = lanes.rank_among(entry.query, shortlist, team.batch)
-      for lane in 0..team.batch.size {
-        totals[at][lane] += quality.ndcg(entry.query, entry.ideal, tops, lane).units
+    is_listed.grow_to(query.size(), false)
+    indexes.clear()
+    for shortlist in shortlists {
+      for index in shortlist {
+        if not is_listed[index] {
+          is_listed[index] = true
+          indexes.push(index)
+          query.prefetch_result(index)
+        }
       }
+    }
+
+    for index in indexes {
+      is_listed[index] = false
+      judged.prefetch(query.signals(index))
+    }
+
+    finals.enter(query, indexes, anchor.weights)
+    for at, team in teams {
+      gains = finals.gains(shortlists[at], team.shifts, team.batch)
+        else exact_gains(query, shortlists[at], team.batch)
+      quality.add_ndcgs(edit totals[at], gains, entry.ideal)
     }
   }
 
   totals
+}
+
+fn exact_gains(query: JudgedQuery, take listed: List<u32>, batch: Batch) -> Gains {
+  hint.no_inline()
+  numbers.sort_u32s(edit listed)
+  tops = lanes.rank_among(query, listed, batch)
+  var gains = [u32(0); lane_count]
+  for lane in 0..batch.size { gains[lane] = quality.gain(query, tops, lane) }
+  gains
 }

@@ -5,6 +5,7 @@
 // comes with a bound on its error, since a dot product is at most the product of the two lengths. A
 // result is only left out if, in every lane, ten others are sure to score strictly more.
 
+import hint
 import masks
 import cpu/simd512
 import ./input { Weights }
@@ -59,7 +60,7 @@ pub type Anchor {
   rounding: F32,
 
   // The anchor itself, and what puts each weight in the sketch's units.
-  weights: Weights,
+  pub readonly weights: Weights,
   scales: List<F64>,
 }
 
@@ -171,6 +172,7 @@ pub fn Estimates.new() -> Estimates { Estimates {} }
 pub simd fn Estimates.update(edit self, sketch: Sketch, anchor: Anchor) {
   require sketch.size >= top_size
 
+  hint.no_inline()
   simd512.enable()
   part_count = sketch.steps.size
   @lows.grow_to(part_count, [0; width])
@@ -236,7 +238,7 @@ inline fn tenth_best(values: [Row], lowest: F32, highest: F32) -> F32 {
 }
 
 // Lists the results whose bits are set in their part's mask, and returns how many there are.
-inline fn select(edit indexes: [u32], part_count: Size, mask_of: fn(Int) -> u32) -> Size {
+inline fn select(edit indexes: [u32], part_count: Size, mask_of: fn(Int) -> u16) -> Size {
   var count = 0
   for first in 0..part_count by 4 {
     var mask: u64 = 0
@@ -256,6 +258,7 @@ inline fn select(edit indexes: [u32], part_count: Size, mask_of: fn(Int) -> u32)
 
 // Sets `shortlist` to the indexes of all the results that could be in some lane's top ten.
 pub simd fn Estimates.list(edit self, sketch: Sketch, offsets: Offsets, edit shortlist: List<u32>) {
+  hint.no_inline()
   simd512.enable()
 
   // In each lane, all ten leaders score at least this much.

@@ -27,11 +27,37 @@ inline fn combine(row: Row, join: fn(F32, F32) -> F32) -> F32 {
 }
 
 // Has a bit for each lane in which `left` is at least `right`.
-pub inline fn at_least(left: Row, right: Row) -> u32 {
-  var mask: u32 = 0
+pub inline fn at_least(left: Row, right: Row) -> u16 {
+  var mask: u16 = 0
   for lane in 0..width {
-    mask |= if left[lane] >= right[lane] { u32(1) << lane } else { 0 }
+    mask |= if left[lane] >= right[lane] { u16(1) << lane } else { 0 }
   }
 
   mask
+}
+
+// No product is rounded more than `size / width + 5` times on its way into the sum.
+pub inline fn dot(left: [F32], right: [F32]) -> F32 {
+  require left.size == right.size
+
+  var sums = [F32(0); width]
+
+  for part in 0..left.size / width {
+    (lefts, rights) = (left[part * width..][..width], right[part * width..][..width])
+    for lane in 0..width { sums[lane] = lefts[lane].mul_add(rights[lane], sums[lane]) }
+  }
+
+  if left.size < width {
+    for at in 0..left.size { sums[at] = left[at] * right[at] }
+  } else {
+    // The last vector overlaps the one before it, so its first lanes are skipped.
+    (lefts, rights) = (left[left.size - width..][..width], right[left.size - width..][..width])
+    skipped = u32(width - left.size % width)
+    for lane in 0..width {
+      sums[lane] =
+        (if u32(lane) < skipped { 0.0 } else { lefts[lane] }).mul_add(rights[lane], sums[lane])
+    }
+  }
+
+  total(sums)
 }

@@ -1,0 +1,47 @@
+import random
+import /src/bench/web
+import /src/input { Query }
+import /tests/samples { Values, draw_around, draw_query, draw_values, query_of }
+
+// Ranks all of the query's results, expects any answer to be the exact lanes', and says whether
+// there was one.
+fn is_answered(query: Query, anchor: Weights, weight_sets: [Weights]) -> Bool {
+  checked = judged.check(query, anchor.size)
+  (all, batch) = (List.filled_by(checked.size(), index => u32(index)), Batch.new(weight_sets))
+  var finals = Finals.new(anchor.size)
+  finals.enter(checked, all, anchor)
+  gains = finals.gains(all, Shifts.new(anchor, weight_sets), batch) else return false
+  tops = lanes.rank(checked, batch)
+  for lane in 0..batch.size { expect gains[lane] == quality.gain(checked, tops, lane) }
+  true
+}
+
+test "any gains that it gives are exact" (seed: Int, kind: Values, weight_kind: Values) {
+  var rng = random.new(seed)
+  (size, signal_count, set_count) = (rng.between(1, 20), rng.between(1, 40), rng.between(1, 16))
+  anchor = draw_values(edit rng, weight_kind, signal_count)
+  query = draw_query(edit rng, "tea", kind, size, signal_count)
+  _ = is_answered(query, anchor, draw_around(edit rng, anchor, set_count))
+}
+
+test "it settles one close pair at any place, whichever way rounding takes it" (seed: Int) {
+  var rng = random.new(seed)
+  var results: List<(Weights, Grade)> =
+    List.filled_by(13, at => ([F32(at), 0.0, 0.0], u8(rng.below(256))))
+  at = rng.below(12)
+  for edit result in results[at..at + 2] {
+    part = F32(rng.float())
+    result.0 = [F32(at), part, 1.0 - part]
+  }
+
+  rng.shuffle(edit results)
+  expect is_answered(query_of("tea", results), [0.25, 0.2, 0.1], [[0.3, 0.1, 0.1], [0.7, 0.3, 0.3]])
+}
+
+test "it answers ordinary queries itself" {
+  var rng = random.new(1)
+  start = web.start()
+  weight_sets =
+    List.filled_by(16, _ => start.map(weight => weight * F32(1.0 + 0.05 * rng.normal())))
+  expect web.queries(1, 6, none, 0.0).all(query => is_answered(query, start, weight_sets))
+}
