@@ -12,6 +12,7 @@ import cpu/simd512
 import ./input { Grade, Weights }
 import ./judged { JudgedQuery }
 import ./lanes { Batch, lane_count, top_size }
+import ./lookahead { Lookahead }
 import ./quality { Gains }
 import ./vectors { Row, at_least, larger, smaller, width }
 
@@ -91,7 +92,13 @@ pub fn Finals.new(signal_count: Size) -> Finals {
 }
 
 // Scores the results at `indexes` under the anchor.
-pub simd fn Finals.enter(edit self, query: JudgedQuery, indexes: [u32], anchor: [F32]) {
+pub simd fn Finals.enter(
+  edit self,
+  query: JudgedQuery,
+  indexes: [u32],
+  anchor: [F32],
+  edit ahead: Lookahead,
+) {
   from query
 
   hint.no_inline()
@@ -101,6 +108,7 @@ pub simd fn Finals.enter(edit self, query: JudgedQuery, indexes: [u32], anchor: 
   var sum = F32(0)
   for index in indexes {
     signals = query.signals(index)
+    ahead.fetch_codes(4)
     raise(edit @peaks, signals)
     base = vectors.dot(signals, anchor)
     @finalists[index] = Finalist { signals, base, grade: query.grades[index] }
@@ -120,7 +128,13 @@ inline fn raise(edit peaks: [F32], signals: [F32]) {
 
 // Ranks the listed finalists, and returns each lane's gain, or none if too much is in doubt.
 // `shifts` and `batch` are of the same sets.
-pub simd fn Finals.gains(edit self, listed: [u32], shifts: Shifts, batch: Batch) -> Gains? {
+pub simd fn Finals.gains(
+  edit self,
+  listed: [u32],
+  shifts: Shifts,
+  batch: Batch,
+  edit ahead: Lookahead,
+) -> Gains? {
   hint.no_inline()
   simd512.enable()
   @keys.grow_to(listed.size.round_up(block_size), [0; lane_count])
@@ -132,6 +146,8 @@ pub simd fn Finals.gains(edit self, listed: [u32], shifts: Shifts, batch: Batch)
       slot => @finalists[listed[min(first + slot, listed.size - 1)]],
     )
     results = arrays.map(block, finalist => finalist.signals[..@peaks.size])
+    ahead.fetch()
+    ahead.fetch()
     sums = if shifts.rows.size == @peaks.size {
       sums_of(results, shifts.rows, at => at)
     } else {

@@ -8,9 +8,9 @@ import /tests/samples { Values, draw_around, draw_query, draw_values, query_of }
 fn is_answered(query: Query, anchor: Weights, weight_sets: [Weights]) -> Bool {
   checked = judged.check(query, anchor.size)
   (all, batch) = (List.filled_by(checked.size(), index => u32(index)), Batch.new(weight_sets))
-  var finals = Finals.new(anchor.size)
-  finals.enter(checked, all, anchor)
-  gains = finals.gains(all, Shifts.new(anchor, weight_sets), batch) else return false
+  var finals = Finals.new(anchor.size), ahead = Lookahead.new()
+  finals.enter(checked, all, anchor, edit ahead)
+  gains = finals.gains(all, Shifts.new(anchor, weight_sets), batch, edit ahead) else return false
   tops = lanes.rank(checked, batch)
   for lane in 0..batch.size { expect gains[lane] == quality.gain(checked, tops, lane) }
   true

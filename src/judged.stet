@@ -23,6 +23,11 @@ pub fn JudgedQuery.size(self) -> Size { @order.size }
 pub fn JudgedQuery.number(self, index: Int) -> Int { @candidates[@order[index]].number }
 pub fn JudgedQuery.signals(self, index: Int) -> [F32] { @candidates[@order[index]].signals }
 
+pub fn JudgedQuery.prefetch_tables(self) {
+  for at in 0..@order.size by 16 { @order.prefetch(at) }
+  for at in 0..@grades.size by 64 { @grades.prefetch(at) }
+}
+
 // Starts loading the record that says where a result's signals are.
 pub fn JudgedQuery.prefetch_result(self, index: Int) { @candidates.prefetch(@order[index]) }
 

@@ -9,6 +9,7 @@ import ./fused { Finals, Shifts }
 import ./input { Weights }
 import ./judged { JudgedQuery }
 import ./lanes { Batch, lane_count, top_size }
+import ./lookahead { Lookahead }
 import ./quality { Gains, Ndcg }
 import ./shortlist { Anchor, Estimates, Offsets }
 import ./sketch { Sketch }
@@ -75,50 +76,88 @@ fn team_order(anchor: Anchor, weight_sets: [Weights]) -> List<Int> {
   List.filled_by(weight_sets.size, at => at).sorted_by(at => keys[at])
 }
 
-// Returns each lane's total, in units of an Ndcg.
+// One query's shortlist for each team, and the results that are on any of them.
+type Heat { shortlists: List<List<u32>>, finalists: List<u32> = [], is_listed: List<Bool> = [] }
+
+// Returns each lane's total, in units of an Ndcg. Each query's shortlists are drawn up one turn
+// before they're ranked, which gives their signals time to arrive from memory.
 simd fn add_up(entries: [Entry], anchor: Anchor, teams: [Team]) -> List<[Int; lane_count]> {
   simd512.enable()
-  var totals = List.filled(teams.size, [0; lane_count]), estimates = Estimates.new()
-  var shortlists = List.filled(teams.size, List<u32>())
-  var finals = Finals.new(anchor.weights.size), indexes = List<u32>(), is_listed = List<Bool>()
-  for entry in entries {
-    query = entry.query
-    if entry.sketch is some(sketch) {
-      estimates.update(sketch, anchor)
-      for at, team in teams { estimates.list(sketch, team.offsets, edit shortlists[at]) }
-    } else {
-      for edit shortlist in shortlists {
-        shortlist.clear()
-        for index in 0..query.size() { shortlist.push(u32(index)) }
+  var totals = List.filled(teams.size, [0; lane_count])
+  var estimates = Estimates.new(), finals = Finals.new(anchor.weights.size), ahead = Lookahead.new()
+  var heat = Heat { shortlists: List.filled(teams.size, List<u32>()) }, next_heat = copy heat
+  for turn in 0..=entries.size {
+    if entries.get(turn + 1) is some(entry) and entry.sketch is some(sketch) {
+      ahead.want_codes(sketch.codes)
+      for part in 0..sketch.steps.size {
+        sketch.steps.prefetch(part)
+        sketch.lengths.prefetch(part)
+      }
+
+      entry.query.prefetch_tables()
+    }
+
+    if entries.get(turn) is some(entry) {
+      next_heat.draw_up(entry, anchor, teams, edit estimates, edit ahead)
+    }
+
+    if turn > 0 {
+      finals.enter(entries[turn - 1].query, heat.finalists, anchor.weights, edit ahead)
+    }
+
+    if entries.get(turn) is some(entry) {
+      for index in next_heat.finalists { ahead.want_row(entry.query.signals(index)) }
+    }
+
+    if entries.get(turn - 1) is some(entry) {
+      for at, team in teams {
+        gains = finals.gains(heat.shortlists[at], team.shifts, team.batch, edit ahead)
+          else exact_gains(entry.query, heat.shortlists[at], team.batch)
+        quality.add_ndcgs(edit totals[at], gains, entry.ideal)
       }
     }
 
-    is_listed.grow_to(query.size(), false)
-    indexes.clear()
-    for shortlist in shortlists {
-      for index in shortlist {
-        if not is_listed[index] {
-          is_listed[index] = true
-          indexes.push(index)
-          query.prefetch_result(index)
-        }
-      }
-    }
-
-    for index in indexes {
-      is_listed[index] = false
-      judged.prefetch(query.signals(index))
-    }
-
-    finals.enter(query, indexes, anchor.weights)
-    for at, team in teams {
-      gains = finals.gains(shortlists[at], team.shifts, team.batch)
-        else exact_gains(query, shortlists[at], team.batch)
-      quality.add_ndcgs(edit totals[at], gains, entry.ideal)
-    }
+    swap(edit heat, edit next_heat)
   }
 
   totals
+}
+
+inline fn Heat.draw_up(
+  edit self,
+  entry: Entry,
+  anchor: Anchor,
+  teams: [Team],
+  edit estimates: Estimates,
+  edit ahead: Lookahead,
+) {
+  query = entry.query
+  if entry.sketch is some(sketch) {
+    estimates.update(sketch, anchor, edit ahead)
+    for at, team in teams {
+      estimates.list(sketch, team.offsets, edit @shortlists[at], edit ahead)
+    }
+  } else {
+    for edit shortlist in @shortlists {
+      shortlist.clear()
+      for index in 0..query.size() { shortlist.push(u32(index)) }
+    }
+  }
+
+  ahead.fetch_all_rows()
+  @is_listed.grow_to(query.size(), false)
+  @finalists.clear()
+  for shortlist in @shortlists {
+    for index in shortlist {
+      if not @is_listed[index] {
+        @is_listed[index] = true
+        @finalists.push(index)
+        query.prefetch_result(index)
+      }
+    }
+  }
+
+  for index in @finalists { @is_listed[index] = false }
 }
 
 fn exact_gains(query: JudgedQuery, take listed: List<u32>, batch: Batch) -> Gains {

@@ -10,6 +10,7 @@ import masks
 import cpu/simd512
 import ./input { Weights }
 import ./lanes { lane_count, top_size }
+import ./lookahead { Lookahead }
 import ./sketch { Codes, Sketch, group_size, most_steps, zero_code }
 import ./spreads { Survey }
 import ./vectors { Row, at_least, larger, smaller, width }
@@ -169,7 +170,7 @@ pub type Estimates {
 
 pub fn Estimates.new() -> Estimates { Estimates {} }
 
-pub simd fn Estimates.update(edit self, sketch: Sketch, anchor: Anchor) {
+pub simd fn Estimates.update(edit self, sketch: Sketch, anchor: Anchor, edit ahead: Lookahead) {
   require sketch.size >= top_size
 
   hint.no_inline()
@@ -180,6 +181,7 @@ pub simd fn Estimates.update(edit self, sketch: Sketch, anchor: Anchor) {
   @rivals.grow_to(sketch.size + block_size, 0)
   var floors = [F32.infinity(); width], ceilings = [-F32.infinity(); width]
   for part in 0..part_count {
+    ahead.fetch()
     var coarse = [i32(0); width], fine = [i32(0); width]
     for group in 0..anchor.coarse.size {
       codes = sketch.codes[group * sketch.size + part * width..][..width]
@@ -257,12 +259,19 @@ inline fn select(edit indexes: [u32], part_count: Size, mask_of: fn(Int) -> u16)
 }
 
 // Sets `shortlist` to the indexes of all the results that could be in some lane's top ten.
-pub simd fn Estimates.list(edit self, sketch: Sketch, offsets: Offsets, edit shortlist: List<u32>) {
+pub simd fn Estimates.list(
+  edit self,
+  sketch: Sketch,
+  offsets: Offsets,
+  edit shortlist: List<u32>,
+  edit ahead: Lookahead,
+) {
   hint.no_inline()
   simd512.enable()
 
   // In each lane, all ten leaders score at least this much.
   var bar = [F32.infinity(); lane_count]
+  ahead.fetch()
   leader_sums = sums_of(sketch, offsets, @leaders)
   for slot in 0..top_size {
     index = @leaders[slot]
@@ -290,6 +299,7 @@ pub simd fn Estimates.list(edit self, sketch: Sketch, offsets: Offsets, edit sho
   for first in 0..rival_count by block_size {
     var block = [u32(0); block_size]
     block.copy_from(@rivals[first..][..block_size])
+    ahead.fetch()
     sums = sums_of(sketch, offsets, block)
     for slot in 0..block_size {
       index = block[slot]

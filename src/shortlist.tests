@@ -11,9 +11,9 @@ fn shortlist_of(query: Query, weights: Weights, weight_sets: [Weights]) -> List<
   survey = spreads.survey([checked], weights.size)
   rough = Sketch.new(checked, sketch.factors(survey))
   anchor = Anchor.new(weights, weight_sets, survey)
-  var estimates = Estimates.new(), indexes = List<u32>()
-  estimates.update(rough, anchor)
-  estimates.list(rough, Offsets.new(anchor, weight_sets), edit indexes)
+  var estimates = Estimates.new(), indexes = List<u32>(), ahead = Lookahead.new()
+  estimates.update(rough, anchor, edit ahead)
+  estimates.list(rough, Offsets.new(anchor, weight_sets), edit indexes, edit ahead)
   indexes.map(index => checked.number(index))
 }
 
