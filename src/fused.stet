@@ -109,7 +109,7 @@ pub simd fn Finals.enter(
   for index in indexes {
     signals = query.signals(index)
     ahead.fetch_codes(4)
-    raise(edit @peaks, signals)
+    vectors.raise(edit @peaks, signals)
     base = vectors.dot(signals, anchor)
     @finalists[index] = Finalist { signals, base, grade: query.grades[index] }
     sum += base
@@ -118,12 +118,6 @@ pub simd fn Finals.enter(
   // Keys near zero keep more of what tells them apart.
   mean = sum / F32(indexes.size)
   for index in indexes { @finalists[index].base -= mean }
-}
-
-inline fn raise(edit peaks: [F32], signals: [F32]) {
-  require peaks.size == signals.size
-
-  for signal in 0..signals.size { peaks[signal] = larger(peaks[signal], signals[signal].abs()) }
 }
 
 // Ranks the listed finalists, and returns each lane's gain, or none if too much is in doubt.

@@ -12,8 +12,7 @@ import ./lanes { Batch, lane_count, top_size }
 import ./lookahead { Lookahead }
 import ./quality { Gains, Ndcg }
 import ./shortlist { Anchor, Estimates, Offsets }
-import ./sketch { Sketch }
-import ./spreads { Survey }
+import ./sketch { Frame, Sketch }
 
 // Enough parts to keep every core busy when queries differ in size.
 const part_count = 128
@@ -21,21 +20,20 @@ const part_count = 128
 // A query with no more results than a top ten has no sketch.
 type Entry { query: read JudgedQuery, ideal: Int, sketch: Sketch? }
 
-pub type Screen { entries: List<Entry>, survey: read Survey }
+pub type Screen { entries: List<Entry>, frame: Frame }
 
-// `survey` has to cover the queries.
-pub fn Screen.new(queries: [JudgedQuery], survey: Survey) -> Screen {
-  factors = sketch.factors(survey)
+// The frame has to be from a survey that covered the queries.
+pub fn Screen.new(queries: [JudgedQuery], frame: Frame) -> Screen {
   var entries = parallel.filled_by(queries.size, at => {
     query = queries[at]
     ideal = quality.ideal_gain(query.grades)
     is_long = ideal > 0 and query.size() > top_size
-    Entry { query, ideal, sketch: if is_long { Sketch.new(query, factors) } else { none } }
+    Entry { query, ideal, sketch: if is_long { Sketch.new(query, frame) } else { none } }
   })
 
   // With nothing relevant, every set's NDCG is 0.
   entries.retain(entry => entry.ideal > 0)
-  Screen { entries, survey }
+  Screen { entries, frame }
 }
 
 // Up to `lane_count` sets, in the forms that the shortlist and the ranking need.
@@ -43,7 +41,7 @@ type Team { offsets: Offsets, shifts: Shifts, batch: Batch }
 
 // Returns each set's total NDCG. Any anchor gives the same totals, but a near one is faster.
 pub fn Screen.totals(self, anchor_weights: [F32], weight_sets: [Weights]) -> List<Ndcg> {
-  anchor = Anchor.new(anchor_weights, weight_sets, @survey)
+  anchor = Anchor.new(anchor_weights, weight_sets, @frame)
   order = team_order(anchor, weight_sets)
   teams = order.map(at => weight_sets[at]).chunks(lane_count).map(sets => {
     Team {
@@ -89,10 +87,9 @@ simd fn add_up(entries: [Entry], anchor: Anchor, teams: [Team]) -> List<[Int; la
   for turn in 0..=entries.size {
     if entries.get(turn + 1) is some(entry) and entry.sketch is some(sketch) {
       ahead.want_codes(sketch.codes)
-      for part in 0..sketch.steps.size {
-        sketch.steps.prefetch(part)
-        sketch.lengths.prefetch(part)
-      }
+      judged.prefetch(sketch.steps)
+      judged.prefetch(sketch.lengths)
+      judged.prefetch(sketch.leans)
 
       entry.query.prefetch_tables()
     }

@@ -1,4 +1,5 @@
 import random
+import /src/spreads
 import /tests/plain_search
 import /tests/samples { Values, draw_around, draw_query, draw_values }
 
@@ -13,7 +14,7 @@ test "every total is the plain one" (seed: Int, kind: Values, weight_kind: Value
   anchor = draw_values(edit rng, weight_kind, signal_count)
   weight_sets = draw_around(edit rng, anchor, set_count)
   checked = judged.check_all(queries, signal_count)
-  survey = spreads.survey(checked, signal_count)
-  expect Screen.new(checked, survey).totals(anchor, weight_sets).map(total => total.units)
+  frame = Frame.new(spreads.survey(checked, signal_count), draw_around(edit rng, anchor, 1)[0])
+  expect Screen.new(checked, frame).totals(anchor, weight_sets).map(total => total.units)
     == weight_sets.map(weights => queries.sum(query => plain_search.billionths(query, weights)))
 }

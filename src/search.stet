@@ -4,6 +4,7 @@ import ./input { Weights }
 import ./judged { JudgedQuery }
 import ./proposals { Proposer }
 import ./quality { Ndcg }
+import ./sketch { Frame }
 import ./spreads
 import ./trials { Judge, Trial }
 
@@ -27,7 +28,7 @@ const elite_share = 8
 pub fn choose(training: [JudgedQuery], start: Weights, options: Options) -> Choice {
   survey = spreads.survey(training, start.size)
   var proposer = Proposer.new(survey.spreads, options.seed)
-  judge = Judge.new(training, survey)
+  judge = Judge.new(training, Frame.new(survey, start))
   var best = judge.best_trials(start, [start], 1)[0], center = copy start, progress = List<Ndcg>()
   for _ in 0..options.rounds {
     // The trials are averaged below, so they all have to be on one scale.

@@ -5,15 +5,15 @@
 // comes with a bound on its error, since a dot product is at most the product of the two lengths. A
 // result is only left out if, in every lane, ten others are sure to score strictly more.
 
+import arrays
 import hint
 import masks
 import cpu/simd512
 import ./input { Weights }
 import ./lanes { lane_count, top_size }
 import ./lookahead { Lookahead }
-import ./sketch { Codes, Sketch, group_size, most_steps, zero_code }
-import ./spreads { Survey }
-import ./vectors { Row, at_least, larger, smaller, width }
+import ./sketch { Codes, Frame, Sketch, group_size, most_steps, zero_code }
+import ./vectors { Row, at_least, larger, row_at, smaller, width }
 
 // The lanes estimate this many results together, so that their sums don't wait for each other.
 const block_size = 8
@@ -21,6 +21,9 @@ const block_size = 8
 // The search for the tenth best estimate halves its range at most this often. Stopping short only
 // makes a shortlist longer.
 const most_halvings = 12
+
+// Covers the rounding of all the F32s that an estimate is worked out in, many times over.
+const spare_share = 1.0e-5
 
 // Weights in the sketch's units, rounded to whole multiples of `step`. `length` is at least the
 // length of the real weights and of the rounded ones, and `blur` at least the distance between
@@ -40,19 +43,21 @@ fn round(weights: [F64]) -> Rounded {
     errors += (weight - step * F64(multiples[signal])).powi(2)
   }
 
-  // The extra share covers the rounding of all the F32s that an estimate is worked out in.
   length = squares.sqrt() + errors.sqrt()
-  Rounded { multiples, step, length, blur: errors.sqrt() + 1.0e-5 * length }
+  Rounded { multiples, step, length, blur: errors.sqrt() + spare_share * length }
 }
 
-// What the codes' offset adds to a sum of products.
-fn Rounded.bias(self) -> i32 { i32(zero_code * @multiples.sum(multiple => Int(multiple))) }
+// A sum of products with codes starts from this, to cancel their `zero_code`.
+fn Rounded.start(self) -> i32 { i32(-zero_code * @multiples.sum(multiple => Int(multiple))) }
 
 pub type Anchor {
-  // The anchor is rounded twice, the second time for what the first left over.
+  // How far the anchor goes along the frame's guide.
+  lean: F32,
+
+  // The rest of it is rounded twice, the second time for what the first left over.
   coarse: List<[i8; group_size]>,
   fine: List<[i8; group_size]>,
-  biases: (i32, i32),
+  starts: (i32, i32),
   steps: (F32, F32),
   length: F32,
   blur: F32,
@@ -63,34 +68,37 @@ pub type Anchor {
   // The anchor itself, and what puts each weight in the sketch's units.
   pub readonly weights: Weights,
   scales: List<F64>,
-}
+} where fine.size == coarse.size
 
-pub fn Anchor.new(weights: [F32], weight_sets: [Weights], survey: Survey) -> Anchor {
-  var reach = weights.map(weight => F64(weight.abs()))
-  for set in weight_sets {
-    for signal, weight in set { reach[signal] = max(reach[signal], weight.abs()) }
-  }
+pub fn Anchor.new(weights: [F32], weight_sets: [Weights], frame: Frame) -> Anchor {
+  count = weights.size
+  var reach = weights.map(F32.abs)
+  for set in weight_sets { vectors.raise(edit reach, set) }
 
   // Dividing by the largest weight keeps every estimate well inside an F32's range.
-  var scales =
-    sketch.factors(survey).map(factor => if factor == 0.0 { 0.0 } else { 1.0 / F64(factor) })
-  largest = List.filled_by(scales.size, signal => reach[signal] * scales[signal]).max() else 0.0
+  var scales = frame.factors.map(sketch.scale_for)
+  largest = List.filled_by(count, signal => reach[signal] * scales[signal]).max() else 0.0
   unit = if largest == 0.0 { 1.0 } else { largest }
   for edit scale in scales { scale /= unit }
 
-  scaled = List.filled_by(scales.size, signal => weights[signal] * scales[signal])
-  coarse = round(scaled)
-  fine =
-    round(List.filled_by(scaled.size, at => scaled[at] - coarse.step * F64(coarse.multiples[at])))
-  magnitude = List.filled_by(reach.size, signal => reach[signal] * survey.peaks[signal]).sum()
-  rounding = (lanes.rounding_share(reach.size + 1) * magnitude + lanes.underflow(reach.size)) / unit
+  var rest = List.filled_by(count, signal => weights[signal] * scales[signal])
+  lean = List.filled_by(count, signal => rest[signal] * frame.guide[signal]).sum()
+  for signal, edit weight in rest { weight -= lean * frame.guide[signal] }
+  coarse = round(rest)
+  for signal, edit weight in rest { weight -= coarse.step * F64(coarse.multiples[signal]) }
+  fine = round(rest)
+
+  magnitude = List.filled_by(count, signal => F64(reach[signal]) * frame.peaks[signal]).sum()
+  rounding = (lanes.rounding_share(count + 1) * magnitude + lanes.underflow(count)) / unit
+  lean_blur = (lanes.rounding_share(count + 8) + spare_share) * lean.abs()
   Anchor {
+    lean: F32(lean),
     coarse: groups_of(coarse.multiples),
     fine: groups_of(fine.multiples),
-    biases: (coarse.bias(), fine.bias()),
+    starts: (coarse.start(), fine.start()),
     steps: (F32(coarse.step), F32(fine.step)),
     length: F32(coarse.length + fine.length),
-    blur: F32(fine.blur + 1.0e-5 * coarse.length),
+    blur: F32(fine.blur + spare_share * coarse.length + lean_blur),
 
     // 1e30 already outweighs any estimate, and 1e-25 covers those that underflow.
     rounding: F32(min(rounding, 1.0e30) + 1.0e-25),
@@ -112,13 +120,15 @@ pub fn Anchor.offset(self, weights: [F32]) -> List<F64> {
 }
 
 // Every lane's offset for one group of signals.
-type Term { group: Size, multiples: [i8; lane_count * group_size] }
+type Term = [i8; lane_count * group_size]
 
 // A batch's offsets from the anchor. Unused lanes repeat the first.
 pub type Offsets {
-  // Groups in which no lane differs from the anchor are left out.
+  // The groups in which some lane differs from the anchor, and a term for each.
+  groups: List<u32>,
   terms: List<Term>,
-  biases: [i32; lane_count],
+
+  starts: [i32; lane_count],
   steps: Row,
   lengths: Row,
   blurs: Row,
@@ -126,17 +136,14 @@ pub type Offsets {
   // The longest offset, measured straight and as the sum of its parts.
   longest: F32,
   longest_path: F32,
-}
+} where groups.size == terms.size
 
 pub fn Offsets.new(anchor: Anchor, weight_sets: [Weights]) -> Offsets {
   require 1 <= weight_sets.size <= lane_count
 
-  var terms = List.filled_by(anchor.coarse.size, group => Term {
-    group,
-    multiples: [0; lane_count * group_size],
-  })
+  var terms = List.filled(anchor.coarse.size, [i8(0); lane_count * group_size])
 
-  var biases = [i32(0); lane_count]
+  var starts = [i32(0); lane_count]
   var steps = [F32(0); lane_count]
   var lengths = copy steps
   var blurs = copy steps
@@ -145,23 +152,34 @@ pub fn Offsets.new(anchor: Anchor, weight_sets: [Weights]) -> Offsets {
     offset = anchor.offset(weight_sets[if lane < weight_sets.size { lane } else { 0 }])
     rounded = round(offset)
     for signal, multiple in rounded.multiples {
-      terms[signal / group_size].multiples[lane * group_size + signal % group_size] = multiple
+      terms[signal / group_size][lane * group_size + signal % group_size] = multiple
     }
 
-    (biases[lane], steps[lane]) = (rounded.bias(), F32(rounded.step))
+    (starts[lane], steps[lane]) = (rounded.start(), F32(rounded.step))
     (lengths[lane], blurs[lane]) = (F32(rounded.length), F32(rounded.blur))
     longest_path = max(longest_path, offset.sum(F64.abs))
   }
 
-  terms.retain(term => term.multiples.any(multiple => multiple != 0))
+  groups = List
+    .filled_by(terms.size, group => u32(group))
+    .filter(group => terms[group].any(multiple => multiple != 0))
   longest = 1.001 * vectors.highest(lengths)
-  Offsets { terms, biases, steps, lengths, blurs, longest, longest_path: F32(1.001 * longest_path) }
+  Offsets {
+    groups,
+    terms: groups.map(group => terms[group]),
+    starts,
+    steps,
+    lengths,
+    blurs,
+    longest,
+    longest_path: F32(1.001 * longest_path),
+  }
 }
 
 // What one query's results score under the anchor. It's reused from query to query.
 pub type Estimates {
-  lows: List<Row> = [],
-  highs: List<Row> = [],
+  lows: List<F32> = [],
+  highs: List<F32> = [],
 
   // Ten results that are about the best. The others' `highs` say whether they can pass these.
   leaders: [u32; top_size] = [0; top_size],
@@ -175,16 +193,16 @@ pub simd fn Estimates.update(edit self, sketch: Sketch, anchor: Anchor, edit ahe
 
   hint.no_inline()
   simd512.enable()
-  part_count = sketch.steps.size
-  @lows.grow_to(part_count, [0; width])
-  @highs.grow_to(part_count, [0; width])
-  @rivals.grow_to(sketch.size + block_size, 0)
+  padded_size = sketch.steps.size
+  @lows.grow_to(padded_size, 0)
+  @highs.grow_to(padded_size, 0)
+  @rivals.grow_to(padded_size + block_size, 0)
   var floors = [F32.infinity(); width], ceilings = [-F32.infinity(); width]
-  for part in 0..part_count {
+  for first in 0..padded_size by width {
     ahead.fetch()
-    var coarse = [i32(0); width], fine = [i32(0); width]
+    var coarse = [anchor.starts.0; width], fine = [anchor.starts.1; width]
     for group in 0..anchor.coarse.size {
-      codes = sketch.codes[group * sketch.size + part * width..][..width]
+      codes = sketch.codes[group * sketch.size + first..][..width]
       (coarse_group, fine_group) = (anchor.coarse[group], anchor.fine[group])
       for lane in 0..width {
         coarse[lane] = coarse[lane] +% dot(codes[lane], coarse_group)
@@ -192,13 +210,15 @@ pub simd fn Estimates.update(edit self, sketch: Sketch, anchor: Anchor, edit ahe
       }
     }
 
-    (steps, lengths) = (sketch.steps[part], sketch.lengths[part])
+    (steps, lengths, leans) = (
+      sketch.steps[first..][..width],
+      sketch.lengths[first..][..width],
+      sketch.leans[first..][..width],
+    )
     var lows = [F32(0); width], highs = [F32(0); width]
     for lane in 0..width {
-      estimate = steps[lane] * (
-        F32(coarse[lane] -% anchor.biases.0) * anchor.steps.0
-          + F32(fine[lane] -% anchor.biases.1) * anchor.steps.1
-      )
+      rest = F32(coarse[lane]) * anchor.steps.0 + F32(fine[lane]) * anchor.steps.1
+      estimate = anchor.lean * leans[lane] + rest * steps[lane]
       error =
         anchor.length * sketch.blur * steps[lane] + anchor.blur * lengths[lane] + anchor.rounding
       is_padding = steps[lane] == 0.0
@@ -208,13 +228,15 @@ pub simd fn Estimates.update(edit self, sketch: Sketch, anchor: Anchor, edit ahe
       ceilings[lane] = larger(ceilings[lane], lows[lane])
     }
 
-    (@lows[part], @highs[part]) = (lows, highs)
+    @lows[first..][..width].copy_from(lows)
+    @highs[first..][..width].copy_from(highs)
   }
 
-  cut = [tenth_best(@lows[..part_count], vectors.lowest(floors), vectors.highest(ceilings)); width]
-  _ = select(edit @rivals, part_count, part => at_least(@lows[part], cut))
+  lows = @lows[..padded_size]
+  cut = [tenth_best(lows, vectors.lowest(floors), vectors.highest(ceilings)); width]
+  _ = select(edit @rivals, padded_size, first => at_least(row_at(lows, first), cut))
   @leaders.copy_from(@rivals[..top_size])
-  for leader in @leaders { @highs[leader / width][leader % width] = -F32.infinity() }
+  for leader in @leaders { @highs[leader] = -F32.infinity() }
 }
 
 inline fn dot(codes: Codes, multiples: [i8; group_size]) -> i32 {
@@ -225,12 +247,15 @@ inline fn dot(codes: Codes, multiples: [i8; group_size]) -> i32 {
 }
 
 // Returns a value that ten of the values reach, and usually no more.
-inline fn tenth_best(values: [Row], lowest: F32, highest: F32) -> F32 {
+inline fn tenth_best(values: [F32], lowest: F32, highest: F32) -> F32 {
   var low = copy lowest, high = copy highest
   for _ in 0..most_halvings {
     middle = 0.5 * (low + high)
     var count = 0
-    for row in values { count += at_least(row, [middle; width]).count_ones() }
+    for part in 0..values.size / width {
+      count += at_least(row_at(values, part * width), [middle; width]).count_ones()
+    }
+
     (low, high) =
       (if count >= top_size { middle } else { low }, if count >= top_size { high } else { middle })
     if count == top_size { break }
@@ -239,17 +264,19 @@ inline fn tenth_best(values: [Row], lowest: F32, highest: F32) -> F32 {
   low
 }
 
-// Lists the results whose bits are set in their part's mask, and returns how many there are.
-inline fn select(edit indexes: [u32], part_count: Size, mask_of: fn(Int) -> u16) -> Size {
+// Lists the results whose bits are set, and returns how many there are. `mask_from` gives the bits
+// for a vector of results.
+inline fn select(edit indexes: [u32], padded_size: Size, mask_from: fn(Int) -> u16) -> Size {
   var count = 0
-  for first in 0..part_count by 4 {
+  for start in 0..padded_size by 64 {
     var mask: u64 = 0
-    for part in first..min(first + 4, part_count) {
-      mask |= u64(mask_of(part)) << ((part - first) * width)
+    for part in 0..64 / width {
+      first = start + part * width
+      if first < padded_size { mask |= u64(mask_from(first)) << (part * width) }
     }
 
     while mask != 0 {
-      indexes[count] = u32(first * width + masks.first_set_bit(mask))
+      indexes[count] = u32(start + masks.first_set_bit(mask))
       count += 1
       mask = masks.clear_first_set_bit(mask)
     }
@@ -269,50 +296,54 @@ pub simd fn Estimates.list(
   hint.no_inline()
   simd512.enable()
 
+  padded_size = sketch.steps.size
+  (lows, highs) = (@lows[..padded_size], @highs[..padded_size])
+
   // In each lane, all ten leaders score at least this much.
   var bar = [F32.infinity(); lane_count]
   ahead.fetch()
   leader_sums = sums_of(sketch, offsets, @leaders)
   for slot in 0..top_size {
     index = @leaders[slot]
-    low = @lows[index / width][index % width]
-    scores = shifted(low, leader_sums[slot], sketch, index, offsets, -1.0)
+    scores = shifted(lows[index], leader_sums[slot], sketch, index, offsets, -1.0)
     for lane in 0..lane_count { bar[lane] = smaller(bar[lane], scores[lane]) }
   }
 
   // Most results would fall short even if an offset pointed straight at them.
   lowest_bar = [vectors.lowest(bar); width]
-  rival_count = select(edit @rivals, sketch.steps.size, part => {
-    var bounds = copy @highs[part]
+  rival_count = select(edit @rivals, padded_size, first => {
+    (lengths, steps) = (row_at(sketch.lengths, first), row_at(sketch.steps, first))
+    var bounds = row_at(highs, first)
     for lane in 0..width {
       bounds[lane] += smaller(
-        offsets.longest * sketch.lengths[part][lane],
-        offsets.longest_path * most_steps * sketch.steps[part][lane],
+        offsets.longest * lengths[lane],
+        offsets.longest_path * most_steps * steps[lane],
       )
     }
 
     at_least(bounds, lowest_bar)
   })
 
+  // A leader fills up the last block, since it's never kept.
   var kept = 0
-  @rivals[rival_count..][..block_size].fill(0)
+  edit rivals = @rivals[..]
+  rivals[rival_count..][..block_size].fill(@leaders[0])
   for first in 0..rival_count by block_size {
     var block = [u32(0); block_size]
-    block.copy_from(@rivals[first..][..block_size])
+    block.copy_from(rivals[first..][..block_size])
     ahead.fetch()
     sums = sums_of(sketch, offsets, block)
     for slot in 0..block_size {
       index = block[slot]
-      high = @highs[index / width][index % width]
-      scores = shifted(high, sums[slot], sketch, index, offsets, 1.0)
-      @rivals[kept] = index
-      kept += Int((at_least(scores, bar) != 0) & (first + slot < rival_count))
+      scores = shifted(highs[index], sums[slot], sketch, index, offsets, 1.0)
+      rivals[kept] = index
+      kept += Int(at_least(scores, bar) != 0)
     }
   }
 
   shortlist.clear()
   shortlist.extend(@leaders)
-  shortlist.extend(@rivals[..kept])
+  shortlist.extend(rivals[..kept])
 }
 
 // Multiplies some results' codes by every lane's offset.
@@ -321,21 +352,18 @@ inline fn sums_of<count>(
   offsets: Offsets,
   indexes: [u32; count],
 ) -> [[i32; lane_count]; count] {
-  size = sketch.size
-  for slot in 0..count {
-    if indexes[slot] >= size { panic("an index is of one of the sketch's results") }
-  }
-
-  var sums = [[i32(0); lane_count]; count]
-  for term in offsets.terms {
-    column = sketch.codes[term.group * size..][..size]
-    multiples = term.multiples
+  // Slices of one size share one guard.
+  reach = sketch.codes.size - width - sketch.size + 1
+  results = arrays.map(indexes, index => sketch.codes[index..][..reach])
+  var sums = [offsets.starts; count]
+  for at, term in offsets.terms {
+    column = Int(offsets.groups[at]) * sketch.size
     for slot in 0..count {
-      codes = column[indexes[slot]]
+      codes = results[slot][column]
       for lane in 0..lane_count {
-        at = lane * group_size
+        first = lane * group_size
         sums[slot][lane] = sums[slot][lane]
-          +% dot(codes, [multiples[at], multiples[at + 1], multiples[at + 2], multiples[at + 3]])
+          +% dot(codes, [term[first], term[first + 1], term[first + 2], term[first + 3]])
       }
     }
   }
@@ -353,12 +381,10 @@ inline fn shifted(
   offsets: Offsets,
   side: F32,
 ) -> Row {
-  step = sketch.steps[index / width][index % width]
-  length = sketch.lengths[index / width][index % width]
+  (step, length) = (sketch.steps[index], sketch.lengths[index])
   var bounds = [F32(0); lane_count]
   for lane in 0..lane_count {
-    steps = F32(sums[lane] -% offsets.biases[lane])
-      .mul_add(offsets.steps[lane], side * sketch.blur * offsets.lengths[lane])
+    steps = F32(sums[lane]).mul_add(offsets.steps[lane], side * sketch.blur * offsets.lengths[lane])
     bounds[lane] = steps.mul_add(step, (side * offsets.blurs[lane]).mul_add(length, bound))
   }
 

@@ -2,15 +2,21 @@ import random
 import /src/bench/web
 import /src/input { Query }
 import /src/judged
+import /src/spreads
 import /tests/plain
 import /tests/samples { Values, draw_around, draw_query, draw_values }
 
 // Returns the shortlist as result numbers.
-fn shortlist_of(query: Query, weights: Weights, weight_sets: [Weights]) -> List<Int> {
+fn shortlist_of(
+  query: Query,
+  start: Weights,
+  weights: Weights,
+  weight_sets: [Weights],
+) -> List<Int> {
   checked = judged.check(query, weights.size)
-  survey = spreads.survey([checked], weights.size)
-  rough = Sketch.new(checked, sketch.factors(survey))
-  anchor = Anchor.new(weights, weight_sets, survey)
+  frame = Frame.new(spreads.survey([checked], weights.size), start)
+  rough = Sketch.new(checked, frame)
+  anchor = Anchor.new(weights, weight_sets, frame)
   var estimates = Estimates.new(), indexes = List<u32>(), ahead = Lookahead.new()
   estimates.update(rough, anchor, edit ahead)
   estimates.list(rough, Offsets.new(anchor, weight_sets), edit indexes, edit ahead)
@@ -23,7 +29,7 @@ test "a shortlist has every lane's top ten" (seed: Int, kind: Values, weight_kin
   query = draw_query(edit rng, "tea", kind, size, signal_count)
   anchor = draw_values(edit rng, weight_kind, signal_count)
   weight_sets = draw_around(edit rng, anchor, set_count)
-  listed = shortlist_of(query, anchor, weight_sets)
+  listed = shortlist_of(query, draw_around(edit rng, anchor, 1)[0], anchor, weight_sets)
   expect Set.of(listed).size == listed.size
   for weights in weight_sets {
     expect plain.top_ten(query, weights).all(top => listed.has(top))
@@ -36,6 +42,6 @@ test "it has few others, if the sets are near the anchor" {
   weight_sets =
     List.filled_by(16, _ => start.map(weight => weight * F32(1.0 + 0.05 * rng.normal())))
   for query in web.queries(1, 6, none, 0.0) {
-    expect shortlist_of(query, start, weight_sets).size <= 24
+    expect shortlist_of(query, start, start, weight_sets).size <= 18
   }
 }

@@ -8,7 +8,7 @@
 import cpu/simd512
 import ./judged { JudgedQuery }
 import ./spreads { Survey }
-import ./vectors { Row, width }
+import ./vectors { width }
 
 // Four signals of one result, which one instruction multiplies and adds up.
 pub const group_size = 4
@@ -18,35 +18,59 @@ pub type Codes = [u8; group_size]
 pub const zero_code = 128
 pub const most_steps = 127
 
+// What all the queries' sketches have in common.
+pub type Frame {
+  // What each signal is multiplied by, to put it in units of its spread.
+  pub readonly factors: List<F32>,
+
+  // The direction of the starting weights in those units. It has a length of 1, or else is zero.
+  pub readonly guide: List<F32>,
+
+  // Each signal's largest magnitude.
+  pub readonly peaks: List<F32>,
+}
+
+pub fn Frame.new(survey: Survey, start: [F32]) -> Frame {
+  // Any factor would give true bounds, so a tiny spread's can be cut to what an F32 holds.
+  factors =
+    survey.spreads.map(spread => if spread == 0.0 { 0.0 } else { F32(min(1.0 / spread, 1.0e30)) })
+  scaled = List.filled_by(start.size, signal => start[signal] * scale_for(factors[signal]))
+  length = scaled.sum(weight => weight * weight).sqrt()
+  guide = scaled.map(weight => if length == 0.0 { 0.0 } else { F32(weight / length) })
+  Frame { factors, guide, peaks: survey.peaks }
+}
+
+// What a weight is multiplied by, if its signal is multiplied by `factor`.
+pub fn scale_for(factor: F32) -> F64 {
+  if factor == 0.0 { 0.0 } else { 1.0 / F64(factor) }
+}
+
 pub type Sketch {
   pub readonly size: Size,
 
   // A column of `size` items for each group of signals, and then a vector's worth of padding.
   pub readonly codes: List<Codes>,
 
-  // The size of each result's steps, and at least the length of its position. Padded with zeros.
-  pub readonly steps: List<Row>,
-  pub readonly lengths: List<Row>,
+  // The size of each result's steps, at least the length of its position, and how far that goes
+  // along the guide. Tuned weights mostly point that way, so only the rest of a score needs codes.
+  // These are padded with zeros to whole vectors.
+  pub readonly steps: List<F32>,
+  pub readonly lengths: List<F32>,
+  pub readonly leans: List<F32>,
 
   // No result's codes are more than this many of its steps away from its position.
   pub readonly blur: F32,
-}
+} where lengths.size == steps.size and leans.size == steps.size
 
-// What each signal is multiplied by, to put it in units of its spread. Any factor would give true
-// bounds, so a tiny spread's can be cut to what an F32 holds.
-pub fn factors(survey: Survey) -> List<F32> {
-  survey.spreads.map(spread => if spread == 0.0 { 0.0 } else { F32(min(1.0 / spread, 1.0e30)) })
-}
-
-pub simd fn Sketch.new(query: JudgedQuery, factors: [F32]) -> Sketch {
+pub simd fn Sketch.new(query: JudgedQuery, frame: Frame) -> Sketch {
   require query.size() > 0
 
   simd512.enable()
-  (size, signal_count) = (query.size(), factors.size)
+  (size, signal_count) = (query.size(), frame.factors.size)
   group_count = signal_count.ceil_div(group_size)
   means = means_of(query)
   var codes = List.filled(group_count * size + width, [u8(zero_code); group_size])
-  var steps = List.filled(size.ceil_div(width), [F32(0); width]), lengths = copy steps
+  var steps = List.filled(size.round_up(width), F32(0)), lengths = copy steps, leans = copy steps
   var position = List.filled(signal_count.round_up(width), F32(0))
   var bytes = List.filled(position.size, u8(0)), blur = F32(0)
 
@@ -54,18 +78,19 @@ pub simd fn Sketch.new(query: JudgedQuery, factors: [F32]) -> Sketch {
   margin = F32(0.001 * F64(signal_count).sqrt())
   growth = F32(1.001 + F64(signal_count) * 1.0e-7)
   for index in 0..size {
-    locate(edit position[..signal_count], query.signals(index), means, factors)
+    locate(edit position[..signal_count], query.signals(index), means, frame.factors)
     step = max(peak_of(position), 1.0e-6) / most_steps
     (squares, errors) = encode(edit bytes, position, 1.0 / step)
-    steps[index / width][index % width] = step
-    lengths[index / width][index % width] = (squares.sqrt() * growth + margin) * step
+    steps[index] = step
+    lengths[index] = (squares.sqrt() * growth + margin) * step
+    leans[index] = vectors.dot(position[..signal_count], frame.guide)
     blur = max(blur, errors.sqrt() * growth + margin)
     for group in 0..group_count {
       codes[group * size + index].copy_from(bytes[group * group_size..][..group_size])
     }
   }
 
-  Sketch { size, codes, steps, lengths, blur }
+  Sketch { size, codes, steps, lengths, leans, blur }
 }
 
 // Measuring from the first result keeps a large value that never varies from blurring the mean.

@@ -3,7 +3,7 @@
 import ./input { Weights }
 import ./judged { JudgedQuery }
 import ./screening { Screen }
-import ./spreads { Survey }
+import ./sketch { Frame }
 import ./sweep { Outcome }
 
 // Some weights, and how they did on the training queries.
@@ -12,10 +12,10 @@ pub data Trial { weights: Weights, outcome: Outcome }
 // `guarded` has the training queries with a protected result, and `screen` has them all.
 pub type Judge { guarded: List<JudgedQuery>, screen: Screen }
 
-pub fn Judge.new(training: [JudgedQuery], survey: Survey) -> Judge {
+pub fn Judge.new(training: [JudgedQuery], frame: Frame) -> Judge {
   Judge {
     guarded: training.filter(query => not query.protected.is_empty()),
-    screen: Screen.new(training, survey),
+    screen: Screen.new(training, frame),
   }
 }
 

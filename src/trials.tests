@@ -1,3 +1,4 @@
+import /src/spreads
 import /tests/samples { query_of }
 
 test "sets that displace a result fill up the best, fewest displaced and then highest NDCG first" {
@@ -17,8 +18,8 @@ test "sets that displace a result fill up the best, fewest displaced and then hi
   ]
   checked = judged.check_all(queries, 3)
   count = each(1..=5)
-  survey = spreads.survey(checked, 3)
+  frame = Frame.new(spreads.survey(checked, 3), ranked[0])
   best =
-    Judge.new(checked, survey).best_trials(ranked[0], [4, 2, 3, 1, 0].map(at => ranked[at]), count)
+    Judge.new(checked, frame).best_trials(ranked[0], [4, 2, 3, 1, 0].map(at => ranked[at]), count)
   expect best.map(trial => trial.weights) == ranked[..count]
 }

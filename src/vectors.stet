@@ -61,3 +61,16 @@ pub inline fn dot(left: [F32], right: [F32]) -> F32 {
 
   total(sums)
 }
+
+pub inline fn row_at(values: [F32], first: Int) -> Row {
+  var row = [F32(0); width]
+  row.copy_from(values[first..][..width])
+  row
+}
+
+// Raises each peak to its value's magnitude.
+pub inline fn raise(edit peaks: [F32], values: [F32]) {
+  require peaks.size == values.size
+
+  for at in 0..values.size { peaks[at] = larger(peaks[at], values[at].abs()) }
+}
