@@ -5,19 +5,22 @@
 // A score here is the anchor's, plus the lane's offset from the anchor times the signals. That
 // leaves little to do for sets that move only a few weights.
 
-import arrays
 import hint
 import masks
 import cpu/simd512
-import ./input { Grade, Weights }
+import ./input { Weights }
 import ./judged { JudgedQuery }
 import ./lanes { Batch, lane_count, top_size }
 import ./lookahead { Lookahead }
 import ./quality { Gains }
 import ./vectors { Row, at_least, larger, smaller, width }
 
-// The lanes score this many results together, so that their sums don't wait for each other.
-const block_size = 8
+// The finalists' signals are copied into *pages* of this many results. The lanes score a page at a
+// time, and find all its values for a signal at fixed distances from the first.
+const page_size = 16
+
+// If most weights differ from the anchor's, the lanes take this many signals in each pass.
+const long_run = 4
 
 // A lane keeps *keys*, which are scores whose last eight bits have been replaced by the grade. That
 // can close a gap between two by up to 2^-14 of their size.
@@ -29,22 +32,24 @@ const most_doubts = 8
 
 // A batch's offsets from the anchor. Unused lanes repeat the first.
 pub type Shifts {
-  // The signals whose weight differs from the anchor's in some lane, and a row for each.
-  signals: List<u32>,
+  // The signals whose weight differs from the anchor's in some lane are in *runs* of `run_length`.
+  // For each run, this has where it starts in a page, and a row of offsets for each of its signals.
+  run_length: Size,
+  places: List<u32>,
   rows: List<Row>,
 
   // A score's error is at most `error_floor`, plus `error_share` of the sum of each signal's
   // magnitude times its `exposure`.
-  exposures: List<F32>,
+  exposures: List<Row>,
   error_share: F32,
   error_floor: F32,
-} where signals.size == rows.size
+}
 
 pub fn Shifts.new(anchor: [F32], weight_sets: [Weights]) -> Shifts {
   require 1 <= weight_sets.size <= lane_count
 
   count = anchor.size
-  var signals = List<u32>(), rows = List<Row>(), exposures = List<F32>()
+  var offsets = List.filled(count.round_up(width), [F32(0); lane_count]), exposures = List<F32>()
   for signal, base in anchor {
     var row = [weight_sets[0][signal] - base; lane_count], weight = F32(0), offset = F32(0)
     for lane, weights in weight_sets {
@@ -52,10 +57,7 @@ pub fn Shifts.new(anchor: [F32], weight_sets: [Weights]) -> Shifts {
       (weight, offset) = (larger(weight, weights[signal].abs()), larger(offset, row[lane].abs()))
     }
 
-    if offset > 0.0 {
-      signals.push(u32(signal))
-      rows.push(row)
-    }
+    offsets[vectors.place_in_rows(signal, count)] = row
 
     // Each term counts the roundings that the signal's product goes through: in the real score, in
     // the anchor's score, and in the offset's.
@@ -66,64 +68,93 @@ pub fn Shifts.new(anchor: [F32], weight_sets: [Weights]) -> Shifts {
     )
   }
 
+  run_length = if 2 * offsets.count(moves) > count { long_run } else { 1 }
+  var places = List<u32>(), rows = List<Row>()
+  for first in 0..offsets.size by run_length {
+    run = offsets[first..][..run_length]
+    if run.any(moves) {
+      places.push(u32(first / width * page_size * width + first % width))
+      rows.extend(run)
+    }
+  }
+
   // Errors compound, and the bound itself is rounded, so one rounding's share is taken generously.
   error_share = F32(lanes.rounding_share(4 * count + 16) / F64(4 * count + 16))
   error_floor = F32(lanes.underflow(4 * count + 256))
-  Shifts { signals, rows, exposures, error_share, error_floor }
+  Shifts {
+    run_length,
+    places,
+    rows,
+    exposures: vectors.rows_of(exposures),
+    error_share,
+    error_floor,
+  }
 }
 
-// A result on a shortlist. `base` is its score under the anchor, less a constant for the query.
-data Finalist { signals: [F32], base: F32, grade: Grade }
+fn moves(offsets: Row) -> Bool { offsets.any(offset => offset != 0.0) }
 
-// The results that are on any of one query's shortlists. It's reused from query to query.
+// The results on one query's shortlist, in its order. It's reused from query to query.
 pub type Finals {
-  // This is indexed like the query's results, and only the finalists' items mean anything.
-  finalists: List<Finalist>,
+  anchor: List<Row>,
+  pages: List<F32> = [],
 
-  // Each signal's largest magnitude among the finalists.
-  peaks: List<F32>,
+  // Each result's score under the anchor, less a constant for the query.
+  bases: List<F32> = [],
+  grades: List<u32> = [],
 
-  // The keys of the shortlist that was last ranked, in its order.
-  keys: List<Row>,
+  // Each signal's largest magnitude among the results.
+  peaks: List<Row>,
+
+  // The results' keys for the batch that was last ranked.
+  keys: List<Row> = [],
 }
 
-pub fn Finals.new(signal_count: Size) -> Finals {
-  Finals { finalists: [], peaks: List.filled(signal_count, F32(0)), keys: [] }
+pub fn Finals.new(anchor: [F32]) -> Finals {
+  rows = vectors.rows_of(anchor)
+  Finals { anchor: rows, peaks: rows }
 }
 
-// Scores the results at `indexes` under the anchor.
-pub simd fn Finals.enter(
-  edit self,
-  query: JudgedQuery,
-  indexes: [u32],
-  anchor: [F32],
-  edit ahead: Lookahead,
-) {
-  from query
+fn Finals.page_length(self) -> Size { @anchor.size * page_size * width }
 
+// Copies in the listed results, and scores them under the anchor.
+pub simd fn Finals.enter(edit self, query: JudgedQuery, listed: [u32]) {
   hint.no_inline()
   simd512.enable()
-  @finalists.grow_to(query.size(), Finalist { signals: [], base: 0, grade: 0 })
-  @peaks.fill(0.0)
+  (padded_size, page_length) = (listed.size.round_up(page_size), @page_length())
+  @pages.grow_to(padded_size / page_size * page_length, 0)
+  @bases.grow_to(padded_size, 0)
+  @grades.grow_to(padded_size, 0)
+  @keys.grow_to(padded_size, [0; lane_count])
+  edit peaks = @peaks[..@anchor.size]
+  peaks.fill([0; width])
   var sum = F32(0)
-  for index in indexes {
-    signals = query.signals(index)
-    ahead.fetch_codes(4)
-    vectors.raise(edit @peaks, signals)
-    base = vectors.dot(signals, anchor)
-    @finalists[index] = Finalist { signals, base, grade: query.grades[index] }
-    sum += base
+  for at, index in listed {
+    edit page = @pages[at / page_size * page_length + at % page_size * width..]
+    var sums = [F32(0); width]
+    vectors.for_rows(query.signals(index), (part, row) => {
+      page[part * page_size * width..][..width].copy_from(row)
+      weights = @anchor[part]
+      edit part_peaks = peaks[part]
+      for lane in 0..width {
+        sums[lane] = row[lane].mul_add(weights[lane], sums[lane])
+        part_peaks[lane] = larger(part_peaks[lane], row[lane].abs())
+      }
+    })
+
+    (@bases[at], @grades[at]) = (vectors.total(sums), query.grades[index])
+    sum += @bases[at]
   }
 
   // Keys near zero keep more of what tells them apart.
-  mean = sum / F32(indexes.size)
-  for index in indexes { @finalists[index].base -= mean }
+  mean = sum / F32(listed.size)
+  for edit base in @bases[..padded_size] { base -= mean }
 }
 
-// Ranks the listed finalists, and returns each lane's gain, or none if too much is in doubt.
-// `shifts` and `batch` are of the same sets.
+// Ranks the first of the entered results, which `listed` has, and returns each lane's gain. Returns
+// none if too much is in doubt. `shifts` and `batch` are of the same sets.
 pub simd fn Finals.gains(
   edit self,
+  query: JudgedQuery,
   listed: [u32],
   shifts: Shifts,
   batch: Batch,
@@ -131,30 +162,14 @@ pub simd fn Finals.gains(
 ) -> Gains? {
   hint.no_inline()
   simd512.enable()
-  @keys.grow_to(listed.size.round_up(block_size), [0; lane_count])
   var origin = [F32(0); lane_count]
-  for first in 0..listed.size by block_size {
-    // The last block is filled up by repeating the last result.
-    block = arrays.map(
-      [0, 1, 2, 3, 4, 5, 6, 7],
-      slot => @finalists[listed[min(first + slot, listed.size - 1)]],
-    )
-    results = arrays.map(block, finalist => finalist.signals[..@peaks.size])
-    ahead.fetch()
-    ahead.fetch()
-    sums = if shifts.rows.size == @peaks.size {
-      sums_of(results, shifts.rows, at => at)
-    } else {
-      sums_of(results, shifts.rows, at => shifts.signals[at])
-    }
-
-    if first == 0 { origin = sums[0] }
-    edit keys = @keys[first..][..block_size]
-    for slot in 0..block_size {
-      for lane in 0..lane_count {
-        score = (sums[slot][lane] - origin[lane]) + block[slot].base
-        keys[slot][lane] = F32.from_bits((score.bits() & ~grade_mask) | block[slot].grade)
-      }
+  for first in 0..listed.size by page_size {
+    match listed.size - first {
+      1..=4 => @make_keys<4>(first, shifts, edit origin, edit ahead)
+      5..=8 => @make_keys<8>(first, shifts, edit origin, edit ahead)
+      9..=12 => @make_keys<12>(first, shifts, edit origin, edit ahead)
+      13..=14 => @make_keys<14>(first, shifts, edit origin, edit ahead)
+      else => @make_keys<page_size>(first, shifts, edit origin, edit ahead)
     }
   }
 
@@ -176,7 +191,7 @@ pub simd fn Finals.gains(
     any_doubts |= doubts[place]
   }
 
-  if any_doubts == 0 { gains } else { @settle(listed, batch, top, doubts, error, gains) }
+  if any_doubts == 0 { gains } else { @settle(query, listed, batch, top, doubts, error, gains) }
 }
 
 // A result whose key is at most this is sure to score less than the one with `key`.
@@ -184,18 +199,54 @@ inline fn clear_of(key: F32, error: F32) -> F32 { key - key.abs().mul_add(key_sh
 
 inline fn grade_in(key: F32) -> u32 { key.bits() & grade_mask }
 
-inline fn sums_of(
-  results: [[F32]; block_size],
-  rows: [Row],
-  signal_at: fn(Int) -> Int,
-) -> [Row; block_size] {
-  var sums = [[F32(0); lane_count]; block_size]
-  for at, row in rows {
-    signal = signal_at(at)
-    for slot in 0..block_size {
-      value = results[slot][signal]
-      for lane in 0..lane_count {
-        sums[slot][lane] = row[lane].mul_add(value, sums[slot][lane])
+// Works out the keys of `count` results, from the start of a page. The query's first result sets
+// the `origin` that each lane's keys are measured from.
+inline fn Finals.make_keys<count>(
+  edit self,
+  first: Size,
+  shifts: Shifts,
+  edit origin: Row,
+  edit ahead: Lookahead,
+) {
+  page = @pages[first / page_size * @page_length()..][..@page_length()]
+  sums = if shifts.run_length == long_run {
+    upcoming = ahead.next_codes(2 * shifts.places.size)
+    sums_of<count, long_run>(page, shifts, at => {
+      lookahead.fetch_line(upcoming, 2 * at)
+      lookahead.fetch_line(upcoming, 2 * at + 1)
+    })
+  } else {
+    sums_of<count, 1>(page, shifts, _ => {})
+  }
+
+  if first == 0 { origin = sums[0] }
+  (bases, grades) = (@bases[first..][..count], @grades[first..][..count])
+  edit keys = @keys[first..][..count]
+  for slot in 0..count {
+    for lane in 0..lane_count {
+      score = (sums[slot][lane] - origin[lane]) + bases[slot]
+      keys[slot][lane] = F32.from_bits((score.bits() & ~grade_mask) | grades[slot])
+    }
+  }
+}
+
+inline fn sums_of<count, run_length>(
+  page: [F32],
+  shifts: Shifts,
+  each_pass: fn(Int),
+) -> [Row; count] {
+  rows = shifts.rows[..shifts.places.size * run_length]
+  var sums = [[F32(0); lane_count]; count]
+  for at, place in shifts.places {
+    each_pass(at)
+    values = page[place..][..(count - 1) * width + run_length]
+    for step in 0..run_length {
+      row = rows[at * run_length + step]
+      for slot in 0..count {
+        value = values[slot * width + step]
+        for lane in 0..lane_count {
+          sums[slot][lane] = value.mul_add(row[lane], sums[slot][lane])
+        }
       }
     }
   }
@@ -208,6 +259,7 @@ inline fn sums_of(
 // pair.
 fn Finals.settle(
   self,
+  query: JudgedQuery,
   listed: [u32],
   batch: Batch,
   top: [Row; top_size + 1],
@@ -234,7 +286,7 @@ fn Finals.settle(
       if close_count != place + 2 { return none }
       if grade_in(upper) == grade_in(lower) { continue }
       (upper_score, lower_score) =
-        batch.score_pair(lane, @finalists[upper_index].signals, @finalists[lower_index].signals)
+        batch.score_pair(lane, query.signals(upper_index), query.signals(lower_index))
       if lower_score > upper_score or (lower_score == upper_score and lower_index < upper_index) {
         drop = quality.discounts[place] - (quality.discounts.get(place + 1) else 0)
         gains[lane] = gains[lane] + drop * grade_in(lower) - drop * grade_in(upper)

@@ -1,6 +1,6 @@
 import random
 import /src/bench/web
-import /src/input { Query }
+import /src/input { Grade, Query }
 import /tests/samples { Values, draw_around, draw_query, draw_values, query_of }
 
 // Ranks all of the query's results, expects any answer to be the exact lanes', and says whether
@@ -8,9 +8,10 @@ import /tests/samples { Values, draw_around, draw_query, draw_values, query_of }
 fn is_answered(query: Query, anchor: Weights, weight_sets: [Weights]) -> Bool {
   checked = judged.check(query, anchor.size)
   (all, batch) = (List.filled_by(checked.size(), index => u32(index)), Batch.new(weight_sets))
-  var finals = Finals.new(anchor.size), ahead = Lookahead.new()
-  finals.enter(checked, all, anchor, edit ahead)
-  gains = finals.gains(all, Shifts.new(anchor, weight_sets), batch, edit ahead) else return false
+  var finals = Finals.new(anchor), ahead = Lookahead.new()
+  finals.enter(checked, all)
+  gains =
+    finals.gains(checked, all, Shifts.new(anchor, weight_sets), batch, edit ahead) else return false
   tops = lanes.rank(checked, batch)
   for lane in 0..batch.size { expect gains[lane] == quality.gain(checked, tops, lane) }
   true

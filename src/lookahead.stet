@@ -1,5 +1,5 @@
 // Loads the next queries' data into the cache while the lanes work on this one. A core can only
-// wait for a few lines of memory at once, so the hot loops ask for a little at a time.
+// wait for a few lines of memory at once, so each pass of a hot loop asks for a part of one.
 
 import ./judged
 import ./sketch { Codes }
@@ -8,7 +8,7 @@ import ./sketch { Codes }
 const codes_per_line = 16
 
 // What hasn't been asked for yet: the rest of a sketch, and some results' signals.
-pub type Lookahead { codes: [Codes] = [], rows: List<[F32]> = [] }
+pub type Lookahead { codes: [Codes] = [], codes_done: Size = 0, rows: List<[F32]> = [] }
 
 pub fn Lookahead.new() -> Lookahead { Lookahead {} }
 
@@ -16,9 +16,20 @@ pub fn Lookahead.new() -> Lookahead { Lookahead {} }
 pub fn Lookahead.want_codes(edit self, codes: [Codes]) {
   from codes
 
-  while not @codes.is_empty() { @fetch_codes(8) }
-  @codes = codes
+  for at in @codes_done..@codes.size by codes_per_line { @codes.prefetch(at) }
+  (@codes, @codes_done) = (codes, 0)
 }
+
+// Returns some lines of codes for a loop to ask for. Once they've all been asked for, it returns
+// the first ones again, which saves the loop a test.
+pub inline fn Lookahead.next_codes(edit self, line_count: Size) -> [Codes] {
+  if @codes_done >= @codes.size { return @codes }
+  start = @codes_done
+  @codes_done += line_count * codes_per_line
+  @codes[start..]
+}
+
+pub inline fn fetch_line(codes: [Codes], line: Int) { codes.prefetch(line * codes_per_line) }
 
 pub fn Lookahead.want_row(edit self, row: [F32]) {
   from row
@@ -26,17 +37,10 @@ pub fn Lookahead.want_row(edit self, row: [F32]) {
   @rows.push(row)
 }
 
-// Asks for one row, or if there are none, for about as much of the sketch.
-pub inline fn Lookahead.fetch(edit self) {
-  if @rows.pop() is some(row) { judged.prefetch(row) } else { @fetch_codes(8) }
-}
-
-pub inline fn Lookahead.fetch_codes(edit self, lines: Size) {
-  if @codes.is_empty() { return }
-  for line in 0..lines { @codes.prefetch(line * codes_per_line) }
-  @codes = @codes[min(lines * codes_per_line, @codes.size)..]
-}
+// Returns a result's signals for a loop to ask for, a group at a time, or else `spare`.
+pub inline fn Lookahead.next_row(edit self, spare: [F32]) -> [F32] { @rows.pop() else spare }
 
 pub fn Lookahead.fetch_all_rows(edit self) {
-  while not @rows.is_empty() { @fetch() }
+  for row in @rows { judged.prefetch(row) }
+  @rows.clear()
 }

@@ -36,26 +36,30 @@ pub fn Screen.new(queries: [JudgedQuery], frame: Frame) -> Screen {
   Screen { entries, frame }
 }
 
-// Up to `lane_count` sets, in the forms that the shortlist and the ranking need.
-type Team { offsets: Offsets, shifts: Shifts, batch: Batch }
+// Up to `lane_count` sets: their positions in the sweep, and the forms that the lanes need.
+type Team { members: List<Int>, offsets: Offsets, shifts: Shifts, batch: Batch }
 
 // Returns each set's total NDCG. Any anchor gives the same totals, but a near one is faster.
 pub fn Screen.totals(self, anchor_weights: [F32], weight_sets: [Weights]) -> List<Ndcg> {
   anchor = Anchor.new(anchor_weights, weight_sets, @frame)
-  order = team_order(anchor, weight_sets)
-  teams = order.map(at => weight_sets[at]).chunks(lane_count).map(sets => {
+  var teams = parallel.map(team_order(anchor, weight_sets).chunks(lane_count).list(), members => {
+    sets = members.map(at => weight_sets[at])
     Team {
+      members,
       offsets: Offsets.new(anchor, sets),
       shifts: Shifts.new(anchor_weights, sets),
       batch: Batch.new(sets),
     }
   })
 
+  // Each team's shortlist begins with the one before, so the nearest go first.
+  teams.sort_by(team => team.offsets.longest)
+
   parts = @entries.chunks(max(@entries.size.ceil_div(part_count), 1)).list()
   var totals = List.filled(weight_sets.size, Ndcg.units(0))
   for part in parallel.map(parts, entries => add_up(entries, anchor, teams)) {
-    for place, at in order {
-      totals[at] += Ndcg.units(part[place / lane_count][place % lane_count])
+    for place, team in teams {
+      for lane, at in team.members { totals[at] += Ndcg.units(part[place][lane]) }
     }
   }
 
@@ -74,44 +78,43 @@ fn team_order(anchor: Anchor, weight_sets: [Weights]) -> List<Int> {
   List.filled_by(weight_sets.size, at => at).sorted_by(at => keys[at])
 }
 
-// One query's shortlist for each team, and the results that are on any of them.
-type Heat { shortlists: List<List<u32>>, finalists: List<u32> = [], is_listed: List<Bool> = [] }
+// One query's shortlist, and how much of it each team needs.
+type Heat { listed: List<u32> = [], sizes: List<Size> }
 
-// Returns each lane's total, in units of an Ndcg. Each query's shortlists are drawn up one turn
-// before they're ranked, which gives their signals time to arrive from memory.
+// Returns each lane's total, in units of an Ndcg. Each query's sketch is fetched two turns before
+// it's ranked, and its shortlist is drawn up one turn before, so that no turn waits for memory.
 simd fn add_up(entries: [Entry], anchor: Anchor, teams: [Team]) -> List<[Int; lane_count]> {
   simd512.enable()
   var totals = List.filled(teams.size, [0; lane_count])
-  var estimates = Estimates.new(), finals = Finals.new(anchor.weights.size), ahead = Lookahead.new()
-  var heat = Heat { shortlists: List.filled(teams.size, List<u32>()) }, next_heat = copy heat
-  for turn in 0..=entries.size {
-    if entries.get(turn + 1) is some(entry) and entry.sketch is some(sketch) {
+  var estimates = Estimates.new(), finals = Finals.new(anchor.weights), ahead = Lookahead.new()
+  var heat = Heat { sizes: List.filled(teams.size, 0) }, next_heat = copy heat
+  for turn in -2..entries.size {
+    (current, next) = (entries.get(turn), entries.get(turn + 1))
+    if entries.get(turn + 2) is some(entry) and entry.sketch is some(sketch) {
       ahead.want_codes(sketch.codes)
       judged.prefetch(sketch.steps)
       judged.prefetch(sketch.lengths)
       judged.prefetch(sketch.leans)
-
       entry.query.prefetch_tables()
     }
 
-    if entries.get(turn) is some(entry) {
+    if next is some(entry) {
       next_heat.draw_up(entry, anchor, teams, edit estimates, edit ahead)
     }
 
-    if turn > 0 {
-      finals.enter(entries[turn - 1].query, heat.finalists, anchor.weights, edit ahead)
-    }
-
-    if entries.get(turn) is some(entry) {
-      for index in next_heat.finalists { ahead.want_row(entry.query.signals(index)) }
-    }
-
-    if entries.get(turn - 1) is some(entry) {
+    ahead.fetch_all_rows()
+    if current is some(entry) {
+      finals.enter(entry.query, heat.listed)
       for at, team in teams {
-        gains = finals.gains(heat.shortlists[at], team.shifts, team.batch, edit ahead)
-          else exact_gains(entry.query, heat.shortlists[at], team.batch)
+        listed = heat.listed[..heat.sizes[at]]
+        gains = finals.gains(entry.query, listed, team.shifts, team.batch, edit ahead)
+          else exact_gains(entry.query, listed, team.batch)
         quality.add_ndcgs(edit totals[at], gains, entry.ideal)
       }
+    }
+
+    if next is some(entry) {
+      for index in next_heat.listed { ahead.want_row(entry.query.signals(index)) }
     }
 
     swap(edit heat, edit next_heat)
@@ -128,33 +131,19 @@ inline fn Heat.draw_up(
   edit estimates: Estimates,
   edit ahead: Lookahead,
 ) {
-  query = entry.query
   if entry.sketch is some(sketch) {
-    estimates.update(sketch, anchor, edit ahead)
+    estimates.update(sketch, anchor, edit @listed, edit ahead)
+    for index in @listed { entry.query.prefetch_result(index) }
     for at, team in teams {
-      estimates.list(sketch, team.offsets, edit @shortlists[at], edit ahead)
+      size_before = @listed.size
+      estimates.extend(sketch, team.offsets, edit @listed, edit ahead)
+      for index in @listed[size_before..] { entry.query.prefetch_result(index) }
+      @sizes[at] = @listed.size
     }
   } else {
-    for edit shortlist in @shortlists {
-      shortlist.clear()
-      for index in 0..query.size() { shortlist.push(u32(index)) }
-    }
+    @listed = List.filled_by(entry.query.size(), index => u32(index))
+    @sizes.fill(@listed.size)
   }
-
-  ahead.fetch_all_rows()
-  @is_listed.grow_to(query.size(), false)
-  @finalists.clear()
-  for shortlist in @shortlists {
-    for index in shortlist {
-      if not @is_listed[index] {
-        @is_listed[index] = true
-        @finalists.push(index)
-        query.prefetch_result(index)
-      }
-    }
-  }
-
-  for index in @finalists { @is_listed[index] = false }
 }
 
 fn exact_gains(query: JudgedQuery, take listed: List<u32>, batch: Batch) -> Gains {

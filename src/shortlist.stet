@@ -12,7 +12,7 @@ import cpu/simd512
 import ./input { Weights }
 import ./lanes { lane_count, top_size }
 import ./lookahead { Lookahead }
-import ./sketch { Codes, Frame, Sketch, group_size, most_steps, zero_code }
+import ./sketch { Codes, Frame, Sketch, group_size, most_steps, overrun, zero_code }
 import ./vectors { Row, at_least, larger, row_at, smaller, width }
 
 // The lanes estimate this many results together, so that their sums don't wait for each other.
@@ -127,6 +127,7 @@ pub type Offsets {
   // The groups in which some lane differs from the anchor, and a term for each.
   groups: List<u32>,
   terms: List<Term>,
+  is_dense: Bool,
 
   starts: [i32; lane_count],
   steps: Row,
@@ -134,7 +135,7 @@ pub type Offsets {
   blurs: Row,
 
   // The longest offset, measured straight and as the sum of its parts.
-  longest: F32,
+  pub readonly longest: F32,
   longest_path: F32,
 } where groups.size == terms.size
 
@@ -166,6 +167,7 @@ pub fn Offsets.new(anchor: Anchor, weight_sets: [Weights]) -> Offsets {
   longest = 1.001 * vectors.highest(lengths)
   Offsets {
     groups,
+    is_dense: groups.size == terms.size,
     terms: groups.map(group => terms[group]),
     starts,
     steps,
@@ -179,16 +181,25 @@ pub fn Offsets.new(anchor: Anchor, weight_sets: [Weights]) -> Offsets {
 // What one query's results score under the anchor. It's reused from query to query.
 pub type Estimates {
   lows: List<F32> = [],
+
+  // A result that's on the shortlist has minus infinity here, so that it's never tried again.
   highs: List<F32> = [],
 
-  // Ten results that are about the best. The others' `highs` say whether they can pass these.
+  // Ten results that are about the best.
   leaders: [u32; top_size] = [0; top_size],
   rivals: List<u32> = [],
 }
 
 pub fn Estimates.new() -> Estimates { Estimates {} }
 
-pub simd fn Estimates.update(edit self, sketch: Sketch, anchor: Anchor, edit ahead: Lookahead) {
+// Estimates another query, and starts its shortlist with the leaders.
+pub simd fn Estimates.update(
+  edit self,
+  sketch: Sketch,
+  anchor: Anchor,
+  edit shortlist: List<u32>,
+  edit ahead: Lookahead,
+) {
   require sketch.size >= top_size
 
   hint.no_inline()
@@ -198,38 +209,28 @@ pub simd fn Estimates.update(edit self, sketch: Sketch, anchor: Anchor, edit ahe
   @highs.grow_to(padded_size, 0)
   @rivals.grow_to(padded_size + block_size, 0)
   var floors = [F32.infinity(); width], ceilings = [-F32.infinity(); width]
-  for first in 0..padded_size by width {
-    ahead.fetch()
-    var coarse = [anchor.starts.0; width], fine = [anchor.starts.1; width]
-    for group in 0..anchor.coarse.size {
-      codes = sketch.codes[group * sketch.size + first..][..width]
-      (coarse_group, fine_group) = (anchor.coarse[group], anchor.fine[group])
+  for start in 0..padded_size by overrun {
+    rests = rests_from(start, sketch, anchor, edit ahead)
+    for part in 0..overrun / width {
+      first = start + part * width
+      if first >= padded_size { break }
+      (steps, lengths, leans) =
+        (row_at(sketch.steps, first), row_at(sketch.lengths, first), row_at(sketch.leans, first))
+      var lows = [F32(0); width], highs = [F32(0); width]
       for lane in 0..width {
-        coarse[lane] = coarse[lane] +% dot(codes[lane], coarse_group)
-        fine[lane] = fine[lane] +% dot(codes[lane], fine_group)
+        estimate = anchor.lean * leans[lane] + rests[part][lane] * steps[lane]
+        error =
+          anchor.length * sketch.blur * steps[lane] + anchor.blur * lengths[lane] + anchor.rounding
+        is_padding = steps[lane] == 0.0
+        lows[lane] = if is_padding { -F32.infinity() } else { estimate - error }
+        highs[lane] = if is_padding { -F32.infinity() } else { estimate + error }
+        floors[lane] = smaller(floors[lane], if is_padding { F32.infinity() } else { lows[lane] })
+        ceilings[lane] = larger(ceilings[lane], lows[lane])
       }
-    }
 
-    (steps, lengths, leans) = (
-      sketch.steps[first..][..width],
-      sketch.lengths[first..][..width],
-      sketch.leans[first..][..width],
-    )
-    var lows = [F32(0); width], highs = [F32(0); width]
-    for lane in 0..width {
-      rest = F32(coarse[lane]) * anchor.steps.0 + F32(fine[lane]) * anchor.steps.1
-      estimate = anchor.lean * leans[lane] + rest * steps[lane]
-      error =
-        anchor.length * sketch.blur * steps[lane] + anchor.blur * lengths[lane] + anchor.rounding
-      is_padding = steps[lane] == 0.0
-      lows[lane] = if is_padding { -F32.infinity() } else { estimate - error }
-      highs[lane] = if is_padding { -F32.infinity() } else { estimate + error }
-      floors[lane] = smaller(floors[lane], if is_padding { F32.infinity() } else { lows[lane] })
-      ceilings[lane] = larger(ceilings[lane], lows[lane])
+      @lows[first..][..width].copy_from(lows)
+      @highs[first..][..width].copy_from(highs)
     }
-
-    @lows[first..][..width].copy_from(lows)
-    @highs[first..][..width].copy_from(highs)
   }
 
   lows = @lows[..padded_size]
@@ -237,6 +238,44 @@ pub simd fn Estimates.update(edit self, sketch: Sketch, anchor: Anchor, edit ahe
   _ = select(edit @rivals, padded_size, first => at_least(row_at(lows, first), cut))
   @leaders.copy_from(@rivals[..top_size])
   for leader in @leaders { @highs[leader] = -F32.infinity() }
+  shortlist.clear()
+  shortlist.extend(@leaders)
+}
+
+// Multiplies the codes of the results from `start` on by the part of the anchor that's off the
+// guide.
+inline fn rests_from(
+  start: Size,
+  sketch: Sketch,
+  anchor: Anchor,
+  edit ahead: Lookahead,
+) -> [Row; overrun / width] {
+  var coarse = [[anchor.starts.0; width]; overrun / width]
+  var fine = [[anchor.starts.1; width]; overrun / width]
+  upcoming = ahead.next_row(sketch.steps)
+  var column = copy start
+  for group in 0..anchor.coarse.size {
+    upcoming.prefetch(group * group_size)
+    codes = sketch.codes[column..][..overrun]
+    column += sketch.size
+    (coarse_group, fine_group) = (anchor.coarse[group], anchor.fine[group])
+    for part in 0..overrun / width {
+      for lane in 0..width {
+        coarse[part][lane] = coarse[part][lane] +% dot(codes[part * width + lane], coarse_group)
+        fine[part][lane] = fine[part][lane] +% dot(codes[part * width + lane], fine_group)
+      }
+    }
+  }
+
+  var rests = [[F32(0); width]; overrun / width]
+  for part in 0..overrun / width {
+    for lane in 0..width {
+      rests[part][lane] =
+        F32(coarse[part][lane]) * anchor.steps.0 + F32(fine[part][lane]) * anchor.steps.1
+    }
+  }
+
+  rests
 }
 
 inline fn dot(codes: Codes, multiples: [i8; group_size]) -> i32 {
@@ -285,8 +324,8 @@ inline fn select(edit indexes: [u32], padded_size: Size, mask_from: fn(Int) -> u
   count
 }
 
-// Sets `shortlist` to the indexes of all the results that could be in some lane's top ten.
-pub simd fn Estimates.list(
+// Adds to the shortlist any other results that could be in some lane's top ten.
+pub simd fn Estimates.extend(
   edit self,
   sketch: Sketch,
   offsets: Offsets,
@@ -301,8 +340,7 @@ pub simd fn Estimates.list(
 
   // In each lane, all ten leaders score at least this much.
   var bar = [F32.infinity(); lane_count]
-  ahead.fetch()
-  leader_sums = sums_of(sketch, offsets, @leaders)
+  leader_sums = sums_of(sketch, offsets, @leaders, edit ahead)
   for slot in 0..top_size {
     index = @leaders[slot]
     scores = shifted(lows[index], leader_sums[slot], sketch, index, offsets, -1.0)
@@ -331,8 +369,7 @@ pub simd fn Estimates.list(
   for first in 0..rival_count by block_size {
     var block = [u32(0); block_size]
     block.copy_from(rivals[first..][..block_size])
-    ahead.fetch()
-    sums = sums_of(sketch, offsets, block)
+    sums = sums_of(sketch, offsets, block, edit ahead)
     for slot in 0..block_size {
       index = block[slot]
       scores = shifted(highs[index], sums[slot], sketch, index, offsets, 1.0)
@@ -341,9 +378,10 @@ pub simd fn Estimates.list(
     }
   }
 
-  shortlist.clear()
-  shortlist.extend(@leaders)
-  shortlist.extend(rivals[..kept])
+  for index in rivals[..kept] {
+    shortlist.push(index)
+    @highs[index] = -F32.infinity()
+  }
 }
 
 // Multiplies some results' codes by every lane's offset.
@@ -351,12 +389,15 @@ inline fn sums_of<count>(
   sketch: Sketch,
   offsets: Offsets,
   indexes: [u32; count],
+  edit ahead: Lookahead,
 ) -> [[i32; lane_count]; count] {
   // Slices of one size share one guard.
-  reach = sketch.codes.size - width - sketch.size + 1
+  reach = sketch.codes.size - overrun - sketch.size + 1
   results = arrays.map(indexes, index => sketch.codes[index..][..reach])
+  upcoming = if offsets.is_dense { ahead.next_row(sketch.steps) } else { sketch.steps }
   var sums = [offsets.starts; count]
   for at, term in offsets.terms {
+    upcoming.prefetch(at * group_size)
     column = Int(offsets.groups[at]) * sketch.size
     for slot in 0..count {
       codes = results[slot][column]

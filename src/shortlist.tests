@@ -18,8 +18,8 @@ fn shortlist_of(
   rough = Sketch.new(checked, frame)
   anchor = Anchor.new(weights, weight_sets, frame)
   var estimates = Estimates.new(), indexes = List<u32>(), ahead = Lookahead.new()
-  estimates.update(rough, anchor, edit ahead)
-  estimates.list(rough, Offsets.new(anchor, weight_sets), edit indexes, edit ahead)
+  estimates.update(rough, anchor, edit indexes, edit ahead)
+  estimates.extend(rough, Offsets.new(anchor, weight_sets), edit indexes, edit ahead)
   indexes.map(index => checked.number(index))
 }
 

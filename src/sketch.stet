@@ -18,6 +18,9 @@ pub type Codes = [u8; group_size]
 pub const zero_code = 128
 pub const most_steps = 127
 
+// The anchor's scores are estimated this many at a time, which may read past the last result.
+pub const overrun = 3 * width
+
 // What all the queries' sketches have in common.
 pub type Frame {
   // What each signal is multiplied by, to put it in units of its spread.
@@ -48,7 +51,7 @@ pub fn scale_for(factor: F32) -> F64 {
 pub type Sketch {
   pub readonly size: Size,
 
-  // A column of `size` items for each group of signals, and then a vector's worth of padding.
+  // A column of `size` items for each group of signals, and then `overrun` more.
   pub readonly codes: List<Codes>,
 
   // The size of each result's steps, at least the length of its position, and how far that goes
@@ -69,9 +72,10 @@ pub simd fn Sketch.new(query: JudgedQuery, frame: Frame) -> Sketch {
   (size, signal_count) = (query.size(), frame.factors.size)
   group_count = signal_count.ceil_div(group_size)
   means = means_of(query)
-  var codes = List.filled(group_count * size + width, [u8(zero_code); group_size])
+  var codes = List.filled(group_count * size + overrun, [u8(zero_code); group_size])
   var steps = List.filled(size.round_up(width), F32(0)), lengths = copy steps, leans = copy steps
   var position = List.filled(signal_count.round_up(width), F32(0))
+  guide = frame.guide + List.filled(position.size - signal_count, F32(0))
   var bytes = List.filled(position.size, u8(0)), blur = F32(0)
 
   // These cover the rounding of the F32s below.
@@ -83,7 +87,7 @@ pub simd fn Sketch.new(query: JudgedQuery, frame: Frame) -> Sketch {
     (squares, errors) = encode(edit bytes, position, 1.0 / step)
     steps[index] = step
     lengths[index] = (squares.sqrt() * growth + margin) * step
-    leans[index] = vectors.dot(position[..signal_count], frame.guide)
+    leans[index] = lean_of(position, guide)
     blur = max(blur, errors.sqrt() * growth + margin)
     for group in 0..group_count {
       codes[group * size + index].copy_from(bytes[group * group_size..][..group_size])
@@ -125,6 +129,17 @@ inline fn peak_of(position: [F32]) -> F32 {
   }
 
   vectors.highest(peaks)
+}
+
+inline fn lean_of(position: [F32], guide: [F32]) -> F32 {
+  var sums = [F32(0); width]
+  for part in 0..position.size / width {
+    (values, weights) =
+      (vectors.row_at(position, part * width), vectors.row_at(guide, part * width))
+    for lane in 0..width { sums[lane] = values[lane].mul_add(weights[lane], sums[lane]) }
+  }
+
+  vectors.total(sums)
 }
 
 // Returns the sums of the squares of the position and of its codes' errors, both in steps.

@@ -36,26 +36,47 @@ pub inline fn at_least(left: Row, right: Row) -> u16 {
   mask
 }
 
-// No product is rounded more than `size / width + 5` times on its way into the sum.
-pub inline fn dot(left: [F32], right: [F32]) -> F32 {
+// Reads values as `size.ceil_div(width)` rows. The last row ends with the last value, and has zeros
+// where it overlaps the one before.
+pub inline fn for_rows(values: [F32], visit: fn(Int, Row)) {
+  whole_count = values.size / width
+  for part in 0..whole_count { visit(part, row_at(values, part * width)) }
+  if values.size % width == 0 { return }
+
+  var last = [F32(0); width]
+  if whole_count > 0 {
+    (ending, overlap) = (row_at(values, values.size - width), u32(width - values.size % width))
+    for lane in 0..width {
+      last[lane] = if u32(lane) < overlap { 0.0 } else { ending[lane] }
+    }
+  } else {
+    for lane in 0..width {
+      if lane + values.size >= width { last[lane] = values[lane + values.size - width] }
+    }
+  }
+
+  visit(whole_count, last)
+}
+
+// Where `for_rows` puts a value, counting through all the rows' lanes.
+pub fn place_in_rows(at: Size, size: Size) -> Int {
+  if at / width < size / width { at } else { at + size.round_up(width) - size }
+}
+
+pub fn rows_of(values: [F32]) -> List<Row> {
+  var rows = List<Row>()
+  for_rows(values, (_, row) => rows.push(row))
+  rows
+}
+
+// No product is rounded more than `rows.size + 4` times on its way into the sum.
+pub inline fn dot(left: [Row], right: [Row]) -> F32 {
   require left.size == right.size
 
   var sums = [F32(0); width]
-
-  for part in 0..left.size / width {
-    (lefts, rights) = (left[part * width..][..width], right[part * width..][..width])
-    for lane in 0..width { sums[lane] = lefts[lane].mul_add(rights[lane], sums[lane]) }
-  }
-
-  if left.size < width {
-    for at in 0..left.size { sums[at] = left[at] * right[at] }
-  } else {
-    // The last vector overlaps the one before it, so its first lanes are skipped.
-    (lefts, rights) = (left[left.size - width..][..width], right[left.size - width..][..width])
-    skipped = u32(width - left.size % width)
+  for part, row in left {
     for lane in 0..width {
-      sums[lane] =
-        (if u32(lane) < skipped { 0.0 } else { lefts[lane] }).mul_add(rights[lane], sums[lane])
+      sums[lane] = row[lane].mul_add(right[part][lane], sums[lane])
     }
   }
 
