@@ -1,5 +1,5 @@
-// Adds up the NDCG of many sets of weights that lie around one anchor, and only reads the signals
-// of the results on each query's shortlist.
+// Tries many sets of weights that lie around one anchor on all the training queries, and only reads
+// the signals of the results on each query's shortlist.
 
 import hint
 import parallel
@@ -8,8 +8,9 @@ import sorted/numbers
 import ./fused { Finals, Shifts }
 import ./input { Weights }
 import ./judged { JudgedQuery }
-import ./lanes { Batch, lane_count, top_size }
+import ./lanes { Batch, TopTens, lane_count, top_size }
 import ./lookahead { Lookahead }
+import ./protection
 import ./quality { Gains, Ndcg }
 import ./shortlist { Anchor, Estimates, Offsets }
 import ./sketch { Frame, Sketch }
@@ -17,53 +18,88 @@ import ./sketch { Frame, Sketch }
 // Enough parts to keep every core busy when queries differ in size.
 const part_count = 128
 
-// A query with no more results than a top ten has no sketch.
+// A query with no more results than a top ten has no sketch, and nor has one that doesn't matter.
 type Entry { query: read JudgedQuery, ideal: Int, sketch: Sketch? }
 
-pub type Screen { entries: List<Entry>, frame: Frame }
+// `guarded` has the positions of the entries that have a protected result.
+pub type Screen { entries: List<Entry>, guarded: List<Int>, frame: Frame }
 
 // The frame has to be from a survey that covered the queries.
 pub fn Screen.new(queries: [JudgedQuery], frame: Frame) -> Screen {
   var entries = parallel.filled_by(queries.size, at => {
     query = queries[at]
-    ideal = quality.ideal_gain(query.grades)
-    is_long = ideal > 0 and query.size() > top_size
-    Entry { query, ideal, sketch: if is_long { Sketch.new(query, frame) } else { none } }
+    is_long = matters(query) and query.size() > top_size
+    Entry {
+      query,
+      ideal: quality.ideal_gain(query.grades),
+      sketch: if is_long { Sketch.new(query, frame) } else { none },
+    }
   })
 
-  // With nothing relevant, every set's NDCG is 0.
-  entries.retain(entry => entry.ideal > 0)
-  Screen { entries, frame }
+  entries.retain(entry => matters(entry.query))
+  guarded =
+    List.filled_by(entries.size, at => at).filter(at => not entries[at].query.protected.is_empty())
+  Screen { entries, guarded, frame }
+}
+
+// With nothing relevant and nothing protected, all weights do equally well.
+fn matters(query: JudgedQuery) -> Bool {
+  not query.protected.is_empty() or query.grades.any(grade => grade > 0)
 }
 
 // Up to `lane_count` sets: their positions in the sweep, and the forms that the lanes need.
 type Team { members: List<Int>, offsets: Offsets, shifts: Shifts, batch: Batch }
 
-// Returns each set's total NDCG. Any anchor gives the same totals, but a near one is faster.
+// Returns how many protected results each set displaces. Any anchor gives the same counts, but a
+// near one is faster.
+pub fn Screen.displaced_counts(self, anchor_weights: [F32], weight_sets: [Weights]) -> List<Int> {
+  if @guarded.is_empty() { return List.filled(weight_sets.size, 0) }
+  anchor = Anchor.new(anchor_weights, weight_sets, @frame)
+  teams = form_teams(anchor, weight_sets)
+  parts = @guarded.chunks(part_size(@guarded.size)).list()
+  by_set(teams, parallel.map(parts, part => count_displaced(@entries, part, anchor, teams)))
+}
+
+// Returns each set's total NDCG, whatever the anchor.
 pub fn Screen.totals(self, anchor_weights: [F32], weight_sets: [Weights]) -> List<Ndcg> {
   anchor = Anchor.new(anchor_weights, weight_sets, @frame)
+  teams = form_teams(anchor, weight_sets)
+  parts = @entries.chunks(part_size(@entries.size)).list()
+  by_set(teams, parallel.map(parts, part => add_up(part, anchor, teams)))
+    .map(units => Ndcg.units(units))
+}
+
+fn part_size(count: Size) -> Size { max(count.ceil_div(part_count), 1) }
+
+// A number for each lane of each team.
+type Tally = List<[Int; lane_count]>
+
+// Adds up the tallies, and puts the sums in the order of the sweep's sets.
+fn by_set(teams: [Team], tallies: [Tally]) -> List<Int> {
+  var sums = List.filled(teams.sum(team => team.members.size), 0)
+  for tally in tallies {
+    for place, team in teams {
+      for lane, at in team.members { sums[at] += tally[place][lane] }
+    }
+  }
+
+  sums
+}
+
+fn form_teams(anchor: Anchor, weight_sets: [Weights]) -> List<Team> {
   var teams = parallel.map(team_order(anchor, weight_sets).chunks(lane_count).list(), members => {
     sets = members.map(at => weight_sets[at])
     Team {
       members,
       offsets: Offsets.new(anchor, sets),
-      shifts: Shifts.new(anchor_weights, sets),
+      shifts: Shifts.new(anchor.weights, sets),
       batch: Batch.new(sets),
     }
   })
 
   // Each team's shortlist begins with the one before, so the nearest go first.
   teams.sort_by(team => team.offsets.longest)
-
-  parts = @entries.chunks(max(@entries.size.ceil_div(part_count), 1)).list()
-  var totals = List.filled(weight_sets.size, Ndcg.units(0))
-  for part in parallel.map(parts, entries => add_up(entries, anchor, teams)) {
-    for place, team in teams {
-      for lane, at in team.members { totals[at] += Ndcg.units(part[place][lane]) }
-    }
-  }
-
-  totals
+  teams
 }
 
 // A team's work depends on its farthest set, and on how many signals its sets move. So the sets
@@ -83,7 +119,7 @@ type Heat { listed: List<u32> = [], sizes: List<Size> }
 
 // Returns each lane's total, in units of an Ndcg. Each query's sketch is fetched two turns before
 // it's ranked, and its shortlist is drawn up one turn before, so that no turn waits for memory.
-simd fn add_up(entries: [Entry], anchor: Anchor, teams: [Team]) -> List<[Int; lane_count]> {
+simd fn add_up(entries: [Entry], anchor: Anchor, teams: [Team]) -> Tally {
   simd512.enable()
   var totals = List.filled(teams.size, [0; lane_count])
   var estimates = Estimates.new(), finals = Finals.new(anchor.weights), ahead = Lookahead.new()
@@ -103,7 +139,7 @@ simd fn add_up(entries: [Entry], anchor: Anchor, teams: [Team]) -> List<[Int; la
     }
 
     ahead.fetch_all_rows()
-    if current is some(entry) {
+    if current is some(entry) and entry.ideal > 0 {
       finals.enter(entry.query, heat.listed)
       for at, team in teams {
         listed = heat.listed[..heat.sizes[at]]
@@ -146,11 +182,36 @@ inline fn Heat.draw_up(
   }
 }
 
-fn exact_gains(query: JudgedQuery, take listed: List<u32>, batch: Batch) -> Gains {
+fn count_displaced(entries: [Entry], positions: [Int], anchor: Anchor, teams: [Team]) -> Tally {
+  var counts = List.filled(teams.size, [0; lane_count])
+  var heat = Heat { sizes: List.filled(teams.size, 0) }
+  var estimates = Estimates.new()
+  var ahead = Lookahead.new()
+  for position in positions {
+    entry = entries[position]
+    heat.draw_up(entry, anchor, teams, edit estimates, edit ahead)
+    for at, team in teams {
+      tops = rank_exactly(entry.query, heat.listed[..heat.sizes[at]], team.batch)
+      for lane in 0..team.batch.size {
+        counts[at][lane] += entry.query.protected.count(
+          each => not protection.is_in_place(each, tops, lane)
+        )
+      }
+    }
+  }
+
+  counts
+}
+
+fn exact_gains(query: JudgedQuery, listed: [u32], batch: Batch) -> Gains {
   hint.no_inline()
-  numbers.sort_u32s(edit listed)
-  tops = lanes.rank_among(query, listed, batch)
+  tops = rank_exactly(query, listed, batch)
   var gains = [u32(0); lane_count]
   for lane in 0..batch.size { gains[lane] = quality.gain(query, tops, lane) }
   gains
+}
+
+fn rank_exactly(query: JudgedQuery, take listed: List<u32>, batch: Batch) -> TopTens {
+  numbers.sort_u32s(edit listed)
+  lanes.rank_among(query, listed, batch)
 }

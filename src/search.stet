@@ -4,9 +4,10 @@ import ./input { Weights }
 import ./judged { JudgedQuery }
 import ./proposals { Proposer }
 import ./quality { Ndcg }
+import ./screening { Screen }
 import ./sketch { Frame }
 import ./spreads
-import ./trials { Judge, Trial }
+import ./trials { Trial }
 
 pub type SetCount = Size where it >= 1
 
@@ -28,18 +29,18 @@ const elite_share = 8
 pub fn choose(training: [JudgedQuery], start: Weights, options: Options) -> Choice {
   survey = spreads.survey(training, start.size)
   var proposer = Proposer.new(survey.spreads, options.seed)
-  judge = Judge.new(training, Frame.new(survey, start))
-  var best = judge.best_trials(start, [start], 1)[0], center = copy start, progress = List<Ndcg>()
+  screen = Screen.new(training, Frame.new(survey, start))
+  var best = trials.best(screen, start, [start], 1)[0], center = copy start, progress = List<Ndcg>()
   for _ in 0..options.rounds {
     // The trials are averaged below, so they all have to be on one scale.
     scaled_best = proposer.scaled_like(best.weights, start)
     weight_sets = propose_round(edit proposer, center, scaled_best, options.sets_per_round)
-    elite = judge.best_trials(center, weight_sets, weight_sets.size.ceil_div(elite_share))
+    elite = trials.best(screen, center, weight_sets, weight_sets.size.ceil_div(elite_share))
 
     // The best trials' random errors largely cancel, so with many signals their average points
     // uphill better than any one of them does.
     uphill = proposals.average(elite.map(trial => trial.weights))
-    ahead = judge.best_trials(center, proposals.along_line(center, uphill), 1)
+    ahead = trials.best(screen, center, proposals.along_line(center, uphill), 1)
 
     // The center moves even if nothing improved, so that the search can cross a plateau. Steps tend
     // to lengthen it, so without scaling it would grow in every round.

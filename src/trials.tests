@@ -1,3 +1,5 @@
+import /src/judged
+import /src/sketch { Frame }
 import /src/spreads
 import /tests/samples { query_of }
 
@@ -19,7 +21,6 @@ test "sets that displace a result fill up the best, fewest displaced and then hi
   checked = judged.check_all(queries, 3)
   count = each(1..=5)
   frame = Frame.new(spreads.survey(checked, 3), ranked[0])
-  best =
-    Judge.new(checked, frame).best_trials(ranked[0], [4, 2, 3, 1, 0].map(at => ranked[at]), count)
-  expect best.map(trial => trial.weights) == ranked[..count]
+  found = best(Screen.new(checked, frame), ranked[0], [4, 2, 3, 1, 0].map(at => ranked[at]), count)
+  expect found.map(trial => trial.weights) == ranked[..count]
 }
