@@ -5,6 +5,7 @@ import ./input { Weights }
 import ./lanes { Batch }
 import ./judged { JudgedQuery }
 import ./quality { Ndcg }
+import ./sifting { Sieve }
 
 // One query's NDCG and top ten, under the old weights and the new.
 pub data QueryChange {
@@ -39,7 +40,11 @@ pub fn compare(queries: [JudgedQuery], before: Weights, after: Weights) -> Compa
   claim every change in result.worse { change.after < change.before and result.queries.has(change) }
 
   batch = Batch.new([before, after])
-  changes = parallel.map(queries, query => change_in(query, batch))
+  (before_sieve, after_sieve) = (Sieve.new(before), Sieve.new(after))
+  changes = parallel.map(queries, query => {
+    change_in(query, sifting.could_lead(query, before_sieve, after_sieve), batch)
+  })
+
   Comparison {
     before: quality.mean(changes.sum(change => change.before), changes.size),
     after: quality.mean(changes.sum(change => change.after), changes.size),
@@ -51,8 +56,8 @@ pub fn compare(queries: [JudgedQuery], before: Weights, after: Weights) -> Compa
 }
 
 // The batch has the old weights in lane 0, and the new in lane 1.
-fn change_in(query: JudgedQuery, batch: Batch) -> QueryChange {
-  tops = lanes.rank(query, batch)
+fn change_in(query: JudgedQuery, listed: [u32], batch: Batch) -> QueryChange {
+  tops = lanes.rank_among(query, listed, batch)
   ideal = quality.ideal_gain(query.grades)
   QueryChange {
     name: query.name,

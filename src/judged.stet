@@ -13,10 +13,10 @@ pub type JudgedQuery {
   pub readonly grades: List<Grade>,
   pub readonly protected: List<Protected>,
   pub readonly signal_count: Size,
-  candidates: [Candidate],
+  pub readonly candidates: [Candidate],
 
   // Where each index is in `candidates`.
-  order: List<u32>,
+  pub readonly order: List<u32>,
 }
 
 pub fn JudgedQuery.size(self) -> Size { @order.size }

@@ -7,20 +7,16 @@
 
 import arrays
 import hint
-import masks
 import cpu/simd512
 import ./input { Weights }
 import ./lanes { lane_count, top_size }
 import ./lookahead { Lookahead }
+import ./selection { select, tenth_best }
 import ./sketch { Codes, Frame, Sketch, group_size, most_steps, overrun, zero_code }
 import ./vectors { Row, at_least, larger, row_at, smaller, width }
 
 // The lanes estimate this many results together, so that their sums don't wait for each other.
 const block_size = 8
-
-// The search for the tenth best estimate halves its range at most this often. Stopping short only
-// makes a shortlist longer.
-const most_halvings = 12
 
 // Covers the rounding of all the F32s that an estimate is worked out in, many times over.
 const spare_share = 1.0e-5
@@ -283,45 +279,6 @@ inline fn dot(codes: Codes, multiples: [i8; group_size]) -> i32 {
     + i32(codes[1]) * i32(multiples[1])
     + i32(codes[2]) * i32(multiples[2])
     + i32(codes[3]) * i32(multiples[3])
-}
-
-// Returns a value that ten of the values reach, and usually no more.
-inline fn tenth_best(values: [F32], lowest: F32, highest: F32) -> F32 {
-  var low = copy lowest, high = copy highest
-  for _ in 0..most_halvings {
-    middle = 0.5 * (low + high)
-    var count = 0
-    for part in 0..values.size / width {
-      count += at_least(row_at(values, part * width), [middle; width]).count_ones()
-    }
-
-    (low, high) =
-      (if count >= top_size { middle } else { low }, if count >= top_size { high } else { middle })
-    if count == top_size { break }
-  }
-
-  low
-}
-
-// Lists the results whose bits are set, and returns how many there are. `mask_from` gives the bits
-// for a vector of results.
-inline fn select(edit indexes: [u32], padded_size: Size, mask_from: fn(Int) -> u16) -> Size {
-  var count = 0
-  for start in 0..padded_size by 64 {
-    var mask: u64 = 0
-    for part in 0..64 / width {
-      first = start + part * width
-      if first < padded_size { mask |= u64(mask_from(first)) << (part * width) }
-    }
-
-    while mask != 0 {
-      indexes[count] = u32(start + masks.first_set_bit(mask))
-      count += 1
-      mask = masks.clear_first_set_bit(mask)
-    }
-  }
-
-  count
 }
 
 // Adds to the shortlist any other results that could be in some lane's top ten.

@@ -47,3 +47,18 @@ test "with nothing relevant, or no queries, the NDCG is 0" {
 }
 
 expect compare([], [1.0], []) fails :uneven_weight_sets
+
+test "the top tens are the plain ones, with any number of signals" (
+  seed: Int,
+  kind: Values,
+  weight_kind: Values,
+) {
+  var rng = random.new(seed)
+  (size, signal_count) = (rng.below(80), rng.below(40))
+  query = draw_query(edit rng, "tea", kind, size, signal_count)
+  before = draw_values(edit rng, weight_kind, signal_count)
+  after = draw_values(edit rng, kind, signal_count)
+  change = compare([query], before, after).queries[0]
+  expect change.top_ten_before == plain.top_ten(query, before)
+  expect change.top_ten_after == plain.top_ten(query, after)
+}
