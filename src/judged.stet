@@ -5,6 +5,9 @@ import parallel
 import sorted/numbers
 import ./input { Candidate, Flaw, Grade, Placement, Problem, Query }
 
+// How many results ahead a pass over all of them fetches their signals.
+pub const lead = 8
+
 pub data Protected { index: Size, required: Placement }
 
 // A result's *index* is its place among its query's results, in order of their numbers.
@@ -65,7 +68,7 @@ fn check_results(query: Query, signal_count: Size) -> JudgedQuery {
 
 simd fn check_signals(candidates: [Candidate], signal_count: Size) {
   for at, candidate in candidates {
-    if candidates.get(at + 6) is some(later) { prefetch(later.signals) }
+    if candidates.get(at + lead) is some(later) { prefetch(later.signals) }
     if candidate.signals.size != signal_count { fail Flaw.wrong_signal_count(candidate.number) }
     var strays: u32 = 0
     for value in candidate.signals {

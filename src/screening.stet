@@ -28,11 +28,12 @@ pub type Screen { entries: List<Entry>, guarded: List<Int>, frame: Frame }
 pub fn Screen.new(queries: [JudgedQuery], frame: Frame) -> Screen {
   var entries = parallel.filled_by(queries.size, at => {
     query = queries[at]
+    upcoming = queries[min(at + 1, queries.size - 1)].candidates
     is_long = matters(query) and query.size() > top_size
     Entry {
       query,
       ideal: quality.ideal_gain(query.grades),
-      sketch: if is_long { Sketch.new(query, frame) } else { none },
+      sketch: if is_long { Sketch.new(query, frame, upcoming) } else { none },
     }
   })
 

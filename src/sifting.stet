@@ -2,13 +2,10 @@
 // most lanes would be idle, so this multiplies sixteen of a result's signals at a time instead.
 
 import cpu/simd512
-import ./judged { JudgedQuery }
+import ./judged { JudgedQuery, lead }
 import ./lanes { top_size }
 import ./selection
 import ./vectors { Row, larger, width }
-
-// How many results ahead the signals are fetched.
-const lead = 6
 
 // A set of weights, as `vectors.for_rows` lays out signals.
 pub type Sieve { rows: List<Row>, error_share: F32, error_floor: F32 }

@@ -6,9 +6,10 @@
 // whole query, and so rank alike.
 
 import cpu/simd512
-import ./judged { JudgedQuery }
+import ./input { Candidate }
+import ./judged { JudgedQuery, lead }
 import ./spreads { Survey }
-import ./vectors { width }
+import ./vectors { larger, row_at, width }
 
 // Four signals of one result, which one instruction multiplies and adds up.
 pub const group_size = 4
@@ -65,49 +66,53 @@ pub type Sketch {
   pub readonly blur: F32,
 } where lengths.size == steps.size and leans.size == steps.size
 
-pub simd fn Sketch.new(query: JudgedQuery, frame: Frame) -> Sketch {
+// `upcoming` is the next query's results, whose signals are fetched meanwhile.
+pub simd fn Sketch.new(query: JudgedQuery, frame: Frame, upcoming: [Candidate] = []) -> Sketch {
   require query.size() > 0
 
   simd512.enable()
   (size, signal_count) = (query.size(), frame.factors.size)
   group_count = signal_count.ceil_div(group_size)
-  means = means_of(query)
+  means = means_of(query.candidates)
   var codes = List.filled(group_count * size + overrun, [u8(zero_code); group_size])
   var steps = List.filled(size.round_up(width), F32(0)), lengths = copy steps, leans = copy steps
   var position = List.filled(signal_count.round_up(width), F32(0))
   guide = frame.guide + List.filled(position.size - signal_count, F32(0))
-  var bytes = List.filled(position.size, u8(0)), blur = F32(0)
+  var row_codes = List.filled(position.size, u8(0)), errors = F32(0)
 
   // These cover the rounding of the F32s below.
   margin = F32(0.001 * F64(signal_count).sqrt())
   growth = F32(1.001 + F64(signal_count) * 1.0e-7)
   for index in 0..size {
+    upcoming.prefetch(index + lead)
+    if upcoming.get(index) is some(later) { judged.prefetch(later.signals) }
     locate(edit position[..signal_count], query.signals(index), means, frame.factors)
-    step = max(peak_of(position), 1.0e-6) / most_steps
-    (squares, errors) = encode(edit bytes, position, 1.0 / step)
-    steps[index] = step
+    (peak, lean) = peak_and_lean(position, guide)
+    step = larger(peak, 1.0e-6) / most_steps
+    (squares, row_errors) = encode(edit row_codes, position, 1.0 / step)
+    (steps[index], leans[index]) = (step, lean)
     lengths[index] = (squares.sqrt() * growth + margin) * step
-    leans[index] = lean_of(position, guide)
-    blur = max(blur, errors.sqrt() * growth + margin)
+    errors = larger(errors, row_errors)
+    edit column = codes[index..]
     for group in 0..group_count {
-      codes[group * size + index].copy_from(bytes[group * group_size..][..group_size])
+      column[group * size] = row_codes.load_le32(group * group_size).le_bytes()
     }
   }
 
-  Sketch { size, codes, steps, lengths, leans, blur }
+  Sketch { size, codes, steps, lengths, leans, blur: errors.sqrt() * growth + margin }
 }
 
 // Measuring from the first result keeps a large value that never varies from blurring the mean.
-inline fn means_of(query: JudgedQuery) -> List<F32> {
-  first = query.signals(0)
+inline fn means_of(candidates: [Candidate]) -> List<F32> {
+  first = candidates[0].signals[..]
   var sums = List.filled(first.size, F32(0))
-  for index in 1..query.size() {
-    if index + 6 < query.size() { judged.prefetch(query.signals(index + 6)) }
-    signals = query.signals(index)[..first.size]
+  for at, candidate in candidates {
+    if candidates.get(at + lead) is some(later) { judged.prefetch(later.signals) }
+    signals = candidate.signals[..first.size]
     for signal in 0..first.size { sums[signal] += signals[signal] - first[signal] }
   }
 
-  for signal, edit sum in sums { sum = first[signal] + sum / F32(query.size()) }
+  for signal, edit sum in sums { sum = first[signal] + sum / F32(candidates.size) }
   sums
 }
 
@@ -119,44 +124,38 @@ inline fn locate(edit position: [F32], signals: [F32], means: [F32], factors: [F
   }
 }
 
-inline fn peak_of(position: [F32]) -> F32 {
-  var peaks = [F32(0); width]
+inline fn peak_and_lean(position: [F32], guide: [F32]) -> (F32, F32) {
+  require guide.size == position.size
+
+  var peaks = [F32(0); width], sums = [F32(0); width]
   for part in 0..position.size / width {
-    values = position[part * width..][..width]
+    (values, weights) = (row_at(position, part * width), row_at(guide, part * width))
     for lane in 0..width {
-      peaks[lane] = vectors.larger(peaks[lane], values[lane].abs())
+      peaks[lane] = larger(peaks[lane], values[lane].abs())
+      sums[lane] = values[lane].mul_add(weights[lane], sums[lane])
     }
   }
 
-  vectors.highest(peaks)
-}
-
-inline fn lean_of(position: [F32], guide: [F32]) -> F32 {
-  var sums = [F32(0); width]
-  for part in 0..position.size / width {
-    (values, weights) =
-      (vectors.row_at(position, part * width), vectors.row_at(guide, part * width))
-    for lane in 0..width { sums[lane] = values[lane].mul_add(weights[lane], sums[lane]) }
-  }
-
-  vectors.total(sums)
+  (vectors.highest(peaks), vectors.total(sums))
 }
 
 // Returns the sums of the squares of the position and of its codes' errors, both in steps.
-inline fn encode(edit bytes: [u8], position: [F32], steps_per_unit: F32) -> (F32, F32) {
-  require bytes.size == position.size
+inline fn encode(edit codes: [u8], position: [F32], steps_per_unit: F32) -> (F32, F32) {
+  require codes.size == position.size
 
   var squares = [F32(0); width], errors = [F32(0); width]
   for part in 0..position.size / width {
-    values = position[part * width..][..width]
-    edit part_bytes = bytes[part * width..][..width]
+    values = row_at(position, part * width)
+    var bytes = [u8(0); width]
     for lane in 0..width {
       exact = values[lane] * steps_per_unit
       rounded = exact.round_half_even()
-      part_bytes[lane] = u8(rounded.to_int_clamped(-most_steps, most_steps) + zero_code)
+      bytes[lane] = u8(rounded.to_int_clamped(-most_steps, most_steps) + zero_code)
       squares[lane] = exact.mul_add(exact, squares[lane])
       errors[lane] = (exact - rounded).mul_add(exact - rounded, errors[lane])
     }
+
+    codes[part * width..][..width].copy_from(bytes)
   }
 
   (vectors.total(squares), vectors.total(errors))

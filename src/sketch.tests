@@ -8,7 +8,7 @@ test "lengths and blur are true bounds" (seed: Int, kind: Values, shape: u8) {
   query = judged.check(drawn, signal_count)
   frame =
     Frame.new(spreads.survey([query], signal_count), draw_values(edit rng, kind, signal_count))
-  (sketch, means) = (Sketch.new(query, frame), means_of(query))
+  (sketch, means) = (Sketch.new(query, frame), means_of(query.candidates))
   for index in 0..size {
     step = F64(sketch.steps[index])
     var squares = 0.0, errors = 0.0, lean = 0.0

@@ -2,6 +2,7 @@
 // ranking.
 
 import parallel
+import cpu/simd512
 import ./judged { JudgedQuery }
 import ./vectors
 
@@ -11,9 +12,6 @@ const part_count = 4
 
 // The F64s in a vector.
 const width = 8
-
-// How many results ahead the signals are fetched.
-const lead = 16
 
 // Each signal's standard deviation within queries, and its largest magnitude.
 pub data Survey { spreads: List<F64>, peaks: List<F32> }
@@ -36,23 +34,35 @@ pub fn survey(queries: [JudgedQuery], signal_count: Size) -> Survey {
 // `squares` has the sums of the squared deviations.
 data Part { squares: List<F64>, peaks: List<F32> }
 
-// Measures the signals in `start..end`.
+// Measures the signals in `start..end`. Each query's are fetched during the one before.
 simd fn measure(queries: [JudgedQuery], start: Size, end: Size) -> Part {
-  if start >= end { return Part { squares: [], peaks: [] } }
+  simd512.enable()
   var squares = List.filled(end - start, 0.0), means = List.filled(end - start, 0.0)
-  var peaks = List.filled(end - start, F32(0)), rows = List<[F32]>()
-  for query in queries {
-    rows.clear()
-    for index in 0..query.size() { rows.push(query.signals(index)[start..end]) }
-    for row in rows.first_items(lead) { judged.prefetch(row) }
+  var peaks = List.filled(end - start, F32(0)), rows = List<[F32]>(), next_rows = List<[F32]>()
+  if start >= end or queries.is_empty() { return Part { squares, peaks } }
+  for turn in -1..queries.size {
+    next_rows.clear()
+    if queries.get(turn + 1) is some(next) {
+      for index in 0..next.size() { next_rows.push(next.signals(index)[start..end]) }
+    }
+
+    upcoming = queries[min(turn + 2, queries.size - 1)]
+    upcoming.prefetch_tables()
     means.fill(0.0)
     for index, row in rows {
-      if rows.get(index + lead) is some(later) { judged.prefetch(later) }
+      if index < upcoming.size() { upcoming.candidates.prefetch(index) }
       add_values(edit means, edit peaks, row)
     }
 
     for edit mean in means { mean /= F64(rows.size) }
-    for row in rows { add_squares(edit squares, row, means) }
+    for index, row in rows {
+      if next_rows.get(index) is some(later) { judged.prefetch(later) }
+      add_squares(edit squares, row, means)
+    }
+
+    for index in rows.size..next_rows.size { judged.prefetch(next_rows[index]) }
+    for index in rows.size..upcoming.size() { upcoming.candidates.prefetch(index) }
+    swap(edit rows, edit next_rows)
   }
 
   Part { squares, peaks }

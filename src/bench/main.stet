@@ -90,7 +90,10 @@ fn time_web(query_count: Size, required: Placement?, overlap: F64) {
   held_back = web.queries(2, query_count.ceil_div(4), none, overlap)
   began = Clock.monotonic()
   report = ranksweep.tune(training, held_back, web.start())
-  Console.print("Tuning took {Clock.monotonic() - began}:")
+  time = Clock.monotonic() - began
+
+  // Using the queries here keeps the time that it takes to free them out of the measurement.
+  Console.print("Tuning took {time} for {training.size} and {held_back.size} queries:")
   Console.print("  held-back NDCG went from {report.held_back.before} to {report.held_back.after}")
   Console.print("  {report.held_back.worse.size} held-back queries got worse")
   Console.print("  the training NDCG rose through {report.progress}")
