@@ -7,7 +7,7 @@ import ./quality { Ndcg }
 import ./screening { Screen }
 import ./sketch { Frame }
 import ./spreads
-import ./trials { Trial }
+import ./trials { Judge, Trial }
 
 pub type SetCount = Size where it >= 1
 
@@ -23,34 +23,63 @@ pub data Options {
 // `progress` has the best trial's mean NDCG after each round.
 pub data Choice { best: Trial, progress: List<Ndcg> }
 
-// One in this many of a round's trials steers the next round.
-const elite_share = 8
-
 pub fn choose(training: [JudgedQuery], start: Weights, options: Options) -> Choice {
   survey = spreads.survey(training, start.size)
   var proposer = Proposer.new(survey.spreads, options.seed)
   screen = Screen.new(training, Frame.new(survey, start))
-  var best = trials.best(screen, start, [start], 1)[0], center = copy start, progress = List<Ndcg>()
-  for _ in 0..options.rounds {
+  var judge = Judge.new(screen)
+  if options.rounds > 0 {
+    try_with_next_round(edit judge, proposer, [start], start, options)
+  }
+
+  var best = judge.best(start, [start], 1)[0], center = copy start, progress = List<Ndcg>()
+  var is_climbing = true
+  for round in 0..options.rounds {
     // The trials are averaged below, so they all have to be on one scale.
     scaled_best = proposer.scaled_like(best.weights, start)
     weight_sets = propose_round(edit proposer, center, scaled_best, options.sets_per_round)
-    elite = trials.best(screen, center, weight_sets, weight_sets.size.ceil_div(elite_share))
+    elite = judge.best(center, weight_sets, elite_count(options))
+    judge.forget()
 
     // The best trials' random errors largely cancel, so with many signals their average points
     // uphill better than any one of them does.
-    uphill = proposals.average(elite.map(trial => trial.weights))
-    ahead = trials.best(screen, center, proposals.along_line(center, uphill), 1)
+    line = proposals.along_line(center, proposals.average(elite.map(trial => trial.weights)))
+    contenders = judge.contenders(center, line, 1)
+    if is_climbing and round + 1 < options.rounds {
+      try_with_next_round(edit judge, proposer, contenders, start, options)
+    }
+
+    ahead = judge.best(center, line, 1)[0]
 
     // The center moves even if nothing improved, so that the search can cross a plateau. Steps tend
     // to lengthen it, so without scaling it would grow in every round.
-    center = proposer.scaled_like(ahead[0].weights, start)
+    center = proposer.scaled_like(ahead.weights, start)
     if elite[0].outcome.beats(best.outcome) { best = elite[0] }
-    if ahead[0].outcome.beats(best.outcome) { best = ahead[0] }
+    if ahead.outcome.beats(best.outcome) { best = ahead }
     progress.push(quality.mean(best.outcome.total, training.size))
+    is_climbing = best.weights == contenders.last()
   }
 
   Choice { best, progress }
+}
+
+// One in eight of a round's trials steers the next round.
+fn elite_count(options: Options) -> Size { options.sets_per_round.ceil_div(8) }
+
+// While the search is climbing, the farthest of a line's contenders usually turns out best of all.
+// This guesses that it will, and measures the next round's sets along with the contenders, which
+// saves a pass over the queries. A wrong guess only wastes time.
+fn try_with_next_round(
+  edit judge: Judge,
+  proposer: Proposer,
+  contenders: [Weights],
+  start: Weights,
+  options: Options,
+) {
+  var preview = copy proposer
+  center = preview.scaled_like(contenders[contenders.size - 1], start)
+  weight_sets = propose_round(edit preview, center, center, options.sets_per_round)
+  judge.prepare(center, contenders + judge.contenders(center, weight_sets, elite_count(options)))
 }
 
 // Most sets scatter around the center. The rest change just one of the best weights, which seldom

@@ -15,25 +15,79 @@ pub fn Outcome.beats(self, other: Outcome) -> Bool {
 
 pub data Trial { weights: Weights, outcome: Outcome }
 
-// Returns the `count` best trials, with the best first. Of two that tie, the earlier set wins. It's
-// fastest if most of the sets are near `center`.
-pub fn best(screen: Screen, center: [F32], weight_sets: [Weights], count: Size) -> List<Trial> {
+// Remembers what it has measured, so that the sets for two decisions can share one pass over the
+// queries. Each call is fastest if most of its sets are near its `center`.
+pub type Judge {
+  screen: read Screen,
+  displaced_counts: Memo<Int> = Memo {},
+  totals: Memo<Ndcg> = Memo {},
+}
+
+pub fn Judge.new(screen: Screen) -> Judge { Judge { screen } }
+
+// Returns the sets that could be among the `count` best, in their order. A set that displaces more
+// results than `count` others do can't be, whatever its NDCG. Few queries have a protected result,
+// and they often rule out most of the sets.
+pub fn Judge.contenders(
+  edit self,
+  center: [F32],
+  weight_sets: [Weights],
+  count: Size,
+) -> List<Weights> {
   require 1 <= count <= weight_sets.size
 
-  // A set that displaces more results than `count` others do can't be among the best, whatever its
-  // NDCG. Few queries have a protected result, and they often rule out most of the sets.
-  displaced_counts = screen.displaced_counts(center, weight_sets)
-  most_displaced = displaced_counts.sorted()[count - 1]
-  var trials = List<Trial>()
-  for at, displaced_count in displaced_counts {
-    if displaced_count <= most_displaced {
-      trials.push(Trial { weights: weight_sets[at], outcome: Outcome { displaced_count } })
-    }
-  }
+  counts = @count_displaced(center, weight_sets)
+  most = counts.sorted()[count - 1]
+  List.filled_by(counts.size, at => at).filter(at => counts[at] <= most).map(at => weight_sets[at])
+}
 
-  totals = screen.totals(center, trials.map(trial => trial.weights))
-  for at, total in totals { trials[at].outcome.total = total }
+// Measures sets that `best` is likely to need.
+pub fn Judge.prepare(edit self, center: [F32], weight_sets: [Weights]) {
+  _ = @add_up(center, weight_sets)
+}
+
+// Returns the `count` best trials, with the best first. Of two that tie, the earlier set wins.
+pub fn Judge.best(edit self, center: [F32], weight_sets: [Weights], count: Size) -> List<Trial> {
+  contenders = @contenders(center, weight_sets, count)
+  (counts, totals) = (@count_displaced(center, contenders), @add_up(center, contenders))
+  var trials = List.filled_by(contenders.size, at => Trial {
+    weights: contenders[at],
+    outcome: Outcome { displaced_count: counts[at], total: totals[at] },
+  })
+
   trials.sort_with((a, b) => a.outcome.beats(b.outcome))
   trials.truncate(count)
   trials
+}
+
+pub fn Judge.forget(edit self) { (@displaced_counts, @totals) = (Memo {}, Memo {}) }
+
+fn Judge.count_displaced(edit self, center: [F32], weight_sets: [Weights]) -> List<Int> {
+  screen = @screen
+  @displaced_counts.look_up(weight_sets, new_sets => screen.displaced_counts(center, new_sets))
+}
+
+fn Judge.add_up(edit self, center: [F32], weight_sets: [Weights]) -> List<Ndcg> {
+  screen = @screen
+  @totals.look_up(weight_sets, new_sets => screen.totals(center, new_sets))
+}
+
+// A value for each set of weights, by the weights' bits.
+type Memo<T> { values: Map<List<u32>, T> = Map() }
+
+// Returns each set's value, and has `measure` work out those that aren't known yet.
+fn Memo.look_up<T: Copy + Owned>(
+  edit self,
+  weight_sets: [Weights],
+  measure: fn([Weights]) -> List<T>,
+) -> List<T> {
+  keys = weight_sets.map(weights => weights.map(F32.bits))
+  unknown = List.filled_by(keys.size, at => at).filter(at => not @values.has(keys[at]))
+  if not unknown.is_empty() {
+    for place, value in measure(unknown.map(at => weight_sets[at])) {
+      @values[keys[unknown[place]]] = value
+    }
+  }
+
+  keys.map(key => @values.get(key) else panic("every set has been measured"))
 }

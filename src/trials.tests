@@ -21,6 +21,11 @@ test "sets that displace a result fill up the best, fewest displaced and then hi
   checked = judged.check_all(queries, 3)
   count = each(1..=5)
   frame = Frame.new(spreads.survey(checked, 3), ranked[0])
-  found = best(Screen.new(checked, frame), ranked[0], [4, 2, 3, 1, 0].map(at => ranked[at]), count)
+  screen = Screen.new(checked, frame)
+  var judge = Judge.new(screen)
+
+  // It makes no difference which sets were measured before.
+  judge.prepare(ranked[4], ranked[each(0..=5)..])
+  found = judge.best(ranked[0], [4, 2, 3, 1, 0].map(at => ranked[at]), count)
   expect found.map(trial => trial.weights) == ranked[..count]
 }
