@@ -40,10 +40,8 @@ pub fn compare(queries: [JudgedQuery], before: Weights, after: Weights) -> Compa
   claim every change in result.worse { change.after < change.before and result.queries.has(change) }
 
   batch = Batch.new([before, after])
-  (before_sieve, after_sieve) = (Sieve.new(before), Sieve.new(after))
-  changes = parallel.map(queries, query => {
-    change_in(query, sifting.could_lead(query, before_sieve, after_sieve), batch)
-  })
+  sieve = Sieve.new(before, after)
+  changes = parallel.map(queries, query => { change_in(query, sieve.could_lead(query), batch) })
 
   Comparison {
     before: quality.mean(changes.sum(change => change.before), changes.size),
@@ -58,11 +56,10 @@ pub fn compare(queries: [JudgedQuery], before: Weights, after: Weights) -> Compa
 // The batch has the old weights in lane 0, and the new in lane 1.
 fn change_in(query: JudgedQuery, listed: [u32], batch: Batch) -> QueryChange {
   tops = lanes.rank_among(query, listed, batch)
-  ideal = quality.ideal_gain(query.grades)
   QueryChange {
     name: query.name,
-    before: quality.ndcg(query, ideal, tops, 0),
-    after: quality.ndcg(query, ideal, tops, 1),
+    before: quality.ndcg(query, tops, 0),
+    after: quality.ndcg(query, tops, 1),
     top_ten_before: tops.numbers(0, query),
     top_ten_after: tops.numbers(1, query),
   }

@@ -141,7 +141,7 @@ pub simd fn Finals.enter(edit self, query: JudgedQuery, listed: [u32]) {
       }
     })
 
-    (@bases[at], @grades[at]) = (vectors.total(sums), query.grades[index])
+    (@bases[at], @grades[at]) = (vectors.total(sums), query.grade(index))
     sum += @bases[at]
   }
 
@@ -287,7 +287,9 @@ fn Finals.settle(
       if grade_in(upper) == grade_in(lower) { continue }
       (upper_score, lower_score) =
         batch.score_pair(lane, query.signals(upper_index), query.signals(lower_index))
-      if lower_score > upper_score or (lower_score == upper_score and lower_index < upper_index) {
+      if lower_score > upper_score
+          or (lower_score == upper_score
+            and query.number(lower_index) < query.number(upper_index)) {
         drop = quality.discounts[place] - (quality.discounts.get(place + 1) else 0)
         gains[lane] = gains[lane] + drop * grade_in(lower) - drop * grade_in(upper)
       }

@@ -1,38 +1,34 @@
-// Checks a query once, and puts its results in order of their numbers. The signals stay in the
+// Checks a query once, and works out the order of its results' numbers. The results stay in the
 // caller's lists, since they're nearly all of the input.
 
 import parallel
 import sorted/numbers
 import ./input { Candidate, Flaw, Grade, Placement, Problem, Query }
+import ./quality
 
 // How many results ahead a pass over all of them fetches their signals.
 pub const lead = 8
 
 pub data Protected { index: Size, required: Placement }
 
-// A result's *index* is its place among its query's results, in order of their numbers.
+// A result's *index* is its place in the caller's list.
 pub type JudgedQuery {
   pub readonly name: Str,
-  pub readonly grades: List<Grade>,
-  pub readonly protected: List<Protected>,
-  pub readonly signal_count: Size,
   pub readonly candidates: [Candidate],
+  pub readonly signal_count: Size,
 
-  // Where each index is in `candidates`.
+  // These two are in order of the results' numbers, and `order` has every index.
   pub readonly order: List<u32>,
+  pub readonly protected: List<Protected>,
+
+  // The discounted gain of the best possible top ten.
+  pub readonly ideal_gain: Int,
 }
 
-pub fn JudgedQuery.size(self) -> Size { @order.size }
-pub fn JudgedQuery.number(self, index: Int) -> Int { @candidates[@order[index]].number }
-pub fn JudgedQuery.signals(self, index: Int) -> [F32] { @candidates[@order[index]].signals }
-
-pub fn JudgedQuery.prefetch_tables(self) {
-  for at in 0..@order.size by 16 { @order.prefetch(at) }
-  for at in 0..@grades.size by 64 { @grades.prefetch(at) }
-}
-
-// Starts loading the record that says where a result's signals are.
-pub fn JudgedQuery.prefetch_result(self, index: Int) { @candidates.prefetch(@order[index]) }
+pub fn JudgedQuery.size(self) -> Size { @candidates.size }
+pub fn JudgedQuery.number(self, index: Int) -> Int { @candidates[index].number }
+pub fn JudgedQuery.grade(self, index: Int) -> Grade { @candidates[index].grade }
+pub fn JudgedQuery.signals(self, index: Int) -> [F32] { @candidates[index].signals }
 
 // Starts loading each of the 64-byte lines that the values are in.
 pub inline fn prefetch(values: [F32]) {
@@ -53,17 +49,17 @@ fn check_results(query: Query, signal_count: Size) -> JudgedQuery {
   check_signals(candidates, signal_count)
   order = order_by_number(candidates)
   var protected = List<Protected>()
-  for index, at in order {
-    candidate = candidates[at]
-    if index > 0 and candidates[order[index - 1]].number == candidate.number {
+  for at, index in order {
+    candidate = candidates[index]
+    if at > 0 and candidates[order[at - 1]].number == candidate.number {
       fail Flaw.repeated_result(candidate.number)
     }
 
     if candidate.required is some(required) { protected.push(Protected { index, required }) }
   }
 
-  grades = order.map(at => candidates[at].grade)
-  JudgedQuery { name: query.name, grades, protected, signal_count, candidates, order }
+  ideal_gain = quality.ideal_gain(candidates.map(candidate => candidate.grade))
+  JudgedQuery { name: query.name, candidates, signal_count, order, protected, ideal_gain }
 }
 
 simd fn check_signals(candidates: [Candidate], signal_count: Size) {

@@ -7,9 +7,9 @@ test "results are put in order of their numbers" {
   query =
     query_of([(9, [9.0, 0.9]), (2, [2.0, 0.2]), (5, [5.0, 0.5]), (1, [1.0, 0.1]), (7, [7.0, 0.7])])
   checked = check(query, 2)
-  expect List.filled_by(5, index => checked.number(index)) == [1, 2, 5, 7, 9]
-  expect checked.grades == [1, 2, 5, 7, 9]
-  expect List.filled_by(5, index => copy checked.signals(index))
+  expect checked.order.map(index => checked.number(index)) == [1, 2, 5, 7, 9]
+  expect checked.order.map(index => checked.grade(index)) == [1, 2, 5, 7, 9]
+  expect checked.order.map(index => copy checked.signals(index))
     == [[1.0, 0.1], [2.0, 0.2], [5.0, 0.5], [7.0, 0.7], [9.0, 0.9]]
 }
 
@@ -21,7 +21,7 @@ test "so they are however far apart the numbers are" (drawn: Set<Int>, shift: u8
   }
 
   checked = check(query, 0)
-  expect List.filled_by(wanted.size, index => checked.number(index)) == wanted.sorted()
+  expect checked.order.map(index => checked.number(index)) == wanted.sorted()
 }
 
 test "a number can't be used twice in a query" {

@@ -68,11 +68,9 @@ pub fn rounding_share(count: Size) -> F64 { 1.01 * (F64(count) * F64(F32.epsilon
 // The most that `count` products can lose by being too small for an F32.
 pub fn underflow(count: Size) -> F64 { F64(count) * 2.0e-45 }
 
-pub fn rank(query: JudgedQuery, batch: Batch) -> TopTens {
-  rank_among(query, List.filled_by(query.size(), index => u32(index)), batch)
-}
+pub fn rank(query: JudgedQuery, batch: Batch) -> TopTens { rank_among(query, query.order, batch) }
 
-// Ranks just the results that are listed, in rising order of their indexes.
+// Ranks just the results that are listed, which have to be in order of their numbers.
 pub simd fn rank_among(query: JudgedQuery, listed: [u32], batch: Batch) -> TopTens {
   require batch.rows.size == query.signal_count
 

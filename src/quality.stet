@@ -32,14 +32,14 @@ pub fn ideal_gain(grades: [Grade]) -> Int {
 pub fn gain(query: JudgedQuery, tops: TopTens, lane: Int) -> u32 {
   var sum: u32 = 0
   for place in 0..tops.size {
-    sum += discounts[place] * query.grades[tops.index_at(lane, place)]
+    sum += discounts[place] * query.grade(tops.index_at(lane, place))
   }
 
   sum
 }
 
-// `ideal` is the query's `ideal_gain`, which all lanes share.
-pub fn ndcg(query: JudgedQuery, ideal: Int, tops: TopTens, lane: Int) -> Ndcg {
+pub fn ndcg(query: JudgedQuery, tops: TopTens, lane: Int) -> Ndcg {
+  ideal = query.ideal_gain
   if ideal == 0 {
     0
   } else {

@@ -4,7 +4,6 @@
 import hint
 import parallel
 import cpu/simd512
-import sorted/numbers
 import ./fused { Finals, Shifts }
 import ./input { Weights }
 import ./judged { JudgedQuery }
@@ -19,7 +18,7 @@ import ./sketch { Frame, Sketch }
 const part_count = 128
 
 // A query with no more results than a top ten has no sketch, and nor has one that doesn't matter.
-type Entry { query: read JudgedQuery, ideal: Int, sketch: Sketch? }
+type Entry { query: read JudgedQuery, sketch: Sketch? }
 
 // `guarded` has the positions of the entries that have a protected result.
 pub type Screen { entries: List<Entry>, guarded: List<Int>, frame: Frame }
@@ -30,11 +29,7 @@ pub fn Screen.new(queries: [JudgedQuery], frame: Frame) -> Screen {
     query = queries[at]
     upcoming = queries[min(at + 1, queries.size - 1)].candidates
     is_long = matters(query) and query.size() > top_size
-    Entry {
-      query,
-      ideal: quality.ideal_gain(query.grades),
-      sketch: if is_long { Sketch.new(query, frame, upcoming) } else { none },
-    }
+    Entry { query, sketch: if is_long { Sketch.new(query, frame, upcoming) } else { none } }
   })
 
   entries.retain(entry => matters(entry.query))
@@ -44,9 +39,7 @@ pub fn Screen.new(queries: [JudgedQuery], frame: Frame) -> Screen {
 }
 
 // With nothing relevant and nothing protected, all weights do equally well.
-fn matters(query: JudgedQuery) -> Bool {
-  not query.protected.is_empty() or query.grades.any(grade => grade > 0)
-}
+fn matters(query: JudgedQuery) -> Bool { not query.protected.is_empty() or query.ideal_gain > 0 }
 
 // Up to `lane_count` sets: their positions in the sweep, and the forms that the lanes need.
 type Team { members: List<Int>, offsets: Offsets, shifts: Shifts, batch: Batch }
@@ -132,7 +125,6 @@ simd fn add_up(entries: [Entry], anchor: Anchor, teams: [Team]) -> Tally {
       judged.prefetch(sketch.steps)
       judged.prefetch(sketch.lengths)
       judged.prefetch(sketch.leans)
-      entry.query.prefetch_tables()
     }
 
     if next is some(entry) {
@@ -140,13 +132,13 @@ simd fn add_up(entries: [Entry], anchor: Anchor, teams: [Team]) -> Tally {
     }
 
     ahead.fetch_all_rows()
-    if current is some(entry) and entry.ideal > 0 {
+    if current is some(entry) and entry.query.ideal_gain > 0 {
       finals.enter(entry.query, heat.listed)
       for at, team in teams {
         listed = heat.listed[..heat.sizes[at]]
         gains = finals.gains(entry.query, listed, team.shifts, team.batch, edit ahead)
           else exact_gains(entry.query, listed, team.batch)
-        quality.add_ndcgs(edit totals[at], gains, entry.ideal)
+        quality.add_ndcgs(edit totals[at], gains, entry.query.ideal_gain)
       }
     }
 
@@ -170,15 +162,15 @@ inline fn Heat.draw_up(
 ) {
   if entry.sketch is some(sketch) {
     estimates.update(sketch, anchor, edit @listed, edit ahead)
-    for index in @listed { entry.query.prefetch_result(index) }
+    for index in @listed { entry.query.candidates.prefetch(index) }
     for at, team in teams {
       size_before = @listed.size
       estimates.extend(sketch, team.offsets, edit @listed, edit ahead)
-      for index in @listed[size_before..] { entry.query.prefetch_result(index) }
+      for index in @listed[size_before..] { entry.query.candidates.prefetch(index) }
       @sizes[at] = @listed.size
     }
   } else {
-    @listed = List.filled_by(entry.query.size(), index => u32(index))
+    @listed = entry.query.order
     @sizes.fill(@listed.size)
   }
 }
@@ -213,6 +205,6 @@ fn exact_gains(query: JudgedQuery, listed: [u32], batch: Batch) -> Gains {
 }
 
 fn rank_exactly(query: JudgedQuery, take listed: List<u32>, batch: Batch) -> TopTens {
-  numbers.sort_u32s(edit listed)
+  listed.sort_by_int(index => query.number(index))
   lanes.rank_among(query, listed, batch)
 }

@@ -1,63 +1,67 @@
-// Finds the results that could be in a top ten under one or two sets of weights. With so few sets
-// most lanes would be idle, so this multiplies sixteen of a result's signals at a time instead.
+// Finds the results that could be in a top ten under either of two sets of weights. With so few
+// sets most lanes would be idle, so this multiplies sixteen of a result's signals at a time
+// instead.
 
+import arrays
 import cpu/simd512
 import ./judged { JudgedQuery, lead }
 import ./lanes { top_size }
 import ./selection
-import ./vectors { Row, larger, width }
+import ./vectors { Row, larger, smaller, width }
 
-// A set of weights, as `vectors.for_rows` lays out signals.
-pub type Sieve { rows: List<Row>, error_share: F32, error_floor: F32 }
+// `sets` has the weights as `vectors.for_rows` lays out signals. Two scores that are further apart
+// than `error_floor`, plus `error_share` of their products' magnitudes, are in their true order.
+pub type Sieve { sets: [List<Row>; 2], error_share: F32, error_floor: F32 }
 
-pub fn Sieve.new(weights: [F32]) -> Sieve {
-  // Two scores are compared, and each is rounded in both the real sum and the one here.
-  roundings = 4 * weights.size + 32
+pub fn Sieve.new(first: [F32], second: [F32]) -> Sieve {
+  // Each of the two scores is rounded in both the real sum and the one here.
+  roundings = 4 * first.size + 32
   Sieve {
-    rows: vectors.rows_of(weights),
+    sets: [vectors.rows_of(first), vectors.rows_of(second)],
     error_share: F32(lanes.rounding_share(roundings)),
     error_floor: F32(lanes.underflow(roundings)),
   }
 }
 
-// Returns the indexes of at least every result in either top ten, in rising order.
-pub fn could_lead(query: JudgedQuery, first: Sieve, second: Sieve) -> List<u32> {
-  var listed = List.filled_by(query.size(), index => u32(index))
-  if query.size() <= top_size { return listed }
-  (first_scores, first_bar) = first.estimate(query)
-  (second_scores, second_bar) = second.estimate(query)
-  listed.retain(index => {
-    at = query.order[index]
-    not (first_scores[at] < first_bar and second_scores[at] < second_bar)
-  })
-
-  listed
-}
-
-// Returns rough scores in the caller's order, which is the fastest to read. A result whose score is
-// below the bar that comes with them is sure to be beaten by ten others.
-simd fn Sieve.estimate(self, query: JudgedQuery) -> (List<F32>, F32) {
+// Returns the indexes of at least every result in either top ten, in order of their numbers.
+pub simd fn Sieve.could_lead(self, query: JudgedQuery) -> List<u32> {
   simd512.enable()
-  var scores = List.filled(query.size().round_up(width), -F32.infinity())
-  var magnitudes = [F32(0); width], lowest = F32.infinity(), highest = -F32.infinity()
-  for at, candidate in query.candidates {
-    if query.candidates.get(at + lead) is some(later) { judged.prefetch(later.signals) }
-    var sums = [F32(0); width], sizes = [F32(0); width]
+  if query.size() <= top_size { return query.order }
+
+  var scores = [List.filled(query.size().round_up(width), -F32.infinity()); 2]
+  var magnitudes = [[F32(0); width]; 2]
+  var lowest = [F32.infinity(); 2]
+  var highest = [-F32.infinity(); 2]
+  for index, candidate in query.candidates {
+    if query.candidates.get(index + lead) is some(later) { judged.prefetch(later.signals) }
+    var sums = [[F32(0); width]; 2], sizes = [[F32(0); width]; 2]
     vectors.for_rows(candidate.signals, (part, values) => {
-      weights = @rows[part]
-      for lane in 0..width {
-        product = weights[lane] * values[lane]
-        sums[lane] += product
-        sizes[lane] += product.abs()
+      for set in 0..2 {
+        weights = @sets[set][part]
+        for lane in 0..width {
+          product = weights[lane] * values[lane]
+          sums[set][lane] += product
+          sizes[set][lane] += product.abs()
+        }
       }
     })
 
-    for lane in 0..width { magnitudes[lane] = larger(magnitudes[lane], sizes[lane]) }
-    score = vectors.total(sums)
-    (scores[at], lowest, highest) = (score, vectors.smaller(lowest, score), larger(highest, score))
+    for set in 0..2 {
+      for lane in 0..width {
+        magnitudes[set][lane] = larger(magnitudes[set][lane], sizes[set][lane])
+      }
+
+      score = vectors.total(sums[set])
+      scores[set][index] = score
+      (lowest[set], highest[set]) = (smaller(lowest[set], score), larger(highest[set], score))
+    }
   }
 
-  error = vectors.total(magnitudes) * @error_share + @error_floor
-  bar = selection.tenth_best(scores, lowest, highest) - error
-  (scores, bar)
+  // Ten others are sure to beat a result whose score is below the bar.
+  bars = arrays.map([0, 1], set => {
+    error = vectors.total(magnitudes[set]) * @error_share + @error_floor
+    selection.tenth_best(scores[set], lowest[set], highest[set]) - error
+  })
+
+  query.order.filter(index => not (scores[0][index] < bars[0] and scores[1][index] < bars[1]))
 }

@@ -43,11 +43,11 @@ simd fn measure(queries: [JudgedQuery], start: Size, end: Size) -> Part {
   for turn in -1..queries.size {
     next_rows.clear()
     if queries.get(turn + 1) is some(next) {
-      for index in 0..next.size() { next_rows.push(next.signals(index)[start..end]) }
+      for index in next.order { next_rows.push(next.signals(index)[start..end]) }
     }
 
     upcoming = queries[min(turn + 2, queries.size - 1)]
-    upcoming.prefetch_tables()
+    for at in 0..upcoming.size() by 16 { upcoming.order.prefetch(at) }
     means.fill(0.0)
     for index, row in rows {
       if index < upcoming.size() { upcoming.candidates.prefetch(index) }
