@@ -24,8 +24,11 @@ pub fn Lookahead.want_codes(edit self, codes: [Codes]) {
 // the first ones again, which saves the loop a test.
 pub inline fn Lookahead.next_codes(edit self, line_count: Size) -> [Codes] {
   if @codes_done >= @codes.size { return @codes }
-  start = @codes_done
-  @codes_done += line_count * codes_per_line
+
+  // The last lines overlap the ones before, so as not to load what lies beyond them.
+  wanted = line_count * codes_per_line
+  start = max(min(@codes_done, @codes.size - wanted), 0)
+  @codes_done += wanted
   @codes[start..]
 }
 

@@ -163,7 +163,7 @@ pub fn Offsets.new(anchor: Anchor, weight_sets: [Weights]) -> Offsets {
   longest = 1.001 * vectors.highest(lengths)
   Offsets {
     groups,
-    is_dense: groups.size == terms.size,
+    is_dense: 2 * groups.size > terms.size,
     terms: groups.map(group => terms[group]),
     starts,
     steps,
