@@ -17,6 +17,9 @@ import ./sketch { Frame, Sketch }
 // Enough parts to keep every core busy when queries differ in size.
 const part_count = 128
 
+// A longer shortlist goes to the exact lanes, which don't copy it, and pass over most of it.
+const most_finalists = 1024
+
 // A query with no more results than a top ten has no sketch, and nor has one that doesn't matter.
 type Entry { query: read JudgedQuery, sketch: Sketch? }
 
@@ -133,17 +136,24 @@ simd fn add_up(entries: [Entry], anchor: Anchor, teams: [Team]) -> Tally {
 
     ahead.fetch_all_rows()
     if current is some(entry) and entry.query.ideal_gain > 0 {
-      finals.enter(entry.query, heat.listed)
+      finals.enter(entry.query, heat.listed.first_items(most_finalists))
       for at, team in teams {
         listed = heat.listed[..heat.sizes[at]]
-        gains = finals.gains(entry.query, listed, team.shifts, team.batch, edit ahead)
-          else exact_gains(entry.query, listed, team.batch)
+        fused_gains = if listed.size > most_finalists {
+          none
+        } else {
+          finals.gains(entry.query, listed, team.shifts, team.batch, edit ahead)
+        }
+
+        gains = fused_gains else exact_gains(entry.query, listed, team.batch)
         quality.add_ndcgs(edit totals[at], gains, entry.query.ideal_gain)
       }
     }
 
     if next is some(entry) {
-      for index in next_heat.listed { ahead.want_row(entry.query.signals(index)) }
+      for index in next_heat.listed.first_items(most_finalists) {
+        ahead.want_row(entry.query.signals(index))
+      }
     }
 
     swap(edit heat, edit next_heat)
@@ -204,7 +214,10 @@ fn exact_gains(query: JudgedQuery, listed: [u32], batch: Batch) -> Gains {
   gains
 }
 
-fn rank_exactly(query: JudgedQuery, take listed: List<u32>, batch: Batch) -> TopTens {
-  listed.sort_by_int(index => query.number(index))
-  lanes.rank_among(query, listed, batch)
+fn rank_exactly(query: JudgedQuery, listed: [u32], batch: Batch) -> TopTens {
+  // Sorting a long shortlist could take longer than ranking the results that it leaves out.
+  if listed.size > most_finalists { return lanes.rank(query, batch) }
+  var by_number = copy listed
+  by_number.sort_by_int(index => query.number(index))
+  lanes.rank_among(query, by_number, batch)
 }

@@ -71,3 +71,16 @@ test "every position is judged against every requirement" {
   expect is_displaced(position, :at(required)) == (position != required)
   expect is_displaced(position, :in_top(required)) == (position > required)
 }
+
+test "one team's shortlist can be short while another's is too long to copy" {
+  var rng = random.new(1)
+  queries = [draw_query(edit rng, "tea", :smooth, 3 * most_finalists, 2)]
+  weight_sets: List<Weights> = List.filled_by(32, at => if at < 16 {
+    [1.0, F32(at) / 100.0]
+  } else {
+    draw_values(edit rng, :smooth, 2)
+  })
+
+  expect sweep(queries, weight_sets).map(outcome => outcome.total.units)
+    == weight_sets.map(weights => plain_search.billionths(queries[0], weights))
+}
