@@ -178,6 +178,8 @@ pub simd fn Finals.gains(
   for keys in @keys[..listed.size] { insert(edit top, keys) }
 
   error = vectors.dot(@peaks, shifts.exposures) * shifts.error_share + shifts.error_floor
+  if not error.is_finite() { return none }
+
   used = u16((1 << batch.size) - 1)
   var gains = [u32(0); lane_count], doubts = [u16(0); top_size], any_doubts: u16 = 0
   for place in 0..top_size {

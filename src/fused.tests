@@ -46,3 +46,8 @@ test "it answers ordinary queries itself" {
     List.filled_by(16, _ => start.map(weight => weight * F32(1.0 + 0.05 * rng.normal())))
   expect web.queries(1, 6, none, 0.0).all(query => is_answered(query, start, weight_sets))
 }
+
+test "it gives up if its error is too large for an F32" {
+  weights = List.filled(40_000, F32(1.0e15))
+  expect not is_answered(query_of("tea", [(weights, 1)]), weights, [weights])
+}

@@ -58,7 +58,8 @@ pub inline fn add_ndcgs(edit totals: [Int; lane_count], gains: Gains, ideal: Int
     scaled = F64(gains[lane]) * F64(perfect.units)
     nearest = (scaled * inverse).round_half_even()
     is_over = nearest.mul_add(-F64(ideal), scaled) < 0.0
-    totals[lane] += (if is_over { nearest - 1.0 } else { nearest }).to_int_clamped(0, perfect.units)
+    totals[lane] += (if is_over { nearest - 1.0 } else { nearest }).to_int(0, perfect.units)
+      else panic("no gain is above the ideal")
   }
 }
 

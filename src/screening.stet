@@ -122,7 +122,6 @@ simd fn add_up(entries: [Entry], anchor: Anchor, teams: [Team]) -> Tally {
   var estimates = Estimates.new(), finals = Finals.new(anchor.weights), ahead = Lookahead.new()
   var heat = Heat { sizes: List.filled(teams.size, 0) }, next_heat = copy heat
   for turn in -2..entries.size {
-    (current, next) = (entries.get(turn), entries.get(turn + 1))
     if entries.get(turn + 2) is some(entry) and entry.sketch is some(sketch) {
       ahead.want_codes(sketch.codes)
       judged.prefetch(sketch.steps)
@@ -130,12 +129,12 @@ simd fn add_up(entries: [Entry], anchor: Anchor, teams: [Team]) -> Tally {
       judged.prefetch(sketch.leans)
     }
 
-    if next is some(entry) {
+    if entries.get(turn + 1) is some(entry) {
       next_heat.draw_up(entry, anchor, teams, edit estimates, edit ahead)
     }
 
     ahead.fetch_all_rows()
-    if current is some(entry) and entry.query.ideal_gain > 0 {
+    if entries.get(turn) is some(entry) and entry.query.ideal_gain > 0 {
       finals.enter(entry.query, heat.listed.first_items(most_finalists))
       for at, team in teams {
         listed = heat.listed[..heat.sizes[at]]
@@ -150,7 +149,7 @@ simd fn add_up(entries: [Entry], anchor: Anchor, teams: [Team]) -> Tally {
       }
     }
 
-    if next is some(entry) {
+    if entries.get(turn + 1) is some(entry) {
       for index in next_heat.listed.first_items(most_finalists) {
         ahead.want_row(entry.query.signals(index))
       }

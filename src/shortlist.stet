@@ -27,14 +27,22 @@ const spare_share = 1.0e-5
 data Rounded { multiples: List<i8>, step: F64, length: F64, blur: F64 }
 
 fn round(weights: [F64]) -> Rounded {
-  // A sum of products with codes has to fit in an i32.
+  // A sum of products with codes has to fit in an i32. So the `+%` that adds one up, which is what
+  // the processor's instruction does, never wraps.
   limit = min(127, Int(i32.max_value()) / (255 * weights.size))
   peak = weights.map(F64.abs).max() else 0.0
   step = if peak == 0.0 { 1.0 } else { peak / F64(max(limit, 1)) }
   var multiples = List.filled(weights.size.round_up(group_size), i8(0))
   var squares = 0.0, errors = 0.0
   for signal, weight in weights {
-    multiples[signal] = i8((weight / step).round_half_even().to_int_clamped(-limit, limit))
+    multiple = if limit == 0 {
+      0
+    } else {
+      (weight / step).round_half_even().to_int(-limit, limit)
+        else panic("no weight is above the peak")
+    }
+
+    multiples[signal] = i8(multiple)
     squares += weight.powi(2)
     errors += (weight - step * F64(multiples[signal])).powi(2)
   }
@@ -123,6 +131,8 @@ pub type Offsets {
   // The groups in which some lane differs from the anchor, and a term for each.
   groups: List<u32>,
   terms: List<Term>,
+
+  // Whether a pass over the terms lasts long enough to fetch a result's signals meanwhile.
   is_dense: Bool,
 
   starts: [i32; lane_count],
@@ -139,7 +149,6 @@ pub fn Offsets.new(anchor: Anchor, weight_sets: [Weights]) -> Offsets {
   require 1 <= weight_sets.size <= lane_count
 
   var terms = List.filled(anchor.coarse.size, [i8(0); lane_count * group_size])
-
   var starts = [i32(0); lane_count]
   var steps = [F32(0); lane_count]
   var lengths = copy steps

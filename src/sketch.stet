@@ -150,7 +150,10 @@ inline fn encode(edit codes: [u8], position: [F32], steps_per_unit: F32) -> (F32
     for lane in 0..width {
       exact = values[lane] * steps_per_unit
       rounded = exact.round_half_even()
-      bytes[lane] = u8(rounded.to_int_clamped(-most_steps, most_steps) + zero_code)
+      bytes[lane] = u8(
+        (rounded.to_int(-most_steps, most_steps) else panic("no value is above the peak"))
+          + zero_code
+      )
       squares[lane] = exact.mul_add(exact, squares[lane])
       errors[lane] = (exact - rounded).mul_add(exact - rounded, errors[lane])
     }
