@@ -4,7 +4,7 @@ import /src/input { Query }
 import /src/judged
 import /src/spreads
 import /tests/plain
-import /tests/samples { Values, draw_around, draw_query, draw_values }
+import /tests/samples { Values, draw_around, draw_query, draw_values, query_of }
 
 // Returns the shortlist as result numbers.
 fn shortlist_of(
@@ -44,4 +44,13 @@ test "it has few others, if the sets are near the anchor" {
   for query in web.queries(1, 6, none, 0.0) {
     expect shortlist_of(query, start, start, weight_sets).size <= 18
   }
+}
+
+test "it allows for the rounding of the weights, when the codes are exact" {
+  // The weights round to 127, 1, 0 and 0, which put the first two kinds in the wrong order.
+  kinds: List<Weights> = [[1, 1, -1, -1], [1, -1, 1, 1], [-1, -1, 1, 1], [-1, 1, -1, -1]]
+  query = query_of("tea", List.filled_by(40, at => (kinds[at / 10], 0)))
+  (zeros, weights) = (List.filled(4, F32(0)), [F32(127), 0.6, 0.4, 0.4])
+  listed = shortlist_of(query, zeros, zeros, [weights])
+  expect plain.top_ten(query, weights).all(top => listed.has(top))
 }
