@@ -5,7 +5,6 @@
 // A score here is the anchor's, plus the lane's offset from the anchor times the signals. That
 // leaves little to do for sets that move only a few weights.
 
-import hint
 import masks
 import cpu/simd512
 import ./input { Weights }
@@ -118,7 +117,6 @@ fn Finals.page_length(self) -> Size { @anchor.size * page_size * width }
 
 // Copies in the listed results, and scores them under the anchor.
 pub simd fn Finals.enter(edit self, query: JudgedQuery, listed: [u32]) {
-  hint.no_inline()
   simd512.enable()
   (padded_size, page_length) = (listed.size.round_up(page_size), @page_length())
   @pages.grow_to(padded_size / page_size * page_length, 0)
@@ -160,7 +158,6 @@ pub simd fn Finals.gains(
   batch: Batch,
   edit ahead: Lookahead,
 ) -> Gains? {
-  hint.no_inline()
   simd512.enable()
   var origin = [F32(0); lane_count]
   for first in 0..listed.size by page_size {

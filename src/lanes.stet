@@ -1,7 +1,6 @@
 // The vector code. Each lane has one set of weights, and keeps its own top ten while a query's
 // results stream past.
 
-import arrays
 import ./input { Weights }
 import ./judged { JudgedQuery }
 import ./vectors { Row }
@@ -85,9 +84,11 @@ pub simd fn rank_among(query: JudgedQuery, listed: [u32], batch: Batch) -> TopTe
     }
 
     // The last block is filled up by repeating the last result.
-    results = arrays.map([0, 1, 2, 3], slot => {
-      query.signals(listed[min(block * block_size + slot, result_count - 1)])[..batch.rows.size]
-    })
+    var results = [query.signals(listed[0])[..batch.rows.size]; block_size]
+    for slot in 0..block_size {
+      index = listed[min(block * block_size + slot, result_count - 1)]
+      results[slot] = query.signals(index)[..batch.rows.size]
+    }
 
     scores = score_block(results, batch.rows)
     for slot in 0..block_size {

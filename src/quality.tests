@@ -1,8 +1,10 @@
-import arrays
-
 test "the lanes' quotients are the integer ones" (drawn: u32, gain: u32) {
   ideal = 1 + drawn % ideal_gain(List.filled(10, u8(255)))
-  gains: Gains = arrays.filled_by(lane => u32((Int(gain) * lane + ideal - lane / 8) % (ideal + 1)))
+  var gains = [u32(0); lane_count]
+  for lane in 0..lane_count {
+    gains[lane] = u32((Int(gain) * lane + ideal - lane / 8) % (ideal + 1))
+  }
+
   var totals = [0; lane_count]
   add_ndcgs(edit totals, gains, ideal)
   for lane, total in totals { expect total == Int(gains[lane]) * perfect.units / ideal }

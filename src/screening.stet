@@ -1,7 +1,6 @@
 // Tries many sets of weights that lie around one anchor on all the training queries, and only reads
 // the signals of the results on each query's shortlist.
 
-import hint
 import parallel
 import cpu/simd512
 import ./fused { Finals, Shifts }
@@ -206,7 +205,6 @@ fn count_displaced(entries: [Entry], positions: [Int], anchor: Anchor, teams: [T
 }
 
 fn exact_gains(query: JudgedQuery, listed: [u32], batch: Batch) -> Gains {
-  hint.no_inline()
   tops = rank_exactly(query, listed, batch)
   var gains = [u32(0); lane_count]
   for lane in 0..batch.size { gains[lane] = quality.gain(query, tops, lane) }

@@ -5,8 +5,6 @@
 // comes with a bound on its error, since a dot product is at most the product of the two lengths. A
 // result is only left out if, in every lane, ten others are sure to score strictly more.
 
-import arrays
-import hint
 import cpu/simd512
 import ./input { Weights }
 import ./lanes { lane_count, top_size }
@@ -207,7 +205,6 @@ pub simd fn Estimates.update(
 ) {
   require sketch.size >= top_size
 
-  hint.no_inline()
   simd512.enable()
   padded_size = sketch.steps.size
   @lows.grow_to(padded_size, 0)
@@ -298,7 +295,6 @@ pub simd fn Estimates.extend(
   edit shortlist: List<u32>,
   edit ahead: Lookahead,
 ) {
-  hint.no_inline()
   simd512.enable()
 
   padded_size = sketch.steps.size
@@ -359,7 +355,8 @@ inline fn sums_of<count>(
 ) -> [[i32; lane_count]; count] {
   // Slices of one size share one guard.
   reach = sketch.codes.size - overrun - sketch.size + 1
-  results = arrays.map(indexes, index => sketch.codes[index..][..reach])
+  var results = [sketch.codes[..reach]; count]
+  for slot in 0..count { results[slot] = sketch.codes[indexes[slot]..][..reach] }
   upcoming = if offsets.is_dense { ahead.next_row(sketch.steps) } else { sketch.steps }
   var sums = [offsets.starts; count]
   for at, term in offsets.terms {

@@ -2,7 +2,6 @@
 // sets most lanes would be idle, so this multiplies sixteen of a result's signals at a time
 // instead.
 
-import arrays
 import cpu/simd512
 import ./judged { JudgedQuery, lead }
 import ./lanes { top_size }
@@ -58,10 +57,11 @@ pub simd fn Sieve.could_lead(self, query: JudgedQuery) -> List<u32> {
   }
 
   // Ten others are sure to beat a result whose score is below the bar.
-  bars = arrays.map([0, 1], set => {
+  var bars = [F32(0); 2]
+  for set in 0..2 {
     error = vectors.total(magnitudes[set]) * @error_share + @error_floor
-    selection.tenth_best(scores[set], lowest[set], highest[set]) - error
-  })
+    bars[set] = selection.tenth_best(scores[set], lowest[set], highest[set]) - error
+  }
 
   query.order.filter(index => not (scores[0][index] < bars[0] and scores[1][index] < bars[1]))
 }
