@@ -56,17 +56,35 @@ demo/main.stet is a longer example: `stet build demo/main.stet -o tmp/demo && tm
 
 ## Speed
 
-These are times for `tune` with the default options, on four AMD EPYC cores and made-up data. It
-keeps one packed copy of the signals while it runs.
+These are times for `tune` with the default options, on four shared Intel Xeon cores and made-up
+data. They vary by a third with the machine's load. The first four rows are a web search engine's
+set, with 5 to 900 results in a query. Any protected results are in one training query of every 200.
 
-| Queries | Results in each | Signals | AVX-512 | AVX2 |
-|-:|-:|-:|-:|-:|
-| 10,000 | 100 | 16 | 1.2 s | 1.7 s |
-| 1,000 | 1,000 | 16 | 0.6 s | 0.9 s |
-| 24,000 | 120 | 136 | 10 s | 16 s |
+| Training queries | Results in each | Signals | Protected | AVX-512 | AVX2 | Arguments |
+|-:|-:|-:|-|-:|-:|-|
+| 8,000 | about 120 | 136 | `:in_top(1)` | 0.6 s | 0.7 s | `web 8000 1 0` |
+| 8,000 | about 120 | 136 | `:in_top(3)` | 0.7 s | 0.9 s | `web 8000 3 0` |
+| 8,000 | about 120 | 136 | `:in_top(10)` | 1.0 s | 1.4 s | `web 8000 10 0` |
+| 8,000 | about 120 | 136 | none | 3.3 s | 4.6 s | `web 8000 0 0` |
+| 10,000 | 100 | 16 | none | 1.0 s | 1.7 s | `10000 100 16` |
+| 1,000 | 1,000 | 16 | none | 0.6 s | 1.0 s | `1000 1000 16` |
+| 10 | 20 | 3 | none | 5 ms | 6 ms | `10 20 3` |
 
-On one core, `top_tens` is about 10 times as fast as scoring and sorting 100 results, and 50 times
-with 1,000. To measure: `stet build src/bench/main.stet -o tmp/bench && tmp/bench 10000 100 16`.
+To measure: `stet build src/bench/main.stet -o tmp/bench && tmp/bench ARGUMENTS`.
+
+`tune` reads the signals from your own lists. It adds one byte for each training signal and about 25
+for each result, which is 160 MB on top of the web set's own 850 MB. On one core, `top_tens` is about
+10 times as fast as scoring and sorting 100 results, and 35 times with 1,000.
+
+None of its shortcuts changes an answer:
+- Sets of weights that displace too many protected results to be among a round's best are dropped
+  before their NDCG is worked out (src/trials.stet).
+- A one-byte sketch of the signals puts bounds on every score, and only the results that could reach
+  a top ten are ranked (src/shortlist.stet).
+- The lanes rank those with fused multiply-adds, and score again in the exact way wherever rounding
+  could change the order (src/fused.stet).
+- When a round's outcome can be guessed, the next round shares its pass over the data
+  (src/search.stet).
 
 ## What's proved, checked and tested
 
@@ -82,6 +100,8 @@ Checked on every call:
 
 Only tested, mostly against the plain model in tests/plain.stet:
 - Every top ten equals a plain stable sort's, including ties, short lists and extreme values.
+- The shortcuts above, and their bounds on rounding. `tune` chooses the very weights that the plain
+  search in tests/plain_search.stet does.
 - NDCG is within a millionth of the textbook formula's.
 - If the starting weights keep every protected result in place, the training queries' mean NDCG
   never falls.
