@@ -73,3 +73,25 @@ test "a held-back protected result can reject the weights, but can't steer them"
   expect tune(training, [with_notice("recall", :in_top(3))], [1.0, 0.1]).weights == alone.weights
   expect tune(training, [with_notice("recall", :at(1))], [1.0, 0.1]) fails :displaced("recall", 1)
 }
+
+test "each of a query's many protected results can reject the weights" {
+  // These all tie, so any weights leave them in order of their numbers.
+  var query = query_of("recall", List.filled_by(10, _ => ([1.0], 0)))
+  for edit candidate in query.candidates { candidate.required = :at(candidate.number) }
+  expect tune([query], [], [1.0], brief(0)) succeeds
+
+  number = each(1..=10)
+  query.candidates[number - 1].required = :at(number % 10 + 1)
+  query.candidates.reverse()
+  expect tune([query], [], [1.0], brief(0)) fails :displaced("recall", number)
+  expect tune([query_of("tea", [])], [query], [1.0], brief(0)) fails :displaced("recall", number)
+}
+
+test "the search keeps all of a query's protected results in place" (seed: Int, kind: Values) {
+  var rng = random.new(seed)
+  var training = draw_queries(edit rng, "training", kind, 3)
+  start = draw_values(edit rng, kind, 3)
+  for _ in 0..8 { protect_one(edit rng, edit training[0], start) }
+
+  expect plain.displaced(training[0], tune(training, [], start, brief(seed)).weights).is_empty()
+}
