@@ -1,8 +1,11 @@
 // The vector code. Each lane has one set of weights, and keeps its own top ten while a query's
 // results stream past.
 
-import ./input { Weights }
+part proofs/lanes
+
+import ./input { Candidate, Weights }
 import ./judged { JudgedQuery }
+import ./rules
 import ./vectors { Row }
 
 pub const lane_count = vectors.width
@@ -15,9 +18,32 @@ const block_size = 4
 // Up to `lane_count` sets of weights, as a row for each signal. Lanes from `size` on are unused.
 pub type Batch { rows: List<Row>, pub readonly size: Size } where size <= lane_count
 
+// What every lane has in each place.
+type TopScores = [Row; top_size]
+type TopIndexes = [[u32; lane_count]; top_size]
+
 // Each lane's best `size` results, as their indexes in a JudgedQuery.
-pub type TopTens { indexes: [[u32; lane_count]; top_size], pub readonly size: Size }
-  where size <= top_size
+pub type TopTens { indexes: TopIndexes, pub readonly size: Size } where size <= top_size
+
+// The set of weights that a lane has.
+pub spec fn Batch.weights(self, lane: Int) -> [F32] {
+  require 0 <= lane < lane_count
+
+  column(@rows, lane)
+}
+
+// The indexes that a lane has, best first.
+pub spec fn TopTens.of(self, lane: Int) -> [u32] {
+  require 0 <= lane < lane_count
+
+  column(@indexes, lane)[..@size]
+}
+
+spec fn column<T: Exact>(rows: [[T; lane_count]], lane: Int) -> [T] {
+  require 0 <= lane < lane_count
+
+  rows.map(row => row[lane])
+}
 
 // Gives each set of weights a lane, in order.
 pub fn batches(weight_sets: [Weights]) -> List<Batch> {
@@ -26,11 +52,20 @@ pub fn batches(weight_sets: [Weights]) -> List<Batch> {
 
 pub fn Batch.new(weight_sets: [Weights]) -> Batch {
   require 1 <= weight_sets.size <= lane_count
+  claim result.size == weight_sets.size
+  claim every lane, weights in weight_sets { identical(result.weights(lane), weights) }
 
   var rows = List.filled(weight_sets[0].size, [F32(0); lane_count])
   for lane, weights in weight_sets {
+    invariant has_sets(rows, weight_sets[..lane])
+
     if weights.size != rows.size { panic("every set has one weight for each signal") }
-    for signal, weight in weights { rows[signal][lane] = weight }
+    for signal, weight in weights {
+      invariant rows.size == weights.size and has_sets(rows, weight_sets[..lane])
+      invariant every done in 0..signal { identical(rows[done][lane], weights[done]) }
+
+      rows[signal][lane] = weight
+    }
   }
 
   Batch { rows, size: weight_sets.size }
@@ -72,13 +107,21 @@ pub fn rank(query: JudgedQuery, batch: Batch) -> TopTens { rank_among(query, que
 // Ranks just the results that are listed, which have to be in order of their numbers.
 pub simd fn rank_among(query: JudgedQuery, listed: [u32], batch: Batch) -> TopTens {
   require batch.rows.size == query.signal_count
+  claim every lane in 0..lane_count {
+    if judged.is_by_number(query.candidates, listed) and rules.are_in_range(batch.weights(lane)) {
+      rules.are_best(result.of(lane), listed, query.candidates, batch.weights(lane))
+    }
+  }
 
   result_count = listed.size
+  spec stream = Stream { candidates: query.candidates, listed, rows: batch.rows }
 
   // Scores are finite, so any result beats an empty place.
   var top_scores = [[-F32.infinity(); lane_count]; top_size]
   var indexes = [[u32(0); lane_count]; top_size]
   for block in 0..result_count.ceil_div(block_size) {
+    invariant lanes_hold((top_scores, indexes), stream, min(block * block_size, result_count))
+
     for at in (block + 1) * block_size..min((block + 2) * block_size, result_count) {
       judged.prefetch(query.signals(listed[at]))
     }
@@ -86,17 +129,34 @@ pub simd fn rank_among(query: JudgedQuery, listed: [u32], batch: Batch) -> TopTe
     // The last block is filled up by repeating the last result.
     var results = [query.signals(listed[0])[..batch.rows.size]; block_size]
     for slot in 0..block_size {
+      invariant every done in 0..slot {
+        identical(
+          results[done],
+          query.candidates[listed[min(block * block_size + done, result_count - 1)]].signals,
+        )
+      }
+
       index = listed[min(block * block_size + slot, result_count - 1)]
       results[slot] = query.signals(index)[..batch.rows.size]
     }
 
     scores = score_block(results, batch.rows)
     for slot in 0..block_size {
+      invariant lanes_hold(
+        (top_scores, indexes),
+        stream,
+        min(block * block_size + slot, result_count),
+      )
+
       at = block * block_size + slot
 
       // In a long list, most results enter no lane's top ten.
+      spec held = (top_scores, indexes)
       if at < result_count and any_greater(scores[slot], top_scores[top_size - 1]) {
         insert(edit top_scores, edit indexes, scores[slot], listed[at])
+        proof lanes_take_one(held, (top_scores, indexes), scores[slot], stream, at)
+      } else {
+        proof lanes_pass_over_one(held, scores[slot], stream, at)
       }
     }
   }
@@ -107,21 +167,49 @@ pub simd fn rank_among(query: JudgedQuery, listed: [u32], batch: Batch) -> TopTe
 // Adds the products in order, and doesn't fuse them, since any other rounding would make and break
 // ties that a plain loop doesn't.
 inline fn score_block(results: [[F32]; block_size], weights: [Row]) -> [Row; block_size] {
+  proved require every signals in results { signals.size == weights.size }
+  claim every slot in 0..block_size {
+    are_scores(result[slot], results[slot], weights, weights.size)
+  }
+
   var scores = [[F32(0); lane_count]; block_size]
   for signal in 0..weights.size {
+    invariant every slot in 0..block_size {
+      are_scores(scores[slot], results[slot], weights, signal)
+    }
+
     for slot in 0..block_size {
-      for lane in 0..lane_count {
-        scores[slot][lane] += weights[signal][lane] * results[slot][signal]
+      invariant every other in 0..block_size {
+        are_scores(
+          scores[other],
+          results[other],
+          weights,
+          if other < slot { signal + 1 } else { signal },
+        )
       }
+
+      add_products(edit scores[slot], weights[signal], results[slot][signal])
     }
   }
 
   scores
 }
 
+inline fn add_products(edit sums: Row, weights: Row, value: F32) {
+  claim every lane in 0..lane_count {
+    identical(sums[lane], (old sums)[lane] + weights[lane] * value)
+  }
+
+  for lane in 0..lane_count { sums[lane] += weights[lane] * value }
+}
+
 inline fn any_greater(left: Row, right: Row) -> Bool {
+  claim result or every lane in 0..lane_count { not (left[lane] > right[lane]) }
+
   var mask: u32 = 0
   for lane in 0..lane_count {
+    invariant mask != 0 or every done in 0..lane { not (left[done] > right[done]) }
+
     mask |= if left[lane] > right[lane] { u32(1) << lane } else { 0 }
   }
 
@@ -131,14 +219,35 @@ inline fn any_greater(left: Row, right: Row) -> Bool {
 // Carries a result down every lane's top ten. It swaps with the first entry that it beats, and each
 // displaced entry then swaps with the next. Results arrive in order of their numbers, so one that
 // only ties stays below.
-inline fn insert(
-  edit top_scores: [Row; top_size],
-  edit indexes: [[u32; lane_count]; top_size],
-  scores: Row,
-  index: u32,
-) {
+inline fn insert(edit top_scores: TopScores, edit indexes: TopIndexes, scores: Row, index: u32) {
+  spec was = (old top_scores, old indexes)
+
+  claim every place in 0..top_size {
+    every lane in 0..lane_count {
+      is_swapped(place, lane, was, (top_scores, indexes), scores, index)
+    }
+  }
+
   var carried_scores = copy scores, carried_indexes = [index; lane_count]
   for place in 0..top_size {
+    invariant every done in 0..place {
+      every lane in 0..lane_count {
+        is_swapped(done, lane, was, (top_scores, indexes), scores, index)
+      }
+    }
+
+    invariant every later in place..top_size {
+      identical(top_scores[later], (old top_scores)[later])
+        and indexes[later] == (old indexes)[later]
+    }
+
+    invariant every lane in 0..lane_count {
+      identical(
+        (carried_scores[lane], carried_indexes[lane]),
+        carried_to(place, lane, was, scores, index),
+      )
+    }
+
     for lane in 0..lane_count {
       (score, carried) = (scores[lane], carried_scores[lane])
       (held, held_index) = (top_scores[place][lane], indexes[place][lane])

@@ -15,3 +15,38 @@ pub spec fn are_valid(candidates: [Candidate], signal_count: Int) -> Bool {
   candidates.all_distinct(candidate => candidate.number)
     and every candidate in candidates { has_valid_signals(candidate, signal_count) }
 }
+
+// The sum of each signal times its weight, added in order.
+pub spec fn score(signals: [F32], weights: [F32]) -> F32 {
+  partial_score(signals, weights, weights.size)
+}
+
+pub spec fn partial_score(signals: [F32], weights: [F32], count: Int) -> F32 {
+  // However many products there are, a sum this large is too coarse to notice another.
+  claim if are_in_range(signals) and are_in_range(weights) { result.abs() <= 1.0e38 }
+
+  if not (1 <= count <= min(signals.size, weights.size)) { return 0.0 }
+  partial_score(signals, weights, count - 1) + weights[count - 1] * signals[count - 1]
+}
+
+// The higher score comes first, and the lower number wins a tie.
+pub spec fn outranks(one: Candidate, other: Candidate, weights: [F32]) -> Bool {
+  (own, others) = (score(one.signals, weights), score(other.signals, weights))
+  own > others or (own == others and one.number < other.number)
+}
+
+// Whether `top` is the best ten of the `listed` results, in order. Both hold indexes.
+pub spec fn are_best(top: [u32], listed: [u32], candidates: [Candidate], weights: [F32]) -> Bool {
+  top.size == min(listed.size, 10)
+    and (every index in listed { index < candidates.size })
+    and (every index in top { index < candidates.size and listed.has(index) })
+    and (every place in 0..top.size {
+      every above in 0..place {
+        outranks(candidates[top[above]], candidates[top[place]], weights)
+      }
+    })
+    and every index in listed {
+      top.has(index)
+        or (top.size == 10 and outranks(candidates[top[9]], candidates[index], weights))
+    }
+}
