@@ -10,6 +10,7 @@ import ./src/lanes
 import ./src/judged
 import ./src/protection
 import ./src/quality
+import ./src/rules
 import ./src/search
 
 pub type Candidate = input.Candidate
@@ -93,11 +94,23 @@ pub fn compare(queries: [Query], before: Weights, after: Weights) -> Comparison 
 
 // Returns the query's top ten under each set of weights, as result numbers with the best first.
 pub fn top_tens(query: Query, weight_sets: [Weights]) -> List<List<Int>> fails Problem {
+  // Each top ten is a plain sort's.
+  claim if succeeds {
+    result.size == weight_sets.size and every at, weights in weight_sets {
+      result[at] == rules.top_numbers(query.candidates, weights)
+    }
+  }
+
+  // Only invalid input is refused.
+  claim succeeds
+    == if weight_sets.first() is some(first) {
+      rules.are_valid_sets(weight_sets, first.size)
+        and rules.are_valid(query.candidates, first.size)
+    } else {
+      true
+    }
+
   input.check_weight_sets(weight_sets)
   first = weight_sets.first() else return []
-  checked = judged.check(query, first.size)
-  lanes.batches(weight_sets).flat_map(batch => {
-    tops = lanes.rank(checked, batch)
-    List.filled_by(batch.size, lane => tops.numbers(lane, checked))
-  })
+  lanes.top_tens(judged.check(query, first.size), weight_sets)
 }

@@ -1,5 +1,7 @@
 // What callers pass in, and the reasons that it can be refused.
 
+import ./rules
+
 // How relevant a person judged a result to be, where 0 is not at all.
 pub type Grade = u8
 
@@ -72,12 +74,17 @@ fn describe(flaw: Flaw) -> Text {
 pub fn is_in_range(value: F32) -> Bool { value.abs() <= max_magnitude }
 
 pub fn check_weights(weights: [F32]) {
+  claim succeeds == rules.are_in_range(weights)
+
   if weights.find_where(weight => not is_in_range(weight)) is some(signal) {
     fail Problem.weight_out_of_range(signal)
   }
 }
 
 pub fn check_weight_sets(weight_sets: [Weights]) {
+  claim succeeds
+    == (weight_sets.is_empty() or rules.are_valid_sets(weight_sets, weight_sets[0].size))
+
   for weights in weight_sets {
     if weights.size != weight_sets[0].size { fail Problem.uneven_weight_sets }
     check_weights(weights)

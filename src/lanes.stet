@@ -45,11 +45,6 @@ spec fn column<T: Exact>(rows: [[T; lane_count]], lane: Int) -> [T] {
   rows.map(row => row[lane])
 }
 
-// Gives each set of weights a lane, in order.
-pub fn batches(weight_sets: [Weights]) -> List<Batch> {
-  weight_sets.chunks(lane_count).map(Batch.new)
-}
-
 pub fn Batch.new(weight_sets: [Weights]) -> Batch {
   require 1 <= weight_sets.size <= lane_count
   claim result.size == weight_sets.size
@@ -93,6 +88,12 @@ pub fn TopTens.index_at(self, lane: Int, place: Int) -> Size {
 
 // A lane's top ten as result numbers, best first.
 pub fn TopTens.numbers(self, lane: Int, query: JudgedQuery) -> List<Int> {
+  claim every weights: Weights {
+    if 0 <= lane < lane_count and rules.is_top_ten(@of(lane), query.candidates, weights) {
+      result == rules.top_numbers(query.candidates, weights)
+    }
+  }
+
   List.filled_by(@size, place => query.number(@index_at(lane, place)))
 }
 
@@ -102,14 +103,66 @@ pub fn rounding_share(count: Size) -> F64 { 1.01 * (F64(count) * F64(F32.epsilon
 // The most that `count` products can lose by being too small for an F32.
 pub fn underflow(count: Size) -> F64 { F64(count) * 2.0e-45 }
 
-pub fn rank(query: JudgedQuery, batch: Batch) -> TopTens { rank_among(query, query.order, batch) }
+// Gives each set of weights a lane, and returns its top ten as result numbers.
+pub fn top_tens(query: JudgedQuery, weight_sets: [Weights]) -> List<List<Int>> {
+  proved require rules.are_valid_sets(weight_sets, query.signal_count)
+  claim result.size == weight_sets.size
+  claim every at, top in result { top == rules.top_numbers(query.candidates, weight_sets[at]) }
+
+  var found = List<List<Int>>()
+  while found.size < weight_sets.size {
+    invariant found.size <= weight_sets.size
+    invariant every at, top in found { top == rules.top_numbers(query.candidates, weight_sets[at]) }
+
+    sets = weight_sets[found.size..].first_items(lane_count)
+    found.append(top_tens_in_one_pass(query, sets))
+  }
+
+  found
+}
+
+fn top_tens_in_one_pass(query: JudgedQuery, weight_sets: [Weights]) -> List<List<Int>> {
+  require 1 <= weight_sets.size <= lane_count
+  proved require rules.are_valid_sets(weight_sets, query.signal_count)
+  claim result.size == weight_sets.size
+  claim every at, top in result { top == rules.top_numbers(query.candidates, weight_sets[at]) }
+
+  tops = rank(query, Batch.new(weight_sets))
+  prove every lane, weights in weight_sets {
+    rules.is_top_ten(tops.of(lane), query.candidates, weights)
+  }
+
+  List.filled_by(weight_sets.size, lane => tops.numbers(lane, query))
+}
+
+pub fn rank(query: JudgedQuery, batch: Batch) -> TopTens {
+  claim every lane in 0..lane_count {
+    if rules.are_in_range(batch.weights(lane)) {
+      rules.is_top_ten(result.of(lane), query.candidates, batch.weights(lane))
+    }
+  }
+
+  prove every lane in 0..lane_count {
+    is_shortlist(query.order, query.candidates, batch.weights(lane))
+  } by {
+    rules.every_index_lists_top_ten(query.order, query.candidates, batch.weights(lane))
+  }
+
+  rank_among(query, query.order, batch)
+}
+
+// Whether it's enough to rank just the listed results.
+pub spec fn is_shortlist(listed: [u32], candidates: [Candidate], weights: [F32]) -> Bool {
+  judged.is_by_number(candidates, listed) and rules.lists_top_ten(listed, candidates, weights)
+}
 
 // Ranks just the results that are listed, which have to be in order of their numbers.
 pub simd fn rank_among(query: JudgedQuery, listed: [u32], batch: Batch) -> TopTens {
   require batch.rows.size == query.signal_count
   claim every lane in 0..lane_count {
-    if judged.is_by_number(query.candidates, listed) and rules.are_in_range(batch.weights(lane)) {
-      rules.are_best(result.of(lane), listed, query.candidates, batch.weights(lane))
+    weights = batch.weights(lane)
+    if rules.are_in_range(weights) and is_shortlist(listed, query.candidates, weights) {
+      rules.is_top_ten(result.of(lane), query.candidates, weights)
     }
   }
 
@@ -161,6 +214,7 @@ pub simd fn rank_among(query: JudgedQuery, listed: [u32], batch: Batch) -> TopTe
     }
   }
 
+  proof lanes_end_with_top_tens((top_scores, indexes), stream)
   TopTens { indexes, size: min(result_count, top_size) }
 }
 

@@ -342,3 +342,31 @@ proof fn lane_passes_over_one(
 
   best_with_one_more(top[..top_size], top[..top_size], top_size, candidates, listed, at, weights)
 }
+
+proof fn lanes_end_with_top_tens(tops: Tops, stream: Stream) {
+  require lanes_hold(tops, stream, stream.listed.size)
+  require rules.are_valid(stream.candidates, stream.rows.size)
+  claim every lane in 0..lane_count {
+    weights = column(stream.rows, lane)
+    if rules.are_in_range(weights) and is_shortlist(stream.listed, stream.candidates, weights) {
+      rules.is_top_ten(
+        column(tops.1, lane)[..min(stream.listed.size, top_size)],
+        stream.candidates,
+        weights,
+      )
+    }
+  } by {
+    weights = column(stream.rows, lane)
+    if rules.are_in_range(weights) and is_shortlist(stream.listed, stream.candidates, weights) {
+      prove lane_holds(
+        column(tops.0, lane),
+        column(tops.1, lane),
+        stream.candidates,
+        stream.listed,
+        weights,
+      )
+      top = column(tops.1, lane)[..min(stream.listed.size, top_size)]
+      rules.best_are_the_top_ten(top, stream.listed, stream.candidates, weights)
+    }
+  }
+}
