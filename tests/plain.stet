@@ -1,18 +1,44 @@
-// A slow and obvious model, for the tests and the benchmark. It shares only types with the package.
+// A slow and obvious model, for the tests and the benchmark. Its code shares only types with the
+// package.
+
+part proofs/plain
 
 import ranksweep { Candidate, Query }
+import /src/rules
 
 fn score(candidate: Candidate, weights: [F32]) -> F32 {
+  claim identical(result, rules.score(candidate.signals, weights))
+
   var sum = F32(0)
-  for signal, weight in weights { sum += weight * candidate.signals[signal] }
+  for signal, weight in weights {
+    invariant identical(sum, rules.partial_score(candidate.signals, weights, signal))
+
+    sum += weight * candidate.signals[signal]
+  }
+
   sum
 }
 
 // Sorts by number, and then stably by falling score.
 pub fn top_ten(query: Query, weights: [F32]) -> List<Int> {
+  // What the claims call a top ten is what this stable sort gives.
+  claim if rules.can_rank(query.candidates, weights) {
+    result == rules.top_numbers(query.candidates, weights)
+  }
+
   var scored = query.candidates.map(candidate => (candidate.number, score(candidate, weights)))
+  spec unsorted = scored
   scored.sort_with((a, b) => a.0 < b.0)
+  spec by_number = scored
   scored.sort_with((a, b) => a.1 > b.1)
+  prove if rules.can_rank(query.candidates, weights) {
+    identical(scored, pairs(rules.ranking(query.candidates, weights), weights))
+  } by {
+    prove identical(unsorted, pairs(query.candidates, weights))
+    scores_can_be_sorted(by_number, query.candidates, weights)
+    two_sorts_give_the_ranking(by_number, scored, query.candidates, weights)
+  }
+
   scored.first_items(10).map(((number, _)) => number)
 }
 
