@@ -47,16 +47,15 @@ pub fn tune(
   start: Weights,
   options: Options = Options {},
 ) -> Report fails Problem {
-  claim if succeeds {
-    every query in judged.check_all(training, start.size) {
-      protection.first_displaced(query, result.weights) is none
-    }
-  }
+  // No protected result is out of its position, in any of the caller's queries.
+  claim if succeeds { rules.keeps_protected(result.weights, training) }
+  claim if succeeds { rules.keeps_protected(result.weights, held_back) }
 
-  claim if succeeds {
-    every query in judged.check_all(held_back, start.size) {
-      protection.first_displaced(query, result.weights) is none
-    }
+  // Invalid input is refused, and valid input only for the sake of a protected result.
+  spec is_valid = rules.can_tune(training, held_back, start)
+  claim is_valid == (succeeds or fails :displaced(_, _))
+  claim if is_valid and fails {
+    rules.has_protected(training) or rules.has_protected(held_back)
   }
 
   claim if succeeds {

@@ -93,8 +93,15 @@ pub fn check_weight_sets(weight_sets: [Weights]) {
 
 // A query that's in both lists isn't held back, and a report couldn't tell apart two in one list.
 pub fn check_names(training: [Query], held_back: [Query]) {
+  claim succeeds == (training + held_back).all_distinct(query => query.name)
+
+  names = training.map(query => query.name) + held_back.map(query => query.name)
+  prove every at, name in names { name == (training + held_back)[at].name }
   var seen = Set<Text>()
-  for name in training.map(query => query.name) + held_back.map(query => query.name) {
+  for at, name in names {
+    invariant names[..at].all_distinct(each => each)
+    invariant every each: Text { seen.has(each) == names[..at].has(each) }
+
     if seen.has(name) { fail Problem.repeated_query(name) }
     seen.add(name)
   }

@@ -72,7 +72,7 @@ pub inline fn prefetch(values: [F32]) {
 }
 
 pub fn check_all(queries: [Query], signal_count: Size) -> List<JudgedQuery> {
-  claim succeeds == every query in queries { rules.are_valid(query.candidates, signal_count) }
+  claim succeeds == rules.are_valid_queries(queries, signal_count)
   claim if succeeds {
     result.size == queries.size
       and every at, query in queries { result[at].is_of(query, signal_count) }

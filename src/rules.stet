@@ -3,7 +3,7 @@
 
 part proofs/rules
 
-import ./input { Candidate, Weights }
+import ./input { Candidate, Query, Weights }
 
 pub spec fn are_in_range(values: [F32]) -> Bool {
   every value in values { value.abs() <= 1.0e15 }
@@ -20,6 +20,19 @@ pub spec fn has_valid_signals(candidate: Candidate, signal_count: Int) -> Bool {
 pub spec fn are_valid(candidates: [Candidate], signal_count: Int) -> Bool {
   candidates.all_distinct(candidate => candidate.number)
     and every candidate in candidates { has_valid_signals(candidate, signal_count) }
+}
+
+pub spec fn are_valid_queries(queries: [Query], signal_count: Int) -> Bool {
+  every query in queries { are_valid(query.candidates, signal_count) }
+}
+
+pub spec fn can_tune(training: [Query], held_back: [Query], start: [F32]) -> Bool {
+  start.size > 0
+    and training.size > 0
+    and are_in_range(start)
+    and (training + held_back).all_distinct(query => query.name)
+    and are_valid_queries(training, start.size)
+    and are_valid_queries(held_back, start.size)
 }
 
 // The sum of each signal times its weight, added in order.
@@ -59,34 +72,25 @@ pub spec fn top_numbers(candidates: [Candidate], weights: [F32]) -> [Int] {
   top_ten(candidates, weights).map(candidate => candidate.number)
 }
 
-// Whether all of the top ten's indexes are listed.
-pub spec fn lists_top_ten(listed: [u32], candidates: [Candidate], weights: [F32]) -> Bool {
-  every leader in top_ten(candidates, weights) {
-    any index in listed {
-      index < candidates.size and identical(candidates[index], leader)
-    }
+// `top` is a top ten's numbers.
+pub spec fn is_in_place(candidate: Candidate, top: [Int]) -> Bool {
+  match candidate.required {
+    none => true
+    some(:at(position)) => position <= top.size and top[position - 1] == candidate.number
+    some(:in_top(count)) => any place in 0..min(count, top.size) { top[place] == candidate.number }
   }
 }
 
-// Whether these are just the top ten's indexes, in order.
-pub spec fn is_top_ten(top: [u32], candidates: [Candidate], weights: [F32]) -> Bool {
-  top.size == min(candidates.size, 10) and every place, index in top {
-    index < candidates.size and identical(candidates[index], ranking(candidates, weights)[place])
-  }
+pub spec fn are_in_place(candidates: [Candidate], weights: [F32]) -> Bool {
+  every candidate in candidates { is_in_place(candidate, top_numbers(candidates, weights)) }
 }
 
-// Whether `top` is the best ten of the `listed` results, in order. Both hold indexes.
-pub spec fn are_best(top: [u32], listed: [u32], candidates: [Candidate], weights: [F32]) -> Bool {
-  top.size == min(listed.size, 10)
-    and (every index in listed { index < candidates.size })
-    and (every index in top { index < candidates.size and listed.has(index) })
-    and (every place in 0..top.size {
-      every above in 0..place {
-        outranks(candidates[top[above]], candidates[top[place]], weights)
-      }
-    })
-    and every index in listed {
-      top.has(index)
-        or (top.size == 10 and outranks(candidates[top[9]], candidates[index], weights))
-    }
+pub spec fn keeps_protected(weights: [F32], queries: [Query]) -> Bool {
+  every query in queries { are_in_place(query.candidates, weights) }
+}
+
+pub spec fn has_protected(queries: [Query]) -> Bool {
+  any query in queries {
+    any candidate in query.candidates { candidate.required is not none }
+  }
 }

@@ -4,6 +4,7 @@ import ./input { Weights }
 import ./judged { JudgedQuery }
 import ./proposals { Proposer }
 import ./quality { Ndcg }
+import ./rules
 import ./screening { Screen }
 import ./sketch { Frame }
 import ./spreads
@@ -24,6 +25,8 @@ pub data Options {
 pub data Choice { best: Trial, progress: List<Ndcg> }
 
 pub fn choose(training: [JudgedQuery], start: Weights, options: Options) -> Choice {
+  claim result.best.weights.size == start.size and rules.are_in_range(result.best.weights)
+
   survey = spreads.survey(training, start.size)
   var proposer = Proposer.new(survey.spreads, options.seed)
   screen = Screen.new(training, Frame.new(survey, start))
@@ -58,6 +61,11 @@ pub fn choose(training: [JudgedQuery], start: Weights, options: Options) -> Choi
     if ahead.outcome.beats(best.outcome) { best = ahead }
     progress.push(quality.mean(best.outcome.total, training.size))
     is_climbing = best.weights == contenders.last()
+  }
+
+  // What's proved about the chosen weights rests on this, and on nothing else in the search.
+  if best.weights.size != start.size or not best.weights.all(input.is_in_range) {
+    panic("every proposal has one weight in range for each signal")
   }
 
   Choice { best, progress }

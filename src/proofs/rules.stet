@@ -4,7 +4,39 @@ pub spec fn can_rank(candidates: [Candidate], weights: [F32]) -> Bool {
   are_valid(candidates, weights.size) and are_in_range(weights)
 }
 
-pub spec fn is_ranked(ranked: [Candidate], weights: [F32]) -> Bool {
+// Whether all of the top ten's indexes are listed.
+pub spec fn lists_top_ten(listed: [u32], candidates: [Candidate], weights: [F32]) -> Bool {
+  every leader in top_ten(candidates, weights) {
+    any index in listed {
+      index < candidates.size and identical(candidates[index], leader)
+    }
+  }
+}
+
+// Whether these are just the top ten's indexes, in order.
+pub spec fn is_top_ten(top: [u32], candidates: [Candidate], weights: [F32]) -> Bool {
+  top.size == min(candidates.size, 10) and every place, index in top {
+    index < candidates.size and identical(candidates[index], ranking(candidates, weights)[place])
+  }
+}
+
+// Whether `top` is the best ten of the `listed` results, in order. Both hold indexes.
+pub spec fn are_best(top: [u32], listed: [u32], candidates: [Candidate], weights: [F32]) -> Bool {
+  top.size == min(listed.size, 10)
+    and (every index in listed { index < candidates.size })
+    and (every index in top { index < candidates.size and listed.has(index) })
+    and (every place in 0..top.size {
+      every above in 0..place {
+        outranks(candidates[top[above]], candidates[top[place]], weights)
+      }
+    })
+    and every index in listed {
+      top.has(index)
+        or (top.size == 10 and outranks(candidates[top[9]], candidates[index], weights))
+    }
+}
+
+spec fn is_ranked(ranked: [Candidate], weights: [F32]) -> Bool {
   every place in 0..ranked.size {
     every above in 0..place { outranks(ranked[above], ranked[place], weights) }
   }
@@ -93,4 +125,11 @@ pub proof fn every_index_lists_top_ten(order: [u32], candidates: [Candidate], we
   claim lists_top_ten(order, candidates, weights)
 
   permutation_has_same_items(ranking(candidates, weights), candidates)
+}
+
+pub proof fn top_ten_has_no_repeats(top: [u32], candidates: [Candidate], weights: [F32]) {
+  require can_rank(candidates, weights), is_top_ten(top, candidates, weights)
+  claim top.all_distinct(index => index)
+
+  ranking_is_in_order(candidates, weights)
 }
