@@ -29,6 +29,7 @@ pub type JudgedQuery {
 }
   claim rules.are_valid(@candidates, @signal_count)
   claim has_each_index(@order, @candidates.size) and is_by_number(@candidates, @order)
+  claim @ideal_gain == rules.ideal_gain(@candidates.map(candidate => candidate.grade))
   // `protected` has every requirement that the caller gave, and no other.
   claim every index, candidate in @candidates {
     candidate.required is none or any each in @protected { each.index == index }

@@ -1,9 +1,10 @@
 // Measures a top ten by its normalized discounted cumulative gain (NDCG). The arithmetic is in
 // integers, so that a total doesn't depend on how its queries were divided among cores.
 
-import ./input { Grade }
+import ./input { Grade, Weights }
 import ./lanes { TopTens, lane_count, top_size }
 import ./judged { JudgedQuery }
+import ./rules
 
 // A top ten's is 1 if it has the best grades in the best order, and 0 if it has nothing relevant.
 pub type Ndcg = Decimal(9)
@@ -20,9 +21,14 @@ pub type Gains = [u32; lane_count]
 
 // The discounted gain of the best possible top ten.
 pub fn ideal_gain(grades: [Grade]) -> Int {
+  claim result == rules.ideal_gain(grades)
+
   rising = grades.sorted()
   var gain = 0
   for place in 0..min(rising.size, top_size) {
+    invariant gain == rules.discounted_gain(rising.reversed()[..place])
+
+    prove discounts[place] == rules.discounts[place]
     gain += discounts[place] * rising[rising.size - 1 - place]
   }
 
@@ -30,15 +36,40 @@ pub fn ideal_gain(grades: [Grade]) -> Int {
 }
 
 pub fn gain(query: JudgedQuery, tops: TopTens, lane: Int) -> u32 {
+  require 0 <= lane < lane_count
+  claim every weights: Weights {
+    if rules.is_top_ten(tops.of(lane), query.candidates, weights) {
+      result
+        == rules.discounted_gain(rules.top_ten(query.candidates, weights).map(each => each.grade))
+    }
+  }
+
   var sum: u32 = 0
+  spec grades = tops.of(lane).map(index => query.candidates.get(index)?.grade else 0)
   for place in 0..tops.size {
+    invariant sum == rules.discounted_gain(grades[..place])
+
+    prove discounts[place] == rules.discounts[place]
     sum += discounts[place] * query.grade(tops.index_at(lane, place))
+  }
+
+  prove every weights: Weights {
+    if rules.is_top_ten(tops.of(lane), query.candidates, weights) {
+      grades == rules.top_ten(query.candidates, weights).map(each => each.grade)
+    }
   }
 
   sum
 }
 
 pub fn ndcg(query: JudgedQuery, tops: TopTens, lane: Int) -> Ndcg {
+  require 0 <= lane < lane_count
+  claim every weights: Weights {
+    if rules.is_top_ten(tops.of(lane), query.candidates, weights) {
+      result.units == rules.ndcg(query.candidates, weights)
+    }
+  }
+
   ideal = query.ideal_gain
   if ideal == 0 {
     0

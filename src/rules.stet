@@ -94,3 +94,27 @@ pub spec fn has_protected(queries: [Query]) -> Bool {
     any candidate in query.candidates { candidate.required is not none }
   }
 }
+
+// A million times 1 / log2(position + 1). The code has its own copy.
+pub const discounts: [Int; 10] = [
+  1_000_000, 630_930, 500_000, 430_677, 386_853, 356_207, 333_333, 315_465, 301_030, 289_065,
+]
+
+pub spec fn discounted_gain(grades: [u8]) -> Int {
+  last = grades.last() else return 0
+  place = grades.size - 1
+  discounted_gain(grades[..place]) + if place < 10 { discounts[place] * last } else { 0 }
+}
+
+pub spec fn ideal_gain(grades: [u8]) -> Int {
+  discounted_gain(grades.sorted().reversed()[..min(grades.size, 10)])
+}
+
+// NDCG at ten in billionths, rounded down.
+pub spec fn ndcg(candidates: [Candidate], weights: [F32]) -> Int {
+  opaque
+
+  gain = discounted_gain(top_ten(candidates, weights).map(candidate => candidate.grade))
+  ideal = ideal_gain(candidates.map(candidate => candidate.grade))
+  if ideal == 0 { 0 } else { gain * 1_000_000_000 / ideal }
+}
