@@ -12,6 +12,7 @@ import ./src/protection
 import ./src/quality
 import ./src/rules
 import ./src/search
+import ./src/sifting
 
 pub type Candidate = input.Candidate
 pub type Comparison = comparison.Comparison
@@ -58,9 +59,30 @@ pub fn tune(
     rules.has_protected(training) or rules.has_protected(held_back)
   }
 
+  // Every figure about the held-back queries is right.
   claim if succeeds {
-    result.held_back
-      == comparison.compare(judged.check_all(held_back, start.size), start, result.weights)
+    comparison.has_names(result.held_back, held_back)
+      and comparison.has_figures(result.held_back, held_back, start, result.weights)
+      and comparison.adds_up(result.held_back)
+  }
+
+  // No held-back query gets worse without being named, and none is named unfairly.
+  claim if succeeds {
+    every query in held_back {
+      result.held_back.worse.any(change => change.name == query.name)
+        == (rules.ndcg(query.candidates, result.weights) < rules.ndcg(query.candidates, start))
+    }
+  }
+
+  // So are the figures about the training queries, unless the sieve drops one of a top ten.
+  claim if succeeds {
+    comparison.has_names(result.training, training) and comparison.adds_up(result.training)
+  }
+
+  claim if succeeds and every query in judged.check_all(training, start.size) {
+    sifting.keeps_top_tens(query, start, result.weights)
+  } {
+    comparison.has_figures(result.training, training, start, result.weights)
   }
 
   if start.is_empty() { fail :no_weights }
@@ -79,16 +101,32 @@ pub fn tune(
 
   Report {
     weights,
-    held_back: comparison.compare(checked_held_back, start, weights),
-    training: comparison.compare(checked_training, start, weights),
+    held_back: comparison.compare(checked_held_back, start, weights, :every_result),
+    training: comparison.compare(checked_training, start, weights, :sifted),
     progress: choice.progress,
   }
 }
 
 // Reports what changing the weights from `before` to `after` does to the queries.
 pub fn compare(queries: [Query], before: Weights, after: Weights) -> Comparison fails Problem {
+  // Every figure is right, unless the sieve drops one of a top ten.
+  claim if succeeds {
+    comparison.has_names(result, queries) and comparison.adds_up(result)
+  }
+
+  claim if succeeds and every query in judged.check_all(queries, before.size) {
+    sifting.keeps_top_tens(query, before, after)
+  } {
+    comparison.has_figures(result, queries, before, after)
+  }
+
+  // Only invalid input is refused.
+  claim succeeds
+    == (rules.are_valid_sets([before, after], before.size)
+      and rules.are_valid_queries(queries, before.size))
+
   input.check_weight_sets([before, after])
-  comparison.compare(judged.check_all(queries, before.size), before, after)
+  comparison.compare(judged.check_all(queries, before.size), before, after, :sifted)
 }
 
 // Returns the query's top ten under each set of weights, as result numbers with the best first.

@@ -1,10 +1,11 @@
 // Reports what a change of weights does to some queries.
 
 import parallel
-import ./input { Weights }
-import ./lanes { Batch }
+import ./input { Candidate, Query, Weights }
+import ./lanes { Batch, TopTens }
 import ./judged { JudgedQuery }
 import ./quality { Ndcg }
+import ./rules
 import ./sifting { Sieve }
 
 // One query's NDCG and top ten, under the old weights and the new.
@@ -31,8 +32,67 @@ pub data Comparison {
 pub fn QueryChange.gain(self) -> Ndcg { @after - @before }
 pub fn Comparison.gain(self) -> Ndcg { @after - @before }
 
-pub fn compare(queries: [JudgedQuery], before: Weights, after: Weights) -> Comparison {
-  claim result.queries.size == queries.size
+spec fn describes(
+  change: QueryChange,
+  candidates: [Candidate],
+  before: [F32],
+  after: [F32],
+) -> Bool {
+  change.before.units == rules.ndcg(candidates, before)
+    and change.after.units == rules.ndcg(candidates, after)
+    and change.top_ten_before == rules.top_numbers(candidates, before)
+    and change.top_ten_after == rules.top_numbers(candidates, after)
+}
+
+// Whether each entry has the name of the query in its place.
+pub spec fn has_names(report: Comparison, queries: [Query]) -> Bool {
+  report.queries.size == queries.size
+    and every at, query in queries { report.queries[at].name == query.name }
+}
+
+// Whether each entry has the NDCGs and top tens of the query in its place.
+pub spec fn has_figures(report: Comparison, queries: [Query], before: [F32], after: [F32]) -> Bool {
+  report.queries.size == queries.size and every at, query in queries {
+    describes(report.queries[at], query.candidates, before, after)
+  }
+}
+
+// Whether the means and `worse` follow from the entries.
+pub spec fn adds_up(report: Comparison) -> Bool {
+  opaque
+
+  changes = report.queries
+  report.before.units == mean(changes.sum(change => change.before.units), changes.size)
+    and report.after.units == mean(changes.sum(change => change.after.units), changes.size)
+    and is_permutation(report.worse, changes.filter(change => change.after < change.before))
+    and report.worse.sorted(
+      (a, b) => a.after.units - a.before.units < b.after.units - b.before.units
+    )
+}
+
+spec fn mean(total: Int, count: Int) -> Int {
+  if count == 0 { 0 } else { total / count }
+}
+
+// Which of a query's results the lanes rank. Sifting saves a quarter of the time, but its bounds on
+// rounding are only tested.
+pub type Scope = every_result | sifted
+
+pub fn compare(
+  queries: [JudgedQuery],
+  before: Weights,
+  after: Weights,
+  scope: Scope,
+) -> Comparison {
+  proved require rules.are_in_range(before), rules.are_in_range(after)
+  claim result.queries.size == queries.size and adds_up(result)
+  claim every at, query in queries { result.queries[at].name == query.name }
+  claim every at, query in queries {
+    if scope is :every_result or sifting.keeps_top_tens(query, before, after) {
+      describes(result.queries[at], query.candidates, before, after)
+    }
+  }
+
   claim every change in result.queries {
     if change.after < change.before { result.worse.has(change) }
   }
@@ -41,7 +101,21 @@ pub fn compare(queries: [JudgedQuery], before: Weights, after: Weights) -> Compa
 
   batch = Batch.new([before, after])
   sieve = Sieve.new(before, after)
-  changes = parallel.map(queries, query => { change_in(query, sieve.could_lead(query), batch) })
+  changes = parallel.map(queries, query => change_in(query, match scope {
+    :every_result => lanes.rank(query, batch)
+    :sifted => lanes.rank_among(query, sieve.could_lead(query), batch)
+  }))
+
+  summarize(changes)
+}
+
+fn summarize(take changes: List<QueryChange>) -> Comparison {
+  claim result.queries == old changes and adds_up(result)
+  claim every change in result.queries {
+    if change.after < change.before { result.worse.has(change) }
+  }
+
+  claim every change in result.worse { change.after < change.before and result.queries.has(change) }
 
   Comparison {
     before: quality.mean(changes.sum(change => change.before), changes.size),
@@ -53,9 +127,18 @@ pub fn compare(queries: [JudgedQuery], before: Weights, after: Weights) -> Compa
   }
 }
 
-// The batch has the old weights in lane 0, and the new in lane 1.
-fn change_in(query: JudgedQuery, listed: [u32], batch: Batch) -> QueryChange {
-  tops = lanes.rank_among(query, listed, batch)
+// Lane 0 had the old weights, and lane 1 the new.
+fn change_in(query: JudgedQuery, tops: TopTens) -> QueryChange {
+  claim result.name == query.name
+  claim every before: Weights {
+    every after: Weights {
+      if rules.is_top_ten(tops.of(0), query.candidates, before)
+          and rules.is_top_ten(tops.of(1), query.candidates, after) {
+        describes(result, query.candidates, before, after)
+      }
+    }
+  }
+
   QueryChange {
     name: query.name,
     before: quality.ndcg(query, tops, 0),

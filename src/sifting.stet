@@ -3,8 +3,10 @@
 // instead.
 
 import cpu/simd512
+import ./input { Weights }
 import ./judged { JudgedQuery, lead }
 import ./lanes { top_size }
+import ./rules
 import ./selection
 import ./vectors { Row, larger, smaller, width }
 
@@ -22,8 +24,17 @@ pub fn Sieve.new(first: [F32], second: [F32]) -> Sieve {
   }
 }
 
+// Whether a sieve lets through all of both top tens. That it always does is only tested.
+pub spec fn keeps_top_tens(query: JudgedQuery, first: Weights, second: Weights) -> Bool {
+  listed = Sieve.new(first, second).could_lead(query)
+  rules.lists_top_ten(listed, query.candidates, first)
+    and rules.lists_top_ten(listed, query.candidates, second)
+}
+
 // Returns the indexes of at least every result in either top ten, in order of their numbers.
 pub simd fn Sieve.could_lead(self, query: JudgedQuery) -> List<u32> {
+  claim judged.is_by_number(query.candidates, result)
+
   simd512.enable()
   if query.size() <= top_size { return query.order }
 

@@ -1,8 +1,9 @@
 // Tests the rules in NOTES.md through `tune`, and judges its answers by the plain model.
 
 import random { Rng }
-import ranksweep { Options, Placement, Query, tune }
+import ranksweep { Options, Placement, Query, compare, tune }
 import ./plain
+import ./plain_search { billionths }
 import ./samples { Values, draw_query, draw_values, protect_one, query_of }
 
 fn draw_queries(edit rng: Rng, prefix: Str, kind: Values, count: Size) -> List<Query> {
@@ -94,4 +95,15 @@ test "the search keeps all of a query's protected results in place" (seed: Int, 
   for _ in 0..8 { protect_one(edit rng, edit training[0], start) }
 
   expect plain.displaced(training[0], tune(training, [], start, brief(seed)).weights).is_empty()
+}
+
+test "just the held-back queries that got worse are listed" (seed: Int, kind: Values) {
+  var rng = random.new(seed)
+  (training, start) = (draw_queries(edit rng, "training", kind, 2), draw_values(edit rng, kind, 3))
+  held_back = draw_queries(edit rng, "held back", kind, 8)
+  report = tune(training, held_back, start, brief(seed))
+  fallen = held_back.filter(query => billionths(query, report.weights) < billionths(query, start))
+  expect report.held_back.worse.map(change => change.name).sorted()
+    == fallen.map(query => query.name)
+  expect report.held_back == compare(held_back, start, report.weights)
 }
