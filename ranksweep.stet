@@ -7,7 +7,7 @@ pub module
 import ./src/comparison
 import ./src/input
 import ./src/lanes
-import ./src/judged
+import ./src/judged { JudgedQuery }
 import ./src/protection
 import ./src/quality
 import ./src/rules
@@ -85,6 +85,15 @@ pub fn tune(
     comparison.has_figures(result.training, training, start, result.weights)
   }
 
+  // Starting weights that keep every protected result in place are only given up for a gain on
+  // the training queries, as the report measures it. This is checked on every call.
+  claim if succeeds and rules.keeps_protected(start, training) {
+    changes = result.training.queries
+    result.training.after >= result.training.before
+      and (result.weights == start
+        or changes.sum(each => each.after.units) > changes.sum(each => each.before.units))
+  }
+
   if start.is_empty() { fail :no_weights }
   if training.is_empty() { fail :no_training_queries }
   input.check_weights(start)
@@ -99,11 +108,25 @@ pub fn tune(
   // Trying other weights after this fails would let held-back queries into the choice.
   protection.check(checked_held_back, weights)
 
+  on_training = comparison.compare(checked_training, start, weights, :sifted)
+  check_gain(checked_training, start, weights, on_training.queries)
   Report {
     weights,
     held_back: comparison.compare(checked_held_back, start, weights, :every_result),
-    training: comparison.compare(checked_training, start, weights, :sifted),
+    training: on_training,
     progress: choice.progress,
+  }
+}
+
+// The search measures NDCG by shortcuts that the report doesn't take. If a bug in one makes it give
+// up good starting weights for nothing, this stops the caller from getting that choice.
+fn check_gain(training: [JudgedQuery], start: Weights, chosen: Weights, changes: [QueryChange]) {
+  proved require rules.are_in_range(start)
+
+  (before, after) = (changes.sum(each => each.before.units), changes.sum(each => each.after.units))
+  if after > before or (after == before and chosen == start) { return }
+  if training.all(query => protection.first_displaced(query, start) is none) {
+    panic("the search only gives up the starting weights for better ones")
   }
 }
 

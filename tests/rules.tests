@@ -107,3 +107,28 @@ test "just the held-back queries that got worse are listed" (seed: Int, kind: Va
     == fallen.map(query => query.name)
   expect report.held_back == compare(held_back, start, report.weights)
 }
+
+test "the search and the report agree, and the weights only change for a gain" (
+  seed: Int,
+  kind: Values,
+  weight_kind: Values,
+) {
+  var rng = random.new(seed)
+  training = draw_queries(edit rng, "training", kind, 3)
+  start = draw_values(edit rng, weight_kind, 3)
+  report = tune(training, [], start, brief(seed))
+  gain = training.sum(query => billionths(query, report.weights) - billionths(query, start))
+  expect gain > 0 or report.weights.map(F32.bits) == start.map(F32.bits)
+  expect report.progress.last() == report.training.after
+}
+
+test "a signal that only varies between queries keeps its weight" (seed: Int) {
+  var rng = random.new(seed)
+  var training = draw_queries(edit rng, "training", :smooth, 3)
+  for at, edit query in training {
+    for edit candidate in query.candidates { candidate.signals[1] = F32(at) + 0.1 }
+  }
+
+  start = draw_values(edit rng, :smooth, 3)
+  expect tune(training, [], start, brief(seed)).weights[1] == start[1]
+}
