@@ -108,12 +108,13 @@ pub fn tune(
   // Trying other weights after this fails would let held-back queries into the choice.
   protection.check(checked_held_back, weights)
 
-  on_training = comparison.compare(checked_training, start, weights, :sifted)
-  check_gain(checked_training, start, weights, on_training.queries)
+  on_held_back = comparison.changes_in(checked_held_back, start, weights, :every_result)
+  on_training = comparison.changes_in(checked_training, start, weights, :sifted)
+  check_gain(checked_training, start, weights, on_training)
   Report {
     weights,
-    held_back: comparison.compare(checked_held_back, start, weights, :every_result),
-    training: on_training,
+    held_back: comparison.summarize(on_held_back),
+    training: comparison.summarize(on_training),
     progress: choice.progress,
   }
 }
@@ -123,7 +124,7 @@ pub fn tune(
 fn check_gain(training: [JudgedQuery], start: Weights, chosen: Weights, changes: [QueryChange]) {
   proved require rules.are_in_range(start)
 
-  (before, after) = (changes.sum(each => each.before.units), changes.sum(each => each.after.units))
+  (before, after) = comparison.totals(changes)
   if after > before or (after == before and chosen == start) { return }
   if training.all(query => protection.first_displaced(query, start) is none) {
     panic("the search only gives up the starting weights for better ones")
@@ -148,8 +149,12 @@ pub fn compare(queries: [Query], before: Weights, after: Weights) -> Comparison 
     == (rules.are_valid_sets([before, after], before.size)
       and rules.are_valid_queries(queries, before.size))
 
+  // It would take nine billion queries for the sum of their NDCGs to overflow.
+  claim never panics except [comparison.totals]
+
   input.check_weight_sets([before, after])
-  comparison.compare(judged.check_all(queries, before.size), before, after, :sifted)
+  checked = judged.check_all(queries, before.size)
+  comparison.summarize(comparison.changes_in(checked, before, after, :sifted))
 }
 
 // Returns the query's top ten under each set of weights, as result numbers with the best first.
@@ -169,6 +174,8 @@ pub fn top_tens(query: Query, weight_sets: [Weights]) -> List<List<Int>> fails P
     } else {
       true
     }
+
+  claim never panics
 
   input.check_weight_sets(weight_sets)
   first = weight_sets.first() else return []

@@ -78,38 +78,36 @@ spec fn mean(total: Int, count: Int) -> Int {
 // rounding are only tested.
 pub type Scope = every_result | sifted
 
-pub fn compare(
+pub fn changes_in(
   queries: [JudgedQuery],
   before: Weights,
   after: Weights,
   scope: Scope,
-) -> Comparison {
-  proved require rules.are_in_range(before), rules.are_in_range(after)
-  claim result.queries.size == queries.size and adds_up(result)
-  claim every at, query in queries { result.queries[at].name == query.name }
+) -> List<QueryChange> {
+  proved require rules.are_in_range(before), rules.are_in_range(after), after.size == before.size
+  proved require every query in queries { query.signal_count == before.size }
+  claim result.size == queries.size
+  claim every change in result { change.before >= 0 and change.after >= 0 }
+  claim every at, query in queries { result[at].name == query.name }
   claim every at, query in queries {
     if scope is :every_result or sifting.keeps_top_tens(query, before, after) {
-      describes(result.queries[at], query.candidates, before, after)
+      describes(result[at], query.candidates, before, after)
     }
   }
 
-  claim every change in result.queries {
-    if change.after < change.before { result.worse.has(change) }
-  }
-
-  claim every change in result.worse { change.after < change.before and result.queries.has(change) }
-
   batch = Batch.new([before, after])
   sieve = Sieve.new(before, after)
-  changes = parallel.map(queries, query => change_in(query, match scope {
-    :every_result => lanes.rank(query, batch)
-    :sifted => lanes.rank_among(query, sieve.could_lead(query), batch)
-  }))
-
-  summarize(changes)
+  parallel.filled_by(queries.size, at => {
+    query = queries[at]
+    change_in(query, match scope {
+      :every_result => lanes.rank(query, batch)
+      :sifted => lanes.rank_among(query, sieve.could_lead(query), batch)
+    })
+  })
 }
 
-fn summarize(take changes: List<QueryChange>) -> Comparison {
+pub fn summarize(take changes: List<QueryChange>) -> Comparison {
+  proved require every change in changes { change.before >= 0 and change.after >= 0 }
   claim result.queries == old changes and adds_up(result)
   claim every change in result.queries {
     if change.after < change.before { result.worse.has(change) }
@@ -117,9 +115,10 @@ fn summarize(take changes: List<QueryChange>) -> Comparison {
 
   claim every change in result.worse { change.after < change.before and result.queries.has(change) }
 
+  (before, after) = totals(changes)
   Comparison {
-    before: quality.mean(changes.sum(change => change.before), changes.size),
-    after: quality.mean(changes.sum(change => change.after), changes.size),
+    before: quality.mean(before, changes.size),
+    after: quality.mean(after, changes.size),
     worse: changes
       .filter(change => change.after < change.before)
       .sorted_by(change => change.gain()),
@@ -127,9 +126,23 @@ fn summarize(take changes: List<QueryChange>) -> Comparison {
   }
 }
 
+// The sums of the queries' NDCGs, before and after.
+pub fn totals(changes: [QueryChange]) -> (Ndcg, Ndcg) {
+  claim result.0.units == changes.sum(change => change.before.units)
+  claim result.1.units == changes.sum(change => change.after.units)
+
+  var before: Ndcg = 0, after: Ndcg = 0
+  for change in changes {
+    (before, after) = (before + change.before, after + change.after)
+  }
+
+  (before, after)
+}
+
 // Lane 0 had the old weights, and lane 1 the new.
 fn change_in(query: JudgedQuery, tops: TopTens) -> QueryChange {
-  claim result.name == query.name
+  proved require tops.are_from(query)
+  claim result.name == query.name and result.before >= 0 and result.after >= 0
   claim every before: Weights {
     every after: Weights {
       if rules.is_top_ten(tops.of(0), query.candidates, before)

@@ -44,8 +44,12 @@ pub type Problem =
   | bad_query(Text, Flaw)  // Holds the query's name.
   | displaced(Text, Int)   // Holds the query's name, and the protected result's number.
 
-// What's wrong with a query. Each case holds a result's number.
-pub type Flaw = repeated_result(Int) | wrong_signal_count(Int) | signal_out_of_range(Int)
+// What's wrong with a query. Each Int is a result's number.
+pub type Flaw =
+  | repeated_result(Int)
+  | wrong_signal_count(Int)
+  | signal_out_of_range(Int)
+  | too_many_results  // A lane holds a result's index in a u32.
 
 pub Problem is Shown {
   fn text(self) -> Text {
@@ -65,6 +69,7 @@ pub Problem is Shown {
 fn describe(flaw: Flaw) -> Text {
   match flaw {
     :repeated_result(number) => "result {number} is listed twice"
+    :too_many_results => "it has more than {u32.max_value()} results"
     :wrong_signal_count(number) => "result {number} doesn't have one signal for each weight"
     :signal_out_of_range(number) => "a signal of result {number} isn't a number from -1e15 to 1e15"
   }

@@ -94,6 +94,7 @@ fn check_results(query: Query, signal_count: Size) -> JudgedQuery {
   claim if succeeds { result.is_of(query, signal_count) }
 
   candidates = query.candidates[..]
+  if candidates.size > u32.max_value() { fail Flaw.too_many_results }
   check_signals(candidates, signal_count)
   order = order_by_number(candidates)
   var protected = List<Protected>()
@@ -135,6 +136,7 @@ simd fn check_signals(candidates: [Candidate], signal_count: Size) {
 }
 
 fn order_by_number(candidates: [Candidate]) -> List<u32> {
+  require candidates.size <= u32.max_value()
   claim has_each_index(result, candidates.size)
   claim result.sorted((a, b) => candidates[a].number < candidates[b].number)
 
@@ -166,7 +168,8 @@ fn order_by_number(candidates: [Candidate]) -> List<u32> {
 }
 
 inline fn key_of(rise: Int, position: Int, position_bits: Int) -> Int {
-  proved require rise >= 0, 0 <= position_bits <= 62, 0 <= position < 1 << position_bits
+  proved require 0 <= position_bits <= 62, 0 <= position < 1 << position_bits
+  proved require 0 <= rise < 1 << (62 - position_bits)
   claim result >= 0 and result >> position_bits == rise
   claim result & ((1 << position_bits) - 1) == position
 

@@ -39,6 +39,11 @@ pub spec fn TopTens.of(self, lane: Int) -> [u32] {
   column(@indexes, lane)[..@size]
 }
 
+// Whether each index that a lane has is one of the query's.
+pub spec fn TopTens.are_from(self, query: JudgedQuery) -> Bool {
+  @size == 0 or are_below(@indexes, query.candidates.size)
+}
+
 spec fn column<T: Exact>(rows: [[T; lane_count]], lane: Int) -> [T] {
   require 0 <= lane < lane_count
 
@@ -47,14 +52,14 @@ spec fn column<T: Exact>(rows: [[T; lane_count]], lane: Int) -> [T] {
 
 pub fn Batch.new(weight_sets: [Weights]) -> Batch {
   require 1 <= weight_sets.size <= lane_count
-  claim result.size == weight_sets.size
+  require weight_sets.all(weights => weights.size == weight_sets[0].size)
+  claim result.size == weight_sets.size and result.signal_count() == weight_sets[0].size
   claim every lane, weights in weight_sets { identical(result.weights(lane), weights) }
 
   var rows = List.filled(weight_sets[0].size, [F32(0); lane_count])
   for lane, weights in weight_sets {
-    invariant has_sets(rows, weight_sets[..lane])
+    invariant rows.size == weight_sets[0].size and has_sets(rows, weight_sets[..lane])
 
-    if weights.size != rows.size { panic("every set has one weight for each signal") }
     for signal, weight in weights {
       invariant rows.size == weights.size and has_sets(rows, weight_sets[..lane])
       invariant every done in 0..signal { identical(rows[done][lane], weights[done]) }
@@ -65,6 +70,8 @@ pub fn Batch.new(weight_sets: [Weights]) -> Batch {
 
   Batch { rows, size: weight_sets.size }
 }
+
+pub fn Batch.signal_count(self) -> Size { @rows.size }
 
 // Two results' scores in one lane.
 pub fn Batch.score_pair(self, lane: Int, first: [F32], second: [F32]) -> (F32, F32) {
@@ -88,8 +95,10 @@ pub fn TopTens.index_at(self, lane: Int, place: Int) -> Size {
 
 // A lane's top ten as result numbers, best first.
 pub fn TopTens.numbers(self, lane: Int, query: JudgedQuery) -> List<Int> {
+  require 0 <= lane < lane_count
+  proved require @are_from(query)
   claim every weights: Weights {
-    if 0 <= lane < lane_count and rules.is_top_ten(@of(lane), query.candidates, weights) {
+    if rules.is_top_ten(@of(lane), query.candidates, weights) {
       result == rules.top_numbers(query.candidates, weights)
     }
   }
@@ -136,6 +145,8 @@ fn top_tens_in_one_pass(query: JudgedQuery, weight_sets: [Weights]) -> List<List
 }
 
 pub fn rank(query: JudgedQuery, batch: Batch) -> TopTens {
+  require batch.signal_count() == query.signal_count
+  claim result.are_from(query)
   claim every lane in 0..lane_count {
     if rules.are_in_range(batch.weights(lane)) {
       rules.is_top_ten(result.of(lane), query.candidates, batch.weights(lane))
@@ -158,7 +169,9 @@ pub spec fn is_shortlist(listed: [u32], candidates: [Candidate], weights: [F32])
 
 // Ranks just the results that are listed, which have to be in order of their numbers.
 pub simd fn rank_among(query: JudgedQuery, listed: [u32], batch: Batch) -> TopTens {
-  require batch.rows.size == query.signal_count
+  require batch.signal_count() == query.signal_count
+  proved require every index in listed { index < query.candidates.size }
+  claim result.are_from(query)
   claim every lane in 0..lane_count {
     weights = batch.weights(lane)
     if rules.are_in_range(weights) and is_shortlist(listed, query.candidates, weights) {
@@ -174,6 +187,7 @@ pub simd fn rank_among(query: JudgedQuery, listed: [u32], batch: Batch) -> TopTe
   var indexes = [[u32(0); lane_count]; top_size]
   for block in 0..result_count.ceil_div(block_size) {
     invariant lanes_hold((top_scores, indexes), stream, min(block * block_size, result_count))
+    invariant result_count == 0 or are_below(indexes, query.candidates.size)
 
     for at in (block + 1) * block_size..min((block + 2) * block_size, result_count) {
       judged.prefetch(query.signals(listed[at]))
@@ -200,6 +214,8 @@ pub simd fn rank_among(query: JudgedQuery, listed: [u32], batch: Batch) -> TopTe
         stream,
         min(block * block_size + slot, result_count),
       )
+
+      invariant are_below(indexes, query.candidates.size)
 
       at = block * block_size + slot
 

@@ -37,6 +37,7 @@ pub fn ideal_gain(grades: [Grade]) -> Int {
 
 pub fn gain(query: JudgedQuery, tops: TopTens, lane: Int) -> u32 {
   require 0 <= lane < lane_count
+  proved require tops.are_from(query)
   claim every weights: Weights {
     if rules.is_top_ten(tops.of(lane), query.candidates, weights) {
       result
@@ -64,6 +65,8 @@ pub fn gain(query: JudgedQuery, tops: TopTens, lane: Int) -> u32 {
 
 pub fn ndcg(query: JudgedQuery, tops: TopTens, lane: Int) -> Ndcg {
   require 0 <= lane < lane_count
+  proved require tops.are_from(query)
+  claim result >= 0
   claim every weights: Weights {
     if rules.is_top_ten(tops.of(lane), query.candidates, weights) {
       result.units == rules.ndcg(query.candidates, weights)

@@ -18,7 +18,8 @@ pub spec fn has_valid_signals(candidate: Candidate, signal_count: Int) -> Bool {
 }
 
 pub spec fn are_valid(candidates: [Candidate], signal_count: Int) -> Bool {
-  candidates.all_distinct(candidate => candidate.number)
+  candidates.size < 1 << 32
+    and candidates.all_distinct(candidate => candidate.number)
     and every candidate in candidates { has_valid_signals(candidate, signal_count) }
 }
 
@@ -101,6 +102,8 @@ pub const discounts: [Int; 10] = [
 ]
 
 pub spec fn discounted_gain(grades: [u8]) -> Int {
+  claim 0 <= result <= 255_000_000 * grades.size
+
   last = grades.last() else return 0
   place = grades.size - 1
   discounted_gain(grades[..place]) + if place < 10 { discounts[place] * last } else { 0 }

@@ -212,6 +212,8 @@ fn exact_gains(query: JudgedQuery, listed: [u32], batch: Batch) -> Gains {
 }
 
 fn rank_exactly(query: JudgedQuery, listed: [u32], batch: Batch) -> TopTens {
+  require listed.all(index => index < query.size())
+
   // Sorting a long shortlist could take longer than ranking the results that it leaves out.
   if listed.size > most_finalists { return lanes.rank(query, batch) }
   var by_number = copy listed

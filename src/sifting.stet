@@ -14,7 +14,13 @@ import ./vectors { Row, larger, smaller, width }
 // than `error_floor`, plus `error_share` of their products' magnitudes, are in their true order.
 pub type Sieve { sets: [List<Row>; 2], error_share: F32, error_floor: F32 }
 
+pub spec fn Sieve.suits(self, signal_count: Size) -> Bool {
+  every rows in @sets { rows.size == signal_count.ceil_div(width) }
+}
+
 pub fn Sieve.new(first: [F32], second: [F32]) -> Sieve {
+  claim if second.size == first.size { result.suits(first.size) }
+
   // Each of the two scores is rounded in both the real sum and the one here.
   roundings = 4 * first.size + 32
   Sieve {
@@ -26,6 +32,7 @@ pub fn Sieve.new(first: [F32], second: [F32]) -> Sieve {
 
 // Whether a sieve lets through all of both top tens. That it always does is only tested.
 pub spec fn keeps_top_tens(query: JudgedQuery, first: Weights, second: Weights) -> Bool {
+  if first.size != query.signal_count or second.size != first.size { return false }
   listed = Sieve.new(first, second).could_lead(query)
   rules.lists_top_ten(listed, query.candidates, first)
     and rules.lists_top_ten(listed, query.candidates, second)
@@ -33,6 +40,7 @@ pub spec fn keeps_top_tens(query: JudgedQuery, first: Weights, second: Weights) 
 
 // Returns the indexes of at least every result in either top ten, in order of their numbers.
 pub simd fn Sieve.could_lead(self, query: JudgedQuery) -> List<u32> {
+  proved require @suits(query.signal_count)
   claim judged.is_by_number(query.candidates, result)
 
   simd512.enable()

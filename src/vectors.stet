@@ -64,6 +64,8 @@ pub fn place_in_rows(at: Size, size: Size) -> Int {
 }
 
 pub fn rows_of(values: [F32]) -> List<Row> {
+  claim result.size == values.size.ceil_div(width)
+
   var rows = List<Row>()
   for_rows(values, (_, row) => rows.push(row))
   rows

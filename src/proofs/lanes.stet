@@ -370,3 +370,9 @@ proof fn lanes_end_with_top_tens(tops: Tops, stream: Stream) {
     }
   }
 }
+
+spec fn are_below(indexes: TopIndexes, limit: Int) -> Bool {
+  every place in 0..top_size {
+    every lane in 0..lane_count { indexes[place][lane] < limit }
+  }
+}
