@@ -5,7 +5,15 @@ import ranksweep { Candidate, Grade, Ndcg, Placement, Query, Weights }
 import ./plain
 
 // The kinds of number that ranking could get wrong.
-pub type Values = often_tied | smooth | rounded | extreme | crowded | underflowing | uneven
+pub type Values =
+  | often_tied
+  | smooth
+  | rounded
+  | extreme
+  | crowded
+  | underflowing
+  | uneven
+  | any_size
 
 const extremes: [F32; 8] = [1.0e15, -1.0e15, 0.0, -0.0, 1.0e-30, -1.0e-30, 1.0e-44, 1.0]
 
@@ -18,6 +26,7 @@ pub fn draw_values(edit rng: Rng, kind: Values, count: Size) -> Weights {
     :crowded => F32(1.0 + 1.0e-6 * rng.normal())  // These differ by about as much as sums round.
     :underflowing => F32(4.0e-23 * rng.normal())  // Their products have only a bit or two.
     :uneven => F32(rng.normal() * F64(10).powi(rng.between(-4, 4)))
+    :any_size => F32((2.0 * rng.float() - 1.0) * F64(10).powi(rng.between(-45, 15)))
   })
 }
 
@@ -35,10 +44,11 @@ pub fn draw_around(edit rng: Rng, anchor: [F32], count: Size) -> List<Weights> {
 
 // The results' numbers are shuffled, have gaps, and may be negative.
 pub fn draw_query(edit rng: Rng, name: Str, kind: Values, size: Size, signal_count: Size) -> Query {
+  grade_count = if rng.chance(0.5) { 4 } else { 256 }
   var candidates = List.filled_by(size, at => Candidate {
     number: at * 3 - 10,
     signals: draw_values(edit rng, kind, signal_count),
-    grade: u8(rng.below(4)),
+    grade: u8(rng.below(grade_count)),
   })
 
   rng.shuffle(edit candidates)
