@@ -1,7 +1,7 @@
 import random
 import /src/bench/web
 import /src/input { Grade, Query }
-import /tests/samples { Values, draw_around, draw_query, draw_values, query_of }
+import /tests/samples { Trap, Values, draw_around, draw_query, draw_values, query_of, trap_query }
 
 // Ranks all of the query's results, expects any answer to be the exact lanes', and says whether
 // there was one.
@@ -50,4 +50,28 @@ test "it answers ordinary queries itself" {
 test "it gives up if its error is too large for an F32" {
   weights = List.filled(40_000, F32(1.0e15))
   expect not is_answered(query_of("tea", [(weights, 1)]), weights, [weights])
+}
+
+test "it settles a pair that every rounding helps to reorder" {
+  (trap, signal_count) = (each(Trap.all), each(3, 40, 1000))
+  var query = trap_query(trap, signal_count, 1)
+  query.candidates[1].number = 0
+
+  // The rounding that matters is in the real score, or if that's 0, in the offset's.
+  (anchor_share, share) = each((F32(1), F32(1)), (0.5, 1.0), (0.0, 1.0), (1.0, 0.0), (-1.0, 0.0))
+  anchor = List.filled(signal_count, anchor_share * trap.weight)
+  expect is_answered(query, anchor, [List.filled(signal_count, share * trap.weight)])
+}
+
+test "a grade in a key's last bits doesn't outweigh a tiny score" {
+  tiny = F32.from_bits(u32(each(1, 2, 100, 255, 256, 511)))
+  var results: List<(Weights, Grade)> = [([tiny], 0), ([0.0], 255), ([-1.0e-41], 0)]
+  if each(false, true) { results = [([tiny], 255), ([0.0], 0), ([1.0e-41], 0)] }
+  expect is_answered(query_of("tea", results), [1.0], [[1.0]])
+}
+
+test "nor does it outweigh a small lead in a large score" {
+  lead = F32(each(1, 2, 30, 100, 255)) * F32.epsilon()
+  query = query_of("tea", [([1.0 + lead], 0), ([1.0], 255), ([each(F32(-2.1), -3.3, -4.7)], 0)])
+  expect is_answered(query, [1.0], [[1.0]])
 }

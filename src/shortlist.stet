@@ -27,12 +27,18 @@ data Rounded { multiples: List<i8>, step: F64, length: F64, blur: F64 }
 fn round(weights: [F64]) -> Rounded {
   // A sum of products with codes has to fit in an i32. So the `+%` that adds one up, which is what
   // the processor's instruction does, never wraps.
+  claim every multiple in result.multiples {
+    255 * Int(multiple).abs() * weights.size <= i32.max_value()
+  }
+
   limit = min(127, Int(i32.max_value()) / (255 * weights.size))
   peak = weights.map(F64.abs).max() else 0.0
   step = if peak == 0.0 { 1.0 } else { peak / F64(max(limit, 1)) }
   var multiples = List.filled(weights.size.round_up(group_size), i8(0))
   var squares = 0.0, errors = 0.0
   for signal, weight in weights {
+    invariant every each in multiples { -limit <= each <= limit }
+
     multiple = if limit == 0 {
       0
     } else {

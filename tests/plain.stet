@@ -6,7 +6,7 @@ part proofs/plain
 import ranksweep { Candidate, Query }
 import /src/rules
 
-fn score(candidate: Candidate, weights: [F32]) -> F32 {
+pub fn score(candidate: Candidate, weights: [F32]) -> F32 {
   claim identical(result, rules.score(candidate.signals, weights))
 
   var sum = F32(0)

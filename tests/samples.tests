@@ -65,6 +65,22 @@ pub fn query_of(name: Str, results: [(List<F32>, Grade)]) -> Query {
   Query { name, candidates }
 }
 
+// With every weight at `weight`, a sum that begins with the signal `first` rounds each later signal
+// to a whole `step`. The fractions are 2^-23, 2^-75 and 2^-74.
+pub table Trap | weight: F32  | first: F32 | step: F32 {
+  long_sum     | 1.0          | 1.0        | 1.1920929e-7
+  underflow    | 2.646978e-23 | 0.0        | 5.293956e-23
+}
+
+// Every rounding goes against the rivals, and in favor of the last result. That one wins by a step,
+// though with exact sums it would lose by nearly a step for each signal. Only it is relevant.
+pub fn trap_query(trap: Trap, signal_count: Size, rival_count: Size) -> Query {
+  var rival = List.filled(signal_count, 0.49 * trap.step)
+  var winner = List.filled(signal_count, 0.51 * trap.step)
+  (rival[0], winner[0]) = (trap.first + F32(signal_count - 2) * trap.step, trap.first)
+  query_of("trap", List.filled(rival_count, (rival, u8(0))) + [(winner, u8(1))])
+}
+
 // Protects a result in a way that the weights satisfy, unless the query is empty.
 pub fn protect_one(edit rng: Rng, edit query: Query, weights: [F32]) {
   top = plain.top_ten(query, weights)
