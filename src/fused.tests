@@ -53,7 +53,7 @@ test "it gives up if its error is too large for an F32" {
 }
 
 test "it settles a pair that every rounding helps to reorder" {
-  (trap, signal_count) = (each(Trap.all), each(3, 40, 1000))
+  (trap, signal_count) = (each(Trap.all), each(3, 40, 1000, 3000))
   var query = trap_query(trap, signal_count, 1)
   query.candidates[1].number = 0
 

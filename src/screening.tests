@@ -84,3 +84,18 @@ test "one team's shortlist can be short while another's is too long to copy" {
   expect sweep(queries, weight_sets).map(outcome => outcome.total.units)
     == weight_sets.map(weights => plain_search.billionths(queries[0], weights))
 }
+
+test "a shortlist that's too long to sort still has its ties broken by number" {
+  var rng = random.new(1)
+  var query = draw_query(edit rng, "tea", :often_tied, 4 * most_finalists, 1)
+  for _ in 0..3 { protect_one(edit rng, edit query, [1.0]) }
+  expect sweep([query], [[1.0]])
+    == [Outcome { total: Ndcg.units(plain_search.billionths(query, [1.0])) }]
+}
+
+test "a sweep is the plain one with so many signals that the weights get fewer steps" {
+  set_time_limit(120s)
+  query = query_of("tea", List.filled_by(12, at => (List.filled(140_000, F32(at)), u8(at))))
+  weights = List.filled(140_000, F32(1))
+  expect sweep([query], [weights]) == [Outcome { total: 1 }]
+}

@@ -103,6 +103,14 @@ test "so it is when every rounding goes the same way" {
   expect_true_bounds(trap_query(trap, signal_count, 12), weights, weights, [weights])
 }
 
+test "so it is when many weights are too small for even the anchor's second rounding" {
+  // These signals' codes are exact, so their blur covers nothing else.
+  query = query_of("tea", List.filled_by(24, at => (List.filled(100, F32(at % 2 * 2 - 1)), 0)))
+  var weights = List.filled(100, F32(0.0019))
+  (weights[0], weights[1]) = (127.0, 0.49)
+  expect_true_bounds(query, List.filled(100, 0.0), weights, [weights])
+}
+
 test "a sum of products with codes fits in an i32, with very many signals" {
   rounded = round(List.filled(each(66_311, 66_312, 140_000), each(1.0, -1.0)))
   total = rounded.multiples.sum(multiple => Int(multiple))

@@ -10,3 +10,9 @@ printf '%s\n' "$one" "$four"
 answers() { printf '%s\n' "$1" | grep -e 'held-back NDCG' -e 'tuned weights'; }
 test "$(answers "$one" | wc -l)" -eq 2
 test "$(answers "$one")" = "$(answers "$four")"
+
+# Counting displaced results is divided among the cores too.
+protected() { STET_CORES=$1 "$PROGRAM" web 1000 3 0 | grep -v 'Tuning took'; }
+one=$(protected 1)
+test "$(answers "$one" | wc -l)" -eq 2
+test "$one" = "$(protected 3)"

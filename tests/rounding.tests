@@ -1,17 +1,19 @@
 // Random roundings mostly cancel, so they never come near the shortcuts' bounds. These don't.
 
-import ranksweep { Options, compare, tune }
+import ranksweep { Candidate, Options, compare, tune }
 import ./plain
 import ./samples { Trap, trap_query }
 
 test "a comparison finds a leader that only rounding puts first" {
-  (trap, signal_count) = (each(Trap.all), each(3, 17, 136, 1000))
-  (query, weights) = (trap_query(trap, signal_count, 12), List.filled(signal_count, trap.weight))
+  (trap, signal_count) = (each(Trap.all), each(3, 17, 136, 5000))
+  var query = trap_query(trap, signal_count, 12)
+  query.candidates.push(Candidate { number: 14, signals: List.filled(signal_count, 0.0), grade: 0 })
+  weights = List.filled(signal_count, trap.weight)
   top = plain.top_ten(query, weights)
   expect top[0] == 13
 
-  // The other weights put that result last, so it isn't ranked for their sake.
-  other = List.filled_by(signal_count, signal => F32(Int(signal == 0)))
+  // The other weights put that result below its rivals, so it isn't ranked for their sake.
+  other = List.filled_by(signal_count, signal => if signal == 0 { trap.weight.sign() } else { 0.0 })
   expect compare([query], weights, other).queries[0].top_ten_before == top
   expect compare([query], other, weights).queries[0].top_ten_after == top
 }

@@ -69,6 +69,7 @@ pub fn query_of(name: Str, results: [(List<F32>, Grade)]) -> Query {
 // to a whole `step`. The fractions are 2^-23, 2^-75 and 2^-74.
 pub table Trap | weight: F32  | first: F32 | step: F32 {
   long_sum     | 1.0          | 1.0        | 1.1920929e-7
+  negative     | -1.0         | -1.0       | -1.1920929e-7
   underflow    | 2.646978e-23 | 0.0        | 5.293956e-23
 }
 
