@@ -104,10 +104,6 @@ fn check_results(query: Query, signal_count: Size) -> JudgedQuery {
       candidates[done].required is none or any each in protected { each.index == done }
     }
 
-    invariant every each in protected {
-      each.index < candidates.size and candidates[each.index].required == each.required
-    }
-
     candidate = candidates[index]
     if at > 0 and candidates[order[at - 1]].number == candidate.number {
       fail Flaw.repeated_result(candidate.number)
@@ -160,10 +156,7 @@ fn order_by_number(candidates: [Candidate]) -> List<u32> {
   }
 
   var order = List.filled_by(size, at => u32(at))
-  spec unsorted = order
   order.sort_by_int(at => candidates[at].number)
-  proof permutation_distinct(order, unsorted, index => index)
-  proof pigeonhole_in_range(order, index => Int(index), 0, size)
   order
 }
 

@@ -58,14 +58,7 @@ pub fn Batch.new(weight_sets: [Weights]) -> Batch {
 
   var rows = List.filled(weight_sets[0].size, [F32(0); lane_count])
   for lane, weights in weight_sets {
-    invariant rows.size == weight_sets[0].size and has_sets(rows, weight_sets[..lane])
-
-    for signal, weight in weights {
-      invariant rows.size == weights.size and has_sets(rows, weight_sets[..lane])
-      invariant every done in 0..signal { identical(rows[done][lane], weights[done]) }
-
-      rows[signal][lane] = weight
-    }
+    for signal, weight in weights { rows[signal][lane] = weight }
   }
 
   Batch { rows, size: weight_sets.size }
@@ -120,9 +113,6 @@ pub fn top_tens(query: JudgedQuery, weight_sets: [Weights]) -> List<List<Int>> {
 
   var found = List<List<Int>>()
   while found.size < weight_sets.size {
-    invariant found.size <= weight_sets.size
-    invariant every at, top in found { top == rules.top_numbers(query.candidates, weight_sets[at]) }
-
     sets = weight_sets[found.size..].first_items(lane_count)
     found.append(top_tens_in_one_pass(query, sets))
   }
@@ -137,9 +127,6 @@ fn top_tens_in_one_pass(query: JudgedQuery, weight_sets: [Weights]) -> List<List
   claim every at, top in result { top == rules.top_numbers(query.candidates, weight_sets[at]) }
 
   tops = rank(query, Batch.new(weight_sets))
-  prove every lane, weights in weight_sets {
-    rules.is_top_ten(tops.of(lane), query.candidates, weights)
-  }
 
   List.filled_by(weight_sets.size, lane => tops.numbers(lane, query))
 }
@@ -186,6 +173,7 @@ pub simd fn rank_among(query: JudgedQuery, listed: [u32], batch: Batch) -> TopTe
   var top_scores = [[-F32.infinity(); lane_count]; top_size]
   var indexes = [[u32(0); lane_count]; top_size]
   for block in 0..result_count.ceil_div(block_size) {
+    // Each lane has the best ten of the results so far.
     invariant lanes_hold((top_scores, indexes), stream, min(block * block_size, result_count))
     invariant result_count == 0 or are_below(indexes, query.candidates.size)
 
@@ -244,10 +232,6 @@ inline fn score_block(results: [[F32]; block_size], weights: [Row]) -> [Row; blo
 
   var scores = [[F32(0); lane_count]; block_size]
   for signal in 0..weights.size {
-    invariant every slot in 0..block_size {
-      are_scores(scores[slot], results[slot], weights, signal)
-    }
-
     for slot in 0..block_size {
       invariant every other in 0..block_size {
         are_scores(
@@ -278,8 +262,6 @@ inline fn any_greater(left: Row, right: Row) -> Bool {
 
   var mask: u32 = 0
   for lane in 0..lane_count {
-    invariant mask != 0 or every done in 0..lane { not (left[done] > right[done]) }
-
     mask |= if left[lane] > right[lane] { u32(1) << lane } else { 0 }
   }
 
@@ -304,11 +286,6 @@ inline fn insert(edit top_scores: TopScores, edit indexes: TopIndexes, scores: R
       every lane in 0..lane_count {
         is_swapped(done, lane, was, (top_scores, indexes), scores, index)
       }
-    }
-
-    invariant every later in place..top_size {
-      identical(top_scores[later], (old top_scores)[later])
-        and indexes[later] == (old indexes)[later]
     }
 
     invariant every lane in 0..lane_count {

@@ -32,7 +32,6 @@ pub fn first_displaced(query: JudgedQuery, weights: Weights) -> Int? {
 
   if query.protected.is_empty() { return none }
   tops = lanes.rank(query, Batch.new([weights]))
-  prove rules.is_top_ten(tops.of(0), query.candidates, weights)
   prove tops.of(0).all_distinct(index => index) by {
     rules.top_ten_has_no_repeats(tops.of(0), query.candidates, weights)
   }

@@ -26,9 +26,6 @@ pub fn ideal_gain(grades: [Grade]) -> Int {
   rising = grades.sorted()
   var gain = 0
   for place in 0..min(rising.size, top_size) {
-    invariant gain == rules.discounted_gain(rising.reversed()[..place])
-
-    prove discounts[place] == rules.discounts[place]
     gain += discounts[place] * rising[rising.size - 1 - place]
   }
 
@@ -50,7 +47,6 @@ pub fn gain(query: JudgedQuery, tops: TopTens, lane: Int) -> u32 {
   for place in 0..tops.size {
     invariant sum == rules.discounted_gain(grades[..place])
 
-    prove discounts[place] == rules.discounts[place]
     sum += discounts[place] * query.grade(tops.index_at(lane, place))
   }
 

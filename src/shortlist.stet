@@ -37,8 +37,6 @@ fn round(weights: [F64]) -> Rounded {
   var multiples = List.filled(weights.size.round_up(group_size), i8(0))
   var squares = 0.0, errors = 0.0
   for signal, weight in weights {
-    invariant every each in multiples { -limit <= each <= limit }
-
     multiple = if limit == 0 {
       0
     } else {

@@ -1,5 +1,6 @@
 part of judged
 
+// A key's high bits put it in order of number, and its low bits say which result it came from.
 proof fn sorted_keys_give_the_order(
   candidates: [Candidate],
   lowest: Int,
@@ -18,13 +19,7 @@ proof fn sorted_keys_give_the_order(
   claim has_each_index(order, candidates.size)
   claim order.sorted((a, b) => candidates[a].number < candidates[b].number)
 
-  permutation_size(keys, unsorted)
-  permutation_has_same_items(keys, unsorted)
-  prove every at, index in order { index < unsorted.size and keys[at] == unsorted[index] }
-  prove unsorted.all_distinct(key => key)
-  permutation_distinct(keys, unsorted, key => key)
   prove order.all_distinct(index => index)
-  pigeonhole_in_range(order, index => Int(index), 0, candidates.size)
   prove every at in 0..keys.size {
     every earlier in 0..at { keys[earlier] <= keys[at] }
   }

@@ -6,13 +6,6 @@ type Tops = (TopScores, TopIndexes)
 // The results that stream past, and the lanes' weights.
 spec data Stream { candidates: List<Candidate>, listed: List<u32>, rows: List<Row> }
 
-spec fn has_sets(rows: [Row], weight_sets: [Weights]) -> Bool {
-  weight_sets.size <= lane_count and every lane, weights in weight_sets {
-    weights.size == rows.size
-      and every signal, weight in weights { identical(rows[signal][lane], weight) }
-  }
-}
-
 // Whether each lane has the sum of a result's first `count` products.
 spec fn are_scores(sums: Row, signals: [F32], rows: [Row], count: Int) -> Bool {
   every lane in 0..lane_count {
@@ -88,6 +81,7 @@ spec fn can_rank(candidates: [Candidate], listed: [u32], weights: [F32]) -> Bool
     and every candidate in candidates { rules.are_in_range(candidate.signals) }
 }
 
+// `insert` leaves each lane with the best ten of one more result.
 proof fn lanes_take_one(was: Tops, tops: Tops, scores: Row, stream: Stream, at: Int) {
   require 0 <= at < stream.listed.size, stream.listed[at] < stream.candidates.size
   require lanes_hold(was, stream, at)
@@ -176,55 +170,19 @@ proof fn lane_takes_one(
   }
 
   prove every place in size..top_size { held_scores[place] == -F32.infinity() }
-  prove every place in 0..size {
-    every above in 0..place { held_scores[above] >= held_scores[place] }
-  }
 
   prove every place in 0..top_size {
     every above in 0..place { held_scores[above] >= held_scores[place] }
-  }
-
-  prove every place in 0..size {
-    candidates[held[place]].number < candidates[listed[at]].number
   }
 
   // The new result goes in the first place whose score it beats.
   entry = held_scores.find_where(each => score > each) else top_size
   prove every place in 0..top_size { (score > held_scores[place]) == (place >= entry) }
-  prove entry <= size
-  prove every place in 0..top_size {
-    top[place]
-      == if place < entry {
-        held[place]
-      } else if place == entry {
-        listed[at]
-      } else {
-        held[place - 1]
-      }
-  }
-
-  prove every place in 0..top_size {
-    scores[place]
-      == if place < entry {
-        held_scores[place]
-      } else if place == entry {
-        score
-      } else {
-        held_scores[place - 1]
-      }
-  }
-
-  prove every place in 0..entry {
-    rules.outranks(candidates[held[place]], candidates[listed[at]], weights)
-  }
-
-  prove every place in entry..size {
-    rules.outranks(candidates[listed[at]], candidates[held[place]], weights)
-  }
 
   best_with_one_more(held[..size], top[..new_size], entry, candidates, listed, at, weights)
 }
 
+// Putting the next result in at `entry`, and dropping any eleventh, gives the new best ten.
 proof fn best_with_one_more(
   held: [u32],
   top: [u32],
@@ -257,31 +215,13 @@ proof fn best_with_one_more(
 
   claim rules.are_best(top, listed[..at + 1], candidates, weights)
 
-  prove every index in top { index < candidates.size and listed[..at + 1].has(index) }
-  prove every place in 0..top.size {
-    every above in 0..place {
-      rules.outranks(candidates[top[above]], candidates[top[place]], weights)
-    }
-  }
-
-  prove every place in 0..entry { top[place] == held[place] and top.has(held[place]) }
-  prove every place in entry..top.size - 1 {
-    top[place + 1] == held[place] and top.has(held[place])
-  }
-
   prove if entry < top_size { top[entry] == listed[at] and top.has(listed[at]) }
   prove if entry < top_size and held.size == top_size {
     rules.outranks(candidates[top[9]], candidates[held[9]], weights)
   }
-
-  prove every index in listed[..at] {
-    top.has(index)
-      or (top.size == 10 and rules.outranks(candidates[top[9]], candidates[index], weights))
-  } by {
-    cases held.has(index)
-  }
 }
 
+// A result that beats no lane's tenth score is in no lane's best ten.
 proof fn lanes_pass_over_one(tops: Tops, scores: Row, stream: Stream, at: Int) {
   require if at < stream.listed.size {
     lanes_hold(tops, stream, at)
@@ -333,14 +273,6 @@ proof fn lane_passes_over_one(
   require scores.size == top_size, lane_holds(scores, top, candidates, listed[..at], weights)
   require not (rules.score(candidates[listed[at]].signals, weights) > scores[top_size - 1])
   claim lane_holds(scores, top, candidates, listed[..at + 1], weights)
-
-  prove rules.score(candidates[listed[at]].signals, weights).abs() <= 1.0e38
-  prove at >= top_size and top.size == top_size
-  prove rules.are_best(top[..top_size], listed[..at], candidates, weights)
-  prove candidates[top[9]].number < candidates[listed[at]].number
-  prove rules.outranks(candidates[top[9]], candidates[listed[at]], weights)
-
-  best_with_one_more(top[..top_size], top[..top_size], top_size, candidates, listed, at, weights)
 }
 
 proof fn lanes_end_with_top_tens(tops: Tops, stream: Stream) {
@@ -358,13 +290,6 @@ proof fn lanes_end_with_top_tens(tops: Tops, stream: Stream) {
   } by {
     weights = column(stream.rows, lane)
     if rules.are_in_range(weights) and is_shortlist(stream.listed, stream.candidates, weights) {
-      prove lane_holds(
-        column(tops.0, lane),
-        column(tops.1, lane),
-        stream.candidates,
-        stream.listed,
-        weights,
-      )
       top = column(tops.1, lane)[..min(stream.listed.size, top_size)]
       rules.best_are_the_top_ten(top, stream.listed, stream.candidates, weights)
     }

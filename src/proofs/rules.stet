@@ -51,16 +51,13 @@ pub proof fn ranking_is_in_order(candidates: [Candidate], weights: [F32]) {
   rest = candidates[..candidates.size - 1]
   others = ranking(rest, weights)
   ranking_is_in_order(rest, weights)
-  permutation_has_same_items(others, rest)
   prove every other in others { other.number != last.number and are_in_range(other.signals) }
   prove every other in others {
     outranks(last, other, weights) or outranks(other, last, weights)
   }
 
   place = others.find_where(other => outranks(last, other, weights)) else others.size
-  prove every at in 0..place { outranks(others[at], last, weights) }
   prove every at in place..others.size { outranks(last, others[at], weights) }
-  prove identical(ranking(candidates, weights), others[..place] + [last] + others[place..])
 }
 
 // The best ten of a list that has the top ten are the top ten.
@@ -102,16 +99,13 @@ proof fn best_agree_up_to(
   found = listed.first_where(
     each => each < candidates.size and identical(candidates[each], ranked[place])
   )
-  prove found is not none
   index = found else return
   prove every above in 0..place { top[above] != index }
-  prove place < top.size
   prove top[place] == index or outranks(candidates[top[place]], ranked[place], weights) by {
     cases top.has(index)
   }
 
   rival = ranked.find_where(each => identical(each, candidates[top[place]]))
-  prove rival is not none
   rival_place = rival else return
   prove every above in 0..place { outranks(ranked[above], candidates[top[place]], weights) }
   prove rival_place >= place
@@ -123,8 +117,6 @@ pub proof fn every_index_lists_top_ten(order: [u32], candidates: [Candidate], we
   }
 
   claim lists_top_ten(order, candidates, weights)
-
-  permutation_has_same_items(ranking(candidates, weights), candidates)
 }
 
 pub proof fn top_ten_has_no_repeats(top: [u32], candidates: [Candidate], weights: [F32]) {
