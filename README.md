@@ -51,8 +51,9 @@ demo/main.stet is a longer example: `stet build demo/main.stet -o tmp/demo && tm
   many random sets, and then 16 more in the direction of the best ones. It may miss the best possible
   weights. If `progress` is still rising at its end, add rounds.
 - **Bad input fails** with a `Problem` that says where: a signal or weight that isn't a number from
-  -1e15 to 1e15, a wrong count of signals, or a repeated result number. `tune` also refuses a repeated
-  query name, and needs at least one weight and one training query.
+  -1e15 to 1e15, a wrong count of signals, a repeated result number, or a query with 2^32 results or
+  more. `tune` also refuses a repeated query name, and needs at least one weight and one training
+  query.
 
 ## Speed
 
@@ -85,25 +86,48 @@ None of its shortcuts changes an answer:
   could change the order (src/fused.stet).
 - When a round's outcome can be guessed, the next round shares its pass over the data
   (src/search.stet).
+- `compare`, and `tune`'s report on the training queries, only rank the results that a rough score
+  lets through a *sieve* (src/sifting.stet).
 
 ## What's proved, checked and tested
 
-Proved, for calls that return a report:
-- The weights are the same whichever queries are held back (proved.stet).
-- A comparison's `worse` has every query whose reported NDCG fell, and no other. Working out each
-  NDCG is only tested.
+The claims are in ranksweep.stet and proved.stet. src/rules.stet says what they mean by valid input,
+a top ten and an NDCG.
 
-Checked on every call:
-- Before `tune` returns, it ranks each query that has a protected result again, and fails if one is
-  out of position. It's proved that no weights skip this check. Collecting the protected results,
-  and the ranking that the check reads, are only tested.
+Proved:
+- Every top ten from `top_tens`, and every one in `tune`'s held-back comparison, is a plain stable
+  sort's, with ties broken by result number.
+- Whenever `tune` returns weights, they're the same whichever queries are held back.
+- Each entry of the held-back comparison has the name, NDCGs and top tens of your query in that
+  place. Its `worse` names every held-back query whose NDCG fell, and no other.
+- In every comparison, the entries have your queries' names in order, and the means are theirs.
+  `worse` has just those whose reported NDCG fell, worst first.
+- The NDCGs and top tens from `compare`, and those in `tune`'s training comparison, are right if the
+  sieve lets all of both top tens through. That it does is only tested.
+- All three calls refuse bad input. The only other failure is `tune`'s `:displaced`, which takes a
+  protected result.
+- `top_tens` never panics. Nor does `compare`, unless the sum of the queries' NDCGs overflows, which
+  would take billions of them. Running out of memory isn't covered.
+
+Checked on every call of `tune`, with a proof that no report gets past the check:
+- The weights keep every protected result of your queries in position, by a plain sort's top ten.
+  Otherwise `tune` fails with `:displaced`.
+- If the starting weights keep every protected training result in place, the reported training NDCG
+  doesn't fall, and the weights only change if its total rises. Otherwise the search has a bug, and
+  `tune` panics. These figures come through the sieve.
+- There's a weight for each signal, from -1e15 to 1e15. Otherwise `tune` panics.
 
 Only tested, mostly against the plain model in tests/plain.stet:
-- Every top ten equals a plain stable sort's, including ties, short lists and extreme values.
-- The shortcuts above, and their bounds on rounding. `tune` chooses the very weights that the plain
-  search in tests/plain_search.stet does.
-- NDCG is within a millionth of the textbook formula's.
-- If the starting weights keep every protected result in place, the training queries' mean NDCG
-  never falls.
+- The search and all of the shortcuts above. `tune` chooses the very weights that the plain search in
+  tests/plain_search.stet does, and reports the same `progress`. If the starting weights keep the
+  protected training results in place, it finds weights that do.
+- The shortcuts' bounds, on random numbers and on sums whose every rounding goes the same way. Some
+  small margins in them are spare on all of those inputs, so no test would notice their loss:
+  `spare_share`, `lean_blur`, the `1.0e-25` and the errors' part of `length` in src/shortlist.stet,
+  the anchor's exposure in src/fused.stet, and the `+ 32` in src/sifting.stet.
+- That valid input never makes `tune` panic. The search's indexes and conversions have run-time
+  guards, which tests/odd_input.tests tries to reach. One would fail with over 2^28 signals.
+- The NDCG formula, which rounds each discount to six places, is within a millionth of the textbook's.
 - Tuning comes close to weights that are known to be right.
-- The same input and seed give the same weights, on one core or four.
+- The same input and seed give the same weights, on one core or several.
+- A `Problem` names the right query and result.
