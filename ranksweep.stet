@@ -74,7 +74,7 @@ pub fn tune(
     }
   }
 
-  // So are the figures about the training queries, unless the sieve drops one of a top ten.
+  // The figures about the training queries are right, unless the sieve drops one of a top ten.
   claim if succeeds {
     comparison.has_names(result.training, training) and comparison.adds_up(result.training)
   }
