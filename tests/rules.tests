@@ -132,3 +132,9 @@ test "a signal that only varies between queries keeps its weight" (seed: Int) {
   start = draw_values(edit rng, :smooth, 3)
   expect tune(training, [], start, brief(seed)).weights[1] == start[1]
 }
+
+test "a query with nothing relevant doesn't turn a spam penalty into a bonus" {
+  tea = query_of("tea", [([1.0, 0.0], 0), ([0.0, 0.0], 1)])
+  spam = query_of("spam", [([0.0, 1.0], 0), ([0.0, 0.0], 0)])
+  expect tune([tea, spam], [], [1.0, -1.0], Options { seed: 2 }).weights[1] == -1.0
+}
