@@ -138,3 +138,30 @@ test "a query with nothing relevant doesn't turn a spam penalty into a bonus" {
   spam = query_of("spam", [([0.0, 1.0], 0), ([0.0, 0.0], 0)])
   expect tune([tea, spam], [], [1.0, -1.0], Options { seed: 2 }).weights[1] == -1.0
 }
+
+test "queries whose results all have one grade don't influence the weights" (
+  seed: Int,
+  kind: Values,
+  other: Values,
+) {
+  var rng = random.new(seed)
+  var training = draw_queries(edit rng, "training", kind, 3)
+  start = draw_values(edit rng, kind, 3)
+  protect_one(edit rng, edit training[0], start)
+  alone = tune(training, [], start, brief(seed))
+
+  var added = draw_queries(edit rng, "added", other, 4)
+  for edit query in added {
+    grade = u8(rng.below(3))
+    for edit candidate in query.candidates { candidate.grade = grade }
+    training.insert(rng.between(0, training.size), query)
+  }
+
+  report = tune(training, [], start, brief(seed))
+  expect report.weights == alone.weights
+
+  // They still count toward the means.
+  total = training.sum(query => billionths(query, report.weights))
+  expect report.training.after.units == total / training.size
+  expect report.progress.last() == report.training.after
+}
