@@ -23,9 +23,11 @@
 
 ## Other rules
 - A query with nothing relevant has an NDCG of 0, and still counts toward the mean.
+- A training query whose results all have one grade, with none protected, doesn't influence the
+  weights. It still counts toward the mean.
 - The held-back list may be empty. Its means and its gain are then 0.
 - The starting weights are returned unchanged unless others do strictly better on training queries.
 - If the starting weights displace a protected training result, the search first looks for weights
   that don't, and takes them even if their NDCG is lower.
-- A signal that never varies within a training query keeps its weight, unless all the weights have
-  to shrink to stay within 1e15.
+- A signal keeps its weight if it never varies within a training query that has several grades or a
+  protected result, unless all the weights have to shrink to stay within 1e15.

@@ -19,7 +19,7 @@ const part_count = 128
 // A longer shortlist goes to the exact lanes, which don't copy it, and pass over most of it.
 const most_finalists = 1024
 
-// A query with no more results than a top ten has no sketch, and nor has one that doesn't matter.
+// A query with no more results than a top ten has no sketch.
 type Entry { query: read JudgedQuery, sketch: Sketch? }
 
 // `guarded` has the positions of the entries that have a protected result.
@@ -27,21 +27,17 @@ pub type Screen { entries: List<Entry>, guarded: List<Int>, frame: Frame }
 
 // The frame has to be from a survey that covered the queries.
 pub fn Screen.new(queries: [JudgedQuery], frame: Frame) -> Screen {
-  var entries = parallel.filled_by(queries.size, at => {
+  entries = parallel.filled_by(queries.size, at => {
     query = queries[at]
     upcoming = queries[min(at + 1, queries.size - 1)].candidates
-    is_long = matters(query) and query.size() > top_size
+    is_long = query.size() > top_size
     Entry { query, sketch: if is_long { Sketch.new(query, frame, upcoming) } else { none } }
   })
 
-  entries.retain(entry => matters(entry.query))
   guarded =
     List.filled_by(entries.size, at => at).filter(at => not entries[at].query.protected.is_empty())
   Screen { entries, guarded, frame }
 }
-
-// With nothing relevant and nothing protected, all weights do equally well.
-fn matters(query: JudgedQuery) -> Bool { not query.protected.is_empty() or query.ideal_gain > 0 }
 
 // Up to `lane_count` sets: their positions in the sweep, and the forms that the lanes need.
 type Team { members: List<Int>, offsets: Offsets, shifts: Shifts, batch: Batch }

@@ -27,9 +27,14 @@ pub data Choice { best: Trial, progress: List<Ndcg> }
 pub fn choose(training: [JudgedQuery], start: Weights, options: Options) -> Choice {
   claim result.best.weights.size == start.size and rules.are_in_range(result.best.weights)
 
-  survey = spreads.survey(training, start.size)
+  // The other queries say nothing about the weights, so their signals mustn't size the steps. Each
+  // has an NDCG of 1 if its results are relevant, and otherwise 0.
+  steering = training.filter(can_steer)
+  fixed_total = Ndcg(training.count(query => not can_steer(query) and query.ideal_gain > 0))
+
+  survey = spreads.survey(steering, start.size)
   var proposer = Proposer.new(survey.spreads, options.seed)
-  screen = Screen.new(training, Frame.new(survey, start))
+  screen = Screen.new(steering, Frame.new(survey, start))
   var judge = Judge.new(screen)
   if options.rounds > 0 {
     try_with_next_round(edit judge, proposer, [start], start, options)
@@ -59,7 +64,7 @@ pub fn choose(training: [JudgedQuery], start: Weights, options: Options) -> Choi
     center = proposer.scaled_like(ahead.weights, start)
     if elite[0].outcome.beats(best.outcome) { best = elite[0] }
     if ahead.outcome.beats(best.outcome) { best = ahead }
-    progress.push(quality.mean(best.outcome.total, training.size))
+    progress.push(quality.mean(best.outcome.total + fixed_total, training.size))
     is_climbing = best.weights == contenders.last()
   }
 
@@ -69,6 +74,11 @@ pub fn choose(training: [JudgedQuery], start: Weights, options: Options) -> Choi
   }
 
   Choice { best, progress }
+}
+
+// With nothing protected and only one grade, all weights do equally well.
+fn can_steer(query: JudgedQuery) -> Bool {
+  not query.protected.is_empty() or query.candidates.any(each => each.grade != query.grade(0))
 }
 
 // One in eight of a round's trials steers the next round.

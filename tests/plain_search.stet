@@ -15,7 +15,12 @@ fn Trial.beats(self, other: Trial) -> Bool {
 }
 
 pub fn choose(training: [Query], start: Weights, options: Options) -> Choice {
-  spreads = List.filled_by(start.size, signal => spread_of(training, signal))
+  steering = training.filter(query => {
+    Set.of(query.candidates.map(each => each.grade)).size > 1
+      or query.candidates.any(each => each.required is not none)
+  })
+
+  spreads = List.filled_by(start.size, signal => spread_of(steering, signal))
   var rng = random.new(options.seed), progress = List<Ndcg>()
   var best = run_trials(training, [start])[0], center = copy start
   for _ in 0..options.rounds {
