@@ -2,6 +2,7 @@
 
 import random { Rng }
 import ranksweep { Options, Placement, Query, compare, tune }
+import /src/bench/synthetic
 import ./plain
 import ./plain_search { billionths }
 import ./samples { Values, draw_query, draw_values, protect_one, query_of }
@@ -164,4 +165,18 @@ test "queries whose results all have one grade don't influence the weights" (
   total = training.sum(query => billionths(query, report.weights))
   expect report.training.after.units == total / training.size
   expect report.progress.last() == report.training.after
+}
+
+test "a spam penalty that training never sees survives, when all the weights have to shrink" {
+  // The second signal is as small as a likelihood, so it wants a weight above 1e15.
+  var training = synthetic.queries(1, 5, 20, 4)
+  for edit query in training {
+    for edit candidate in query.candidates {
+      (candidate.signals[1], candidate.signals[3]) = (candidate.signals[1] * 1.0e-20, 0.0)
+    }
+  }
+
+  tuned = tune(training, [], [100.0, 1.0, 1.0, -100.0], Options { sets_per_round: 20 }).weights
+  pages = query_of("tea", [([0.005, 0.0, 0.0, 1.0], 0), ([0.0, 0.0, 0.0, 0.0], 1)])
+  expect plain.top_ten(pages, tuned) == [2, 1]
 }
