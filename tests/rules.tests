@@ -180,3 +180,36 @@ test "a spam penalty that training never sees survives, when all the weights hav
   pages = query_of("tea", [([0.005, 0.0, 0.0, 1.0], 0), ([0.0, 0.0, 0.0, 0.0], 1)])
   expect plain.top_ten(pages, tuned) == [2, 1]
 }
+
+test "in any units, a signal that never varies keeps its say against the others" (seed: Int) {
+  var rng = random.new(seed)
+  units = List.filled_by(6, _ => F32(F64(10).powi(rng.between(-30, 5))))
+  start = List.filled_by(6, _ => F32(rng.normal() * F64(10).powi(rng.between(0, 14))))
+  var training = List.filled_by(2, at => draw_query(edit rng, "q{at}", :smooth, 15, 6))
+  unvaried = rng.below(6)
+  for edit query in training {
+    for edit candidate in query.candidates {
+      for signal, edit value in candidate.signals {
+        value = if signal == unvaried { 0.0 } else { value * units[signal] }
+      }
+    }
+  }
+
+  tuned = tune(training, [], start, brief(seed)).weights
+  share = F64(tuned[unvaried]) / start[unvaried]
+  expect 0.0 < share <= 1.0
+
+  // A round can lengthen or shorten the other weights, though not by this much.
+  (before, after) = (score_size(start, units, unvaried), score_size(tuned, units, unvaried))
+  expect 0.01 < after / before / share < 100.0
+}
+
+// How large a typical score is, without one of the signals.
+fn score_size(weights: [F32], units: [F32], left_out: Int) -> F64 {
+  var size = 0.0
+  for signal, weight in weights {
+    if signal != left_out { size += (F64(weight) * units[signal]).abs() }
+  }
+
+  size
+}
