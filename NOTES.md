@@ -30,4 +30,5 @@
 - If the starting weights displace a protected training result, the search first looks for weights
   that don't, and takes them even if their NDCG is lower.
 - A signal keeps its weight if it never varies within a training query that has several grades or a
-  protected result, unless all the weights have to shrink to stay within 1e15.
+  protected result. But if some signal is so small that it could need a weight above 1e15, all the
+  weights shrink by one factor before the search begins.

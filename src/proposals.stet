@@ -10,11 +10,21 @@ import ./lanes { lane_count }
 const largest_step = 2.0
 const smallest_step = 1.0 / 64.0
 
-pub type Proposer { rng: Rng, spreads: List<F64> }
+// The search keeps to one `scale`, which is how far apart its weights put a query's scores. `start`
+// has the starting weights on that scale.
+pub type Proposer { rng: Rng, spreads: List<F64>, scale: F64, start: Weights }
 
 // `spreads` has each signal's standard deviation within queries.
-pub fn Proposer.new(spreads: [F64], seed: Int) -> Proposer {
-  Proposer { rng: random.new(seed), spreads }
+pub fn Proposer.new(spreads: [F64], start: [F32], seed: Int) -> Proposer {
+  // If the starting weights tie everything, any scale will do.
+  start_scale = score_spread(start, spreads) else 1.0
+
+  // Even the smallest signal has to be able to decide a ranking, with a weight that's in range.
+  // Only the weights' ratios matter, so they all shrink here if it couldn't.
+  smallest = spreads.filter(spread => spread > 0.0).min() else F64.infinity()
+  scale = min(start_scale, F64(max_magnitude) * smallest)
+  shrunk = start.map(weight => F32(weight * (scale / start_scale)))
+  Proposer { rng: random.new(seed), spreads, scale, start: shrunk }
 }
 
 // Steps in a random direction.
@@ -31,22 +41,21 @@ pub fn Proposer.move_one(edit self, weights: [F32]) -> Weights {
 // Moves the weights of the signals in `start..end`.
 fn Proposer.step(edit self, weights: [F32], start: Size, end: Size) -> Weights {
   fraction = largest_step * (smallest_step / largest_step).pow(@rng.float())
-  length = fraction * @score_spread(weights) / F64(end - start).sqrt()
+  length = fraction * (score_spread(weights, @spreads) else @scale) / F64(end - start).sqrt()
   var moved = weights.map(weight => F64(weight))
   for signal in start..end {
     // The queries say nothing about a signal that never varies, so its weight stays.
     if @spreads[signal] > 0.0 { moved[signal] += length * @rng.normal() / @spreads[signal] }
   }
 
-  scaled_into_range(moved)
+  moved.map(into_range)
 }
 
-// Roughly how far apart the weights put a query's scores. If they tie everything, any scale will
-// do.
-fn Proposer.score_spread(self, weights: [F32]) -> F64 {
+// Roughly how far apart the weights put a query's scores, or none if they tie everything.
+fn score_spread(weights: [F32], spreads: [F64]) -> F64? {
   var squares = 0.0
-  for signal, weight in weights { squares += (F64(weight) * @spreads[signal]).powi(2) }
-  if squares == 0.0 { 1.0 } else { squares.sqrt() }
+  for signal, weight in weights { squares += (F64(weight) * spreads[signal]).powi(2) }
+  if squares == 0.0 { none } else { squares.sqrt() }
 }
 
 // One set for each lane, from halfway to `toward` to eight times as far.
@@ -55,29 +64,20 @@ pub fn along_line(from: [F32], toward: [F32]) -> List<Weights> {
 
   List.filled_by(lane_count, lane => {
     distance = F64(lane + 1) / 2.0
-    moved = List.filled_by(from.size, at => from[at] + distance * (F64(toward[at]) - from[at]))
-    scaled_into_range(moved)
+    List.filled_by(from.size, at => into_range(from[at] + distance * (F64(toward[at]) - from[at])))
   })
 }
 
-// Scales the weights so that they spread scores as far as `model` does.
-pub fn Proposer.scaled_like(self, weights: [F32], model: [F32]) -> Weights {
-  factor = @score_spread(model) / @score_spread(weights)
-  var scaled = weights.map(weight => F64(weight))
-  for signal, spread in @spreads {
-    if spread > 0.0 { scaled[signal] *= factor }
-  }
-
-  scaled_into_range(scaled)
+// Puts the weights on the search's scale. A signal that never varies gets its starting weight.
+pub fn Proposer.rescaled(self, weights: [F32]) -> Weights {
+  factor = @scale / (score_spread(weights, @spreads) else @scale)
+  List.filled_by(weights.size, signal => {
+    if @spreads[signal] > 0.0 { into_range(weights[signal] * factor) } else { @start[signal] }
+  })
 }
 
-// Only the weights' ratios matter to a ranking, so if one is too large, they all shrink.
-fn scaled_into_range(weights: [F64]) -> Weights {
-  limit = F64(max_magnitude)
-  var largest = copy limit
-  for weight in weights { largest = max(largest, weight.abs()) }
-  weights.map(weight => F32(weight * (limit / largest)))
-}
+// A step stops at the limit. Any ranking can be had within it, on the search's scale.
+fn into_range(weight: F64) -> F32 { F32(weight.clamp(-F64(max_magnitude), F64(max_magnitude))) }
 
 pub fn average(weight_sets: [Weights]) -> Weights {
   require not weight_sets.is_empty()

@@ -3,9 +3,9 @@ import /src/spreads
 import /tests/samples { Values, draw_query, draw_values }
 
 // The first signal is a million times the second, and the third never varies.
-fn sample_proposer() -> Proposer { Proposer.new([1.0e6, 1.0, 0.0], 1) }
+fn sample_proposer() -> Proposer { Proposer.new([1.0e6, 1.0, 0.0], [0.0, 2.0, 5.0], 1) }
 
-expect sample_proposer().scaled_like([0.0, -8.0, 5.0], [0.0, 2.0, 1.0]) == [0.0, -2.0, 5.0]
+expect sample_proposer().rescaled([0.0, -8.0, 5.0]) == [0.0, -2.0, 5.0]
 expect average([[1.0, 0.1], [2.0, 0.1], [6.0, 0.1]]) == [3.0, 0.1]
 expect along_line([1.0, 0.1], [3.0, 0.1])[..3] == [[2.0, 0.1], [3.0, 0.1], [4.0, 0.1]]
 
@@ -21,13 +21,13 @@ test "a step suits its signal's units, and leaves a signal that never varies alo
 test "proposals stay in range, so that scores stay finite" (seed: Int, kind: Values) {
   var rng = random.new(seed)
   query = draw_query(edit rng, "tea", kind, 2, 4)
-  var proposer = Proposer.new(spreads.survey([judged.check(query, 4)], 4).spreads, seed)
   var weights = draw_values(edit rng, :extreme, 4)
+  var proposer = Proposer.new(spreads.survey([judged.check(query, 4)], 4).spreads, weights, seed)
   for _ in 0..20 {
     moved = [proposer.move_all(weights), proposer.move_one(weights)]
     ahead = along_line(weights, average(moved))
     expect input.check_weight_sets([moved[0], moved[1], average(moved)]) succeeds
-    expect input.check_weight_sets(ahead) succeeds
+    expect input.check_weight_sets(ahead + [proposer.rescaled(weights)]) succeeds
     weights = ahead[rng.below(ahead.size)]
   }
 }

@@ -33,18 +33,18 @@ pub fn choose(training: [JudgedQuery], start: Weights, options: Options) -> Choi
   fixed_total = Ndcg(training.count(query => not can_steer(query) and query.ideal_gain > 0))
 
   survey = spreads.survey(steering, start.size)
-  var proposer = Proposer.new(survey.spreads, options.seed)
+  var proposer = Proposer.new(survey.spreads, start, options.seed)
   screen = Screen.new(steering, Frame.new(survey, start))
   var judge = Judge.new(screen)
-  if options.rounds > 0 {
-    try_with_next_round(edit judge, proposer, [start], start, options)
-  }
+  if options.rounds > 0 { try_with_next_round(edit judge, proposer, [start], options) }
 
-  var best = judge.best(start, [start], 1)[0], center = copy start, progress = List<Ndcg>()
+  var best = judge.best(start, [start], 1)[0]
+  var center = proposer.rescaled(start)
+  var progress = List<Ndcg>()
   var is_climbing = true
   for round in 0..options.rounds {
     // The trials are averaged below, so they all have to be on one scale.
-    scaled_best = proposer.scaled_like(best.weights, start)
+    scaled_best = proposer.rescaled(best.weights)
     weight_sets = propose_round(edit proposer, center, scaled_best, options.sets_per_round)
     elite = judge.best(center, weight_sets, elite_count(options))
     judge.forget()
@@ -54,14 +54,14 @@ pub fn choose(training: [JudgedQuery], start: Weights, options: Options) -> Choi
     line = proposals.along_line(center, proposals.average(elite.map(trial => trial.weights)))
     contenders = judge.contenders(center, line, 1)
     if is_climbing and round + 1 < options.rounds {
-      try_with_next_round(edit judge, proposer, contenders, start, options)
+      try_with_next_round(edit judge, proposer, contenders, options)
     }
 
     ahead = judge.best(center, line, 1)[0]
 
     // The center moves even if nothing improved, so that the search can cross a plateau. Steps tend
     // to lengthen it, so without scaling it would grow in every round.
-    center = proposer.scaled_like(ahead.weights, start)
+    center = proposer.rescaled(ahead.weights)
     if elite[0].outcome.beats(best.outcome) { best = elite[0] }
     if ahead.outcome.beats(best.outcome) { best = ahead }
     progress.push(quality.mean(best.outcome.total + fixed_total, training.size))
@@ -91,11 +91,10 @@ fn try_with_next_round(
   edit judge: Judge,
   proposer: Proposer,
   contenders: [Weights],
-  start: Weights,
   options: Options,
 ) {
   var preview = copy proposer
-  center = preview.scaled_like(contenders[contenders.size - 1], start)
+  center = preview.rescaled(contenders[contenders.size - 1])
   weight_sets = propose_round(edit preview, center, center, options.sets_per_round)
   judge.prepare(center, contenders + judge.contenders(center, weight_sets, elite_count(options)))
 }

@@ -5,6 +5,8 @@ import random { Rng }
 import ranksweep { Ndcg, Options, Query, Weights }
 import ./plain
 
+const limit = F64(F32(1.0e15))
+
 pub data Choice { weights: Weights, progress: List<Ndcg> }
 
 // `total` is in billionths of an NDCG.
@@ -22,15 +24,20 @@ pub fn choose(training: [Query], start: Weights, options: Options) -> Choice {
 
   spreads = List.filled_by(start.size, signal => spread_of(steering, signal))
   var rng = random.new(options.seed), progress = List<Ndcg>()
-  var best = run_trials(training, [start])[0], center = copy start
+  var scale = score_spread(start, spreads, 1.0)
+  for spread in spreads {
+    if spread > 0.0 { scale = min(scale, limit * spread) }
+  }
+
+  var best = run_trials(training, [start])[0], center = on_scale(start, start, spreads, scale)
   for _ in 0..options.rounds {
-    scaled_best = scaled_like(best.weights, start, spreads)
+    scaled_best = on_scale(best.weights, start, spreads, scale)
     weight_sets = List.filled_by(options.sets_per_round, at => {
       if at % 4 == 3 {
         signal = rng.below(start.size)
-        step(edit rng, scaled_best, spreads, signal, signal + 1)
+        step(edit rng, scaled_best, spreads, scale, signal, signal + 1)
       } else {
-        step(edit rng, center, spreads, 0, start.size)
+        step(edit rng, center, spreads, scale, 0, start.size)
       }
     })
 
@@ -41,7 +48,7 @@ pub fn choose(training: [Query], start: Weights, options: Options) -> Choice {
     })
 
     ahead = run_trials(training, List.filled_by(16, at => along(center, toward, F64(at + 1) / 2.0)))
-    center = scaled_like(ahead[0].weights, start, spreads)
+    center = on_scale(ahead[0].weights, start, spreads, scale)
     if scattered[0].beats(best) { best = scattered[0] }
     if ahead[0].beats(best) { best = ahead[0] }
     progress.push(Ndcg.units(best.total / training.size))
@@ -96,9 +103,16 @@ pub fn spread_of(queries: [Query], signal: Int) -> F64 {
   if result_count == 0 { 0.0 } else { (squares / F64(result_count)).sqrt() }
 }
 
-fn step(edit rng: Rng, weights: [F32], spreads: [F64], start: Int, end: Int) -> Weights {
+fn step(
+  edit rng: Rng,
+  weights: [F32],
+  spreads: [F64],
+  scale: F64,
+  start: Int,
+  end: Int,
+) -> Weights {
   fraction = 2.0 * (1.0 / 128.0).pow(rng.float())
-  length = fraction * score_spread(weights, spreads) / F64(end - start).sqrt()
+  length = fraction * score_spread(weights, spreads, scale) / F64(end - start).sqrt()
   var moved = weights.map(weight => F64(weight))
   for signal in start..end {
     if spreads[signal] > 0.0 { moved[signal] += length * rng.normal() / spreads[signal] }
@@ -111,22 +125,22 @@ fn along(from: [F32], toward: [F32], distance: F64) -> Weights {
   into_range(List.filled_by(from.size, at => from[at] + distance * (F64(toward[at]) - from[at])))
 }
 
-fn scaled_like(weights: [F32], model: [F32], spreads: [F64]) -> Weights {
-  factor = score_spread(model, spreads) / score_spread(weights, spreads)
+fn on_scale(weights: [F32], start: [F32], spreads: [F64], scale: F64) -> Weights {
   into_range(List.filled_by(weights.size, signal => {
-    if spreads[signal] > 0.0 { F64(weights[signal]) * factor } else { F64(weights[signal]) }
+    if spreads[signal] > 0.0 {
+      F64(weights[signal]) * (scale / score_spread(weights, spreads, scale))
+    } else {
+      F64(start[signal]) * (scale / score_spread(start, spreads, 1.0))
+    }
   }))
 }
 
-fn score_spread(weights: [F32], spreads: [F64]) -> F64 {
+fn score_spread(weights: [F32], spreads: [F64], if_tied: F64) -> F64 {
   var squares = 0.0
   for signal, weight in weights { squares += (F64(weight) * spreads[signal]).powi(2) }
-  if squares == 0.0 { 1.0 } else { squares.sqrt() }
+  if squares == 0.0 { if_tied } else { squares.sqrt() }
 }
 
 fn into_range(weights: [F64]) -> Weights {
-  limit = F64(F32(1.0e15))
-  var largest = copy limit
-  for weight in weights { largest = max(largest, weight.abs()) }
-  weights.map(weight => F32(weight * (limit / largest)))
+  weights.map(weight => F32(max(-limit, min(weight, limit))))
 }

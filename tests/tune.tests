@@ -18,6 +18,17 @@ test "tuning comes close to the judges' own weights, on queries that it never sa
   expect report.progress[0] < report.progress[19] and report.progress[19] == report.training.after
 }
 
+test "so it does when a signal is too small for any weight on the starting scale" {
+  var training = synthetic.queries(1, 20, 20, 4)
+  known = compare(training, synthetic.true_weights(4), synthetic.true_weights(4)).after
+  for edit query in training {
+    for edit candidate in query.candidates { candidate.signals[0] *= 1.0e-25 }
+  }
+
+  start = List.filled(4, F32(each(0, 1)))
+  expect tune(training, [], start, Options { sets_per_round: 32 }).training.after > known - 0.01
+}
+
 test "a held-back query that disagrees with training is reported as worse" {
   contrary = query_of("jam", [([1.0], 1), ([0.0], 0)])
   report = tune([backward("tea")], [backward("milk"), contrary], [1.0])
