@@ -46,10 +46,12 @@ demo/main.stet is a longer example: `stet build demo/main.stet -o tmp/demo && tm
 - **A protected result** has `required: :at(n)` for exactly position n, or `:in_top(n)` for n or
   higher, where n is from 1 to 10. If the search finds no weights that keep them all in place, `tune`
   fails with `:displaced`. Put their queries in `training`, since a held-back query can't steer the
-  search, and can only make it fail.
+  search, and can only make it fail. Start from weights that keep them in place if you can, since
+  with many signals the search often can't mend more than a few.
 - **Options** default to `Options { rounds: 20, sets_per_round: 256, seed: 0 }`. A round tries that
   many random sets, and then 16 more in the direction of the best ones. It may miss the best possible
-  weights. If `progress` is still rising at its end, add rounds.
+  weights. If `progress` is still rising at its end, add rounds. Cap any wild values first, since
+  one that's a million times its signal's usual size can stall the search.
 - **Bad input fails** with a `Problem` that says where: a signal or weight that isn't a number from
   -1e15 to 1e15, a wrong count of signals, a repeated result number, or a query with 2^32 results or
   more. `tune` also refuses a repeated query name, and needs at least one weight and one training
@@ -73,8 +75,8 @@ set, with 5 to 900 results in a query. Any protected results are in one training
 
 To measure: `stet build src/bench/main.stet -o tmp/bench && tmp/bench ARGUMENTS`.
 
-`tune` reads the signals from your own lists. It adds one byte for each training signal and about 25
-for each result, which is 160 MB on top of the web set's own 850 MB. On one core, `top_tens` is about
+`tune` reads the signals from your own lists. It adds one byte for each training signal and about 30
+for each result, which is 165 MB on top of the web set's own 850 MB. On one core, `top_tens` is about
 10 times as fast as scoring and sorting 100 results, and 35 times with 1,000.
 
 None of its shortcuts changes an answer:
@@ -104,8 +106,10 @@ Proved:
   `worse` has just those whose reported NDCG fell, worst first.
 - The NDCGs and top tens from `compare`, and those in `tune`'s training comparison, are right if the
   sieve lets all of both top tens through. That it does is only tested.
-- All three calls refuse bad input. The only other failure is `tune`'s `:displaced`, which takes a
-  protected result.
+- All three calls refuse bad input, except that `top_tens` doesn't check the query if it's given no
+  sets of weights.
+- Valid input only fails with `tune`'s `:displaced`, and only if some result is protected. Weights
+  that keep it in place may still exist.
 - `top_tens` never panics. Nor does `compare`, unless the sum of the queries' NDCGs overflows, which
   would take billions of them. Running out of memory isn't covered.
 
@@ -128,6 +132,9 @@ Only tested, mostly against the plain model in tests/plain.stet:
 - That valid input never makes `tune` panic. The search's indexes and conversions have run-time
   guards, which tests/odd_input.tests tries to reach. One would fail with over 2^28 signals.
 - The NDCG formula, which rounds each discount to six places, is within a millionth of the textbook's.
+  So `worse` can be wrong by the textbook about a query that changed by less than that.
 - Tuning comes close to weights that are known to be right.
+- Queries with one grade and nothing protected don't influence the weights, and a signal that never
+  varies keeps its weight, as NOTES.md describes.
 - The same input and seed give the same weights, on one core or several.
 - A `Problem` names the right query and result.

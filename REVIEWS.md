@@ -13,6 +13,7 @@ Read the spec, the claims and all of the code, and called the package from anoth
   0.98. It also matched the best known weights with other units and with long-tailed signals.
 
 ### Bugs
+Both are fixed, and tests/rules.tests draws cases of each kind.
 1. **A query that can't tell weights apart changes them.** Train on one query, with signals `[1, 0]`
    for grade 0 and `[0, 0]` for grade 1, from `[1, -1]` with seed 2. Add a second query, with
    `[0, 1]` and `[0, 0]`, both of grade 0. All weights do equally well on it, so the second weight
