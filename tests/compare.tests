@@ -1,5 +1,5 @@
 import random
-import ranksweep { compare }
+import ranksweep { Grade, Query, compare }
 import ./plain
 import ./samples { Values, draw_query, draw_values, is_near, query_of }
 
@@ -34,6 +34,28 @@ test "the queries that got worse are listed with the largest fall first" {
   expect report.worse.map(change => change.name) == ["falls", "falls as far", "slips"]
   expect report.worse[0].gain() == -0.36907
   expect report.gain() == -0.101870239
+}
+
+// The first signal puts a grade 1 in first place. The second drops it, and puts `grade` in seventh.
+fn trading_first_for_seventh(grade: Grade) -> Query {
+  order = [2, 3, 4, 5, 6, 7, 11, 8, 9, 10, 1, 12]
+  var query = query_of("tea", List.filled_by(12, at => ([-F32(at + 1), 0.0], 0)))
+  for place, number in order { query.candidates[number - 1].signals[1] = -F32(place + 1) }
+  (query.candidates[0].grade, query.candidates[10].grade) = (1, grade)
+  query
+}
+
+test "a grade 3 in seventh place is exactly as good as a grade 1 in first" {
+  first = F32(each(1, 0))
+  report = compare([trading_first_for_seventh(3)], [first, 1.0 - first], [1.0 - first, first])
+  expect report.before == report.after and is_near(report.before, 0.27541155)
+  expect report.gain() == 0 and report.worse.is_empty()
+}
+
+test "a grade 2 in seventh place is worse" {
+  report = compare([trading_first_for_seventh(2)], [1.0, 0.0], [0.0, 1.0])
+  expect is_near(report.before, 0.38009377) and is_near(report.after, 0.25339584)
+  expect report.worse.map(change => change.name) == ["tea"]
 }
 
 test "the highest grades don't overflow" {
