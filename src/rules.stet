@@ -117,7 +117,27 @@ pub spec fn ideal_gain(grades: [u8]) -> Int {
 pub spec fn ndcg(candidates: [Candidate], weights: [F32]) -> Int {
   opaque
 
-  gain = discounted_gain(top_ten(candidates, weights).map(candidate => candidate.grade))
+  gain = discounted_gain(top_grades(candidates, weights))
   ideal = ideal_gain(candidates.map(candidate => candidate.grade))
   if ideal == 0 { 0 } else { gain * 1_000_000_000 / ideal }
+}
+
+// The textbook's discounted gain with no rounding, as its multiples of 1/6, of 1 / log2(9), and of
+// 1 / log2(n) for n = 5, 6, 7, 10 and 11. No whole-number relation is known among those seven.
+pub spec fn textbook_gain(grades: [u8]) -> [Int; 7] {
+  [
+    6 * grade_at(grades, 1) + 3 * grade_at(grades, 3) + 2 * grade_at(grades, 7),
+    2 * grade_at(grades, 2) + grade_at(grades, 8),
+    grade_at(grades, 4),
+    grade_at(grades, 5),
+    grade_at(grades, 6),
+    grade_at(grades, 9),
+    grade_at(grades, 10),
+  ]
+}
+
+spec fn grade_at(grades: [u8], position: Int) -> Int { grades.get(position - 1) else 0 }
+
+pub spec fn top_grades(candidates: [Candidate], weights: [F32]) -> [u8] {
+  top_ten(candidates, weights).map(candidate => candidate.grade)
 }

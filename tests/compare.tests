@@ -1,5 +1,5 @@
-import random
-import ranksweep { Grade, Query, compare }
+import random { Rng }
+import ranksweep { Grade, Options, Query, compare, tune }
 import ./plain
 import ./samples { Values, draw_query, draw_values, is_near, query_of }
 
@@ -56,6 +56,40 @@ test "a grade 2 in seventh place is worse" {
   report = compare([trading_first_for_seventh(2)], [1.0, 0.0], [0.0, 1.0])
   expect is_near(report.before, 0.38009377) and is_near(report.after, 0.25339584)
   expect report.worse.map(change => change.name) == ["tea"]
+}
+
+// Returns other grades for a top ten, which the textbook's formula gives the same gain.
+fn draw_equally_good(edit rng: Rng, grades: [Grade]) -> List<Grade> {
+  var traded = copy grades
+  for _ in 0..200 {
+    (from, to) = (rng.below(10), rng.below(10))
+    given = rng.between(0, traded[from])
+    worth = F64(given) / F64(from + 2).log2() * F64(to + 2).log2()
+    received = worth.round().to_int() else panic("a grade's worth is finite")
+    if (worth - F64(received)).abs() < 1.0e-10 and traded[to] + received <= 255 {
+      traded[from] -= u8(given)
+      traded[to] += u8(received)
+    }
+  }
+
+  traded
+}
+
+test "a query that's exactly as good as before has equal figures" (seed: Int, highest: Grade) {
+  var rng = random.new(seed)
+  grades = List.filled_by(10, _ => u8(rng.between(0, highest)))
+
+  // A positive weight ranks the first ten in order, and a negative one the last ten in reverse.
+  both = grades + draw_equally_good(edit rng, grades).reversed()
+  query = query_of("tea", List.filled_by(20, at => ([-F32(at)], both[at])))
+  expect (plain.ndcg(query, [1.0]) - plain.ndcg(query, [-1.0])).abs() < 1.0e-12
+
+  backward = query_of("jam", [([1.0], 0), ([0.0], 1)])
+  report = tune([query, backward], [Query { ..query, name: "milk" }], [1.0], Options { rounds: 3 })
+  expect report.weights[0] < 0.0
+  for comparison in [compare([query], [-1.0], [1.0]), report.training, report.held_back] {
+    expect comparison.queries[0].gain() == 0 and comparison.worse.is_empty()
+  }
 }
 
 test "the highest grades don't overflow" {
