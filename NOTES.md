@@ -19,9 +19,13 @@
 4. If my starting weights keep every protected result in place, the tuned weights are no worse on
    the training queries.
 5. The report lists every held-back query that got worse, and no other.
-6. The same input and seed give me the same weights, on any number of cores.
+6. A query that's exactly as good as before is never listed as worse.
+7. The same input and seed give me the same weights, on any number of cores.
 
 ## Other rules
+- Where a query's textbook NDCG is exactly unchanged, its two figures are equal. A mean is of the
+  queries' figures, which are rounded down to nine places. So if one query's gain exactly cancels
+  another's loss, the two means can still differ in their last places.
 - A query with nothing relevant has an NDCG of 0, and still counts toward the mean.
 - A training query whose results all have one grade, with none protected, doesn't influence the
   weights. It still counts toward the mean.

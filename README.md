@@ -102,6 +102,9 @@ Proved:
 - Whenever `tune` returns weights, they're the same whichever queries are held back.
 - Each entry of the held-back comparison has the name, NDCGs and top tens of your query in that
   place. Its `worse` names every held-back query whose NDCG fell, and no other.
+- A query whose two top tens are exactly as good by the textbook has equal NDCGs, so it isn't in
+  `worse`. This takes the only exact trades to be among positions 1, 3 and 7, and between 2 and 8,
+  since no others are known. For `compare` and the training comparison, it rests on the sieve too.
 - In every comparison, the entries have your queries' names in order, and the means are theirs.
   `worse` has just those whose reported NDCG fell, worst first.
 - The NDCGs and top tens from `compare`, and those in `tune`'s training comparison, are right if the
@@ -131,8 +134,8 @@ Only tested, mostly against the plain model in tests/plain.stet:
   the anchor's exposure in src/fused.stet, and the `+ 32` in src/sifting.stet.
 - That valid input never makes `tune` panic. The search's indexes and conversions have run-time
   guards, which tests/odd_input.tests tries to reach. One would fail with over 2^28 signals.
-- The NDCG formula, which rounds each discount to six places, is within a millionth of the textbook's.
-  So `worse` can be wrong by the textbook about a query that changed by less than that.
+- The NDCG formula, which rounds each discount, is within a millionth of the textbook's. So `worse`
+  can be wrong by the textbook about a query that really changed, but by less than that.
 - Tuning comes close to weights that are known to be right.
 - Queries with one grade and nothing protected don't influence the weights, and a signal that never
   varies keeps its weight, as NOTES.md describes.

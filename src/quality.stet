@@ -11,9 +11,11 @@ pub type Ndcg = Decimal(9)
 
 const perfect: Ndcg = 1
 
-// A million times 1 / log2(position + 1).
+// 1,628,064 / log2(position + 1), rounded. With that factor the first is exactly twice the third
+// and three times the seventh, and the second twice the eighth, as in the textbook, so its ties are
+// ties here. Of the factors that do so and keep a gain within 31 bits, it rounds most evenly.
 pub const discounts: [u32; top_size] = [
-  1_000_000, 630_930, 500_000, 430_677, 386_853, 356_207, 333_333, 315_465, 301_030, 289_065,
+  1_628_064, 1_027_194, 814_032, 701_169, 629_821, 579_928, 542_688, 513_597, 490_096, 470_616,
 ]
 
 // The discounted gain of each lane's top ten.

@@ -96,13 +96,13 @@ pub spec fn has_protected(queries: [Query]) -> Bool {
   }
 }
 
-// A million times 1 / log2(position + 1). The code has its own copy.
+// 1,628,064 / log2(position + 1), rounded. The code has its own copy.
 pub const discounts: [Int; 10] = [
-  1_000_000, 630_930, 500_000, 430_677, 386_853, 356_207, 333_333, 315_465, 301_030, 289_065,
+  1_628_064, 1_027_194, 814_032, 701_169, 629_821, 579_928, 542_688, 513_597, 490_096, 470_616,
 ]
 
 pub spec fn discounted_gain(grades: [u8]) -> Int {
-  claim 0 <= result <= 255_000_000 * grades.size
+  claim 0 <= result <= 255 * 1_628_064 * grades.size
 
   last = grades.last() else return 0
   place = grades.size - 1

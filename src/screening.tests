@@ -56,7 +56,7 @@ test "every query counts once, when there are more queries than parts" {
   var query = query_of("tea", [([1.0], 1), ([0.0], 0)])
   query.candidates[0].required = :at(1)
   outcomes = sweep(List.filled(1000, query), [[1.0], [-1.0]])
-  expect outcomes == [Outcome { total: 1000 }, Outcome { displaced_count: 1000, total: 630.93 }]
+  expect outcomes == [Outcome { total: 1000 }, Outcome { displaced_count: 1000, total: 630.929742 }]
 }
 
 // Whether the result that ranks at `position` of twelve is displaced.

@@ -1,7 +1,7 @@
 #!/bin/sh
 set -e
 
-# These are checksums of what the search printed before it had any shortcuts. Unlike the other
+# These are checksums of runs that chose what tests/plain_search.stet does. Unlike the other
 # tests, this one runs on real vector instructions and threads, with hundreds of queries.
 check() {
   expected=$1
@@ -9,5 +9,5 @@ check() {
   test "$("$PROGRAM" web "$@" | grep -v 'Tuning took' | cksum)" = "$expected"
 }
 
-check '821820514 1999' 600 3 0
-check '78981418 2048' 200 0 20
+check '4019007379 1999' 600 3 0
+check '1721784123 2048' 200 0 20

@@ -32,8 +32,8 @@ test "the queries that got worse are listed with the largest fall first" {
   ]
   report = compare(queries, [1.0], [-1.0])
   expect report.worse.map(change => change.name) == ["falls", "falls as far", "slips"]
-  expect report.worse[0].gain() == -0.36907
-  expect report.gain() == -0.101870239
+  expect report.worse[0].gain() == -0.369070258
+  expect report.gain() == -0.101870313
 }
 
 // The first signal puts a grade 1 in first place. The second drops it, and puts `grade` in seventh.

@@ -68,7 +68,7 @@ fn run_trials(training: [Query], weight_sets: [Weights]) -> List<Trial> {
   trials
 }
 
-// NDCG, with each discount rounded to six places and the quotient rounded down.
+// NDCG, with each discount rounded to whole 1,628,064ths and the quotient rounded down.
 pub fn billionths(query: Query, weights: [F32]) -> Int {
   ideal = gain(query.candidates.map(candidate => candidate.grade).sorted().reversed())
   if ideal == 0 {
@@ -81,7 +81,7 @@ pub fn billionths(query: Query, weights: [F32]) -> Int {
 fn gain(grades: [u8]) -> Int {
   var sum = 0
   for place, grade in grades.first_items(10) {
-    sum += grade * (1.0e6 / F64(place + 2).log2()).round().to_int_clamped(0, 1_000_000)
+    sum += grade * (1_628_064.0 / F64(place + 2).log2()).round().to_int_clamped(0, 1_628_064)
   }
 
   sum

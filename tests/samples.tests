@@ -98,7 +98,7 @@ pub fn protect_one(edit rng: Rng, edit query: Query, weights: [F32]) {
   }
 }
 
-// The package rounds each discount to six places, which can move an NDCG by about a millionth.
+// The package rounds each discount, and promises an NDCG within a millionth of the textbook's.
 pub fn is_near(ndcg: Ndcg, textbook: F64) -> Bool {
   (F64(ndcg.units) / 1.0e9 - textbook).abs() < 1.0e-6
 }
