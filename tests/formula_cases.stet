@@ -1,0 +1,75 @@
+// Tunes the whole formula set with the default options and ten seeds, which is too slow for a test
+// that isn't optimized. test/formula.sh builds and runs this.
+
+import ranksweep { Ndcg, Options, Query, Report, Weights, tune }
+import ./formula
+import ./plain
+
+const query_count = 400
+const training_count = 300
+
+type Unmet { what: Text }
+
+Unmet is Shown {
+  fn text(self) -> Text { "expected {@what}" }
+}
+
+fn main() {
+  plain_set()
+  for value in [F32(1.0e9), 1.0e6] { one_wild_value(value) }
+  rare_spam_flag()
+}
+
+fn plain_set() {
+  queries = formula.queries(query_count, 6)
+  results = queries[0].candidates
+  ensure(
+    results[0].signals.map(value => value * 1024.0) == [-753, -463, 512, 756, -774, -893]
+      and results[..6].map(each => each.grade) == [0, 2, 1, 0, 0, 1],
+    "q1's known signals and grades",
+  )
+  for report in tune_to("the plain set", 0.99, queries, ones(6)) {
+    ensure(0.51255 <= report.held_back.before < 0.51265, "to start from 0.5126")
+  }
+}
+
+fn one_wild_value(value: F32) {
+  var queries = formula.queries(query_count, 6)
+  queries[0].candidates[0].signals[0] = value
+  _ = tune_to("one value of {value}", 0.99, queries, ones(6))
+}
+
+// In every twentieth query, the result that the judges' weights rank first is spam.
+fn rare_spam_flag() {
+  var queries = formula.queries(query_count, 6)
+  for at, edit query in queries {
+    leader = plain.top_ten(query, formula.judges_weights(6))[0]
+    for edit candidate in query.candidates {
+      is_spam = at % 20 == 19 and candidate.number == leader
+      candidate.signals.push(if is_spam { 1.0e6 } else { 0.0 })
+      if is_spam { candidate.grade = 0 }
+    }
+  }
+
+  for report in tune_to("a rare spam flag", 0.99, queries, ones(6) + [F32(0)]) {
+    ensure(report.weights[6] < 0.0, "a negative weight for spam")
+  }
+}
+
+// Returns each seed's report, if they all reach the `goal` on the held-back queries.
+fn tune_to(title: Str, goal: Ndcg, queries: [Query], start: Weights) -> List<Report> {
+  reports = List.filled_by(10, seed => {
+    tune(queries[..training_count], queries[training_count..], start, Options { seed })
+  })
+
+  reached = reports.map(report => report.held_back.after)
+  Console.print("{title}: {reached}")
+  ensure(reached.all(ndcg => ndcg >= goal), "{goal} with {title}")
+  reports
+}
+
+fn ones(count: Size) -> Weights { List.filled(count, F32(1)) }
+
+fn ensure(is_met: Bool, what: Str) {
+  if not is_met { fail Unmet { what } }
+}
