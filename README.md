@@ -50,8 +50,15 @@ demo/main.stet is a longer example: `stet build demo/main.stet -o tmp/demo && tm
   with many signals the search often can't mend more than a few.
 - **Options** default to `Options { rounds: 20, sets_per_round: 256, seed: 0 }`. A round tries that
   many random sets, and then 16 more in the direction of the best ones. It may miss the best possible
-  weights. If `progress` is still rising at its end, add rounds. Cap any wild values first, since
-  one that's a million times its signal's usual size can stall the search.
+  weights. If `progress` is still rising at its end, add rounds.
+- **Wild values,** such as a placeholder of 1e9, count in full in every score and top ten, but don't
+  size the search's steps. For that, each query's results are paired off, and of the pairs in which a
+  signal differs, the widest tenth (rounded up) count as no wider than the rest. So a rare flag is
+  tuned in any units. The rule has a limit on each side:
+  - If more than about 1 in 20 of a signal's values are wild, they can still stall the search. For a
+    flag, that's 1 in 10 of the times that it's set. Cap those first.
+  - Real values that are as rare and as far out look wild, so their weight is only tuned roughly. If
+    a spam score is faint noise for nearly every result, round the noise to 0.
 - **Bad input fails** with a `Problem` that says where: a signal or weight that isn't a number from
   -1e15 to 1e15, a wrong count of signals, a repeated result number, or a query with 2^32 results or
   more. `tune` also refuses a repeated query name, and needs at least one weight and one training
@@ -78,6 +85,8 @@ To measure: `stet build src/bench/main.stet -o tmp/bench && tmp/bench ARGUMENTS`
 `tune` reads the signals from your own lists. It adds one byte for each training signal and about 30
 for each result, which is 165 MB on top of the web set's own 850 MB. On one core, `top_tens` is about
 10 times as fast as scoring and sorting 100 results, and 35 times with 1,000.
+
+A wild value weakens the shortcuts. One of 1e9 nearly doubles the time for the web set.
 
 None of its shortcuts changes an answer:
 - Sets of weights that displace too many protected results to be among a round's best are dropped
@@ -136,7 +145,8 @@ Only tested, mostly against the plain model in tests/plain.stet:
   guards, which tests/odd_input.tests tries to reach. One would fail with over 2^28 signals.
 - The NDCG formula, which rounds each discount, is within a millionth of the textbook's. So `worse`
   can be wrong by the textbook about a query that really changed, but by less than that.
-- Tuning comes close to weights that are known to be right.
+- Tuning comes close to weights that are known to be right, even with a few wild values or a rare
+  flag.
 - Queries with one grade and nothing protected don't influence the weights, and a signal that never
   varies keeps its weight, as NOTES.md describes.
 - The same input and seed give the same weights, on one core or several.

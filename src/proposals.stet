@@ -14,7 +14,7 @@ const smallest_step = 1.0 / 64.0
 // has the starting weights on that scale.
 pub type Proposer { rng: Rng, spreads: List<F64>, scale: F64, start: Weights }
 
-// `spreads` has each signal's standard deviation within queries.
+// `spreads` has how much each signal varies within queries, apart from any wild values.
 pub fn Proposer.new(spreads: [F64], start: [F32], seed: Int) -> Proposer {
   // If the starting weights tie everything, any scale will do.
   start_scale = score_spread(start, spreads) else 1.0

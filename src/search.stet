@@ -33,7 +33,7 @@ pub fn choose(training: [JudgedQuery], start: Weights, options: Options) -> Choi
   fixed_total = Ndcg(training.count(query => not can_steer(query) and query.ideal_gain > 0))
 
   survey = spreads.survey(steering, start.size)
-  var proposer = Proposer.new(survey.spreads, start, options.seed)
+  var proposer = Proposer.new(survey.tame_spreads(), start, options.seed)
   screen = Screen.new(steering, Frame.new(survey, start))
   var judge = Judge.new(screen)
   if options.rounds > 0 { try_with_next_round(edit judge, proposer, [start], options) }

@@ -3,6 +3,7 @@
 
 import parallel
 import cpu/simd512
+import ./gaps { Gaps }
 import ./judged { JudgedQuery }
 import ./vectors
 
@@ -13,8 +14,14 @@ const part_count = 4
 // The F64s in a vector.
 const width = 8
 
-// Each signal's standard deviation within queries, and its largest magnitude.
-pub data Survey { spreads: List<F64>, peaks: List<F32> }
+// Each signal's standard deviation within queries, its usual gap, and its largest magnitude.
+pub data Survey { spreads: List<F64>, usual_gaps: List<F64>, peaks: List<F32> }
+
+// One wild value can make a spread so large that steps sized by it hardly move the other results.
+// Without one, a spread is seldom above the usual gap.
+pub fn Survey.tame_spreads(self) -> List<F64> {
+  List.filled_by(@spreads.size, signal => min(@spreads[signal], @usual_gaps[signal]))
+}
 
 pub fn survey(queries: [JudgedQuery], signal_count: Size) -> Survey {
   result_count = queries.sum(query => query.size())
@@ -27,19 +34,21 @@ pub fn survey(queries: [JudgedQuery], signal_count: Size) -> Survey {
     spreads: parts
       .flat_map(part => part.squares)
       .map(squares => if result_count == 0 { 0.0 } else { (squares / F64(result_count)).sqrt() }),
+    usual_gaps: parts.flat_map(part => part.pair_gaps.map(Gaps.usual)),
     peaks: parts.flat_map(part => part.peaks),
   }
 }
 
 // `squares` has the sums of the squared deviations.
-data Part { squares: List<F64>, peaks: List<F32> }
+data Part { squares: List<F64>, pair_gaps: List<Gaps>, peaks: List<F32> }
 
 // Measures the signals in `start..end`. Each query's are fetched during the one before.
 simd fn measure(queries: [JudgedQuery], start: Size, end: Size) -> Part {
   simd512.enable()
   var squares = List.filled(end - start, 0.0), means = List.filled(end - start, 0.0)
   var peaks = List.filled(end - start, F32(0)), rows = List<[F32]>(), next_rows = List<[F32]>()
-  if start >= end or queries.is_empty() { return Part { squares, peaks } }
+  var pair_gaps = List.filled(end - start, Gaps.new())
+  if start >= end or queries.is_empty() { return Part { squares, pair_gaps, peaks } }
   for turn in -1..queries.size {
     next_rows.clear()
     if queries.get(turn + 1) is some(next) {
@@ -58,6 +67,12 @@ simd fn measure(queries: [JudgedQuery], start: Size, end: Size) -> Part {
     for index, row in rows {
       if next_rows.get(index) is some(later) { judged.prefetch(later) }
       add_squares(edit squares, row, means)
+
+      // The results pair off from the two ends, since neighbors are alike in a list that's sorted.
+      // Doing that in every other pass leaves time for the fetches.
+      if index % 2 == 1 {
+        add_gaps(edit pair_gaps, rows[index / 2], rows[rows.size - 1 - index / 2])
+      }
     }
 
     for index in rows.size..next_rows.size { judged.prefetch(next_rows[index]) }
@@ -65,7 +80,7 @@ simd fn measure(queries: [JudgedQuery], start: Size, end: Size) -> Part {
     swap(edit rows, edit next_rows)
   }
 
-  Part { squares, peaks }
+  Part { squares, pair_gaps, peaks }
 }
 
 inline fn add_values(edit sums: [F64], edit peaks: [F32], row: [F32]) {
@@ -75,6 +90,12 @@ inline fn add_values(edit sums: [F64], edit peaks: [F32], row: [F32]) {
     sums[signal] += row[signal]
     peaks[signal] = vectors.larger(peaks[signal], row[signal].abs())
   }
+}
+
+inline fn add_gaps(edit pair_gaps: [Gaps], row: [F32], other_row: [F32]) {
+  require pair_gaps.size == row.size, other_row.size == row.size
+
+  for signal in 0..row.size { pair_gaps[signal].add(row[signal], other_row[signal]) }
 }
 
 inline fn add_squares(edit squares: [F64], row: [F32], means: [F64]) {

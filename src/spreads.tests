@@ -11,10 +11,13 @@ test "differences between queries don't count" {
   expect survey(judged.check_all(queries, 3), 3).spreads == [1.0e6, 1.0, 0.0]
 }
 
-test "every spread is the plain one, to the last bit" (seed: Int, kind: Values, shape: u8) {
+test "every spread and gap is the plain one" (seed: Int, kind: Values, shape: u8) {
   var rng = random.new(seed)
   signal_count = shape % 45
   queries = List.filled_by(3, at => draw_query(edit rng, "q{at}", kind, at * 11, signal_count))
-  expect survey(judged.check_all(queries, signal_count), signal_count).spreads
+  found = survey(judged.check_all(queries, signal_count), signal_count)
+  expect found.spreads
     == List.filled_by(signal_count, signal => plain_search.spread_of(queries, signal))
+  expect found.usual_gaps
+    == List.filled_by(signal_count, signal => plain_search.usual_gap(queries, signal))
 }

@@ -22,7 +22,10 @@ pub fn choose(training: [Query], start: Weights, options: Options) -> Choice {
       or query.candidates.any(each => each.required is not none)
   })
 
-  spreads = List.filled_by(start.size, signal => spread_of(steering, signal))
+  spreads = List.filled_by(
+    start.size,
+    signal => min(spread_of(steering, signal), usual_gap(steering, signal)),
+  )
   var rng = random.new(options.seed), progress = List<Ndcg>()
   var scale = score_spread(start, spreads, 1.0)
   for spread in spreads {
@@ -91,16 +94,43 @@ fn gain(grades: [u8]) -> Int {
 pub fn spread_of(queries: [Query], signal: Int) -> F64 {
   var squares = 0.0, result_count = 0
   for query in queries {
-    values = query.candidates
-      .map(candidate => (candidate.number, F64(candidate.signals[signal])))
-      .sorted_by(pair => pair.0)
+    values = values_by_number(query, signal)
     var sum = 0.0
-    for (_, value) in values { sum += value }
-    for (_, value) in values { squares += (value - sum / F64(values.size)).powi(2) }
+    for value in values { sum += value }
+    for value in values { squares += (value - sum / F64(values.size)).powi(2) }
     result_count += values.size
   }
 
   if result_count == 0 { 0.0 } else { (squares / F64(result_count)).sqrt() }
+}
+
+// Pairs each query's first result with its last, and so on. This is the root mean square of their
+// gaps, each rounded up to a power of two, once the largest tenth that aren't 0 are cut down.
+pub fn usual_gap(queries: [Query], signal: Int) -> F64 {
+  gaps = queries.flat_map(query => {
+    values = values_by_number(query, signal)
+    List.filled_by(values.size / 2, at => (values[at] - values[values.size - 1 - at]).abs())
+  })
+
+  rising = gaps.filter(gap => gap > 0.0).map(gap => power_of_two_from(gap)).sorted_by(gap => gap)
+  cap = rising[..rising.size * 9 / 10].last() else return F64.infinity()
+  var squares = 0.0
+  for same in rising.chunks_by(gap => gap.bits()) {
+    squares += F64(same.size) * min(same[0], cap).powi(2)
+  }
+
+  (squares / F64(gaps.size)).sqrt()
+}
+
+fn power_of_two_from(gap: F64) -> F64 {
+  var power = F64(2).powi(-126)
+  while power < gap { power *= 2.0 }
+  power
+}
+
+fn values_by_number(query: Query, signal: Int) -> List<F32> {
+  pairs = query.candidates.map(each => (each.number, each.signals[signal]))
+  pairs.sorted_by(pair => pair.0).map(pair => pair.1)
 }
 
 fn step(

@@ -1,0 +1,41 @@
+// Measures how far apart a signal's values are, in a way that a few wild ones can't change much.
+
+// One gap in this many may be a wild value's.
+const gaps_per_wild_value = 10
+
+// Signals are at most 1e15 either way, so no gap is above 2^51.
+const largest_size = 127 + 51
+
+// How many gaps there are of each size. Size 0 is for equal values, and any other gap has the first
+// size n for which it's at most 2^(n - 127).
+pub type Gaps { counts: [Int; largest_size + 1] }
+
+pub fn Gaps.new() -> Gaps { Gaps { counts: [0; largest_size + 1] } }
+
+pub inline fn Gaps.add(edit self, value: F32, other: F32) {
+  // This rounds the gap up to a power of two, and takes its exponent.
+  @counts[((value - other).abs().bits() + 0x7f_ffff) >> 23] += 1
+}
+
+// The gaps' root mean square, with the largest tenth cut down to the size of the next. It's
+// infinite if too few values differ to tell what's wild.
+pub fn Gaps.usual(self) -> F64 {
+  cap = @largest_tame_size() else return F64.infinity()
+  var squares = 0.0
+  for size in 1..=largest_size {
+    squares += F64(@counts[size]) * F64(4).powi(min(size, cap) - 127)
+  }
+
+  (squares / F64(@counts.sum())).sqrt()
+}
+
+// Equal values don't count toward the tenth, or all of a rare flag's gaps would be in it.
+fn Gaps.largest_tame_size(self) -> Int? {
+  var wild_count = @counts[1..].sum().ceil_div(gaps_per_wild_value)
+  for size in reverse 1..=largest_size {
+    if @counts[size] > wild_count { return size }
+    wild_count -= @counts[size]
+  }
+
+  none
+}
