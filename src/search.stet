@@ -33,47 +33,64 @@ pub fn choose(training: [JudgedQuery], start: Weights, options: Options) -> Choi
   fixed_total = Ndcg(training.count(query => not can_steer(query) and query.ideal_gain > 0))
 
   survey = spreads.survey(steering, start.size)
-  var proposer = Proposer.new(survey.tame_spreads(), start, options.seed)
   screen = Screen.new(steering, Frame.new(survey, start))
-  var judge = Judge.new(screen)
-  if options.rounds > 0 { try_with_next_round(edit judge, proposer, [start], options) }
-
-  var best = judge.best(start, [start], 1)[0]
-  var center = proposer.rescaled(start)
-  var progress = List<Ndcg>()
-  var is_climbing = true
-  for round in 0..options.rounds {
-    // The trials are averaged below, so they all have to be on one scale.
-    scaled_best = proposer.rescaled(best.weights)
-    weight_sets = propose_round(edit proposer, center, scaled_best, options.sets_per_round)
-    elite = judge.best(center, weight_sets, elite_count(options))
-    judge.forget()
-
-    // The best trials' random errors largely cancel, so with many signals their average points
-    // uphill better than any one of them does.
-    line = proposals.along_line(center, proposals.average(elite.map(trial => trial.weights)))
-    contenders = judge.contenders(center, line, 1)
-    if is_climbing and round + 1 < options.rounds {
-      try_with_next_round(edit judge, proposer, contenders, options)
-    }
-
-    ahead = judge.best(center, line, 1)[0]
-
-    // The center moves even if nothing improved, so that the search can cross a plateau. Steps tend
-    // to lengthen it, so without scaling it would grow in every round.
-    center = proposer.rescaled(ahead.weights)
-    if elite[0].outcome.beats(best.outcome) { best = elite[0] }
-    if ahead.outcome.beats(best.outcome) { best = ahead }
-    progress.push(quality.mean(best.outcome.total + fixed_total, training.size))
-    is_climbing = best.weights == contenders.last()
+  var search = Search {
+    proposer: Proposer.new(survey.tame_spreads(), start, options.seed),
+    options,
   }
+
+  best = search.climb(Judge.new(screen), start)
 
   // What's proved about the chosen weights rests on this, and on nothing else in the search.
   if best.weights.size != start.size or not best.weights.all(input.is_in_range) {
     panic("every proposal has one weight in range for each signal")
   }
 
-  Choice { best, progress }
+  Choice {
+    best,
+    progress: search.totals.map(total => quality.mean(total + fixed_total, training.size)),
+  }
+}
+
+// `totals` has the best trial's total NDCG after each round so far.
+type Search { proposer: Proposer, options: Options, totals: List<Ndcg> = [] }
+
+// Runs the options' rounds, and returns the best trial. That's `start` unless another beats it.
+fn Search.climb(edit self, take judge: Judge, start: Weights) -> Trial {
+  if @options.rounds > 0 {
+    try_with_next_round(edit judge, @proposer, [start], @options)
+  }
+
+  var best = judge.best(start, [start], 1)[0]
+  var center = @proposer.rescaled(start)
+  var is_climbing = true
+  for round in 0..@options.rounds {
+    // The trials are averaged below, so they all have to be on one scale.
+    scaled_best = @proposer.rescaled(best.weights)
+    weight_sets = propose_round(edit @proposer, center, scaled_best, @options.sets_per_round)
+    elite = judge.best(center, weight_sets, elite_count(@options))
+    judge.forget()
+
+    // The best trials' random errors largely cancel, so with many signals their average points
+    // uphill better than any one of them does.
+    line = proposals.along_line(center, proposals.average(elite.map(trial => trial.weights)))
+    contenders = judge.contenders(center, line, 1)
+    if is_climbing and round + 1 < @options.rounds {
+      try_with_next_round(edit judge, @proposer, contenders, @options)
+    }
+
+    ahead = judge.best(center, line, 1)[0]
+
+    // The center moves even if nothing improved, so that the search can cross a plateau. Steps tend
+    // to lengthen it, so without scaling it would grow in every round.
+    center = @proposer.rescaled(ahead.weights)
+    if elite[0].outcome.beats(best.outcome) { best = elite[0] }
+    if ahead.outcome.beats(best.outcome) { best = ahead }
+    @totals.push(best.outcome.total)
+    is_climbing = best.weights == contenders.last()
+  }
+
+  best
 }
 
 // With nothing protected and only one grade, all weights do equally well.
