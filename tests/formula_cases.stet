@@ -1,7 +1,7 @@
 // Tunes the whole formula set with the default options and ten seeds, which is too slow for a test
 // that isn't optimized. test/formula.sh builds and runs this.
 
-import ranksweep { Ndcg, Options, Query, Report, Weights, tune }
+import ranksweep { Candidate, Ndcg, Options, Query, Report, Weights, tune }
 import ./formula
 import ./plain
 
@@ -18,6 +18,9 @@ fn main() {
   plain_set()
   for value in [F32(1.0e9), 1.0e6] { one_wild_value(value) }
   rare_spam_flag()
+  pins_that_the_start_breaks(16, [49, 46, 43])
+  pins_that_the_start_breaks(64, [33, 38, 30])
+  pins_that_clash()
 }
 
 fn plain_set() {
@@ -54,6 +57,34 @@ fn rare_spam_flag() {
   for report in tune_to("a rare spam flag", 0.99, queries, ones(6) + [F32(0)]) {
     ensure(report.weights[6] < 0.0, "a negative weight for spam")
   }
+}
+
+// In the first five queries, the judges' top three are required where they are.
+fn pins_that_the_start_breaks(signal_count: Size, first_pins: [Int]) {
+  var queries = formula.queries(query_count, signal_count)
+  judges = formula.judges_weights(signal_count)
+  ensure(plain.top_ten(queries[0], judges)[..3] == first_pins, "q1's known top three")
+  for edit query in queries[..5] {
+    top = plain.top_ten(query, judges)
+    for place in 0..3 { query.candidates[top[place] - 1].required = :at(place + 1) }
+  }
+
+  for report in tune_to("15 pins and {signal_count} signals", 0.95, queries, ones(signal_count)) {
+    ensure(queries.all(query => plain.displaced(query, report.weights).is_empty()), "every pin")
+  }
+}
+
+fn pins_that_clash() {
+  first = Candidate { number: 1, signals: [1.0], grade: 0, required: :at(1) }
+  query = Query { name: "a", candidates: [first, Candidate { ..first, number: 2, grade: 1 }] }
+  began = Clock.monotonic()
+  _ = tune([query], [], [1.0]) catch problem {
+    ensure(problem == :displaced("a", 2), "result 2 to be displaced")
+    ensure(Clock.monotonic() - began < 1s, "to give up within a second")
+    return
+  }
+
+  fail Unmet { what: "two results not to share first place" }
 }
 
 // Returns each seed's report, if they all reach the `goal` on the held-back queries.
