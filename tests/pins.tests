@@ -1,0 +1,39 @@
+// Tests tuning from starting weights that displace protected results.
+
+import random { Rng }
+import ranksweep { Options, Query, Weights, tune }
+import ./plain
+import ./samples { draw_query, draw_values, protect_one }
+
+// Queries with random grades, and up to three pins each that some hidden weights keep.
+fn draw_pinned(edit rng: Rng, signal_count: Size) -> List<Query> {
+  hidden = draw_values(edit rng, :smooth, signal_count)
+  List.filled_by(rng.between(1, 6), at => {
+    size = rng.between(2, 25)
+    var query = draw_query(edit rng, "q{at}", :smooth, size, signal_count)
+    for _ in 0..3 { protect_one(edit rng, edit query, hidden) }
+    query
+  })
+}
+
+fn keeps_pins(queries: [Query], weights: Weights) -> Bool {
+  queries.all(query => plain.displaced(query, weights).is_empty())
+}
+
+test "pins that some weights keep are kept, from any start and in any units" (seed: Int) {
+  var rng = random.new(seed)
+  signal_count = rng.between(1, 24)
+  var training = draw_pinned(edit rng, signal_count)
+  units = List.filled_by(signal_count, _ => F32(F64(2).powi(rng.between(-10, 10))))
+  for edit query in training {
+    for edit candidate in query.candidates {
+      for signal, edit value in candidate.signals { value *= units[signal] }
+    }
+  }
+
+  start = draw_values(edit rng, if rng.chance(0.5) { :smooth } else { :often_tied }, signal_count)
+  report = tune(training, [], start, Options { sets_per_round: 32, seed })
+  expect keeps_pins(training, report.weights)
+  expect 20 <= report.progress.size <= if keeps_pins(training, start) { 20 } else { 200 }
+  expect report.progress.last() == report.training.after
+}
