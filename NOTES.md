@@ -14,8 +14,9 @@
 
 ## Rules that must always hold
 1. Every top ten is the one that a plain stable sort gives, with ties broken by result number.
-2. My held-back queries never influence which weights are chosen.
-3. I'm never given weights that push a protected result out of its required position.
+2. However long the search runs, my held-back queries never influence which weights are chosen.
+3. However long it runs, I'm never given weights that push a protected result out of its required
+   position.
 4. If my starting weights keep every protected result in place, the tuned weights are no worse on
    the training queries.
 5. The report lists every held-back query that got worse, and no other.
@@ -33,8 +34,9 @@
   any units. README.md has the rule that tells them apart, and its limit.
 - The held-back list may be empty. Its means and its gain are then 0.
 - The starting weights are returned unchanged unless others do strictly better on training queries.
-- If the starting weights displace a protected training result, the search first looks for weights
-  that don't, and takes them even if their NDCG is lower.
+- If the starting weights displace a protected training result, the search looks for weights that
+  don't, and takes them even if their NDCG is lower. Only then does it run more than `rounds` rounds,
+  and never more than ten times as many in all. `progress` has an entry for each.
 - A signal keeps its weight if it never varies within a training query that has several grades or a
   protected result. But if some signal is so small that it could need a weight above 1e15, all the
   weights shrink by one factor before the search begins.

@@ -46,8 +46,14 @@ demo/main.stet is a longer example: `stet build demo/main.stet -o tmp/demo && tm
 - **A protected result** has `required: :at(n)` for exactly position n, or `:in_top(n)` for n or
   higher, where n is from 1 to 10. If the search finds no weights that keep them all in place, `tune`
   fails with `:displaced`. Put their queries in `training`, since a held-back query can't steer the
-  search, and can only make it fail. Start from weights that keep them in place if you can, since
-  with many signals the search often can't mend more than a few.
+  search, and can only make it fail.
+- **If the starting weights displace a protected training result,** the search runs extra rounds. It
+  first tunes for `rounds` as if nothing were protected. Then it mends those weights, by swapping
+  displaced results with their rivals until all are in place, for at most eight times `rounds`. Last
+  it tunes for `rounds` as usual. If a result is still displaced then, after ten times `rounds` in
+  all, it gives up with `:displaced`. That can happen though good weights exist, mostly with dozens
+  of pins and signals that nearly copy each other, or with pins that only an exact tie can keep.
+  `progress` has an entry for every round, and can fall while results are put in place.
 - **Options** default to `Options { rounds: 20, sets_per_round: 256, seed: 0 }`. A round tries that
   many random sets, and then 16 more in the direction of the best ones. It may miss the best possible
   weights. If `progress` is still rising at its end, add rounds.
@@ -136,7 +142,8 @@ Checked on every call of `tune`, with a proof that no report gets past the check
 Only tested, mostly against the plain model in tests/plain.stet:
 - The search and all of the shortcuts above. `tune` chooses the very weights that the plain search in
   tests/plain_search.stet does, and reports the same `progress`. If the starting weights keep the
-  protected training results in place, it finds weights that do.
+  protected training results in place, it finds weights that do. So it does from other starts, on
+  random pins that some weights keep.
 - The shortcuts' bounds, on random numbers and on sums whose every rounding goes the same way. Some
   small margins in them are spare on all of those inputs, so no test would notice their loss:
   `spare_share`, `lean_blur`, the `1.0e-25` and the errors' part of `length` in src/shortlist.stet,

@@ -10,6 +10,11 @@ import ./lanes { lane_count }
 const largest_step = 2.0
 const smallest_step = 1.0 / 64.0
 
+// A swap goes this many times as far as a tie, and then a small step more. Stopping at the tie
+// would let the next swap undo it, and going twice as far can bounce back and forth.
+const overshoot = 1.5
+const clearance = 0.001
+
 // The search keeps to one `scale`, which is how far apart its weights put a query's scores. `start`
 // has the starting weights on that scale.
 pub type Proposer { rng: Rng, spreads: List<F64>, scale: F64, start: Weights }
@@ -49,6 +54,23 @@ fn Proposer.step(edit self, weights: [F32], start: Size, end: Size) -> Weights {
   }
 
   moved.map(into_range)
+}
+
+// Takes the shortest way to weights that score the signals `rising` above `falling`. The two have
+// to differ, and to be from one query.
+pub fn Proposer.swapping(self, weights: [F32], rising: [F32], falling: [F32]) -> Weights {
+  var direction = List.filled(weights.size, 0.0), lag = 0.0, squares = 0.0
+  for signal, spread in @spreads {
+    if spread == 0.0 { continue }
+    gap = F64(rising[signal]) - falling[signal]
+    direction[signal] = gap / spread.powi(2)
+    lag -= weights[signal] * gap
+    squares += gap * direction[signal]
+  }
+
+  // If only rounding has the two in the wrong order, the lag can be negative.
+  distance = overshoot * max(lag, 0.0) / squares + clearance * @scale / squares.sqrt()
+  @rescaled(List.filled_by(weights.size, at => into_range(weights[at] + distance * direction[at])))
 }
 
 // Roughly how far apart the weights put a query's scores, or none if they tie everything.

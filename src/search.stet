@@ -2,6 +2,8 @@
 
 import ./input { Weights }
 import ./judged { JudgedQuery }
+import ./lanes { lane_count }
+import ./mending
 import ./proposals { Proposer }
 import ./quality { Ndcg }
 import ./rules
@@ -9,6 +11,9 @@ import ./screening { Screen }
 import ./sketch { Frame }
 import ./spreads
 import ./trials { Judge, Trial }
+
+// With a climb before and after it, mending makes at most ten times the options' rounds.
+const mending_rounds_per_round = 8
 
 pub type SetCount = Size where it >= 1
 
@@ -39,7 +44,16 @@ pub fn choose(training: [JudgedQuery], start: Weights, options: Options) -> Choi
     options,
   }
 
-  best = search.climb(Judge.new(screen), start)
+  // Once protected results are in place, they leave the search little room to move. So if they
+  // aren't yet, it climbs without them first, and then looks nearby for weights that keep them.
+  var base = copy start
+  if screen.displaced_counts(start, [start])[0] > 0 {
+    summit = search.climb(Judge.of_ndcg(screen), start)
+    guarded = steering.filter(query => not query.protected.is_empty())
+    base = search.mend(Judge.new(screen), guarded, summit.weights).weights
+  }
+
+  best = search.climb(Judge.new(screen), base)
 
   // What's proved about the chosen weights rests on this, and on nothing else in the search.
   if best.weights.size != start.size or not best.weights.all(input.is_in_range) {
@@ -88,6 +102,32 @@ fn Search.climb(edit self, take judge: Judge, start: Weights) -> Trial {
     if ahead.outcome.beats(best.outcome) { best = ahead }
     @totals.push(best.outcome.total)
     is_climbing = best.weights == contenders.last()
+  }
+
+  best
+}
+
+// Runs rounds until a trial displaces nothing in the `guarded` queries, or it's time to give up,
+// and returns the best one.
+fn Search.mend(edit self, take judge: Judge, guarded: [JudgedQuery], start: Weights) -> Trial {
+  // A round ranks no query more often than a round of climbing does. It runs on one core, so it
+  // makes fewer passes if there are many queries.
+  pass_count = @options.sets_per_round.ceil_div(max(guarded.size, lane_count))
+
+  var best = judge.best(start, [start], 1)[0]
+  center = @proposer.rescaled(start)
+  var weight_sets = List.filled_by(lane_count - 1, _ => @proposer.move_all(center)) + [center]
+  for round in 0..mending_rounds_per_round * @options.rounds {
+    if best.outcome.displaced_count == 0 { break }
+    mending.mend(edit weight_sets, guarded, @proposer, pass_count)
+    leader = judge.best(center, weight_sets, 1)[0]
+    judge.forget()
+    if leader.outcome.beats(best.outcome) { best = leader }
+    @totals.push(best.outcome.total)
+
+    // A set can get caught among swaps that undo each other, so the lanes take turns to start
+    // again.
+    weight_sets[round % lane_count] = @proposer.move_all(@proposer.rescaled(best.weights))
   }
 
   best

@@ -19,11 +19,15 @@ pub data Trial { weights: Weights, outcome: Outcome }
 // queries. Each call is fastest if most of its sets are near its `center`.
 pub type Judge {
   screen: read Screen,
+  heeds_protected: Bool = true,
   displaced_counts: Memo<Int> = Memo {},
   totals: Memo<Ndcg> = Memo {},
 }
 
 pub fn Judge.new(screen: Screen) -> Judge { Judge { screen } }
+
+// This judge goes by NDCG alone, as if no result were protected.
+pub fn Judge.of_ndcg(screen: Screen) -> Judge { Judge { screen, heeds_protected: false } }
 
 // Returns the sets that could be among the `count` best, in their order. A set that displaces more
 // results than `count` others do can't be, whatever its NDCG. Few queries have a protected result,
@@ -63,6 +67,7 @@ pub fn Judge.best(edit self, center: [F32], weight_sets: [Weights], count: Size)
 pub fn Judge.forget(edit self) { (@displaced_counts, @totals) = (Memo {}, Memo {}) }
 
 fn Judge.count_displaced(edit self, center: [F32], weight_sets: [Weights]) -> List<Int> {
+  if not @heeds_protected { return List.filled(weight_sets.size, 0) }
   screen = @screen
   @displaced_counts.look_up(weight_sets, new_sets => screen.displaced_counts(center, new_sets))
 }

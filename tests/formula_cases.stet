@@ -94,8 +94,8 @@ fn tune_to(title: Str, goal: Ndcg, queries: [Query], start: Weights) -> List<Rep
   })
 
   reached = reports.map(report => report.held_back.after)
-  Console.print("{title}: {reached}")
-  ensure(reached.all(ndcg => ndcg >= goal), "{goal} with {title}")
+  ensure(reached.all(ndcg => ndcg >= goal), "{goal} with {title}, but reached {reached}")
+  Console.print("{title}: {reports.map(report => report.weights)}")
   reports
 }
 

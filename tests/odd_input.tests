@@ -87,3 +87,20 @@ test "so do the largest and smallest result numbers and seeds" {
   seed = each(Int.min_value(), Int.max_value())
   expect_plain_report([query], [-1.0], Options { rounds: 2, sets_per_round: 4, seed })
 }
+
+test "odd input whose start displaces results is mended or refused" (seed: Int, kind: Values) {
+  var rng = random.new(seed)
+  signal_count = [1, 2, 3, 5, 17][rng.below(5)]
+  (start, hidden) = (
+    draw_values(edit rng, kind, signal_count),
+    List.filled_by(signal_count, _ => draw_value(edit rng)),
+  )
+  var query = draw_odd_query(edit rng, "tea", kind, signal_count)
+  for _ in 0..3 { protect_one(edit rng, edit query, hidden) }
+  options = Options { rounds: 1, sets_per_round: rng.between(1, 50), seed }
+  if plain.displaced(query, plain_search.choose([query], start, options).weights).is_empty() {
+    expect_plain_report([query], start, options)
+  } else {
+    expect tune([query], [], start, options) fails :displaced("tea", _)
+  }
+}

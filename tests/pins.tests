@@ -3,7 +3,7 @@
 import random { Rng }
 import ranksweep { Options, Query, Weights, tune }
 import ./plain
-import ./samples { draw_query, draw_values, protect_one }
+import ./samples { Values, draw_query, draw_values, protect_one, query_of }
 
 // Queries with random grades, and up to three pins each that some hidden weights keep.
 fn draw_pinned(edit rng: Rng, signal_count: Size) -> List<Query> {
@@ -36,4 +36,29 @@ test "pins that some weights keep are kept, from any start and in any units" (se
   expect keeps_pins(training, report.weights)
   expect 20 <= report.progress.size <= if keeps_pins(training, start) { 20 } else { 200 }
   expect report.progress.last() == report.training.after
+}
+
+test "held-back queries don't influence the extra rounds either" (seed: Int, kind: Values) {
+  var rng = random.new(seed)
+  (training, start) = (draw_pinned(edit rng, 8), draw_values(edit rng, :smooth, 8))
+  options = Options { rounds: 10, sets_per_round: 32, seed }
+  alone = tune(training, [], start, options)
+
+  var held_back = draw_query(edit rng, "held back", kind, 20, 8)
+  protect_one(edit rng, edit held_back, alone.weights)
+  report = tune(training, [held_back], start, options)
+  expect report.weights == alone.weights and report.progress == alone.progress
+}
+
+test "a held-back pin that the start breaks earns no extra rounds" {
+  tea = query_of("tea", [([1.0], 0), ([0.0], 1)])
+  var recall = Query { ..tea, name: "recall" }
+  recall.candidates[1].required = :at(1)
+  expect tune([tea], [recall], [1.0]).progress.size == 20
+}
+
+test "two results can't both be first" {
+  var query = query_of("a", [([1.0], 0), ([1.0], 1)])
+  for edit candidate in query.candidates { candidate.required = :at(1) }
+  expect tune([query], [], [1.0]) fails :displaced("a", 2)
 }

@@ -43,11 +43,12 @@ pub fn top_ten(query: Query, weights: [F32]) -> List<Int> {
 }
 
 pub fn top_grades(query: Query, weights: [F32]) -> List<u8> {
-  top_ten(query, weights).map(number => {
-    candidate = query.candidates.first_where(each => each.number == number)
-      else panic("a top ten has only its query's results")
-    candidate.grade
-  })
+  top_ten(query, weights).map(number => result_of(query, number).grade)
+}
+
+pub fn result_of(query: Query, number: Int) -> read Candidate {
+  query.candidates.first_where(each => each.number == number)
+    else panic("only a query's own results are looked up")
 }
 
 // NDCG at ten, by the textbook's formula.

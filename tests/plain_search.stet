@@ -2,7 +2,7 @@
 // package has to choose these very weights. It shares only types with the package.
 
 import random { Rng }
-import ranksweep { Ndcg, Options, Query, Weights }
+import ranksweep { Candidate, Ndcg, Options, Query, Weights }
 import ./plain
 
 const limit = F64(F32(1.0e15))
@@ -26,38 +26,135 @@ pub fn choose(training: [Query], start: Weights, options: Options) -> Choice {
     start.size,
     signal => min(spread_of(steering, signal), usual_gap(steering, signal)),
   )
-  var rng = random.new(options.seed), progress = List<Ndcg>()
   var scale = score_spread(start, spreads, 1.0)
   for spread in spreads {
     if spread > 0.0 { scale = min(scale, limit * spread) }
   }
 
-  var best = run_trials(training, [start])[0], center = on_scale(start, start, spreads, scale)
-  for _ in 0..options.rounds {
-    scaled_best = on_scale(best.weights, start, spreads, scale)
-    weight_sets = List.filled_by(options.sets_per_round, at => {
+  var search = Search { start, spreads, scale, options, rng: random.new(options.seed) }
+  var base = copy start
+  if training.any(query => not plain.displaced(query, start).is_empty()) {
+    unprotected = training.map(query => Query {
+      ..query,
+      candidates: query.candidates.map(each => Candidate { ..each, required: none }),
+    })
+
+    summit = search.climb(unprotected, start)
+    base = search.mend(training, summit)
+  }
+
+  weights = search.climb(training, base)
+  Choice { weights, progress: search.progress }
+}
+
+type Search {
+  start: Weights,
+  spreads: List<F64>,
+  scale: F64,
+  options: Options,
+  rng: Rng,
+  progress: List<Ndcg> = [],
+}
+
+fn Search.climb(edit self, training: [Query], base: Weights) -> Weights {
+  var best = run_trials(training, [base])[0], center = @on_scale(base)
+  for _ in 0..@options.rounds {
+    scaled_best = @on_scale(best.weights)
+    weight_sets = List.filled_by(@options.sets_per_round, at => {
       if at % 4 == 3 {
-        signal = rng.below(start.size)
-        step(edit rng, scaled_best, spreads, scale, signal, signal + 1)
+        signal = @rng.below(base.size)
+        @step(scaled_best, signal, signal + 1)
       } else {
-        step(edit rng, center, spreads, scale, 0, start.size)
+        @step(center, 0, base.size)
       }
     })
 
     scattered = run_trials(training, weight_sets)
     elite = scattered.first_items(scattered.size.ceil_div(8))
-    toward = List.filled_by(start.size, signal => {
+    toward = List.filled_by(base.size, signal => {
       F32(elite.sum(trial => F64(trial.weights[signal])) / F64(elite.size))
     })
 
     ahead = run_trials(training, List.filled_by(16, at => along(center, toward, F64(at + 1) / 2.0)))
-    center = on_scale(ahead[0].weights, start, spreads, scale)
+    center = @on_scale(ahead[0].weights)
     if scattered[0].beats(best) { best = scattered[0] }
     if ahead[0].beats(best) { best = ahead[0] }
-    progress.push(Ndcg.units(best.total / training.size))
+    @progress.push(Ndcg.units(best.total / training.size))
   }
 
-  Choice { weights: best.weights, progress }
+  best.weights
+}
+
+fn Search.mend(edit self, training: [Query], base: Weights) -> Weights {
+  guarded = training.filter(query => query.candidates.any(each => each.required is not none))
+  var best = run_trials(training, [base])[0], round = 0
+  var weight_sets = List.filled(16, @on_scale(base))
+  for edit weights in weight_sets[..15] { weights = @step(weights, 0, base.size) }
+  while best.displaced_count > 0 and round < 8 * @options.rounds {
+    for edit weights in weight_sets {
+      for _ in 0..@options.sets_per_round.ceil_div(max(guarded.size, 16)) {
+        for query in guarded {
+          (rising, falling) = next_swap(query, weights) else continue
+          weights = @swap(weights, rising.signals, falling.signals)
+        }
+      }
+    }
+
+    leader = run_trials(training, weight_sets)[0]
+    if leader.beats(best) { best = leader }
+    @progress.push(Ndcg.units(best.total / training.size))
+    weight_sets[round % 16] = @step(@on_scale(best.weights), 0, base.size)
+    round += 1
+  }
+
+  best.weights
+}
+
+// The result that has to rise, and the one that it has to pass.
+fn next_swap(query: Query, weights: Weights) -> (Candidate, Candidate)? {
+  top = plain.top_ten(query, weights).map(number => plain.result_of(query, number))
+  displaced = plain.displaced(query, weights).sorted().map(number => plain.result_of(query, number))
+  for pin in displaced {
+    above = top.first_items(allowed(pin).1)
+    if above.has(pin) { continue }
+    for rival in reverse above {
+      if allowed(rival).1 > allowed(pin).1 and rival.signals != pin.signals { return (pin, rival) }
+    }
+  }
+
+  for pin in displaced {
+    place = top.find(pin) else continue
+    if place + 1 >= allowed(pin).0 { continue }
+    for rival in top[place..] {
+      if allowed(rival).0 < allowed(pin).0 and rival.signals != pin.signals { return (rival, pin) }
+    }
+  }
+
+  none
+}
+
+// A result's best and worst positions, where 11 is anywhere below a top ten.
+fn allowed(candidate: Candidate) -> (Int, Int) {
+  match candidate.required {
+    none => (1, 11)
+    some(:at(position)) => (position, position)
+    some(:in_top(count)) => (1, count)
+  }
+}
+
+fn Search.swap(self, weights: [F32], rising: [F32], falling: [F32]) -> Weights {
+  gaps = List.filled_by(weights.size, at => F64(rising[at]) - falling[at])
+  direction = List.filled_by(weights.size, at => {
+    if gaps[at] == 0.0 { 0.0 } else { gaps[at] / @spreads[at].powi(2) }
+  })
+
+  var lead = 0.0, squares = 0.0
+  for at, gap in gaps {
+    (lead, squares) = (lead + weights[at] * gap, squares + gap * direction[at])
+  }
+
+  distance = 1.5 * max(-lead, 0.0) / squares + 0.001 * @scale / squares.sqrt()
+  @on_scale(into_range(List.filled_by(weights.size, at => weights[at] + distance * direction[at])))
 }
 
 fn run_trials(training: [Query], weight_sets: [Weights]) -> List<Trial> {
@@ -133,19 +230,12 @@ fn values_by_number(query: Query, signal: Int) -> List<F32> {
   pairs.sorted_by(pair => pair.0).map(pair => pair.1)
 }
 
-fn step(
-  edit rng: Rng,
-  weights: [F32],
-  spreads: [F64],
-  scale: F64,
-  start: Int,
-  end: Int,
-) -> Weights {
-  fraction = 2.0 * (1.0 / 128.0).pow(rng.float())
-  length = fraction * score_spread(weights, spreads, scale) / F64(end - start).sqrt()
+fn Search.step(edit self, weights: [F32], start: Int, end: Int) -> Weights {
+  fraction = 2.0 * (1.0 / 128.0).pow(@rng.float())
+  length = fraction * score_spread(weights, @spreads, @scale) / F64(end - start).sqrt()
   var moved = weights.map(weight => F64(weight))
   for signal in start..end {
-    if spreads[signal] > 0.0 { moved[signal] += length * rng.normal() / spreads[signal] }
+    if @spreads[signal] > 0.0 { moved[signal] += length * @rng.normal() / @spreads[signal] }
   }
 
   into_range(moved)
@@ -155,12 +245,12 @@ fn along(from: [F32], toward: [F32], distance: F64) -> Weights {
   into_range(List.filled_by(from.size, at => from[at] + distance * (F64(toward[at]) - from[at])))
 }
 
-fn on_scale(weights: [F32], start: [F32], spreads: [F64], scale: F64) -> Weights {
+fn Search.on_scale(self, weights: [F32]) -> Weights {
   into_range(List.filled_by(weights.size, signal => {
-    if spreads[signal] > 0.0 {
-      F64(weights[signal]) * (scale / score_spread(weights, spreads, scale))
+    if @spreads[signal] > 0.0 {
+      F64(weights[signal]) * (@scale / score_spread(weights, @spreads, @scale))
     } else {
-      F64(start[signal]) * (scale / score_spread(start, spreads, 1.0))
+      F64(@start[signal]) * (@scale / score_spread(@start, @spreads, 1.0))
     }
   }))
 }

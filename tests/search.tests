@@ -35,6 +35,22 @@ test "tuning chooses what the plain search does" (seed: Int, kind: Values, prote
   expect_plain_choice(training, start, Options { rounds: 3, sets_per_round: 20, seed })
 }
 
+test "so it does when the start displaces many results" (seed: Int, kind: Values, can_clash: Bool) {
+  var rng = random.new(seed)
+  signal_count = rng.between(1, 8)
+  var hidden = draw_values(edit rng, :smooth, signal_count)
+  training = List.filled_by(3, at => {
+    size = rng.below(15)
+    var query = draw_query(edit rng, "q{at}", kind, size, signal_count)
+    for _ in 0..3 { protect_one(edit rng, edit query, hidden) }
+    if can_clash { hidden = draw_values(edit rng, kind, signal_count) }
+    query
+  })
+
+  start = draw_values(edit rng, kind, signal_count)
+  expect_plain_choice(training, start, Options { rounds: 3, sets_per_round: 20, seed })
+}
+
 test "so it does on a web search engine's queries" {
   training = web.queries(1, 5, :at(1), each(0.0, 0.2))
   expect_plain_choice(training, web.start(), Options { rounds: 2, sets_per_round: 40 })
