@@ -1,17 +1,5 @@
 # Notes
 
-## Open questions
-- **What if a held-back query has a protected result?** Choosing other weights for its sake would
-  let it influence the choice, and ignoring it would return weights that must be rejected. So the
-  weights are chosen without it, and if they then displace it, tuning fails and names it. No other
-  weights are tried.
-- **Is a required position exact, or a lowest position?** The caller says which, for each result.
-  Either is from 1 to 10, since a lane knows only its top ten.
-- **Is a result's number its place in the list?** It's taken to be a number that the caller gives,
-  unique within its query. The lower number wins a tie, whatever the order of the list.
-- **What is a gain measured in?** The spec names no measure. It's NDCG at ten, with the grade itself
-  as a result's worth.
-
 ## Rules that must always hold
 1. Every top ten is the one that a plain stable sort gives, with ties broken by result number.
 2. However long the search runs, my held-back queries never influence which weights are chosen.
@@ -24,6 +12,13 @@
 7. The same input and seed give me the same weights, on any number of cores.
 
 ## Other rules
+- A held-back query is never moved into training, even if it has a protected result. The weights are
+  chosen without it. If they displace that result, tuning fails and names it.
+- A required position is either exact or a lowest position, as the caller says for each result.
+  Either is from 1 to 10.
+- A result's number is one that the caller gives, unique within its query. The lower number wins a
+  tie, whatever the order of the list.
+- A gain is measured in NDCG at ten, with the grade itself as a result's worth.
 - Where a query's textbook NDCG is exactly unchanged, its two figures are equal. A mean is of the
   queries' figures, which are rounded down to nine places. So if one query's gain exactly cancels
   another's loss, the two means can still differ in their last places.

@@ -40,7 +40,8 @@ demo/main.stet is a longer example: `stet build demo/main.stet -o tmp/demo && tm
 
 - **A score** is the sum of each signal times its weight, added in order as F32s with no fused
   multiply-add. Higher scores come first, and the lower result number wins a tie. Signals can be in
-  any units, and tuned weights can be negative.
+  any units, and tuned weights can be negative. A huge constant signal, such as a timestamp with a
+  weight of 1, can round every score to a tie, and you get no warning.
 - **Quality** is NDCG at ten, from 0 to 1. A result is worth its grade, from 0 to 255. For the
   exponential form of NDCG, pass grades of 0, 1, 3, 7 and 15.
 - **A protected result** has `required: :at(n)` for exactly position n, or `:in_top(n)` for n or
@@ -93,6 +94,7 @@ for each result, which is 165 MB on top of the web set's own 850 MB. On one core
 10 times as fast as scoring and sorting 100 results, and 35 times with 1,000.
 
 A wild value weakens the shortcuts. One of 1e9 nearly doubles the time for the web set.
+Signals below 1e-38 can make tuning about 100 times slower.
 
 None of its shortcuts changes an answer:
 - Sets of weights that displace too many protected results to be among a round's best are dropped

@@ -27,6 +27,8 @@ Both are fixed, and tests/rules.tests draws cases of each kind.
    random grades, it came back positive for 96 seeds of 300.
 
 ### For the owner to decide
+These are all settled now. Items 2, 3 and 5 were mended, and the rest stay as they were.
+
 1. **Should a held-back protected result make tuning fail?** It does, as NOTES.md says, and that's
    common. Pinning one held-back query's leader in the known-answer set gave no weights in 88 cases
    of 100. The alternative is to use such queries for training, and leave them out of the gain.
