@@ -48,13 +48,13 @@ demo/main.stet is a longer example: `stet build demo/main.stet -o tmp/demo && tm
   higher, where n is from 1 to 10. If the search finds no weights that keep them all in place, `tune`
   fails with `:displaced`. Put their queries in `training`, since a held-back query can't steer the
   search, and can only make it fail.
-- **If the starting weights displace a protected training result,** the search runs extra rounds. It
-  first tunes for `rounds` as if nothing were protected. Then it mends those weights, by swapping
-  displaced results with their rivals until all are in place, for at most eight times `rounds`. Last
-  it tunes for `rounds` as usual. If a result is still displaced then, after ten times `rounds` in
-  all, it gives up with `:displaced`. That can happen though good weights exist, mostly with dozens
-  of pins and signals that nearly copy each other, or with pins that only an exact tie can keep.
-  `progress` has an entry for every round, and can fall while results are put in place.
+- **If the starting weights displace a protected training result,** extra rounds follow the usual
+  ones. The search tunes for `rounds` as if nothing were protected. It then mends those weights, by
+  swapping displaced results with their rivals until all are in place, for at most seven times
+  `rounds`. Last, it tunes the best weights so far for `rounds` more. If a result is still displaced
+  after ten times `rounds` in all, it gives up with `:displaced`. Good weights may still exist, mostly
+  with thousands of pins, or dozens and signals that nearly copy each other, or a pin that only an
+  exact tie can keep. `progress` has an entry for every round, and can fall between the stages.
 - **Options** default to `Options { rounds: 20, sets_per_round: 256, seed: 0 }`. A round tries that
   many random sets, and then 16 more in the direction of the best ones. It may miss the best possible
   weights. If `progress` is still rising at its end, add rounds.
@@ -94,7 +94,8 @@ for each result, which is 165 MB on top of the web set's own 850 MB. On one core
 10 times as fast as scoring and sorting 100 results, and 35 times with 1,000.
 
 A wild value weakens the shortcuts. One of 1e9 nearly doubles the time for the web set.
-Signals below 1e-38 can make tuning about 100 times slower.
+Signals below 1e-38 can make tuning about 100 times slower. If the start displaces pins, the web
+set takes about 8 s, or 20 s to give up on 120 of them.
 
 None of its shortcuts changes an answer:
 - Sets of weights that displace too many protected results to be among a round's best are dropped

@@ -12,8 +12,8 @@ import ./sketch { Frame }
 import ./spreads
 import ./trials { Judge, Trial }
 
-// With a climb before and after it, mending makes at most ten times the options' rounds.
-const mending_rounds_per_round = 8
+// With the three climbs, this makes at most ten times the options' rounds.
+const mending_rounds_per_round = 7
 
 pub type SetCount = Size where it >= 1
 
@@ -44,16 +44,18 @@ pub fn choose(training: [JudgedQuery], start: Weights, options: Options) -> Choi
     options,
   }
 
-  // Once protected results are in place, they leave the search little room to move. So if they
-  // aren't yet, it climbs without them first, and then looks nearby for weights that keep them.
-  var base = copy start
+  var best = search.climb(Judge.new(screen), start)
+
+  // That climb may have left results displaced, and any that it put in place left it little room to
+  // move. So the search climbs without them too, and looks near the summit for weights that keep
+  // them.
   if screen.displaced_counts(start, [start])[0] > 0 {
     summit = search.climb(Judge.of_ndcg(screen), start)
     guarded = steering.filter(query => not query.protected.is_empty())
-    base = search.mend(Judge.new(screen), guarded, summit.weights).weights
+    mended = search.mend(Judge.new(screen), guarded, summit.weights)
+    if mended.outcome.beats(best.outcome) { best = mended }
+    best = search.climb(Judge.new(screen), best.weights)
   }
-
-  best = search.climb(Judge.new(screen), base)
 
   // What's proved about the chosen weights rests on this, and on nothing else in the search.
   if best.weights.size != start.size or not best.weights.all(input.is_in_range) {

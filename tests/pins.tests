@@ -57,6 +57,14 @@ test "a held-back pin that the start breaks earns no extra rounds" {
   expect tune([tea], [recall], [1.0]).progress.size == 20
 }
 
+test "pins that need a weight to stay exactly 0 are kept" (seed: Int) {
+  // Only a tie has the first three in order, though the grades want a positive first weight.
+  var query = query_of("tea", [([0.0, 0.0], 0), ([1.0, 0.0], 3), ([-1.0, 0.0], 0), ([0.0, 1.0], 0)])
+  for edit candidate in query.candidates { candidate.required = :at(candidate.number % 4 + 1) }
+  report = tune([query], [], [0.0, 0.0], Options { rounds: 2, seed })
+  expect report.training.queries[0].top_ten_after == [4, 1, 2, 3]
+}
+
 test "two results can't both be first" {
   var query = query_of("a", [([1.0], 0), ([1.0], 1)])
   for edit candidate in query.candidates { candidate.required = :at(1) }

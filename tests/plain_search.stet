@@ -32,7 +32,7 @@ pub fn choose(training: [Query], start: Weights, options: Options) -> Choice {
   }
 
   var search = Search { start, spreads, scale, options, rng: random.new(options.seed) }
-  var base = copy start
+  var weights = search.climb(training, start)
   if training.any(query => not plain.displaced(query, start).is_empty()) {
     unprotected = training.map(query => Query {
       ..query,
@@ -40,10 +40,10 @@ pub fn choose(training: [Query], start: Weights, options: Options) -> Choice {
     })
 
     summit = search.climb(unprotected, start)
-    base = search.mend(training, summit)
+    mended = search.mend(training, summit)
+    weights = search.climb(training, run_trials(training, [weights, mended])[0].weights)
   }
 
-  weights = search.climb(training, base)
   Choice { weights, progress: search.progress }
 }
 
@@ -90,7 +90,7 @@ fn Search.mend(edit self, training: [Query], base: Weights) -> Weights {
   var best = run_trials(training, [base])[0], round = 0
   var weight_sets = List.filled(16, @on_scale(base))
   for edit weights in weight_sets[..15] { weights = @step(weights, 0, base.size) }
-  while best.displaced_count > 0 and round < 8 * @options.rounds {
+  while best.displaced_count > 0 and round < 7 * @options.rounds {
     for edit weights in weight_sets {
       for _ in 0..@options.sets_per_round.ceil_div(max(guarded.size, 16)) {
         for query in guarded {
