@@ -12,10 +12,10 @@ pub type Gaps { counts: [Int; largest_size + 1] }
 
 pub fn Gaps.new() -> Gaps { Gaps { counts: [0; largest_size + 1] } }
 
-pub inline fn Gaps.add(edit self, value: F32, other: F32) {
-  // This rounds the gap up to a power of two, and takes its exponent.
-  @counts[((value - other).abs().bits() + 0x7f_ffff) >> 23] += 1
-}
+// This rounds the gap up to a power of two, and takes its exponent.
+pub inline fn size_of(gap: F32) -> u32 { (gap.abs().bits() + 0x7f_ffff) >> 23 }
+
+pub inline fn Gaps.add(edit self, size: u32) { @counts[size] += 1 }
 
 // The gaps' root mean square, with the largest tenth cut down to the size of the next. It's
 // infinite if too few values differ to tell what's wild.

@@ -2,7 +2,7 @@
 fn usual_of(runs: [(Int, F32)]) -> F64 {
   var gaps = Gaps.new()
   for (count, width) in runs {
-    for _ in 0..count { gaps.add(-width / 2.0, width / 2.0) }
+    for _ in 0..count { gaps.add(size_of(width)) }
   }
 
   gaps.usual()

@@ -47,7 +47,7 @@ simd fn measure(queries: [JudgedQuery], start: Size, end: Size) -> Part {
   simd512.enable()
   var squares = List.filled(end - start, 0.0), means = List.filled(end - start, 0.0)
   var peaks = List.filled(end - start, F32(0)), rows = List<[F32]>(), next_rows = List<[F32]>()
-  var pair_gaps = List.filled(end - start, Gaps.new())
+  var pair_gaps = List.filled(end - start, Gaps.new()), sizes = List.filled(end - start, u32(0))
   if start >= end or queries.is_empty() { return Part { squares, pair_gaps, peaks } }
   for turn in -1..queries.size {
     next_rows.clear()
@@ -71,7 +71,7 @@ simd fn measure(queries: [JudgedQuery], start: Size, end: Size) -> Part {
       // The results pair off from the two ends, since neighbors are alike in a list that's sorted.
       // Doing that in every other pass leaves time for the fetches.
       if index % 2 == 1 {
-        add_gaps(edit pair_gaps, rows[index / 2], rows[rows.size - 1 - index / 2])
+        add_gaps(edit pair_gaps, edit sizes, rows[index / 2], rows[rows.size - 1 - index / 2])
       }
     }
 
@@ -92,10 +92,15 @@ inline fn add_values(edit sums: [F64], edit peaks: [F32], row: [F32]) {
   }
 }
 
-inline fn add_gaps(edit pair_gaps: [Gaps], row: [F32], other_row: [F32]) {
-  require pair_gaps.size == row.size, other_row.size == row.size
+// Vectors can work out the `sizes`, but not count them, so each has a loop of its own.
+inline fn add_gaps(edit pair_gaps: [Gaps], edit sizes: [u32], row: [F32], other_row: [F32]) {
+  require pair_gaps.size == row.size, sizes.size == row.size, other_row.size == row.size
 
-  for signal in 0..row.size { pair_gaps[signal].add(row[signal], other_row[signal]) }
+  for signal in 0..row.size {
+    sizes[signal] = gaps.size_of(row[signal] - other_row[signal])
+  }
+
+  for signal in 0..row.size { pair_gaps[signal].add(sizes[signal]) }
 }
 
 inline fn add_squares(edit squares: [F64], row: [F32], means: [F64]) {
