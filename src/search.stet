@@ -53,8 +53,8 @@ pub fn choose(training: [JudgedQuery], start: Weights, options: Options) -> Choi
     summit = search.climb(Judge.of_ndcg(screen), start)
     guarded = steering.filter(query => not query.protected.is_empty())
     mended = search.mend(Judge.new(screen), guarded, summit.weights)
-    if mended.outcome.beats(best.outcome) { best = mended }
-    best = search.climb(Judge.new(screen), best.weights)
+    leader = if mended.outcome.beats(best.outcome) { mended } else { best }
+    best = search.climb(Judge.new(screen), leader.weights)
   }
 
   // What's proved about the chosen weights rests on this, and on nothing else in the search.
