@@ -5,11 +5,12 @@
 2. However long the search runs, my held-back queries never influence which weights are chosen.
 3. However long it runs, I'm never given weights that push a protected result out of its required
    position.
-4. If my starting weights keep every protected result in place, the tuned weights are no worse on
-   the training queries.
+4. If my start, once moved inside the limits, keeps every protected result in place, the tuned
+   weights are no worse than it on the training queries.
 5. The report lists every held-back query that got worse, and no other.
 6. A query that's exactly as good as before is never listed as worse.
 7. The same input and seed give me the same weights, on any number of cores.
+8. I'm never given weights that break one of my limits, by however little.
 
 ## Other rules
 - A held-back query is never moved into training, even if it has a protected result. The weights are
@@ -28,10 +29,18 @@
 - A few wild values don't stall the search, and a signal that's nearly always the same is tuned in
   any units. README.md has the rule that tells them apart, and its limit.
 - The held-back list may be empty. Its means and its gain are then 0.
-- The starting weights are returned unchanged unless others do strictly better on training queries.
-- If the starting weights displace a protected training result, the search looks for weights that
-  don't, and takes them even if their NDCG is lower. Only then does it run more than `rounds` rounds,
-  and never more than ten times as many in all. `progress` has an entry for each.
-- A signal keeps its weight if it never varies within a training query that has several grades or a
-  protected result. But if some signal is so small that it could need a weight above 1e15, all the
-  weights shrink by one factor before the search begins.
+- A start outside the limits is moved inside, and one that's inside isn't moved. Both comparisons
+  measure from the start as it was given, so the training gain can be negative.
+- The moved start is returned unchanged unless other weights do strictly better on training queries.
+- If the moved start displaces a protected training result, the search looks within the limits for
+  weights that don't, and takes them even if their NDCG is lower. Only then does it run more than
+  `rounds` rounds, and never more than ten times as many in all. `progress` has an entry for each.
+- A signal that's in no order keeps its weight from the moved start if it never varies within a
+  training query that has several grades or a protected result. But if some signal is so small that
+  it could need a weight above 1e15, all the weights shrink by one factor before the search begins,
+  as far as the limits allow.
+- Limits are only refused for a signal that doesn't exist, a second range for a signal, an end that
+  isn't a number from -1e15 to 1e15, or if no weights can meet them. So a range with no ends, a
+  repeated order and an order of a signal with itself are all accepted.
+- The report lists the limits that are met exactly as they were given. It leaves out a range whose
+  two ends are equal, but not one that only a chain of orders holds to one value.
