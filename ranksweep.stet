@@ -14,6 +14,8 @@ import ./src/rules
 import ./src/search
 import ./src/sifting
 
+pub type LimitFlaw = input.LimitFlaw
+
 pub type Candidate = input.Candidate
 pub type Comparison = comparison.Comparison
 pub type Flaw = input.Flaw

@@ -31,6 +31,15 @@ pub data Query { name: Text, candidates: List<Candidate> }
 // One weight for each signal.
 pub type Weights = List<F32>
 
+// What the tuned weights may be. A signal is given by its index, from 0.
+pub data Limits { ranges: List<Range> = [], orders: List<Order> = [] }
+
+// The ends are included, so equal ends freeze the weight.
+pub data Range { signal: Int, lowest: F32? = none, highest: F32? = none }
+
+// The weight of the signal `higher` is at least that of `lower`.
+pub data Order { higher: Int, lower: Int }
+
 // Keeps scores finite, since a NaN has no place in a sort. A product is then at most 1e30, and a
 // sum of such F32s stops growing near 2e37, however many there are.
 pub const max_magnitude: F32 = 1.0e15
@@ -41,8 +50,9 @@ pub type Problem =
   | no_weights
   | no_training_queries
   | repeated_query(Text)
-  | bad_query(Text, Flaw)  // Holds the query's name.
-  | displaced(Text, Int)   // Holds the query's name, and the protected result's number.
+  | bad_query(Text, Flaw)      // Holds the query's name.
+  | displaced(Text, Int)       // Holds the query's name, and the protected result's number.
+  | bad_limit(Int, LimitFlaw)  // Holds the index of a signal that's involved.
 
 // What's wrong with a query. Each Int is a result's number.
 pub type Flaw =
@@ -50,6 +60,8 @@ pub type Flaw =
   | wrong_signal_count(Int)
   | signal_out_of_range(Int)
   | too_many_results  // A lane holds a result's index in a u32.
+
+pub type LimitFlaw = no_such_signal | repeated_range | end_out_of_range | impossible
 
 pub Problem is Shown {
   fn text(self) -> Text {
@@ -62,6 +74,7 @@ pub Problem is Shown {
       :bad_query(name, flaw) => "query \"{name}\": {describe(flaw)}"
       :displaced(name, number) =>
         "query \"{name}\": the best weights found put protected result {number} out of position"
+      :bad_limit(signal, flaw) => "limits on signal {signal}: {describe_limit(flaw)}"
     }
   }
 }
@@ -73,6 +86,13 @@ fn describe(flaw: Flaw) -> Text {
     :wrong_signal_count(number) => "result {number} doesn't have one signal for each weight"
     :signal_out_of_range(number) => "a signal of result {number} isn't a number from -1e15 to 1e15"
   }
+}
+
+table describe_limit(flaw: LimitFlaw) -> Str {
+  :no_such_signal   => "there's no such signal"
+  :repeated_range   => "it has two ranges"
+  :end_out_of_range => "an end of its range isn't a number from -1e15 to 1e15"
+  :impossible       => "its own range or an order needs its weight to be above its highest"
 }
 
 // This is false of a NaN.

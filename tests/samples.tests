@@ -2,6 +2,7 @@
 
 import random { Rng }
 import ranksweep { Candidate, Grade, Ndcg, Placement, Query, Weights }
+import /src/input { Limits, Order, Range }
 import ./plain
 
 // The kinds of number that ranking could get wrong.
@@ -96,6 +97,29 @@ pub fn protect_one(edit rng: Rng, edit query: Query, weights: [F32]) {
   for edit candidate in query.candidates {
     if candidate.number == top[position - 1] { candidate.required = required }
   }
+}
+
+// Limits that the weights meet, many of them exactly. The orders can repeat, or form cycles.
+pub fn draw_limits(edit rng: Rng, weights: [F32]) -> Limits {
+  var limits = Limits {}
+  for signal, weight in weights {
+    if rng.chance(0.4) { continue }
+    ends = [weight, weight, 0.0, weights[rng.below(weights.size)], min(2.0 * weight.abs(), 1.0e15)]
+    (lowest, highest) = (ends[rng.below(ends.size)], ends[rng.below(ends.size)])
+    limits.ranges.push(Range {
+      signal,
+      lowest: if lowest <= weight and rng.chance(0.7) { lowest } else { none },
+      highest: if highest >= weight and rng.chance(0.7) { highest } else { none },
+    })
+  }
+
+  rng.shuffle(edit limits.ranges)
+  for _ in 0..rng.below(3) * weights.size {
+    (higher, lower) = (rng.below(weights.size), rng.below(weights.size))
+    if weights[higher] >= weights[lower] { limits.orders.push(Order { higher, lower }) }
+  }
+
+  limits
 }
 
 // The package rounds each discount, and promises an NDCG within a millionth of the textbook's.
