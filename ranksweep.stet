@@ -7,6 +7,7 @@ pub module
 import ./src/comparison
 import ./src/input
 import ./src/lanes
+import ./src/limits as limiting
 import ./src/judged { JudgedQuery }
 import ./src/protection
 import ./src/quality
@@ -20,21 +21,27 @@ pub type Candidate = input.Candidate
 pub type Comparison = comparison.Comparison
 pub type Flaw = input.Flaw
 pub type Grade = input.Grade
+pub type Limits = input.Limits
 pub type Ndcg = quality.Ndcg
 pub type Options = search.Options
+pub type Order = input.Order
 pub type Placement = input.Placement
 pub type Position = input.Position
 pub type Problem = input.Problem
 pub type Query = input.Query
 pub type QueryChange = comparison.QueryChange
+pub type Range = input.Range
 pub type SetCount = search.SetCount
 pub type Weights = input.Weights
 
 pub data Report {
   weights: Weights,
 
-  // These compare the starting weights with the tuned ones. Only `held_back` is a fair estimate of
-  // what new queries will gain.
+  // Where the search began: the starting weights, moved inside the limits.
+  moved_start: Weights,
+
+  // These compare the starting weights, as they were given, with the tuned ones. Only `held_back`
+  // is a fair estimate of what new queries will gain.
   held_back: Comparison,
   training: Comparison,
 
@@ -42,13 +49,15 @@ pub data Report {
   progress: List<Ndcg>,
 }
 
-// Improves the `start` weights on the training queries, and then measures them on the held-back
-// ones. It fails with `:displaced` rather than return weights that move a protected result.
+// Improves the `start` weights on the training queries, within the limits, and then measures them
+// on the held-back ones. It fails with `:displaced` rather than return weights that move a
+// protected result.
 pub fn tune(
   training: [Query],
   held_back: [Query],
   start: Weights,
   options: Options = Options {},
+  limits: Limits = Limits {},
 ) -> Report fails Problem {
   // No protected result is out of its position, in any of the caller's queries.
   claim if succeeds { rules.keeps_protected(result.weights, training) }
@@ -99,12 +108,14 @@ pub fn tune(
   if start.is_empty() { fail :no_weights }
   if training.is_empty() { fail :no_training_queries }
   input.check_weights(start)
+  region = limiting.check(limits, start.size)
   input.check_names(training, held_back)
   checked_training = judged.check_all(training, start.size)
   checked_held_back = judged.check_all(held_back, start.size)
 
-  choice = search.choose(checked_training, start, options)
-  weights = choice.best.weights
+  moved_start = region.move_inside(start)
+  choice = search.choose(checked_training, moved_start, region, options)
+  weights = choice.weights
   protection.check(checked_training, weights)
 
   // Trying other weights after this fails would let held-back queries into the choice.
@@ -112,9 +123,16 @@ pub fn tune(
 
   on_held_back = comparison.changes_in(checked_held_back, start, weights, :every_result)
   on_training = comparison.changes_in(checked_training, start, weights, :sifted)
-  check_gain(checked_training, start, weights, on_training)
+  if moved_start == start {
+    check_gain(checked_training, start, weights, on_training)
+  } else {
+    from_moved = comparison.changes_in(checked_training, moved_start, weights, :sifted)
+    check_gain(checked_training, moved_start, weights, from_moved)
+  }
+
   Report {
     weights,
+    moved_start,
     held_back: comparison.summarize(on_held_back),
     training: comparison.summarize(on_training),
     progress: choice.progress,

@@ -44,6 +44,12 @@ fn check_signal(signal: Int, signal_count: Size) {
   if not (0 <= signal < signal_count) { fail Problem.bad_limit(signal, :no_such_signal) }
 }
 
+pub fn Region.allows_everything(self) -> Bool {
+  @orders.is_empty()
+    and @lows.all(low => low == -max_magnitude)
+    and @highs.all(high => high == max_magnitude)
+}
+
 // Each weight goes to the nearest value that it can have. Any that's then below one that it has to
 // be at least rises to match.
 pub fn Region.move_inside(self, weights: [F32]) -> Weights {

@@ -19,7 +19,7 @@ pub fn mend(
 ) {
   for _ in 0..pass_count {
     for query in queries {
-      tops = lanes.rank(query, Batch.new(weight_sets))
+      tops = lanes.rank(query, proposer.fence.with_fitted(weight_sets, Batch.new))
       for lane, edit weights in weight_sets {
         top = List.filled_by(tops.size, place => tops.index_at(lane, place))
         Swap { rising, falling } = next_swap(query, top) else continue

@@ -2,6 +2,7 @@
 // is measured by how much it moves the scores.
 
 import random { Rng }
+import ./fence { Fence }
 import ./input { Weights, max_magnitude }
 import ./lanes { lane_count }
 
@@ -17,10 +18,16 @@ const clearance = 0.001
 
 // The search keeps to one `scale`, which is how far apart its weights put a query's scores. `start`
 // has the starting weights on that scale.
-pub type Proposer { rng: Rng, spreads: List<F64>, scale: F64, start: Weights }
+pub type Proposer {
+  rng: Rng,
+  spreads: List<F64>,
+  scale: F64,
+  start: Weights,
+  pub readonly fence: Fence,
+}
 
 // `spreads` has how much each signal varies within queries, apart from any wild values.
-pub fn Proposer.new(spreads: [F64], start: [F32], seed: Int) -> Proposer {
+pub fn Proposer.new(spreads: [F64], start: [F32], take fence: Fence, seed: Int) -> Proposer {
   // If the starting weights tie everything, any scale will do.
   start_scale = score_spread(start, spreads) else 1.0
 
@@ -29,7 +36,7 @@ pub fn Proposer.new(spreads: [F64], start: [F32], seed: Int) -> Proposer {
   smallest = spreads.filter(spread => spread > 0.0).min() else F64.infinity()
   scale = min(start_scale, F64(max_magnitude) * smallest)
   shrunk = start.map(weight => F32(weight * (scale / start_scale)))
-  Proposer { rng: random.new(seed), spreads, scale, start: shrunk }
+  Proposer { rng: random.new(seed), spreads, scale, start: shrunk, fence }
 }
 
 // Steps in a random direction.
@@ -90,8 +97,10 @@ pub fn along_line(from: [F32], toward: [F32]) -> List<Weights> {
   })
 }
 
-// Puts the weights on the search's scale. A signal that never varies gets its starting weight.
-pub fn Proposer.rescaled(self, weights: [F32]) -> Weights {
+// Fits a proposal, and puts it on the search's scale. A signal that never varies gets its starting
+// weight.
+pub fn Proposer.rescaled(self, proposal: [F32]) -> Weights {
+  weights = @fence.fit(proposal)
   factor = @scale / (score_spread(weights, @spreads) else @scale)
   List.filled_by(weights.size, signal => {
     if @spreads[signal] > 0.0 { into_range(weights[signal] * factor) } else { @start[signal] }

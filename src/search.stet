@@ -1,8 +1,10 @@
 // Improves weights over several rounds. Nothing here is given a held-back query.
 
+import ./fence { Fence }
 import ./input { Weights }
 import ./judged { JudgedQuery }
 import ./lanes { lane_count }
+import ./limits { Region }
 import ./mending
 import ./proposals { Proposer }
 import ./quality { Ndcg }
@@ -27,10 +29,11 @@ pub data Options {
 }
 
 // `progress` has the best trial's mean NDCG after each round.
-pub data Choice { best: Trial, progress: List<Ndcg> }
+pub data Choice { weights: Weights, progress: List<Ndcg> }
 
-pub fn choose(training: [JudgedQuery], start: Weights, options: Options) -> Choice {
-  claim result.best.weights.size == start.size and rules.are_in_range(result.best.weights)
+// `start` has to be inside the region.
+pub fn choose(training: [JudgedQuery], start: Weights, region: Region, options: Options) -> Choice {
+  claim result.weights.size == start.size and rules.are_in_range(result.weights)
 
   // The other queries say nothing about the weights, so their signals mustn't size the steps. Each
   // has an NDCG of 1 if its results are relevant, and otherwise 0.
@@ -39,31 +42,33 @@ pub fn choose(training: [JudgedQuery], start: Weights, options: Options) -> Choi
 
   survey = spreads.survey(steering, start.size)
   screen = Screen.new(steering, Frame.new(survey, start))
+  fence = Fence.new(region)
   var search = Search {
-    proposer: Proposer.new(survey.tame_spreads(), start, options.seed),
+    proposer: Proposer.new(survey.tame_spreads(), start, fence, options.seed),
     options,
   }
 
-  var best = search.climb(Judge.new(screen), start)
+  var best = search.climb(Judge.new(screen, fence), start)
 
   // That climb may have left results displaced, and any that it put in place left it little room to
   // move. So the search climbs without them too, and looks near the summit for weights that keep
   // them.
   if screen.displaced_counts(start, [start])[0] > 0 {
-    summit = search.climb(Judge.of_ndcg(screen), start)
+    summit = search.climb(Judge.of_ndcg(screen, fence), start)
     guarded = steering.filter(query => not query.protected.is_empty())
-    mended = search.mend(Judge.new(screen), guarded, summit.weights)
+    mended = search.mend(Judge.new(screen, fence), guarded, summit.weights)
     leader = if mended.outcome.beats(best.outcome) { mended } else { best }
-    best = search.climb(Judge.new(screen), leader.weights)
+    best = search.climb(Judge.new(screen, fence), leader.weights)
   }
 
   // What's proved about the chosen weights rests on this, and on nothing else in the search.
-  if best.weights.size != start.size or not best.weights.all(input.is_in_range) {
+  weights = fence.fit(best.weights)
+  if weights.size != start.size or not weights.all(input.is_in_range) {
     panic("every proposal has one weight in range for each signal")
   }
 
   Choice {
-    best,
+    weights,
     progress: search.totals.map(total => quality.mean(total + fixed_total, training.size)),
   }
 }

@@ -1,5 +1,6 @@
 // Finds the best few of many sets of weights.
 
+import ./fence { Fence }
 import ./input { Weights }
 import ./quality { Ndcg }
 import ./screening { Screen }
@@ -13,21 +14,25 @@ pub fn Outcome.beats(self, other: Outcome) -> Bool {
     or (@displaced_count == other.displaced_count and @total > other.total)
 }
 
+// `weights` is a proposal, and the outcome is that of the weights that it's fitted to.
 pub data Trial { weights: Weights, outcome: Outcome }
 
 // Remembers what it has measured, so that the sets for two decisions can share one pass over the
 // queries. Each call is fastest if most of its sets are near its `center`.
 pub type Judge {
   screen: read Screen,
+  fence: read Fence,
   heeds_protected: Bool = true,
   displaced_counts: Memo<Int> = Memo {},
   totals: Memo<Ndcg> = Memo {},
 }
 
-pub fn Judge.new(screen: Screen) -> Judge { Judge { screen } }
+pub fn Judge.new(screen: Screen, fence: Fence) -> Judge { Judge { screen, fence } }
 
 // This judge goes by NDCG alone, as if no result were protected.
-pub fn Judge.of_ndcg(screen: Screen) -> Judge { Judge { screen, heeds_protected: false } }
+pub fn Judge.of_ndcg(screen: Screen, fence: Fence) -> Judge {
+  Judge { screen, fence, heeds_protected: false }
+}
 
 // Returns the sets that could be among the `count` best, in their order. A set that displaces more
 // results than `count` others do can't be, whatever its NDCG. Few queries have a protected result,
@@ -69,12 +74,18 @@ pub fn Judge.forget(edit self) { (@displaced_counts, @totals) = (Memo {}, Memo {
 fn Judge.count_displaced(edit self, center: [F32], weight_sets: [Weights]) -> List<Int> {
   if not @heeds_protected { return List.filled(weight_sets.size, 0) }
   screen = @screen
-  @displaced_counts.look_up(weight_sets, new_sets => screen.displaced_counts(center, new_sets))
+  fence = @fence
+  @displaced_counts.look_up(weight_sets, new_sets => {
+    fence.with_fitted(new_sets, fitted => screen.displaced_counts(fence.fit(center), fitted))
+  })
 }
 
 fn Judge.add_up(edit self, center: [F32], weight_sets: [Weights]) -> List<Ndcg> {
   screen = @screen
-  @totals.look_up(weight_sets, new_sets => screen.totals(center, new_sets))
+  fence = @fence
+  @totals.look_up(weight_sets, new_sets => {
+    fence.with_fitted(new_sets, fitted => screen.totals(fence.fit(center), fitted))
+  })
 }
 
 // A value for each set of weights, by the weights' bits.

@@ -1,4 +1,5 @@
 import /src/judged
+import /src/limits
 import /src/sketch { Frame }
 import /src/spreads
 import /tests/samples { query_of }
@@ -22,7 +23,8 @@ test "sets that displace a result fill up the best, fewest displaced and then hi
   count = each(1..=5)
   frame = Frame.new(spreads.survey(checked, 3), ranked[0])
   screen = Screen.new(checked, frame)
-  var judge = Judge.new(screen)
+  fence = Fence.new(limits.check(input.Limits {}, 3))
+  var judge = Judge.new(screen, fence)
 
   // It makes no difference which sets were measured before.
   judge.prepare(ranked[4], ranked[each(0..=5)..])

@@ -1,6 +1,6 @@
 // A slow and obvious model of the limits on weights. It shares only types with the package.
 
-import /src/input { Limits, Weights }
+import ranksweep { Limits, Weights }
 
 pub fn are_met(limits: Limits, weights: [F32]) -> Bool {
   limits.orders.all(order => weights[order.higher] >= weights[order.lower])

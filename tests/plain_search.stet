@@ -2,8 +2,9 @@
 // package has to choose these very weights. It shares only types with the package.
 
 import random { Rng }
-import ranksweep { Candidate, Ndcg, Options, Query, Weights }
+import ranksweep { Candidate, Limits, Ndcg, Options, Query, Weights }
 import ./plain
+import ./plain_limits
 
 const limit = F64(F32(1.0e15))
 
@@ -16,7 +17,13 @@ fn Trial.beats(self, other: Trial) -> Bool {
   (@displaced_count, -@total) < (other.displaced_count, -other.total)
 }
 
-pub fn choose(training: [Query], start: Weights, options: Options) -> Choice {
+pub fn choose(
+  training: [Query],
+  given: Weights,
+  options: Options,
+  limits: Limits = Limits {},
+) -> Choice {
+  start = plain_limits.moved_inside(limits, given)
   steering = training.filter(query => {
     Set.of(query.candidates.map(each => each.grade)).size > 1
       or query.candidates.any(each => each.required is not none)
@@ -31,7 +38,7 @@ pub fn choose(training: [Query], start: Weights, options: Options) -> Choice {
     if spread > 0.0 { scale = min(scale, limit * spread) }
   }
 
-  var search = Search { start, spreads, scale, options, rng: random.new(options.seed) }
+  var search = Search { start, spreads, scale, options, limits, rng: random.new(options.seed) }
   var weights = search.climb(training, start)
   if training.any(query => not plain.displaced(query, start).is_empty()) {
     unprotected = training.map(query => Query {
@@ -41,10 +48,10 @@ pub fn choose(training: [Query], start: Weights, options: Options) -> Choice {
 
     summit = search.climb(unprotected, start)
     mended = search.mend(training, summit)
-    weights = search.climb(training, run_trials(training, [weights, mended])[0].weights)
+    weights = search.climb(training, search.run_trials(training, [weights, mended])[0].weights)
   }
 
-  Choice { weights, progress: search.progress }
+  Choice { weights: search.fit(weights), progress: search.progress }
 }
 
 type Search {
@@ -52,12 +59,13 @@ type Search {
   spreads: List<F64>,
   scale: F64,
   options: Options,
+  limits: Limits,
   rng: Rng,
   progress: List<Ndcg> = [],
 }
 
 fn Search.climb(edit self, training: [Query], base: Weights) -> Weights {
-  var best = run_trials(training, [base])[0], center = @on_scale(base)
+  var best = @run_trials(training, [base])[0], center = @on_scale(base)
   for _ in 0..@options.rounds {
     scaled_best = @on_scale(best.weights)
     weight_sets = List.filled_by(@options.sets_per_round, at => {
@@ -69,13 +77,14 @@ fn Search.climb(edit self, training: [Query], base: Weights) -> Weights {
       }
     })
 
-    scattered = run_trials(training, weight_sets)
+    scattered = @run_trials(training, weight_sets)
     elite = scattered.first_items(scattered.size.ceil_div(8))
     toward = List.filled_by(base.size, signal => {
       F32(elite.sum(trial => F64(trial.weights[signal])) / F64(elite.size))
     })
 
-    ahead = run_trials(training, List.filled_by(16, at => along(center, toward, F64(at + 1) / 2.0)))
+    ahead =
+      @run_trials(training, List.filled_by(16, at => along(center, toward, F64(at + 1) / 2.0)))
     center = @on_scale(ahead[0].weights)
     if scattered[0].beats(best) { best = scattered[0] }
     if ahead[0].beats(best) { best = ahead[0] }
@@ -87,20 +96,20 @@ fn Search.climb(edit self, training: [Query], base: Weights) -> Weights {
 
 fn Search.mend(edit self, training: [Query], base: Weights) -> Weights {
   guarded = training.filter(query => query.candidates.any(each => each.required is not none))
-  var best = run_trials(training, [base])[0], round = 0
+  var best = @run_trials(training, [base])[0], round = 0
   var weight_sets = List.filled(16, @on_scale(base))
   for edit weights in weight_sets[..15] { weights = @step(weights, 0, base.size) }
   while best.displaced_count > 0 and round < 7 * @options.rounds {
     for edit weights in weight_sets {
       for _ in 0..@options.sets_per_round.ceil_div(max(guarded.size, 16)) {
         for query in guarded {
-          (rising, falling) = next_swap(query, weights) else continue
+          (rising, falling) = next_swap(query, @fit(weights)) else continue
           weights = @swap(weights, rising.signals, falling.signals)
         }
       }
     }
 
-    leader = run_trials(training, weight_sets)[0]
+    leader = @run_trials(training, weight_sets)[0]
     if leader.beats(best) { best = leader }
     @progress.push(Ndcg.units(best.total / training.size))
     weight_sets[round % 16] = @step(@on_scale(best.weights), 0, base.size)
@@ -157,11 +166,17 @@ fn Search.swap(self, weights: [F32], rising: [F32], falling: [F32]) -> Weights {
   @on_scale(into_range(List.filled_by(weights.size, at => weights[at] + distance * direction[at])))
 }
 
-fn run_trials(training: [Query], weight_sets: [Weights]) -> List<Trial> {
-  var trials = weight_sets.map(weights => Trial {
-    weights,
-    displaced_count: training.sum(query => plain.displaced(query, weights).size),
-    total: training.sum(query => billionths(query, weights)),
+// The weights within the limits that a proposal stands for.
+fn Search.fit(self, proposal: [F32]) -> Weights { plain_limits.moved_inside(@limits, proposal) }
+
+fn Search.run_trials(self, training: [Query], weight_sets: [Weights]) -> List<Trial> {
+  var trials = weight_sets.map(weights => {
+    fitted = @fit(weights)
+    Trial {
+      weights,
+      displaced_count: training.sum(query => plain.displaced(query, fitted).size),
+      total: training.sum(query => billionths(query, fitted)),
+    }
   })
 
   trials.sort_with((a, b) => a.beats(b))
@@ -245,7 +260,8 @@ fn along(from: [F32], toward: [F32], distance: F64) -> Weights {
   into_range(List.filled_by(from.size, at => from[at] + distance * (F64(toward[at]) - from[at])))
 }
 
-fn Search.on_scale(self, weights: [F32]) -> Weights {
+fn Search.on_scale(self, proposal: [F32]) -> Weights {
+  weights = @fit(proposal)
   into_range(List.filled_by(weights.size, signal => {
     if @spreads[signal] > 0.0 {
       F64(weights[signal]) * (@scale / score_spread(weights, @spreads, @scale))

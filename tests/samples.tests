@@ -1,8 +1,7 @@
 // Builds queries and weights for the tests.
 
 import random { Rng }
-import ranksweep { Candidate, Grade, Ndcg, Placement, Query, Weights }
-import /src/input { Limits, Order, Range }
+import ranksweep { Candidate, Grade, Limits, Ndcg, Order, Placement, Query, Range, Weights }
 import ./plain
 
 // The kinds of number that ranking could get wrong.
@@ -54,6 +53,12 @@ pub fn draw_query(edit rng: Rng, name: Str, kind: Values, size: Size, signal_cou
 
   rng.shuffle(edit candidates)
   Query { name, candidates }
+}
+
+pub fn hold_constant(edit queries: [Query], signal: Int, value: F32) {
+  for edit query in queries {
+    for edit candidate in query.candidates { candidate.signals[signal] = value }
+  }
 }
 
 // Numbers the results from 1.

@@ -1,18 +1,23 @@
 // Tests that no shortcut changes which weights are chosen.
 
 import random
-import ranksweep { Options, Query, Weights, tune }
+import ranksweep { Limits, Options, Query, Weights, tune }
 import /src/bench/web
 import ./plain
 import ./plain_search
-import ./samples { Values, draw_query, draw_values, protect_one }
+import ./samples { Values, draw_limits, draw_query, draw_values, hold_constant, protect_one }
 
-fn expect_plain_choice(training: [Query], start: Weights, options: Options) {
-  expected = plain_search.choose(training, start, options)
+fn expect_plain_choice(
+  training: [Query],
+  start: Weights,
+  options: Options,
+  limits: Limits = Limits {},
+) {
+  expected = plain_search.choose(training, start, options, limits)
   if training.any(query => not plain.displaced(query, expected.weights).is_empty()) {
-    expect tune(training, [], start, options) fails :displaced(_, _)
+    expect tune(training, [], start, options, limits) fails :displaced(_, _)
   } else {
-    report = tune(training, [], start, options)
+    report = tune(training, [], start, options, limits)
     expect report.weights == expected.weights and report.progress == expected.progress
   }
 }
@@ -49,6 +54,25 @@ test "so it does when the start displaces many results" (seed: Int, kind: Values
 
   start = draw_values(edit rng, kind, signal_count)
   expect_plain_choice(training, start, Options { rounds: 3, sets_per_round: 20, seed })
+}
+
+test "so it does within limits" (seed: Int, kind: Values, weight_kind: Values) {
+  var rng = random.new(seed)
+  signal_count = rng.between(1, 5)
+  (start, hidden) =
+    (draw_values(edit rng, kind, signal_count), draw_values(edit rng, weight_kind, signal_count))
+  var training = List.filled_by(2, at => {
+    size = rng.below(20)
+    draw_query(edit rng, "q{at}", kind, size, signal_count)
+  })
+
+  for signal in 0..signal_count {
+    if rng.chance(0.3) { hold_constant(edit training, signal, F32(rng.below(2))) }
+  }
+
+  for _ in 0..rng.below(3) { protect_one(edit rng, edit training[0], hidden) }
+  limits = draw_limits(edit rng, hidden)
+  expect_plain_choice(training, start, Options { rounds: 2, sets_per_round: 12, seed }, limits)
 }
 
 test "so it does on a web search engine's queries" {
