@@ -19,9 +19,12 @@ pub type LimitFlaw = input.LimitFlaw
 
 pub type Candidate = input.Candidate
 pub type Comparison = comparison.Comparison
+pub type End = limiting.End
+pub type EndMet = limiting.EndMet
 pub type Flaw = input.Flaw
 pub type Grade = input.Grade
 pub type Limits = input.Limits
+pub type LimitsMet = limiting.LimitsMet
 pub type Ndcg = quality.Ndcg
 pub type Options = search.Options
 pub type Order = input.Order
@@ -39,6 +42,9 @@ pub data Report {
 
   // Where the search began: the starting weights, moved inside the limits.
   moved_start: Weights,
+
+  // The limits that the tuned weights meet exactly, which are the ones to loosen.
+  limits_met: LimitsMet,
 
   // These compare the starting weights, as they were given, with the tuned ones. Only `held_back`
   // is a fair estimate of what new queries will gain.
@@ -133,6 +139,7 @@ pub fn tune(
   Report {
     weights,
     moved_start,
+    limits_met: limiting.met_exactly(limits, weights),
     held_back: comparison.summarize(on_held_back),
     training: comparison.summarize(on_training),
     progress: choice.progress,

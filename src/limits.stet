@@ -1,4 +1,4 @@
-// Checks the caller's limits, and moves weights inside them.
+// Checks the caller's limits, moves weights inside them, and lists those that weights meet exactly.
 
 import ./input { Limits, Order, Problem, Weights, max_magnitude }
 
@@ -77,3 +77,25 @@ fn lower(edit weights: [F32], orders: [Order]) {
 }
 
 fn is_broken(order: Order, weights: [F32]) -> Bool { weights[order.higher] < weights[order.lower] }
+
+// The limits that some weights meet exactly. `ends` is in the signals' order, and `orders` in the
+// caller's.
+pub data LimitsMet { ends: List<EndMet>, orders: List<Order> }
+
+pub data EndMet { signal: Int, end: End }
+
+pub type End = lowest | highest
+
+// A frozen weight is always at its ends, so its range is left out.
+pub fn met_exactly(limits: Limits, weights: [F32]) -> LimitsMet {
+  var ends = List<EndMet>()
+  for range in limits.ranges.sorted_by(range => range.signal) {
+    (signal, weight) = (range.signal, weights[range.signal])
+    if range.lowest == range.highest { continue }
+    if range.lowest == weight { ends.push(EndMet { signal, end: :lowest }) }
+    if range.highest == weight { ends.push(EndMet { signal, end: :highest }) }
+  }
+
+  orders = limits.orders.filter(order => weights[order.higher] == weights[order.lower])
+  LimitsMet { ends, orders }
+}

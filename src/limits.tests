@@ -85,3 +85,21 @@ test "an end has to be a number from -1e15 to 1e15" {
 }
 
 expect "{Problem.bad_limit(4, :repeated_range)}" == "limits on signal 4: it has two ranges"
+
+test "only the ends that the caller gave are met, and not a frozen weight's" {
+  limits = with_ranges([
+    Range { signal: 4, lowest: 0.0 },
+    Range { signal: 3, lowest: 0.0, highest: -0.0 },
+    Range { signal: 2, lowest: 0.0, highest: 1.0 },
+    Range { signal: 1, highest: 2.0 },
+    Range { signal: 0, lowest: 0.0 },
+  ])
+  expect met_exactly(limits, [1.0e15, 2.0, 0.99999994, 0.0, -0.0]).ends
+    == [EndMet { signal: 1, end: :highest }, EndMet { signal: 4, end: :lowest }]
+}
+
+test "orders whose weights are equal are met, as they were listed" {
+  (first, second) = (Order { higher: 2, lower: 1 }, Order { higher: 0, lower: 0 })
+  limits = Limits { orders: [first, Order { higher: 0, lower: 1 }, second, first] }
+  expect met_exactly(limits, [1.0000001, 1.0, 1.0]).orders == [first, second, first]
+}

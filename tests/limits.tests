@@ -1,7 +1,7 @@
 // Tests tuning within limits, and judges its answers by the plain models.
 
 import random { Rng }
-import ranksweep { Limits, Options, Order, Query, Range, compare, tune }
+import ranksweep { EndMet, Limits, Options, Order, Query, Range, compare, tune }
 import ./plain
 import ./plain_limits
 import ./plain_search { billionths }
@@ -23,6 +23,8 @@ test "a start outside the limits is moved inside, and the loss is measured from 
   }
 
   expect report.held_back.worse.map(change => change.name) == ["b"]
+  expect report.limits_met.ends
+    == [EndMet { signal: 0, end: :highest }, EndMet { signal: 1, end: :lowest }]
 }
 
 test "protected results and limits both hold, or tuning fails" {
@@ -60,8 +62,18 @@ fn falling_to(lowest: F32) -> Limits {
 }
 
 test "a chain of orders can leave one choice of weights, or none" {
-  expect tune_three(falling_to(1.0)).weights == [1.0, 1.0, 1.0]
   expect tune_three(falling_to(2.0)) fails :bad_limit(0, :impossible)
+  report = tune_three(falling_to(1.0))
+  expect report.weights == [1.0, 1.0, 1.0] and report.limits_met.orders == falling_to(1.0).orders
+  expect report.limits_met.ends
+    == [EndMet { signal: 0, end: :highest }, EndMet { signal: 2, end: :lowest }]
+}
+
+test "it's the tuned weights whose limits are reported, and not the moved start's" {
+  limits = Limits { ranges: [Range { signal: 0, lowest: 0.0 }, Range { signal: 1, lowest: 0.5 }] }
+  report = tune([pair("a")], [], [-5.0, 1.0], limits: limits)
+  expect report.moved_start[0] == 0.0 and report.weights[0] > 0.0
+  expect report.limits_met.ends.all(met => met.signal != 0)
 }
 
 test "bad limits are refused" {
