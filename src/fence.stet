@@ -7,17 +7,83 @@
 import parallel
 import ./input { Weights }
 import ./limits { Region }
+import ./spreads { score_spread }
 
-pub type Fence { region: Region, is_open: Bool }
+// A part of the scores that's this small hardly changes a ranking.
+const faint_share = 1.0e-4
 
-pub fn Fence.new(take region: Region) -> Fence {
-  Fence { is_open: region.allows_everything(), region }
+// This takes any weight to 0.
+const least_factor = 1.0e-61
+
+// This many find a factor more finely than an F32 can show.
+const halving_count = 36
+
+pub type Fence {
+  region: Region,
+  is_open: Bool,
+  spreads: List<F64>,
+
+  // The others only grow until the weights that can't be 0 are faint, at this spread of scores.
+  most_spread: F64,
 }
 
-// Weights that are within the limits are returned as they are.
+// `spreads` has how much each signal varies within queries.
+pub fn Fence.new(take region: Region, spreads: [F64]) -> Fence {
+  held = region.move_inside(List.filled(spreads.size, F32(0)))
+  most_spread = (score_spread(held, spreads) else 0.0) / faint_share
+  Fence { is_open: region.allows_everything(), region, spreads, most_spread }
+}
+
+// Returns allowed weights that rank results much as the proposal does. Only the weights' ratios
+// matter, so where one is held, the others grow or shrink instead. A proposal that's within the
+// limits is returned as it is.
 pub fn Fence.fit(self, proposal: [F32]) -> Weights {
   if @is_open { return proposal }
-  @region.move_inside(proposal)
+  @region.move_inside(@scaled(proposal, @best_factor(proposal)))
+}
+
+// A signal that never varies has no say in a ranking, so it keeps its weight.
+fn Fence.scaled(self, weights: [F32], factor: F64) -> Weights {
+  List.filled_by(weights.size, signal => {
+    if @spreads[signal] > 0.0 {
+      F32(@clamped(signal, weights[signal] * factor))
+    } else {
+      weights[signal]
+    }
+  })
+}
+
+fn Fence.clamped(self, signal: Int, weight: F64) -> F64 {
+  weight.clamp(@region.lows[signal], @region.highs[signal])
+}
+
+// Of the factors that leave the ranges the smallest share of the scores to cut off, this is the
+// nearest to 1.
+fn Fence.best_factor(self, weights: [F32]) -> F64 {
+  spread = score_spread(weights, @spreads) else return 1.0
+  first_pull = @pull(weights, 1.0)
+  if first_pull == 0.0 { return 1.0 }
+
+  var near = 1.0
+  var far = if first_pull > 0.0 { max(@most_spread / spread, 1.0) } else { least_factor }
+  for _ in 0..halving_count {
+    middle = (near * far).sqrt()
+    if @pull(weights, middle) * first_pull.sign() > 0.0 { near = middle } else { far = middle }
+  }
+
+  far
+}
+
+// This is positive if a larger factor would have less cut off, and negative if a smaller one would.
+// It changes sign only once, since the share's square is convex in 1 / factor.
+fn Fence.pull(self, weights: [F32], factor: F64) -> F64 {
+  var pull = 0.0
+  for signal, weight in weights {
+    allowed = @clamped(signal, weight * factor)
+    pull += @spreads[signal].powi(2) * allowed * (allowed - weight * factor)
+  }
+
+  pull
 }
 
 // Has `measure` work on the fitted weights. With no limits, nothing is copied.

@@ -5,6 +5,7 @@ import random { Rng }
 import ./fence { Fence }
 import ./input { Weights, max_magnitude }
 import ./lanes { lane_count }
+import ./spreads { score_spread }
 
 // Steps are fractions of the scores' spread. Each round tries sizes from all of this range, so it
 // can both leave a bad start and creep along the edge of what protected results allow.
@@ -78,13 +79,6 @@ pub fn Proposer.swapping(self, weights: [F32], rising: [F32], falling: [F32]) ->
   // If only rounding has the two in the wrong order, the lag can be negative.
   distance = overshoot * max(lag, 0.0) / squares + clearance * @scale / squares.sqrt()
   @rescaled(List.filled_by(weights.size, at => into_range(weights[at] + distance * direction[at])))
-}
-
-// Roughly how far apart the weights put a query's scores, or none if they tie everything.
-fn score_spread(weights: [F32], spreads: [F64]) -> F64? {
-  var squares = 0.0
-  for signal, weight in weights { squares += (F64(weight) * spreads[signal]).powi(2) }
-  if squares == 0.0 { none } else { squares.sqrt() }
 }
 
 // One set for each lane, from halfway to `toward` to eight times as far.

@@ -8,7 +8,9 @@ fn sample_proposer() -> Proposer {
   Proposer.new([1.0e6, 1.0, 0.0], [0.0, 2.0, 5.0], no_fence(3), 1)
 }
 
-fn no_fence(signal_count: Size) -> Fence { Fence.new(limits.check(input.Limits {}, signal_count)) }
+fn no_fence(signal_count: Size) -> Fence {
+  Fence.new(limits.check(input.Limits {}, signal_count), List.filled(signal_count, 1.0))
+}
 
 expect sample_proposer().rescaled([0.0, -8.0, 5.0]) == [0.0, -2.0, 5.0]
 expect average([[1.0, 0.1], [2.0, 0.1], [6.0, 0.1]]) == [3.0, 0.1]

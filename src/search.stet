@@ -42,7 +42,7 @@ pub fn choose(training: [JudgedQuery], start: Weights, region: Region, options: 
 
   survey = spreads.survey(steering, start.size)
   screen = Screen.new(steering, Frame.new(survey, start))
-  fence = Fence.new(region)
+  fence = Fence.new(region, survey.tame_spreads())
   var search = Search {
     proposer: Proposer.new(survey.tame_spreads(), start, fence, options.seed),
     options,

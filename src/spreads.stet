@@ -23,6 +23,13 @@ pub fn Survey.tame_spreads(self) -> List<F64> {
   List.filled_by(@spreads.size, signal => min(@spreads[signal], @usual_gaps[signal]))
 }
 
+// Roughly how far apart the weights put a query's scores, or none if they tie everything.
+pub fn score_spread(weights: [F32], spreads: [F64]) -> F64? {
+  var squares = 0.0
+  for signal, weight in weights { squares += (F64(weight) * spreads[signal]).powi(2) }
+  if squares == 0.0 { none } else { squares.sqrt() }
+}
+
 pub fn survey(queries: [JudgedQuery], signal_count: Size) -> Survey {
   result_count = queries.sum(query => query.size())
   bounds = List.filled_by(part_count + 1, part => {

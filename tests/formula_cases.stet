@@ -1,9 +1,10 @@
 // Tunes the whole formula set with the default options and ten seeds, which is too slow for a test
 // that isn't optimized. test/formula.sh builds and runs this.
 
-import ranksweep { Candidate, Ndcg, Options, Query, Report, Weights, tune }
+import ranksweep { Candidate, Limits, Ndcg, Options, Query, Range, Report, Weights, tune }
 import ./formula
 import ./plain
+import ./plain_limits
 
 const query_count = 400
 const training_count = 300
@@ -21,6 +22,10 @@ fn main() {
   pins_that_the_start_breaks(16, [49, 46, 43])
   pins_that_the_start_breaks(64, [33, 38, 30])
   pins_that_clash()
+  no_negative_weights()
+  one_frozen_weight()
+  copy_of_a_retired_signal()
+  pins_and_limits()
 }
 
 fn plain_set() {
@@ -31,9 +36,11 @@ fn plain_set() {
       and results[..6].map(each => each.grade) == [0, 2, 1, 0, 0, 1],
     "q1's known signals and grades",
   )
-  for report in tune_to("the plain set", 0.99, queries, ones(6)) {
-    ensure(0.51255 <= report.held_back.before < 0.51265, "to start from 0.5126")
-  }
+  for report in tune_to("the plain set", 0.99, queries, ones(6)) { ensure_usual_start(report) }
+}
+
+fn ensure_usual_start(report: Report) {
+  ensure(0.51255 <= report.held_back.before < 0.51265, "to start from 0.5126")
 }
 
 fn one_wild_value(value: F32) {
@@ -59,8 +66,13 @@ fn rare_spam_flag() {
   }
 }
 
-// In the first five queries, the judges' top three are required where they are.
 fn pins_that_the_start_breaks(signal_count: Size, first_pins: [Int]) {
+  queries = with_pins(signal_count, first_pins)
+  _ = tune_to("15 pins and {signal_count} signals", 0.95, queries, ones(signal_count))
+}
+
+// In the first five queries, the judges' top three are required where they are.
+fn with_pins(signal_count: Size, first_pins: [Int]) -> List<Query> {
   var queries = formula.queries(query_count, signal_count)
   judges = formula.judges_weights(signal_count)
   ensure(plain.top_ten(queries[0], judges)[..3] == first_pins, "q1's known top three")
@@ -69,9 +81,7 @@ fn pins_that_the_start_breaks(signal_count: Size, first_pins: [Int]) {
     for place in 0..3 { query.candidates[top[place] - 1].required = :at(place + 1) }
   }
 
-  for report in tune_to("15 pins and {signal_count} signals", 0.95, queries, ones(signal_count)) {
-    ensure(queries.all(query => plain.displaced(query, report.weights).is_empty()), "every pin")
-  }
+  queries
 }
 
 fn pins_that_clash() {
@@ -87,15 +97,81 @@ fn pins_that_clash() {
   fail Unmet { what: "two results not to share first place" }
 }
 
-// Returns each seed's report, if they all reach the `goal` on the held-back queries.
-fn tune_to(title: Str, goal: Ndcg, queries: [Query], start: Weights) -> List<Report> {
+fn no_negative_weights() {
+  limits = Limits { ranges: List.filled_by(6, signal => Range { signal, lowest: 0.0 }) }
+  for report in tune_to(
+    "no negative weights",
+    0.94,
+    formula.queries(query_count, 6),
+    ones(6),
+    limits,
+  ) {
+    ensure_usual_start(report)
+  }
+}
+
+fn one_frozen_weight() {
+  queries = formula.queries(query_count, 6)
+  for report in tune_to("the first at 300", 0.99, queries, ones(6), freezing(0, 300.0)) {
+    ensure(report.moved_start == [300.0, 1.0, 1.0, 1.0, 1.0, 1.0], "only the first to be moved")
+    ensure(
+      report.limits_met.ends.is_empty() and report.limits_met.orders.is_empty(),
+      "no limit met",
+    )
+    ensure_usual_start(report)
+  }
+
+  _ = tune_to("the first at 0.003", 0.99, queries, ones(6), freezing(0, 0.003))
+  _ = tune_to("the fifth at 1", 0.99, queries, ones(6), freezing(4, 1.0))
+}
+
+fn copy_of_a_retired_signal() {
+  var queries = formula.queries(query_count, 6)
+  for edit query in queries {
+    for edit candidate in query.candidates { candidate.signals.push(candidate.signals[0]) }
+  }
+
+  _ = tune_to("a copy of a retired signal", 0.99, queries, ones(7), freezing(0, 0.0))
+}
+
+// The first weight is frozen, and the others have the judges' signs.
+fn pins_and_limits() {
+  var limits = freezing(0, 3.0)
+  for signal in 1..64 {
+    is_penalty = formula.judges_weights(64)[signal] < 0.0
+    limits.ranges.push(
+      if is_penalty { Range { signal, highest: 0.0 } } else { Range { signal, lowest: 0.0 } }
+    )
+  }
+
+  _ = tune_to("15 pins and 64 limits", 0.95, with_pins(64, [33, 38, 30]), ones(64), limits)
+}
+
+fn freezing(signal: Int, weight: F32) -> Limits {
+  Limits { ranges: [Range { signal, lowest: weight, highest: weight }] }
+}
+
+// Returns each seed's report, if they all keep the pins and the limits, and reach the `goal` on the
+// held-back queries.
+fn tune_to(
+  title: Str,
+  goal: Ndcg,
+  queries: [Query],
+  start: Weights,
+  limits: Limits = Limits {},
+) -> List<Report> {
   reports = List.filled_by(10, seed => {
-    tune(queries[..training_count], queries[training_count..], start, Options { seed })
+    tune(queries[..training_count], queries[training_count..], start, Options { seed }, limits)
   })
+
+  for report in reports {
+    ensure(queries.all(query => plain.displaced(query, report.weights).is_empty()), "every pin")
+    ensure(plain_limits.are_met(limits, report.weights), "every limit to be met with {title}")
+  }
 
   reached = reports.map(report => report.held_back.after)
   ensure(reached.all(ndcg => ndcg >= goal), "{goal} with {title}, but reached {reached}")
-  Console.print("{title}: {reports.map(report => report.weights)}")
+  Console.print("{title} reached {reached}: {reports.map(report => report.weights)}")
   reports
 }
 

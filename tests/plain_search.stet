@@ -38,7 +38,17 @@ pub fn choose(
     if spread > 0.0 { scale = min(scale, limit * spread) }
   }
 
-  var search = Search { start, spreads, scale, options, limits, rng: random.new(options.seed) }
+  ends = List.filled_by(start.size, signal => plain_limits.ends(limits, signal))
+  var search = Search {
+    start,
+    spreads,
+    scale,
+    options,
+    limits,
+    ends,
+    rng: random.new(options.seed),
+  }
+
   var weights = search.climb(training, start)
   if training.any(query => not plain.displaced(query, start).is_empty()) {
     unprotected = training.map(query => Query {
@@ -60,6 +70,7 @@ type Search {
   scale: F64,
   options: Options,
   limits: Limits,
+  ends: List<(F32, F32)>,
   rng: Rng,
   progress: List<Ndcg> = [],
 }
@@ -167,7 +178,39 @@ fn Search.swap(self, weights: [F32], rising: [F32], falling: [F32]) -> Weights {
 }
 
 // The weights within the limits that a proposal stands for.
-fn Search.fit(self, proposal: [F32]) -> Weights { plain_limits.moved_inside(@limits, proposal) }
+fn Search.fit(self, proposal: [F32]) -> Weights {
+  factor = @factor_for(proposal)
+  plain_limits.moved_inside(@limits, into_range(List.filled_by(proposal.size, signal => {
+    proposal[signal] * if @spreads[signal] > 0.0 { factor } else { 1.0 }
+  })))
+}
+
+// Goes from 1 in the direction that has less cut off, for as long as that lasts.
+fn Search.factor_for(self, weights: [F32]) -> F64 {
+  (spread, direction) = (score_spread(weights, @spreads, 0.0), @direction(weights, 1.0))
+  if spread == 0.0 or direction == 0.0 { return 1.0 }
+
+  held = List.filled_by(weights.size, signal => F32(0).clamp(@ends[signal].0, @ends[signal].1))
+  most = max(score_spread(held, @spreads, 0.0) / 1.0e-4 / spread, 1.0)
+  var near = 1.0, far = if direction > 0.0 { most } else { 1.0e-61 }
+  for _ in 0..36 {
+    middle = (near * far).sqrt()
+    if @direction(weights, middle) == direction { near = middle } else { far = middle }
+  }
+
+  far
+}
+
+fn Search.direction(self, weights: [F32], factor: F64) -> F64 {
+  var sum = 0.0
+  for signal, (low, high) in @ends {
+    wanted = weights[signal] * factor
+    if wanted < low { sum += @spreads[signal].powi(2) * low * (low - wanted) }
+    if wanted > high { sum += @spreads[signal].powi(2) * high * (high - wanted) }
+  }
+
+  sum.sign()
+}
 
 fn Search.run_trials(self, training: [Query], weight_sets: [Weights]) -> List<Trial> {
   var trials = weight_sets.map(weights => {

@@ -1,0 +1,43 @@
+import random
+import ./input { Limits, Range }
+import /tests/plain_limits
+import /tests/samples { Values, draw_limits, draw_values }
+
+// The first two signals vary alike, and the third never does.
+fn fitted(given: Limits, proposal: [F32]) -> Weights {
+  Fence.new(limits.check(given, 3), [1.0, 1.0, 0.0]).fit(proposal)
+}
+
+fn first_within(lowest: F32, highest: F32) -> Limits {
+  Limits { ranges: [Range { signal: 0, lowest, highest }] }
+}
+
+test "the others make up for a held weight, and no more than they have to" {
+  expect fitted(first_within(300.0, 300.0), [3.0, -2.0, 7.0]) == [300.0, -200.0, 7.0]
+  expect fitted(first_within(-8.0, -6.0), [-3.0, 2.0, 7.0]) == [-6.0, 4.0, 7.0]
+  expect fitted(first_within(0.0, 1.5), [3.0, 2.0, 7.0]) == [1.5, 1.0, 7.0]
+}
+
+test "nothing can make up for a sign" {
+  expect fitted(first_within(0.0, 9.0), [-3.0, 2.0, 7.0]) == [0.0, 2.0, 7.0]
+}
+
+test "a weight that's held on the wrong side of 0 is outgrown until it's faint" {
+  expect fitted(first_within(1.0, 1.0), [-3.0, 4.0, 7.0]) == [1.0, 8000.0, 7.0]
+}
+
+test "any proposal is fitted to the limits, and one that meets them isn't changed" (
+  seed: Int,
+  kind: Values,
+  other: Values,
+) {
+  var rng = random.new(seed)
+  hidden = draw_values(edit rng, kind, 6)
+  drawn = draw_limits(edit rng, hidden)
+  spreads = draw_values(edit rng, other, 6).map(value => F64(value.abs()))
+  fence = Fence.new(limits.check(drawn, 6), spreads)
+  expect fence.fit(hidden).map(F32.bits) == hidden.map(F32.bits)
+
+  weights = fence.fit(draw_values(edit rng, other, 6))
+  expect plain_limits.are_met(drawn, weights) and weights.all(input.is_in_range)
+}
