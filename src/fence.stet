@@ -7,6 +7,7 @@
 import parallel
 import ./input { Weights }
 import ./limits { Region }
+import ./pooling
 import ./spreads { score_spread }
 
 // A part of the scores that's this small hardly changes a ranking.
@@ -39,18 +40,19 @@ pub fn Fence.new(take region: Region, spreads: [F64]) -> Fence {
 // limits is returned as it is.
 pub fn Fence.fit(self, proposal: [F32]) -> Weights {
   if @is_open { return proposal }
-  @region.move_inside(@scaled(proposal, @best_factor(proposal)))
-}
+  ordered = pooling.meet_orders(proposal, @region.orders, @spreads)
+  factor = @best_factor(ordered)
 
-// A signal that never varies has no say in a ranking, so it keeps its weight.
-fn Fence.scaled(self, weights: [F32], factor: F64) -> Weights {
-  List.filled_by(weights.size, signal => {
-    if @spreads[signal] > 0.0 {
-      F32(@clamped(signal, weights[signal] * factor))
-    } else {
-      weights[signal]
+  // A signal that never varies has no say in a ranking, so only an order moves its weight.
+  var weights = copy proposal
+  for signal, spread in @spreads {
+    if spread > 0.0 {
+      weights[signal] = F32(@clamped(signal, ordered[signal] * factor))
     }
-  })
+  }
+
+  pooling.give_way(edit weights, @region.orders, @spreads)
+  @region.move_inside(weights)
 }
 
 fn Fence.clamped(self, signal: Int, weight: F64) -> F64 {

@@ -1,5 +1,5 @@
 import random
-import ./input { Limits, Range }
+import ./input { Limits, Order, Range }
 import /tests/plain_limits
 import /tests/samples { Values, draw_limits, draw_values }
 
@@ -24,6 +24,14 @@ test "nothing can make up for a sign" {
 
 test "a weight that's held on the wrong side of 0 is outgrown until it's faint" {
   expect fitted(first_within(1.0, 1.0), [-3.0, 4.0, 7.0]) == [1.0, 8000.0, 7.0]
+}
+
+test "a signal that never varies keeps its weight until an order pushes it" {
+  under_first = Limits { ..first_within(9.0, 9.0), orders: [Order { higher: 0, lower: 2 }] }
+  expect fitted(under_first, [3.0, 2.0, 2.0]) == [9.0, 6.0, 2.0]
+  expect fitted(under_first, [3.0, 2.0, 7.0]) == [9.0, 6.0, 7.0]
+  under_second = Limits { ..under_first, orders: [Order { higher: 1, lower: 2 }] }
+  expect fitted(under_second, [3.0, 2.0, 7.0]) == [9.0, 6.0, 6.0]
 }
 
 test "any proposal is fitted to the limits, and one that meets them isn't changed" (

@@ -59,7 +59,7 @@ pub fn Region.move_inside(self, weights: [F32]) -> Weights {
 }
 
 // Meets the orders by raising weights, as little as it can.
-fn raise(edit weights: [F32], orders: [Order]) {
+pub fn raise(edit weights: [F32], orders: [Order]) {
   while orders.any(order => is_broken(order, weights)) {
     for order in orders {
       if is_broken(order, weights) { weights[order.higher] = weights[order.lower] }
@@ -68,7 +68,7 @@ fn raise(edit weights: [F32], orders: [Order]) {
 }
 
 // Meets the orders by lowering weights, as little as it can.
-fn lower(edit weights: [F32], orders: [Order]) {
+pub fn lower(edit weights: [F32], orders: [Order]) {
   while orders.any(order => is_broken(order, weights)) {
     for order in orders {
       if is_broken(order, weights) { weights[order.lower] = weights[order.higher] }

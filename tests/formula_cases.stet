@@ -1,7 +1,7 @@
 // Tunes the whole formula set with the default options and ten seeds, which is too slow for a test
 // that isn't optimized. test/formula.sh builds and runs this.
 
-import ranksweep { Candidate, Limits, Ndcg, Options, Query, Range, Report, Weights, tune }
+import ranksweep { Candidate, Limits, Ndcg, Options, Order, Query, Range, Report, Weights, tune }
 import ./formula
 import ./plain
 import ./plain_limits
@@ -23,6 +23,7 @@ fn main() {
   pins_that_the_start_breaks(64, [33, 38, 30])
   pins_that_clash()
   no_negative_weights()
+  second_at_least_first()
   one_frozen_weight()
   copy_of_a_retired_signal()
   pins_and_limits()
@@ -98,7 +99,7 @@ fn pins_that_clash() {
 }
 
 fn no_negative_weights() {
-  limits = Limits { ranges: List.filled_by(6, signal => Range { signal, lowest: 0.0 }) }
+  limits = Limits { ranges: from_zero(6) }
   for report in tune_to(
     "no negative weights",
     0.94,
@@ -108,6 +109,25 @@ fn no_negative_weights() {
   ) {
     ensure_usual_start(report)
   }
+}
+
+fn from_zero(signal_count: Size) -> List<Range> {
+  List.filled_by(signal_count, signal => Range { signal, lowest: 0.0 })
+}
+
+fn second_at_least_first() {
+  queries = formula.queries(query_count, 6)
+  order = Order { higher: 1, lower: 0 }
+  _ = tune_to("one order", 0.975, queries, ones(6), Limits { orders: [order] })
+
+  both_ways = Limits { orders: [order, Order { higher: 0, lower: 1 }] }
+  for report in tune_to("opposite orders", 0.975, queries, ones(6), both_ways) {
+    ensure(report.weights[0] == report.weights[1], "two equal weights")
+    ensure(report.limits_met.orders == both_ways.orders, "both orders to be reported")
+  }
+
+  with_ranges = Limits { ranges: from_zero(6), orders: [order] }
+  _ = tune_to("an order and no negative weights", 0.925, queries, ones(6), with_ranges)
 }
 
 fn one_frozen_weight() {

@@ -2,7 +2,7 @@
 // package has to choose these very weights. It shares only types with the package.
 
 import random { Rng }
-import ranksweep { Candidate, Limits, Ndcg, Options, Query, Weights }
+import ranksweep { Candidate, Limits, Ndcg, Options, Order, Query, Weights }
 import ./plain
 import ./plain_limits
 
@@ -179,10 +179,59 @@ fn Search.swap(self, weights: [F32], rising: [F32], falling: [F32]) -> Weights {
 
 // The weights within the limits that a proposal stands for.
 fn Search.fit(self, proposal: [F32]) -> Weights {
-  factor = @factor_for(proposal)
-  plain_limits.moved_inside(@limits, into_range(List.filled_by(proposal.size, signal => {
-    proposal[signal] * if @spreads[signal] > 0.0 { factor } else { 1.0 }
-  })))
+  ordered = @pooled(@give_way(proposal))
+  factor = @factor_for(ordered)
+  scaled = List.filled_by(proposal.size, signal => {
+    (low, high) = @ends[signal]
+    if @spreads[signal] > 0.0 {
+      F32((ordered[signal] * factor).clamp(low, high))
+    } else {
+      proposal[signal]
+    }
+  })
+
+  plain_limits.moved_inside(@limits, @give_way(scaled))
+}
+
+// The weights of signals that never vary rise to meet their orders, and then fall to meet the rest.
+fn Search.give_way(self, weights: [F32]) -> Weights {
+  var moved = copy weights
+  for _ in weights {
+    for Order { higher, lower } in @limits.orders {
+      if @spreads[higher] == 0.0 and moved[higher] < moved[lower] { moved[higher] = moved[lower] }
+    }
+  }
+
+  for _ in weights {
+    for Order { higher, lower } in @limits.orders {
+      if @spreads[lower] == 0.0 and moved[higher] < moved[lower] { moved[lower] = moved[higher] }
+    }
+  }
+
+  moved
+}
+
+// Joins the signals of each broken order into a group with one weight, the worst broken first.
+fn Search.pooled(self, weights: [F32]) -> Weights {
+  var groups = List.filled_by(weights.size, signal => signal)
+  var means = weights.map(weight => F64(weight)), masses = @spreads.map(spread => spread.powi(2))
+  loop {
+    broken = @limits.orders
+      .filter(order => means[order.higher] < means[order.lower])
+      .sorted_by(order => means[order.higher] - means[order.lower])
+    if broken.is_empty() { return means.map(mean => F32(mean)) }
+    for Order { higher, lower } in broken {
+      if means[higher] >= means[lower] { continue }
+      mass = masses[higher] + masses[lower]
+      mean = (masses[higher] * means[higher] + masses[lower] * means[lower]) / mass
+      joined = [groups[higher], groups[lower]]
+      for signal in 0..weights.size {
+        if joined.has(groups[signal]) {
+          (groups[signal], means[signal], masses[signal]) = (joined[0], mean, mass)
+        }
+      }
+    }
+  }
 }
 
 // Goes from 1 in the direction that has less cut off, for as long as that lasts.
