@@ -19,27 +19,36 @@ const least_factor = 1.0e-61
 // This many find a factor more finely than an F32 can show.
 const halving_count = 36
 
+// Scores below this lose their precision, and are slow to work out.
+const least_score = 1.0e-38
+
 pub type Fence {
   region: Region,
   is_open: Bool,
+  start: Weights,
   spreads: List<F64>,
 
-  // The others only grow until the weights that can't be 0 are faint, at this spread of scores.
+  // How far scores are rounded by the signals that never vary, whose weights aren't scaled.
+  rounding: F64,
+
+  // Weights only grow until that and the weights that can't be 0 are faint, at this score spread.
   most_spread: F64,
 }
 
-// `spreads` has how much each signal varies within queries.
-pub fn Fence.new(take region: Region, spreads: [F64]) -> Fence {
-  held = region.move_inside(List.filled(spreads.size, F32(0)))
-  most_spread = (score_spread(held, spreads) else 0.0) / faint_share
-  Fence { is_open: region.allows_everything(), region, spreads, most_spread }
+// `spreads` has how much each signal varies within queries, and those that never vary add up to
+// `background` to a score. `start` has to be inside the region.
+pub fn Fence.new(take region: Region, start: [F32], spreads: [F64], background: F64) -> Fence {
+  rounding = F32.epsilon() * background + least_score
+  held_spread = score_spread(region.nearest_zero(), spreads) else 0.0
+  most_spread = (held_spread + rounding) / faint_share
+  Fence { is_open: region.allows_everything(), region, start, spreads, rounding, most_spread }
 }
 
 // Returns allowed weights that rank results much as the proposal does. Only the weights' ratios
-// matter, so where one is held, the others grow or shrink instead. A proposal that's within the
-// limits is returned as it is.
+// matter, so where one is held, the others grow or shrink instead. The start stands for
+// itself.
 pub fn Fence.fit(self, proposal: [F32]) -> Weights {
-  if @is_open { return proposal }
+  if @is_open or proposal == @start { return proposal }
   ordered = pooling.meet_orders(proposal, @region.orders, @spreads)
   factor = @best_factor(ordered)
 
@@ -59,27 +68,31 @@ fn Fence.clamped(self, signal: Int, weight: F64) -> F64 {
   weight.clamp(@region.lows[signal], @region.highs[signal])
 }
 
-// Of the factors that leave the ranges the smallest share of the scores to cut off, this is the
-// nearest to 1.
+// Of the factors that lose the smallest share of the scores, to the ranges' ends or to rounding,
+// this is the nearest to 1.
 fn Fence.best_factor(self, weights: [F32]) -> F64 {
   spread = score_spread(weights, @spreads) else return 1.0
-  first_pull = @pull(weights, 1.0)
+  first_pull = @pull(weights, spread, 1.0)
   if first_pull == 0.0 { return 1.0 }
 
   var near = 1.0
   var far = if first_pull > 0.0 { max(@most_spread / spread, 1.0) } else { least_factor }
   for _ in 0..halving_count {
     middle = (near * far).sqrt()
-    if @pull(weights, middle) * first_pull.sign() > 0.0 { near = middle } else { far = middle }
+    if @pull(weights, spread, middle) * first_pull.sign() > 0.0 {
+      near = middle
+    } else {
+      far = middle
+    }
   }
 
   far
 }
 
-// This is positive if a larger factor would have less cut off, and negative if a smaller one would.
+// This is positive if a larger factor would lose less, and negative if a smaller one would.
 // It changes sign only once, since the share's square is convex in 1 / factor.
-fn Fence.pull(self, weights: [F32], factor: F64) -> F64 {
-  var pull = 0.0
+fn Fence.pull(self, weights: [F32], spread: F64, factor: F64) -> F64 {
+  var pull = @rounding * max(@rounding - faint_share * factor * spread, 0.0)
   for signal, weight in weights {
     allowed = @clamped(signal, weight * factor)
     pull += @spreads[signal].powi(2) * allowed * (allowed - weight * factor)

@@ -4,8 +4,9 @@ import /tests/plain_limits
 import /tests/samples { Values, draw_limits, draw_values }
 
 // The first two signals vary alike, and the third never does.
-fn fitted(given: Limits, proposal: [F32]) -> Weights {
-  Fence.new(limits.check(given, 3), [1.0, 1.0, 0.0]).fit(proposal)
+fn fitted(given: Limits, proposal: [F32], background: F64 = 0.0) -> Weights {
+  region = limits.check(given, 3)
+  Fence.new(region, region.nearest_zero(), [1.0, 1.0, 0.0], background).fit(proposal)
 }
 
 fn first_within(lowest: F32, highest: F32) -> Limits {
@@ -34,7 +35,12 @@ test "a signal that never varies keeps its weight until an order pushes it" {
   expect fitted(under_second, [3.0, 2.0, 7.0]) == [9.0, 6.0, 6.0]
 }
 
-test "any proposal is fitted to the limits, and one that meets them isn't changed" (
+test "weights don't shrink so far that a constant signal rounds their scores away" {
+  expect fitted(first_within(0.0, 1.0e-20), [1.0, 1.0, 7.0]) == [1.0e-20, 1.0e-20, 7.0]
+  expect 0.001 < fitted(first_within(0.0, 1.0e-20), [1.0, 1.0, 7.0], background: 7.0)[1] < 0.01
+}
+
+test "any proposal is fitted to the limits, and the start isn't changed" (
   seed: Int,
   kind: Values,
   other: Values,
@@ -43,7 +49,7 @@ test "any proposal is fitted to the limits, and one that meets them isn't change
   hidden = draw_values(edit rng, kind, 6)
   drawn = draw_limits(edit rng, hidden)
   spreads = draw_values(edit rng, other, 6).map(value => F64(value.abs()))
-  fence = Fence.new(limits.check(drawn, 6), spreads)
+  fence = Fence.new(limits.check(drawn, 6), hidden, spreads, F64(10).powi(rng.between(-40, 30)))
   expect fence.fit(hidden).map(F32.bits) == hidden.map(F32.bits)
 
   weights = fence.fit(draw_values(edit rng, other, 6))

@@ -50,6 +50,19 @@ pub fn Region.allows_everything(self) -> Bool {
     and @highs.all(high => high == max_magnitude)
 }
 
+// The smallest weights that are allowed.
+pub fn Region.nearest_zero(self) -> Weights { @move_inside(List.filled(@lows.size, F32(0))) }
+
+// The least that some allowed weights can all be multiplied by, and still be allowed.
+pub fn Region.least_factor(self, weights: [F32]) -> F64 {
+  var least = 0.0
+  for signal, smallest in @nearest_zero() {
+    if smallest != 0.0 { least = max(least, F64(smallest) / weights[signal]) }
+  }
+
+  least
+}
+
 // Each weight goes to the nearest value that it can have. Any that's then below one that it has to
 // be at least rises to match.
 pub fn Region.move_inside(self, weights: [F32]) -> Weights {

@@ -5,6 +5,7 @@ import random { Rng }
 import ./fence { Fence }
 import ./input { Weights, max_magnitude }
 import ./lanes { lane_count }
+import ./limits { Region }
 import ./spreads { score_spread }
 
 // Steps are fractions of the scores' spread. Each round tries sizes from all of this range, so it
@@ -18,7 +19,7 @@ const overshoot = 1.5
 const clearance = 0.001
 
 // The search keeps to one `scale`, which is how far apart its weights put a query's scores. `start`
-// has the starting weights on that scale.
+// has the weights for the signals that never vary.
 pub type Proposer {
   rng: Rng,
   spreads: List<F64>,
@@ -27,8 +28,15 @@ pub type Proposer {
   pub readonly fence: Fence,
 }
 
-// `spreads` has how much each signal varies within queries, apart from any wild values.
-pub fn Proposer.new(spreads: [F64], start: [F32], take fence: Fence, seed: Int) -> Proposer {
+// `spreads` has how much each signal varies within queries, apart from any wild values, and `peaks`
+// its largest magnitude. `start` has to be inside the region.
+pub fn Proposer.new(
+  spreads: [F64],
+  peaks: [F32],
+  start: [F32],
+  region: Region,
+  seed: Int,
+) -> Proposer {
   // If the starting weights tie everything, any scale will do.
   start_scale = score_spread(start, spreads) else 1.0
 
@@ -36,7 +44,17 @@ pub fn Proposer.new(spreads: [F64], start: [F32], take fence: Fence, seed: Int) 
   // Only the weights' ratios matter, so they all shrink here if it couldn't.
   smallest = spreads.filter(spread => spread > 0.0).min() else F64.infinity()
   scale = min(start_scale, F64(max_magnitude) * smallest)
-  shrunk = start.map(weight => F32(weight * (scale / start_scale)))
+
+  // Fitting brings the weights that it scales back inside the limits. It doesn't scale those of
+  // signals that never vary, so they only shrink as far as all the weights could.
+  factor = max(scale / start_scale, region.least_factor(start))
+  shrunk = start.map(weight => F32(weight * factor))
+  var background = 0.0
+  for signal, spread in spreads {
+    if spread == 0.0 { background += F64(shrunk[signal].abs()) * peaks[signal] }
+  }
+
+  fence = Fence.new(region, start, spreads, background)
   Proposer { rng: random.new(seed), spreads, scale, start: shrunk, fence }
 }
 

@@ -1,16 +1,12 @@
 import /src/judged
-import /src/limits
-import /src/spreads
 import /tests/samples { Values, draw_query, draw_values }
 
 // The first signal is a million times the second, and the third never varies.
 fn sample_proposer() -> Proposer {
-  Proposer.new([1.0e6, 1.0, 0.0], [0.0, 2.0, 5.0], no_fence(3), 1)
+  Proposer.new([1.0e6, 1.0, 0.0], [1.0e6, 1.0, 1.0], [0.0, 2.0, 5.0], no_limits(3), 1)
 }
 
-fn no_fence(signal_count: Size) -> Fence {
-  Fence.new(limits.check(input.Limits {}, signal_count), List.filled(signal_count, 1.0))
-}
+fn no_limits(signal_count: Size) -> Region { limits.check(input.Limits {}, signal_count) }
 
 expect sample_proposer().rescaled([0.0, -8.0, 5.0]) == [0.0, -2.0, 5.0]
 expect average([[1.0, 0.1], [2.0, 0.1], [6.0, 0.1]]) == [3.0, 0.1]
@@ -29,8 +25,8 @@ test "proposals stay in range, so that scores stay finite" (seed: Int, kind: Val
   var rng = random.new(seed)
   query = draw_query(edit rng, "tea", kind, 2, 4)
   var weights = draw_values(edit rng, :extreme, 4)
-  var proposer =
-    Proposer.new(spreads.survey([judged.check(query, 4)], 4).spreads, weights, no_fence(4), seed)
+  survey = spreads.survey([judged.check(query, 4)], 4)
+  var proposer = Proposer.new(survey.spreads, survey.peaks, weights, no_limits(4), seed)
   for _ in 0..20 {
     moved = [proposer.move_all(weights), proposer.move_one(weights)]
     ahead = along_line(weights, average(moved))

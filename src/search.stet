@@ -1,6 +1,5 @@
 // Improves weights over several rounds. Nothing here is given a held-back query.
 
-import ./fence { Fence }
 import ./input { Weights }
 import ./judged { JudgedQuery }
 import ./lanes { lane_count }
@@ -42,12 +41,12 @@ pub fn choose(training: [JudgedQuery], start: Weights, region: Region, options: 
 
   survey = spreads.survey(steering, start.size)
   screen = Screen.new(steering, Frame.new(survey, start))
-  fence = Fence.new(region, survey.tame_spreads())
   var search = Search {
-    proposer: Proposer.new(survey.tame_spreads(), start, fence, options.seed),
+    proposer: Proposer.new(survey.tame_spreads(), survey.peaks, start, region, options.seed),
     options,
   }
 
+  fence = search.proposer.fence
   var best = search.climb(Judge.new(screen, fence), start)
 
   // That climb may have left results displaced, and any that it put in place left it little room to

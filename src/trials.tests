@@ -23,7 +23,7 @@ test "sets that displace a result fill up the best, fewest displaced and then hi
   count = each(1..=5)
   frame = Frame.new(spreads.survey(checked, 3), ranked[0])
   screen = Screen.new(checked, frame)
-  fence = Fence.new(limits.check(input.Limits {}, 3), [1.0, 1.0, 1.0])
+  fence = Fence.new(limits.check(input.Limits {}, 3), ranked[0], [1.0, 1.0, 1.0], 0.0)
   var judge = Judge.new(screen, fence)
 
   // It makes no difference which sets were measured before.

@@ -26,6 +26,7 @@ fn main() {
   second_at_least_first()
   one_frozen_weight()
   copy_of_a_retired_signal()
+  tiny_and_constant_signals()
   pins_and_limits()
 }
 
@@ -152,6 +153,28 @@ fn copy_of_a_retired_signal() {
   }
 
   _ = tune_to("a copy of a retired signal", 0.99, queries, ones(7), freezing(0, 0.0))
+}
+
+// The sixth signal is small enough to make weights shrink, and the seventh is always 5.
+fn tiny_and_constant_signals() {
+  var queries = formula.queries(query_count, 6)
+  for edit query in queries {
+    for edit candidate in query.candidates {
+      candidate.signals[5] *= 1.0e-20
+      candidate.signals.push(5.0)
+    }
+  }
+
+  from_two = Range { signal: 6, lowest: 2.0 }
+  limits = Limits { ranges: freezing(0, 3.0).ranges + [from_two] }
+  for report in tune_to("a tiny signal", 0.99, queries, ones(7), limits) {
+    ensure(report.weights[0] == 3.0 and report.weights[6] == 2.0, "weights of exactly 3 and 2")
+  }
+
+  // Shrinking far enough to give the sixth a say would round every score to the seventh's 10.
+  capped = Limits { ranges: [Range { signal: 5, lowest: -9.0, highest: 9.0 }, from_two] }
+  _ = tune_to("a tiny signal with a range", 0.99, queries, ones(7), capped)
+  _ = tune_to("a constant that's held high", 0.99, queries, ones(7), freezing(6, 1.0e7))
 }
 
 // The first weight is frozen, and the others have the judges' signs.

@@ -5,7 +5,9 @@ import ranksweep { EndMet, Limits, Options, Order, Query, Range, compare, tune }
 import ./plain
 import ./plain_limits
 import ./plain_search { billionths }
-import ./samples { Values, draw_limits, draw_query, draw_values, is_near, protect_one, query_of }
+import ./samples {
+  Values, draw_limits, draw_query, draw_values, hold_constant, is_near, protect_one, query_of,
+}
 
 // The first signal finds the relevant result.
 fn pair(name: Str) -> Query { query_of(name, [([1.0, 0.0], 1), ([0.0, 1.0], 0)]) }
@@ -128,4 +130,23 @@ test "held-back queries don't influence weights that have limits" (seed: Int, ki
   report = tune(training, held_back, start, brief(seed), limits)
   expect report.weights == tune(training, [], start, brief(seed), limits).weights
   expect report.held_back == compare(held_back, start, report.weights)
+}
+
+test "a signal that never varies and is in no order keeps its weight" (seed: Int) {
+  var rng = random.new(seed)
+  (start, hidden) = (draw_values(edit rng, :uneven, 4), draw_values(edit rng, :uneven, 4))
+  var limits = draw_limits(edit rng, hidden), training = draw_queries(edit rng, "q", :smooth)
+  limits.orders.retain(order => order.higher != 1 and order.lower != 1)
+  hold_constant(edit training, 1, 5.0)
+  report = tune(training, [], start, brief(seed), limits)
+  expect report.weights[1] == report.moved_start[1]
+}
+
+test "the shrinking for a tiny signal stops at the first limit that it meets" {
+  // The second signal wants all the weights to shrink, and the third and fourth never vary.
+  tea = query_of("tea", [([1.0, 1.0e-20, 0.0, 0.0], 0), ([0.0, 0.0, 0.0, 0.0], 1)])
+  highest = each(F32(-8), -2.0)
+  limits = Limits { ranges: [Range { signal: 2, highest }] }
+  report = tune([tea], [], [1.0, 1.0, -8.0, 16.0], brief(0), limits)
+  expect report.training.after == 1 and report.weights[2..] == [highest, -2.0 * highest]
 }

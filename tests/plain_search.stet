@@ -39,8 +39,17 @@ pub fn choose(
   }
 
   ends = List.filled_by(start.size, signal => plain_limits.ends(limits, signal))
+  shrunk = shrink(start, scale / score_spread(start, spreads, 1.0), ends)
+  var background = 0.0
+  for signal, weight in shrunk {
+    sizes = steering.flat_map(query => values_by_number(query, signal)).map(F32.abs)
+    if spreads[signal] == 0.0 { background += F64(weight.abs()) * (sizes.max() else 0.0) }
+  }
+
   var search = Search {
     start,
+    shrunk,
+    rounding: background / 8_388_608.0 + 1.0e-38,
     spreads,
     scale,
     options,
@@ -64,8 +73,21 @@ pub fn choose(
   Choice { weights: search.fit(weights), progress: search.progress }
 }
 
+// Multiplies the weights by one factor, which is no smaller than their ends allow.
+fn shrink(weights: [F32], wanted: F64, ends: [(F32, F32)]) -> Weights {
+  var factor = copy wanted
+  for signal, (low, high) in ends {
+    if low > 0.0 { factor = max(factor, F64(low) / weights[signal]) }
+    if high < 0.0 { factor = max(factor, F64(high) / weights[signal]) }
+  }
+
+  weights.map(weight => F32(weight * factor))
+}
+
 type Search {
   start: Weights,
+  shrunk: Weights,
+  rounding: F64,
   spreads: List<F64>,
   scale: F64,
   options: Options,
@@ -179,6 +201,7 @@ fn Search.swap(self, weights: [F32], rising: [F32], falling: [F32]) -> Weights {
 
 // The weights within the limits that a proposal stands for.
 fn Search.fit(self, proposal: [F32]) -> Weights {
+  if not @has_limits() or proposal == @start { return proposal }
   ordered = @pooled(@give_way(proposal))
   factor = @factor_for(ordered)
   scaled = List.filled_by(proposal.size, signal => {
@@ -191,6 +214,10 @@ fn Search.fit(self, proposal: [F32]) -> Weights {
   })
 
   plain_limits.moved_inside(@limits, @give_way(scaled))
+}
+
+fn Search.has_limits(self) -> Bool {
+  not @limits.orders.is_empty() or @ends.any(((low, high)) => low > -limit or high < limit)
 }
 
 // The weights of signals that never vary rise to meet their orders, and then fall to meet the rest.
@@ -234,13 +261,13 @@ fn Search.pooled(self, weights: [F32]) -> Weights {
   }
 }
 
-// Goes from 1 in the direction that has less cut off, for as long as that lasts.
+// Goes from 1 in the direction that loses less of the scores, for as long as that lasts.
 fn Search.factor_for(self, weights: [F32]) -> F64 {
   (spread, direction) = (score_spread(weights, @spreads, 0.0), @direction(weights, 1.0))
   if spread == 0.0 or direction == 0.0 { return 1.0 }
 
   held = List.filled_by(weights.size, signal => F32(0).clamp(@ends[signal].0, @ends[signal].1))
-  most = max(score_spread(held, @spreads, 0.0) / 1.0e-4 / spread, 1.0)
+  most = max((score_spread(held, @spreads, 0.0) + @rounding) / 1.0e-4 / spread, 1.0)
   var near = 1.0, far = if direction > 0.0 { most } else { 1.0e-61 }
   for _ in 0..36 {
     middle = (near * far).sqrt()
@@ -251,7 +278,8 @@ fn Search.factor_for(self, weights: [F32]) -> F64 {
 }
 
 fn Search.direction(self, weights: [F32], factor: F64) -> F64 {
-  var sum = 0.0
+  faint = 1.0e-4 * factor * score_spread(weights, @spreads, 0.0)
+  var sum = if @rounding > faint { @rounding * (@rounding - faint) } else { 0.0 }
   for signal, (low, high) in @ends {
     wanted = weights[signal] * factor
     if wanted < low { sum += @spreads[signal].powi(2) * low * (low - wanted) }
@@ -358,7 +386,7 @@ fn Search.on_scale(self, proposal: [F32]) -> Weights {
     if @spreads[signal] > 0.0 {
       F64(weights[signal]) * (@scale / score_spread(weights, @spreads, @scale))
     } else {
-      F64(@start[signal]) * (@scale / score_spread(@start, @spreads, 1.0))
+      F64(@shrunk[signal])
     }
   }))
 }
