@@ -5,6 +5,7 @@ import ranksweep { Candidate, Limits, Ndcg, Options, Order, Query, Range, Report
 import ./formula
 import ./plain
 import ./plain_limits
+import ./plain_search
 
 const query_count = 400
 const training_count = 300
@@ -28,6 +29,7 @@ fn main() {
   copy_of_a_retired_signal()
   tiny_and_constant_signals()
   pins_and_limits()
+  shortcuts_at_many_scales()
 }
 
 fn plain_set() {
@@ -188,6 +190,19 @@ fn pins_and_limits() {
   }
 
   _ = tune_to("15 pins and 64 limits", 0.95, with_pins(64, [33, 38, 30]), ones(64), limits)
+}
+
+// Making up for a weight that's held near 0 puts one round's sets on very different scales. The
+// shortcuts still mustn't change the choice, on real vector instructions.
+fn shortcuts_at_many_scales() {
+  training = formula.queries(20, 6)
+  limits = Limits { ..freezing(4, 1.0), orders: [Order { higher: 1, lower: 0 }] }
+  expected = plain_search.choose(training, ones(6), Options {}, limits)
+  report = tune(training, [], ones(6), Options {}, limits)
+  ensure(
+    report.weights == expected.weights and report.progress == expected.progress,
+    "the plain search's choice",
+  )
 }
 
 fn freezing(signal: Int, weight: F32) -> Limits {

@@ -1,28 +1,30 @@
 // Times the lanes against a plain sort, and then a whole tuning run, on made-up queries.
 
 import random
-import ranksweep { Candidate, Placement, Query, Weights }
+import ranksweep { Candidate, Limits, Placement, Query, Range, Weights }
 import /tests/plain
 import ./synthetic
 import ./web
 
-const usage = "usage: bench QUERIES RESULTS SIGNALS, or bench web QUERIES TOP OVERLAP"
+const usage = "usage: bench QUERIES RESULTS SIGNALS, or bench web QUERIES TOP OVERLAP [LOWEST]"
 
 // The web load's protected results have to stay in the TOP 1 to 10, and with 0 there are none. Its
-// signals have OVERLAP percent of their variance in common.
+// signals have OVERLAP percent of their variance in common. Every weight has to be at least LOWEST.
 fn main() -> u8 {
-  if Env.args() is [mode, queries, top, overlap]
+  args = Env.args()
+  if args is [mode, queries, top, overlap, ..]
       and mode == "web"
       and count_in(queries.to_int()) is some(count)
       and top.to_int() is some(lowest)
       and 0 <= lowest <= 10
       and overlap.to_int() is some(percent)
-      and 0 <= percent <= 100 {
-    time_web(count, if lowest == 0 { none } else { :in_top(lowest) }, F64(percent) / 100.0)
+      and 0 <= percent <= 100
+      and web_limits(args[4..].map(arg => arg.to_f32())) is some(limits) {
+    time_web(count, if lowest == 0 { none } else { :in_top(lowest) }, F64(percent) / 100.0, limits)
     return 0
   }
 
-  counts = Env.args().map(arg => count_in(arg.to_int()))
+  counts = args.map(arg => count_in(arg.to_int()))
   [some(query_count), some(result_count), some(signal_count)] = counts else {
     Log.line(usage)
     return 2
@@ -39,6 +41,12 @@ fn main() -> u8 {
 fn count_in(number: Int?) -> Size? {
   count = try Size.of(try number)
   if count >= 1 { count } else { none }
+}
+
+fn web_limits(last_args: [F32?]) -> Limits? {
+  if last_args.is_empty() { return Limits {} }
+  [some(lowest)] = last_args else return none
+  Limits { ranges: List.filled_by(web.signal_count, signal => Range { signal, lowest }) }
 }
 
 // Tests run the lanes one at a time, so this tries ties on the real vector instructions.
@@ -85,11 +93,11 @@ fn time_tuning(training: [Query], held_back: [Query], signal_count: Size) {
   Console.print("  the tuned weights begin {report.weights.first_items(6)}")
 }
 
-fn time_web(query_count: Size, required: Placement?, overlap: F64) {
+fn time_web(query_count: Size, required: Placement?, overlap: F64, limits: Limits) {
   training = web.queries(1, query_count, required, overlap)
   held_back = web.queries(2, query_count.ceil_div(4), none, overlap)
   began = Clock.monotonic()
-  report = ranksweep.tune(training, held_back, web.start())
+  report = ranksweep.tune(training, held_back, web.start(), limits: limits)
   time = Clock.monotonic() - began
 
   // Using the queries here keeps the time that it takes to free them out of the measurement.
