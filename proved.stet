@@ -1,6 +1,6 @@
 // Laws that compare several calls. This file is only here for its proofs.
 
-import ./ranksweep { Candidate, Options, Query, Weights, tune }
+import ./ranksweep { Candidate, Limits, Options, Query, Weights, tune }
 import ./src/rules
 
 // Whichever queries are held back, tuning chooses the same weights.
@@ -10,11 +10,12 @@ pub fn held_back_queries_have_no_say(
   other_held_back: [Query],
   start: Weights,
   options: Options,
+  limits: Limits,
 ) -> ProofOnly<Bool> {
   claim if succeeds { result }
 
-  report = tune(training, held_back, start, options)
-  other_report = tune(training, other_held_back, start, options)
+  report = tune(training, held_back, start, options, limits)
+  other_report = tune(training, other_held_back, start, options, limits)
   proof_only(identical(report.weights, other_report.weights))
 }
 

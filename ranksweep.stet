@@ -69,8 +69,16 @@ pub fn tune(
   claim if succeeds { rules.keeps_protected(result.weights, training) }
   claim if succeeds { rules.keeps_protected(result.weights, held_back) }
 
+  // No limit is broken, and a start that keeps them all isn't moved.
+  claim if succeeds {
+    result.weights.size == start.size and rules.keeps_limits(result.weights, limits)
+  }
+
+  claim if succeeds { rules.keeps_limits(result.moved_start, limits) }
+  claim if succeeds and rules.keeps_limits(start, limits) { identical(result.moved_start, start) }
+
   // Invalid input is refused, and valid input only for the sake of a protected result.
-  spec is_valid = rules.can_tune(training, held_back, start)
+  spec is_valid = rules.can_tune(training, held_back, start, limits)
   claim is_valid == (succeeds or fails :displaced(_, _))
   claim if is_valid and fails {
     rules.has_protected(training) or rules.has_protected(held_back)
@@ -102,9 +110,19 @@ pub fn tune(
     comparison.has_figures(result.training, training, start, result.weights)
   }
 
-  // Starting weights that keep every protected result in place are only given up for a gain on
-  // the training queries, as the report measures it. This is checked on every call.
-  claim if succeeds and rules.keeps_protected(start, training) {
+  // A moved start that keeps every protected result in place is only given up for a gain on the
+  // training queries, as measured through the sieve. This is checked on every call.
+  claim if succeeds and rules.keeps_protected(result.moved_start, training) {
+    checked = judged.check_all(training, start.size)
+    changes = comparison.changes_in(checked, result.moved_start, result.weights, :sifted)
+    result.weights == result.moved_start
+      or changes.sum(each => each.after.units) > changes.sum(each => each.before.units)
+  }
+
+  // If the start didn't have to move, the report shows that gain.
+  claim if succeeds
+      and rules.keeps_limits(start, limits)
+      and rules.keeps_protected(start, training) {
     changes = result.training.queries
     result.training.after >= result.training.before
       and (result.weights == start
@@ -129,7 +147,7 @@ pub fn tune(
 
   on_held_back = comparison.changes_in(checked_held_back, start, weights, :every_result)
   on_training = comparison.changes_in(checked_training, start, weights, :sifted)
-  if moved_start == start {
+  if region.allows(start) {
     check_gain(checked_training, start, weights, on_training)
   } else {
     from_moved = comparison.changes_in(checked_training, moved_start, weights, :sifted)

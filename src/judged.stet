@@ -74,6 +74,7 @@ pub inline fn prefetch(values: [F32]) {
 
 pub fn check_all(queries: [Query], signal_count: Size) -> List<JudgedQuery> {
   claim succeeds == rules.are_valid_queries(queries, signal_count)
+  claim succeeds or fails :bad_query(_, _)
   claim if succeeds {
     result.size == queries.size
       and every at, query in queries { result[at].is_of(query, signal_count) }

@@ -3,7 +3,7 @@
 
 part proofs/rules
 
-import ./input { Candidate, Query, Weights }
+import ./input { Candidate, Limits, Order, Query, Range, Weights }
 
 pub spec fn are_in_range(values: [F32]) -> Bool {
   every value in values { value.abs() <= 1.0e15 }
@@ -27,10 +27,50 @@ pub spec fn are_valid_queries(queries: [Query], signal_count: Int) -> Bool {
   every query in queries { are_valid(query.candidates, signal_count) }
 }
 
-pub spec fn can_tune(training: [Query], held_back: [Query], start: [F32]) -> Bool {
+pub spec fn keeps_range(weights: [F32], range: Range) -> Bool {
+  0 <= range.signal < weights.size
+    and (if range.lowest is some(lowest) { weights[range.signal] >= lowest })
+    and (if range.highest is some(highest) { weights[range.signal] <= highest })
+}
+
+pub spec fn are_signals(orders: [Order], signal_count: Int) -> Bool {
+  every order in orders {
+    0 <= order.higher < signal_count and 0 <= order.lower < signal_count
+  }
+}
+
+pub spec fn keeps_orders(weights: [F32], orders: [Order]) -> Bool {
+  are_signals(orders, weights.size)
+    and every order in orders { weights[order.higher] >= weights[order.lower] }
+}
+
+pub spec fn keeps_limits(weights: [F32], limits: Limits) -> Bool {
+  are_in_range(weights)
+    and keeps_orders(weights, limits.orders)
+    and every range in limits.ranges { keeps_range(weights, range) }
+}
+
+pub spec fn has_valid_ends(range: Range) -> Bool {
+  (if range.lowest is some(lowest) { lowest.abs() <= 1.0e15 })
+    and (if range.highest is some(highest) { highest.abs() <= 1.0e15 })
+}
+
+// No weights keep a limit on a signal that doesn't exist.
+pub spec fn are_valid_limits(limits: Limits, signal_count: Int) -> Bool {
+  opaque
+
+  limits.ranges.all_distinct(range => range.signal)
+    and (every range in limits.ranges { has_valid_ends(range) })
+    and any weights: Weights {
+      weights.size == signal_count and keeps_limits(weights, limits)
+    }
+}
+
+pub spec fn can_tune(training: [Query], held_back: [Query], start: [F32], limits: Limits) -> Bool {
   start.size > 0
     and training.size > 0
     and are_in_range(start)
+    and are_valid_limits(limits, start.size)
     and (training + held_back).all_distinct(query => query.name)
     and are_valid_queries(training, start.size)
     and are_valid_queries(held_back, start.size)

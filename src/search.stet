@@ -7,7 +7,6 @@ import ./limits { Region }
 import ./mending
 import ./proposals { Proposer }
 import ./quality { Ndcg }
-import ./rules
 import ./screening { Screen }
 import ./sketch { Frame }
 import ./spreads
@@ -32,7 +31,7 @@ pub data Choice { weights: Weights, progress: List<Ndcg> }
 
 // `start` has to be inside the region.
 pub fn choose(training: [JudgedQuery], start: Weights, region: Region, options: Options) -> Choice {
-  claim result.weights.size == start.size and rules.are_in_range(result.weights)
+  claim region.contains(result.weights)
 
   // The other queries say nothing about the weights, so their signals mustn't size the steps. Each
   // has an NDCG of 1 if its results are relevant, and otherwise 0.
@@ -62,8 +61,8 @@ pub fn choose(training: [JudgedQuery], start: Weights, region: Region, options: 
 
   // What's proved about the chosen weights rests on this, and on nothing else in the search.
   weights = fence.fit(best.weights)
-  if weights.size != start.size or not weights.all(input.is_in_range) {
-    panic("every proposal has one weight in range for each signal")
+  if not region.allows(weights) {
+    panic("every proposal is fitted to one allowed weight for each signal")
   }
 
   Choice {
