@@ -2,10 +2,10 @@
 // makes a shortcut change an answer.
 
 import random { Rng }
-import ranksweep { Options, Query, Weights, tune }
+import ranksweep { Limits, Options, Query, Weights, tune }
 import ./plain
 import ./plain_search
-import ./samples { Values, draw_query, draw_values, protect_one, query_of }
+import ./samples { Values, draw_limits, draw_query, draw_values, protect_one, query_of }
 
 // How one signal varies among a query's results.
 type Pattern = free | constant | one_outlier | last_bits | copies_another
@@ -43,9 +43,14 @@ fn draw_odd_query(edit rng: Rng, name: Str, kind: Values, signal_count: Size) ->
   query
 }
 
-fn expect_plain_report(training: [Query], start: Weights, options: Options) {
-  (report, expected) =
-    (tune(training, [], start, options), plain_search.choose(training, start, options))
+fn expect_plain_report(
+  training: [Query],
+  start: Weights,
+  options: Options,
+  limits: Limits = Limits {},
+) {
+  report = tune(training, [], start, options, limits)
+  expected = plain_search.choose(training, start, options, limits)
   expect report.weights == expected.weights and report.progress == expected.progress
   for at, change in report.training.queries {
     expect change.top_ten_before == plain.top_ten(training[at], start)
@@ -69,6 +74,16 @@ test "odd input gets the plain search's report" (seed: Int, kind: Values, weight
     sets_per_round: rng.between(1, 18),
     seed,
   })
+}
+
+test "so it does within odd limits" (seed: Int, kind: Values) {
+  var rng = random.new(seed)
+  signal_count = rng.between(1, 5)
+  start = List.filled_by(signal_count, _ => draw_value(edit rng))
+  hidden = List.filled_by(signal_count, _ => draw_value(edit rng))
+  (query, limits) =
+    (draw_odd_query(edit rng, "tea", kind, signal_count), draw_limits(edit rng, hidden))
+  expect_plain_report([query], start, Options { rounds: 2, sets_per_round: 8, seed }, limits)
 }
 
 test "so does every mix of the largest and smallest numbers" {
