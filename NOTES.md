@@ -38,7 +38,8 @@
 - A signal that's in no order keeps its weight from the moved start if it never varies within a
   training query that has several grades or a protected result. But if some signal is so small that
   it could need a weight above 1e15, all the weights shrink by one factor before the search begins,
-  as far as the limits allow.
+  as far as the limits allow. The weights of signals that vary may then be scaled further.
+- A signal that never varies and is in an order only moves as far as the other weights push it.
 - Limits are only refused for a signal that doesn't exist, a second range for a signal, an end that
   isn't a number from -1e15 to 1e15, or if no weights can meet them. So a range with no ends, a
   repeated order and an order of a signal with itself are all accepted.

@@ -34,14 +34,14 @@ demo/main.stet is a longer example: `stet build demo/main.stet -o tmp/demo && tm
 
 | Call | Returns |
 |-|-|
-| `tune(training, held_back, start, options)` | The tuned `weights`, a comparison for `held_back` and one for `training`, and the `progress` of each round |
+| `tune(training, held_back, start, options, limits)` | The tuned `weights`, a comparison for `held_back` and one for `training`, the `progress` of each round, the `moved_start` and the `limits_met` |
 | `compare(queries, before, after)` | A comparison of any two sets of weights: the mean `gain()`, each query's NDCG and top ten before and after, and the queries that got `worse`, worst first |
 | `top_tens(query, weight_sets)` | The query's top ten under each set of weights |
 
 - **A score** is the sum of each signal times its weight, added in order as F32s with no fused
   multiply-add. Higher scores come first, and the lower result number wins a tie. Signals can be in
-  any units, and tuned weights can be negative. A huge constant signal, such as a timestamp with a
-  weight of 1, can round every score to a tie, and you get no warning.
+  any units, and tuned weights can be negative unless you limit them. A huge constant signal, such as
+  a timestamp with a weight of 1, can round every score to a tie, and you get no warning.
 - **Quality** is NDCG at ten, from 0 to 1. A result is worth its grade, from 0 to 255. For the
   exponential form of NDCG, pass grades of 0, 1, 3, 7 and 15.
 - **A protected result** has `required: :at(n)` for exactly position n, or `:in_top(n)` for n or
@@ -71,6 +71,48 @@ demo/main.stet is a longer example: `stet build demo/main.stet -o tmp/demo && tm
   more. `tune` also refuses a repeated query name, and needs at least one weight and one training
   query.
 
+## Limits on the weights
+
+With `Limits`, `Order` and `Range` imported too, the example above can go on:
+
+```stet
+  // Text match stays at 1, and freshness is from 0 to 3 and counts for at least as much.
+  limits = Limits {
+    ranges: [
+      Range { signal: 0, lowest: 1.0, highest: 1.0 },
+      Range { signal: 1, lowest: 0.0, highest: 3.0 },
+    ],
+    orders: [Order { higher: 1, lower: 0 }],
+  }
+
+  limited = ranksweep.tune(training, held_back, [1.0, 5.0], limits: limits)
+  Console.print("{limited.moved_start} became {limited.weights}")
+  for met in limited.limits_met.ends { Console.print("weight {met.signal} is at its {met.end}") }
+```
+
+- **A range** gives a signal's `lowest` weight, its `highest`, or both. Signals count from 0. The
+  ends are included, so equal ends freeze the weight.
+- **An order** makes the weight of `higher` at least that of `lower`, whatever their units. Orders
+  can form chains, and two opposite orders make the weights equal.
+- **A start outside the limits** is moved inside, and reported as `moved_start`. First, each weight
+  goes to the nearest value that it could have, by its own range and by those that orders link it
+  to. Then any weight that's below one that it has to be at least is raised to match. The moved
+  start is returned unless other weights do strictly better on the training queries, and it decides
+  whether there are extra rounds. Both comparisons measure from the start as you gave it, so the
+  training gain can be negative.
+- **Where a weight is held, the others grow or shrink** to make up for it, since only their ratios
+  decide a ranking. If a held signal is useless or harmful, they grow until it's as little as a
+  ten-thousandth of the scores. Give them ranges if that's too large to ship. A signal that never
+  varies in training isn't scaled with them, so its say in other queries changes.
+- **`limits_met`** says what to loosen. Its `ends` has each weight that's exactly at an end of its
+  range, in the signals' order, apart from frozen ones. Its `orders` has those whose two weights are
+  equal, as you listed them. A weight that stops just short of an end isn't listed.
+- **Protected results still hold.** If no weights are found that keep both them and the limits,
+  `tune` fails with `:displaced`.
+- **Bad limits fail** with `:bad_limit(signal, flaw)`, before any search. The flaw is
+  `:no_such_signal`, `:repeated_range`, `:end_out_of_range` for an end that isn't a number from -1e15
+  to 1e15, or `:impossible` if no weights can meet the limits.
+
 ## Speed
 
 These are times for `tune` with the default options, on four shared Intel Xeon cores and made-up
@@ -93,6 +135,11 @@ To measure: `stet build src/bench/main.stet -o tmp/bench && tmp/bench ARGUMENTS`
 for each result, which is 165 MB on top of the web set's own 850 MB. On one core, `top_tens` is about
 10 times as fast as scoring and sorting 100 results, and 35 times with 1,000.
 
+With every weight at least 0 (`web 8000 0 0 0`), the web set took 4.8 s with AVX-512, on a busier
+day when it took 4.5 s with no limits. With AVX2 it took 8.4 s, against 7.9 s. Freezing a weight at
+anything but 0 can double the time. Long chains of orders are slow: one through 2,000 signals adds
+about 7 s, and one through 20,000 over five minutes.
+
 A wild value weakens the shortcuts. One of 1e9 nearly doubles the time for the web set.
 Signals below 1e-38 can make tuning about 100 times slower. If the start displaces pins, the web
 set takes about 8 s, or 20 s to give up on 120 of them.
@@ -112,12 +159,13 @@ None of its shortcuts changes an answer:
 ## What's proved, checked and tested
 
 The claims are in ranksweep.stet and proved.stet. src/rules.stet says what they mean by valid input,
-a top ten and an NDCG.
+keeping a limit, a top ten and an NDCG.
 
 Proved:
 - Every top ten from `top_tens`, and every one in `tune`'s held-back comparison, is a plain stable
   sort's, with ties broken by result number.
-- Whenever `tune` returns weights, they're the same whichever queries are held back.
+- Whenever `tune` returns weights, they're the same whichever queries are held back, with or without
+  limits.
 - Each entry of the held-back comparison has the name, NDCGs and top tens of your query in that
   place. Its `worse` names every held-back query whose NDCG fell, and no other.
 - A query whose two top tens are exactly as good by the textbook has equal NDCGs, so it isn't in
@@ -128,7 +176,9 @@ Proved:
 - The NDCGs and top tens from `compare`, and those in `tune`'s training comparison, are right if the
   sieve lets all of both top tens through. That it does is only tested.
 - All three calls refuse bad input, except that `top_tens` doesn't check the query if it's given no
-  sets of weights.
+  sets of weights. Limits are refused just when a signal doesn't exist or has two ranges, an end is
+  out of range, or no weights can meet them.
+- The moved start meets every limit, and a start that already does isn't moved.
 - Valid input only fails with `tune`'s `:displaced`, and only if some result is protected. Weights
   that keep it in place may still exist.
 - `top_tens` never panics. Nor does `compare`, unless the sum of the queries' NDCGs overflows, which
@@ -137,16 +187,19 @@ Proved:
 Checked on every call of `tune`, with a proof that no report gets past the check:
 - The weights keep every protected result of your queries in position, by a plain sort's top ten.
   Otherwise `tune` fails with `:displaced`.
-- If the starting weights keep every protected training result in place, the reported training NDCG
-  doesn't fall, and the weights only change if its total rises. Otherwise the search has a bug, and
-  `tune` panics. These figures come through the sieve.
-- There's a weight for each signal, from -1e15 to 1e15. Otherwise `tune` panics.
+- If the moved start keeps every protected training result in place, the weights only differ from it
+  if their total training NDCG is higher. So if the start didn't move, the reported training NDCG
+  doesn't fall. Otherwise the search has a bug, and `tune` panics. These figures come through the
+  sieve.
+- There's a weight for each signal, from -1e15 to 1e15, and the weights meet every limit exactly as
+  you gave it. Otherwise `tune` panics.
 
 Only tested, mostly against the plain model in tests/plain.stet:
 - The search and all of the shortcuts above. `tune` chooses the very weights that the plain search in
-  tests/plain_search.stet does, and reports the same `progress`. If the starting weights keep the
-  protected training results in place, it finds weights that do. So it does from other starts, on
-  random pins that some weights keep.
+  tests/plain_search.stet does, and reports the same `progress`, with or without limits. If the
+  moved start keeps the protected training results in place, it finds weights that do. So it does
+  from other starts, on random pins that some weights keep, and on one set of pins with limits.
+- Where a start outside the limits is moved to, and what `limits_met` lists.
 - The shortcuts' bounds, on random numbers and on sums whose every rounding goes the same way. Some
   small margins in them are spare on all of those inputs, so no test would notice their loss:
   `spare_share`, `lean_blur`, the `1.0e-25` and the errors' part of `length` in src/shortlist.stet,
@@ -155,9 +208,9 @@ Only tested, mostly against the plain model in tests/plain.stet:
   guards, which tests/odd_input.tests tries to reach. One would fail with over 2^28 signals.
 - The NDCG formula, which rounds each discount, is within a millionth of the textbook's. So `worse`
   can be wrong by the textbook about a query that really changed, but by less than that.
-- Tuning comes close to weights that are known to be right, even with a few wild values or a rare
-  flag.
+- Tuning comes close to weights that are known to be right, even with a few wild values, a rare
+  flag or a frozen weight.
 - Queries with one grade and nothing protected don't influence the weights, and a signal that never
   varies keeps its weight, as NOTES.md describes.
 - The same input and seed give the same weights, on one core or several.
-- A `Problem` names the right query and result.
+- A `Problem` names the right query, result or signal.

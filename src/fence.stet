@@ -45,8 +45,7 @@ pub fn Fence.new(take region: Region, start: [F32], spreads: [F64], background: 
 }
 
 // Returns allowed weights that rank results much as the proposal does. Only the weights' ratios
-// matter, so where one is held, the others grow or shrink instead. The start stands for
-// itself.
+// matter, so where one is held, the others grow or shrink instead. The start isn't changed.
 pub fn Fence.fit(self, proposal: [F32]) -> Weights {
   if @is_open or proposal == @start { return proposal }
   ordered = pooling.meet_orders(proposal, @region.orders, @spreads)
