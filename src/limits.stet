@@ -22,10 +22,7 @@ pub spec fn Region.contains(self, weights: [F32]) -> Bool {
 }
 
 pub fn check(limits: Limits, signal_count: Size) -> Region {
-  claim succeeds == rules.are_valid_limits(limits, signal_count) by {
-    unfold rules.are_valid_limits(limits, signal_count)
-  }
-
+  claim succeeds == rules.are_valid_limits(limits, signal_count)
   claim succeeds or fails :bad_limit(_, _)
   claim if succeeds {
     result.lows.size == signal_count and every weights: Weights {
@@ -154,8 +151,6 @@ pub fn raise(edit weights: [F32], orders: [Order]) {
     invariant if rules.are_in_range(old weights) { is_raised(old weights, weights, orders) }
 
     for order in orders {
-      invariant if rules.are_in_range(old weights) { is_raised(old weights, weights, orders) }
-
       if is_broken(order, weights) { weights[order.higher] = weights[order.lower] }
     }
   }
@@ -168,11 +163,10 @@ pub fn lower(edit weights: [F32], orders: [Order]) {
   }
 
   while orders.any(order => is_broken(order, weights)) {
+    // The proof doesn't need this, but it's why the loop never goes too far, as in `raise`.
     invariant if rules.are_in_range(old weights) { is_lowered(old weights, weights, orders) }
 
     for order in orders {
-      invariant if rules.are_in_range(old weights) { is_lowered(old weights, weights, orders) }
-
       if is_broken(order, weights) { weights[order.lower] = weights[order.higher] }
     }
   }
