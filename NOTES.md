@@ -11,6 +11,8 @@
 6. A query that's exactly as good as before is never listed as worse.
 7. The same input and seed give me the same weights, on any number of cores.
 8. I'm never given weights that break one of my limits, by however little.
+9. When I ask for digits, every weight has at most that many, or is a number that I wrote myself.
+10. The comparisons in the report are those of the very weights that I'm given.
 
 ## Other rules
 - A held-back query is never moved into training, even if it has a protected result. The weights are
@@ -45,3 +47,10 @@
   repeated order and an order of a signal with itself are all accepted.
 - The report lists the limits that are met exactly as they were given. It leaves out a range whose
   two ends are equal, but not one that only a chain of orders holds to one value.
+- A weight with few digits is the very F32 that its decimal is read as. A number that I wrote myself
+  is any starting weight or any end of a range, since an order can pass one to another signal.
+- With digits, it's the short weights that have to keep the protected results and the limits, and to
+  beat the moved start. If none that are found do, the moved start comes back, however long it is.
+  If that displaces a result, tuning fails, even if longer weights would have done.
+- With digits, a signal that never varies still keeps its weight as I wrote it. If that had to shrink
+  for a tiny signal's sake, it's rounded like the rest.
