@@ -1,0 +1,44 @@
+import random
+import /tests/plain_digits
+import /tests/samples { Values, draw_values }
+
+test "a weight is rounded to the very value that its decimal is typed as" {
+  expect round(0.20513177, 2) == 0.21 and round(-0.0013151725, 2) == -0.0013
+  expect round(2.0, 2) == 2.0 and round(567_890.1, 2) == 570_000.0
+  expect round(0.20513177, 1) == 0.2 and round(0.20513177, 6) == 0.205132
+  expect round(99.6, 2) == 100.0 and round(9.96e14, 2) == 1.0e15
+  expect round(1.234e-30, 3) == 1.23e-30 and round(-0.0, 1).bits() == 0
+}
+
+test "the tests count digits as the ticket does" {
+  expect [F32(0.21), -0.0013, 2.0, 570_000.0, 0.0, 0.205, 1.0e15, 1.5e-30].map(plain_digits.count)
+    == [2, 2, 1, 2, 0, 3, 1, 2]
+}
+
+fn expect_rounded(weight: F32, digits: Digits) {
+  short = round(weight, digits)
+  expect plain_digits.count(short) <= digits and round(short, digits) == short
+  expect short.sign() == weight.sign() and short.abs() <= 1.0e15
+  if plain_digits.count(weight) <= digits { expect short == weight }
+
+  // It moves by at most half of its last digit, and then to the nearest F32.
+  half = 0.5 * F64(10).powi(1 - digits) + F32.epsilon()
+  expect (F64(short) - weight).abs() <= half * weight.abs() + 1.0e-45
+}
+
+test "any weight is rounded to a short one nearby" (seed: Int, kind: Values, digits: Digits) {
+  var rng = random.new(seed)
+  for weight in draw_values(edit rng, kind, 20) { expect_rounded(weight, digits) }
+}
+
+test "so are the weights around each power of ten, and the smallest ones" {
+  digits = each(1..=6)
+  for exponent in -45..=14 {
+    power = F32(F64(10).powi(exponent))
+    for weight in [power.nextafter(0.0), power, power.nextafter(1.0e15)] {
+      expect_rounded(weight, digits)
+    }
+  }
+
+  for bits in 1..1000 { expect_rounded(F32.from_bits(u32(bits)), digits) }
+}
