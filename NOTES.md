@@ -54,3 +54,5 @@
   If that displaces a result, tuning fails, even if longer weights would have done.
 - With digits, a signal that never varies still keeps its weight as I wrote it. If that had to shrink
   for a tiny signal's sake, it's rounded like the rest.
+- A short weight is also printed as short. So tuning never works out one of the few decimals, such
+  as 9e9, that lie exactly halfway between two F32s.

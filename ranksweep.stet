@@ -5,6 +5,7 @@
 pub module
 
 import ./src/comparison
+import ./src/decimals
 import ./src/input
 import ./src/lanes
 import ./src/limits as limiting
@@ -19,6 +20,7 @@ pub type LimitFlaw = input.LimitFlaw
 
 pub type Candidate = input.Candidate
 pub type Comparison = comparison.Comparison
+pub type Digits = decimals.Digits
 pub type End = limiting.End
 pub type EndMet = limiting.EndMet
 pub type Flaw = input.Flaw
@@ -51,7 +53,7 @@ pub data Report {
   held_back: Comparison,
   training: Comparison,
 
-  // The training queries' mean NDCG after each round.
+  // The training queries' mean NDCG after each round. That's before any rounding to `digits`.
   progress: List<Ndcg>,
 }
 

@@ -3,14 +3,27 @@
 // An F32 can tell apart all decimals of up to six digits, apart from those below 1e-38.
 pub type Digits = Int where 1 <= it <= 6
 
-// Rounding a weight that has no more digits leaves it as it is. It has to be finite.
+// A weight that's already printed with no more digits stays as it is. It has to be finite.
 pub fn round(weight: F32, digits: Digits) -> F32 {
   if weight == 0.0 { return 0.0 }
   exponent = whole(F64(weight).abs().log10().floor()) + 1 - digits
-  mantissa = whole((weight / F64(10).powi(exponent)).round())
+  scaled = weight / F64(10).powi(exponent)
+  var mantissa = whole(scaled.round())
+  step = if scaled < F64(mantissa) { -1 } else { 1 }
+  while is_halfway(mantissa, exponent) { mantissa += step }
 
   // Multiplying these out could land one F32 away from what the caller would get by typing them.
   "{mantissa}e{exponent}".to_f32() else panic("a weight in range rounds to one in range")
+}
+
+// A decimal that's exactly halfway between two F32s isn't printed as it was typed. 9e9 comes out as
+// 8999999000, so it's passed over. All such decimals are above 2^24, and none is a power of ten.
+fn is_halfway(mantissa: Int, exponent: Int) -> Bool {
+  if exponent <= 0 { return false }
+  size = mantissa.abs() * 10.pow(exponent)
+
+  // An F32 holds 24 bits, and these need just one more.
+  1 << 24 < size >> u64(size).trailing_zeros() < 1 << 25
 }
 
 fn whole(number: F64) -> Int { number.to_int() else panic("every weight is finite") }

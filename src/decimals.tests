@@ -10,6 +10,12 @@ test "a weight is rounded to the very value that its decimal is typed as" {
   expect round(1.234e-30, 3) == 1.23e-30 and round(-0.0, 1).bits() == 0
 }
 
+test "a decimal that would be printed with more digits is passed over" {
+  expect "{F32(9.0e9)}" == "8999999000"
+  expect round(8.9e9, 1) == 8.0e9 and round(9.1e9, 1) == 1.0e10
+  expect round(-3.671e9, 3) == -3.68e9 and round(8.59e9, 2) == 8.4e9
+}
+
 test "the tests count digits as the ticket does" {
   expect [F32(0.21), -0.0013, 2.0, 570_000.0, 0.0, 0.205, 1.0e15, 1.5e-30].map(plain_digits.count)
     == [2, 2, 1, 2, 0, 3, 1, 2]
@@ -21,9 +27,12 @@ fn expect_rounded(weight: F32, digits: Digits) {
   expect short.sign() == weight.sign() and short.abs() <= 1.0e15
   if plain_digits.count(weight) <= digits { expect short == weight }
 
-  // It moves by at most half of its last digit, and then to the nearest F32.
-  half = 0.5 * F64(10).powi(1 - digits) + F32.epsilon()
-  expect (F64(short) - weight).abs() <= half * weight.abs() + 1.0e-45
+  // It moves by at most half of its last digit, and then to the nearest F32. If that decimal would
+  // be printed as a longer one, it goes up to two further.
+  is_passed_over = plain_digits.count(plain_digits.nearest(weight, digits)) > digits
+  share = (if is_passed_over { 2.0 } else { 0.5 }) * F64(10).powi(1 - digits) + F32.epsilon()
+  expect (F64(short) - weight).abs() <= share * weight.abs() + 1.0e-45
+  expect short == plain_digits.rounded(weight, digits)
 }
 
 test "any weight is rounded to a short one nearby" (seed: Int, kind: Values, digits: Digits) {

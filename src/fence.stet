@@ -5,6 +5,7 @@
 // their average would keep pushing a weight off the limit where it belongs.
 
 import parallel
+import ./decimals { Digits }
 import ./input { Weights }
 import ./limits { Region }
 import ./pooling
@@ -33,6 +34,8 @@ pub type Fence {
 
   // Weights only grow until that and the weights that can't be 0 are faint, at this score spread.
   most_spread: F64,
+
+  digits: Digits? = none,
 }
 
 // `spreads` has how much each signal varies within queries, and those that never vary add up to
@@ -44,10 +47,13 @@ pub fn Fence.new(take region: Region, start: [F32], spreads: [F64], background: 
   Fence { is_open: region.allows_everything(), region, start, spreads, rounding, most_spread }
 }
 
+// This fence also rounds the weights that it fits.
+pub fn Fence.with_digits(self, digits: Digits) -> Fence { Fence { ..self, digits } }
+
 // Returns allowed weights that rank results much as the proposal does. Only the weights' ratios
 // matter, so where one is held, the others grow or shrink instead. The start isn't changed.
 pub fn Fence.fit(self, proposal: [F32]) -> Weights {
-  if @is_open or proposal == @start { return proposal }
+  if @is_open or proposal == @start { return @shortened(proposal) }
   ordered = pooling.meet_orders(proposal, @region.orders, @spreads)
   factor = @best_factor(ordered)
 
@@ -59,8 +65,22 @@ pub fn Fence.fit(self, proposal: [F32]) -> Weights {
     }
   }
 
+  // What follows only gives a weight the value of another, or of an end, so it lengthens none.
+  weights = @shortened(weights)
   pooling.give_way(edit weights, @region.orders, @spreads)
   @region.move_inside(weights)
+}
+
+// A weight that's still as the caller wrote it isn't rounded, and nor is one at an end of its
+// range.
+fn Fence.shortened(self, take weights: Weights) -> Weights {
+  digits = @digits else return weights
+  for signal, edit weight in weights {
+    written = [@start[signal], @region.lows[signal], @region.highs[signal]]
+    if not written.has(weight) { weight = decimals.round(weight, digits) }
+  }
+
+  weights
 }
 
 fn Fence.clamped(self, signal: Int, weight: F64) -> F64 {
@@ -100,8 +120,8 @@ fn Fence.pull(self, weights: [F32], spread: F64, factor: F64) -> F64 {
   pull
 }
 
-// Has `measure` work on the fitted weights. With no limits, nothing is copied.
+// Has `measure` work on the fitted weights. With no limits or digits, nothing is copied.
 pub fn Fence.with_fitted<T: Owned>(self, proposals: [Weights], measure: fn([Weights]) -> T) -> T {
-  if @is_open { return measure(proposals) }
+  if @is_open and @digits is none { return measure(proposals) }
   measure(parallel.map(proposals, proposal => @fit(proposal)))
 }

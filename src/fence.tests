@@ -55,3 +55,21 @@ test "any proposal is fitted to the limits, and the start isn't changed" (
   weights = fence.fit(draw_values(edit rng, other, 6))
   expect plain_limits.are_met(drawn, weights) and weights.all(input.is_in_range)
 }
+
+fn fitted_to_two_digits(given: Limits, start: [F32], proposal: [F32]) -> Weights {
+  Fence.new(limits.check(given, 3), start, [1.0, 1.0, 0.0], 0.0).with_digits(2).fit(proposal)
+}
+
+test "rounding stops at an end of a range, and doesn't leave one" {
+  narrow = first_within(0.123, 0.124)
+  start: Weights = [0.1235, 1.0, 0.777]
+  expect fitted_to_two_digits(narrow, start, [0.1236, 2.345, 0.777]) == [0.123, 2.3, 0.777]
+  expect fitted_to_two_digits(narrow, start, [0.124, 2.345, 0.777]) == [0.124, 2.3, 0.777]
+}
+
+test "a signal that never varies is only pushed as far as the rounded weights" {
+  under_first = Limits { orders: [Order { higher: 0, lower: 2 }] }
+  start: Weights = [1.0, 1.0, 0.777]
+  expect fitted_to_two_digits(under_first, start, [0.456, 2.0, 0.777]) == [0.46, 2.0, 0.46]
+  expect fitted_to_two_digits(under_first, start, [0.779, 2.0, 0.777]) == [0.78, 2.0, 0.777]
+}

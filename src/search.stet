@@ -1,5 +1,6 @@
 // Improves weights over several rounds. Nothing here is given a held-back query.
 
+import ./decimals { Digits }
 import ./input { Weights }
 import ./judged { JudgedQuery }
 import ./lanes { lane_count }
@@ -24,6 +25,9 @@ pub data Options {
   sets_per_round: SetCount = 256,
 
   seed: Int = 0,
+
+  // The most significant decimal digits that a weight may have, unless the caller wrote it.
+  digits: Digits? = none,
 }
 
 // `progress` has the best trial's mean NDCG after each round.
@@ -59,8 +63,13 @@ pub fn choose(training: [JudgedQuery], start: Weights, region: Region, options: 
     best = search.climb(Judge.new(screen, fence), leader.weights)
   }
 
+  weights = if options.digits is some(digits) and best.weights != start {
+    search.shorten(screen, start, best.weights, digits)
+  } else {
+    fence.fit(best.weights)
+  }
+
   // What's proved about the chosen weights rests on this, and on nothing else in the search.
-  weights = fence.fit(best.weights)
   if not region.allows(weights) {
     panic("every proposal is fitted to one allowed weight for each signal")
   }
@@ -136,6 +145,19 @@ fn Search.mend(edit self, take judge: Judge, guarded: [JudgedQuery], start: Weig
   }
 
   best
+}
+
+// Returns short weights that do much as the proposal `long` does, or `start` unless they beat it.
+fn Search.shorten(
+  edit self,
+  screen: Screen,
+  start: Weights,
+  long: Weights,
+  digits: Digits,
+) -> Weights {
+  fence = @proposer.fence.with_digits(digits)
+  var judge = Judge.new(screen, fence)
+  fence.fit(judge.best(long, [start, long], 1)[0].weights)
 }
 
 // With nothing protected and only one grade, all weights do equally well.

@@ -2,8 +2,9 @@
 // package has to choose these very weights. It shares only types with the package.
 
 import random { Rng }
-import ranksweep { Candidate, Limits, Ndcg, Options, Order, Query, Weights }
+import ranksweep { Candidate, Digits, Limits, Ndcg, Options, Order, Query, Weights }
 import ./plain
+import ./plain_digits
 import ./plain_limits
 
 const limit = F64(F32(1.0e15))
@@ -70,7 +71,8 @@ pub fn choose(
     weights = search.climb(training, search.run_trials(training, [weights, mended])[0].weights)
   }
 
-  Choice { weights: search.fit(weights), progress: search.progress }
+  if options.digits is not none and weights != start { weights = search.shorten(training, weights) }
+  Choice { weights: search.fit(weights, options.digits), progress: search.progress }
 }
 
 // Multiplies the weights by one factor, which is no smaller than their ends allow.
@@ -152,6 +154,10 @@ fn Search.mend(edit self, training: [Query], base: Weights) -> Weights {
   best.weights
 }
 
+fn Search.shorten(edit self, training: [Query], long: Weights) -> Weights {
+  @run_trials(training, [@start, long], @options.digits)[0].weights
+}
+
 // The result that has to rise, and the one that it has to pass.
 fn next_swap(query: Query, weights: Weights) -> (Candidate, Candidate)? {
   top = plain.top_ten(query, weights).map(number => plain.result_of(query, number))
@@ -200,8 +206,9 @@ fn Search.swap(self, weights: [F32], rising: [F32], falling: [F32]) -> Weights {
 }
 
 // The weights within the limits that a proposal stands for.
-fn Search.fit(self, proposal: [F32]) -> Weights {
-  if not @has_limits() or proposal == @start { return proposal }
+fn Search.fit(self, proposal: [F32], digits: Digits? = none) -> Weights {
+  if proposal == @start { return proposal }
+  if not @has_limits() { return @rounded(proposal, digits) }
   ordered = @pooled(@give_way(proposal))
   factor = @factor_for(ordered)
   scaled = List.filled_by(proposal.size, signal => {
@@ -213,7 +220,16 @@ fn Search.fit(self, proposal: [F32]) -> Weights {
     }
   })
 
-  plain_limits.moved_inside(@limits, @give_way(scaled))
+  plain_limits.moved_inside(@limits, @give_way(@rounded(scaled, digits)))
+}
+
+fn Search.rounded(self, weights: [F32], digits: Digits?) -> Weights {
+  count = digits else return weights
+  List.filled_by(weights.size, signal => {
+    (weight, (low, high)) = (weights[signal], @ends[signal])
+    is_written = weight == @start[signal] or weight == low or weight == high
+    if is_written { weight } else { plain_digits.rounded(weight, count) }
+  })
 }
 
 fn Search.has_limits(self) -> Bool {
@@ -289,9 +305,14 @@ fn Search.direction(self, weights: [F32], factor: F64) -> F64 {
   sum.sign()
 }
 
-fn Search.run_trials(self, training: [Query], weight_sets: [Weights]) -> List<Trial> {
+fn Search.run_trials(
+  self,
+  training: [Query],
+  weight_sets: [Weights],
+  digits: Digits? = none,
+) -> List<Trial> {
   var trials = weight_sets.map(weights => {
-    fitted = @fit(weights)
+    fitted = @fit(weights, digits)
     Trial {
       weights,
       displaced_count: training.sum(query => plain.displaced(query, fitted).size),

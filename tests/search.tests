@@ -1,7 +1,7 @@
 // Tests that no shortcut changes which weights are chosen.
 
 import random
-import ranksweep { Limits, Options, Query, Weights, tune }
+import ranksweep { Digits, Limits, Options, Query, Weights, tune }
 import /src/bench/web
 import ./plain
 import ./plain_search
@@ -73,6 +73,24 @@ test "so it does within limits" (seed: Int, kind: Values, weight_kind: Values) {
   for _ in 0..rng.below(3) { protect_one(edit rng, edit training[0], hidden) }
   limits = draw_limits(edit rng, hidden)
   expect_plain_choice(training, start, Options { rounds: 2, sets_per_round: 12, seed }, limits)
+}
+
+test "so it does with digits" (seed: Int, kind: Values, weight_kind: Values, digits: Digits) {
+  var rng = random.new(seed)
+  signal_count = rng.between(1, 5)
+  (start, hidden) =
+    (draw_values(edit rng, kind, signal_count), draw_values(edit rng, weight_kind, signal_count))
+  var training = List.filled_by(2, at => {
+    size = rng.below(15)
+    draw_query(edit rng, "q{at}", kind, size, signal_count)
+  })
+
+  if rng.chance(0.3) { hold_constant(edit training, 0, 1.0) }
+  pinned_by = if rng.chance(0.5) { start } else { hidden }
+  for _ in 0..rng.below(8) { protect_one(edit rng, edit training[0], pinned_by) }
+  limits = if rng.chance(0.5) { draw_limits(edit rng, hidden) } else { Limits {} }
+  options = Options { rounds: 2, sets_per_round: 12, seed, digits }
+  expect_plain_choice(training, start, options, limits)
 }
 
 test "so it does on a web search engine's queries" {

@@ -1,0 +1,87 @@
+// Tests tuning to a few significant digits, and judges its answers by the plain models.
+
+import random { Rng }
+import ranksweep { Digits, Limits, Options, Query, compare, tune }
+import ./plain
+import ./plain_digits
+import ./plain_limits
+import ./plain_search { billionths }
+import ./samples {
+  Values, draw_limits, draw_query, draw_values, hold_constant, is_near, protect_one, query_of,
+}
+
+// The first signal finds the relevant result.
+fn pair(name: Str) -> Query { query_of(name, [([1.0, 0.0], 1), ([0.0, 1.0], 0)]) }
+
+test "one digit is enough to put a relevant result first" {
+  report = tune([pair("a")], [pair("b")], [1.0, 2.0], Options { digits: 1 })
+  expect report.weights.map(plain_digits.count) == [1, 1] and report.weights[0] >= report.weights[1]
+  for comparison in [report.training, report.held_back] {
+    expect is_near(comparison.before, 0.63092975) and comparison.after == 1
+  }
+}
+
+test "only one to six digits can be asked for" {
+  expect [0, 1, 6, 7].map(count => Digits.of(count) is not none) == [false, true, true, false]
+}
+
+test "a start that isn't beaten comes back as it was written" {
+  expect tune([pair("a")], [], [0.2051, 0.1234], Options { digits: 2 }).weights == [0.2051, 0.1234]
+  no_rounds = Options { rounds: 0, digits: 1 }
+  expect tune([pair("a")], [], [0.123, 0.124], no_rounds).weights == [0.123, 0.124]
+}
+
+fn draw_queries(edit rng: Rng, prefix: Str, kind: Values) -> List<Query> {
+  List.filled_by(3, at => {
+    size = rng.below(20)
+    draw_query(edit rng, "{prefix} {at}", kind, size, 4)
+  })
+}
+
+fn brief(seed: Int, digits: Digits?) -> Options {
+  Options { rounds: 2, sets_per_round: 16, seed, digits }
+}
+
+test "short weights keep every rule, and the report is about them" (
+  seed: Int,
+  kind: Values,
+  weight_kind: Values,
+  digits: Digits,
+) {
+  var rng = random.new(seed)
+  (start, hidden) = (draw_values(edit rng, kind, 4), draw_values(edit rng, weight_kind, 4))
+  limits = if rng.chance(0.5) { draw_limits(edit rng, hidden) } else { Limits {} }
+  moved = plain_limits.moved_inside(limits, start)
+  var training = draw_queries(edit rng, "training", kind)
+  for _ in 0..rng.below(6) { protect_one(edit rng, edit training[0], moved) }
+  held_back = draw_queries(edit rng, "held back", kind)
+
+  report = tune(training, held_back, start, brief(seed, digits), limits)
+  weights = report.weights
+  expect plain_digits.are_short(weights, digits, start, limits)
+  expect plain_limits.are_met(limits, weights) and plain.displaced(training[0], weights).is_empty()
+  gain = training.sum(query => billionths(query, weights) - billionths(query, moved))
+  expect gain > 0 or weights.map(F32.bits) == report.moved_start.map(F32.bits)
+  expect report.training == compare(training, start, weights)
+  expect report.held_back == compare(held_back, start, weights)
+  expect report.limits_met.orders
+    == limits.orders.filter(order => weights[order.higher] == weights[order.lower])
+  expect weights == tune(training, [], start, brief(seed, digits), limits).weights
+  expect report.progress == tune(training, [], start, brief(seed, none), limits).progress
+}
+
+test "a signal that never varies keeps all of its digits" (seed: Int, digits: Digits) {
+  var rng = random.new(seed)
+  (start, hidden) = (draw_values(edit rng, :uneven, 4), draw_values(edit rng, :uneven, 4))
+  var limits = draw_limits(edit rng, hidden), training = draw_queries(edit rng, "q", :smooth)
+  limits.orders.retain(order => order.higher != 1 and order.lower != 1)
+  hold_constant(edit training, 1, 5.0)
+  report = tune(training, [], start, brief(seed, digits), limits)
+  expect report.weights[1] == report.moved_start[1]
+}
+
+test "but not once it has shrunk for a tiny signal's sake" {
+  tea = query_of("tea", [([1.0, 1.0e-20, 0.0], 0), ([0.0, 0.0, 0.0], 1)])
+  report = tune([tea], [], [1.0, 1.0, -0.12345], Options { digits: 2 })
+  expect report.training.after == 1 and report.weights[2] == -1.2e-6
+}
