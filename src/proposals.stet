@@ -2,6 +2,7 @@
 // is measured by how much it moves the scores.
 
 import random { Rng }
+import ./decimals { Digits }
 import ./fence { Fence }
 import ./input { Weights, max_magnitude }
 import ./lanes { lane_count }
@@ -17,6 +18,14 @@ const smallest_step = 1.0 / 64.0
 // would let the next swap undo it, and going twice as far can bounce back and forth.
 const overshoot = 1.5
 const clearance = 0.001
+
+// Scaling all the weights changes how they round, and not how they rank. But it changes the say of
+// a signal that never varies, so it only goes as far as the digits need. One needs a whole decade.
+table widest_factor(digits: Digits) -> F64 {
+  1    => 3.2
+  2    => 1.5
+  else => 1.1
+}
 
 // The search keeps to one `scale`, which is how far apart its weights put a query's scores. `start`
 // has the weights for the signals that never vary.
@@ -81,6 +90,24 @@ fn Proposer.step(edit self, weights: [F32], start: Size, end: Size) -> Weights {
 
   moved.map(into_range)
 }
+
+// Returns weights that rank much as these do, but round differently. A limit can undo the scaling,
+// so half of the time each weight is also nudged, by up to a quarter of what a last digit can be.
+pub fn Proposer.vary(edit self, weights: [F32], digits: Digits) -> Weights {
+  factor = widest_factor(digits).pow(@signed_share())
+  nudge = 0.25 * F64(10).powi(1 - digits) * max(@signed_share(), 0.0)
+  var varied = copy weights
+  for signal, edit weight in varied {
+    if @spreads[signal] > 0.0 {
+      weight = into_range(weight * factor * (1.0 + nudge * @signed_share()))
+    }
+  }
+
+  varied
+}
+
+// A random number from -1 to 1.
+fn Proposer.signed_share(edit self) -> F64 { 2.0 * @rng.float() - 1.0 }
 
 // Takes the shortest way to weights that score the signals `rising` above `falling`. The two have
 // to differ, and to be from one query.

@@ -16,6 +16,9 @@ import ./trials { Judge, Trial }
 // With the three climbs, this makes at most ten times the options' rounds.
 const mending_rounds_per_round = 7
 
+// How many roundings are tried at once. More than this gained next to nothing.
+const rounding_count = 64
+
 pub type SetCount = Size where it >= 1
 
 pub data Options {
@@ -157,7 +160,11 @@ fn Search.shorten(
 ) -> Weights {
   fence = @proposer.fence.with_digits(digits)
   var judge = Judge.new(screen, fence)
-  fence.fit(judge.best(long, [start, long], 1)[0].weights)
+  var best = judge.best(start, [start], 1)[0]
+  varied = List.filled_by(rounding_count - 1, _ => @proposer.vary(long, digits))
+  leader = judge.best(long, [long] + varied, 1)[0]
+  if leader.outcome.beats(best.outcome) { best = leader }
+  fence.fit(best.weights)
 }
 
 // With nothing protected and only one grade, all weights do equally well.

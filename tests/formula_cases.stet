@@ -1,9 +1,13 @@
 // Tunes the whole formula set with the default options and ten seeds, which is too slow for a test
 // that isn't optimized. test/formula.sh builds and runs this.
 
-import ranksweep { Candidate, Limits, Ndcg, Options, Order, Query, Range, Report, Weights, tune }
+import ranksweep {
+  Candidate, Digits, EndMet, Limits, Ndcg, Options, Order, Query, Range, Report, Weights, compare,
+  tune,
+}
 import ./formula
 import ./plain
+import ./plain_digits
 import ./plain_limits
 import ./plain_search
 
@@ -30,6 +34,11 @@ fn main() {
   tiny_and_constant_signals()
   pins_and_limits()
   shortcuts_at_many_scales()
+  few_digits()
+  two_digits_in_far_units()
+  two_digits_within_limits()
+  two_digits_beside_a_constant()
+  two_digits_for_near_copies()
 }
 
 fn plain_set() {
@@ -43,8 +52,10 @@ fn plain_set() {
   for report in tune_to("the plain set", 0.99, queries, ones(6)) { ensure_usual_start(report) }
 }
 
-fn ensure_usual_start(report: Report) {
-  ensure(0.51255 <= report.held_back.before < 0.51265, "to start from 0.5126")
+fn ensure_usual_start(report: Report) { ensure_start(report, 0.5126) }
+
+fn ensure_start(report: Report, ndcg: Ndcg) {
+  ensure(ndcg - 0.00005 <= report.held_back.before < ndcg + 0.00005, "to start from {ndcg}")
 }
 
 fn one_wild_value(value: F32) {
@@ -205,26 +216,102 @@ fn shortcuts_at_many_scales() {
   )
 }
 
+fn few_digits() {
+  queries = formula.queries(query_count, 6)
+  goals: [(Digits, Ndcg); 4] = [(1, 0.98), (2, 0.995), (3, 0.995), (6, 0.995)]
+  for (digits, goal) in goals {
+    for report in tune_to("{digits} digits", goal, queries, ones(6), digits: digits) {
+      ensure_usual_start(report)
+    }
+  }
+
+  wide = formula.queries(query_count, 64)
+  for report in tune_to("64 short weights", 0.99, wide, ones(64), digits: 2) {
+    ensure_start(report, 0.6919)
+  }
+}
+
+fn two_digits_in_far_units() {
+  var queries = formula.queries(query_count, 6)
+  for edit query in queries {
+    for edit candidate in query.candidates {
+      candidate.signals[0] *= 1_048_576.0
+      candidate.signals[1] /= 1_048_576.0
+    }
+  }
+
+  for report in tune_to("far units", 0.995, queries, ones(6), digits: 2) {
+    ensure_start(report, 0.6899)
+  }
+}
+
+fn two_digits_within_limits() {
+  limits = Limits { ranges: freezing(0, 300.0).ranges + from_zero(6)[1..] }
+  queries = formula.queries(query_count, 6)
+  for report in tune_to("short weights within limits", 0.94, queries, ones(6), limits, 2) {
+    ensure(report.weights[0] == 300.0, "the first to stay at 300")
+    zeros = [1, 2, 3, 4, 5].filter(signal => report.weights[signal] == 0.0)
+    ensure(
+      report.limits_met.ends == zeros.map(signal => EndMet { signal, end: :lowest }),
+      "just the weights of 0 to be at their lowest",
+    )
+  }
+}
+
+fn two_digits_beside_a_constant() {
+  var queries = formula.queries(query_count, 6)
+  for edit query in queries {
+    for edit candidate in query.candidates { candidate.signals.push(5.0) }
+  }
+
+  for report in tune_to("a long constant", 0.995, queries, ones(6) + [F32(0.12345)], digits: 2) {
+    ensure(report.weights[6] == 0.12345, "the seventh as it was written")
+    ensure(report.weights[..6].all(weight => plain_digits.count(weight) <= 2), "six short weights")
+  }
+}
+
+// The first two weights have to nearly cancel, so the nearest two digits only reach about 0.99.
+fn two_digits_for_near_copies() {
+  var queries = formula.queries(query_count, 6)
+  for edit query in queries {
+    for edit candidate in query.candidates {
+      candidate.signals[1] = candidate.signals[0] + candidate.signals[1] / 30.0
+    }
+  }
+
+  _ = tune_to("near copies", 0.995, queries, [-50.0, 52.0, 0.0, 0.0, 0.0, 0.0], digits: 2)
+}
+
 fn freezing(signal: Int, weight: F32) -> Limits {
   Limits { ranges: [Range { signal, lowest: weight, highest: weight }] }
 }
 
-// Returns each seed's report, if they all keep the pins and the limits, and reach the `goal` on the
-// held-back queries.
+// Returns each seed's report, if they all keep the pins, the limits and the digits, and reach the
+// `goal` on the held-back queries.
 fn tune_to(
   title: Str,
   goal: Ndcg,
   queries: [Query],
   start: Weights,
   limits: Limits = Limits {},
+  digits: Digits? = none,
 ) -> List<Report> {
-  reports = List.filled_by(10, seed => {
-    tune(queries[..training_count], queries[training_count..], start, Options { seed }, limits)
-  })
+  (training, held_back) = (queries[..training_count], queries[training_count..])
+  reports =
+    List.filled_by(10, seed => tune(training, held_back, start, Options { seed, digits }, limits))
 
   for report in reports {
     ensure(queries.all(query => plain.displaced(query, report.weights).is_empty()), "every pin")
     ensure(plain_limits.are_met(limits, report.weights), "every limit to be met with {title}")
+    if digits is some(most) {
+      ensure(plain_digits.are_short(report.weights, most, start, limits), "{most} digits at most")
+    }
+
+    ensure(
+      report.training == compare(training, start, report.weights)
+        and report.held_back == compare(held_back, start, report.weights),
+      "the comparisons of the returned weights",
+    )
   }
 
   reached = reports.map(report => report.held_back.after)

@@ -71,7 +71,10 @@ pub fn choose(
     weights = search.climb(training, search.run_trials(training, [weights, mended])[0].weights)
   }
 
-  if options.digits is not none and weights != start { weights = search.shorten(training, weights) }
+  if options.digits is some(digits) and weights != start {
+    weights = search.shorten(training, weights, digits)
+  }
+
   Choice { weights: search.fit(weights, options.digits), progress: search.progress }
 }
 
@@ -154,8 +157,21 @@ fn Search.mend(edit self, training: [Query], base: Weights) -> Weights {
   best.weights
 }
 
-fn Search.shorten(edit self, training: [Query], long: Weights) -> Weights {
-  @run_trials(training, [@start, long], @options.digits)[0].weights
+fn Search.shorten(edit self, training: [Query], long: Weights, digits: Digits) -> Weights {
+  varied = List.filled_by(63, _ => @vary(long, digits))
+  @run_trials(training, [@start, long] + varied, digits)[0].weights
+}
+
+fn Search.vary(edit self, weights: [F32], digits: Digits) -> Weights {
+  factor = [3.2, 1.5, 1.1, 1.1, 1.1, 1.1][digits - 1].pow(2.0 * @rng.float() - 1.0)
+  nudge = F64(10).powi(1 - digits) / 4.0 * max(2.0 * @rng.float() - 1.0, 0.0)
+  var varied = weights.map(weight => F64(weight))
+  for signal, spread in @spreads {
+    if spread == 0.0 { continue }
+    varied[signal] = varied[signal] * factor * (1.0 + nudge * (2.0 * @rng.float() - 1.0))
+  }
+
+  into_range(varied)
 }
 
 // The result that has to rise, and the one that it has to pass.
