@@ -52,6 +52,7 @@ pub fn choose(training: [JudgedQuery], start: Weights, region: Region, options: 
     options,
   }
 
+  guarded = steering.filter(query => not query.protected.is_empty())
   fence = search.proposer.fence
   var best = search.climb(Judge.new(screen, fence), start)
 
@@ -60,14 +61,13 @@ pub fn choose(training: [JudgedQuery], start: Weights, region: Region, options: 
   // them.
   if screen.displaced_counts(start, [start])[0] > 0 {
     summit = search.climb(Judge.of_ndcg(screen, fence), start)
-    guarded = steering.filter(query => not query.protected.is_empty())
     mended = search.mend(Judge.new(screen, fence), guarded, summit.weights)
     leader = if mended.outcome.beats(best.outcome) { mended } else { best }
     best = search.climb(Judge.new(screen, fence), leader.weights)
   }
 
   weights = if options.digits is some(digits) and best.weights != start {
-    search.shorten(screen, start, best.weights, digits)
+    search.shorten(screen, guarded, start, best.weights, digits)
   } else {
     fence.fit(best.weights)
   }
@@ -127,16 +127,12 @@ fn Search.climb(edit self, take judge: Judge, start: Weights) -> Trial {
 // Runs rounds until a trial displaces nothing in the `guarded` queries, or it's time to give up,
 // and returns the best one.
 fn Search.mend(edit self, take judge: Judge, guarded: [JudgedQuery], start: Weights) -> Trial {
-  // A round ranks no query more often than a round of climbing does. It runs on one core, so it
-  // makes fewer passes if there are many queries.
-  pass_count = @options.sets_per_round.ceil_div(max(guarded.size, lane_count))
-
   var best = judge.best(start, [start], 1)[0]
   center = @proposer.rescaled(start)
   var weight_sets = List.filled_by(lane_count - 1, _ => @proposer.move_all(center)) + [center]
   for round in 0..mending_rounds_per_round * @options.rounds {
     if best.outcome.displaced_count == 0 { break }
-    mending.mend(edit weight_sets, guarded, @proposer, pass_count)
+    mending.mend(edit weight_sets, guarded, @proposer, @proposer.fence, @pass_count(guarded))
     leader = judge.best(center, weight_sets, 1)[0]
     judge.forget()
     if leader.outcome.beats(best.outcome) { best = leader }
@@ -150,10 +146,18 @@ fn Search.mend(edit self, take judge: Judge, guarded: [JudgedQuery], start: Weig
   best
 }
 
+// A round of mending ranks no query more often than a round of climbing does. It runs on one core,
+// so it makes fewer passes if there are many queries.
+fn Search.pass_count(self, guarded: [JudgedQuery]) -> Size {
+  @options.sets_per_round.ceil_div(max(guarded.size, lane_count))
+}
+
 // Returns short weights that do much as the proposal `long` does, or `start` unless they beat it.
+// The first try is usually enough. Each later one varies the best sets so far, once they're mended.
 fn Search.shorten(
   edit self,
   screen: Screen,
+  guarded: [JudgedQuery],
   start: Weights,
   long: Weights,
   digits: Digits,
@@ -161,9 +165,23 @@ fn Search.shorten(
   fence = @proposer.fence.with_digits(digits)
   var judge = Judge.new(screen, fence)
   var best = judge.best(start, [start], 1)[0]
-  varied = List.filled_by(rounding_count - 1, _ => @proposer.vary(long, digits))
-  leader = judge.best(long, [long] + varied, 1)[0]
-  if leader.outcome.beats(best.outcome) { best = leader }
+  var weight_sets: List<Weights> = [long]
+  for _ in 0..=@options.rounds {
+    varied = List.filled_by(rounding_count - weight_sets.size, at => {
+      @proposer.vary(weight_sets[at % weight_sets.size], digits)
+    })
+
+    leaders = judge.best(weight_sets[0], weight_sets + varied, lane_count)
+    judge.forget()
+    if leaders[0].outcome.beats(best.outcome) {
+      best = leaders[0]
+      if best.outcome.displaced_count == 0 { break }
+    }
+
+    weight_sets = leaders.map(trial => @proposer.rescaled(trial.weights))
+    mending.mend(edit weight_sets, guarded, @proposer, fence, @pass_count(guarded))
+  }
+
   fence.fit(best.weights)
 }
 

@@ -85,3 +85,19 @@ test "but not once it has shrunk for a tiny signal's sake" {
   report = tune([tea], [], [1.0, 1.0, -0.12345], Options { digits: 2 })
   expect report.training.after == 1 and report.weights[2] == -1.2e-6
 }
+
+// Result 1 has to be second, which takes a second weight from 1.0001 to 1.0002 times the first.
+fn narrowly_pinned() -> Query {
+  var query = query_of("tea", [([0.0, 0.0], 0), ([-1.0001, 1.0], 0), ([-1.0002, 1.0], 0)])
+  (query.candidates[0].required, query.candidates[1].required) = (:at(2), :at(1))
+  query
+}
+
+test "tuning fails if only longer weights keep a protected result in place" {
+  expect tune([narrowly_pinned()], [], [1.0, 1.0003], Options { digits: 2 }) fails :displaced(
+    "tea",
+    _,
+  )
+  report = tune([narrowly_pinned()], [], [1.0, 1.0003], Options { digits: 6 })
+  expect report.training.queries[0].top_ten_after == [2, 1, 3]
+}

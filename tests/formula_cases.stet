@@ -39,6 +39,7 @@ fn main() {
   two_digits_within_limits()
   two_digits_beside_a_constant()
   two_digits_for_near_copies()
+  two_digits_and_many_pins()
 }
 
 fn plain_set() {
@@ -91,12 +92,15 @@ fn with_pins(signal_count: Size, first_pins: [Int]) -> List<Query> {
   var queries = formula.queries(query_count, signal_count)
   judges = formula.judges_weights(signal_count)
   ensure(plain.top_ten(queries[0], judges)[..3] == first_pins, "q1's known top three")
-  for edit query in queries[..5] {
-    top = plain.top_ten(query, judges)
+  pin_top_threes(edit queries[..5], judges)
+  queries
+}
+
+fn pin_top_threes(edit queries: [Query], weights: [F32]) {
+  for edit query in queries {
+    top = plain.top_ten(query, weights)
     for place in 0..3 { query.candidates[top[place] - 1].required = :at(place + 1) }
   }
-
-  queries
 }
 
 fn pins_that_clash() {
@@ -280,6 +284,19 @@ fn two_digits_for_near_copies() {
   }
 
   _ = tune_to("near copies", 0.995, queries, [-50.0, 52.0, 0.0, 0.0, 0.0, 0.0], digits: 2)
+}
+
+// The pins pull away from the judges, so the best weights only just keep them, and hardly any
+// rounding does until it's mended. Long weights reach about 0.955.
+fn two_digits_and_many_pins() {
+  var queries = formula.queries(query_count, 64)
+  pin_top_threes(edit queries[..100], off_the_judges(64))
+  _ = tune_to("300 pins and two digits", 0.95, queries, ones(64), digits: 2)
+}
+
+fn off_the_judges(signal_count: Size) -> Weights {
+  judges = formula.judges_weights(signal_count)
+  List.filled_by(signal_count, signal => judges[signal] + F32((F64(signal) * 2.3).sin()))
 }
 
 fn freezing(signal: Int, weight: F32) -> Limits {

@@ -133,20 +133,11 @@ fn Search.climb(edit self, training: [Query], base: Weights) -> Weights {
 }
 
 fn Search.mend(edit self, training: [Query], base: Weights) -> Weights {
-  guarded = training.filter(query => query.candidates.any(each => each.required is not none))
   var best = @run_trials(training, [base])[0], round = 0
   var weight_sets = List.filled(16, @on_scale(base))
   for edit weights in weight_sets[..15] { weights = @step(weights, 0, base.size) }
   while best.displaced_count > 0 and round < 7 * @options.rounds {
-    for edit weights in weight_sets {
-      for _ in 0..@options.sets_per_round.ceil_div(max(guarded.size, 16)) {
-        for query in guarded {
-          (rising, falling) = next_swap(query, @fit(weights)) else continue
-          weights = @swap(weights, rising.signals, falling.signals)
-        }
-      }
-    }
-
+    weight_sets = weight_sets.map(weights => @mended(training, weights))
     leader = @run_trials(training, weight_sets)[0]
     if leader.beats(best) { best = leader }
     @progress.push(Ndcg.units(best.total / training.size))
@@ -157,9 +148,30 @@ fn Search.mend(edit self, training: [Query], base: Weights) -> Weights {
   best.weights
 }
 
+fn Search.mended(self, training: [Query], base: Weights, digits: Digits? = none) -> Weights {
+  guarded = training.filter(query => query.candidates.any(each => each.required is not none))
+  var weights = copy base
+  for _ in 0..@options.sets_per_round.ceil_div(max(guarded.size, 16)) {
+    for query in guarded {
+      (rising, falling) = next_swap(query, @fit(weights, digits)) else continue
+      weights = @swap(weights, rising.signals, falling.signals)
+    }
+  }
+
+  weights
+}
+
 fn Search.shorten(edit self, training: [Query], long: Weights, digits: Digits) -> Weights {
-  varied = List.filled_by(63, _ => @vary(long, digits))
-  @run_trials(training, [@start, long] + varied, digits)[0].weights
+  var best = @run_trials(training, [@start])[0], parents: List<Weights> = [long]
+  for _ in 0..=@options.rounds {
+    varied = List.filled_by(64 - parents.size, at => @vary(parents[at % parents.size], digits))
+    trials = @run_trials(training, parents + varied, digits)
+    if trials[0].beats(best) { best = trials[0] }
+    if best.displaced_count == 0 and best.weights != @start { break }
+    parents = trials[..16].map(trial => @mended(training, @on_scale(trial.weights), digits))
+  }
+
+  best.weights
 }
 
 fn Search.vary(edit self, weights: [F32], digits: Digits) -> Weights {
