@@ -52,6 +52,7 @@
 - With digits, it's the short weights that have to keep the protected results and the limits, and to
   beat the moved start. If none that are found do, the moved start comes back, however long it is.
   If that displaces a result, tuning fails, even if longer weights would have done.
+- As a last resort, some weights stay as they were in the moved start while the others are tuned.
 - With digits, a signal that never varies still keeps its weight as I wrote it. If that had to shrink
   for a tiny signal's sake, it's rounded like the rest.
 - A short weight is also printed as short. So tuning never works out one of the few decimals, such

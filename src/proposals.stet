@@ -92,10 +92,10 @@ fn Proposer.step(edit self, weights: [F32], start: Size, end: Size) -> Weights {
 }
 
 // Returns weights that rank much as these do, but round differently. A limit can undo the scaling,
-// so half of the time each weight is also nudged, by up to a quarter of what a last digit can be.
+// so half of the time each weight is also nudged, by a part of its last digit.
 pub fn Proposer.vary(edit self, weights: [F32], digits: Digits) -> Weights {
   factor = widest_factor(digits).pow(@signed_share())
-  nudge = 0.25 * F64(10).powi(1 - digits) * max(@signed_share(), 0.0)
+  nudge = 0.25 * last_digit_share(digits) * max(@signed_share(), 0.0)
   var varied = copy weights
   for signal, edit weight in varied {
     if @spreads[signal] > 0.0 {
@@ -105,6 +105,29 @@ pub fn Proposer.vary(edit self, weights: [F32], digits: Digits) -> Weights {
 
   varied
 }
+
+// Scales the weights until a random one is as it was in `start`. Any others that are then near
+// their starting weights go back to them too, and so won't be rounded. The rest are nudged
+// together.
+pub fn Proposer.partly_undone(edit self, weights: [F32], start: [F32], digits: Digits) -> Weights {
+  pivot = @rng.below(weights.size)
+  is_same_sign = F64(start[pivot]) * weights[pivot] > 0.0
+  factor = if is_same_sign { F64(start[pivot]) / weights[pivot] } else { 1.0 }
+  near_share = F64(0.001).pow(@rng.float())
+  nudge = last_digit_share(digits) * @signed_share()
+  List.filled_by(weights.size, signal => {
+    scaled = weights[signal] * factor
+    is_near = (scaled - start[signal]).abs() <= near_share * start[signal].abs()
+    if is_near or @spreads[signal] == 0.0 {
+      start[signal]
+    } else {
+      into_range(scaled * (1.0 + nudge))
+    }
+  })
+}
+
+// The most that a step in the last digit can be, as a share of the weight.
+fn last_digit_share(digits: Digits) -> F64 { F64(10).powi(1 - digits) }
 
 // A random number from -1 to 1.
 fn Proposer.signed_share(edit self) -> F64 { 2.0 * @rng.float() - 1.0 }

@@ -175,14 +175,17 @@ fn Search.shorten(
     judge.forget()
     if leaders[0].outcome.beats(best.outcome) {
       best = leaders[0]
-      if best.outcome.displaced_count == 0 { break }
+      if best.outcome.displaced_count == 0 { return fence.fit(best.weights) }
     }
 
     weight_sets = leaders.map(trial => @proposer.rescaled(trial.weights))
     mending.mend(edit weight_sets, guarded, @proposer, fence, @pass_count(guarded))
   }
 
-  fence.fit(best.weights)
+  // The protected results may leave some weights no room to be rounded. The others can still gain.
+  undone = List.filled_by(rounding_count, _ => @proposer.partly_undone(long, start, digits))
+  leader = judge.best(start, undone, 1)[0]
+  fence.fit(if leader.outcome.beats(best.outcome) { leader.weights } else { best.weights })
 }
 
 // With nothing protected and only one grade, all weights do equally well.

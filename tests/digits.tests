@@ -101,3 +101,15 @@ test "tuning fails if only longer weights keep a protected result in place" {
   report = tune([narrowly_pinned()], [], [1.0, 1.0003], Options { digits: 6 })
   expect report.training.queries[0].top_ten_after == [2, 1, 3]
 }
+
+test "weights that have no room to be rounded stay as written, and the others still gain" (
+  seed: Int,
+) {
+  var pinned = narrowly_pinned()
+  for edit candidate in pinned.candidates { candidate.signals.push(0.0) }
+  jam = query_of("jam", [([1.0, 0.0, 0.0], 0), ([0.0, 0.0, 1.0], 1)])
+  (start, options) = ([F32(1), 1.00015, 0.75], Options { rounds: 4, seed, digits: 2 })
+  report = tune([pinned, jam], [], start, options)
+  expect report.training.queries[1].after == 1
+  expect report.weights[..2] == start[..2] and plain_digits.count(report.weights[2]) <= 2
+}

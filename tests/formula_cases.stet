@@ -40,6 +40,7 @@ fn main() {
   two_digits_beside_a_constant()
   two_digits_for_near_copies()
   two_digits_and_many_pins()
+  two_digits_for_a_new_signal()
 }
 
 fn plain_set() {
@@ -292,6 +293,20 @@ fn two_digits_and_many_pins() {
   var queries = formula.queries(query_count, 64)
   pin_top_threes(edit queries[..100], off_the_judges(64))
   _ = tune_to("300 pins and two digits", 0.95, queries, ones(64), digits: 2)
+}
+
+// The start's pins leave its weights too little room for two digits. A new signal is 0 in their
+// queries, and gives the grade away in the rest. The start gets 0.94.
+fn two_digits_for_a_new_signal() {
+  var queries = formula.queries(query_count, 16)
+  pin_top_threes(edit queries[..250], off_the_judges(16))
+  for at, edit query in queries {
+    for edit candidate in query.candidates {
+      candidate.signals.push(if at < 250 { 0.0 } else { F32(candidate.grade) })
+    }
+  }
+
+  _ = tune_to("a new signal", 0.995, queries, off_the_judges(16) + [F32(0)], digits: 2)
 }
 
 fn off_the_judges(signal_count: Size) -> Weights {

@@ -167,11 +167,29 @@ fn Search.shorten(edit self, training: [Query], long: Weights, digits: Digits) -
     varied = List.filled_by(64 - parents.size, at => @vary(parents[at % parents.size], digits))
     trials = @run_trials(training, parents + varied, digits)
     if trials[0].beats(best) { best = trials[0] }
-    if best.displaced_count == 0 and best.weights != @start { break }
+    if best.displaced_count == 0 and best.weights != @start { return best.weights }
     parents = trials[..16].map(trial => @mended(training, @on_scale(trial.weights), digits))
   }
 
-  best.weights
+  undone = List.filled_by(64, _ => @partly_undone(long, digits))
+  @run_trials(training, [best.weights] + undone, digits)[0].weights
+}
+
+fn Search.partly_undone(edit self, long: [F32], digits: Digits) -> Weights {
+  (pivot, share) = (@rng.below(long.size), F64(0.001).pow(@rng.float()))
+  nudge = F64(10).powi(1 - digits) * (2.0 * @rng.float() - 1.0)
+  ratio = F64(@start[pivot]) / long[pivot]
+  factor = if ratio > 0.0 and ratio.is_finite() { ratio } else { 1.0 }
+  var undone = long.map(weight => weight * factor)
+  for signal, written in @start {
+    if @spreads[signal] == 0.0 or (undone[signal] - written).abs() <= share * written.abs() {
+      undone[signal] = written
+    } else {
+      undone[signal] *= 1.0 + nudge
+    }
+  }
+
+  into_range(undone)
 }
 
 fn Search.vary(edit self, weights: [F32], digits: Digits) -> Weights {
