@@ -79,6 +79,11 @@ pub fn tune(
   claim if succeeds { rules.keeps_limits(result.moved_start, limits) }
   claim if succeeds and rules.keeps_limits(start, limits) { identical(result.moved_start, start) }
 
+  // Each weight has no more digits than were asked for, unless the caller wrote it.
+  claim if succeeds and options.digits is some(digits) {
+    rules.are_short(result.weights, digits, start, limits)
+  }
+
   // Invalid input is refused, and valid input only for the sake of a protected result.
   spec is_valid = rules.can_tune(training, held_back, start, limits)
   claim is_valid == (succeeds or fails :displaced(_, _))
@@ -142,6 +147,10 @@ pub fn tune(
   moved_start = region.move_inside(start)
   choice = search.choose(checked_training, moved_start, region, options)
   weights = choice.weights
+  if options.digits is some(digits) and not decimals.are_short(weights, digits, start, limits) {
+    panic("every weight that the search works out is rounded")
+  }
+
   protection.check(checked_training, weights)
 
   // Trying other weights after this fails would let held-back queries into the choice.

@@ -1,4 +1,5 @@
 import random
+import ./input { Range }
 import /tests/plain_digits
 import /tests/samples { Values, draw_values }
 
@@ -50,4 +51,11 @@ test "so are the weights around each power of ten, and the smallest ones" {
   }
 
   for bits in 1..1000 { expect_rounded(F32.from_bits(u32(bits)), digits) }
+}
+
+test "a long weight only passes the check if the caller wrote it" {
+  limits = Limits { ranges: [Range { signal: 0, lowest: -0.123, highest: 0.456 }] }
+  expect are_short([0.21, 0.0, -0.123, 0.456, 0.789], 2, [0.789], limits)
+  long = each(F32(0.205), 0.123, F32(0.21).nextafter(1.0))
+  expect not are_short([0.21, long], 2, [0.789], limits)
 }

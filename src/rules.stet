@@ -66,6 +66,29 @@ pub spec fn are_valid_limits(limits: Limits, signal_count: Int) -> Bool {
     }
 }
 
+// Whether typing some decimal of at most that many significant digits gives this very weight. A
+// mantissa of 10^digits is a 1 and zeros.
+pub spec fn has_digits(weight: F32, digits: Int) -> Bool {
+  any mantissa: i32 {
+    any exponent: i32 {
+      1 <= digits <= 6
+        and mantissa.abs() <= 10.pow(digits)
+        and "{mantissa}e{exponent}".to_f32() == weight
+    }
+  }
+}
+
+pub spec fn is_written(weight: F32, start: [F32], limits: Limits) -> Bool {
+  (any given in start { given == weight })
+    or any range in limits.ranges { range.lowest == weight or range.highest == weight }
+}
+
+pub spec fn are_short(weights: [F32], digits: Int, start: [F32], limits: Limits) -> Bool {
+  every weight in weights {
+    has_digits(weight, digits) or is_written(weight, start, limits)
+  }
+}
+
 pub spec fn can_tune(training: [Query], held_back: [Query], start: [F32], limits: Limits) -> Bool {
   start.size > 0
     and training.size > 0

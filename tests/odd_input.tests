@@ -2,8 +2,9 @@
 // makes a shortcut change an answer.
 
 import random { Rng }
-import ranksweep { Limits, Options, Query, Weights, tune }
+import ranksweep { Digits, Limits, Options, Query, Weights, tune }
 import ./plain
+import ./plain_limits
 import ./plain_search
 import ./samples { Values, draw_limits, draw_query, draw_values, protect_one, query_of }
 
@@ -84,6 +85,19 @@ test "so it does within odd limits" (seed: Int, kind: Values) {
   (query, limits) =
     (draw_odd_query(edit rng, "tea", kind, signal_count), draw_limits(edit rng, hidden))
   expect_plain_report([query], start, Options { rounds: 2, sets_per_round: 8, seed }, limits)
+}
+
+test "so it does with digits" (seed: Int, kind: Values, digits: Digits) {
+  var rng = random.new(seed)
+  signal_count = rng.between(1, 5)
+  start = List.filled_by(signal_count, _ => draw_value(edit rng))
+  hidden = List.filled_by(signal_count, _ => draw_value(edit rng))
+  var query = draw_odd_query(edit rng, "tea", kind, signal_count)
+  limits = if rng.chance(0.5) { draw_limits(edit rng, hidden) } else { Limits {} }
+  moved = plain_limits.moved_inside(limits, start)
+  for _ in 0..rng.below(4) { protect_one(edit rng, edit query, moved) }
+  options = Options { rounds: 2, sets_per_round: 8, seed, digits }
+  expect_plain_report([query], start, options, limits)
 }
 
 test "so does every mix of the largest and smallest numbers" {

@@ -161,7 +161,7 @@ fn Search.mended(self, training: [Query], base: Weights, digits: Digits? = none)
   weights
 }
 
-fn Search.shorten(edit self, training: [Query], long: Weights, digits: Digits) -> Weights {
+fn Search.shorten(edit self, training: [Query], take long: Weights, digits: Digits) -> Weights {
   var best = @run_trials(training, [@start])[0], parents: List<Weights> = [long]
   for _ in 0..=@options.rounds {
     varied = List.filled_by(64 - parents.size, at => @vary(parents[at % parents.size], digits))
