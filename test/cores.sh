@@ -16,3 +16,9 @@ protected() { STET_CORES=$1 "$PROGRAM" web 1000 3 0 | grep -v 'Tuning took'; }
 one=$(protected 1)
 test "$(answers "$one" | wc -l)" -eq 2
 test "$one" = "$(protected 3)"
+
+# So is rounding to digits.
+short() { STET_CORES=$1 "$PROGRAM" web 1000 1 0 digits 2 | grep -v 'Tuning took'; }
+one=$(short 1)
+test "$(answers "$one" | wc -l)" -eq 2
+test "$one" = "$(short 3)"

@@ -1,17 +1,26 @@
 // Times the lanes against a plain sort, and then a whole tuning run, on made-up queries.
 
 import random
-import ranksweep { Candidate, Limits, Placement, Query, Range, Weights }
+import ranksweep { Candidate, Digits, Limits, Options, Placement, Query, Range, Weights }
 import /tests/plain
 import ./synthetic
 import ./web
 
-const usage = "usage: bench QUERIES RESULTS SIGNALS, or bench web QUERIES TOP OVERLAP [LOWEST]"
+const usage =
+  "usage: bench QUERIES RESULTS SIGNALS, or bench web QUERIES TOP OVERLAP [LOWEST] [digits DIGITS]"
 
 // The web load's protected results have to stay in the TOP 1 to 10, and with 0 there are none. Its
 // signals have OVERLAP percent of their variance in common. Every weight has to be at least LOWEST.
 fn main() -> u8 {
-  args = Env.args()
+  var args = Env.args(), options = Options {}
+  if args is [mode, _, _, _, .., word, count]
+      and mode == "web"
+      and word == "digits"
+      and Digits.of(count.to_int() else 0) is some(digits) {
+    options.digits = digits
+    args.truncate(args.size - 2)
+  }
+
   if args is [mode, queries, top, overlap, ..]
       and mode == "web"
       and count_in(queries.to_int()) is some(count)
@@ -20,7 +29,8 @@ fn main() -> u8 {
       and overlap.to_int() is some(percent)
       and 0 <= percent <= 100
       and web_limits(args[4..].map(arg => arg.to_f32())) is some(limits) {
-    time_web(count, if lowest == 0 { none } else { :in_top(lowest) }, F64(percent) / 100.0, limits)
+    required: Placement? = if lowest == 0 { none } else { :in_top(lowest) }
+    time_web(count, required, F64(percent) / 100.0, options, limits)
     return 0
   }
 
@@ -93,11 +103,17 @@ fn time_tuning(training: [Query], held_back: [Query], signal_count: Size) {
   Console.print("  the tuned weights begin {report.weights.first_items(6)}")
 }
 
-fn time_web(query_count: Size, required: Placement?, overlap: F64, limits: Limits) {
+fn time_web(
+  query_count: Size,
+  required: Placement?,
+  overlap: F64,
+  options: Options,
+  limits: Limits,
+) {
   training = web.queries(1, query_count, required, overlap)
   held_back = web.queries(2, query_count.ceil_div(4), none, overlap)
   began = Clock.monotonic()
-  report = ranksweep.tune(training, held_back, web.start(), limits: limits)
+  report = ranksweep.tune(training, held_back, web.start(), options, limits)
   time = Clock.monotonic() - began
 
   // Using the queries here keeps the time that it takes to free them out of the measurement.
