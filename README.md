@@ -55,9 +55,9 @@ demo/main.stet is a longer example: `stet build demo/main.stet -o tmp/demo && tm
   after ten times `rounds` in all, it gives up with `:displaced`. Good weights may still exist, mostly
   with thousands of pins, or dozens and signals that nearly copy each other, or a pin that only an
   exact tie can keep. `progress` has an entry for every round, and can fall between the stages.
-- **Options** default to `Options { rounds: 20, sets_per_round: 256, seed: 0 }`. A round tries that
-  many random sets, and then 16 more in the direction of the best ones. It may miss the best possible
-  weights. If `progress` is still rising at its end, add rounds.
+- **Options** default to `Options { rounds: 20, sets_per_round: 256, seed: 0, digits: none }`. A
+  round tries that many random sets, and then 16 more in the direction of the best ones. It may miss
+  the best possible weights. If `progress` is still rising at its end, add rounds.
 - **Wild values,** such as a placeholder of 1e9, count in full in every score and top ten, but don't
   size the search's steps. For that, each query's results are paired off, and of the pairs in which a
   signal differs, the widest tenth (rounded up) count as no wider than the rest. So a rare flag is
@@ -113,6 +113,36 @@ With `Limits`, `Order` and `Range` imported too, the example above can go on:
   `:no_such_signal`, `:repeated_range`, `:end_out_of_range` for an end that isn't a number from -1e15
   to 1e15, or `:impossible` if no weights can meet the limits.
 
+## Short weights
+
+For weights that people will read in a config file, import `Options` too, and ask for 1 to 6
+significant digits:
+
+```stet
+  short = ranksweep.tune(training, held_back, [1.0, 2.0], Options { digits: 2 })
+  Console.print("{short.weights} gain {short.held_back.gain()}")
+```
+
+- **Each weight has at most that many digits,** such as 0.21, -0.0013 or 570000, and is the very F32
+  that you get by typing it. `Digits` can't hold any other count. For one that you read at run time,
+  `Digits.of(n)` is none unless it's from 1 to 6.
+- **A number that you wrote may come back as you wrote it,** from the start or from a range. That
+  happens to a weight that's frozen, at an end of its range or for a signal that never varies. If no
+  short weights beat the moved start, it comes back whole.
+- **`progress` is that of longer weights.** It's just as it would be with no digits, so its last entry
+  can differ from `training.after`. The rest of the report is about the weights that you're given.
+- **The usual search runs first.** Its weights are then scaled and rounded in 64 ways, and the best
+  on the training queries is taken. So they needn't be the long weights rounded, and their scale can
+  differ by about 3 times with one digit, 1.5 with two and 1.1 with more. A signal that never varies
+  isn't scaled with them.
+- **Protected results and limits hold for the short weights.** If every rounding displaces a result or
+  fails to beat the moved start, the best are mended and rounded again, up to `rounds` times. Those
+  tries aren't in `progress`. Last, it tries keeping some of the starting weights as you wrote them.
+- **Two or three digits cost next to nothing,** and one costs more. On the web set below, the
+  held-back NDCG is 0.7866 with long weights, 0.7865 with three digits, 0.7872 with two and 0.7829
+  with one. With many pins, one digit often gives back your start, or fails with `:displaced`. Two
+  digits rarely do. Ask for more then.
+
 ## Speed
 
 These are times for `tune` with the default options, on four shared Intel Xeon cores and made-up
@@ -140,6 +170,9 @@ day when it took 4.5 s with no limits. With AVX2 it took 8.4 s, against 7.9 s. F
 anything but 0 can double the time. Long chains of orders are slow: one through 2,000 signals adds
 about 7 s, and one through 20,000 over five minutes.
 
+Two or three digits (`web 8000 0 0 digits 2`) usually add less than the machine's noise. With 800
+pins they added up to a quarter. One digit and that many pins can take three times as long.
+
 A wild value weakens the shortcuts. One of 1e9 nearly doubles the time for the web set.
 Signals below 1e-38 can make tuning about 100 times slower. If the start displaces pins, the web
 set takes about 8 s, or 20 s to give up on 120 of them.
@@ -159,13 +192,13 @@ None of its shortcuts changes an answer:
 ## What's proved, checked and tested
 
 The claims are in ranksweep.stet and proved.stet. src/rules.stet says what they mean by valid input,
-keeping a limit, a top ten and an NDCG.
+keeping a limit, a weight's digits, a top ten and an NDCG.
 
 Proved:
 - Every top ten from `top_tens`, and every one in `tune`'s held-back comparison, is a plain stable
   sort's, with ties broken by result number.
 - Whenever `tune` returns weights, they're the same whichever queries are held back, with or without
-  limits.
+  limits or digits.
 - Each entry of the held-back comparison has the name, NDCGs and top tens of your query in that
   place. Its `worse` names every held-back query whose NDCG fell, and no other.
 - A query whose two top tens are exactly as good by the textbook has equal NDCGs, so it isn't in
@@ -175,6 +208,7 @@ Proved:
   `worse` has just those whose reported NDCG fell, worst first.
 - The NDCGs and top tens from `compare`, and those in `tune`'s training comparison, are right if the
   sieve lets all of both top tens through. That it does is only tested.
+- With digits too, all that's said of `tune`'s comparisons is about the very weights that it returns.
 - All three calls refuse bad input, except that `top_tens` doesn't check the query if it's given no
   sets of weights. Limits are refused just when a signal doesn't exist or has two ranges, an end is
   out of range, or no weights can meet them.
@@ -193,12 +227,16 @@ Checked on every call of `tune`, with a proof that no report gets past the check
   sieve.
 - There's a weight for each signal, from -1e15 to 1e15, and the weights meet every limit exactly as
   you gave it. Otherwise `tune` panics.
+- If you ask for digits, each weight is what `to_f32` reads from a decimal with at most that many, or
+  is a number from your start or your ranges. Otherwise `tune` panics.
 
 Only tested, mostly against the plain model in tests/plain.stet:
 - The search and all of the shortcuts above. `tune` chooses the very weights that the plain search in
-  tests/plain_search.stet does, and reports the same `progress`, with or without limits. If the
-  moved start keeps the protected training results in place, it finds weights that do. So it does
-  from other starts, on random pins that some weights keep, and on one set of pins with limits.
+  tests/plain_search.stet does, and reports the same `progress`, with or without limits or digits.
+  If the moved start keeps the protected training results in place, it finds weights that do. So it
+  does from other starts, on random pins that some weights keep, on one set of pins with limits, and
+  on one with two digits.
+- That a short weight is printed with no more digits, and that two or three cost little quality.
 - Where a start outside the limits is moved to, and what `limits_met` lists.
 - The shortcuts' bounds, on random numbers and on sums whose every rounding goes the same way. Some
   small margins in them are spare on all of those inputs, so no test would notice their loss:
