@@ -132,9 +132,9 @@ significant digits:
 - **`progress` is that of longer weights.** It's just as it would be with no digits, so its last entry
   can differ from `training.after`. The rest of the report is about the weights that you're given.
 - **The usual search runs first.** Its weights are then scaled and rounded in 64 ways, and the best
-  on the training queries is taken. So they needn't be the long weights rounded, and their scale can
-  differ by about 3 times with one digit, 1.5 with two and 1.1 with more. A signal that never varies
-  isn't scaled with them.
+  on the training queries is taken. So they needn't be the long weights rounded, and their scale is
+  usually within a factor of about 3 with one digit, 1.5 with two and 1.1 with more. A signal that
+  never varies isn't scaled with them.
 - **Protected results and limits hold for the short weights.** If every rounding displaces a result or
   fails to beat the moved start, the best are mended and rounded again, up to `rounds` times. Those
   tries aren't in `progress`. Last, it tries keeping some of the starting weights as you wrote them.

@@ -1,5 +1,6 @@
 // Tunes the whole formula set with the default options and ten seeds, which is too slow for a test
-// that isn't optimized. test/formula.sh builds and runs this.
+// that isn't optimized. test/formula.sh builds and runs this, and test/digits.sh does so for the
+// cases with digits.
 
 import ranksweep {
   Candidate, Digits, EndMet, Limits, Ndcg, Options, Order, Query, Range, Report, Weights, compare,
@@ -21,6 +22,10 @@ Unmet is Shown {
 }
 
 fn main() {
+  if Env.args() is [part] and part == "digits" { cases_with_digits() } else { other_cases() }
+}
+
+fn other_cases() {
   plain_set()
   for value in [F32(1.0e9), 1.0e6] { one_wild_value(value) }
   rare_spam_flag()
@@ -34,6 +39,9 @@ fn main() {
   tiny_and_constant_signals()
   pins_and_limits()
   shortcuts_at_many_scales()
+}
+
+fn cases_with_digits() {
   few_digits()
   two_digits_in_far_units()
   two_digits_within_limits()
