@@ -1,5 +1,65 @@
 # Reviews
 
+## 2027-01-08: second review, after limits and digits
+
+Read the spec, the claims and the code, and called the built package from another project.
+- 60,000 small odd inputs, with ties, extreme numbers, limits and pins, were tuned with and without
+  digits. None panicked, and the digits, the moved start, `limits_met`, `progress` and both
+  comparisons were right. One showed bug 2.
+- 3,000 sets were built from known weights, with limits and pins that those keep, in mixed units.
+  With two digits, three or none, tuning came within 0.03 of the known training NDCG. The exceptions
+  were 12 that failed with `:displaced`, where the known weights were mostly 0 and left ties.
+- Every six-digit decimal from 1e-40 to 1e15 was rounded to a weight that prints as short. One core
+  and four gave the same weights. A million tied results with limits and digits took 1.5 s.
+
+*The formula set* is in tests/formula.stet. It has six signals here, with 300 queries for training
+and 100 held back. Options are the defaults unless they're given.
+
+### Bugs
+1. **Beside a large frozen penalty, the other weights are hardly tuned.** Add a seventh signal to the
+   formula set, "out of stock". It's 1 for results 10, 20, 30, 40 and 50, whose grades become 0, and
+   0 for the rest. Start from `[1, 1, 1, 1, 1, 1, -1e6]`. Freeze the last weight at -1e6, and the
+   first at 3.
+   - **Right answer:** a held-back NDCG near 1. `[3, 2, -1, 1, 0, 0, -1e6]` keeps both limits and gets
+     exactly 1, and so does `tune` with either limit alone, or a penalty of -10. README.md says that
+     the other weights make up for a held one, and that tuning comes close with a frozen weight.
+   - **What it did:** 0.75 with each seed from 0 to 9. Seed 0 gives all five free weights the value
+     0.3547295, though the judges want 2, -1, 1, 0 and 0. `progress` is flat and no limit is listed as
+     met, so nothing warns of it. Ten times the rounds reach 0.75 to 0.90.
+   - A penalty of -10,000 gives 0.79 to 0.99. With -1e6, and the six others each kept from -10 to 10
+     in place of the frozen 3, it's 0.88.
+   - **It also makes tuning fail.** In q1 to q5, require the top three under the weights above at
+     exactly their positions. With the two frozen weights and a penalty of -10,000, all ten seeds
+     fail with `:displaced`. Four do with -1,000, and none with -10.
+2. **With digits, the weight of a signal that never varies can move when no order pushes it.** Train
+   on one query, with signals `[1, 0, 5]` for grade 1 and `[0, 1, 5]` for grade 0. Start from
+   `[1, 2, 2.75]`, with the first weight at most 2.75 and the third at least the first. Ask for one
+   digit, with seed 11.
+   - **Right answer:** the third weight stays at 2.75. By NOTES.md it only moves as far as the others
+     push it, and the first can't pass 2.75. That order is then listed as met, if the first is 2.75.
+   - **What it did:** `[2.75, 1, 3]`, with no order listed. Seeds 16 and 23 give a 3 too.
+   - It happens with two digits as well. Add a seventh signal that's always 5 to the formula set, and
+     start it at 2.99 and the rest at 1. Keep the first weight at most 2.99, the second at 2, and the
+     seventh at least the first. With seed 2, the first comes back as 2.99 and the seventh as 3.
+
+### For the owner to decide
+1. **Should `tune` say when it's the digits that made it fail?** It fails with the usual `:displaced`,
+   so you can't tell that more digits would do. With 90 pins on the formula set, one digit failed for
+   all ten seeds, and two for none. Two can fail if a weight is frozen. Of 3,000 noisy sets with pins,
+   5 failed and 9 lost over 0.01 of training NDCG, all with a frozen weight. Three digits did neither.
+2. **Should digits give up sooner when no rounding helps?** With a pin in each of 8,000 queries, two
+   or three digits sometimes took three times as long, and gained nothing. With 300,000 pinned
+   queries and a frozen weight, two digits took 38 s against 3 s, and gave back the start. README.md
+   only warns of that for one digit.
+3. **Should a penalty that training never sees keep its say?** README.md says that it doesn't. Take a
+   spam flag with a weight of -10, which is only set in a tenth of the formula set's held-back results.
+   Keeping the other weights at least 0.1 grows them to as much as 1,845, and the held-back NDCG is
+   0.90, against 0.95 if they're at least 0. One digit cost up to 0.01 in that way, with a weight of -3.
+4. **Should the search cope with two signals that nearly copy each other?** A price and a list price
+   do, where it's the discount that matters. In the formula set, multiply the fifth signal by 100 and
+   then add it to the first. `[3, 2, -1, 1, -3, 0]` gets an NDCG of 1, but tuning stops at 0.57. With
+   a factor of 10 it reaches 0.998. README.md only says that the search may miss the best weights.
+
 ## 2027-01-08: independent review
 
 Read the spec, the claims and all of the code, and called the package from another project.
