@@ -194,21 +194,23 @@ None of its shortcuts changes an answer:
 The claims are in ranksweep.stet and proved.stet. src/rules.stet says what they mean by valid input,
 keeping a limit, a weight's digits, a top ten and an NDCG.
 
+Two gaps run through all of this:
+- **Nothing proves that the weights are good.** A search that always gave back the moved start would
+  meet every claim. REVIEWS.md has cases where this one falls well short.
+- **Some figures are only proved if the sieve is right.** That's the shortcut that skips low scorers,
+  and it's only tested that it never skips one of a top ten. The NDCGs and top tens from `compare`, and
+  those of `tune`'s training queries, rest on it. Held-back queries, pins and `top_tens` don't.
+
 Proved:
-- Every top ten from `top_tens`, and every one in `tune`'s held-back comparison, is a plain stable
-  sort's, with ties broken by result number.
+- Every top ten is a plain stable sort's, with ties broken by result number.
 - Whenever `tune` returns weights, they're the same whichever queries are held back, with or without
   limits or digits.
-- Each entry of the held-back comparison has the name, NDCGs and top tens of your query in that
-  place. Its `worse` names every held-back query whose NDCG fell, and no other.
+- A comparison has your queries in order, each with its name and its right NDCGs and top tens. Its
+  means are those of the NDCGs, and `worse` has just the queries whose NDCG fell, worst first.
+- `tune`'s two comparisons are of your start and the very weights that it returns, with digits too.
 - A query whose two top tens are exactly as good by the textbook has equal NDCGs, so it isn't in
-  `worse`. This takes the only exact trades to be among positions 1, 3 and 7, and between 2 and 8,
-  since no others are known. For `compare` and the training comparison, it rests on the sieve too.
-- In every comparison, the entries have your queries' names in order, and the means are theirs.
-  `worse` has just those whose reported NDCG fell, worst first.
-- The NDCGs and top tens from `compare`, and those in `tune`'s training comparison, are right if the
-  sieve lets all of both top tens through. That it does is only tested.
-- With digits too, all that's said of `tune`'s comparisons is about the very weights that it returns.
+  `worse`. That covers every known way for them to tie: trading grades among positions 1, 3 and 7, or
+  between 2 and 8.
 - All three calls refuse bad input, except that `top_tens` doesn't check the query if it's given no
   sets of weights. Limits are refused just when a signal doesn't exist or has two ranges, an end is
   out of range, or no weights can meet them.
@@ -216,19 +218,18 @@ Proved:
 - Valid input only fails with `tune`'s `:displaced`, and only if some result is protected. Weights
   that keep it in place may still exist.
 - `top_tens` never panics. Nor does `compare`, unless the sum of the queries' NDCGs overflows, which
-  would take billions of them. Running out of memory isn't covered.
+  would take billions of them. Running out of memory isn't covered, and nor is `tune`.
 
-Checked on every call of `tune`, with a proof that no report gets past the check:
+Checked on every call of `tune`, with a proof that no report gets past the check. If the first check
+fails, so does `tune`, with `:displaced`. If another does, the search has a bug, and `tune` panics.
 - The weights keep every protected result of your queries in position, by a plain sort's top ten.
-  Otherwise `tune` fails with `:displaced`.
 - If the moved start keeps every protected training result in place, the weights only differ from it
-  if their total training NDCG is higher. So if the start didn't move, the reported training NDCG
-  doesn't fall. Otherwise the search has a bug, and `tune` panics. These figures come through the
-  sieve.
+  if their total training NDCG is higher. So if that start is the one that you gave, the reported
+  training NDCG doesn't fall.
 - There's a weight for each signal, from -1e15 to 1e15, and the weights meet every limit exactly as
-  you gave it. Otherwise `tune` panics.
-- If you ask for digits, each weight is what `to_f32` reads from a decimal with at most that many, or
-  is a number from your start or your ranges. Otherwise `tune` panics.
+  you gave it.
+- If you ask for digits, each weight is the F32 that you get by typing a decimal with at most that
+  many, or is a number from your start or your ranges.
 
 Only tested, mostly against the plain model in tests/plain.stet:
 - The search and all of the shortcuts above. `tune` chooses the very weights that the plain search in
@@ -247,8 +248,9 @@ Only tested, mostly against the plain model in tests/plain.stet:
 - The NDCG formula, which rounds each discount, is within a millionth of the textbook's. So `worse`
   can be wrong by the textbook about a query that really changed, but by less than that.
 - Tuning comes close to weights that are known to be right, even with a few wild values, a rare
-  flag or a frozen weight.
+  flag or a frozen weight. It may not if a huge weight is frozen and others are held too (REVIEWS.md).
 - Queries with one grade and nothing protected don't influence the weights, and a signal that never
-  varies keeps its weight, as NOTES.md describes.
+  varies keeps its weight, as NOTES.md describes. With digits, one that's in an order can move further
+  than it should (REVIEWS.md).
 - The same input and seed give the same weights, on one core or several.
 - A `Problem` names the right query, result or signal.
