@@ -1,5 +1,59 @@
 # Reviews
 
+## 2027-01-08: third review
+
+Read the code, and called the built package from another project, looking where the second review
+didn't. The code hasn't changed since that one, so its bugs and questions are still open.
+- 900 sets had 1 to 10 pins that go against the grades, with ranges, frozen weights or a chain of
+  orders. Some weights kept each set's pins, and tuning always found such weights. Beside 15 pins
+  that can be kept, `:displaced` always named the query whose pins can't be.
+- 2,000 sets had a shop's signals: flags, counts, stars, prices, timestamps, long tails and
+  placeholders, with limits and pins. With two digits or none, tuning came within 0.08 of the known
+  training NDCG. One failed with two digits, as in the second review's first question.
+- Narrow ranges, 63 frozen weights of 64, an order for every pair, and signals that only differ in
+  their last bit were all tuned well. Giving up on 8,000 pinned queries took 6 to 16 s.
+- README.md's examples run. Sixteen tasks, a task that's past its deadline, and a call after others
+  were stopped by a CPU limit all got a plain call's weights. So did the lists in reverse order.
+
+The formula set and the options are as in the second review. Each case was run with seeds 0 to 9.
+
+### Bugs
+1. **With a limit, one wild value in a signal that never varies stalls the search.** Add a seventh
+   signal to the formula set that describes the query. It's 1 for every result, except that all of
+   q1's have the placeholder 1e9. Start from all 1s, and freeze the first weight at 3.
+   - **Right answer:** a held-back NDCG near 1. `[3, 2, -1, 1, 0, 0, 1]` keeps the limit and gets
+     exactly 1, and so does `tune` without the limit, or without the placeholder. The placeholder only
+     ties the scores of one query in 300. NOTES.md says that a few wild values don't stall the search.
+   - **What it did:** every seed gives back the moved start, `[3, 1, 1, 1, 1, 1, 1]`, at 0.70. So do
+     200 rounds. `progress` is flat and no limit is listed, as if the start couldn't be beaten. A
+     placeholder of 1e8 does the same, and one of 1e7 doesn't.
+   - **Loose ranges do it too.** With just the first weight at most 10, it's 0.57, and seed 0 begins
+     `[10, 1827, -1037, 1067]`. With the six each from -10 to 10, it's 0.73 to 0.78. The weights that
+     `tune` finds with no limits are all below 2, so they're well inside both.
+   - **It also makes tuning fail.** In q2 to q6, require the top three under the weights above at
+     exactly their positions. With the frozen weight, or the six ranges, every seed fails with
+     `:displaced`. With no limits, none does.
+   - **A limit that's nowhere near met changes the scale.** With just the first weight at least 0,
+     seed 0 gives it 1,660,216 in place of 1.9, or 1,660 if the placeholder is 1e6. A penalty that
+     training never sees then loses its say, as in the second review's third question.
+
+### For the owner to decide
+1. **Should tuning ever give weights that are all 0?** Those tie every score, so the result numbers
+   decide the ranking. Number each query's results in the formula set from the best grade down, as
+   a sorted sheet of judgments would, and keep every weight at least 0. Five seeds of ten give
+   `[0, 0, 0, 0, 0, 0]`, and report a held-back NDCG that rises from 0.51 to 1. The other five give
+   real weights, at 0.95. It also happens with noisy grades, if the numbers follow a better engine's
+   ranking. The figures are right by the rule for ties, but an engine that numbers its results some
+   other way would get no ranking at all. README.md doesn't warn that numbers can give grades away.
+2. **Should `limits_met` go by what a limit costs?** README.md says that it tells you what to loosen.
+   With every weight from -1 to 1 in the formula set, it always lists the first as at its highest,
+   though the NDCG is already 1. With just the third weight at least 0, which costs 0.05, seed 4 lists
+   nothing. README.md only names the second of those gaps.
+3. **Should `tune` warn when there are too many wild values?** README.md says that over 1 in 20 can
+   stall the search, and a signal that's missing for a tenth of the results is ordinary. In the formula
+   set, give results 10, 20, 30, 40 and 50 a first signal of -1e9 and a grade of 0. The judges' weights
+   get 1, but tuning stops at 0.59 to 0.75, with no hint of why. With two such results it reaches 1.
+
 ## 2027-01-08: second review, after limits and digits
 
 Read the spec, the claims and the code, and called the built package from another project.
