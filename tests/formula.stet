@@ -24,3 +24,9 @@ pub fn queries(query_count: Size, signal_count: Size) -> List<Query> {
     }),
   })
 }
+
+// Numbers the results again from 1, with the best grade first, as a sorted sheet of judgments does.
+pub fn number_by_grade(edit query: Query) {
+  query.candidates.sort_by(candidate => -Int(candidate.grade))
+  for at, edit candidate in query.candidates { candidate.number = at + 1 }
+}

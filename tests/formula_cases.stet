@@ -6,7 +6,7 @@ import ranksweep {
   Candidate, Digits, EndMet, Limits, Ndcg, Options, Order, Query, Range, Report, Weights, compare,
   tune,
 }
-import ./formula
+import ./formula { number_by_grade }
 import ./plain
 import ./plain_digits
 import ./plain_limits
@@ -33,6 +33,7 @@ fn other_cases() {
   pins_that_the_start_breaks(64, [33, 38, 30])
   pins_that_clash()
   no_negative_weights()
+  numbers_that_follow_the_grades()
   second_at_least_first()
   one_frozen_weight()
   copy_of_a_retired_signal()
@@ -136,6 +137,36 @@ fn no_negative_weights() {
   ) {
     ensure_usual_start(report)
   }
+}
+
+// Weights that are all 0 would get an NDCG of 1 here, and 0.23 as the results were first numbered.
+fn numbers_that_follow_the_grades() {
+  plain_six = formula.queries(query_count, 6)
+  with_five = with_query_signal(formula.queries(query_count, 6), _ => 5.0)
+  ensure_real_gain("a sorted sheet", plain_six, none)
+  ensure_real_gain("a sorted sheet and two digits", plain_six, 2)
+  ensure_real_gain("a sorted sheet and a constant", with_five, none)
+}
+
+fn ensure_real_gain(title: Str, queries: [Query], digits: Digits?) {
+  var sorted = copy queries
+  for edit query in sorted { number_by_grade(edit query) }
+  start = ones(queries[0].candidates[0].signals.size)
+  limits = Limits { ranges: from_zero(start.size) }
+  for report in tune_to(title, 0.94, sorted, start, limits, digits) {
+    ensure(report.weights[..6].any(weight => weight > 0.0), "a weight above 0 with {title}")
+    as_first_numbered = compare(queries[training_count..], start, report.weights)
+    ensure(as_first_numbered.after >= 0.94, "as good a ranking with other numbers")
+  }
+}
+
+// Adds a signal that's the same for all of a query's results, and is found from its index.
+fn with_query_signal(take queries: List<Query>, value_at: fn(Int) -> F32) -> List<Query> {
+  for at, edit query in queries {
+    for edit candidate in query.candidates { candidate.signals.push(value_at(at)) }
+  }
+
+  queries
 }
 
 fn from_zero(signal_count: Size) -> List<Range> {
@@ -272,11 +303,7 @@ fn two_digits_within_limits() {
 }
 
 fn two_digits_beside_a_constant() {
-  var queries = formula.queries(query_count, 6)
-  for edit query in queries {
-    for edit candidate in query.candidates { candidate.signals.push(5.0) }
-  }
-
+  queries = with_query_signal(formula.queries(query_count, 6), _ => 5.0)
   for report in tune_to("a long constant", 0.995, queries, ones(6) + [F32(0.12345)], digits: 2) {
     ensure(report.weights[6] == 0.12345, "the seventh as it was written")
     ensure(report.weights[..6].all(weight => plain_digits.count(weight) <= 2), "six short weights")
