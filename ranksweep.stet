@@ -84,6 +84,11 @@ pub fn tune(
     rules.are_short(result.weights, digits, start, limits)
   }
 
+  // Only the moved start may leave the whole ranking to the results' numbers.
+  claim if succeeds {
+    result.weights == result.moved_start or rules.weighs_a_difference(result.weights, training)
+  }
+
   // Invalid input is refused, and valid input only for the sake of a protected result.
   spec is_valid = rules.can_tune(training, held_back, start, limits)
   claim is_valid == (succeeds or fails :displaced(_, _))

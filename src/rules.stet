@@ -159,6 +159,18 @@ pub spec fn has_protected(queries: [Query]) -> Bool {
   }
 }
 
+// Whether some signal has a weight other than 0, and differs between two results of one query.
+pub spec fn weighs_a_difference(weights: [F32], queries: [Query]) -> Bool {
+  any query in queries { weighs_a_difference_in(query.candidates, weights) }
+}
+
+pub spec fn weighs_a_difference_in(candidates: [Candidate], weights: [F32]) -> Bool {
+  any signal in 0..weights.size {
+    weights[signal] != 0.0
+      and any each in candidates { each.signals[signal] != candidates[0].signals[signal] }
+  }
+}
+
 // 1,628,064 / log2(position + 1), rounded. The code has its own copy.
 pub const discounts: [Int; 10] = [
   1_628_064, 1_027_194, 814_032, 701_169, 629_821, 579_928, 542_688, 513_597, 490_096, 470_616,

@@ -1,7 +1,12 @@
 // Tests that tuning doesn't gain by tying every score, which leaves the ranking to the numbers.
 
-import ranksweep { Limits, Query, Range, Report, tune }
-import ./samples { is_near, query_of }
+import random
+import ranksweep { Digits, Limits, Options, Query, Range, Report, tune }
+import ./formula { number_by_grade }
+import ./plain_search
+import ./samples {
+  Values, draw_limits, draw_query, draw_values, hold_constant, is_near, protect_one, query_of,
+}
 
 // The relevant result is only first if the two tie.
 fn best_if_tied() -> Query { query_of("tea", [([0.0], 1), ([1.0], 0)]) }
@@ -24,4 +29,27 @@ test "nor is it chosen to put a protected result in place" {
   pinned.candidates[0].required = :at(1)
   expect tune_from(1.0, pinned) fails :displaced("tea", 1)
   expect tune_from(0.0, pinned).weights == [0.0]
+}
+
+test "however well ties do, a signal that varies has a weight, unless the start is kept" (
+  seed: Int,
+  kind: Values,
+  digits: Digits?,
+) {
+  var rng = random.new(seed)
+  signal_count = rng.between(1, 4)
+  var training = List.filled_by(2, at => draw_query(edit rng, "q{at}", kind, 12, signal_count))
+  for edit query in training { number_by_grade(edit query) }
+  if rng.chance(0.3) { hold_constant(edit training, 0, 5.0) }
+
+  // Zeros are allowed, and keep any pin.
+  zeros = List.filled(signal_count, F32(0))
+  if rng.chance(0.3) { protect_one(edit rng, edit training[0], zeros) }
+  (start, limits) = (draw_values(edit rng, kind, signal_count), draw_limits(edit rng, zeros))
+  options = Options { rounds: 2, sets_per_round: 16, seed, digits }
+  report = tune(training, [], start, options, limits) catch :displaced(_, _) { return }
+
+  varying =
+    List.filled_by(signal_count, at => at).filter(at => plain_search.spread_of(training, at) > 0.0)
+  expect report.weights == report.moved_start or varying.any(at => report.weights[at] != 0.0)
 }
