@@ -13,6 +13,8 @@
 8. I'm never given weights that break one of my limits, by however little.
 9. When I ask for digits, every weight has at most that many, or is a number that I wrote myself.
 10. The comparisons in the report are those of the very weights that I'm given.
+11. Unless it's my moved start, I'm never given weights that are 0 for every signal that varies in
+    training.
 
 ## Other rules
 - A held-back query is never moved into training, even if it has a protected result. The weights are
@@ -37,10 +39,12 @@
 - If the moved start displaces a protected training result, the search looks within the limits for
   weights that don't, and takes them even if their NDCG is lower. Only then does it run more than
   `rounds` rounds, and never more than ten times as many in all. `progress` has an entry for each.
-- A signal that's in no order keeps its weight from the moved start if it never varies within a
-  training query that has several grades or a protected result. But if some signal is so small that
-  it could need a weight above 1e15, all the weights shrink by one factor before the search begins,
-  as far as the limits allow. The weights of signals that vary may then be scaled further.
+- A signal *varies* if it differs within a training query that has several grades or a protected
+  result.
+- A signal that never varies and is in no order keeps its weight from the moved start. But if some
+  signal is so small that it could need a weight above 1e15, all the weights shrink by one factor
+  before the search begins, as far as the limits allow. The weights of signals that vary may then be
+  scaled further.
 - A signal that never varies and is in an order only moves as far as the other weights push it.
 - Limits are only refused for a signal that doesn't exist, a second range for a signal, an end that
   isn't a number from -1e15 to 1e15, or if no weights can meet them. So a range with no ends, a

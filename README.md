@@ -42,6 +42,11 @@ demo/main.stet is a longer example: `stet build demo/main.stet -o tmp/demo && tm
   multiply-add. Higher scores come first, and the lower result number wins a tie. Signals can be in
   any units, and tuned weights can be negative unless you limit them. A huge constant signal, such as
   a timestamp with a weight of 1, can round every score to a tie, and you get no warning.
+- **Result numbers that follow the grades flatter any weights that leave ties,** as in a sheet that's
+  sorted with the best first. So number the results in a way that says nothing about their grades.
+  `tune` never gives weights that are 0 for every signal that varies in training, unless they're your
+  moved start (see Limits). If only those would keep the protected results, it fails with
+  `:displaced`. Other ties aren't refused, such as those from a weight for just one flag.
 - **Quality** is NDCG at ten, from 0 to 1. A result is worth its grade, from 0 to 255. For the
   exponential form of NDCG, pass grades of 0, 1, 3, 7 and 15.
 - **A protected result** has `required: :at(n)` for exactly position n, or `:in_top(n)` for n or
@@ -228,6 +233,8 @@ fails, so does `tune`, with `:displaced`. If another does, the search has a bug,
   training NDCG doesn't fall.
 - There's a weight for each signal, from -1e15 to 1e15, and the weights meet every limit exactly as
   you gave it.
+- Unless the weights are the moved start, one of them isn't 0, and is for a signal that differs within
+  a training query.
 - If you ask for digits, each weight is the F32 that you get by typing a decimal with at most that
   many, or is a number from your start or your ranges.
 

@@ -156,6 +156,10 @@ pub fn tune(
     panic("every weight that the search works out is rounded")
   }
 
+  if weights != moved_start and not weighs_a_difference(weights, training) {
+    panic("the search never chooses weights that are 0 for every signal that varies")
+  }
+
   protection.check(checked_training, weights)
 
   // Trying other weights after this fails would let held-back queries into the choice.
@@ -178,6 +182,20 @@ pub fn tune(
     training: comparison.summarize(on_training),
     progress: choice.progress,
   }
+}
+
+fn weighs_a_difference(weights: [F32], queries: [Query]) -> Bool {
+  claim if result { rules.weighs_a_difference(weights, queries) }
+
+  for query in queries {
+    for signal, weight in weights {
+      if weight == 0.0 { continue }
+      results = query.candidates
+      if results.any(each => each.signals[signal] != results[0].signals[signal]) { return true }
+    }
+  }
+
+  false
 }
 
 // The search measures NDCG by shortcuts that the report doesn't take. If a bug in one makes it give

@@ -120,6 +120,12 @@ fn Fence.pull(self, weights: [F32], spread: F64, factor: F64) -> F64 {
   pull
 }
 
+// Weights that are 0 for every signal that varies leave the ranking to the results' numbers, which
+// may give the grades away. Only the start is allowed to.
+pub fn Fence.bars(self, fitted: [F32]) -> Bool {
+  score_spread(fitted, @spreads) is none and fitted != @start
+}
+
 // Has `measure` work on the fitted weights. With no limits or digits, nothing is copied.
 pub fn Fence.with_fitted<T: Owned>(self, proposals: [Weights], measure: fn([Weights]) -> T) -> T {
   if @is_open and @digits is none { return measure(proposals) }

@@ -166,8 +166,9 @@ pub spec fn weighs_a_difference(weights: [F32], queries: [Query]) -> Bool {
 
 pub spec fn weighs_a_difference_in(candidates: [Candidate], weights: [F32]) -> Bool {
   any signal in 0..weights.size {
-    weights[signal] != 0.0
-      and any each in candidates { each.signals[signal] != candidates[0].signals[signal] }
+    weights[signal] != 0.0 and any each in candidates {
+      each.signals.get(signal) != candidates[0].signals.get(signal)
+    }
   }
 }
 

@@ -5,6 +5,9 @@ import ./input { Weights }
 import ./quality { Ndcg }
 import ./screening { Screen }
 
+// A set that the fence bars counts as displacing this many results, so any other set beats it.
+const barred_count = Int.max_value()
+
 // How one set of weights did, added up over the training queries.
 pub data Outcome { displaced_count: Int = 0, total: Ndcg = 0 }
 
@@ -72,12 +75,22 @@ pub fn Judge.best(edit self, center: [F32], weight_sets: [Weights], count: Size)
 pub fn Judge.forget(edit self) { (@displaced_counts, @totals) = (Memo {}, Memo {}) }
 
 fn Judge.count_displaced(edit self, center: [F32], weight_sets: [Weights]) -> List<Int> {
-  if not @heeds_protected { return List.filled(weight_sets.size, 0) }
   screen = @screen
   fence = @fence
-  @displaced_counts.look_up(weight_sets, new_sets => {
-    fence.with_fitted(new_sets, fitted => screen.displaced_counts(fence.fit(center), fitted))
-  })
+  heeds_protected = @heeds_protected
+  @displaced_counts.look_up(weight_sets, new_sets => fence.with_fitted(new_sets, fitted => {
+    var counts = if heeds_protected {
+      screen.displaced_counts(fence.fit(center), fitted)
+    } else {
+      List.filled(fitted.size, 0)
+    }
+
+    for at, weights in fitted {
+      if fence.bars(weights) { counts[at] = barred_count }
+    }
+
+    counts
+  }))
 }
 
 fn Judge.add_up(edit self, center: [F32], weight_sets: [Weights]) -> List<Ndcg> {

@@ -11,11 +11,14 @@ const limit = F64(F32(1.0e15))
 
 pub data Choice { weights: Weights, progress: List<Ndcg> }
 
-// `total` is in billionths of an NDCG.
-data Trial { weights: Weights, displaced_count: Int, total: Int }
+// `total` is in billionths of an NDCG. A trial has no count of displaced results if it isn't the
+// start, and is 0 for every signal that varies. It then loses to any that has one.
+data Trial { weights: Weights, displaced_count: Int?, total: Int }
 
-fn Trial.beats(self, other: Trial) -> Bool {
-  (@displaced_count, -@total) < (other.displaced_count, -other.total)
+fn Trial.beats(self, other: Trial) -> Bool { @rank() < other.rank() }
+
+fn Trial.rank(self) -> (Bool, Int, Int) {
+  (@displaced_count is none, @displaced_count else 0, -@total)
 }
 
 pub fn choose(
@@ -136,7 +139,7 @@ fn Search.mend(edit self, training: [Query], base: Weights) -> Weights {
   var best = @run_trials(training, [base])[0], round = 0
   var weight_sets = List.filled(16, @on_scale(base))
   for edit weights in weight_sets[..15] { weights = @step(weights, 0, base.size) }
-  while best.displaced_count > 0 and round < 7 * @options.rounds {
+  while best.displaced_count != 0 and round < 7 * @options.rounds {
     weight_sets = weight_sets.map(weights => @mended(training, weights))
     leader = @run_trials(training, weight_sets)[0]
     if leader.beats(best) { best = leader }
@@ -359,9 +362,12 @@ fn Search.run_trials(
 ) -> List<Trial> {
   var trials = weight_sets.map(weights => {
     fitted = @fit(weights, digits)
+    is_allowed = fitted == @start
+      or List.filled_by(fitted.size, at => at).any(at => fitted[at] != 0.0 and @spreads[at] > 0.0)
+    displaced_count = training.sum(query => plain.displaced(query, fitted).size)
     Trial {
       weights,
-      displaced_count: training.sum(query => plain.displaced(query, fitted).size),
+      displaced_count: if is_allowed { displaced_count } else { none },
       total: training.sum(query => billionths(query, fitted)),
     }
   })
