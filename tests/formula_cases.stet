@@ -1,6 +1,6 @@
 // Tunes the whole formula set with the default options and ten seeds, which is too slow for a test
-// that isn't optimized. test/formula.sh builds and runs this, and test/digits.sh does so for the
-// cases with digits.
+// that isn't optimized. test/formula.sh builds and runs this. test/digits.sh does so for the cases
+// with digits, and test/stalls.sh for those that could stall the search.
 
 import ranksweep {
   Candidate, Digits, EndMet, Limits, Ndcg, Options, Order, Query, Range, Report, Weights, compare,
@@ -22,7 +22,11 @@ Unmet is Shown {
 }
 
 fn main() {
-  if Env.args() is [part] and part == "digits" { cases_with_digits() } else { other_cases() }
+  match Env.args() {
+    [part] if part == "digits" => cases_with_digits()
+    [part] if part == "stalls" => cases_that_could_stall()
+    else => other_cases()
+  }
 }
 
 fn other_cases() {
@@ -51,6 +55,8 @@ fn cases_with_digits() {
   two_digits_and_many_pins()
   two_digits_for_a_new_signal()
 }
+
+fn cases_that_could_stall() { placeholder_for_a_query() }
 
 fn plain_set() {
   queries = formula.queries(query_count, 6)
@@ -342,6 +348,31 @@ fn two_digits_for_a_new_signal() {
   }
 
   _ = tune_to("a new signal", 0.995, queries, off_the_judges(16) + [F32(0)], digits: 2)
+}
+
+// The seventh signal describes the query, and q1's is a placeholder.
+fn placeholder_for_a_query() {
+  queries =
+    with_query_signal(formula.queries(query_count, 6), at => if at == 0 { 1.0e9 } else { 1.0 })
+  var pinned = copy queries
+  pin_top_threes(edit pinned[1..6], formula.judges_weights(6) + [F32(1)])
+  at_most_ten = Limits { ranges: [Range { signal: 0, highest: 10.0 }] }
+  reports = tune_to("a placeholder and a frozen weight", 0.99, queries, ones(7), freezing(0, 3.0))
+    + tune_to("a placeholder and pins", 0.99, pinned, ones(7), freezing(0, 3.0))
+    + tune_to("a placeholder and a loose end", 0.99, queries, ones(7), at_most_ten)
+    + tune_to("a placeholder and six ranges", 0.99, queries, ones(7), Limits {
+      ranges: within_ten(6),
+    })
+    + tune_to("a placeholder and a sign", 0.99, queries, ones(7), Limits { ranges: from_zero(1) })
+  for report in reports {
+    ensure_usual_start(report)
+    ensure(report.weights[6] == 1.0, "the seventh weight to stay at 1")
+    ensure(report.weights.all(weight => weight.abs() < 100.0), "weights on the start's scale")
+  }
+}
+
+fn within_ten(signal_count: Size) -> List<Range> {
+  List.filled_by(signal_count, signal => Range { signal, lowest: -10.0, highest: 10.0 })
 }
 
 fn off_the_judges(signal_count: Size) -> Weights {
