@@ -1,0 +1,37 @@
+// Tests that tuning does about as well as known weights, on awkward signals and within any limits
+// that those weights meet.
+
+import random { Rng }
+import ranksweep { Limits, Options, Query, Weights, compare, tune }
+import ./formula
+import ./samples { draw_limits }
+
+fn expect_near_known(queries: [Query], start: Weights, known: Weights, limits: Limits, seed: Int) {
+  report = tune(queries, [], start, Options { sets_per_round: 64, seed }, limits)
+  expect compare(queries, report.weights, known).gain() < 0.02
+}
+
+// A number from 10^low to 10^high, with either sign.
+fn draw_size(edit rng: Rng, low: F64, high: F64) -> F32 {
+  size = F32(F64(10).pow(low + (high - low) * rng.float()))
+  if rng.chance(0.5) { size } else { -size }
+}
+
+test "a placeholder in any one of a query's signals" (seed: Int) {
+  set_time_limit(120s)
+  var rng = random.new(seed)
+  var queries = formula.queries(12, 4)
+  for edit query in queries {
+    about_query = F32(rng.below(3))
+    for edit candidate in query.candidates { candidate.signals.push(about_query) }
+  }
+
+  // Beside a weight of 1, a placeholder this large ties its query's scores.
+  (signal, placeholder) = (min(rng.below(8), 4), draw_size(edit rng, 9.0, 14.9))
+  for edit candidate in queries[rng.below(12)].candidates {
+    candidate.signals[signal] = placeholder
+  }
+
+  known = formula.judges_weights(4) + [F32(1)]
+  expect_near_known(queries, List.filled(5, F32(1)), known, draw_limits(edit rng, known), seed)
+}
