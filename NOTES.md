@@ -30,8 +30,8 @@
 - A query with nothing relevant has an NDCG of 0, and still counts toward the mean.
 - A training query whose results all have one grade, with none protected, doesn't influence the
   weights. It still counts toward the mean.
-- A few wild values don't stall the search, and a signal that's nearly always the same is tuned in
-  any units. README.md has the rule that tells them apart, and its limit.
+- A few wild values don't stall the search, with or without limits, and a signal that's nearly always
+  the same is tuned in any units. README.md has the rule that tells them apart, and its limit.
 - The held-back list may be empty. Its means and its gain are then 0.
 - A start outside the limits is moved inside, and one that's inside isn't moved. Both comparisons
   measure from the start as it was given, so the training gain can be negative.

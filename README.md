@@ -66,9 +66,10 @@ demo/main.stet is a longer example: `stet build demo/main.stet -o tmp/demo && tm
 - **Wild values,** such as a placeholder of 1e9, count in full in every score and top ten, but don't
   size the search's steps. For that, each query's results are paired off, and of the pairs in which a
   signal differs, the widest tenth (rounded up) count as no wider than the rest. So a rare flag is
-  tuned in any units. The rule has a limit on each side:
-  - If more than about 1 in 20 of a signal's values are wild, they can still stall the search. For a
-    flag, that's 1 in 10 of the times that it's set. Cap those first.
+  tuned in any units. A signal that describes the query is measured without its largest tenth of
+  queries, whose scores it may round to a tie. The rule has a limit on each side:
+  - If more than about 1 in 20 of a signal's values are wild, they can still stall the search, with no
+    warning. For a flag, that's 1 in 10 of the times that it's set. Cap those first.
   - Real values that are as rare and as far out look wild, so their weight is only tuned roughly. If
     a spam score is faint noise for nearly every result, round the noise to 0.
 - **Bad input fails** with a `Problem` that says where: a signal or weight that isn't a number from

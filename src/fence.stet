@@ -39,7 +39,7 @@ pub type Fence {
 }
 
 // `spreads` has how much each signal varies within queries, and those that never vary add up to
-// `background` to a score. `start` has to be inside the region.
+// `background` to a usual score. `start` has to be inside the region.
 pub fn Fence.new(take region: Region, start: [F32], spreads: [F64], background: F64) -> Fence {
   rounding = F32.epsilon() * background + least_score
   held_spread = score_spread(region.nearest_zero(), spreads) else 0.0

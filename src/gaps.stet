@@ -1,10 +1,10 @@
 // Measures how far apart a signal's values are, in a way that a few wild ones can't change much.
 
-// One gap in this many may be a wild value's.
-const gaps_per_wild_value = 10
-
 // Signals are at most 1e15 either way, so no gap is above 2^51.
 const largest_size = 127 + 51
+
+// How many of this many measurements may be a wild value's.
+pub fn wild_count(count: Int) -> Int { count.ceil_div(10) }
 
 // How many gaps there are of each size. Size 0 is for equal values, and any other gap has the first
 // size n for which it's at most 2^(n - 127).
@@ -31,10 +31,10 @@ pub fn Gaps.usual(self) -> F64 {
 
 // Equal values don't count toward the tenth, or all of a rare flag's gaps would be in it.
 fn Gaps.largest_tame_size(self) -> Int? {
-  var wild_count = @counts[1..].sum().ceil_div(gaps_per_wild_value)
+  var to_skip = wild_count(@counts[1..].sum())
   for size in reverse 1..=largest_size {
-    if @counts[size] > wild_count { return size }
-    wild_count -= @counts[size]
+    if @counts[size] > to_skip { return size }
+    to_skip -= @counts[size]
   }
 
   none

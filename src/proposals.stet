@@ -37,11 +37,11 @@ pub type Proposer {
   pub readonly fence: Fence,
 }
 
-// `spreads` has how much each signal varies within queries, apart from any wild values, and `peaks`
-// its largest magnitude. `start` has to be inside the region.
+// `spreads` has how much each signal varies within queries, apart from any wild values, and `sizes`
+// the usual magnitude of each that never does. `start` has to be inside the region.
 pub fn Proposer.new(
   spreads: [F64],
-  peaks: [F32],
+  sizes: [F32],
   start: [F32],
   region: Region,
   seed: Int,
@@ -60,7 +60,7 @@ pub fn Proposer.new(
   shrunk = start.map(weight => F32(weight * factor))
   var background = 0.0
   for signal, spread in spreads {
-    if spread == 0.0 { background += F64(shrunk[signal].abs()) * peaks[signal] }
+    if spread == 0.0 { background += F64(shrunk[signal].abs()) * sizes[signal] }
   }
 
   fence = Fence.new(region, start, spreads, background)

@@ -1,5 +1,6 @@
 // Improves weights over several rounds. Nothing here is given a held-back query.
 
+import parallel
 import ./decimals { Digits }
 import ./input { Weights }
 import ./judged { JudgedQuery }
@@ -47,8 +48,12 @@ pub fn choose(training: [JudgedQuery], start: Weights, region: Region, options: 
 
   survey = spreads.survey(steering, start.size)
   screen = Screen.new(steering, Frame.new(survey, start))
+  sizes = parallel.filled_by(start.size, signal => {
+    if survey.spreads[signal] > 0.0 { F32(0) } else { spreads.usual_size(steering, signal) }
+  })
+
   var search = Search {
-    proposer: Proposer.new(survey.tame_spreads(), survey.peaks, start, region, options.seed),
+    proposer: Proposer.new(survey.tame_spreads(), sizes, start, region, options.seed),
     options,
   }
 

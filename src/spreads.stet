@@ -23,6 +23,13 @@ pub fn Survey.tame_spreads(self) -> List<F64> {
   List.filled_by(@spreads.size, signal => min(@spreads[signal], @usual_gaps[signal]))
 }
 
+// The magnitude of a signal that never varies within the queries, none of which may be empty. Its
+// largest tenth could be wild, and is left out unless that's all there is.
+pub fn usual_size(queries: [JudgedQuery], signal: Int) -> F32 {
+  sizes = queries.map(query => query.signals(0)[signal].abs()).sorted_by(size => size)
+  sizes[..sizes.size - gaps.wild_count(sizes.size)].last() else sizes.last() else 0.0
+}
+
 // Roughly how far apart the weights put a query's scores, or none if they tie everything.
 pub fn score_spread(weights: [F32], spreads: [F64]) -> F64? {
   var squares = 0.0

@@ -21,3 +21,9 @@ test "every spread and gap is the plain one" (seed: Int, kind: Values, shape: u8
   expect found.usual_gaps
     == List.filled_by(signal_count, signal => plain_search.usual_gap(queries, signal))
 }
+
+test "a signal's usual size leaves out its largest tenth, rounded up, but not all of it" {
+  (count, expected) = each((0, 0.0), (1, 1.0), (2, 1.0), (10, 9.0), (11, 9.0))
+  queries = List.filled_by(count, at => query_of("q{at}", [([F32(at - count)], 0)]))
+  expect usual_size(judged.check_all(queries, 1), 0) == F32(expected)
+}

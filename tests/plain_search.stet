@@ -46,8 +46,11 @@ pub fn choose(
   shrunk = shrink(start, scale / score_spread(start, spreads, 1.0), ends)
   var background = 0.0
   for signal, weight in shrunk {
-    sizes = steering.flat_map(query => values_by_number(query, signal)).map(F32.abs)
-    if spreads[signal] == 0.0 { background += F64(weight.abs()) * (sizes.max() else 0.0) }
+    if spreads[signal] > 0.0 or steering.is_empty() { continue }
+
+    // The largest tenth of the queries' values may be placeholders.
+    sizes = steering.map(query => query.candidates[0].signals[signal].abs()).sorted_by(size => size)
+    background += F64(weight.abs()) * sizes[max(sizes.size * 9 / 10, 1) - 1]
   }
 
   var search = Search {
