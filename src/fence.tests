@@ -1,7 +1,7 @@
 import random
 import ./input { Limits, Order, Range }
 import /tests/plain_limits
-import /tests/samples { Values, draw_limits, draw_values }
+import /tests/samples { Values, draw_around, draw_limits, draw_values }
 
 // The first two signals vary alike, and the third never does.
 fn fitted(given: Limits, proposal: [F32], background: F64 = 0.0) -> Weights {
@@ -72,4 +72,18 @@ test "a signal that never varies is only pushed as far as the rounded weights" {
   start: Weights = [1.0, 1.0, 0.777]
   expect fitted_to_two_digits(under_first, start, [0.456, 2.0, 0.777]) == [0.46, 2.0, 0.46]
   expect fitted_to_two_digits(under_first, start, [0.779, 2.0, 0.777]) == [0.78, 2.0, 0.777]
+}
+
+test "of any proposal, such a weight is only pushed as far as the fitted ones" (
+  seed: Int,
+  digits: Digits,
+) {
+  var rng = random.new(seed)
+  start = draw_values(edit rng, :smooth, 4)
+  drawn = draw_limits(edit rng, start)
+  fence = Fence.new(limits.check(drawn, 4), start, [1.0, 1.0, 1.0, 0.0], 0.0).with_digits(digits)
+  for _ in 0..20 {
+    weights = fence.fit(draw_around(edit rng, start, 1)[0][..3] + [start[3]])
+    expect weights[3] == plain_limits.pushed(drawn, weights, [0, 1, 2], 3, start[3])
+  }
 }

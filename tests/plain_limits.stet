@@ -49,3 +49,14 @@ pub fn moved_inside(limits: Limits, weights: [F32]) -> Weights {
     weight
   })
 }
+
+// The nearest to `wanted` that a signal's weight can be, beside the weights of the `others`.
+pub fn pushed(limits: Limits, weights: [F32], others: [Int], signal: Int, wanted: F32) -> F32 {
+  var weight = copy wanted
+  for other in others {
+    if is_above(limits, signal, other) { weight = max(weight, weights[other]) }
+    if is_above(limits, other, signal) { weight = min(weight, weights[other]) }
+  }
+
+  weight
+}

@@ -1,7 +1,10 @@
 // Tests that a signal that never varies only moves as far as its orders push it.
 
-import ranksweep { Limits, Options, Order, Range, tune }
-import ./samples { query_of }
+import random
+import ranksweep { Digits, Limits, Options, Order, Range, tune }
+import ./plain_limits
+import ./plain_search
+import ./samples { Values, draw_limits, draw_query, draw_values, hold_constant, query_of }
 
 test "rounding a weight past the end of its range doesn't push another" {
   set_time_limit(120s)
@@ -21,4 +24,31 @@ test "nor does shrinking the others for a tiny signal's sake" {
   above_first = Limits { orders: [Order { higher: 2, lower: 0 }] }
   report = tune([tea], [], [1.0, 1.0, 2.75], limits: above_first)
   expect report.training.after == 1 and report.weights[2] == 2.75
+}
+
+test "it's as near its moved start as the other weights allow, with or without digits" (
+  seed: Int,
+  kind: Values,
+  digits: Digits?,
+) {
+  var rng = random.new(seed)
+  var training = List.filled_by(2, at => draw_query(edit rng, "q{at}", kind, 12, 5))
+  for _ in 0..rng.between(1, 3) {
+    hold_constant(edit training, rng.below(5), F32(rng.below(3)))
+  }
+
+  // Some weights start at an end of their range, or of a neighbor's.
+  hidden = draw_values(edit rng, :smooth, 5)
+  start = hidden.map(weight => if rng.chance(0.5) { weight } else { F32(rng.normal()) })
+  limits = draw_limits(edit rng, hidden)
+  report =
+    tune(training, [], start, Options { rounds: 2, sets_per_round: 16, seed, digits }, limits)
+
+  varying = List.filled_by(5, at => at).filter(at => plain_search.spread_of(training, at) > 0.0)
+  for order in limits.orders {
+    for signal in [order.higher, order.lower].filter(at => not varying.has(at)) {
+      expect report.weights[signal]
+        == plain_limits.pushed(limits, report.weights, varying, signal, report.moved_start[signal])
+    }
+  }
 }
