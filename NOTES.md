@@ -15,6 +15,8 @@
 10. The comparisons in the report are those of the very weights that I'm given.
 11. Unless it's my moved start, I'm never given weights that are 0 for every signal that varies in
     training.
+12. A signal that never varies and is in an order only moves as far as the other weights push it, with
+    or without digits.
 
 ## Other rules
 - A held-back query is never moved into training, even if it has a protected result. The weights are
@@ -44,8 +46,7 @@
 - A signal that never varies and is in no order keeps its weight from the moved start. But if some
   signal is so small that it could need a weight above 1e15, all the weights shrink by one factor
   before the search begins, as far as the limits allow. The weights of signals that vary may then be
-  scaled further.
-- A signal that never varies and is in an order only moves as far as the other weights push it.
+  scaled further. One that never varies and is in an order doesn't shrink, by rule 12.
 - Limits are only refused for a signal that doesn't exist, a second range for a signal, an end that
   isn't a number from -1e15 to 1e15, or if no weights can meet them. So a range with no ends, a
   repeated order and an order of a signal with itself are all accepted.

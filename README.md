@@ -258,7 +258,7 @@ Only tested, mostly against the plain model in tests/plain.stet:
 - Tuning comes close to weights that are known to be right, even with a few wild values, a rare
   flag or a frozen weight. It may not if a huge weight is frozen and others are held too (REVIEWS.md).
 - Queries with one grade and nothing protected don't influence the weights, and a signal that never
-  varies keeps its weight, as NOTES.md describes. With digits, one that's in an order can move further
-  than it should (REVIEWS.md).
+  varies keeps its weight, as NOTES.md describes. One that's in an order only moves as far as the
+  other weights push it, with or without digits.
 - The same input and seed give the same weights, on one core or several.
 - A `Problem` names the right query, result or signal.

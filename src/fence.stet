@@ -53,34 +53,37 @@ pub fn Fence.with_digits(self, digits: Digits) -> Fence { Fence { ..self, digits
 // Returns allowed weights that rank results much as the proposal does. Only the weights' ratios
 // matter, so where one is held, the others grow or shrink instead. The start isn't changed.
 pub fn Fence.fit(self, proposal: [F32]) -> Weights {
-  if @is_open or proposal == @start { return @shortened(proposal) }
+  if @is_open or proposal == @start {
+    return List.filled_by(proposal.size, signal => @shortened(signal, proposal[signal]))
+  }
+
   ordered = pooling.meet_orders(proposal, @region.orders, @spreads)
   factor = @best_factor(ordered)
 
-  // A signal that never varies has no say in a ranking, so only an order moves its weight.
-  var weights = copy proposal
+  // The signals that vary are settled first. The rest wait at their lowest, where they raise none.
+  var weights = @region.move_inside(List.filled_by(proposal.size, signal => {
+    wanted = if @spreads[signal] > 0.0 { ordered[signal] * factor } else { -F64.infinity() }
+    @shortened(signal, F32(@clamped(signal, wanted)))
+  }))
+
+  // A signal that never varies has no say in a ranking, so only an order moves its weight. That
+  // only gives it the value of another, or of an end, so it lengthens none.
   for signal, spread in @spreads {
-    if spread > 0.0 {
-      weights[signal] = F32(@clamped(signal, ordered[signal] * factor))
+    if spread == 0.0 {
+      weights[signal] = F32(@clamped(signal, @shortened(signal, proposal[signal])))
     }
   }
 
-  // What follows only gives a weight the value of another, or of an end, so it lengthens none.
-  weights = @shortened(weights)
   pooling.give_way(edit weights, @region.orders, @spreads)
-  @region.move_inside(weights)
+  weights
 }
 
 // A weight that's still as the caller wrote it isn't rounded, and nor is one at an end of its
 // range.
-fn Fence.shortened(self, take weights: Weights) -> Weights {
-  digits = @digits else return weights
-  for signal, edit weight in weights {
-    written = [@start[signal], @region.lows[signal], @region.highs[signal]]
-    if not written.has(weight) { weight = decimals.round(weight, digits) }
-  }
-
-  weights
+fn Fence.shortened(self, signal: Int, weight: F32) -> F32 {
+  digits = @digits else return weight
+  written = [@start[signal], @region.lows[signal], @region.highs[signal]]
+  if written.has(weight) { weight } else { decimals.round(weight, digits) }
 }
 
 fn Fence.clamped(self, signal: Int, weight: F64) -> F64 {

@@ -57,7 +57,13 @@ pub fn Proposer.new(
   // Fitting brings the weights that it scales back inside the limits. It doesn't scale those of
   // signals that never vary, so they only shrink as far as all the weights could.
   factor = max(scale / start_scale, region.least_factor(start))
-  shrunk = start.map(weight => F32(weight * factor))
+  var shrunk = start.map(weight => F32(weight * factor))
+
+  // One that's in an order only moves if it's pushed.
+  for order in region.orders {
+    (shrunk[order.higher], shrunk[order.lower]) = (start[order.higher], start[order.lower])
+  }
+
   var background = 0.0
   for signal, spread in spreads {
     if spread == 0.0 { background += F64(shrunk[signal].abs()) * sizes[signal] }

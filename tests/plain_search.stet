@@ -43,7 +43,13 @@ pub fn choose(
   }
 
   ends = List.filled_by(start.size, signal => plain_limits.ends(limits, signal))
-  shrunk = shrink(start, scale / score_spread(start, spreads, 1.0), ends)
+  var shrunk = shrink(start, scale / score_spread(start, spreads, 1.0), ends)
+  for signal, edit weight in shrunk {
+    if limits.orders.any(order => order.higher == signal or order.lower == signal) {
+      weight = start[signal]
+    }
+  }
+
   var background = 0.0
   for signal, weight in shrunk {
     if spreads[signal] > 0.0 or steering.is_empty() { continue }
@@ -265,14 +271,20 @@ fn Search.fit(self, proposal: [F32], digits: Digits? = none) -> Weights {
   factor = @factor_for(ordered)
   scaled = List.filled_by(proposal.size, signal => {
     (low, high) = @ends[signal]
-    if @spreads[signal] > 0.0 {
-      F32((ordered[signal] * factor).clamp(low, high))
-    } else {
-      proposal[signal]
-    }
+    if @spreads[signal] > 0.0 { F32((ordered[signal] * factor).clamp(low, high)) } else { low }
   })
 
-  plain_limits.moved_inside(@limits, @give_way(@rounded(scaled, digits)))
+  settled = plain_limits.moved_inside(@limits, @rounded(scaled, digits))
+  varying = List.filled_by(proposal.size, at => at).filter(at => @spreads[at] > 0.0)
+  wanted = @rounded(proposal, digits)
+  List.filled_by(proposal.size, signal => {
+    (low, high) = @ends[signal]
+    if varying.has(signal) {
+      settled[signal]
+    } else {
+      plain_limits.pushed(@limits, settled, varying, signal, wanted[signal].clamp(low, high))
+    }
+  })
 }
 
 fn Search.rounded(self, weights: [F32], digits: Digits?) -> Weights {
