@@ -56,7 +56,11 @@ fn cases_with_digits() {
   two_digits_for_a_new_signal()
 }
 
-fn cases_that_could_stall() { placeholder_for_a_query() }
+fn cases_that_could_stall() {
+  placeholder_for_a_query()
+  large_fixed_penalty()
+  pins_beside_a_large_penalty()
+}
 
 fn plain_set() {
   queries = formula.queries(query_count, 6)
@@ -369,6 +373,57 @@ fn placeholder_for_a_query() {
     ensure(report.weights[6] == 1.0, "the seventh weight to stay at 1")
     ensure(report.weights.all(weight => weight.abs() < 100.0), "weights on the start's scale")
   }
+}
+
+fn large_fixed_penalty() {
+  queries = with_stock_flag()
+  start = ones(6) + [F32(-1.0e6)]
+  at_most = Limits { ranges: freezing(0, 3.0).ranges + [Range { signal: 6, highest: -1.0e6 }] }
+  in_ranges = Limits { ranges: freezing(6, -1.0e6).ranges + within_ten(6) }
+  reports = tune_to("a large penalty", 0.99, queries, start, beside_text_match(-1.0e6))
+    + tune_to("a large penalty and two digits", 0.99, queries, start, beside_text_match(-1.0e6), 2)
+    + tune_to(
+      "a smaller penalty",
+      0.99,
+      queries,
+      ones(6) + [F32(-1.0e4)],
+      beside_text_match(-1.0e4),
+    )
+    + tune_to("a penalty with one end", 0.99, queries, start, at_most)
+    + tune_to("a penalty and six ranges", 0.99, queries, start, in_ranges)
+  for report in reports { ensure_start(report, 0.5259) }
+}
+
+fn pins_beside_a_large_penalty() {
+  for penalty in [F32(-1.0e4), -1.0e6] {
+    var queries = with_stock_flag()
+    pin_top_threes(edit queries[..5], formula.judges_weights(6) + [penalty])
+    _ = tune_to(
+      "15 pins and {penalty}",
+      0.99,
+      queries,
+      ones(6) + [penalty],
+      beside_text_match(penalty),
+    )
+  }
+}
+
+// Every tenth result is out of stock, which makes it irrelevant.
+fn with_stock_flag() -> List<Query> {
+  var queries = formula.queries(query_count, 6)
+  for edit query in queries {
+    for edit candidate in query.candidates {
+      is_out = candidate.number % 10 == 0
+      candidate.signals.push(if is_out { 1.0 } else { 0.0 })
+      if is_out { candidate.grade = 0 }
+    }
+  }
+
+  queries
+}
+
+fn beside_text_match(penalty: F32) -> Limits {
+  Limits { ranges: freezing(0, 3.0).ranges + freezing(6, penalty).ranges }
 }
 
 fn within_ten(signal_count: Size) -> List<Range> {
