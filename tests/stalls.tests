@@ -2,9 +2,9 @@
 // that those weights meet.
 
 import random { Rng }
-import ranksweep { Limits, Options, Query, Weights, compare, tune }
+import ranksweep { Limits, Options, Query, Range, Weights, compare, tune }
 import ./formula
-import ./samples { draw_limits }
+import ./samples { draw_limits, draw_values }
 
 fn expect_near_known(queries: [Query], start: Weights, known: Weights, limits: Limits, seed: Int) {
   report = tune(queries, [], start, Options { sets_per_round: 64, seed }, limits)
@@ -34,4 +34,31 @@ test "a placeholder in any one of a query's signals" (seed: Int) {
 
   known = formula.judges_weights(4) + [F32(1)]
   expect_near_known(queries, List.filled(5, F32(1)), known, draw_limits(edit rng, known), seed)
+}
+
+test "a decisive penalty of any size, in any units, for few results or many" (seed: Int) {
+  set_time_limit(120s)
+  var rng = random.new(seed)
+  var queries = formula.queries(12, 4)
+  (share, level_count) = ([0.005, 0.1, 0.4][rng.below(3)], rng.between(1, 3))
+  unit = draw_size(edit rng, -3.0, 3.0)
+  for edit query in queries {
+    for edit candidate in query.candidates {
+      is_out = rng.chance(share)
+      candidate.signals.push(if is_out { unit * F32(rng.between(1, level_count)) } else { 0.0 })
+      if is_out { candidate.grade = 0 }
+    }
+  }
+
+  penalty = -draw_size(edit rng, 1.5, 11.0).abs() / unit
+  known = formula.judges_weights(4) + [penalty]
+  var limits = draw_limits(edit rng, known)
+  limits.ranges.retain(range => range.signal != 4)
+  limits.ranges.push(Range {
+    signal: 4,
+    lowest: if penalty > 0.0 or rng.chance(0.5) { penalty } else { none },
+    highest: if penalty < 0.0 or rng.chance(0.5) { penalty } else { none },
+  })
+
+  expect_near_known(queries, draw_values(edit rng, :smooth, 4) + [penalty], known, limits, seed)
 }
