@@ -110,6 +110,11 @@ With `Limits`, `Order` and `Range` imported too, the example above can go on:
   decide a ranking. If a held signal is useless or harmful, they grow until it's as little as a
   ten-thousandth of the scores. Give them ranges if that's too large to ship. A signal that never
   varies in training isn't scaled with them, so its say in other queries changes.
+- **A large fixed penalty,** such as -1,000,000 for "out of stock", is *decisive* once the other weights
+  only order the results that it leaves tied. Its size then doesn't matter, even if other weights are
+  held far below it. That's for a signal with levels, such as a flag or a rating, which is equal in at
+  least 1 in 20 pairs of a query's results. It can be positive too, but F32s near a million are 0.06
+  apart, so put it on the results whose order matters least.
 - **`limits_met`** says what to loosen. Its `ends` has each weight that's exactly at an end of its
   range, in the signals' order, apart from frozen ones. Its `orders` has those whose two weights are
   equal, as you listed them. A weight that stops just short of an end isn't listed.
@@ -256,7 +261,7 @@ Only tested, mostly against the plain model in tests/plain.stet:
 - The NDCG formula, which rounds each discount, is within a millionth of the textbook's. So `worse`
   can be wrong by the textbook about a query that really changed, but by less than that.
 - Tuning comes close to weights that are known to be right, even with a few wild values, a rare
-  flag or a frozen weight. It may not if a huge weight is frozen and others are held too (REVIEWS.md).
+  flag, a frozen weight or a large fixed penalty, and within limits that those weights meet.
 - Queries with one grade and nothing protected don't influence the weights, and a signal that never
   varies keeps its weight, as NOTES.md describes. One that's in an order only moves as far as the
   other weights push it, with or without digits.

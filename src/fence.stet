@@ -8,6 +8,7 @@ import parallel
 import ./decimals { Digits }
 import ./input { Weights }
 import ./limits { Region }
+import ./penalties { Penalties }
 import ./pooling
 import ./spreads { score_spread }
 
@@ -28,6 +29,7 @@ pub type Fence {
   is_open: Bool,
   start: Weights,
   spreads: List<F64>,
+  pub readonly penalties: Penalties,
 
   // How far scores are rounded by the signals that never vary, whose weights aren't scaled.
   rounding: F64,
@@ -40,11 +42,25 @@ pub type Fence {
 
 // `spreads` has how much each signal varies within queries, and those that never vary add up to
 // `background` to a usual score. `start` has to be inside the region.
-pub fn Fence.new(take region: Region, start: [F32], spreads: [F64], background: F64) -> Fence {
+pub fn Fence.new(
+  take region: Region,
+  start: [F32],
+  spreads: [F64],
+  background: F64,
+  take penalties: Penalties = Penalties.empty(),
+) -> Fence {
   rounding = F32.epsilon() * background + least_score
   held_spread = score_spread(region.nearest_zero(), spreads) else 0.0
   most_spread = (held_spread + rounding) / faint_share
-  Fence { is_open: region.allows_everything(), region, start, spreads, rounding, most_spread }
+  Fence {
+    is_open: region.allows_everything(),
+    region,
+    start,
+    spreads,
+    penalties,
+    rounding,
+    most_spread,
+  }
 }
 
 // This fence also rounds the weights that it fits.
@@ -57,8 +73,12 @@ pub fn Fence.fit(self, proposal: [F32]) -> Weights {
     return List.filled_by(proposal.size, signal => @shortened(signal, proposal[signal]))
   }
 
-  ordered = pooling.meet_orders(proposal, @region.orders, @spreads)
-  factor = @best_factor(ordered)
+  // A decisive penalty is about to grow, so its size in the proposal mustn't drag other weights.
+  are_decisive = @penalties.are_decisive(proposal)
+  orders =
+    @region.orders.filter(order => not are_decisive[order.higher] and not are_decisive[order.lower])
+  ordered = pooling.meet_orders(proposal, orders, @spreads)
+  factor = @best_factor(ordered, are_decisive)
 
   // The signals that vary are settled first. The rest wait at their lowest, where they raise none.
   var weights = @region.move_inside(List.filled_by(proposal.size, signal => {
@@ -92,16 +112,16 @@ fn Fence.clamped(self, signal: Int, weight: F64) -> F64 {
 
 // Of the factors that lose the smallest share of the scores, to the ranges' ends or to rounding,
 // this is the nearest to 1.
-fn Fence.best_factor(self, weights: [F32]) -> F64 {
+fn Fence.best_factor(self, weights: [F32], are_decisive: [Bool]) -> F64 {
   spread = score_spread(weights, @spreads) else return 1.0
-  first_pull = @pull(weights, spread, 1.0)
+  first_pull = @pull(weights, are_decisive, spread, 1.0)
   if first_pull == 0.0 { return 1.0 }
 
   var near = 1.0
   var far = if first_pull > 0.0 { max(@most_spread / spread, 1.0) } else { least_factor }
   for _ in 0..halving_count {
     middle = (near * far).sqrt()
-    if @pull(weights, spread, middle) * first_pull.sign() > 0.0 {
+    if @pull(weights, are_decisive, spread, middle) * first_pull.sign() > 0.0 {
       near = middle
     } else {
       far = middle
@@ -113,10 +133,13 @@ fn Fence.best_factor(self, weights: [F32]) -> F64 {
 
 // This is positive if a larger factor would lose less, and negative if a smaller one would.
 // It changes sign only once, since the share's square is convex in 1 / factor.
-fn Fence.pull(self, weights: [F32], spread: F64, factor: F64) -> F64 {
+fn Fence.pull(self, weights: [F32], are_decisive: [Bool], spread: F64, factor: F64) -> F64 {
   var pull = @rounding * max(@rounding - faint_share * factor * spread, 0.0)
   for signal, weight in weights {
     allowed = @clamped(signal, weight * factor)
+
+    // Nothing is lost by adding to a penalty that's already decisive.
+    if are_decisive[signal] and allowed.abs() > (weight * factor).abs() { continue }
     pull += @spreads[signal].powi(2) * allowed * (allowed - weight * factor)
   }
 

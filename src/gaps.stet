@@ -1,5 +1,8 @@
 // Measures how far apart a signal's values are, in a way that a few wild ones can't change much.
 
+// A signal whose values are equal in one pair of this many has levels, as a flag or a rating does.
+const pairs_per_tie = 20
+
 // Signals are at most 1e15 either way, so no gap is above 2^51.
 const largest_size = 127 + 51
 
@@ -27,6 +30,19 @@ pub fn Gaps.usual(self) -> F64 {
   }
 
   (squares / F64(@counts.sum())).sqrt()
+}
+
+// Of the gaps between unequal values, at most a tenth are below this. It's infinite if there are
+// none, and 0 if values are so seldom equal that no gap is too narrow for them.
+pub fn Gaps.narrow(self) -> F64 {
+  if @counts[0] * pairs_per_tie < @counts.sum() { return 0.0 }
+  var to_skip = @counts[1..].sum() / 10
+  for size in 1..=largest_size {
+    if @counts[size] > to_skip { return F64(2).powi(size - 127) }
+    to_skip -= @counts[size]
+  }
+
+  F64.infinity()
 }
 
 // Equal values don't count toward the tenth, or all of a rare flag's gaps would be in it.

@@ -7,6 +7,7 @@ import ./fence { Fence }
 import ./input { Weights, max_magnitude }
 import ./lanes { lane_count }
 import ./limits { Region }
+import ./penalties { Penalties }
 import ./spreads { score_spread }
 
 // Steps are fractions of the scores' spread. Each round tries sizes from all of this range, so it
@@ -41,13 +42,15 @@ pub type Proposer {
 // the usual magnitude of each that never does. `start` has to be inside the region.
 pub fn Proposer.new(
   spreads: [F64],
+  strides: [F64],
   sizes: [F32],
   start: [F32],
   region: Region,
   seed: Int,
 ) -> Proposer {
   // If the starting weights tie everything, any scale will do.
-  start_scale = score_spread(start, spreads) else 1.0
+  penalties = Penalties.find(region, spreads, strides)
+  start_scale = score_spread(penalties.cut_down(start), spreads) else 1.0
 
   // Even the smallest signal has to be able to decide a ranking, with a weight that's in range.
   // Only the weights' ratios matter, so they all shrink here if it couldn't.
@@ -69,12 +72,17 @@ pub fn Proposer.new(
     if spread == 0.0 { background += F64(shrunk[signal].abs()) * sizes[signal] }
   }
 
-  fence = Fence.new(region, start, spreads, background)
+  fence = Fence.new(region, start, spreads, background, penalties)
   Proposer { rng: random.new(seed), spreads, scale, start: shrunk, fence }
 }
 
-// Steps in a random direction.
-pub fn Proposer.move_all(edit self, weights: [F32]) -> Weights { @step(weights, 0, weights.size) }
+// Steps in a random direction. Half of the steps make any penalties decisive, or a search that had
+// grown the other weights to match one would seldom find its way back.
+pub fn Proposer.move_all(edit self, weights: [F32]) -> Weights {
+  if @fence.penalties.is_empty() or @rng.chance(0.5) { return @step(weights, 0, weights.size) }
+  moved = @step(@fence.penalties.left_out(weights), 0, weights.size)
+  @fence.penalties.made_decisive(moved)
+}
 
 // Changes the weight of one signal.
 pub fn Proposer.move_one(edit self, weights: [F32]) -> Weights {
@@ -168,7 +176,7 @@ pub fn along_line(from: [F32], toward: [F32]) -> List<Weights> {
 // Fits a proposal, and puts it on the search's scale. A signal that never varies gets its starting
 // weight.
 pub fn Proposer.rescaled(self, proposal: [F32]) -> Weights {
-  weights = @fence.fit(proposal)
+  weights = @fence.penalties.cut_down(@fence.fit(proposal))
   factor = @scale / (score_spread(weights, @spreads) else @scale)
   List.filled_by(weights.size, signal => {
     if @spreads[signal] > 0.0 { into_range(weights[signal] * factor) } else { @start[signal] }

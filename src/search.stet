@@ -53,7 +53,14 @@ pub fn choose(training: [JudgedQuery], start: Weights, region: Region, options: 
   })
 
   var search = Search {
-    proposer: Proposer.new(survey.tame_spreads(), sizes, start, region, options.seed),
+    proposer: Proposer.new(
+      survey.tame_spreads(),
+      survey.strides(),
+      sizes,
+      start,
+      region,
+      options.seed,
+    ),
     options,
   }
 

@@ -14,13 +14,26 @@ const part_count = 4
 // The F64s in a vector.
 const width = 8
 
-// Each signal's standard deviation within queries, its usual gap, and its largest magnitude.
-pub data Survey { spreads: List<F64>, usual_gaps: List<F64>, peaks: List<F32> }
+// Each signal's standard deviation within queries, its usual and narrow gaps, and its largest
+// magnitude.
+pub data Survey {
+  spreads: List<F64>,
+  usual_gaps: List<F64>,
+  narrow_gaps: List<F64>,
+  peaks: List<F32>,
+}
 
 // One wild value can make a spread so large that steps sized by it hardly move the other results.
 // Without one, a spread is seldom above the usual gap.
 pub fn Survey.tame_spreads(self) -> List<F64> {
   List.filled_by(@spreads.size, signal => min(@spreads[signal], @usual_gaps[signal]))
+}
+
+// A *stride* is about the least that a signal differs by, when it does. A rare flag's counts as
+// less, so that a stride is never much more than a step moves the signal's part of a score.
+pub fn Survey.strides(self) -> List<F64> {
+  tame = @tame_spreads()
+  List.filled_by(tame.size, signal => min(@narrow_gaps[signal], 2.0 * tame[signal]))
 }
 
 // The magnitude of a signal that never varies within the queries, none of which may be empty. Its
@@ -49,6 +62,7 @@ pub fn survey(queries: [JudgedQuery], signal_count: Size) -> Survey {
       .flat_map(part => part.squares)
       .map(squares => if result_count == 0 { 0.0 } else { (squares / F64(result_count)).sqrt() }),
     usual_gaps: parts.flat_map(part => part.pair_gaps.map(Gaps.usual)),
+    narrow_gaps: parts.flat_map(part => part.pair_gaps.map(Gaps.narrow)),
     peaks: parts.flat_map(part => part.peaks),
   }
 }

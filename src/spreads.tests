@@ -20,6 +20,8 @@ test "every spread and gap is the plain one" (seed: Int, kind: Values, shape: u8
     == List.filled_by(signal_count, signal => plain_search.spread_of(queries, signal))
   expect found.usual_gaps
     == List.filled_by(signal_count, signal => plain_search.usual_gap(queries, signal))
+  expect found.narrow_gaps
+    == List.filled_by(signal_count, signal => plain_search.narrow_gap(queries, signal))
 }
 
 test "a signal's usual size leaves out its largest tenth, rounded up, but not all of it" {

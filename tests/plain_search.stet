@@ -37,13 +37,15 @@ pub fn choose(
     start.size,
     signal => min(spread_of(steering, signal), usual_gap(steering, signal)),
   )
-  var scale = score_spread(start, spreads, 1.0)
+  ends = List.filled_by(start.size, signal => plain_limits.ends(limits, signal))
+  penalties = find_penalties(steering, spreads, ends, limits.orders)
+  start_scale = score_spread(penalties.cut(start), spreads, 1.0)
+  var scale = copy start_scale
   for spread in spreads {
     if spread > 0.0 { scale = min(scale, limit * spread) }
   }
 
-  ends = List.filled_by(start.size, signal => plain_limits.ends(limits, signal))
-  var shrunk = shrink(start, scale / score_spread(start, spreads, 1.0), ends)
+  var shrunk = shrink(start, scale / start_scale, ends)
   for signal, edit weight in shrunk {
     if limits.orders.any(order => order.higher == signal or order.lower == signal) {
       weight = start[signal]
@@ -64,6 +66,7 @@ pub fn choose(
     shrunk,
     rounding: background / 8_388_608.0 + 1.0e-38,
     spreads,
+    penalties,
     scale,
     options,
     limits,
@@ -101,11 +104,71 @@ fn shrink(weights: [F32], wanted: F64, ends: [(F32, F32)]) -> Weights {
   weights.map(weight => F32(weight * factor))
 }
 
+// Each signal's stride has the sign of its weight, and is 0 unless it's a penalty.
+data Penalties { strides: List<F64>, spreads: List<F64> }
+
+// A penalty's stride, at its smallest weight, is worth 32 times what some limit lets a signal
+// reach.
+fn find_penalties(
+  queries: [Query],
+  spreads: [F64],
+  ends: [(F32, F32)],
+  orders: [Order],
+) -> Penalties {
+  smallest = ends.map(((low, high)) => F32(0).clamp(low, high))
+  strides = List.filled_by(spreads.size, signal => {
+    stride = min(narrow_gap(queries, signal), 2.0 * spreads[signal])
+    clashes = List.filled_by(spreads.size, at => at).any(other => {
+      sizes = [ends[other].1, -ends[other].0]
+        + orders.filter(order => order.lower == other).map(order => smallest[order.higher])
+        + orders.filter(order => order.higher == other).map(order => -smallest[order.lower])
+      sizes.any(size => 0.0 < 32.0 * (size * spreads[other]) <= smallest[signal].abs() * stride)
+    })
+
+    if clashes { stride * smallest[signal].sign() } else { 0.0 }
+  })
+
+  Penalties { strides, spreads }
+}
+
+fn Penalties.zeroed(self, weights: [F32]) -> Weights {
+  List.filled_by(weights.size, at => if @strides[at] == 0.0 { weights[at] } else { 0.0 })
+}
+
+fn Penalties.others_spread(self, weights: [F32]) -> F64 {
+  score_spread(@zeroed(weights), @spreads, 0.0)
+}
+
+fn Penalties.is_decisive(self, weights: [F32], signal: Int) -> Bool {
+  weights[signal] * @strides[signal] > 4.0 * @others_spread(weights)
+}
+
+fn Penalties.twice_decisive(self, weights: [F32]) -> Weights {
+  others = @others_spread(weights)
+  into_range(List.filled_by(weights.size, at => {
+    if @strides[at] == 0.0 or others == 0.0 {
+      F64(weights[at])
+    } else {
+      8.0 * others / @strides[at]
+    }
+  }))
+}
+
+fn Penalties.cut(self, weights: [F32]) -> Weights {
+  most = @twice_decisive(weights)
+  List.filled_by(weights.size, at => if weights[at].abs() < most[at].abs() {
+    weights[at]
+  } else {
+    most[at]
+  })
+}
+
 type Search {
   start: Weights,
   shrunk: Weights,
   rounding: F64,
   spreads: List<F64>,
+  penalties: Penalties,
   scale: F64,
   options: Options,
   limits: Limits,
@@ -123,7 +186,7 @@ fn Search.climb(edit self, training: [Query], base: Weights) -> Weights {
         signal = @rng.below(base.size)
         @step(scaled_best, signal, signal + 1)
       } else {
-        @step(center, 0, base.size)
+        @step_all(center)
       }
     })
 
@@ -147,13 +210,13 @@ fn Search.climb(edit self, training: [Query], base: Weights) -> Weights {
 fn Search.mend(edit self, training: [Query], base: Weights) -> Weights {
   var best = @run_trials(training, [base])[0], round = 0
   var weight_sets = List.filled(16, @on_scale(base))
-  for edit weights in weight_sets[..15] { weights = @step(weights, 0, base.size) }
+  for edit weights in weight_sets[..15] { weights = @step_all(weights) }
   while best.displaced_count != 0 and round < 7 * @options.rounds {
     weight_sets = weight_sets.map(weights => @mended(training, weights))
     leader = @run_trials(training, weight_sets)[0]
     if leader.beats(best) { best = leader }
     @progress.push(Ndcg.units(best.total / training.size))
-    weight_sets[round % 16] = @step(@on_scale(best.weights), 0, base.size)
+    weight_sets[round % 16] = @step_all(@on_scale(best.weights))
     round += 1
   }
 
@@ -267,8 +330,12 @@ fn Search.swap(self, weights: [F32], rising: [F32], falling: [F32]) -> Weights {
 fn Search.fit(self, proposal: [F32], digits: Digits? = none) -> Weights {
   if proposal == @start { return proposal }
   if not @has_limits() { return @rounded(proposal, digits) }
-  ordered = @pooled(@give_way(proposal))
-  factor = @factor_for(ordered)
+  decisive =
+    List.filled_by(proposal.size, at => at).filter(at => @penalties.is_decisive(proposal, at))
+  orders =
+    @limits.orders.filter(order => not decisive.has(order.higher) and not decisive.has(order.lower))
+  ordered = @pooled(@give_way(proposal, orders), orders)
+  factor = @factor_for(ordered, decisive)
   scaled = List.filled_by(proposal.size, signal => {
     (low, high) = @ends[signal]
     if @spreads[signal] > 0.0 { F32((ordered[signal] * factor).clamp(low, high)) } else { low }
@@ -301,16 +368,16 @@ fn Search.has_limits(self) -> Bool {
 }
 
 // The weights of signals that never vary rise to meet their orders, and then fall to meet the rest.
-fn Search.give_way(self, weights: [F32]) -> Weights {
+fn Search.give_way(self, weights: [F32], orders: [Order]) -> Weights {
   var moved = copy weights
   for _ in weights {
-    for Order { higher, lower } in @limits.orders {
+    for Order { higher, lower } in orders {
       if @spreads[higher] == 0.0 and moved[higher] < moved[lower] { moved[higher] = moved[lower] }
     }
   }
 
   for _ in weights {
-    for Order { higher, lower } in @limits.orders {
+    for Order { higher, lower } in orders {
       if @spreads[lower] == 0.0 and moved[higher] < moved[lower] { moved[lower] = moved[higher] }
     }
   }
@@ -319,11 +386,11 @@ fn Search.give_way(self, weights: [F32]) -> Weights {
 }
 
 // Joins the signals of each broken order into a group with one weight, the worst broken first.
-fn Search.pooled(self, weights: [F32]) -> Weights {
+fn Search.pooled(self, weights: [F32], orders: [Order]) -> Weights {
   var groups = List.filled_by(weights.size, signal => signal)
   var means = weights.map(weight => F64(weight)), masses = @spreads.map(spread => spread.powi(2))
   loop {
-    broken = @limits.orders
+    broken = orders
       .filter(order => means[order.higher] < means[order.lower])
       .sorted_by(order => means[order.higher] - means[order.lower])
     if broken.is_empty() { return means.map(mean => F32(mean)) }
@@ -342,8 +409,8 @@ fn Search.pooled(self, weights: [F32]) -> Weights {
 }
 
 // Goes from 1 in the direction that loses less of the scores, for as long as that lasts.
-fn Search.factor_for(self, weights: [F32]) -> F64 {
-  (spread, direction) = (score_spread(weights, @spreads, 0.0), @direction(weights, 1.0))
+fn Search.factor_for(self, weights: [F32], decisive: [Int]) -> F64 {
+  (spread, direction) = (score_spread(weights, @spreads, 0.0), @direction(weights, decisive, 1.0))
   if spread == 0.0 or direction == 0.0 { return 1.0 }
 
   held = List.filled_by(weights.size, signal => F32(0).clamp(@ends[signal].0, @ends[signal].1))
@@ -351,17 +418,18 @@ fn Search.factor_for(self, weights: [F32]) -> F64 {
   var near = 1.0, far = if direction > 0.0 { most } else { 1.0e-61 }
   for _ in 0..36 {
     middle = (near * far).sqrt()
-    if @direction(weights, middle) == direction { near = middle } else { far = middle }
+    if @direction(weights, decisive, middle) == direction { near = middle } else { far = middle }
   }
 
   far
 }
 
-fn Search.direction(self, weights: [F32], factor: F64) -> F64 {
+fn Search.direction(self, weights: [F32], decisive: [Int], factor: F64) -> F64 {
   faint = 1.0e-4 * factor * score_spread(weights, @spreads, 0.0)
   var sum = if @rounding > faint { @rounding * (@rounding - faint) } else { 0.0 }
   for signal, (low, high) in @ends {
     wanted = weights[signal] * factor
+    if decisive.has(signal) and (0.0 < wanted < low or high < wanted < 0.0) { continue }
     if wanted < low { sum += @spreads[signal].powi(2) * low * (low - wanted) }
     if wanted > high { sum += @spreads[signal].powi(2) * high * (high - wanted) }
   }
@@ -424,15 +492,31 @@ pub fn spread_of(queries: [Query], signal: Int) -> F64 {
   if result_count == 0 { 0.0 } else { (squares / F64(result_count)).sqrt() }
 }
 
-// Pairs each query's first result with its last, and so on. This is the root mean square of their
-// gaps, each rounded up to a power of two, once the largest tenth that aren't 0 are cut down.
-pub fn usual_gap(queries: [Query], signal: Int) -> F64 {
-  gaps = queries.flat_map(query => {
+// Pairs each query's first result with its last, and so on.
+fn gaps_of(queries: [Query], signal: Int) -> List<F32> {
+  queries.flat_map(query => {
     values = values_by_number(query, signal)
-    List.filled_by(values.size / 2, at => (values[at] - values[values.size - 1 - at]).abs())
+    List.filled_by(values.size / 2, at => values[at] - values[values.size - 1 - at])
   })
+}
 
-  rising = gaps.filter(gap => gap > 0.0).map(gap => power_of_two_from(gap)).sorted_by(gap => gap)
+// The sizes of the gaps that aren't 0, each rounded up to a power of two.
+fn rising_sizes(gaps: [F32]) -> List<F64> {
+  gaps.filter(gap => gap != 0.0).map(gap => power_of_two_from(gap.abs())).sorted_by(size => size)
+}
+
+// The size a tenth of the way up, if one gap in twenty is 0.
+pub fn narrow_gap(queries: [Query], signal: Int) -> F64 {
+  gaps = gaps_of(queries, signal)
+  if 20 * gaps.count(gap => gap == 0.0) < gaps.size { return 0.0 }
+  rising = rising_sizes(gaps)
+  rising.get(rising.size / 10) else F64.infinity()
+}
+
+// The gaps' root mean square, once the largest tenth of their sizes are cut down.
+pub fn usual_gap(queries: [Query], signal: Int) -> F64 {
+  gaps = gaps_of(queries, signal)
+  rising = rising_sizes(gaps)
   cap = rising[..rising.size * 9 / 10].last() else return F64.infinity()
   var squares = 0.0
   for same in rising.chunks_by(gap => gap.bits()) {
@@ -453,6 +537,15 @@ fn values_by_number(query: Query, signal: Int) -> List<F32> {
   pairs.sorted_by(pair => pair.0).map(pair => pair.1)
 }
 
+fn Search.step_all(edit self, weights: [F32]) -> Weights {
+  if @penalties.strides.any(stride => stride != 0.0) and not @rng.chance(0.5) {
+    moved = @step(@penalties.zeroed(weights), 0, weights.size)
+    @penalties.twice_decisive(moved)
+  } else {
+    @step(weights, 0, weights.size)
+  }
+}
+
 fn Search.step(edit self, weights: [F32], start: Int, end: Int) -> Weights {
   fraction = 2.0 * (1.0 / 128.0).pow(@rng.float())
   length = fraction * score_spread(weights, @spreads, @scale) / F64(end - start).sqrt()
@@ -469,7 +562,7 @@ fn along(from: [F32], toward: [F32], distance: F64) -> Weights {
 }
 
 fn Search.on_scale(self, proposal: [F32]) -> Weights {
-  weights = @fit(proposal)
+  weights = @penalties.cut(@fit(proposal))
   into_range(List.filled_by(weights.size, signal => {
     if @spreads[signal] > 0.0 {
       F64(weights[signal]) * (@scale / score_spread(weights, @spreads, @scale))

@@ -1,7 +1,7 @@
 // Tests that no shortcut changes which weights are chosen.
 
 import random
-import ranksweep { Digits, Limits, Options, Query, Weights, tune }
+import ranksweep { Digits, Limits, Options, Query, Range, Weights, tune }
 import /src/bench/web
 import ./plain
 import ./plain_search
@@ -73,6 +73,27 @@ test "so it does within limits" (seed: Int, kind: Values, weight_kind: Values) {
   for _ in 0..rng.below(3) { protect_one(edit rng, edit training[0], hidden) }
   limits = draw_limits(edit rng, hidden)
   expect_plain_choice(training, start, Options { rounds: 2, sets_per_round: 12, seed }, limits)
+}
+
+test "so it does beside penalties" (seed: Int, kind: Values, digits: Digits?) {
+  var rng = random.new(seed)
+  var training = List.filled_by(2, at => draw_query(edit rng, "q{at}", kind, 14, 2))
+  for edit query in training {
+    for edit candidate in query.candidates {
+      candidate.signals += draw_values(edit rng, :often_tied, 2)
+    }
+  }
+
+  hidden = draw_values(edit rng, :smooth, 2) + draw_values(edit rng, :uneven, 2)
+  var limits = draw_limits(edit rng, hidden)
+  limits.ranges.retain(range => range.signal < 2)
+  for signal in 2..4 {
+    limits.ranges.push(Range { signal, lowest: hidden[signal], highest: hidden[signal] })
+  }
+
+  for _ in 0..rng.below(3) { protect_one(edit rng, edit training[0], hidden) }
+  options = Options { rounds: 2, sets_per_round: 12, seed, digits }
+  expect_plain_choice(training, draw_values(edit rng, kind, 4), options, limits)
 }
 
 test "so it does with digits" (seed: Int, kind: Values, weight_kind: Values, digits: Digits) {
