@@ -60,6 +60,7 @@ fn cases_that_could_stall() {
   placeholder_for_a_query()
   large_fixed_penalty()
   pins_beside_a_large_penalty()
+  near_copies()
 }
 
 fn plain_set() {
@@ -424,6 +425,27 @@ fn with_stock_flag() -> List<Query> {
 
 fn beside_text_match(penalty: F32) -> Limits {
   Limits { ranges: freezing(0, 3.0).ranges + freezing(6, penalty).ranges }
+}
+
+fn near_copies() {
+  _ = tune_to("near copies", 0.98, with_near_copies(100.0), ones(6))
+  _ = tune_to("a frozen near copy", 0.98, with_near_copies(100.0), ones(6), freezing(0, 3.0))
+  _ = tune_to("less near copies", 0.98, with_near_copies(30.0), ones(6))
+  _ = tune_to("near copies in far units", 0.98, with_near_copies(100.0, -1024.0), ones(6))
+}
+
+// The fifth signal grows by the `factor` and is added to the first. It's then put in another
+// `unit`.
+fn with_near_copies(factor: F32, unit: F32 = 1.0) -> List<Query> {
+  var queries = formula.queries(query_count, 6)
+  for edit query in queries {
+    for edit candidate in query.candidates {
+      candidate.signals[0] += candidate.signals[4] * factor
+      candidate.signals[4] *= factor * unit
+    }
+  }
+
+  queries
 }
 
 fn within_ten(signal_count: Size) -> List<Range> {
