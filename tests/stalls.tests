@@ -62,3 +62,26 @@ test "a decisive penalty of any size, in any units, for few results or many" (se
 
   expect_near_known(queries, draw_values(edit rng, :smooth, 4) + [penalty], known, limits, seed)
 }
+
+test "two signals that nearly copy each other, in any units and any places" (seed: Int) {
+  set_time_limit(120s)
+  var rng = random.new(seed)
+  var queries = formula.queries(12, 5), known = formula.judges_weights(5)
+
+  // The judges ignore the last signal. It's added to another, so only their difference matters.
+  (other, factor) = (rng.below(4), draw_size(edit rng, 1.0, 3.5))
+  unit = if rng.chance(0.5) { F32(1) } else { draw_size(edit rng, -6.0, 6.0) }
+  place = rng.below(5)
+  for edit query in queries {
+    for edit candidate in query.candidates {
+      candidate.signals[other] += candidate.signals[4] * factor
+      candidate.signals[4] *= factor * unit
+      candidate.signals.swap(place, 4)
+    }
+  }
+
+  known[4] = -known[other] / unit
+  known.swap(place, 4)
+  limits = if rng.chance(0.8) { draw_limits(edit rng, known) } else { Limits {} }
+  expect_near_known(queries, draw_values(edit rng, :smooth, 5), known, limits, seed)
+}
