@@ -58,7 +58,7 @@ demo/main.stet is a longer example: `stet build demo/main.stet -o tmp/demo && tm
   swapping displaced results with their rivals until all are in place, for at most seven times
   `rounds`. Last, it tunes the best weights so far for `rounds` more. If a result is still displaced
   after ten times `rounds` in all, it gives up with `:displaced`. Good weights may still exist, mostly
-  with thousands of pins, or dozens and signals that nearly copy each other, or a pin that only an
+  with thousands of pins, or dozens and near copies that the rule below misses, or a pin that only an
   exact tie can keep. `progress` has an entry for every round, and can fall between the stages.
 - **Options** default to `Options { rounds: 20, sets_per_round: 256, seed: 0, digits: none }`. A
   round tries that many random sets, and then 16 more in the direction of the best ones. It may miss
@@ -72,6 +72,16 @@ demo/main.stet is a longer example: `stet build demo/main.stet -o tmp/demo && tm
     warning. For a flag, that's 1 in 10 of the times that it's set. Cap those first.
   - Real values that are as rare and as far out look wild, so their weight is only tuned roughly. If
     a spam score is faint noise for nearly every result, round the noise to 0.
+- **Near copies,** such as a price and a list price, are tuned as what they have in common and their
+  difference, in any units and within limits. Two signals count if, within queries, one is a multiple of
+  the other apart from a 50,000th to an eighth of its spread. That's judged on up to 512 pairs of
+  results, and they have to differ in 16 of those. Their weights can come back large and opposite, so
+  short ones may need more digits. The rule has its limit:
+  - It only pairs signals, the closest first, and only if they're at most 256 apart in your list. It
+    misses a third copy, a total that's nearly the sum of others, and a pair whose likeness is spoiled by
+    a few values. Those can still stall the search, with no warning.
+  - Beyond it, pass the difference as a signal of its own in place of one copy, such as the price and
+    the discount.
 - **Bad input fails** with a `Problem` that says where: a signal or weight that isn't a number from
   -1e15 to 1e15, a wrong count of signals, a repeated result number, or a query with 2^32 results or
   more. `tune` also refuses a repeated query name, and needs at least one weight and one training
@@ -184,7 +194,9 @@ about 7 s, and one through 20,000 over five minutes.
 Two or three digits (`web 8000 0 0 digits 2`) usually add less than the machine's noise. With 800
 pins they added up to a quarter. One digit and that many pins can take three times as long.
 
-A wild value weakens the shortcuts. One of 1e9 nearly doubles the time for the web set.
+A wild value weakens the shortcuts. One of 1e9 nearly doubles the time for the web set. So does a
+pair of near copies that differ by a hundredth. A pair that's far closer, or a fixed penalty of a
+million, can take three or four times as long.
 Signals below 1e-38 can make tuning about 100 times slower. If the start displaces pins, the web
 set takes about 8 s, or 20 s to give up on 120 of them.
 
@@ -261,7 +273,7 @@ Only tested, mostly against the plain model in tests/plain.stet:
 - The NDCG formula, which rounds each discount, is within a millionth of the textbook's. So `worse`
   can be wrong by the textbook about a query that really changed, but by less than that.
 - Tuning comes close to weights that are known to be right, even with a few wild values, a rare
-  flag, a frozen weight or a large fixed penalty, and within limits that those weights meet.
+  flag, a frozen weight, a large fixed penalty or two near copies, and within limits that those weights meet.
 - Queries with one grade and nothing protected don't influence the weights, and a signal that never
   varies keeps its weight, as NOTES.md describes. One that's in an order only moves as far as the
   other weights push it, with or without digits.

@@ -6,11 +6,11 @@
 
 import parallel
 import ./decimals { Digits }
+import ./gauge { Gauge }
 import ./input { Weights }
 import ./limits { Region }
 import ./penalties { Penalties }
 import ./pooling
-import ./spreads { score_spread }
 
 // A part of the scores that's this small hardly changes a ranking.
 const faint_share = 1.0e-4
@@ -28,7 +28,7 @@ pub type Fence {
   region: Region,
   is_open: Bool,
   start: Weights,
-  spreads: List<F64>,
+  gauge: Gauge,
   pub readonly penalties: Penalties,
 
   // How far scores are rounded by the signals that never vary, whose weights aren't scaled.
@@ -40,23 +40,25 @@ pub type Fence {
   digits: Digits? = none,
 }
 
-// `spreads` has how much each signal varies within queries, and those that never vary add up to
-// `background` to a usual score. `start` has to be inside the region.
+data Ends { lows: Weights, highs: Weights }
+
+// The signals that never vary add up to `background` to a usual score. `start` has to be inside the
+// region.
 pub fn Fence.new(
   take region: Region,
   start: [F32],
-  spreads: [F64],
+  gauge: Gauge,
   background: F64,
-  take penalties: Penalties = Penalties.empty(),
+  take penalties: Penalties,
 ) -> Fence {
   rounding = F32.epsilon() * background + least_score
-  held_spread = score_spread(region.nearest_zero(), spreads) else 0.0
+  held_spread = gauge.score_spread(region.nearest_zero()) else 0.0
   most_spread = (held_spread + rounding) / faint_share
   Fence {
     is_open: region.allows_everything(),
     region,
     start,
-    spreads,
+    gauge,
     penalties,
     rounding,
     most_spread,
@@ -77,24 +79,24 @@ pub fn Fence.fit(self, proposal: [F32]) -> Weights {
   are_decisive = @penalties.are_decisive(proposal)
   orders =
     @region.orders.filter(order => not are_decisive[order.higher] and not are_decisive[order.lower])
-  ordered = pooling.meet_orders(proposal, orders, @spreads)
-  factor = @best_factor(ordered, are_decisive)
+  ordered = pooling.meet_orders(proposal, orders, @gauge.spreads)
+  ends = @ends_for(are_decisive)
+  factor = @best_factor(ordered, ends)
 
   // The signals that vary are settled first. The rest wait at their lowest, where they raise none.
+  scaled = @scaled_within(ordered, ends, factor)
   var weights = @region.move_inside(List.filled_by(proposal.size, signal => {
-    wanted = if @spreads[signal] > 0.0 { ordered[signal] * factor } else { -F64.infinity() }
-    @shortened(signal, F32(@clamped(signal, wanted)))
+    if @gauge.varies(signal) { @shortened(signal, scaled[signal]) } else { @region.lows[signal] }
   }))
 
   // A signal that never varies has no say in a ranking, so only an order moves its weight. That
   // only gives it the value of another, or of an end, so it lengthens none.
-  for signal, spread in @spreads {
-    if spread == 0.0 {
-      weights[signal] = F32(@clamped(signal, @shortened(signal, proposal[signal])))
-    }
+  for signal, edit weight in weights {
+    if @gauge.varies(signal) { continue }
+    weight = @shortened(signal, proposal[signal]).clamp(@region.lows[signal], @region.highs[signal])
   }
 
-  pooling.give_way(edit weights, @region.orders, @spreads)
+  pooling.give_way(edit weights, @region.orders, @gauge.spreads)
   weights
 }
 
@@ -106,22 +108,49 @@ fn Fence.shortened(self, signal: Int, weight: F32) -> F32 {
   if written.has(weight) { weight } else { decimals.round(weight, digits) }
 }
 
-fn Fence.clamped(self, signal: Int, weight: F64) -> F64 {
-  weight.clamp(@region.lows[signal], @region.highs[signal])
+// Nothing is lost by adding to a penalty that's already decisive, so here it may be nearer to 0.
+fn Fence.ends_for(self, are_decisive: [Bool]) -> Ends {
+  var ends = Ends { lows: @region.lows, highs: @region.highs }
+  for signal, is_decisive in are_decisive {
+    if is_decisive {
+      (ends.lows[signal], ends.highs[signal]) =
+        (min(ends.lows[signal], 0.0), max(ends.highs[signal], 0.0))
+    }
+  }
+
+  ends
+}
+
+fn Fence.scaled_within(self, weights: [F32], ends: Ends, factor: F64) -> Weights {
+  var scaled = List.filled_by(
+    weights.size,
+    at => F32((weights[at] * factor).clamp(ends.lows[at], ends.highs[at])),
+  )
+  for pair in @gauge.pairs {
+    (first, second) = pair.nearest(
+      weights[pair.first] * factor,
+      weights[pair.second] * factor,
+      ends.lows,
+      ends.highs,
+    )
+    (scaled[pair.first], scaled[pair.second]) = (F32(first), F32(second))
+  }
+
+  scaled
 }
 
 // Of the factors that lose the smallest share of the scores, to the ranges' ends or to rounding,
 // this is the nearest to 1.
-fn Fence.best_factor(self, weights: [F32], are_decisive: [Bool]) -> F64 {
-  spread = score_spread(weights, @spreads) else return 1.0
-  first_pull = @pull(weights, are_decisive, spread, 1.0)
+fn Fence.best_factor(self, weights: [F32], ends: Ends) -> F64 {
+  spread = @gauge.score_spread(weights) else return 1.0
+  first_pull = @pull(weights, ends, spread, 1.0)
   if first_pull == 0.0 { return 1.0 }
 
   var near = 1.0
   var far = if first_pull > 0.0 { max(@most_spread / spread, 1.0) } else { least_factor }
   for _ in 0..halving_count {
     middle = (near * far).sqrt()
-    if @pull(weights, are_decisive, spread, middle) * first_pull.sign() > 0.0 {
+    if @pull(weights, ends, spread, middle) * first_pull.sign() > 0.0 {
       near = middle
     } else {
       far = middle
@@ -133,14 +162,19 @@ fn Fence.best_factor(self, weights: [F32], are_decisive: [Bool]) -> F64 {
 
 // This is positive if a larger factor would lose less, and negative if a smaller one would.
 // It changes sign only once, since the share's square is convex in 1 / factor.
-fn Fence.pull(self, weights: [F32], are_decisive: [Bool], spread: F64, factor: F64) -> F64 {
+fn Fence.pull(self, weights: [F32], ends: Ends, spread: F64, factor: F64) -> F64 {
   var pull = @rounding * max(@rounding - faint_share * factor * spread, 0.0)
   for signal, weight in weights {
-    allowed = @clamped(signal, weight * factor)
+    allowed = (weight * factor).clamp(ends.lows[signal], ends.highs[signal])
+    pull += @gauge.lone_spreads[signal].powi(2) * allowed * (allowed - weight * factor)
+  }
 
-    // Nothing is lost by adding to a penalty that's already decisive.
-    if are_decisive[signal] and allowed.abs() > (weight * factor).abs() { continue }
-    pull += @spreads[signal].powi(2) * allowed * (allowed - weight * factor)
+  for pair in @gauge.pairs {
+    wanted = (weights[pair.first] * factor, weights[pair.second] * factor)
+    allowed = pair.nearest(wanted.0, wanted.1, ends.lows, ends.highs)
+    (parts, losses) =
+      (pair.parts(allowed.0, allowed.1), pair.parts(allowed.0 - wanted.0, allowed.1 - wanted.1))
+    pull += parts.0 * losses.0 + parts.1 * losses.1
   }
 
   pull
@@ -149,7 +183,7 @@ fn Fence.pull(self, weights: [F32], are_decisive: [Bool], spread: F64, factor: F
 // Weights that are 0 for every signal that varies leave the ranking to the results' numbers, which
 // may give the grades away. Only the start is allowed to.
 pub fn Fence.bars(self, fitted: [F32]) -> Bool {
-  score_spread(fitted, @spreads) is none and fitted != @start
+  @gauge.score_spread(fitted) is none and fitted != @start
 }
 
 // Has `measure` work on the fitted weights. With no limits or digits, nothing is copied.

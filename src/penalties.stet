@@ -3,9 +3,9 @@
 // order the results that its signal leaves tied, and more of it changes nothing. So proposals have
 // it no larger than that, which keeps their steps on the others' scale, and fitting puts it back.
 
+import ./gauge { Gauge }
 import ./input { Order, Weights, max_magnitude }
 import ./limits { Region }
-import ./spreads { score_spread }
 
 // A weight is decisive if one stride of its signal is worth this many spreads of the other scores.
 const decisive_spreads = 4.0
@@ -20,12 +20,10 @@ const least_clash = 32.0
 // The stride has the sign of the weight, which can be positive too.
 data Penalty { signal: Int, stride: F64 }
 
-pub type Penalties { held: List<Penalty> = [], spreads: List<F64> = [] }
+pub type Penalties { held: List<Penalty>, gauge: Gauge }
 
-pub fn Penalties.empty() -> Penalties { Penalties {} }
-
-pub fn Penalties.find(region: Region, spreads: [F64], strides: [F64]) -> Penalties {
-  smallest = region.nearest_zero()
+pub fn Penalties.find(region: Region, gauge: Gauge, strides: [F64]) -> Penalties {
+  (smallest, spreads) = (region.nearest_zero(), gauge.spreads[..])
   var reaches = List<F64>()
   for signal, spread in spreads {
     reaches.extend([region.highs[signal] * spread, -region.lows[signal] * spread])
@@ -44,7 +42,7 @@ pub fn Penalties.find(region: Region, spreads: [F64], strides: [F64]) -> Penalti
     }
   }
 
-  Penalties { held, spreads }
+  Penalties { held, gauge }
 }
 
 pub fn Penalties.is_empty(self) -> Bool { @held.is_empty() }
@@ -92,5 +90,5 @@ pub fn Penalties.cut_down(self, weights: [F32]) -> Weights {
 // This is none if the other weights tie everything, or there's no penalty to need it.
 fn Penalties.decisive_score(self, weights: [F32]) -> F64? {
   if @is_empty() { return none }
-  decisive_spreads * try score_spread(@left_out(weights), @spreads)
+  decisive_spreads * try @gauge.score_spread(@left_out(weights))
 }

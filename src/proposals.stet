@@ -4,11 +4,11 @@
 import random { Rng }
 import ./decimals { Digits }
 import ./fence { Fence }
+import ./gauge { Gauge }
 import ./input { Weights, max_magnitude }
 import ./lanes { lane_count }
 import ./limits { Region }
 import ./penalties { Penalties }
-import ./spreads { score_spread }
 
 // Steps are fractions of the scores' spread. Each round tries sizes from all of this range, so it
 // can both leave a bad start and creep along the edge of what protected results allow.
@@ -30,32 +30,26 @@ table widest_factor(digits: Digits) -> F64 {
 
 // The search keeps to one `scale`, which is how far apart its weights put a query's scores. `start`
 // has the weights for the signals that never vary.
-pub type Proposer {
-  rng: Rng,
-  spreads: List<F64>,
-  scale: F64,
-  start: Weights,
-  pub readonly fence: Fence,
-}
+pub type Proposer { rng: Rng, gauge: Gauge, scale: F64, start: Weights, pub readonly fence: Fence }
 
-// `spreads` has how much each signal varies within queries, apart from any wild values, and `sizes`
-// the usual magnitude of each that never does. `start` has to be inside the region.
+// `strides` has each signal's stride, and `sizes` the usual magnitude of each that never varies.
+// `start` has to be inside the region.
 pub fn Proposer.new(
-  spreads: [F64],
+  gauge: Gauge,
   strides: [F64],
   sizes: [F32],
   start: [F32],
   region: Region,
   seed: Int,
 ) -> Proposer {
+  penalties = Penalties.find(region, gauge, strides)
+
   // If the starting weights tie everything, any scale will do.
-  penalties = Penalties.find(region, spreads, strides)
-  start_scale = score_spread(penalties.cut_down(start), spreads) else 1.0
+  start_scale = gauge.score_spread(penalties.cut_down(start)) else 1.0
 
   // Even the smallest signal has to be able to decide a ranking, with a weight that's in range.
   // Only the weights' ratios matter, so they all shrink here if it couldn't.
-  smallest = spreads.filter(spread => spread > 0.0).min() else F64.infinity()
-  scale = min(start_scale, F64(max_magnitude) * smallest)
+  scale = min(start_scale, F64(max_magnitude) * gauge.least_spread())
 
   // Fitting brings the weights that it scales back inside the limits. It doesn't scale those of
   // signals that never vary, so they only shrink as far as all the weights could.
@@ -68,12 +62,12 @@ pub fn Proposer.new(
   }
 
   var background = 0.0
-  for signal, spread in spreads {
-    if spread == 0.0 { background += F64(shrunk[signal].abs()) * sizes[signal] }
+  for signal, weight in shrunk {
+    if not gauge.varies(signal) { background += F64(weight.abs()) * sizes[signal] }
   }
 
-  fence = Fence.new(region, start, spreads, background, penalties)
-  Proposer { rng: random.new(seed), spreads, scale, start: shrunk, fence }
+  fence = Fence.new(region, start, gauge, background, penalties)
+  Proposer { rng: random.new(seed), gauge, scale, start: shrunk, fence }
 }
 
 // Steps in a random direction. Half of the steps make any penalties decisive, or a search that had
@@ -84,7 +78,7 @@ pub fn Proposer.move_all(edit self, weights: [F32]) -> Weights {
   @fence.penalties.made_decisive(moved)
 }
 
-// Changes the weight of one signal.
+// Changes the weight of one signal, or one part of a pair of near copies.
 pub fn Proposer.move_one(edit self, weights: [F32]) -> Weights {
   require not weights.is_empty()
 
@@ -95,14 +89,15 @@ pub fn Proposer.move_one(edit self, weights: [F32]) -> Weights {
 // Moves the weights of the signals in `start..end`.
 fn Proposer.step(edit self, weights: [F32], start: Size, end: Size) -> Weights {
   fraction = largest_step * (smallest_step / largest_step).pow(@rng.float())
-  length = fraction * (score_spread(weights, @spreads) else @scale) / F64(end - start).sqrt()
-  var moved = weights.map(weight => F64(weight))
+  length = fraction * (@gauge.score_spread(weights) else @scale) / F64(end - start).sqrt()
+  var parts = List.filled(weights.size, 0.0)
   for signal in start..end {
     // The queries say nothing about a signal that never varies, so its weight stays.
-    if @spreads[signal] > 0.0 { moved[signal] += length * @rng.normal() / @spreads[signal] }
+    if @gauge.varies(signal) { parts[signal] = length * @rng.normal() }
   }
 
-  moved.map(into_range)
+  moves = @gauge.weights_for(parts)
+  List.filled_by(weights.size, signal => into_range(weights[signal] + moves[signal]))
 }
 
 // Returns weights that rank much as these do, but round differently. A limit can undo the scaling,
@@ -110,14 +105,23 @@ fn Proposer.step(edit self, weights: [F32], start: Size, end: Size) -> Weights {
 pub fn Proposer.vary(edit self, weights: [F32], digits: Digits) -> Weights {
   factor = widest_factor(digits).pow(@signed_share())
   nudge = 0.25 * last_digit_share(digits) * max(@signed_share(), 0.0)
-  var varied = copy weights
+  var varied = @without_cancelling(weights)
   for signal, edit weight in varied {
-    if @spreads[signal] > 0.0 {
+    if @gauge.varies(signal) {
       weight = into_range(weight * factor * (1.0 + nudge * @signed_share()))
     }
   }
 
   varied
+}
+
+// Even a useless difference between near copies gets large weights that cancel, and few digits
+// can't show what's left of them. So this drops the differences that are below a random share of
+// the scores.
+fn Proposer.without_cancelling(edit self, weights: [F32]) -> Weights {
+  if @gauge.pairs.is_empty() { return weights }
+  faint = F64(0.001).pow(@rng.float()) * (@gauge.score_spread(weights) else 0.0)
+  @gauge.without_faint_differences(weights, faint).map(into_range)
 }
 
 // Scales the weights until a random one is as it was in `start`. Any others that are then near
@@ -132,7 +136,7 @@ pub fn Proposer.partly_undone(edit self, weights: [F32], start: [F32], digits: D
   List.filled_by(weights.size, signal => {
     scaled = weights[signal] * factor
     is_near = (scaled - start[signal]).abs() <= near_share * start[signal].abs()
-    if is_near or @spreads[signal] == 0.0 {
+    if is_near or not @gauge.varies(signal) {
       start[signal]
     } else {
       into_range(scaled * (1.0 + nudge))
@@ -149,11 +153,10 @@ fn Proposer.signed_share(edit self) -> F64 { 2.0 * @rng.float() - 1.0 }
 // Takes the shortest way to weights that score the signals `rising` above `falling`. The two have
 // to differ, and to be from one query.
 pub fn Proposer.swapping(self, weights: [F32], rising: [F32], falling: [F32]) -> Weights {
-  var direction = List.filled(weights.size, 0.0), lag = 0.0, squares = 0.0
-  for signal, spread in @spreads {
-    if spread == 0.0 { continue }
-    gap = F64(rising[signal]) - falling[signal]
-    direction[signal] = gap / spread.powi(2)
+  gaps = List.filled_by(weights.size, signal => F64(rising[signal]) - falling[signal])
+  direction = @gauge.steepest(gaps)
+  var lag = 0.0, squares = 0.0
+  for signal, gap in gaps {
     lag -= weights[signal] * gap
     squares += gap * direction[signal]
   }
@@ -177,9 +180,9 @@ pub fn along_line(from: [F32], toward: [F32]) -> List<Weights> {
 // weight.
 pub fn Proposer.rescaled(self, proposal: [F32]) -> Weights {
   weights = @fence.penalties.cut_down(@fence.fit(proposal))
-  factor = @scale / (score_spread(weights, @spreads) else @scale)
+  factor = @scale / (@gauge.score_spread(weights) else @scale)
   List.filled_by(weights.size, signal => {
-    if @spreads[signal] > 0.0 { into_range(weights[signal] * factor) } else { @start[signal] }
+    if @gauge.varies(signal) { into_range(weights[signal] * factor) } else { @start[signal] }
   })
 }
 

@@ -1,7 +1,9 @@
 // Improves weights over several rounds. Nothing here is given a held-back query.
 
 import parallel
+import ./copies
 import ./decimals { Digits }
+import ./gauge { Gauge }
 import ./input { Weights }
 import ./judged { JudgedQuery }
 import ./lanes { lane_count }
@@ -48,13 +50,14 @@ pub fn choose(training: [JudgedQuery], start: Weights, region: Region, options: 
 
   survey = spreads.survey(steering, start.size)
   screen = Screen.new(steering, Frame.new(survey, start))
+  tame = survey.tame_spreads()
   sizes = parallel.filled_by(start.size, signal => {
     if survey.spreads[signal] > 0.0 { F32(0) } else { spreads.usual_size(steering, signal) }
   })
 
   var search = Search {
     proposer: Proposer.new(
-      survey.tame_spreads(),
+      Gauge.new(tame, copies.find(steering, tame)),
       survey.strides(),
       sizes,
       start,

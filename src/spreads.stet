@@ -43,13 +43,6 @@ pub fn usual_size(queries: [JudgedQuery], signal: Int) -> F32 {
   sizes[..sizes.size - gaps.wild_count(sizes.size)].last() else sizes.last() else 0.0
 }
 
-// Roughly how far apart the weights put a query's scores, or none if they tie everything.
-pub fn score_spread(weights: [F32], spreads: [F64]) -> F64? {
-  var squares = 0.0
-  for signal, weight in weights { squares += (F64(weight) * spreads[signal]).powi(2) }
-  if squares == 0.0 { none } else { squares.sqrt() }
-}
-
 pub fn survey(queries: [JudgedQuery], signal_count: Size) -> Survey {
   result_count = queries.sum(query => query.size())
   bounds = List.filled_by(part_count + 1, part => {

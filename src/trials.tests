@@ -1,5 +1,7 @@
+import /src/gauge { Gauge }
 import /src/judged
 import /src/limits
+import /src/penalties { Penalties }
 import /src/sketch { Frame }
 import /src/spreads
 import /tests/samples { query_of }
@@ -23,7 +25,8 @@ test "sets that displace a result fill up the best, fewest displaced and then hi
   count = each(1..=5)
   frame = Frame.new(spreads.survey(checked, 3), ranked[0])
   screen = Screen.new(checked, frame)
-  fence = Fence.new(limits.check(input.Limits {}, 3), ranked[0], [1.0, 1.0, 1.0], 0.0)
+  (region, gauge) = (limits.check(input.Limits {}, 3), Gauge.new([1.0, 1.0, 1.0]))
+  fence = Fence.new(region, ranked[0], gauge, 0.0, Penalties.find(region, gauge, [0.0, 0.0, 0.0]))
   var judge = Judge.new(screen, fence)
 
   // It makes no difference which sets were measured before.

@@ -61,6 +61,7 @@ fn cases_that_could_stall() {
   large_fixed_penalty()
   pins_beside_a_large_penalty()
   near_copies()
+  useless_difference()
 }
 
 fn plain_set() {
@@ -432,6 +433,21 @@ fn near_copies() {
   _ = tune_to("a frozen near copy", 0.98, with_near_copies(100.0), ones(6), freezing(0, 3.0))
   _ = tune_to("less near copies", 0.98, with_near_copies(30.0), ones(6))
   _ = tune_to("near copies in far units", 0.98, with_near_copies(100.0, -1024.0), ones(6))
+}
+
+// The fifth signal all but repeats the first, and the judges don't care how they differ.
+fn useless_difference() {
+  var queries = formula.queries(query_count, 6)
+  for edit query in queries {
+    for edit each in query.candidates {
+      each.signals[4] = each.signals[0] + each.signals[4] / 5000.0
+    }
+  }
+
+  _ = tune_to("a useless difference and one digit", 0.99, queries, ones(6), digits: 1)
+  _ = tune_to("a useless difference and signs", 0.94, queries, ones(6), Limits {
+    ranges: from_zero(6),
+  })
 }
 
 // The fifth signal grows by the `factor` and is added to the first. It's then put in another

@@ -4,6 +4,7 @@
 import random { Rng }
 import ranksweep { Candidate, Digits, Limits, Ndcg, Options, Order, Query, Weights }
 import ./plain
+import ./plain_copies { Copies }
 import ./plain_digits
 import ./plain_limits
 
@@ -38,11 +39,17 @@ pub fn choose(
     signal => min(spread_of(steering, signal), usual_gap(steering, signal)),
   )
   ends = List.filled_by(start.size, signal => plain_limits.ends(limits, signal))
-  penalties = find_penalties(steering, spreads, ends, limits.orders)
-  start_scale = score_spread(penalties.cut(start), spreads, 1.0)
+  copies = plain_copies.find(List.filled_by(start.size, at => gaps_of(steering, at)), spreads)
+  strides = penalty_strides(steering, spreads, ends, limits.orders)
+  penalties = Penalties { strides, spreads, copies }
+  start_scale = score_spread(penalties.cut(start), spreads, copies, 1.0)
   var scale = copy start_scale
   for spread in spreads {
     if spread > 0.0 { scale = min(scale, limit * spread) }
+  }
+
+  for pair in copies {
+    scale = min(scale, limit * (pair.own_spread() / max(pair.slope.abs(), 1.0)))
   }
 
   var shrunk = shrink(start, scale / start_scale, ends)
@@ -66,6 +73,7 @@ pub fn choose(
     shrunk,
     rounding: background / 8_388_608.0 + 1.0e-38,
     spreads,
+    copies,
     penalties,
     scale,
     options,
@@ -105,18 +113,18 @@ fn shrink(weights: [F32], wanted: F64, ends: [(F32, F32)]) -> Weights {
 }
 
 // Each signal's stride has the sign of its weight, and is 0 unless it's a penalty.
-data Penalties { strides: List<F64>, spreads: List<F64> }
+data Penalties { strides: List<F64>, spreads: List<F64>, copies: List<Copies> }
 
 // A penalty's stride, at its smallest weight, is worth 32 times what some limit lets a signal
 // reach.
-fn find_penalties(
+fn penalty_strides(
   queries: [Query],
   spreads: [F64],
   ends: [(F32, F32)],
   orders: [Order],
-) -> Penalties {
+) -> List<F64> {
   smallest = ends.map(((low, high)) => F32(0).clamp(low, high))
-  strides = List.filled_by(spreads.size, signal => {
+  List.filled_by(spreads.size, signal => {
     stride = min(narrow_gap(queries, signal), 2.0 * spreads[signal])
     clashes = List.filled_by(spreads.size, at => at).any(other => {
       sizes = [ends[other].1, -ends[other].0]
@@ -127,8 +135,6 @@ fn find_penalties(
 
     if clashes { stride * smallest[signal].sign() } else { 0.0 }
   })
-
-  Penalties { strides, spreads }
 }
 
 fn Penalties.zeroed(self, weights: [F32]) -> Weights {
@@ -136,7 +142,7 @@ fn Penalties.zeroed(self, weights: [F32]) -> Weights {
 }
 
 fn Penalties.others_spread(self, weights: [F32]) -> F64 {
-  score_spread(@zeroed(weights), @spreads, 0.0)
+  score_spread(@zeroed(weights), @spreads, @copies, 0.0)
 }
 
 fn Penalties.is_decisive(self, weights: [F32], signal: Int) -> Bool {
@@ -168,6 +174,7 @@ type Search {
   shrunk: Weights,
   rounding: F64,
   spreads: List<F64>,
+  copies: List<Copies>,
   penalties: Penalties,
   scale: F64,
   options: Options,
@@ -270,7 +277,17 @@ fn Search.partly_undone(edit self, long: [F32], digits: Digits) -> Weights {
 fn Search.vary(edit self, weights: [F32], digits: Digits) -> Weights {
   factor = [3.2, 1.5, 1.1, 1.1, 1.1, 1.1][digits - 1].pow(2.0 * @rng.float() - 1.0)
   nudge = F64(10).powi(1 - digits) / 4.0 * max(2.0 * @rng.float() - 1.0, 0.0)
-  var varied = weights.map(weight => F64(weight))
+  var varied = widened(weights)
+  if not @copies.is_empty() {
+    faint = F64(0.001).pow(@rng.float()) * score_spread(weights, @spreads, @copies, 0.0)
+    for pair in @copies {
+      (common, difference) = pair.parts(varied)
+      if difference.abs() <= faint { pair.set_parts(edit varied, common, 0.0) }
+    }
+
+    varied = widened(into_range(varied))
+  }
+
   for signal, spread in @spreads {
     if spread == 0.0 { continue }
     varied[signal] = varied[signal] * factor * (1.0 + nudge * (2.0 * @rng.float() - 1.0))
@@ -313,9 +330,14 @@ fn allowed(candidate: Candidate) -> (Int, Int) {
 
 fn Search.swap(self, weights: [F32], rising: [F32], falling: [F32]) -> Weights {
   gaps = List.filled_by(weights.size, at => F64(rising[at]) - falling[at])
-  direction = List.filled_by(weights.size, at => {
+  var direction = List.filled_by(weights.size, at => {
     if gaps[at] == 0.0 { 0.0 } else { gaps[at] / @spreads[at].powi(2) }
   })
+
+  for pair in @copies {
+    own_gap = gaps[pair.second] - pair.slope * gaps[pair.first]
+    pair.set_parts(edit direction, gaps[pair.first] / pair.spread, own_gap / pair.own_spread())
+  }
 
   var lead = 0.0, squares = 0.0
   for at, gap in gaps {
@@ -335,10 +357,15 @@ fn Search.fit(self, proposal: [F32], digits: Digits? = none) -> Weights {
   orders =
     @limits.orders.filter(order => not decisive.has(order.higher) and not decisive.has(order.lower))
   ordered = @pooled(@give_way(proposal, orders), orders)
-  factor = @factor_for(ordered, decisive)
+  var loose = copy @ends
+  for signal in decisive {
+    loose[signal] = (min(loose[signal].0, 0.0), max(loose[signal].1, 0.0))
+  }
+
+  factor = @factor_for(ordered, loose)
+  allowed = @within(ordered.map(weight => weight * factor), loose)
   scaled = List.filled_by(proposal.size, signal => {
-    (low, high) = @ends[signal]
-    if @spreads[signal] > 0.0 { F32((ordered[signal] * factor).clamp(low, high)) } else { low }
+    if @spreads[signal] > 0.0 { F32(allowed[signal]) } else { @ends[signal].0 }
   })
 
   settled = plain_limits.moved_inside(@limits, @rounded(scaled, digits))
@@ -352,6 +379,12 @@ fn Search.fit(self, proposal: [F32], digits: Digits? = none) -> Weights {
       plain_limits.pushed(@limits, settled, varying, signal, wanted[signal].clamp(low, high))
     }
   })
+}
+
+fn Search.within(self, wanted: [F64], ends: [(F32, F32)]) -> List<F64> {
+  var allowed = List.filled_by(wanted.size, at => wanted[at].clamp(ends[at].0, ends[at].1))
+  for pair in @copies { pair.bring_within(edit allowed, wanted, ends) }
+  allowed
 }
 
 fn Search.rounded(self, weights: [F32], digits: Digits?) -> Weights {
@@ -409,29 +442,37 @@ fn Search.pooled(self, weights: [F32], orders: [Order]) -> Weights {
 }
 
 // Goes from 1 in the direction that loses less of the scores, for as long as that lasts.
-fn Search.factor_for(self, weights: [F32], decisive: [Int]) -> F64 {
-  (spread, direction) = (score_spread(weights, @spreads, 0.0), @direction(weights, decisive, 1.0))
+fn Search.factor_for(self, weights: [F32], ends: [(F32, F32)]) -> F64 {
+  (spread, direction) =
+    (score_spread(weights, @spreads, @copies, 0.0), @direction(weights, ends, 1.0))
   if spread == 0.0 or direction == 0.0 { return 1.0 }
 
   held = List.filled_by(weights.size, signal => F32(0).clamp(@ends[signal].0, @ends[signal].1))
-  most = max((score_spread(held, @spreads, 0.0) + @rounding) / 1.0e-4 / spread, 1.0)
+  most = max((score_spread(held, @spreads, @copies, 0.0) + @rounding) / 1.0e-4 / spread, 1.0)
   var near = 1.0, far = if direction > 0.0 { most } else { 1.0e-61 }
   for _ in 0..36 {
     middle = (near * far).sqrt()
-    if @direction(weights, decisive, middle) == direction { near = middle } else { far = middle }
+    if @direction(weights, ends, middle) == direction { near = middle } else { far = middle }
   }
 
   far
 }
 
-fn Search.direction(self, weights: [F32], decisive: [Int], factor: F64) -> F64 {
-  faint = 1.0e-4 * factor * score_spread(weights, @spreads, 0.0)
+fn Search.direction(self, weights: [F32], ends: [(F32, F32)], factor: F64) -> F64 {
+  faint = 1.0e-4 * factor * score_spread(weights, @spreads, @copies, 0.0)
   var sum = if @rounding > faint { @rounding * (@rounding - faint) } else { 0.0 }
-  for signal, (low, high) in @ends {
-    wanted = weights[signal] * factor
-    if decisive.has(signal) and (0.0 < wanted < low or high < wanted < 0.0) { continue }
-    if wanted < low { sum += @spreads[signal].powi(2) * low * (low - wanted) }
-    if wanted > high { sum += @spreads[signal].powi(2) * high * (high - wanted) }
+  wanted = weights.map(weight => weight * factor)
+  allowed = @within(wanted, ends)
+  losses = List.filled_by(weights.size, signal => allowed[signal] - wanted[signal])
+  for signal, spread in @spreads {
+    if not plain_copies.is_paired(@copies, signal) {
+      sum += spread.powi(2) * allowed[signal] * losses[signal]
+    }
+  }
+
+  for pair in @copies {
+    (kept, lost) = (pair.parts(allowed), pair.parts(losses))
+    sum += kept.0 * lost.0 + kept.1 * lost.1
   }
 
   sum.sign()
@@ -493,7 +534,7 @@ pub fn spread_of(queries: [Query], signal: Int) -> F64 {
 }
 
 // Pairs each query's first result with its last, and so on.
-fn gaps_of(queries: [Query], signal: Int) -> List<F32> {
+pub fn gaps_of(queries: [Query], signal: Int) -> List<F32> {
   queries.flat_map(query => {
     values = values_by_number(query, signal)
     List.filled_by(values.size / 2, at => values[at] - values[values.size - 1 - at])
@@ -548,13 +589,19 @@ fn Search.step_all(edit self, weights: [F32]) -> Weights {
 
 fn Search.step(edit self, weights: [F32], start: Int, end: Int) -> Weights {
   fraction = 2.0 * (1.0 / 128.0).pow(@rng.float())
-  length = fraction * score_spread(weights, @spreads, @scale) / F64(end - start).sqrt()
-  var moved = weights.map(weight => F64(weight))
+  length = fraction * score_spread(weights, @spreads, @copies, @scale) / F64(end - start).sqrt()
+  var parts = List.filled(weights.size, 0.0), moves = copy parts
   for signal in start..end {
-    if @spreads[signal] > 0.0 { moved[signal] += length * @rng.normal() / @spreads[signal] }
+    if @spreads[signal] == 0.0 { continue }
+    parts[signal] = length * @rng.normal()
+    moves[signal] = parts[signal] / @spreads[signal]
   }
 
-  into_range(moved)
+  for pair in @copies {
+    pair.set_parts(edit moves, parts[pair.first], parts[pair.second])
+  }
+
+  into_range(List.filled_by(weights.size, signal => weights[signal] + moves[signal]))
 }
 
 fn along(from: [F32], toward: [F32], distance: F64) -> Weights {
@@ -565,18 +612,30 @@ fn Search.on_scale(self, proposal: [F32]) -> Weights {
   weights = @penalties.cut(@fit(proposal))
   into_range(List.filled_by(weights.size, signal => {
     if @spreads[signal] > 0.0 {
-      F64(weights[signal]) * (@scale / score_spread(weights, @spreads, @scale))
+      F64(weights[signal]) * (@scale / score_spread(weights, @spreads, @copies, @scale))
     } else {
       F64(@shrunk[signal])
     }
   }))
 }
 
-fn score_spread(weights: [F32], spreads: [F64], if_tied: F64) -> F64 {
+fn score_spread(weights: [F32], spreads: [F64], copies: [Copies], if_tied: F64) -> F64 {
   var squares = 0.0
-  for signal, weight in weights { squares += (F64(weight) * spreads[signal]).powi(2) }
+  for signal, weight in weights {
+    if not plain_copies.is_paired(copies, signal) {
+      squares += (F64(weight) * spreads[signal]).powi(2)
+    }
+  }
+
+  for pair in copies {
+    (common, difference) = pair.parts(widened(weights))
+    squares += common.powi(2) + difference.powi(2)
+  }
+
   if squares == 0.0 { if_tied } else { squares.sqrt() }
 }
+
+fn widened(weights: [F32]) -> List<F64> { weights.map(weight => F64(weight)) }
 
 fn into_range(weights: [F64]) -> Weights {
   weights.map(weight => F32(max(-limit, min(weight, limit))))

@@ -96,6 +96,27 @@ test "so it does beside penalties" (seed: Int, kind: Values, digits: Digits?) {
   expect_plain_choice(training, draw_values(edit rng, kind, 4), options, limits)
 }
 
+test "so it does with near copies" (seed: Int, kind: Values, weight_kind: Values, digits: Digits?) {
+  var rng = random.new(seed)
+  var training = List.filled_by(2, at => draw_query(edit rng, "q{at}", kind, 20, 4))
+  for _ in 0..2 {
+    (original, other) = (rng.below(4), rng.below(4))
+    (share, unit) =
+      (F32(F64(10).powi(rng.between(-5, -1))), F32(F64(-10).powi(rng.between(-9, -1))))
+    for edit query in training {
+      for edit each in query.candidates {
+        each.signals[other] = unit * (each.signals[original] + share * each.signals[other])
+      }
+    }
+  }
+
+  hidden = draw_values(edit rng, weight_kind, 4)
+  for _ in 0..rng.below(3) { protect_one(edit rng, edit training[0], hidden) }
+  limits = if rng.chance(0.7) { draw_limits(edit rng, hidden) } else { Limits {} }
+  options = Options { rounds: 2, sets_per_round: 12, seed, digits }
+  expect_plain_choice(training, draw_values(edit rng, kind, 4), options, limits)
+}
+
 test "so it does with digits" (seed: Int, kind: Values, weight_kind: Values, digits: Digits) {
   var rng = random.new(seed)
   signal_count = rng.between(1, 5)
