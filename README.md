@@ -119,15 +119,17 @@ With `Limits`, `Order` and `Range` imported too, the example above can go on:
 - **Where a weight is held, the others grow or shrink** to make up for it, since only their ratios
   decide a ranking. If a held signal is useless or harmful, they grow until it's as little as a
   ten-thousandth of the scores. Give them ranges if that's too large to ship. A signal that never
-  varies in training isn't scaled with them, so its say in other queries changes.
+  varies in training isn't scaled with them, so its say in other queries changes. A penalty that
+  training never sees can lose nearly all of it, unless you give the others ranges.
 - **A large fixed penalty,** such as -1,000,000 for "out of stock", is *decisive* once the other weights
   only order the results that it leaves tied. Its size then doesn't matter, even if other weights are
   held far below it. That's for a signal with levels, such as a flag or a rating, which is equal in at
   least 1 in 20 pairs of a query's results. It can be positive too, but F32s near a million are 0.06
   apart, so put it on the results whose order matters least.
-- **`limits_met`** says what to loosen. Its `ends` has each weight that's exactly at an end of its
+- **`limits_met`** lists the limits that the weights meet exactly. Its `ends` has each weight that's exactly at an end of its
   range, in the signals' order, apart from frozen ones. Its `orders` has those whose two weights are
-  equal, as you listed them. A weight that stops just short of an end isn't listed.
+  equal, as you listed them. It doesn't go by cost: a listed limit may cost nothing, and a weight that
+  stops just short of a costly end isn't listed. To find a limit's cost, tune without it.
 - **Protected results still hold.** If no weights are found that keep both them and the limits,
   `tune` fails with `:displaced`.
 - **Bad limits fail** with `:bad_limit(signal, flaw)`, before any search. The flaw is
@@ -162,7 +164,8 @@ significant digits:
 - **Two or three digits cost next to nothing,** and one costs more. On the web set below, the
   held-back NDCG is 0.7866 with long weights, 0.7865 with three digits, 0.7872 with two and 0.7829
   with one. With many pins, one digit often gives back your start, or fails with `:displaced`. Two
-  digits rarely do. Ask for more then.
+  digits rarely do, mostly beside a frozen weight. The failure doesn't say that digits caused it, so
+  try more.
 
 ## Speed
 
@@ -192,7 +195,8 @@ anything but 0 can double the time. Long chains of orders are slow: one through 
 about 7 s, and one through 20,000 over five minutes.
 
 Two or three digits (`web 8000 0 0 digits 2`) usually add less than the machine's noise. With 800
-pins they added up to a quarter. One digit and that many pins can take three times as long.
+pins they added up to a quarter. One digit and that many pins can take three times as long. So can
+two or three with a pin in each of thousands of queries, and with 300,000 it was 13 times.
 
 A wild value weakens the shortcuts. One of 1e9 nearly doubles the time for the web set. So does a
 pair of near copies that differ by a hundredth. A pair that's far closer, or a fixed penalty of a
@@ -219,7 +223,7 @@ keeping a limit, a weight's digits, a top ten and an NDCG.
 
 Two gaps run through all of this:
 - **Nothing proves that the weights are good.** A search that always gave back the moved start would
-  meet every claim. REVIEWS.md has cases where this one falls well short.
+  meet every claim. The limits above say where this one can fall well short.
 - **Some figures are only proved if the sieve is right.** That's the shortcut that skips low scorers,
   and it's only tested that it never skips one of a top ten. The NDCGs and top tens from `compare`, and
   those of `tune`'s training queries, rest on it. Held-back queries, pins and `top_tens` don't.

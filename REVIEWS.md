@@ -18,6 +18,7 @@ didn't. The code hasn't changed since that one, so its bugs and questions are st
 The formula set and the options are as in the second review. Each case was run with seeds 0 to 9.
 
 ### Bugs
+It's fixed, and tests/stalls.tests draws cases of its kind.
 1. **With a limit, one wild value in a signal that never varies stalls the search.** Add a seventh
    signal to the formula set that describes the query. It's 1 for every result, except that all of
    q1's have the placeholder 1e9. Start from all 1s, and freeze the first weight at 3.
@@ -38,6 +39,8 @@ The formula set and the options are as in the second review. Each case was run w
      training never sees then loses its say, as in the second review's third question.
 
 ### For the owner to decide
+These are all settled now. Item 1 was mended, and README.md gives the others' limits.
+
 1. **Should tuning ever give weights that are all 0?** Those tie every score, so the result numbers
    decide the ranking. Number each query's results in the formula set from the best grade down, as
    a sorted sheet of judgments would, and keep every weight at least 0. Five seeds of ten give
@@ -70,6 +73,7 @@ Read the spec, the claims and the code, and called the built package from anothe
 and 100 held back. Options are the defaults unless they're given.
 
 ### Bugs
+Both are fixed. tests/stalls.tests and tests/unvaried.tests draw cases of each kind.
 1. **Beside a large frozen penalty, the other weights are hardly tuned.** Add a seventh signal to the
    formula set, "out of stock". It's 1 for results 10, 20, 30, 40 and 50, whose grades become 0, and
    0 for the rest. Start from `[1, 1, 1, 1, 1, 1, -1e6]`. Freeze the last weight at -1e6, and the
@@ -97,6 +101,8 @@ and 100 held back. Options are the defaults unless they're given.
      seventh at least the first. With seed 2, the first comes back as 2.99 and the seventh as 3.
 
 ### For the owner to decide
+These are all settled now. Item 4 was mended, and README.md gives the others' limits.
+
 1. **Should `tune` say when it's the digits that made it fail?** It fails with the usual `:displaced`,
    so you can't tell that more digits would do. With 90 pins on the formula set, one digit failed for
    all ten seeds, and two for none. Two can fail if a weight is frozen. Of 3,000 noisy sets with pins,

@@ -45,7 +45,7 @@ pub data Report {
   // Where the search began: the starting weights, moved inside the limits.
   moved_start: Weights,
 
-  // The limits that the tuned weights meet exactly, which are the ones to loosen.
+  // The limits that the tuned weights meet exactly, whether or not they cost anything.
   limits_met: LimitsMet,
 
   // These compare the starting weights, as they were given, with the tuned ones. Only `held_back`
