@@ -109,7 +109,9 @@ With `Limits`, `Order` and `Range` imported too, the example above can go on:
 - **A range** gives a signal's `lowest` weight, its `highest`, or both. Signals count from 0. The
   ends are included, so equal ends freeze the weight.
 - **An order** makes the weight of `higher` at least that of `lower`, whatever their units. Orders
-  can form chains, and two opposite orders make the weights equal.
+  can form chains, and two opposite orders make the weights equal. One with a rare flag in far larger
+  units can leave the other weight too small, so rescale the flag first. A signal that only varies by
+  one result's placeholder counts as such a flag.
 - **A start outside the limits** is moved inside, and reported as `moved_start`. First, each weight
   goes to the nearest value that it could have, by its own range and by those that orders link it
   to. Then any weight that's below one that it has to be at least is raised to match. The moved
@@ -277,7 +279,8 @@ Only tested, mostly against the plain model in tests/plain.stet:
 - The NDCG formula, which rounds each discount, is within a millionth of the textbook's. So `worse`
   can be wrong by the textbook about a query that really changed, but by less than that.
 - Tuning comes close to weights that are known to be right, even with a few wild values, a rare
-  flag, a frozen weight, a large fixed penalty or two near copies, and within limits that those weights meet.
+  flag, a frozen weight, a large fixed penalty or two near copies, and within limits that those weights
+  meet, apart from an order with a rare flag as above.
 - Queries with one grade and nothing protected don't influence the weights, and a signal that never
   varies keeps its weight, as NOTES.md describes. One that's in an order only moves as far as the
   other weights push it, with or without digits.
