@@ -35,8 +35,8 @@
 - A few wild values don't stall the search, with or without limits, and a signal that's nearly always
   the same is tuned in any units. README.md has the rule that tells them apart, and its limit.
 - The size of a penalty that's already decisive doesn't affect how well the other weights are tuned.
-- Two signals that nearly copy each other are tuned well, in any units and within limits. README.md has
-  the rule that finds them, and its limit.
+- Two signals that nearly copy each other are tuned well, in any units and within limits. README.md
+  has the rule that finds them, and its limit.
 - The held-back list may be empty. Its means and its gain are then 0.
 - A start outside the limits is moved inside, and one that's inside isn't moved. Both comparisons
   measure from the start as it was given, so the training gain can be negative.

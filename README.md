@@ -73,13 +73,13 @@ demo/main.stet is a longer example: `stet build demo/main.stet -o tmp/demo && tm
   - Real values that are as rare and as far out look wild, so their weight is only tuned roughly. If
     a spam score is faint noise for nearly every result, round the noise to 0.
 - **Near copies,** such as a price and a list price, are tuned as what they have in common and their
-  difference, in any units and within limits. Two signals count if, within queries, one is a multiple of
-  the other apart from a 50,000th to an eighth of its spread. That's judged on up to 512 pairs of
-  results, and they have to differ in 16 of those. Their weights can come back large and opposite, so
-  short ones may need more digits. The rule has its limit:
+  difference, in any units and within limits. Two signals count if, within queries, one is a
+  multiple of the other apart from a 50,000th to an eighth of its spread. That's judged on up to 512
+  pairs of results, and they have to differ in 16 of those. Their weights can come back large and
+  opposite, so short ones may need more digits. The rule has its limit:
   - It only pairs signals, the closest first, and only if they're at most 256 apart in your list. It
-    misses a third copy, a total that's nearly the sum of others, and a pair whose likeness is spoiled by
-    a few values. Those can still stall the search, with no warning.
+    misses a third copy, a total that's nearly the sum of others, and a pair whose likeness is
+    spoiled by a few values. Those can still stall the search, with no warning.
   - Beyond it, pass the difference as a signal of its own in place of one copy, such as the price and
     the discount.
 - **Bad input fails** with a `Problem` that says where: a signal or weight that isn't a number from
@@ -123,15 +123,16 @@ With `Limits`, `Order` and `Range` imported too, the example above can go on:
   ten-thousandth of the scores. Give them ranges if that's too large to ship. A signal that never
   varies in training isn't scaled with them, so its say in other queries changes. A penalty that
   training never sees can lose nearly all of it, unless you give the others ranges.
-- **A large fixed penalty,** such as -1,000,000 for "out of stock", is *decisive* once the other weights
-  only order the results that it leaves tied. Its size then doesn't matter, even if other weights are
-  held far below it. That's for a signal with levels, such as a flag or a rating, which is equal in at
-  least 1 in 20 pairs of a query's results. It can be positive too, but F32s near a million are 0.06
-  apart, so put it on the results whose order matters least.
-- **`limits_met`** lists the limits that the weights meet exactly. Its `ends` has each weight that's exactly at an end of its
-  range, in the signals' order, apart from frozen ones. Its `orders` has those whose two weights are
-  equal, as you listed them. It doesn't go by cost: a listed limit may cost nothing, and a weight that
-  stops just short of a costly end isn't listed. To find a limit's cost, tune without it.
+- **A large fixed penalty,** such as -1,000,000 for "out of stock", is *decisive* once the other
+  weights only order the results that it leaves tied. Its size then doesn't matter, even if other
+  weights are held far below it. That's for a signal with levels, such as a flag or a rating, which
+  is equal in at least 1 in 20 pairs of a query's results. It can be positive too, but F32s near a
+  million are 0.06 apart, so put it on the results whose order matters least.
+- **`limits_met`** lists the limits that the weights meet exactly. Its `ends` has each weight that's
+  exactly at an end of its range, in the signals' order, apart from frozen ones. Its `orders` has
+  those whose two weights are equal, as you listed them. It doesn't go by cost: a listed limit may
+  cost nothing, and a weight that stops just short of a costly end isn't listed. To find a limit's
+  cost, tune without it.
 - **Protected results still hold.** If no weights are found that keep both them and the limits,
   `tune` fails with `:displaced`.
 - **Bad limits fail** with `:bad_limit(signal, flaw)`, before any search. The flaw is
@@ -226,9 +227,10 @@ keeping a limit, a weight's digits, a top ten and an NDCG.
 Two gaps run through all of this:
 - **Nothing proves that the weights are good.** A search that always gave back the moved start would
   meet every claim. The limits above say where this one can fall well short.
-- **Some figures are only proved if the sieve is right.** That's the shortcut that skips low scorers,
-  and it's only tested that it never skips one of a top ten. The NDCGs and top tens from `compare`, and
-  those of `tune`'s training queries, rest on it. Held-back queries, pins and `top_tens` don't.
+- **Some figures are only proved if the sieve is right.** That's the shortcut that skips low
+  scorers, and it's only tested that it never skips one of a top ten. The NDCGs and top tens from
+  `compare`, and those of `tune`'s training queries, rest on it. Held-back queries, pins and
+  `top_tens` don't.
 
 Proved:
 - Every top ten is a plain stable sort's, with ties broken by result number.
@@ -279,8 +281,8 @@ Only tested, mostly against the plain model in tests/plain.stet:
 - The NDCG formula, which rounds each discount, is within a millionth of the textbook's. So `worse`
   can be wrong by the textbook about a query that really changed, but by less than that.
 - Tuning comes close to weights that are known to be right, even with a few wild values, a rare
-  flag, a frozen weight, a large fixed penalty or two near copies, and within limits that those weights
-  meet, apart from an order with a rare flag as above.
+  flag, a frozen weight, a large fixed penalty or two near copies, and within limits that those
+  weights meet, apart from an order with a rare flag as above.
 - Queries with one grade and nothing protected don't influence the weights, and a signal that never
   varies keeps its weight, as NOTES.md describes. One that's in an order only moves as far as the
   other weights push it, with or without digits.
