@@ -62,6 +62,7 @@ fn cases_that_could_stall() {
   pins_beside_a_large_penalty()
   near_copies()
   useless_difference()
+  every_awkward_signal()
 }
 
 fn plain_set() {
@@ -448,6 +449,37 @@ fn useless_difference() {
   _ = tune_to("a useless difference and signs", 0.94, queries, ones(6), Limits {
     ranges: from_zero(6),
   })
+}
+
+// Near copies, a large penalty, a placeholder, pins and limits, all at once.
+fn every_awkward_signal() {
+  var queries = with_query_signal(with_stock_flag(), at => if at == 0 { 1.0e9 } else { 1.0 })
+  for edit query in queries {
+    for edit candidate in query.candidates {
+      candidate.signals[4] *= 100.0
+      candidate.signals[0] += candidate.signals[4]
+    }
+  }
+
+  pin_top_threes(edit queries[1..6], [3.0, 2.0, -1.0, 1.0, -3.0, 0.0, -1.0e6, 1.0])
+  start = ones(6) + [F32(-1.0e6), 1.0]
+  limits = Limits { ..beside_text_match(-1.0e6), orders: [Order { higher: 1, lower: 3 }] }
+  long = tune_to("every awkward signal", 0.999, queries, start, limits)
+  short = tune_to("every awkward signal and three digits", 0.999, queries, start, limits, 3)
+  for report in long + short {
+    ensure(report.held_back.before == 0.234421934, "to start from 0.234421934")
+    ensure(report.weights[7] == 1.0, "the eighth weight to stay at 1")
+    ensure(
+      report.limits_met.ends.is_empty() and report.limits_met.orders.is_empty(),
+      "no limit met",
+    )
+  }
+
+  ensure(long[0].progress.size == 60 and short[0].progress.size == 60, "60 rounds with seed 0")
+  ensure(
+    short[0].weights == [3.0, 2.0, -1.02, 0.995, -3.0, 0.00149, -1.0e6, 1.0],
+    "the known short weights with seed 0",
+  )
 }
 
 // The fifth signal grows by the `factor` and is added to the first. It's then put in another
