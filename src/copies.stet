@@ -1,8 +1,10 @@
 // Finds pairs of signals that nearly copy each other within queries, as a price and a list price
-// do.
+// do. Large weights for such a pair can cancel. So the search treats it as two *parts* that are
+// independent: what the signals have in common, and their difference.
 
 import parallel
 import ./judged { JudgedQuery }
+import ./profiles { Profile }
 
 // Signals are compared on this many pairs of results, spread evenly over the queries.
 const sample_size = 512
@@ -21,31 +23,57 @@ const least_own_share = 1.0 / 50_000.0
 // A signal is only compared with this many after it, or the work would grow with their square.
 const farthest_apart = 256
 
-// The `second` signal is `slope` times the `first`, plus a part of its own, which is `own_share` of
-// the size of that.
-pub data Copies { first: Int, second: Int, slope: F64, own_share: F64 }
+// The `second` signal is `slope` times the `first`, plus a difference, which is `own_share` of the
+// size of that. What they have in common has the first's spread.
+pub data Pair { first: Int, second: Int, slope: F64, own_share: F64, common_spread: F64 }
+
+pub fn Pair.difference_spread(self) -> F64 { @own_share * @slope.abs() * @common_spread }
+
+// How much of the scores two weights give to the common part, and to the difference.
+pub fn Pair.parts(self, first: F64, second: F64) -> (F64, F64) {
+  ((first + @slope * second) * @common_spread, second * @difference_spread())
+}
+
+// This undoes `parts`.
+pub fn Pair.weights(self, common: F64, difference: F64) -> (F64, F64) {
+  second = difference / @difference_spread()
+  (common / @common_spread - @slope * second, second)
+}
+
+// Returns the weights within the ends that score most like these. Where one is stopped, the other
+// makes up the common part if it can.
+pub fn Pair.nearest(self, first: F64, second: F64, lows: [F32], highs: [F32]) -> (F64, F64) {
+  (low, high) = (F64(lows[@first]), F64(highs[@first]))
+  back_slope = @slope / (@slope.powi(2) + (@difference_spread() / @common_spread).powi(2))
+  making_up = second + back_slope * (first - first.clamp(low, high))
+  allowed = making_up.clamp(lows[@second], highs[@second])
+  ((first + @slope * (second - allowed)).clamp(low, high), allowed)
+}
 
 // One signal's gaps in the sample. `squares` adds up those that aren't wild.
-data Column { gaps: List<F32>, limit: F64, squares: F64 }
+data Column { gaps: List<F32>, spread: F64, squares: F64 }
 
-fn Column.new(pairs: [([F32], [F32])], signal: Int, spread: F64) -> Column {
-  (gaps, limit) = (pairs.map(((one, other)) => one[signal] - other[signal]), widest_gap * spread)
+fn Column.new(results: [([F32], [F32])], signal: Int, spread: F64) -> Column {
+  (gaps, limit) = (results.map(((one, other)) => one[signal] - other[signal]), widest_gap * spread)
   squares = gaps.sum(gap => if gap.abs() > limit { 0.0 } else { F64(gap).powi(2) })
-  Column { gaps, limit, squares }
+  Column { gaps, spread, squares }
 }
 
 // No signal is in two pairs, and the closest pairs are made first.
-pub fn find(queries: [JudgedQuery], spreads: [F64]) -> List<Copies> {
-  pairs = sample(queries)
-  columns = parallel.filled_by(spreads.size, signal => Column.new(pairs, signal, spreads[signal]))
-  closest = parallel.filled_by(spreads.size, first => {
+pub fn find(queries: [JudgedQuery], signals: [Profile]) -> List<Pair> {
+  results = sample(queries)
+  columns = parallel.filled_by(
+    signals.size,
+    signal => Column.new(results, signal, signals[signal].spread()),
+  )
+  closest = parallel.filled_by(signals.size, first => {
     List
-      .filled_by(min(spreads.size - 1 - first, farthest_apart), at => first + 1 + at)
+      .filled_by(min(signals.size - 1 - first, farthest_apart), at => first + 1 + at)
       .filter_map(second => compare(columns, first, second))
       .min_by(each => each.own_share)
   })
 
-  var found = List<Copies>(), is_taken = List.filled(spreads.size, false)
+  var found = List<Pair>(), is_taken = List.filled(signals.size, false)
   for each in closest.filter_map(each => each).sorted_by(each => each.own_share) {
     if is_taken[each.first] or is_taken[each.second] { continue }
     (is_taken[each.first], is_taken[each.second]) = (true, true)
@@ -76,12 +104,13 @@ fn sample(queries: [JudgedQuery]) -> List<([F32], [F32])> {
 }
 
 // Fits the second signal's gaps to the first's, by least squares.
-fn compare(columns: [Column], first: Int, second: Int) -> Copies? {
+fn compare(columns: [Column], first: Int, second: Int) -> Pair? {
   (left, right) = (columns[first], columns[second])
+  (left_limit, right_limit) = (widest_gap * left.spread, widest_gap * right.spread)
   var first_squares = 0.0, second_squares = 0.0, products = 0.0, evidence = 0
   for at, gap in left.gaps {
     (one, other) = (F64(gap), F64(right.gaps[at]))
-    if one.abs() > left.limit or other.abs() > right.limit { continue }
+    if one.abs() > left_limit or other.abs() > right_limit { continue }
     first_squares += one * one
     second_squares += other * other
     products += one * other
@@ -96,7 +125,7 @@ fn compare(columns: [Column], first: Int, second: Int) -> Copies? {
   slope = products / first_squares
   own_share = max(second_squares / (slope * products) - 1.0, 0.0).sqrt()
   if least_own_share <= own_share <= most_own_share {
-    Copies { first, second, slope, own_share }
+    Pair { first, second, slope, own_share, common_spread: left.spread }
   } else {
     none
   }

@@ -1,5 +1,4 @@
 import ./input { Query }
-import ./spreads
 import /tests/formula
 
 // The last signal becomes `slope` times the first, with `share` of itself added.
@@ -15,10 +14,10 @@ fn with_copy(query_count: Size, signal_count: Size, slope: F32, share: F32) -> L
   queries
 }
 
-fn found_in(queries: [Query]) -> List<Copies> {
+fn found_in(queries: [Query]) -> List<Pair> {
   signal_count = queries[0].candidates[0].signals.size
   checked = judged.check_all(queries, signal_count)
-  find(checked, spreads.survey(checked, signal_count).tame_spreads())
+  find(checked, profiles.survey(checked, signal_count))
 }
 
 test "a near copy is measured in any units, even beside wild values" {

@@ -79,7 +79,7 @@ pub fn Fence.fit(self, proposal: [F32]) -> Weights {
   are_decisive = @penalties.are_decisive(proposal)
   orders =
     @region.orders.filter(order => not are_decisive[order.higher] and not are_decisive[order.lower])
-  ordered = pooling.meet_orders(proposal, orders, @gauge.spreads)
+  ordered = pooling.meet_orders(proposal, orders, @gauge)
   ends = @ends_for(are_decisive)
   factor = @best_factor(ordered, ends)
 
@@ -96,7 +96,7 @@ pub fn Fence.fit(self, proposal: [F32]) -> Weights {
     weight = @shortened(signal, proposal[signal]).clamp(@region.lows[signal], @region.highs[signal])
   }
 
-  pooling.give_way(edit weights, @region.orders, @gauge.spreads)
+  pooling.give_way(edit weights, @region.orders, @gauge)
   weights
 }
 

@@ -1,36 +1,29 @@
-// Measures weights by how much they move a query's scores.
-//
-// Most signals are taken to be independent. Two near copies aren't, since large weights for them
-// can cancel. So they're measured as two *parts* that are: what they have in common, and their
-// difference.
+// Measures weights by how much they move a query's scores. Most signals are taken to be
+// independent. Two near copies aren't, so they're measured by their pair's two parts.
 
-import ./copies { Copies }
+import ./copies { Pair }
+import ./profiles { Profile }
 
+// All that the search knows of the signals.
 pub type Gauge {
-  // How much each signal varies within queries, apart from any wild values.
-  pub readonly spreads: List<F64>,
-
-  // The same, but 0 for the signals of the `pairs`.
-  pub readonly lone_spreads: List<F64>,
+  pub readonly signals: List<Profile>,
   pub readonly pairs: List<Pair>,
+
+  // Each signal's spread, or 0 if it's in a pair.
+  pub readonly lone_spreads: List<F64>,
 }
 
-// The second signal is `slope` times the first, plus the difference.
-pub data Pair { first: Int, second: Int, slope: F64, common_spread: F64, difference_spread: F64 }
-
-pub fn Gauge.new(spreads: [F64], found: [Copies] = []) -> Gauge {
-  var gauge = Gauge { spreads, lone_spreads: copy spreads, pairs: [] }
-  for Copies { first, second, slope, own_share } in found {
-    common_spread = spreads[first]
-    difference_spread = own_share * slope.abs() * common_spread
-    gauge.pairs.push(Pair { first, second, slope, common_spread, difference_spread })
-    (gauge.lone_spreads[first], gauge.lone_spreads[second]) = (0.0, 0.0)
+pub fn Gauge.new(signals: [Profile], pairs: [Pair]) -> Gauge {
+  var lone_spreads = signals.map(Profile.spread)
+  for pair in pairs {
+    (lone_spreads[pair.first], lone_spreads[pair.second]) = (0.0, 0.0)
   }
 
-  gauge
+  Gauge { signals, pairs, lone_spreads }
 }
 
-pub fn Gauge.varies(self, signal: Int) -> Bool { @spreads[signal] > 0.0 }
+pub fn Gauge.varies(self, signal: Int) -> Bool { @signals[signal].varies() }
+pub fn Gauge.spread(self, signal: Int) -> F64 { @signals[signal].spread() }
 
 // Roughly how far apart the weights put a query's scores, or none if they tie everything.
 pub fn Gauge.score_spread(self, weights: [F32]) -> F64? {
@@ -46,9 +39,9 @@ pub fn Gauge.score_spread(self, weights: [F32]) -> F64? {
 
 // The least that a weight of 1 can add to the scores' spread, for a signal that varies.
 pub fn Gauge.least_spread(self) -> F64 {
-  var least = @spreads.filter(spread => spread > 0.0).min() else F64.infinity()
+  var least = @signals.filter(Profile.varies).map(Profile.spread).min() else F64.infinity()
   for pair in @pairs {
-    least = min(least, pair.difference_spread / max(pair.slope.abs(), 1.0))
+    least = min(least, pair.difference_spread() / max(pair.slope.abs(), 1.0))
   }
 
   least
@@ -71,11 +64,11 @@ pub fn Gauge.weights_for(self, take parts: List<F64>) -> List<F64> {
 // for the least change to other scores.
 pub fn Gauge.steepest(self, gaps: [F64]) -> List<F64> {
   var direction =
-    List.filled_by(gaps.size, at => if @varies(at) { gaps[at] / @spreads[at].powi(2) } else { 0.0 })
+    List.filled_by(gaps.size, at => if @varies(at) { gaps[at] / @spread(at).powi(2) } else { 0.0 })
   for pair in @pairs {
     difference = gaps[pair.second] - pair.slope * gaps[pair.first]
     (direction[pair.first], direction[pair.second]) =
-      pair.weights(gaps[pair.first] / pair.common_spread, difference / pair.difference_spread)
+      pair.weights(gaps[pair.first] / pair.common_spread, difference / pair.difference_spread())
   }
 
   direction
@@ -93,25 +86,4 @@ pub fn Gauge.without_faint_differences(self, weights: [F32], faint: F64) -> List
   }
 
   kept
-}
-
-// How much of the scores two weights give to the common part, and to the difference.
-pub fn Pair.parts(self, first: F64, second: F64) -> (F64, F64) {
-  ((first + @slope * second) * @common_spread, second * @difference_spread)
-}
-
-// This undoes `parts`.
-fn Pair.weights(self, common: F64, difference: F64) -> (F64, F64) {
-  second = difference / @difference_spread
-  (common / @common_spread - @slope * second, second)
-}
-
-// Returns the weights within the ends that score most like these. Where one is stopped, the other
-// makes up the common part if it can.
-pub fn Pair.nearest(self, first: F64, second: F64, lows: [F32], highs: [F32]) -> (F64, F64) {
-  (low, high) = (F64(lows[@first]), F64(highs[@first]))
-  back_slope = @slope / (@slope.powi(2) + (@difference_spread / @common_spread).powi(2))
-  making_up = second + back_slope * (first - first.clamp(low, high))
-  allowed = making_up.clamp(lows[@second], highs[@second])
-  ((first + @slope * (second - allowed)).clamp(low, high), allowed)
 }

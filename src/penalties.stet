@@ -22,23 +22,28 @@ data Penalty { signal: Int, stride: F64 }
 
 pub type Penalties { held: List<Penalty>, gauge: Gauge }
 
-pub fn Penalties.find(region: Region, gauge: Gauge, strides: [F64]) -> Penalties {
-  (smallest, spreads) = (region.nearest_zero(), gauge.spreads[..])
+pub fn Penalties.find(region: Region, gauge: Gauge) -> Penalties {
+  smallest = region.nearest_zero()
   var reaches = List<F64>()
-  for signal, spread in spreads {
+  for signal in 0..smallest.size {
+    spread = gauge.spread(signal)
     reaches.extend([region.highs[signal] * spread, -region.lows[signal] * spread])
   }
 
   // A held weight is also an end for those that an order keeps nearer to 0.
   for Order { higher, lower } in region.orders {
-    reaches.extend([smallest[higher] * spreads[lower], -smallest[lower] * spreads[higher]])
+    reaches.extend([
+      smallest[higher] * gauge.spread(lower),
+      -smallest[lower] * gauge.spread(higher),
+    ])
   }
 
   least_reach = reaches.filter(reach => reach > 0.0).min() else F64.infinity()
   var held = List<Penalty>()
   for signal, weight in smallest {
-    if weight.abs() * strides[signal] >= least_clash * least_reach {
-      held.push(Penalty { signal, stride: strides[signal] * weight.sign() })
+    stride = gauge.signals[signal].stride()
+    if weight.abs() * stride >= least_clash * least_reach {
+      held.push(Penalty { signal, stride: stride * weight.sign() })
     }
   }
 

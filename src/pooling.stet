@@ -2,6 +2,7 @@
 // whatever their units, so it's the weight that matters less to the scores that moves more.
 
 import graph { UnionFind }
+import ./gauge { Gauge }
 import ./input { Order, Weights }
 import ./limits
 
@@ -11,15 +12,15 @@ data Pool { weight: F64, mass: F64 }
 type Pools { members: UnionFind, by_root: List<Pool> }
 
 // The two sides of a broken order are pooled at their mean, until none is broken.
-pub fn meet_orders(proposal: [F32], orders: [Order], spreads: [F64]) -> Weights {
+pub fn meet_orders(proposal: [F32], orders: [Order], gauge: Gauge) -> Weights {
   var weights = copy proposal
   if orders.is_empty() { return weights }
-  give_way(edit weights, orders, spreads)
+  give_way(edit weights, orders, gauge)
   var pools = Pools {
     members: UnionFind.new(),
     by_root: List.filled_by(weights.size, at => Pool {
       weight: weights[at],
-      mass: spreads[at].powi(2),
+      mass: gauge.spread(at).powi(2),
     }),
   }
 
@@ -38,9 +39,9 @@ pub fn meet_orders(proposal: [F32], orders: [Order], spreads: [F64]) -> Weights 
 
 // Meets what orders it can by moving only the weights of signals that never vary. It leaves none
 // broken between two of those, so no pool is ever made of them alone, with no mass to divide by.
-pub fn give_way(edit weights: [F32], orders: [Order], spreads: [F64]) {
-  limits.raise(edit weights, orders.filter(order => spreads[order.higher] == 0.0))
-  limits.lower(edit weights, orders.filter(order => spreads[order.lower] == 0.0))
+pub fn give_way(edit weights: [F32], orders: [Order], gauge: Gauge) {
+  limits.raise(edit weights, orders.filter(order => not gauge.varies(order.higher)))
+  limits.lower(edit weights, orders.filter(order => not gauge.varies(order.lower)))
 }
 
 fn Pools.of(edit self, signal: Int) -> Pool { @by_root[@members.find(signal)] }

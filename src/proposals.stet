@@ -32,17 +32,9 @@ table widest_factor(digits: Digits) -> F64 {
 // has the weights for the signals that never vary.
 pub type Proposer { rng: Rng, gauge: Gauge, scale: F64, start: Weights, pub readonly fence: Fence }
 
-// `strides` has each signal's stride, and `sizes` the usual magnitude of each that never varies.
 // `start` has to be inside the region.
-pub fn Proposer.new(
-  gauge: Gauge,
-  strides: [F64],
-  sizes: [F32],
-  start: [F32],
-  region: Region,
-  seed: Int,
-) -> Proposer {
-  penalties = Penalties.find(region, gauge, strides)
+pub fn Proposer.new(gauge: Gauge, start: [F32], region: Region, seed: Int) -> Proposer {
+  penalties = Penalties.find(region, gauge)
 
   // If the starting weights tie everything, any scale will do.
   start_scale = gauge.score_spread(penalties.cut_down(start)) else 1.0
@@ -63,7 +55,9 @@ pub fn Proposer.new(
 
   var background = 0.0
   for signal, weight in shrunk {
-    if not gauge.varies(signal) { background += F64(weight.abs()) * sizes[signal] }
+    if not gauge.varies(signal) {
+      background += F64(weight.abs()) * gauge.signals[signal].usual_size
+    }
   }
 
   fence = Fence.new(region, start, gauge, background, penalties)

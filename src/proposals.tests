@@ -1,17 +1,11 @@
 import /src/judged
 import /tests/samples { Values, draw_query, draw_values }
-import ./spreads
+import ./fixtures { gauge_of }
+import ./profiles
 
 // The first signal is a million times the second, and the third never varies.
 fn sample_proposer() -> Proposer {
-  Proposer.new(
-    Gauge.new([1.0e6, 1.0, 0.0]),
-    [0.0, 0.0, 0.0],
-    [1.0e6, 1.0, 1.0],
-    [0.0, 2.0, 5.0],
-    no_limits(3),
-    1,
-  )
+  Proposer.new(gauge_of([1.0e6, 1.0, 0.0]), [0.0, 2.0, 5.0], no_limits(3), 1)
 }
 
 fn no_limits(signal_count: Size) -> Region { limits.check(input.Limits {}, signal_count) }
@@ -33,15 +27,8 @@ test "proposals stay in range, so that scores stay finite" (seed: Int, kind: Val
   var rng = random.new(seed)
   query = draw_query(edit rng, "tea", kind, 2, 4)
   var weights = draw_values(edit rng, :extreme, 4)
-  survey = spreads.survey([judged.check(query, 4)], 4)
-  var proposer = Proposer.new(
-    Gauge.new(survey.spreads),
-    survey.strides(),
-    survey.peaks,
-    weights,
-    no_limits(4),
-    seed,
-  )
+  gauge = Gauge.new(profiles.survey([judged.check(query, 4)], 4), [])
+  var proposer = Proposer.new(gauge, weights, no_limits(4), seed)
   for _ in 0..20 {
     moved = [proposer.move_all(weights), proposer.move_one(weights)]
     ahead = along_line(weights, average(moved))

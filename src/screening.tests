@@ -1,6 +1,6 @@
 import random
 import /src/input { Placement, Query }
-import /src/spreads
+import /src/profiles
 import /src/trials { Outcome }
 import /tests/plain
 import /tests/plain_search
@@ -12,7 +12,7 @@ import /tests/samples {
 fn sweep(queries: [Query], weight_sets: [Weights]) -> List<Outcome> {
   anchor = weight_sets[0]
   checked = judged.check_all(queries, anchor.size)
-  screen = Screen.new(checked, Frame.new(spreads.survey(checked, anchor.size), anchor))
+  screen = Screen.new(checked, Frame.new(profiles.survey(checked, anchor.size), anchor))
   (counts, totals) =
     (screen.displaced_counts(anchor, weight_sets), screen.totals(anchor, weight_sets))
   List.filled_by(counts.size, at => Outcome { displaced_count: counts[at], total: totals[at] })
@@ -29,7 +29,7 @@ test "every total is the plain one" (seed: Int, kind: Values, weight_kind: Value
   anchor = draw_values(edit rng, weight_kind, signal_count)
   weight_sets = draw_around(edit rng, anchor, set_count)
   checked = judged.check_all(queries, signal_count)
-  frame = Frame.new(spreads.survey(checked, signal_count), draw_around(edit rng, anchor, 1)[0])
+  frame = Frame.new(profiles.survey(checked, signal_count), draw_around(edit rng, anchor, 1)[0])
   expect Screen.new(checked, frame).totals(anchor, weight_sets).map(total => total.units)
     == weight_sets.map(weights => queries.sum(query => plain_search.billionths(query, weights)))
 }

@@ -1,6 +1,5 @@
 // Improves weights over several rounds. Nothing here is given a held-back query.
 
-import parallel
 import ./copies
 import ./decimals { Digits }
 import ./gauge { Gauge }
@@ -13,7 +12,7 @@ import ./proposals { Proposer }
 import ./quality { Ndcg }
 import ./screening { Screen }
 import ./sketch { Frame }
-import ./spreads
+import ./profiles
 import ./trials { Judge, Trial }
 
 // With the three climbs, this makes at most ten times the options' rounds.
@@ -48,24 +47,10 @@ pub fn choose(training: [JudgedQuery], start: Weights, region: Region, options: 
   steering = training.filter(can_steer)
   fixed_total = Ndcg(training.count(query => not can_steer(query) and query.ideal_gain > 0))
 
-  survey = spreads.survey(steering, start.size)
-  screen = Screen.new(steering, Frame.new(survey, start))
-  tame = survey.tame_spreads()
-  sizes = parallel.filled_by(start.size, signal => {
-    if survey.spreads[signal] > 0.0 { F32(0) } else { spreads.usual_size(steering, signal) }
-  })
-
-  var search = Search {
-    proposer: Proposer.new(
-      Gauge.new(tame, copies.find(steering, tame)),
-      survey.strides(),
-      sizes,
-      start,
-      region,
-      options.seed,
-    ),
-    options,
-  }
+  signals = profiles.survey(steering, start.size)
+  gauge = Gauge.new(signals, copies.find(steering, signals))
+  screen = Screen.new(steering, Frame.new(signals, start))
+  var search = Search { proposer: Proposer.new(gauge, start, region, options.seed), options }
 
   guarded = steering.filter(query => not query.protected.is_empty())
   fence = search.proposer.fence

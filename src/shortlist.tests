@@ -2,7 +2,7 @@ import random
 import /src/bench/web
 import /src/input { Query }
 import /src/judged
-import /src/spreads
+import /src/profiles
 import /tests/plain
 import /tests/samples { Trap, Values, draw_around, draw_query, draw_values, query_of, trap_query }
 
@@ -14,7 +14,7 @@ fn shortlist_of(
   weight_sets: [Weights],
 ) -> List<Int> {
   checked = judged.check(query, weights.size)
-  frame = Frame.new(spreads.survey([checked], weights.size), start)
+  frame = Frame.new(profiles.survey([checked], weights.size), start)
   rough = Sketch.new(checked, frame)
   anchor = Anchor.new(weights, weight_sets, frame)
   var estimates = Estimates.new(), indexes = List<u32>(), ahead = Lookahead.new()
@@ -59,7 +59,7 @@ test "it allows for the rounding of the weights, when the codes are exact" {
 // less a constant, so in every lane some constant has to fit all of the results.
 fn expect_true_bounds(query: Query, start: Weights, weights: Weights, weight_sets: [Weights]) {
   checked = judged.check(query, weights.size)
-  frame = Frame.new(spreads.survey([checked], weights.size), start)
+  frame = Frame.new(profiles.survey([checked], weights.size), start)
   (rough, anchor) = (Sketch.new(checked, frame), Anchor.new(weights, weight_sets, frame))
   offsets = Offsets.new(anchor, weight_sets)
   var estimates = Estimates.new(), leaders = List<u32>(), ahead = Lookahead.new()

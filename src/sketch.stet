@@ -1,14 +1,14 @@
 // Keeps a rough copy of a query's signals, at one byte each. It's enough to show that most results
 // are too far down to reach a top ten, so that their real signals needn't be read.
 //
-// A result's *position* is its signals less the query's means, in units of each signal's spread.
-// Weights in the same units give scores that differ from the real ones by one constant for the
-// whole query, and so rank alike.
+// A result's *position* is its signals less the query's means, in units of each signal's standard
+// deviation. Weights in the same units give scores that differ from the real ones by one constant
+// for the whole query, and so rank alike.
 
 import cpu/simd512
 import ./input { Candidate }
 import ./judged { JudgedQuery, lead }
-import ./spreads { Survey }
+import ./profiles { Profile }
 import ./vectors { larger, row_at, width }
 
 // Four signals of one result, which one instruction multiplies and adds up.
@@ -24,7 +24,7 @@ pub const overrun = 3 * width
 
 // What all the queries' sketches have in common.
 pub type Frame {
-  // What each signal is multiplied by, to put it in units of its spread.
+  // What each signal is multiplied by, to put it in units of its deviation.
   pub readonly factors: List<F32>,
 
   // The direction of the starting weights in those units. It has a length of 1, or else is zero.
@@ -34,14 +34,14 @@ pub type Frame {
   pub readonly peaks: List<F32>,
 }
 
-pub fn Frame.new(survey: Survey, start: [F32]) -> Frame {
-  // Any factor would give true bounds, so a tiny spread's can be cut to what an F32 holds.
+pub fn Frame.new(signals: [Profile], start: [F32]) -> Frame {
+  // Any factor would give true bounds, so a tiny deviation's can be cut to what an F32 holds.
   factors =
-    survey.spreads.map(spread => if spread == 0.0 { 0.0 } else { F32(min(1.0 / spread, 1.0e30)) })
+    signals.map(each => if each.varies() { F32(min(1.0 / each.deviation, 1.0e30)) } else { 0.0 })
   scaled = List.filled_by(start.size, signal => start[signal] * scale_for(factors[signal]))
   length = scaled.sum(weight => weight * weight).sqrt()
   guide = scaled.map(weight => if length == 0.0 { 0.0 } else { F32(weight / length) })
-  Frame { factors, guide, peaks: survey.peaks }
+  Frame { factors, guide, peaks: signals.map(each => each.peak) }
 }
 
 // What a weight is multiplied by, if its signal is multiplied by `factor`.

@@ -7,7 +7,7 @@ test "lengths and blur are true bounds" (seed: Int, kind: Values, shape: u8) {
   drawn = draw_query(edit rng, "tea", kind, size, signal_count)
   query = judged.check(drawn, signal_count)
   frame =
-    Frame.new(spreads.survey([query], signal_count), draw_values(edit rng, kind, signal_count))
+    Frame.new(profiles.survey([query], signal_count), draw_values(edit rng, kind, signal_count))
   (sketch, means) = (Sketch.new(query, frame), means_of(query.candidates))
   for index in 0..size {
     step = F64(sketch.steps[index])

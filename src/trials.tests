@@ -1,9 +1,9 @@
-import /src/gauge { Gauge }
+import /src/fixtures { gauge_of }
 import /src/judged
 import /src/limits
 import /src/penalties { Penalties }
 import /src/sketch { Frame }
-import /src/spreads
+import /src/profiles
 import /tests/samples { query_of }
 
 test "sets that displace a result fill up the best, fewest displaced and then highest NDCG first" {
@@ -23,10 +23,10 @@ test "sets that displace a result fill up the best, fewest displaced and then hi
   ]
   checked = judged.check_all(queries, 3)
   count = each(1..=5)
-  frame = Frame.new(spreads.survey(checked, 3), ranked[0])
+  frame = Frame.new(profiles.survey(checked, 3), ranked[0])
   screen = Screen.new(checked, frame)
-  (region, gauge) = (limits.check(input.Limits {}, 3), Gauge.new([1.0, 1.0, 1.0]))
-  fence = Fence.new(region, ranked[0], gauge, 0.0, Penalties.find(region, gauge, [0.0, 0.0, 0.0]))
+  (region, gauge) = (limits.check(input.Limits {}, 3), gauge_of([1.0, 1.0, 1.0]))
+  fence = Fence.new(region, ranked[0], gauge, 0.0, Penalties.find(region, gauge))
   var judge = Judge.new(screen, fence)
 
   // It makes no difference which sets were measured before.

@@ -1,5 +1,5 @@
-// Measures how much each signal varies within queries. Differences between queries don't affect a
-// ranking.
+// Measures each signal once, for the search and its shortcuts. What matters is how it varies within
+// queries, since differences between them don't affect a ranking.
 
 import parallel
 import cpu/simd512
@@ -14,54 +14,71 @@ const part_count = 4
 // The F64s in a vector.
 const width = 8
 
-// Each signal's standard deviation within queries, its usual and narrow gaps, and its largest
-// magnitude.
-pub data Survey {
-  spreads: List<F64>,
-  usual_gaps: List<F64>,
-  narrow_gaps: List<F64>,
-  peaks: List<F32>,
+// What the queries say about one signal.
+pub data Profile {
+  // Its standard deviation within queries.
+  deviation: F64,
+
+  // How far apart two of a query's results usually are, and about the least when they differ.
+  usual_gap: F64,
+  narrow_gap: F64,
+
+  // Its largest magnitude, and its usual one. That's only measured if it never varies.
+  peak: F32,
+  usual_size: F32 = 0.0,
 }
 
-// One wild value can make a spread so large that steps sized by it hardly move the other results.
-// Without one, a spread is seldom above the usual gap.
-pub fn Survey.tame_spreads(self) -> List<F64> {
-  List.filled_by(@spreads.size, signal => min(@spreads[signal], @usual_gaps[signal]))
-}
+pub fn Profile.varies(self) -> Bool { @deviation > 0.0 }
+
+// A *spread* is how much a signal varies, apart from any wild values. One of those can make the
+// deviation so large that steps sized by it hardly move the other results. Without one, the
+// deviation is seldom above the usual gap.
+pub fn Profile.spread(self) -> F64 { min(@deviation, @usual_gap) }
 
 // A *stride* is about the least that a signal differs by, when it does. A rare flag's counts as
 // less, so that a stride is never much more than a step moves the signal's part of a score.
-pub fn Survey.strides(self) -> List<F64> {
-  tame = @tame_spreads()
-  List.filled_by(tame.size, signal => min(@narrow_gaps[signal], 2.0 * tame[signal]))
-}
+pub fn Profile.stride(self) -> F64 { min(@narrow_gap, 2.0 * @spread()) }
 
-// The magnitude of a signal that never varies within the queries, none of which may be empty. Its
-// largest tenth could be wild, and is left out unless that's all there is.
-pub fn usual_size(queries: [JudgedQuery], signal: Int) -> F32 {
-  sizes = queries.map(query => query.signals(0)[signal].abs()).sorted_by(size => size)
-  sizes[..sizes.size - gaps.wild_count(sizes.size)].last() else sizes.last() else 0.0
-}
-
-pub fn survey(queries: [JudgedQuery], signal_count: Size) -> Survey {
+// Returns a profile for each signal.
+pub fn survey(queries: [JudgedQuery], signal_count: Size) -> List<Profile> {
   result_count = queries.sum(query => query.size())
   bounds = List.filled_by(part_count + 1, part => {
     min(signal_count.ceil_div(width) * part / part_count * width, signal_count)
   })
 
-  parts = parallel.filled_by(part_count, part => measure(queries, bounds[part], bounds[part + 1]))
-  Survey {
-    spreads: parts
-      .flat_map(part => part.squares)
-      .map(squares => if result_count == 0 { 0.0 } else { (squares / F64(result_count)).sqrt() }),
-    usual_gaps: parts.flat_map(part => part.pair_gaps.map(Gaps.usual)),
-    narrow_gaps: parts.flat_map(part => part.pair_gaps.map(Gaps.narrow)),
-    peaks: parts.flat_map(part => part.peaks),
-  }
+  measured = parallel
+    .filled_by(part_count, part => measure(queries, bounds[part], bounds[part + 1]))
+    .flat_map(part => part.profiles(result_count))
+  parallel.filled_by(signal_count, signal => {
+    profile = measured[signal]
+    if profile.varies() {
+      profile
+    } else {
+      Profile { ..profile, usual_size: usual_size(queries, signal) }
+    }
+  })
+}
+
+// The magnitude of a signal that never varies within the queries. Its largest tenth could be wild,
+// and is left out unless that's all there is.
+fn usual_size(queries: [JudgedQuery], signal: Int) -> F32 {
+  var sizes =
+    queries.filter_map(query => query.candidates.first().map(each => each.signals[signal].abs()))
+  sizes.sort_by(size => size)
+  sizes[..sizes.size - gaps.wild_count(sizes.size)].last() else sizes.last() else 0.0
 }
 
 // `squares` has the sums of the squared deviations.
 data Part { squares: List<F64>, pair_gaps: List<Gaps>, peaks: List<F32> }
+
+fn Part.profiles(self, result_count: Int) -> List<Profile> {
+  List.filled_by(@squares.size, at => Profile {
+    deviation: if result_count == 0 { 0.0 } else { (@squares[at] / F64(result_count)).sqrt() },
+    usual_gap: @pair_gaps[at].usual(),
+    narrow_gap: @pair_gaps[at].narrow(),
+    peak: @peaks[at],
+  })
+}
 
 // Measures the signals in `start..end`. Each query's are fetched during the one before.
 simd fn measure(queries: [JudgedQuery], start: Size, end: Size) -> Part {
