@@ -6,11 +6,9 @@
 
 import parallel
 import ./decimals { Digits }
-import ./gauge { Gauge }
 import ./input { Weights }
-import ./limits { Region }
-import ./penalties { Penalties }
 import ./pooling
+import ./setup { Setup }
 
 // A part of the scores that's this small hardly changes a ranking.
 const faint_share = 1.0e-4
@@ -25,11 +23,8 @@ const halving_count = 36
 const least_score = 1.0e-38
 
 pub type Fence {
-  region: Region,
+  setup: read Setup,
   is_open: Bool,
-  start: Weights,
-  gauge: Gauge,
-  pub readonly penalties: Penalties,
 
   // How far scores are rounded by the signals that never vary, whose weights aren't scaled.
   rounding: F64,
@@ -42,27 +37,11 @@ pub type Fence {
 
 data Ends { lows: Weights, highs: Weights }
 
-// The signals that never vary add up to `background` to a usual score. `start` has to be inside the
-// region.
-pub fn Fence.new(
-  take region: Region,
-  start: [F32],
-  gauge: Gauge,
-  background: F64,
-  take penalties: Penalties,
-) -> Fence {
-  rounding = F32.epsilon() * background + least_score
-  held_spread = gauge.score_spread(region.nearest_zero()) else 0.0
+pub fn Fence.new(setup: Setup) -> Fence {
+  rounding = F32.epsilon() * setup.background + least_score
+  held_spread = setup.gauge.score_spread(setup.region.nearest_zero()) else 0.0
   most_spread = (held_spread + rounding) / faint_share
-  Fence {
-    is_open: region.allows_everything(),
-    region,
-    start,
-    gauge,
-    penalties,
-    rounding,
-    most_spread,
-  }
+  Fence { setup, is_open: setup.region.allows_everything(), rounding, most_spread }
 }
 
 // This fence also rounds the weights that it fits.
@@ -71,32 +50,38 @@ pub fn Fence.with_digits(self, digits: Digits) -> Fence { Fence { ..self, digits
 // Returns allowed weights that rank results much as the proposal does. Only the weights' ratios
 // matter, so where one is held, the others grow or shrink instead. The start isn't changed.
 pub fn Fence.fit(self, proposal: [F32]) -> Weights {
-  if @is_open or proposal == @start {
+  if @is_open or proposal == @setup.moved_start {
     return List.filled_by(proposal.size, signal => @shortened(signal, proposal[signal]))
   }
 
   // A decisive penalty is about to grow, so its size in the proposal mustn't drag other weights.
-  are_decisive = @penalties.are_decisive(proposal)
-  orders =
-    @region.orders.filter(order => not are_decisive[order.higher] and not are_decisive[order.lower])
-  ordered = pooling.meet_orders(proposal, orders, @gauge)
+  are_decisive = @setup.penalties.are_decisive(proposal)
+  orders = @setup.region.orders.filter(
+    order => not are_decisive[order.higher] and not are_decisive[order.lower]
+  )
+  ordered = pooling.meet_orders(proposal, orders, @setup.gauge)
   ends = @ends_for(are_decisive)
   factor = @best_factor(ordered, ends)
 
   // The signals that vary are settled first. The rest wait at their lowest, where they raise none.
   scaled = @scaled_within(ordered, ends, factor)
-  var weights = @region.move_inside(List.filled_by(proposal.size, signal => {
-    if @gauge.varies(signal) { @shortened(signal, scaled[signal]) } else { @region.lows[signal] }
+  var weights = @setup.region.move_inside(List.filled_by(proposal.size, signal => {
+    if @setup.gauge.varies(signal) {
+      @shortened(signal, scaled[signal])
+    } else {
+      @setup.region.lows[signal]
+    }
   }))
 
   // A signal that never varies has no say in a ranking, so only an order moves its weight. That
   // only gives it the value of another, or of an end, so it lengthens none.
   for signal, edit weight in weights {
-    if @gauge.varies(signal) { continue }
-    weight = @shortened(signal, proposal[signal]).clamp(@region.lows[signal], @region.highs[signal])
+    if @setup.gauge.varies(signal) { continue }
+    weight = @shortened(signal, proposal[signal])
+      .clamp(@setup.region.lows[signal], @setup.region.highs[signal])
   }
 
-  pooling.give_way(edit weights, @region.orders, @gauge)
+  pooling.give_way(edit weights, @setup.region.orders, @setup.gauge)
   weights
 }
 
@@ -104,13 +89,13 @@ pub fn Fence.fit(self, proposal: [F32]) -> Weights {
 // range.
 fn Fence.shortened(self, signal: Int, weight: F32) -> F32 {
   digits = @digits else return weight
-  written = [@start[signal], @region.lows[signal], @region.highs[signal]]
+  written = [@setup.moved_start[signal], @setup.region.lows[signal], @setup.region.highs[signal]]
   if written.has(weight) { weight } else { decimals.round(weight, digits) }
 }
 
 // Nothing is lost by adding to a penalty that's already decisive, so here it may be nearer to 0.
 fn Fence.ends_for(self, are_decisive: [Bool]) -> Ends {
-  var ends = Ends { lows: @region.lows, highs: @region.highs }
+  var ends = Ends { lows: @setup.region.lows, highs: @setup.region.highs }
   for signal, is_decisive in are_decisive {
     if is_decisive {
       (ends.lows[signal], ends.highs[signal]) =
@@ -126,7 +111,7 @@ fn Fence.scaled_within(self, weights: [F32], ends: Ends, factor: F64) -> Weights
     weights.size,
     at => F32((weights[at] * factor).clamp(ends.lows[at], ends.highs[at])),
   )
-  for pair in @gauge.pairs {
+  for pair in @setup.gauge.pairs {
     (first, second) = pair.nearest(
       weights[pair.first] * factor,
       weights[pair.second] * factor,
@@ -142,7 +127,7 @@ fn Fence.scaled_within(self, weights: [F32], ends: Ends, factor: F64) -> Weights
 // Of the factors that lose the smallest share of the scores, to the ranges' ends or to rounding,
 // this is the nearest to 1.
 fn Fence.best_factor(self, weights: [F32], ends: Ends) -> F64 {
-  spread = @gauge.score_spread(weights) else return 1.0
+  spread = @setup.gauge.score_spread(weights) else return 1.0
   first_pull = @pull(weights, ends, spread, 1.0)
   if first_pull == 0.0 { return 1.0 }
 
@@ -166,10 +151,10 @@ fn Fence.pull(self, weights: [F32], ends: Ends, spread: F64, factor: F64) -> F64
   var pull = @rounding * max(@rounding - faint_share * factor * spread, 0.0)
   for signal, weight in weights {
     allowed = (weight * factor).clamp(ends.lows[signal], ends.highs[signal])
-    pull += @gauge.lone_spreads[signal].powi(2) * allowed * (allowed - weight * factor)
+    pull += @setup.gauge.lone_spreads[signal].powi(2) * allowed * (allowed - weight * factor)
   }
 
-  for pair in @gauge.pairs {
+  for pair in @setup.gauge.pairs {
     wanted = (weights[pair.first] * factor, weights[pair.second] * factor)
     allowed = pair.nearest(wanted.0, wanted.1, ends.lows, ends.highs)
     (parts, losses) =
@@ -183,7 +168,7 @@ fn Fence.pull(self, weights: [F32], ends: Ends, spread: F64, factor: F64) -> F64
 // Weights that are 0 for every signal that varies leave the ranking to the results' numbers, which
 // may give the grades away. Only the start is allowed to.
 pub fn Fence.bars(self, fitted: [F32]) -> Bool {
-  @gauge.score_spread(fitted) is none and fitted != @start
+  @setup.gauge.score_spread(fitted) is none and fitted != @setup.moved_start
 }
 
 // Has `measure` work on the fitted weights. With no limits or digits, nothing is copied.

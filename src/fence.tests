@@ -1,19 +1,16 @@
 import random
 import ./copies { Pair }
-import ./fixtures { gauge_of }
+import ./fixtures { gauge_of, setup_of }
 import ./input { Limits, Order, Range }
+import ./limits
 import /tests/plain_limits
 import /tests/samples { Values, draw_around, draw_limits, draw_values }
-
-fn fence_of(given: Limits, start: [F32], gauge: Gauge, background: F64 = 0.0) -> Fence {
-  region = limits.check(given, start.size)
-  Fence.new(region, start, gauge, background, Penalties.find(region, gauge))
-}
 
 // The first two signals vary alike, and the third never does.
 fn fitted(given: Limits, proposal: [F32], background: F64 = 0.0) -> Weights {
   start = limits.check(given, 3).nearest_zero()
-  fence_of(given, start, gauge_of([1.0, 1.0, 0.0]), background).fit(proposal)
+  setup = Setup { ..setup_of(gauge_of([1.0, 1.0, 0.0]), start, given), background }
+  Fence.new(setup).fit(proposal)
 }
 
 fn first_within(lowest: F32, highest: F32) -> Limits {
@@ -50,7 +47,8 @@ test "weights don't shrink so far that a constant signal rounds their scores awa
 test "where a near copy's weight is stopped, the other's makes up what they have in common" {
   pair = Pair { first: 0, second: 1, slope: 2.0, own_share: 1.0e-4, common_spread: 1.0 }
   positive = Limits { ranges: [Range { signal: 0, lowest: 0.0 }, Range { signal: 1, lowest: 0.0 }] }
-  fence = fence_of(positive, [1.0, 1.0], gauge_of([1.0, 2.0], [pair]))
+  setup = setup_of(gauge_of([1.0, 2.0], [pair]), [1.0, 1.0], positive)
+  fence = Fence.new(setup)
   expect fence.fit([106.0, -50.0]) == [6.0, 0.0] and fence.fit([-2.0, 4.0]) == [0.0, 3.0]
 }
 
@@ -63,7 +61,9 @@ test "any proposal is fitted to the limits, and the start isn't changed" (
   hidden = draw_values(edit rng, kind, 6)
   drawn = draw_limits(edit rng, hidden)
   spreads = draw_values(edit rng, other, 6).map(value => F64(value.abs()))
-  fence = fence_of(drawn, hidden, gauge_of(spreads), F64(10).powi(rng.between(-40, 30)))
+  background = F64(10).powi(rng.between(-40, 30))
+  setup = Setup { ..setup_of(gauge_of(spreads), hidden, drawn), background }
+  fence = Fence.new(setup)
   expect fence.fit(hidden).map(F32.bits) == hidden.map(F32.bits)
 
   weights = fence.fit(draw_values(edit rng, other, 6))
@@ -71,7 +71,7 @@ test "any proposal is fitted to the limits, and the start isn't changed" (
 }
 
 fn fitted_to_two_digits(given: Limits, start: [F32], proposal: [F32]) -> Weights {
-  fence_of(given, start, gauge_of([1.0, 1.0, 0.0])).with_digits(2).fit(proposal)
+  Fence.new(setup_of(gauge_of([1.0, 1.0, 0.0]), start, given)).with_digits(2).fit(proposal)
 }
 
 test "rounding stops at an end of a range, and doesn't leave one" {
@@ -95,7 +95,8 @@ test "of any proposal, such a weight is only pushed as far as the fitted ones" (
   var rng = random.new(seed)
   start = draw_values(edit rng, :smooth, 4)
   drawn = draw_limits(edit rng, start)
-  fence = fence_of(drawn, start, gauge_of([1.0, 1.0, 1.0, 0.0])).with_digits(digits)
+  setup = setup_of(gauge_of([1.0, 1.0, 1.0, 0.0]), start, drawn)
+  fence = Fence.new(setup).with_digits(digits)
   for _ in 0..20 {
     weights = fence.fit(draw_around(edit rng, start, 1)[0][..3] + [start[3]])
     expect weights[3] == plain_limits.pushed(drawn, weights, [0, 1, 2], 3, start[3])

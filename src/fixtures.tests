@@ -2,7 +2,10 @@
 
 import ./copies { Pair }
 import ./gauge { Gauge }
+import ./input { Limits }
+import ./limits
 import ./profiles { Profile }
+import ./setup { Setup }
 
 // The signals have these spreads. None has levels, so none can be a penalty.
 pub fn gauge_of(spreads: [F64], pairs: [Pair] = []) -> Gauge {
@@ -14,4 +17,8 @@ pub fn gauge_of(spreads: [F64], pairs: [Pair] = []) -> Gauge {
   })
 
   Gauge.new(signals, pairs)
+}
+
+pub fn setup_of(gauge: Gauge, moved_start: [F32], given: Limits = Limits {}) -> Setup {
+  Setup.new(gauge, limits.check(given, moved_start.size), moved_start)
 }

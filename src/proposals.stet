@@ -4,11 +4,9 @@
 import random { Rng }
 import ./decimals { Digits }
 import ./fence { Fence }
-import ./gauge { Gauge }
 import ./input { Weights, max_magnitude }
 import ./lanes { lane_count }
-import ./limits { Region }
-import ./penalties { Penalties }
+import ./setup { Setup }
 
 // Steps are fractions of the scores' spread. Each round tries sizes from all of this range, so it
 // can both leave a bad start and creep along the edge of what protected results allow.
@@ -28,48 +26,18 @@ table widest_factor(digits: Digits) -> F64 {
   else => 1.1
 }
 
-// The search keeps to one `scale`, which is how far apart its weights put a query's scores. `start`
-// has the weights for the signals that never vary.
-pub type Proposer { rng: Rng, gauge: Gauge, scale: F64, start: Weights, pub readonly fence: Fence }
+pub type Proposer { setup: read Setup, fence: read Fence, rng: Rng }
 
-// `start` has to be inside the region.
-pub fn Proposer.new(gauge: Gauge, start: [F32], region: Region, seed: Int) -> Proposer {
-  penalties = Penalties.find(region, gauge)
-
-  // If the starting weights tie everything, any scale will do.
-  start_scale = gauge.score_spread(penalties.cut_down(start)) else 1.0
-
-  // Even the smallest signal has to be able to decide a ranking, with a weight that's in range.
-  // Only the weights' ratios matter, so they all shrink here if it couldn't.
-  scale = min(start_scale, F64(max_magnitude) * gauge.least_spread())
-
-  // Fitting brings the weights that it scales back inside the limits. It doesn't scale those of
-  // signals that never vary, so they only shrink as far as all the weights could.
-  factor = max(scale / start_scale, region.least_factor(start))
-  var shrunk = start.map(weight => F32(weight * factor))
-
-  // One that's in an order only moves if it's pushed.
-  for order in region.orders {
-    (shrunk[order.higher], shrunk[order.lower]) = (start[order.higher], start[order.lower])
-  }
-
-  var background = 0.0
-  for signal, weight in shrunk {
-    if not gauge.varies(signal) {
-      background += F64(weight.abs()) * gauge.signals[signal].usual_size
-    }
-  }
-
-  fence = Fence.new(region, start, gauge, background, penalties)
-  Proposer { rng: random.new(seed), gauge, scale, start: shrunk, fence }
+pub fn Proposer.new(setup: Setup, fence: Fence, seed: Int) -> Proposer {
+  Proposer { setup, fence, rng: random.new(seed) }
 }
 
 // Steps in a random direction. Half of the steps make any penalties decisive, or a search that had
 // grown the other weights to match one would seldom find its way back.
 pub fn Proposer.move_all(edit self, weights: [F32]) -> Weights {
-  if @fence.penalties.is_empty() or @rng.chance(0.5) { return @step(weights, 0, weights.size) }
-  moved = @step(@fence.penalties.left_out(weights), 0, weights.size)
-  @fence.penalties.made_decisive(moved)
+  penalties = @setup.penalties
+  if penalties.is_empty() or @rng.chance(0.5) { return @step(weights, 0, weights.size) }
+  penalties.made_decisive(@step(penalties.left_out(weights), 0, weights.size))
 }
 
 // Changes the weight of one signal, or one part of a pair of near copies.
@@ -83,14 +51,15 @@ pub fn Proposer.move_one(edit self, weights: [F32]) -> Weights {
 // Moves the weights of the signals in `start..end`.
 fn Proposer.step(edit self, weights: [F32], start: Size, end: Size) -> Weights {
   fraction = largest_step * (smallest_step / largest_step).pow(@rng.float())
-  length = fraction * (@gauge.score_spread(weights) else @scale) / F64(end - start).sqrt()
+  length =
+    fraction * (@setup.gauge.score_spread(weights) else @setup.scale) / F64(end - start).sqrt()
   var parts = List.filled(weights.size, 0.0)
   for signal in start..end {
     // The queries say nothing about a signal that never varies, so its weight stays.
-    if @gauge.varies(signal) { parts[signal] = length * @rng.normal() }
+    if @setup.gauge.varies(signal) { parts[signal] = length * @rng.normal() }
   }
 
-  moves = @gauge.weights_for(parts)
+  moves = @setup.gauge.weights_for(parts)
   List.filled_by(weights.size, signal => into_range(weights[signal] + moves[signal]))
 }
 
@@ -101,7 +70,7 @@ pub fn Proposer.vary(edit self, weights: [F32], digits: Digits) -> Weights {
   nudge = 0.25 * last_digit_share(digits) * max(@signed_share(), 0.0)
   var varied = @without_cancelling(weights)
   for signal, edit weight in varied {
-    if @gauge.varies(signal) {
+    if @setup.gauge.varies(signal) {
       weight = into_range(weight * factor * (1.0 + nudge * @signed_share()))
     }
   }
@@ -113,15 +82,16 @@ pub fn Proposer.vary(edit self, weights: [F32], digits: Digits) -> Weights {
 // can't show what's left of them. So this drops the differences that are below a random share of
 // the scores.
 fn Proposer.without_cancelling(edit self, weights: [F32]) -> Weights {
-  if @gauge.pairs.is_empty() { return weights }
-  faint = F64(0.001).pow(@rng.float()) * (@gauge.score_spread(weights) else 0.0)
-  @gauge.without_faint_differences(weights, faint).map(into_range)
+  if @setup.gauge.pairs.is_empty() { return weights }
+  faint = F64(0.001).pow(@rng.float()) * (@setup.gauge.score_spread(weights) else 0.0)
+  @setup.gauge.without_faint_differences(weights, faint).map(into_range)
 }
 
-// Scales the weights until a random one is as it was in `start`. Any others that are then near
-// their starting weights go back to them too, and so won't be rounded. The rest are nudged
+// Scales the weights until a random one is as it was in the moved start. Any others that are then
+// near their starting weights go back to them too, and so won't be rounded. The rest are nudged
 // together.
-pub fn Proposer.partly_undone(edit self, weights: [F32], start: [F32], digits: Digits) -> Weights {
+pub fn Proposer.partly_undone(edit self, weights: [F32], digits: Digits) -> Weights {
+  start = @setup.moved_start[..]
   pivot = @rng.below(weights.size)
   is_same_sign = F64(start[pivot]) * weights[pivot] > 0.0
   factor = if is_same_sign { F64(start[pivot]) / weights[pivot] } else { 1.0 }
@@ -130,7 +100,7 @@ pub fn Proposer.partly_undone(edit self, weights: [F32], start: [F32], digits: D
   List.filled_by(weights.size, signal => {
     scaled = weights[signal] * factor
     is_near = (scaled - start[signal]).abs() <= near_share * start[signal].abs()
-    if is_near or not @gauge.varies(signal) {
+    if is_near or not @setup.gauge.varies(signal) {
       start[signal]
     } else {
       into_range(scaled * (1.0 + nudge))
@@ -148,7 +118,7 @@ fn Proposer.signed_share(edit self) -> F64 { 2.0 * @rng.float() - 1.0 }
 // to differ, and to be from one query.
 pub fn Proposer.swapping(self, weights: [F32], rising: [F32], falling: [F32]) -> Weights {
   gaps = List.filled_by(weights.size, signal => F64(rising[signal]) - falling[signal])
-  direction = @gauge.steepest(gaps)
+  direction = @setup.gauge.steepest(gaps)
   var lag = 0.0, squares = 0.0
   for signal, gap in gaps {
     lag -= weights[signal] * gap
@@ -156,7 +126,7 @@ pub fn Proposer.swapping(self, weights: [F32], rising: [F32], falling: [F32]) ->
   }
 
   // If only rounding has the two in the wrong order, the lag can be negative.
-  distance = overshoot * max(lag, 0.0) / squares + clearance * @scale / squares.sqrt()
+  distance = overshoot * max(lag, 0.0) / squares + clearance * @setup.scale / squares.sqrt()
   @rescaled(List.filled_by(weights.size, at => into_range(weights[at] + distance * direction[at])))
 }
 
@@ -170,13 +140,17 @@ pub fn along_line(from: [F32], toward: [F32]) -> List<Weights> {
   })
 }
 
-// Fits a proposal, and puts it on the search's scale. A signal that never varies gets its starting
-// weight.
+// Fits a proposal, and puts it on the search's scale. A signal that never varies gets its weight
+// from the shrunk start.
 pub fn Proposer.rescaled(self, proposal: [F32]) -> Weights {
-  weights = @fence.penalties.cut_down(@fence.fit(proposal))
-  factor = @scale / (@gauge.score_spread(weights) else @scale)
+  weights = @setup.penalties.cut_down(@fence.fit(proposal))
+  factor = @setup.scale / (@setup.gauge.score_spread(weights) else @setup.scale)
   List.filled_by(weights.size, signal => {
-    if @gauge.varies(signal) { into_range(weights[signal] * factor) } else { @start[signal] }
+    if @setup.gauge.varies(signal) {
+      into_range(weights[signal] * factor)
+    } else {
+      @setup.shrunk_start[signal]
+    }
   })
 }
 

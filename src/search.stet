@@ -2,6 +2,7 @@
 
 import ./copies
 import ./decimals { Digits }
+import ./fence { Fence }
 import ./gauge { Gauge }
 import ./input { Weights }
 import ./judged { JudgedQuery }
@@ -11,6 +12,7 @@ import ./mending
 import ./proposals { Proposer }
 import ./quality { Ndcg }
 import ./screening { Screen }
+import ./setup { Setup }
 import ./sketch { Frame }
 import ./profiles
 import ./trials { Judge, Trial }
@@ -38,8 +40,12 @@ pub data Options {
 // `progress` has the best trial's mean NDCG after each round.
 pub data Choice { weights: Weights, progress: List<Ndcg> }
 
-// `start` has to be inside the region.
-pub fn choose(training: [JudgedQuery], start: Weights, region: Region, options: Options) -> Choice {
+pub fn choose(
+  training: [JudgedQuery],
+  moved_start: Weights,
+  region: Region,
+  options: Options,
+) -> Choice {
   claim region.contains(result.weights)
 
   // The other queries say nothing about the weights, so their signals mustn't size the steps. Each
@@ -47,30 +53,20 @@ pub fn choose(training: [JudgedQuery], start: Weights, region: Region, options: 
   steering = training.filter(can_steer)
   fixed_total = Ndcg(training.count(query => not can_steer(query) and query.ideal_gain > 0))
 
-  signals = profiles.survey(steering, start.size)
-  gauge = Gauge.new(signals, copies.find(steering, signals))
-  screen = Screen.new(steering, Frame.new(signals, start))
-  var search = Search { proposer: Proposer.new(gauge, start, region, options.seed), options }
-
-  guarded = steering.filter(query => not query.protected.is_empty())
-  fence = search.proposer.fence
-  var best = search.climb(Judge.new(screen, fence), start)
-
-  // That climb may have left results displaced, and any that it put in place left it little room to
-  // move. So the search climbs without them too, and looks near the summit for weights that keep
-  // them.
-  if screen.displaced_counts(start, [start])[0] > 0 {
-    summit = search.climb(Judge.of_ndcg(screen, fence), start)
-    mended = search.mend(Judge.new(screen, fence), guarded, summit.weights)
-    leader = if mended.outcome.beats(best.outcome) { mended } else { best }
-    best = search.climb(Judge.new(screen, fence), leader.weights)
+  signals = profiles.survey(steering, moved_start.size)
+  setup = Setup.new(Gauge.new(signals, copies.find(steering, signals)), region, moved_start)
+  fence = Fence.new(setup)
+  screen = Screen.new(steering, Frame.new(signals, moved_start))
+  var search = Search {
+    setup,
+    fence,
+    screen,
+    guarded: steering.filter(query => not query.protected.is_empty()),
+    options,
+    proposer: Proposer.new(setup, fence, options.seed),
   }
 
-  weights = if options.digits is some(digits) and best.weights != start {
-    search.shorten(screen, guarded, start, best.weights, digits)
-  } else {
-    fence.fit(best.weights)
-  }
+  weights = search.run()
 
   // What's proved about the chosen weights rests on this, and on nothing else in the search.
   if not region.allows(weights) {
@@ -83,8 +79,40 @@ pub fn choose(training: [JudgedQuery], start: Weights, region: Region, options: 
   }
 }
 
-// `totals` has the best trial's total NDCG after each round so far.
-type Search { proposer: Proposer, options: Options, totals: List<Ndcg> = [] }
+type Search {
+  setup: read Setup,
+  fence: read Fence,
+  screen: read Screen,
+
+  // The queries that have a protected result.
+  guarded: List<JudgedQuery>,
+  options: Options,
+  proposer: Proposer,
+
+  // The best trial's total NDCG after each round so far.
+  totals: List<Ndcg> = [],
+}
+
+fn Search.run(edit self) -> Weights {
+  start = @setup.moved_start
+  var best = @climb(Judge.new(@screen, @fence), start)
+
+  // That climb may have left results displaced, and any that it put in place left it little room to
+  // move. So the search climbs without them too, and looks near the summit for weights that keep
+  // them.
+  if @screen.displaced_counts(start, [start])[0] > 0 {
+    summit = @climb(Judge.of_ndcg(@screen, @fence), start)
+    mended = @mend(summit.weights)
+    leader = if mended.outcome.beats(best.outcome) { mended } else { best }
+    best = @climb(Judge.new(@screen, @fence), leader.weights)
+  }
+
+  if @options.digits is some(digits) and best.weights != start {
+    @shorten(best.weights, digits)
+  } else {
+    @fence.fit(best.weights)
+  }
+}
 
 // Runs the options' rounds, and returns the best trial. That's `start` unless another beats it.
 fn Search.climb(edit self, take judge: Judge, start: Weights) -> Trial {
@@ -124,15 +152,15 @@ fn Search.climb(edit self, take judge: Judge, start: Weights) -> Trial {
   best
 }
 
-// Runs rounds until a trial displaces nothing in the `guarded` queries, or it's time to give up,
-// and returns the best one.
-fn Search.mend(edit self, take judge: Judge, guarded: [JudgedQuery], start: Weights) -> Trial {
+// Runs rounds until a trial displaces nothing, or it's time to give up, and returns the best one.
+fn Search.mend(edit self, start: Weights) -> Trial {
+  var judge = Judge.new(@screen, @fence)
   var best = judge.best(start, [start], 1)[0]
   center = @proposer.rescaled(start)
   var weight_sets = List.filled_by(lane_count - 1, _ => @proposer.move_all(center)) + [center]
   for round in 0..mending_rounds_per_round * @options.rounds {
     if best.outcome.displaced_count == 0 { break }
-    mending.mend(edit weight_sets, guarded, @proposer, @proposer.fence, @pass_count(guarded))
+    mending.mend(edit weight_sets, @guarded, @proposer, @fence, @pass_count())
     leader = judge.best(center, weight_sets, 1)[0]
     judge.forget()
     if leader.outcome.beats(best.outcome) { best = leader }
@@ -148,22 +176,17 @@ fn Search.mend(edit self, take judge: Judge, guarded: [JudgedQuery], start: Weig
 
 // A round of mending ranks no query more often than a round of climbing does. It runs on one core,
 // so it makes fewer passes if there are many queries.
-fn Search.pass_count(self, guarded: [JudgedQuery]) -> Size {
-  @options.sets_per_round.ceil_div(max(guarded.size, lane_count))
+fn Search.pass_count(self) -> Size {
+  @options.sets_per_round.ceil_div(max(@guarded.size, lane_count))
 }
 
-// Returns short weights that do much as the proposal `long` does, or `start` unless they beat it.
-// The first try is usually enough. Each later one varies the best sets so far, once they're mended.
-fn Search.shorten(
-  edit self,
-  screen: Screen,
-  guarded: [JudgedQuery],
-  start: Weights,
-  long: Weights,
-  digits: Digits,
-) -> Weights {
-  fence = @proposer.fence.with_digits(digits)
-  var judge = Judge.new(screen, fence)
+// Returns short weights that do much as the proposal `long` does, or the moved start unless they
+// beat it. The first try is usually enough. Each later one varies the best sets so far, once
+// they're mended.
+fn Search.shorten(edit self, long: Weights, digits: Digits) -> Weights {
+  start = @setup.moved_start
+  fence = @fence.with_digits(digits)
+  var judge = Judge.new(@screen, fence)
   var best = judge.best(start, [start], 1)[0]
   var weight_sets: List<Weights> = [long]
   for _ in 0..=@options.rounds {
@@ -179,11 +202,11 @@ fn Search.shorten(
     }
 
     weight_sets = leaders.map(trial => @proposer.rescaled(trial.weights))
-    mending.mend(edit weight_sets, guarded, @proposer, fence, @pass_count(guarded))
+    mending.mend(edit weight_sets, @guarded, @proposer, fence, @pass_count())
   }
 
   // The protected results may leave some weights no room to be rounded. The others can still gain.
-  undone = List.filled_by(rounding_count, _ => @proposer.partly_undone(long, start, digits))
+  undone = List.filled_by(rounding_count, _ => @proposer.partly_undone(long, digits))
   leader = judge.best(start, undone, 1)[0]
   fence.fit(if leader.outcome.beats(best.outcome) { leader.weights } else { best.weights })
 }

@@ -1,7 +1,5 @@
-import /src/fixtures { gauge_of }
+import /src/fixtures { gauge_of, setup_of }
 import /src/judged
-import /src/limits
-import /src/penalties { Penalties }
 import /src/sketch { Frame }
 import /src/profiles
 import /tests/samples { query_of }
@@ -25,8 +23,8 @@ test "sets that displace a result fill up the best, fewest displaced and then hi
   count = each(1..=5)
   frame = Frame.new(profiles.survey(checked, 3), ranked[0])
   screen = Screen.new(checked, frame)
-  (region, gauge) = (limits.check(input.Limits {}, 3), gauge_of([1.0, 1.0, 1.0]))
-  fence = Fence.new(region, ranked[0], gauge, 0.0, Penalties.find(region, gauge))
+  setup = setup_of(gauge_of([1.0, 1.0, 1.0]), ranked[0])
+  fence = Fence.new(setup)
   var judge = Judge.new(screen, fence)
 
   // It makes no difference which sets were measured before.
