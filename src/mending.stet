@@ -1,7 +1,7 @@
 // Moves weights so as to put protected results in place. With many signals, random steps seldom do.
 // But a score is linear in the weights, so the way to swap two results can be worked out.
 
-import ./fence { Fence }
+import ./fitting { Fitter }
 import ./input { Weights }
 import ./judged { JudgedQuery }
 import ./lanes { Batch }
@@ -13,18 +13,18 @@ data Swap { rising: Size, falling: Size }
 // Goes through the queries `pass_count` times, with a lane for each set. Wherever a set displaces a
 // result, it moves to make one swap. That may undo others, which a later pass makes again.
 //
-// The sets are ranked as the fence fits them, but aren't rounded themselves. So if it's rounding
+// The sets are ranked as the fitter fits them, but aren't rounded themselves. So if it's rounding
 // that displaces a result, small moves add up until the result has room for it.
 pub fn mend(
   edit weight_sets: [Weights],
   queries: [JudgedQuery],
   proposer: Proposer,
-  fence: Fence,
+  fitter: Fitter,
   pass_count: Size,
 ) {
   for _ in 0..pass_count {
     for query in queries {
-      tops = lanes.rank(query, fence.with_fitted(weight_sets, Batch.new))
+      tops = lanes.rank(query, fitter.with_fitted(weight_sets, Batch.new))
       for lane, edit weights in weight_sets {
         top = List.filled_by(tops.size, place => tops.index_at(lane, place))
         Swap { rising, falling } = next_swap(query, top) else continue

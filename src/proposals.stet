@@ -3,7 +3,7 @@
 
 import random { Rng }
 import ./decimals { Digits }
-import ./fence { Fence }
+import ./fitting { Fitter }
 import ./input { Weights, max_magnitude }
 import ./lanes { lane_count }
 import ./setup { Setup }
@@ -26,10 +26,10 @@ table widest_factor(digits: Digits) -> F64 {
   else => 1.1
 }
 
-pub type Proposer { setup: read Setup, fence: read Fence, rng: Rng }
+pub type Proposer { setup: read Setup, fitter: read Fitter, rng: Rng }
 
-pub fn Proposer.new(setup: Setup, fence: Fence, seed: Int) -> Proposer {
-  Proposer { setup, fence, rng: random.new(seed) }
+pub fn Proposer.new(setup: Setup, fitter: Fitter, seed: Int) -> Proposer {
+  Proposer { setup, fitter, rng: random.new(seed) }
 }
 
 // Steps in a random direction. Half of the steps make any penalties decisive, or a search that had
@@ -143,7 +143,7 @@ pub fn along_line(from: [F32], toward: [F32]) -> List<Weights> {
 // Fits a proposal, and puts it on the search's scale. A signal that never varies gets its weight
 // from the shrunk start.
 pub fn Proposer.rescaled(self, proposal: [F32]) -> Weights {
-  weights = @setup.penalties.cut_down(@fence.fit(proposal))
+  weights = @setup.penalties.cut_down(@fitter.fit(proposal))
   factor = @setup.scale / (@setup.gauge.score_spread(weights) else @setup.scale)
   List.filled_by(weights.size, signal => {
     if @setup.gauge.varies(signal) {

@@ -2,7 +2,7 @@
 
 import ./copies
 import ./decimals { Digits }
-import ./fence { Fence }
+import ./fitting { Fitter }
 import ./gauge { Gauge }
 import ./input { Weights }
 import ./judged { JudgedQuery }
@@ -55,15 +55,15 @@ pub fn choose(
 
   signals = profiles.survey(steering, moved_start.size)
   setup = Setup.new(Gauge.new(signals, copies.find(steering, signals)), region, moved_start)
-  fence = Fence.new(setup)
+  fitter = Fitter.new(setup)
   screen = Screen.new(steering, Frame.new(signals, moved_start))
   var search = Search {
     setup,
-    fence,
+    fitter,
     screen,
     guarded: steering.filter(query => not query.protected.is_empty()),
     options,
-    proposer: Proposer.new(setup, fence, options.seed),
+    proposer: Proposer.new(setup, fitter, options.seed),
   }
 
   weights = search.run()
@@ -81,7 +81,7 @@ pub fn choose(
 
 type Search {
   setup: read Setup,
-  fence: read Fence,
+  fitter: read Fitter,
   screen: read Screen,
 
   // The queries that have a protected result.
@@ -95,22 +95,22 @@ type Search {
 
 fn Search.run(edit self) -> Weights {
   start = @setup.moved_start
-  var best = @climb(Judge.new(@screen, @fence), start)
+  var best = @climb(Judge.new(@setup, @screen, @fitter), start)
 
   // That climb may have left results displaced, and any that it put in place left it little room to
   // move. So the search climbs without them too, and looks near the summit for weights that keep
   // them.
   if @screen.displaced_counts(start, [start])[0] > 0 {
-    summit = @climb(Judge.of_ndcg(@screen, @fence), start)
+    summit = @climb(Judge.of_ndcg(@setup, @screen, @fitter), start)
     mended = @mend(summit.weights)
     leader = if mended.outcome.beats(best.outcome) { mended } else { best }
-    best = @climb(Judge.new(@screen, @fence), leader.weights)
+    best = @climb(Judge.new(@setup, @screen, @fitter), leader.weights)
   }
 
   if @options.digits is some(digits) and best.weights != start {
     @shorten(best.weights, digits)
   } else {
-    @fence.fit(best.weights)
+    @fitter.fit(best.weights)
   }
 }
 
@@ -154,13 +154,13 @@ fn Search.climb(edit self, take judge: Judge, start: Weights) -> Trial {
 
 // Runs rounds until a trial displaces nothing, or it's time to give up, and returns the best one.
 fn Search.mend(edit self, start: Weights) -> Trial {
-  var judge = Judge.new(@screen, @fence)
+  var judge = Judge.new(@setup, @screen, @fitter)
   var best = judge.best(start, [start], 1)[0]
   center = @proposer.rescaled(start)
   var weight_sets = List.filled_by(lane_count - 1, _ => @proposer.move_all(center)) + [center]
   for round in 0..mending_rounds_per_round * @options.rounds {
     if best.outcome.displaced_count == 0 { break }
-    mending.mend(edit weight_sets, @guarded, @proposer, @fence, @pass_count())
+    mending.mend(edit weight_sets, @guarded, @proposer, @fitter, @pass_count())
     leader = judge.best(center, weight_sets, 1)[0]
     judge.forget()
     if leader.outcome.beats(best.outcome) { best = leader }
@@ -185,8 +185,8 @@ fn Search.pass_count(self) -> Size {
 // they're mended.
 fn Search.shorten(edit self, long: Weights, digits: Digits) -> Weights {
   start = @setup.moved_start
-  fence = @fence.with_digits(digits)
-  var judge = Judge.new(@screen, fence)
+  fitter = Fitter.new(@setup, digits)
+  var judge = Judge.new(@setup, @screen, fitter)
   var best = judge.best(start, [start], 1)[0]
   var weight_sets: List<Weights> = [long]
   for _ in 0..=@options.rounds {
@@ -198,17 +198,17 @@ fn Search.shorten(edit self, long: Weights, digits: Digits) -> Weights {
     judge.forget()
     if leaders[0].outcome.beats(best.outcome) {
       best = leaders[0]
-      if best.outcome.displaced_count == 0 { return fence.fit(best.weights) }
+      if best.outcome.displaced_count == 0 { return fitter.fit(best.weights) }
     }
 
     weight_sets = leaders.map(trial => @proposer.rescaled(trial.weights))
-    mending.mend(edit weight_sets, @guarded, @proposer, fence, @pass_count())
+    mending.mend(edit weight_sets, @guarded, @proposer, fitter, @pass_count())
   }
 
   // The protected results may leave some weights no room to be rounded. The others can still gain.
   undone = List.filled_by(rounding_count, _ => @proposer.partly_undone(long, digits))
   leader = judge.best(start, undone, 1)[0]
-  fence.fit(if leader.outcome.beats(best.outcome) { leader.weights } else { best.weights })
+  fitter.fit(if leader.outcome.beats(best.outcome) { leader.weights } else { best.weights })
 }
 
 // With nothing protected and only one grade, all weights do equally well.

@@ -1,11 +1,12 @@
 // Finds the best few of many sets of weights.
 
-import ./fence { Fence }
+import ./fitting { Fitter }
 import ./input { Weights }
 import ./quality { Ndcg }
 import ./screening { Screen }
+import ./setup { Setup }
 
-// A set that the fence bars counts as displacing this many results, so any other set beats it.
+// A set that's barred counts as displacing this many results, so any other set beats it.
 const barred_count = Int.max_value()
 
 // How one set of weights did, added up over the training queries.
@@ -23,18 +24,21 @@ pub data Trial { weights: Weights, outcome: Outcome }
 // Remembers what it has measured, so that the sets for two decisions can share one pass over the
 // queries. Each call is fastest if most of its sets are near its `center`.
 pub type Judge {
+  setup: read Setup,
   screen: read Screen,
-  fence: read Fence,
+  fitter: read Fitter,
   heeds_protected: Bool = true,
   displaced_counts: Memo<Int> = Memo {},
   totals: Memo<Ndcg> = Memo {},
 }
 
-pub fn Judge.new(screen: Screen, fence: Fence) -> Judge { Judge { screen, fence } }
+pub fn Judge.new(setup: Setup, screen: Screen, fitter: Fitter) -> Judge {
+  Judge { setup, screen, fitter }
+}
 
 // This judge goes by NDCG alone, as if no result were protected.
-pub fn Judge.of_ndcg(screen: Screen, fence: Fence) -> Judge {
-  Judge { screen, fence, heeds_protected: false }
+pub fn Judge.of_ndcg(setup: Setup, screen: Screen, fitter: Fitter) -> Judge {
+  Judge { setup, screen, fitter, heeds_protected: false }
 }
 
 // Returns the sets that could be among the `count` best, in their order. A set that displaces more
@@ -75,29 +79,36 @@ pub fn Judge.best(edit self, center: [F32], weight_sets: [Weights], count: Size)
 pub fn Judge.forget(edit self) { (@displaced_counts, @totals) = (Memo {}, Memo {}) }
 
 fn Judge.count_displaced(edit self, center: [F32], weight_sets: [Weights]) -> List<Int> {
+  setup = @setup
   screen = @screen
-  fence = @fence
+  fitter = @fitter
   heeds_protected = @heeds_protected
-  @displaced_counts.look_up(weight_sets, new_sets => fence.with_fitted(new_sets, fitted => {
+  @displaced_counts.look_up(weight_sets, new_sets => fitter.with_fitted(new_sets, fitted => {
     var counts = if heeds_protected {
-      screen.displaced_counts(fence.fit(center), fitted)
+      screen.displaced_counts(fitter.fit(center), fitted)
     } else {
       List.filled(fitted.size, 0)
     }
 
     for at, weights in fitted {
-      if fence.bars(weights) { counts[at] = barred_count }
+      if is_barred(weights, setup) { counts[at] = barred_count }
     }
 
     counts
   }))
 }
 
+// Weights that are 0 for every signal that varies leave the ranking to the results' numbers, which
+// may give the grades away. Only the moved start is allowed to.
+fn is_barred(fitted: [F32], setup: Setup) -> Bool {
+  setup.gauge.score_spread(fitted) is none and fitted != setup.moved_start
+}
+
 fn Judge.add_up(edit self, center: [F32], weight_sets: [Weights]) -> List<Ndcg> {
   screen = @screen
-  fence = @fence
+  fitter = @fitter
   @totals.look_up(weight_sets, new_sets => {
-    fence.with_fitted(new_sets, fitted => screen.totals(fence.fit(center), fitted))
+    fitter.with_fitted(new_sets, fitted => screen.totals(fitter.fit(center), fitted))
   })
 }
 

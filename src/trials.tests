@@ -24,8 +24,8 @@ test "sets that displace a result fill up the best, fewest displaced and then hi
   frame = Frame.new(profiles.survey(checked, 3), ranked[0])
   screen = Screen.new(checked, frame)
   setup = setup_of(gauge_of([1.0, 1.0, 1.0]), ranked[0])
-  fence = Fence.new(setup)
-  var judge = Judge.new(screen, fence)
+  fitter = Fitter.new(setup)
+  var judge = Judge.new(setup, screen, fitter)
 
   // It makes no difference which sets were measured before.
   judge.prepare(ranked[4], ranked[each(0..=5)..])

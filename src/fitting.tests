@@ -10,7 +10,7 @@ import /tests/samples { Values, draw_around, draw_limits, draw_values }
 fn fitted(given: Limits, proposal: [F32], background: F64 = 0.0) -> Weights {
   start = limits.check(given, 3).nearest_zero()
   setup = Setup { ..setup_of(gauge_of([1.0, 1.0, 0.0]), start, given), background }
-  Fence.new(setup).fit(proposal)
+  Fitter.new(setup).fit(proposal)
 }
 
 fn first_within(lowest: F32, highest: F32) -> Limits {
@@ -48,8 +48,8 @@ test "where a near copy's weight is stopped, the other's makes up what they have
   pair = Pair { first: 0, second: 1, slope: 2.0, own_share: 1.0e-4, common_spread: 1.0 }
   positive = Limits { ranges: [Range { signal: 0, lowest: 0.0 }, Range { signal: 1, lowest: 0.0 }] }
   setup = setup_of(gauge_of([1.0, 2.0], [pair]), [1.0, 1.0], positive)
-  fence = Fence.new(setup)
-  expect fence.fit([106.0, -50.0]) == [6.0, 0.0] and fence.fit([-2.0, 4.0]) == [0.0, 3.0]
+  fitter = Fitter.new(setup)
+  expect fitter.fit([106.0, -50.0]) == [6.0, 0.0] and fitter.fit([-2.0, 4.0]) == [0.0, 3.0]
 }
 
 test "any proposal is fitted to the limits, and the start isn't changed" (
@@ -63,15 +63,15 @@ test "any proposal is fitted to the limits, and the start isn't changed" (
   spreads = draw_values(edit rng, other, 6).map(value => F64(value.abs()))
   background = F64(10).powi(rng.between(-40, 30))
   setup = Setup { ..setup_of(gauge_of(spreads), hidden, drawn), background }
-  fence = Fence.new(setup)
-  expect fence.fit(hidden).map(F32.bits) == hidden.map(F32.bits)
+  fitter = Fitter.new(setup)
+  expect fitter.fit(hidden).map(F32.bits) == hidden.map(F32.bits)
 
-  weights = fence.fit(draw_values(edit rng, other, 6))
+  weights = fitter.fit(draw_values(edit rng, other, 6))
   expect plain_limits.are_met(drawn, weights) and weights.all(input.is_in_range)
 }
 
 fn fitted_to_two_digits(given: Limits, start: [F32], proposal: [F32]) -> Weights {
-  Fence.new(setup_of(gauge_of([1.0, 1.0, 0.0]), start, given)).with_digits(2).fit(proposal)
+  Fitter.new(setup_of(gauge_of([1.0, 1.0, 0.0]), start, given), 2).fit(proposal)
 }
 
 test "rounding stops at an end of a range, and doesn't leave one" {
@@ -96,9 +96,9 @@ test "of any proposal, such a weight is only pushed as far as the fitted ones" (
   start = draw_values(edit rng, :smooth, 4)
   drawn = draw_limits(edit rng, start)
   setup = setup_of(gauge_of([1.0, 1.0, 1.0, 0.0]), start, drawn)
-  fence = Fence.new(setup).with_digits(digits)
+  fitter = Fitter.new(setup, digits)
   for _ in 0..20 {
-    weights = fence.fit(draw_around(edit rng, start, 1)[0][..3] + [start[3]])
+    weights = fitter.fit(draw_around(edit rng, start, 1)[0][..3] + [start[3]])
     expect weights[3] == plain_limits.pushed(drawn, weights, [0, 1, 2], 3, start[3])
   }
 }
