@@ -1,12 +1,13 @@
 import random
 import /src/input { Placement, Query }
 import /src/profiles
-import /src/trials { Outcome }
 import /tests/plain
 import /tests/plain_search
 import /tests/samples {
   Values, draw_around, draw_query, draw_values, is_near, protect_one, query_of,
 }
+
+data Outcome { displaced_count: Int = 0, total: Ndcg = 0 }
 
 // Tries the sets with the first as their anchor.
 fn sweep(queries: [Query], weight_sets: [Weights]) -> List<Outcome> {

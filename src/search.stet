@@ -159,7 +159,7 @@ fn Search.mend(edit self, start: Weights) -> Trial {
   center = @proposer.rescaled(start)
   var weight_sets = List.filled_by(lane_count - 1, _ => @proposer.move_all(center)) + [center]
   for round in 0..mending_rounds_per_round * @options.rounds {
-    if best.outcome.displaced_count == 0 { break }
+    if best.outcome.is_acceptable() { break }
     mending.mend(edit weight_sets, @guarded, @proposer, @fitter, @pass_count())
     leader = judge.best(center, weight_sets, 1)[0]
     judge.forget()
@@ -198,7 +198,7 @@ fn Search.shorten(edit self, long: Weights, digits: Digits) -> Weights {
     judge.forget()
     if leaders[0].outcome.beats(best.outcome) {
       best = leaders[0]
-      if best.outcome.displaced_count == 0 { return fitter.fit(best.weights) }
+      if best.outcome.is_acceptable() { return fitter.fit(best.weights) }
     }
 
     weight_sets = leaders.map(trial => @proposer.rescaled(trial.weights))

@@ -6,17 +6,24 @@ import ./quality { Ndcg }
 import ./screening { Screen }
 import ./setup { Setup }
 
-// A set that's barred counts as displacing this many results, so any other set beats it.
-const barred_count = Int.max_value()
+// What counts before a set's NDCG: how many protected results it displaces, unless it's barred.
+pub type Standing = displaces(Int) | barred
+
+table is_ahead(one: Standing, other: Standing) -> Bool {
+  :displaces(count) | :displaces(other_count) => count < other_count
+  :displaces(_)     | :barred                 => true
+  :barred           | _                       => false
+}
 
 // How one set of weights did, added up over the training queries.
-pub data Outcome { displaced_count: Int = 0, total: Ndcg = 0 }
+pub data Outcome { standing: Standing, total: Ndcg }
 
-// No gain in NDCG makes up for a displaced result.
+// No gain in NDCG makes up for a worse standing.
 pub fn Outcome.beats(self, other: Outcome) -> Bool {
-  @displaced_count < other.displaced_count
-    or (@displaced_count == other.displaced_count and @total > other.total)
+  is_ahead(@standing, other.standing) or (@standing == other.standing and @total > other.total)
 }
+
+pub fn Outcome.is_acceptable(self) -> Bool { @standing == :displaces(0) }
 
 // `weights` is a proposal, and the outcome is that of the weights that it's fitted to.
 pub data Trial { weights: Weights, outcome: Outcome }
@@ -28,7 +35,7 @@ pub type Judge {
   screen: read Screen,
   fitter: read Fitter,
   heeds_protected: Bool = true,
-  displaced_counts: Memo<Int> = Memo {},
+  standings: Memo<Standing> = Memo {},
   totals: Memo<Ndcg> = Memo {},
 }
 
@@ -41,8 +48,8 @@ pub fn Judge.of_ndcg(setup: Setup, screen: Screen, fitter: Fitter) -> Judge {
   Judge { setup, screen, fitter, heeds_protected: false }
 }
 
-// Returns the sets that could be among the `count` best, in their order. A set that displaces more
-// results than `count` others do can't be, whatever its NDCG. Few queries have a protected result,
+// Returns the sets that could be among the `count` best, in their order. A set with a worse
+// standing than `count` others can't be, whatever its NDCG. Few queries have a protected result,
 // and they often rule out most of the sets.
 pub fn Judge.contenders(
   edit self,
@@ -52,9 +59,13 @@ pub fn Judge.contenders(
 ) -> List<Weights> {
   require 1 <= count <= weight_sets.size
 
-  counts = @count_displaced(center, weight_sets)
-  most = counts.sorted()[count - 1]
-  List.filled_by(counts.size, at => at).filter(at => counts[at] <= most).map(at => weight_sets[at])
+  standings = @standings_of(center, weight_sets)
+  var best_first = copy standings
+  best_first.sort_with(is_ahead)
+  List
+    .filled_by(standings.size, at => at)
+    .filter(at => not is_ahead(best_first[count - 1], standings[at]))
+    .map(at => weight_sets[at])
 }
 
 // Measures sets that `best` is likely to need.
@@ -65,10 +76,10 @@ pub fn Judge.prepare(edit self, center: [F32], weight_sets: [Weights]) {
 // Returns the `count` best trials, with the best first. Of two that tie, the earlier set wins.
 pub fn Judge.best(edit self, center: [F32], weight_sets: [Weights], count: Size) -> List<Trial> {
   contenders = @contenders(center, weight_sets, count)
-  (counts, totals) = (@count_displaced(center, contenders), @add_up(center, contenders))
+  (standings, totals) = (@standings_of(center, contenders), @add_up(center, contenders))
   var trials = List.filled_by(contenders.size, at => Trial {
     weights: contenders[at],
-    outcome: Outcome { displaced_count: counts[at], total: totals[at] },
+    outcome: Outcome { standing: standings[at], total: totals[at] },
   })
 
   trials.sort_with((a, b) => a.outcome.beats(b.outcome))
@@ -76,25 +87,23 @@ pub fn Judge.best(edit self, center: [F32], weight_sets: [Weights], count: Size)
   trials
 }
 
-pub fn Judge.forget(edit self) { (@displaced_counts, @totals) = (Memo {}, Memo {}) }
+pub fn Judge.forget(edit self) { (@standings, @totals) = (Memo {}, Memo {}) }
 
-fn Judge.count_displaced(edit self, center: [F32], weight_sets: [Weights]) -> List<Int> {
+fn Judge.standings_of(edit self, center: [F32], weight_sets: [Weights]) -> List<Standing> {
   setup = @setup
   screen = @screen
   fitter = @fitter
   heeds_protected = @heeds_protected
-  @displaced_counts.look_up(weight_sets, new_sets => fitter.with_fitted(new_sets, fitted => {
-    var counts = if heeds_protected {
+  @standings.look_up(weight_sets, new_sets => fitter.with_fitted(new_sets, fitted => {
+    counts = if heeds_protected {
       screen.displaced_counts(fitter.fit(center), fitted)
     } else {
       List.filled(fitted.size, 0)
     }
 
-    for at, weights in fitted {
-      if is_barred(weights, setup) { counts[at] = barred_count }
-    }
-
-    counts
+    List.filled_by(fitted.size, at => {
+      if is_barred(fitted[at], setup) { Standing.barred } else { Standing.displaces(counts[at]) }
+    })
   }))
 }
 

@@ -32,3 +32,10 @@ test "sets that displace a result fill up the best, fewest displaced and then hi
   found = judge.best(ranked[0], [4, 2, 3, 1, 0].map(at => ranked[at]), count)
   expect found.map(trial => trial.weights) == ranked[..count]
 }
+
+test "a barred set loses to any other, and barred sets go by their NDCG" {
+  (low, high) = (Outcome { standing: :barred, total: 0 }, Outcome { standing: :barred, total: 1 })
+  worst = Outcome { standing: :displaces(Int.max_value()), total: 0 }
+  expect worst.beats(high) and not high.beats(worst)
+  expect high.beats(low) and not low.beats(high) and not high.is_acceptable()
+}
