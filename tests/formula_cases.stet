@@ -6,6 +6,7 @@ import ranksweep {
   Candidate, Digits, EndMet, Limits, Ndcg, Options, Order, Query, Range, Report, Weights, compare,
   tune,
 }
+import ./edits { add_flag, add_signal, scale_signal, set_signal }
 import ./formula { number_by_grade }
 import ./plain
 import ./plain_digits
@@ -91,14 +92,10 @@ fn one_wild_value(value: F32) {
 // In every twentieth query, the result that the judges' weights rank first is spam.
 fn rare_spam_flag() {
   var queries = formula.queries(query_count, 6)
-  for at, edit query in queries {
-    leader = plain.top_ten(query, formula.judges_weights(6))[0]
-    for edit candidate in query.candidates {
-      is_spam = at % 20 == 19 and candidate.number == leader
-      candidate.signals.push(if is_spam { 1.0e6 } else { 0.0 })
-      if is_spam { candidate.grade = 0 }
-    }
-  }
+  leaders = queries.map(query => plain.top_ten(query, formula.judges_weights(6))[0])
+  add_flag(edit queries, (at, result) => {
+    if at % 20 == 19 and result.number == leaders[at] { 1.0e6 } else { 0.0 }
+  })
 
   for report in tune_to("a rare spam flag", 0.99, queries, ones(6) + [F32(0)]) {
     ensure(report.weights[6] < 0.0, "a negative weight for spam")
@@ -155,10 +152,9 @@ fn no_negative_weights() {
 // Weights that are all 0 would get an NDCG of 1 here, and 0.23 as the results were first numbered.
 fn numbers_that_follow_the_grades() {
   plain_six = formula.queries(query_count, 6)
-  with_five = with_query_signal(formula.queries(query_count, 6), _ => 5.0)
   ensure_real_gain("a sorted sheet", plain_six, none)
   ensure_real_gain("a sorted sheet and two digits", plain_six, 2)
-  ensure_real_gain("a sorted sheet and a constant", with_five, none)
+  ensure_real_gain("a sorted sheet and a constant", with_constant(), none)
 }
 
 fn ensure_real_gain(title: Str, queries: [Query], digits: Digits?) {
@@ -173,13 +169,16 @@ fn ensure_real_gain(title: Str, queries: [Query], digits: Digits?) {
   }
 }
 
-// Adds a signal that's the same for all of a query's results, and is found from its index.
-fn with_query_signal(take queries: List<Query>, value_at: fn(Int) -> F32) -> List<Query> {
-  for at, edit query in queries {
-    for edit candidate in query.candidates { candidate.signals.push(value_at(at)) }
-  }
-
+// The seventh signal is always 5.
+fn with_constant() -> List<Query> {
+  var queries = formula.queries(query_count, 6)
+  add_signal(edit queries, (_, _) => 5.0)
   queries
+}
+
+// Adds a signal that describes the query. It's 1, but q1's is a placeholder.
+fn add_placeholder(edit queries: [Query]) {
+  add_signal(edit queries, (at, _) => if at == 0 { 1.0e9 } else { 1.0 })
 }
 
 fn from_zero(signal_count: Size) -> List<Range> {
@@ -218,23 +217,14 @@ fn one_frozen_weight() {
 
 fn copy_of_a_retired_signal() {
   var queries = formula.queries(query_count, 6)
-  for edit query in queries {
-    for edit candidate in query.candidates { candidate.signals.push(candidate.signals[0]) }
-  }
-
+  add_signal(edit queries, (_, result) => result.signals[0])
   _ = tune_to("a copy of a retired signal", 0.99, queries, ones(7), freezing(0, 0.0))
 }
 
 // The sixth signal is small enough to make weights shrink, and the seventh is always 5.
 fn tiny_and_constant_signals() {
-  var queries = formula.queries(query_count, 6)
-  for edit query in queries {
-    for edit candidate in query.candidates {
-      candidate.signals[5] *= 1.0e-20
-      candidate.signals.push(5.0)
-    }
-  }
-
+  var queries = with_constant()
+  scale_signal(edit queries, 5, 1.0e-20)
   from_two = Range { signal: 6, lowest: 2.0 }
   limits = Limits { ranges: freezing(0, 3.0).ranges + [from_two] }
   for report in tune_to("a tiny signal", 0.99, queries, ones(7), limits) {
@@ -290,13 +280,8 @@ fn few_digits() {
 
 fn two_digits_in_far_units() {
   var queries = formula.queries(query_count, 6)
-  for edit query in queries {
-    for edit candidate in query.candidates {
-      candidate.signals[0] *= 1_048_576.0
-      candidate.signals[1] /= 1_048_576.0
-    }
-  }
-
+  scale_signal(edit queries, 0, 1_048_576.0)
+  scale_signal(edit queries, 1, 1.0 / 1_048_576.0)
   for report in tune_to("far units", 0.995, queries, ones(6), digits: 2) {
     ensure_start(report, 0.6899)
   }
@@ -316,7 +301,7 @@ fn two_digits_within_limits() {
 }
 
 fn two_digits_beside_a_constant() {
-  queries = with_query_signal(formula.queries(query_count, 6), _ => 5.0)
+  queries = with_constant()
   for report in tune_to("a long constant", 0.995, queries, ones(6) + [F32(0.12345)], digits: 2) {
     ensure(report.weights[6] == 0.12345, "the seventh as it was written")
     ensure(report.weights[..6].all(weight => plain_digits.count(weight) <= 2), "six short weights")
@@ -326,12 +311,7 @@ fn two_digits_beside_a_constant() {
 // The first two weights have to nearly cancel, so the nearest two digits only reach about 0.99.
 fn two_digits_for_near_copies() {
   var queries = formula.queries(query_count, 6)
-  for edit query in queries {
-    for edit candidate in query.candidates {
-      candidate.signals[1] = candidate.signals[0] + candidate.signals[1] / 30.0
-    }
-  }
-
+  set_signal(edit queries, 1, signals => signals[0] + signals[1] / 30.0)
   _ = tune_to("near copies", 0.995, queries, [-50.0, 52.0, 0.0, 0.0, 0.0, 0.0], digits: 2)
 }
 
@@ -348,19 +328,13 @@ fn two_digits_and_many_pins() {
 fn two_digits_for_a_new_signal() {
   var queries = formula.queries(query_count, 16)
   pin_top_threes(edit queries[..250], off_the_judges(16))
-  for at, edit query in queries {
-    for edit candidate in query.candidates {
-      candidate.signals.push(if at < 250 { 0.0 } else { F32(candidate.grade) })
-    }
-  }
-
+  add_signal(edit queries, (at, result) => if at < 250 { 0.0 } else { F32(result.grade) })
   _ = tune_to("a new signal", 0.995, queries, off_the_judges(16) + [F32(0)], digits: 2)
 }
 
-// The seventh signal describes the query, and q1's is a placeholder.
 fn placeholder_for_a_query() {
-  queries =
-    with_query_signal(formula.queries(query_count, 6), at => if at == 0 { 1.0e9 } else { 1.0 })
+  var queries = formula.queries(query_count, 6)
+  add_placeholder(edit queries)
   var pinned = copy queries
   pin_top_threes(edit pinned[1..6], formula.judges_weights(6) + [F32(1)])
   at_most_ten = Limits { ranges: [Range { signal: 0, highest: 10.0 }] }
@@ -414,14 +388,7 @@ fn pins_beside_a_large_penalty() {
 // Every tenth result is out of stock, which makes it irrelevant.
 fn with_stock_flag() -> List<Query> {
   var queries = formula.queries(query_count, 6)
-  for edit query in queries {
-    for edit candidate in query.candidates {
-      is_out = candidate.number % 10 == 0
-      candidate.signals.push(if is_out { 1.0 } else { 0.0 })
-      if is_out { candidate.grade = 0 }
-    }
-  }
-
+  add_flag(edit queries, (_, result) => if result.number % 10 == 0 { 1.0 } else { 0.0 })
   queries
 }
 
@@ -439,12 +406,7 @@ fn near_copies() {
 // The fifth signal all but repeats the first, and the judges don't care how they differ.
 fn useless_difference() {
   var queries = formula.queries(query_count, 6)
-  for edit query in queries {
-    for edit each in query.candidates {
-      each.signals[4] = each.signals[0] + each.signals[4] / 5000.0
-    }
-  }
-
+  set_signal(edit queries, 4, signals => signals[0] + signals[4] / 5000.0)
   _ = tune_to("a useless difference and one digit", 0.99, queries, ones(6), digits: 1)
   _ = tune_to("a useless difference and signs", 0.94, queries, ones(6), Limits {
     ranges: from_zero(6),
@@ -453,14 +415,9 @@ fn useless_difference() {
 
 // Near copies, a large penalty, a placeholder, pins and limits, all at once.
 fn every_awkward_signal() {
-  var queries = with_query_signal(with_stock_flag(), at => if at == 0 { 1.0e9 } else { 1.0 })
-  for edit query in queries {
-    for edit candidate in query.candidates {
-      candidate.signals[4] *= 100.0
-      candidate.signals[0] += candidate.signals[4]
-    }
-  }
-
+  var queries = with_stock_flag()
+  add_placeholder(edit queries)
+  mix_fifth_into_first(edit queries, 100.0)
   pin_top_threes(edit queries[1..6], [3.0, 2.0, -1.0, 1.0, -3.0, 0.0, -1.0e6, 1.0])
   start = ones(6) + [F32(-1.0e6), 1.0]
   limits = Limits { ..beside_text_match(-1.0e6), orders: [Order { higher: 1, lower: 3 }] }
@@ -482,18 +439,17 @@ fn every_awkward_signal() {
   )
 }
 
-// The fifth signal grows by the `factor` and is added to the first. It's then put in another
-// `unit`.
 fn with_near_copies(factor: F32, unit: F32 = 1.0) -> List<Query> {
   var queries = formula.queries(query_count, 6)
-  for edit query in queries {
-    for edit candidate in query.candidates {
-      candidate.signals[0] += candidate.signals[4] * factor
-      candidate.signals[4] *= factor * unit
-    }
-  }
-
+  mix_fifth_into_first(edit queries, factor)
+  scale_signal(edit queries, 4, unit)
   queries
+}
+
+// The fifth signal grows by the `factor` and is added to the first, which makes them near copies.
+fn mix_fifth_into_first(edit queries: [Query], factor: F32) {
+  scale_signal(edit queries, 4, factor)
+  set_signal(edit queries, 0, signals => signals[0] + signals[4])
 }
 
 fn within_ten(signal_count: Size) -> List<Range> {
