@@ -1,16 +1,12 @@
 import ./input { Query }
+import /tests/edits { set_signal }
 import /tests/formula
 
 // The last signal becomes `slope` times the first, with `share` of itself added.
 fn with_copy(query_count: Size, signal_count: Size, slope: F32, share: F32) -> List<Query> {
   var queries = formula.queries(query_count, signal_count)
   last = signal_count - 1
-  for edit query in queries {
-    for edit each in query.candidates {
-      each.signals[last] = slope * (each.signals[0] + share * each.signals[last])
-    }
-  }
-
+  set_signal(edit queries, last, signals => slope * (signals[0] + share * signals[last]))
   queries
 }
 
@@ -43,9 +39,6 @@ test "it takes 16 pairs of results, and signals at most 256 apart" {
 
 test "of three that are alike, only the closest two are paired" {
   var queries = with_copy(20, 3, 1.0, 0.001)
-  for edit query in queries {
-    for edit each in query.candidates { each.signals[1] = each.signals[0] + 0.05 * each.signals[1] }
-  }
-
+  set_signal(edit queries, 1, signals => signals[0] + 0.05 * signals[1])
   expect found_in(queries).map(pair => (pair.first, pair.second)) == [(0, 2)]
 }

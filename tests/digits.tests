@@ -1,17 +1,17 @@
 // Tests tuning to a few significant digits, and judges its answers by the plain models.
 
-import random { Rng }
+import random
 import ranksweep { Digits, Limits, Options, Query, compare, tune }
 import ./plain
 import ./plain_digits
 import ./plain_limits
 import ./plain_search { billionths }
 import ./samples {
-  Values, draw_limits, draw_query, draw_values, hold_constant, is_near, protect_one, query_of,
+  Shape, Values, brief, draw_limits, draw_queries, draw_values, hold_constant, is_near, pair,
+  protect_one, query_of,
 }
 
-// The first signal finds the relevant result.
-fn pair(name: Str) -> Query { query_of(name, [([1.0, 0.0], 1), ([0.0, 1.0], 0)]) }
+const shape = Shape { size_limit: 20, signal_count: 4 }
 
 test "one digit is enough to put a relevant result first" {
   report = tune([pair("a")], [pair("b")], [1.0, 2.0], Options { digits: 1 })
@@ -31,17 +31,6 @@ test "a start that isn't beaten comes back as it was written" {
   expect tune([pair("a")], [], [0.123, 0.124], no_rounds).weights == [0.123, 0.124]
 }
 
-fn draw_queries(edit rng: Rng, prefix: Str, kind: Values) -> List<Query> {
-  List.filled_by(3, at => {
-    size = rng.below(20)
-    draw_query(edit rng, "{prefix} {at}", kind, size, 4)
-  })
-}
-
-fn brief(seed: Int, digits: Digits?) -> Options {
-  Options { rounds: 2, sets_per_round: 16, seed, digits }
-}
-
 test "short weights keep every rule, and the report is about them" (
   seed: Int,
   kind: Values,
@@ -52,9 +41,9 @@ test "short weights keep every rule, and the report is about them" (
   (start, hidden) = (draw_values(edit rng, kind, 4), draw_values(edit rng, weight_kind, 4))
   limits = if rng.chance(0.5) { draw_limits(edit rng, hidden) } else { Limits {} }
   moved = plain_limits.moved_inside(limits, start)
-  var training = draw_queries(edit rng, "training", kind)
+  var training = draw_queries(edit rng, "training", kind, 3, shape)
   for _ in 0..rng.below(6) { protect_one(edit rng, edit training[0], moved) }
-  held_back = draw_queries(edit rng, "held back", kind)
+  held_back = draw_queries(edit rng, "held back", kind, 3, shape)
 
   report = tune(training, held_back, start, brief(seed, digits), limits)
   weights = report.weights
@@ -67,13 +56,14 @@ test "short weights keep every rule, and the report is about them" (
   expect report.limits_met.orders
     == limits.orders.filter(order => weights[order.higher] == weights[order.lower])
   expect weights == tune(training, [], start, brief(seed, digits), limits).weights
-  expect report.progress == tune(training, [], start, brief(seed, none), limits).progress
+  expect report.progress == tune(training, [], start, brief(seed), limits).progress
 }
 
 test "a signal that never varies keeps all of its digits" (seed: Int, digits: Digits) {
   var rng = random.new(seed)
   (start, hidden) = (draw_values(edit rng, :uneven, 4), draw_values(edit rng, :uneven, 4))
-  var limits = draw_limits(edit rng, hidden), training = draw_queries(edit rng, "q", :smooth)
+  var limits = draw_limits(edit rng, hidden)
+  var training = draw_queries(edit rng, "q", :smooth, 3, shape)
   limits.orders.retain(order => order.higher != 1 and order.lower != 1)
   hold_constant(edit training, 1, 5.0)
   report = tune(training, [], start, brief(seed, digits), limits)

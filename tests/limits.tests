@@ -1,16 +1,16 @@
 // Tests tuning within limits, and judges its answers by the plain models.
 
-import random { Rng }
-import ranksweep { EndMet, Limits, Options, Order, Query, Range, compare, tune }
+import random
+import ranksweep { EndMet, Limits, Options, Order, Range, compare, tune }
 import ./plain
 import ./plain_limits
 import ./plain_search { billionths }
 import ./samples {
-  Values, draw_limits, draw_query, draw_values, hold_constant, is_near, protect_one, query_of,
+  Shape, Values, brief, draw_limits, draw_queries, draw_values, hold_constant, is_near, pair,
+  protect_one, query_of,
 }
 
-// The first signal finds the relevant result.
-fn pair(name: Str) -> Query { query_of(name, [([1.0, 0.0], 1), ([0.0, 1.0], 0)]) }
+const shape = Shape { size_limit: 20, signal_count: 4 }
 
 fn first_at_most(highest: F32) -> Limits {
   Limits { ranges: [Range { signal: 0, highest }, Range { signal: 1, lowest: 1.0, highest: 3.0 }] }
@@ -92,15 +92,6 @@ test "bad limits are refused" {
   expect tune_three(Limits { orders: [fourth] }) fails :bad_limit(3, :no_such_signal)
 }
 
-fn draw_queries(edit rng: Rng, prefix: Str, kind: Values) -> List<Query> {
-  List.filled_by(3, at => {
-    size = rng.below(20)
-    draw_query(edit rng, "{prefix} {at}", kind, size, 4)
-  })
-}
-
-fn brief(seed: Int) -> Options { Options { rounds: 2, sets_per_round: 16, seed } }
-
 test "the weights meet the limits, and only leave the moved start for a gain" (
   seed: Int,
   kind: Values,
@@ -110,12 +101,12 @@ test "the weights meet the limits, and only leave the moved start for a gain" (
   (start, hidden) = (draw_values(edit rng, kind, 4), draw_values(edit rng, weight_kind, 4))
   limits = draw_limits(edit rng, hidden)
   moved = plain_limits.moved_inside(limits, start)
-  var training = draw_queries(edit rng, "training", kind)
+  var training = draw_queries(edit rng, "training", kind, 3, shape)
   for _ in 0..rng.below(3) { protect_one(edit rng, edit training[0], moved) }
 
   report = tune(training, [], start, brief(seed), limits)
   expect plain_limits.are_met(limits, report.weights) and report.moved_start == moved
-  expect plain.displaced(training[0], report.weights).is_empty() and report.progress.size == 2
+  expect plain.displaced(training[0], report.weights).is_empty() and report.progress.size == 3
   gain = training.sum(query => billionths(query, report.weights) - billionths(query, moved))
   expect gain > 0 or report.weights.map(F32.bits) == report.moved_start.map(F32.bits)
   expect report.training == compare(training, start, report.weights)
@@ -126,7 +117,8 @@ test "held-back queries don't influence weights that have limits" (seed: Int, ki
   var rng = random.new(seed)
   (start, hidden) = (draw_values(edit rng, kind, 4), draw_values(edit rng, kind, 4))
   limits = draw_limits(edit rng, hidden)
-  (training, held_back) = (draw_queries(edit rng, "a", kind), draw_queries(edit rng, "b", kind))
+  (training, held_back) =
+    (draw_queries(edit rng, "a", kind, 3, shape), draw_queries(edit rng, "b", kind, 3, shape))
   report = tune(training, held_back, start, brief(seed), limits)
   expect report.weights == tune(training, [], start, brief(seed), limits).weights
   expect report.held_back == compare(held_back, start, report.weights)
@@ -135,7 +127,8 @@ test "held-back queries don't influence weights that have limits" (seed: Int, ki
 test "a signal that never varies and is in no order keeps its weight" (seed: Int) {
   var rng = random.new(seed)
   (start, hidden) = (draw_values(edit rng, :uneven, 4), draw_values(edit rng, :uneven, 4))
-  var limits = draw_limits(edit rng, hidden), training = draw_queries(edit rng, "q", :smooth)
+  var limits = draw_limits(edit rng, hidden)
+  var training = draw_queries(edit rng, "q", :smooth, 3, shape)
   limits.orders.retain(order => order.higher != 1 and order.lower != 1)
   hold_constant(edit training, 1, 5.0)
   report = tune(training, [], start, brief(seed), limits)

@@ -2,10 +2,9 @@
 // makes a shortcut change an answer.
 
 import random { Rng }
-import ranksweep { Digits, Limits, Options, Query, Weights, tune }
-import ./plain
+import ranksweep { Digits, Limits, Options, Query }
+import ./expectations { expect_plain_report, expect_plain_report_or_refusal }
 import ./plain_limits
-import ./plain_search
 import ./samples { Values, draw_limits, draw_query, draw_values, protect_one, query_of }
 
 // How one signal varies among a query's results.
@@ -42,21 +41,6 @@ fn draw_odd_query(edit rng: Rng, name: Str, kind: Values, signal_count: Size) ->
   }
 
   query
-}
-
-fn expect_plain_report(
-  training: [Query],
-  start: Weights,
-  options: Options,
-  limits: Limits = Limits {},
-) {
-  report = tune(training, [], start, options, limits)
-  expected = plain_search.choose(training, start, options, limits)
-  expect report.weights == expected.weights and report.progress == expected.progress
-  for at, change in report.training.queries {
-    expect change.top_ten_before == plain.top_ten(training[at], start)
-    expect change.top_ten_after == plain.top_ten(training[at], report.weights)
-  }
 }
 
 test "odd input gets the plain search's report" (seed: Int, kind: Values, weight_kind: Values?) {
@@ -127,9 +111,5 @@ test "odd input whose start displaces results is mended or refused" (seed: Int, 
   var query = draw_odd_query(edit rng, "tea", kind, signal_count)
   for _ in 0..3 { protect_one(edit rng, edit query, hidden) }
   options = Options { rounds: 1, sets_per_round: rng.between(1, 50), seed }
-  if plain.displaced(query, plain_search.choose([query], start, options).weights).is_empty() {
-    expect_plain_report([query], start, options)
-  } else {
-    expect tune([query], [], start, options) fails :displaced("tea", _)
-  }
+  expect_plain_report_or_refusal([query], start, options)
 }

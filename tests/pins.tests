@@ -2,6 +2,7 @@
 
 import random { Rng }
 import ranksweep { Options, Query, Weights, tune }
+import ./edits { scale_signal }
 import ./plain
 import ./samples { Values, draw_query, draw_values, protect_one, query_of }
 
@@ -25,11 +26,7 @@ test "pins that some weights keep are kept, from any start and in any units" (se
   signal_count = rng.between(1, 24)
   var training = draw_pinned(edit rng, signal_count)
   units = List.filled_by(signal_count, _ => F32(F64(2).powi(rng.between(-10, 10))))
-  for edit query in training {
-    for edit candidate in query.candidates {
-      for signal, edit value in candidate.signals { value *= units[signal] }
-    }
-  }
+  for signal, unit in units { scale_signal(edit training, signal, unit) }
 
   start = draw_values(edit rng, if rng.chance(0.5) { :smooth } else { :often_tied }, signal_count)
   report = tune(training, [], start, Options { sets_per_round: 32, seed })

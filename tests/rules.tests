@@ -1,32 +1,29 @@
 // Tests the rules in NOTES.md through `tune`, and judges its answers by the plain model.
 
-import random { Rng }
+import random
 import ranksweep { Options, Placement, Query, compare, tune }
 import /src/bench/synthetic
+import ./edits { scale_signal }
 import ./plain
 import ./plain_search { billionths }
-import ./samples { Values, draw_query, draw_values, protect_one, query_of }
-
-fn draw_queries(edit rng: Rng, prefix: Str, kind: Values, count: Size) -> List<Query> {
-  List.filled_by(count, at => {
-    size = rng.below(25)
-    draw_query(edit rng, "{prefix} {at}", kind, size, 3)
-  })
+import ./samples {
+  Shape, Values, brief, draw_queries, draw_query, draw_values, hold_constant, protect_one, query_of,
 }
 
-fn brief(seed: Int) -> Options { Options { rounds: 3, sets_per_round: 20, seed } }
+const shape = Shape { size_limit: 25, signal_count: 3 }
 
 test "held-back queries don't influence the weights" (seed: Int, kind: Values, other: Values) {
   var rng = random.new(seed)
-  (training, start) = (draw_queries(edit rng, "training", kind, 4), draw_values(edit rng, kind, 3))
-  held_back = draw_queries(edit rng, "held back", other, 6)
+  (training, start) =
+    (draw_queries(edit rng, "training", kind, 4, shape), draw_values(edit rng, kind, 3))
+  held_back = draw_queries(edit rng, "held back", other, 6, shape)
   alone = tune(training, [], start, brief(seed))
   expect tune(training, held_back, start, brief(seed)).weights == alone.weights
 }
 
 test "protected results stay in place, and training gets no worse" (seed: Int, kind: Values) {
   var rng = random.new(seed)
-  var training = draw_queries(edit rng, "training", kind, 4)
+  var training = draw_queries(edit rng, "training", kind, 4, shape)
   start = draw_values(edit rng, kind, 3)
   for edit query in training { protect_one(edit rng, edit query, start) }
 
@@ -91,7 +88,7 @@ test "each of a query's many protected results can reject the weights" {
 
 test "the search keeps all of a query's protected results in place" (seed: Int, kind: Values) {
   var rng = random.new(seed)
-  var training = draw_queries(edit rng, "training", kind, 3)
+  var training = draw_queries(edit rng, "training", kind, 3, shape)
   start = draw_values(edit rng, kind, 3)
   for _ in 0..8 { protect_one(edit rng, edit training[0], start) }
 
@@ -100,8 +97,9 @@ test "the search keeps all of a query's protected results in place" (seed: Int, 
 
 test "just the held-back queries that got worse are listed" (seed: Int, kind: Values) {
   var rng = random.new(seed)
-  (training, start) = (draw_queries(edit rng, "training", kind, 2), draw_values(edit rng, kind, 3))
-  held_back = draw_queries(edit rng, "held back", kind, 8)
+  (training, start) =
+    (draw_queries(edit rng, "training", kind, 2, shape), draw_values(edit rng, kind, 3))
+  held_back = draw_queries(edit rng, "held back", kind, 8, shape)
   report = tune(training, held_back, start, brief(seed))
   fallen = held_back.filter(query => billionths(query, report.weights) < billionths(query, start))
   expect report.held_back.worse.map(change => change.name).sorted()
@@ -115,7 +113,7 @@ test "the search and the report agree, and the weights only change for a gain" (
   weight_kind: Values,
 ) {
   var rng = random.new(seed)
-  training = draw_queries(edit rng, "training", kind, 3)
+  training = draw_queries(edit rng, "training", kind, 3, shape)
   start = draw_values(edit rng, weight_kind, 3)
   report = tune(training, [], start, brief(seed))
   gain = training.sum(query => billionths(query, report.weights) - billionths(query, start))
@@ -125,7 +123,7 @@ test "the search and the report agree, and the weights only change for a gain" (
 
 test "a signal that only varies between queries keeps its weight" (seed: Int) {
   var rng = random.new(seed)
-  var training = draw_queries(edit rng, "training", :smooth, 3)
+  var training = draw_queries(edit rng, "training", :smooth, 3, shape)
   for at, edit query in training {
     for edit candidate in query.candidates { candidate.signals[1] = F32(at) + 0.1 }
   }
@@ -146,12 +144,12 @@ test "queries whose results all have one grade don't influence the weights" (
   other: Values,
 ) {
   var rng = random.new(seed)
-  var training = draw_queries(edit rng, "training", kind, 3)
+  var training = draw_queries(edit rng, "training", kind, 3, shape)
   start = draw_values(edit rng, kind, 3)
   protect_one(edit rng, edit training[0], start)
   alone = tune(training, [], start, brief(seed))
 
-  var added = draw_queries(edit rng, "added", other, 4)
+  var added = draw_queries(edit rng, "added", other, 4, shape)
   for edit query in added {
     grade = u8(rng.below(3))
     for edit candidate in query.candidates { candidate.grade = grade }
@@ -170,12 +168,8 @@ test "queries whose results all have one grade don't influence the weights" (
 test "a spam penalty that training never sees survives, when all the weights have to shrink" {
   // The second signal is as small as a likelihood, so it wants a weight above 1e15.
   var training = synthetic.queries(1, 5, 20, 4)
-  for edit query in training {
-    for edit candidate in query.candidates {
-      (candidate.signals[1], candidate.signals[3]) = (candidate.signals[1] * 1.0e-20, 0.0)
-    }
-  }
-
+  scale_signal(edit training, 1, 1.0e-20)
+  hold_constant(edit training, 3, 0.0)
   tuned = tune(training, [], [100.0, 1.0, 1.0, -100.0], Options { sets_per_round: 20 }).weights
   pages = query_of("tea", [([0.005, 0.0, 0.0, 1.0], 0), ([0.0, 0.0, 0.0, 0.0], 1)])
   expect plain.top_ten(pages, tuned) == [2, 1]
@@ -187,13 +181,8 @@ test "in any units, a signal that never varies keeps its say against the others"
   start = List.filled_by(6, _ => F32(rng.normal() * F64(10).powi(rng.between(0, 14))))
   var training = List.filled_by(2, at => draw_query(edit rng, "q{at}", :smooth, 15, 6))
   unvaried = rng.below(6)
-  for edit query in training {
-    for edit candidate in query.candidates {
-      for signal, edit value in candidate.signals {
-        value = if signal == unvaried { 0.0 } else { value * units[signal] }
-      }
-    }
-  }
+  for signal, unit in units { scale_signal(edit training, signal, unit) }
+  hold_constant(edit training, unvaried, 0.0)
 
   tuned = tune(training, [], start, brief(seed)).weights
   share = F64(tuned[unvaried]) / start[unvaried]

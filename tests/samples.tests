@@ -1,7 +1,10 @@
-// Builds queries and weights for the tests.
+// Builds queries, weights and options for the tests.
 
 import random { Rng }
-import ranksweep { Candidate, Grade, Limits, Ndcg, Order, Placement, Query, Range, Weights }
+import ranksweep {
+  Candidate, Digits, Grade, Limits, Ndcg, Options, Order, Placement, Query, Range, Weights,
+}
+import ./edits { set_signal }
 import ./plain
 
 // The kinds of number that ranking could get wrong.
@@ -55,10 +58,30 @@ pub fn draw_query(edit rng: Rng, name: Str, kind: Values, size: Size, signal_cou
   Query { name, candidates }
 }
 
+// A query of this shape has fewer results than `size_limit`.
+pub data Shape { size_limit: Size, signal_count: Size }
+
+// Their names begin with the `prefix`.
+pub fn draw_queries(
+  edit rng: Rng,
+  prefix: Str,
+  kind: Values,
+  count: Size,
+  shape: Shape,
+) -> List<Query> {
+  List.filled_by(count, at => {
+    size = rng.below(shape.size_limit)
+    draw_query(edit rng, "{prefix} {at}", kind, size, shape.signal_count)
+  })
+}
+
 pub fn hold_constant(edit queries: [Query], signal: Int, value: F32) {
-  for edit query in queries {
-    for edit candidate in query.candidates { candidate.signals[signal] = value }
-  }
+  set_signal(edit queries, signal, _ => value)
+}
+
+// A search that's short enough to run on many drawn inputs.
+pub fn brief(seed: Int, digits: Digits? = none) -> Options {
+  Options { rounds: 3, sets_per_round: 20, seed, digits }
 }
 
 // Numbers the results from 1.
@@ -70,6 +93,9 @@ pub fn query_of(name: Str, results: [(List<F32>, Grade)]) -> Query {
 
   Query { name, candidates }
 }
+
+// The first signal finds the relevant result.
+pub fn pair(name: Str) -> Query { query_of(name, [([1.0, 0.0], 1), ([0.0, 1.0], 0)]) }
 
 // With every weight at `weight`, a sum that begins with the signal `first` rounds each later signal
 // to a whole `step`. The fractions are 2^-23, 2^-75 and 2^-74.

@@ -1,34 +1,19 @@
 // Tests that no shortcut changes which weights are chosen.
 
 import random
-import ranksweep { Digits, Limits, Options, Query, Range, Weights, tune }
+import ranksweep { Digits, Limits, Options, Range }
 import /src/bench/web
-import ./plain
-import ./plain_search
-import ./samples { Values, draw_limits, draw_query, draw_values, hold_constant, protect_one }
-
-fn expect_plain_choice(
-  training: [Query],
-  start: Weights,
-  options: Options,
-  limits: Limits = Limits {},
-) {
-  expected = plain_search.choose(training, start, options, limits)
-  if training.any(query => not plain.displaced(query, expected.weights).is_empty()) {
-    expect tune(training, [], start, options, limits) fails :displaced(_, _)
-  } else {
-    report = tune(training, [], start, options, limits)
-    expect report.weights == expected.weights and report.progress == expected.progress
-  }
+import ./edits { set_signal }
+import ./expectations { expect_plain_report_or_refusal }
+import ./samples {
+  Shape, Values, brief, draw_limits, draw_queries, draw_query, draw_values, hold_constant,
+  protect_one,
 }
 
 test "tuning chooses what the plain search does" (seed: Int, kind: Values, protected_count: u8) {
   var rng = random.new(seed)
   signal_count = rng.between(1, 5)
-  var training = List.filled_by(4, at => {
-    size = rng.below(30)
-    draw_query(edit rng, "q{at}", kind, size, signal_count)
-  })
+  var training = draw_queries(edit rng, "q", kind, 4, Shape { size_limit: 30, signal_count })
 
   // Some of the requirements suit other weights, so the search may have to mend them.
   (start, other) =
@@ -37,7 +22,7 @@ test "tuning chooses what the plain search does" (seed: Int, kind: Values, prote
     protect_one(edit rng, edit training[at], if at == 2 { other } else { start })
   }
 
-  expect_plain_choice(training, start, Options { rounds: 3, sets_per_round: 20, seed })
+  expect_plain_report_or_refusal(training, start, brief(seed))
 }
 
 test "so it does when the start displaces many results" (seed: Int, kind: Values, can_clash: Bool) {
@@ -53,7 +38,7 @@ test "so it does when the start displaces many results" (seed: Int, kind: Values
   })
 
   start = draw_values(edit rng, kind, signal_count)
-  expect_plain_choice(training, start, Options { rounds: 3, sets_per_round: 20, seed })
+  expect_plain_report_or_refusal(training, start, brief(seed))
 }
 
 test "so it does within limits" (seed: Int, kind: Values, weight_kind: Values) {
@@ -61,10 +46,7 @@ test "so it does within limits" (seed: Int, kind: Values, weight_kind: Values) {
   signal_count = rng.between(1, 5)
   (start, hidden) =
     (draw_values(edit rng, kind, signal_count), draw_values(edit rng, weight_kind, signal_count))
-  var training = List.filled_by(2, at => {
-    size = rng.below(20)
-    draw_query(edit rng, "q{at}", kind, size, signal_count)
-  })
+  var training = draw_queries(edit rng, "q", kind, 2, Shape { size_limit: 20, signal_count })
 
   for signal in 0..signal_count {
     if rng.chance(0.3) { hold_constant(edit training, signal, F32(rng.below(2))) }
@@ -72,7 +54,12 @@ test "so it does within limits" (seed: Int, kind: Values, weight_kind: Values) {
 
   for _ in 0..rng.below(3) { protect_one(edit rng, edit training[0], hidden) }
   limits = draw_limits(edit rng, hidden)
-  expect_plain_choice(training, start, Options { rounds: 2, sets_per_round: 12, seed }, limits)
+  expect_plain_report_or_refusal(
+    training,
+    start,
+    Options { rounds: 2, sets_per_round: 12, seed },
+    limits,
+  )
 }
 
 test "so it does beside penalties" (seed: Int, kind: Values, digits: Digits?) {
@@ -93,7 +80,7 @@ test "so it does beside penalties" (seed: Int, kind: Values, digits: Digits?) {
 
   for _ in 0..rng.below(3) { protect_one(edit rng, edit training[0], hidden) }
   options = Options { rounds: 2, sets_per_round: 12, seed, digits }
-  expect_plain_choice(training, draw_values(edit rng, kind, 4), options, limits)
+  expect_plain_report_or_refusal(training, draw_values(edit rng, kind, 4), options, limits)
 }
 
 test "so it does with near copies" (seed: Int, kind: Values, weight_kind: Values, digits: Digits?) {
@@ -103,18 +90,14 @@ test "so it does with near copies" (seed: Int, kind: Values, weight_kind: Values
     (original, other) = (rng.below(4), rng.below(4))
     (share, unit) =
       (F32(F64(10).powi(rng.between(-5, -1))), F32(F64(-10).powi(rng.between(-9, -1))))
-    for edit query in training {
-      for edit each in query.candidates {
-        each.signals[other] = unit * (each.signals[original] + share * each.signals[other])
-      }
-    }
+    set_signal(edit training, other, signals => unit * (signals[original] + share * signals[other]))
   }
 
   hidden = draw_values(edit rng, weight_kind, 4)
   for _ in 0..rng.below(3) { protect_one(edit rng, edit training[0], hidden) }
   limits = if rng.chance(0.7) { draw_limits(edit rng, hidden) } else { Limits {} }
   options = Options { rounds: 2, sets_per_round: 12, seed, digits }
-  expect_plain_choice(training, draw_values(edit rng, kind, 4), options, limits)
+  expect_plain_report_or_refusal(training, draw_values(edit rng, kind, 4), options, limits)
 }
 
 test "so it does with digits" (seed: Int, kind: Values, weight_kind: Values, digits: Digits) {
@@ -122,20 +105,17 @@ test "so it does with digits" (seed: Int, kind: Values, weight_kind: Values, dig
   signal_count = rng.between(1, 5)
   (start, hidden) =
     (draw_values(edit rng, kind, signal_count), draw_values(edit rng, weight_kind, signal_count))
-  var training = List.filled_by(2, at => {
-    size = rng.below(15)
-    draw_query(edit rng, "q{at}", kind, size, signal_count)
-  })
+  var training = draw_queries(edit rng, "q", kind, 2, Shape { size_limit: 15, signal_count })
 
   if rng.chance(0.3) { hold_constant(edit training, 0, 1.0) }
   pinned_by = if rng.chance(0.5) { start } else { hidden }
   for _ in 0..rng.below(8) { protect_one(edit rng, edit training[0], pinned_by) }
   limits = if rng.chance(0.5) { draw_limits(edit rng, hidden) } else { Limits {} }
   options = Options { rounds: 2, sets_per_round: 12, seed, digits }
-  expect_plain_choice(training, start, options, limits)
+  expect_plain_report_or_refusal(training, start, options, limits)
 }
 
 test "so it does on a web search engine's queries" {
   training = web.queries(1, 5, :at(1), each(0.0, 0.2))
-  expect_plain_choice(training, web.start(), Options { rounds: 2, sets_per_round: 40 })
+  expect_plain_report_or_refusal(training, web.start(), Options { rounds: 2, sets_per_round: 40 })
 }

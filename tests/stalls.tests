@@ -2,14 +2,11 @@
 // that those weights meet.
 
 import random { Rng }
-import ranksweep { Limits, Options, Query, Range, Weights, compare, tune }
+import ranksweep { Limits, Range }
+import ./edits { add_flag, scale_signal, set_signal }
+import ./expectations { expect_near_known }
 import ./formula
 import ./samples { draw_limits, draw_values }
-
-fn expect_near_known(queries: [Query], start: Weights, known: Weights, limits: Limits, seed: Int) {
-  report = tune(queries, [], start, Options { sets_per_round: 64, seed }, limits)
-  expect compare(queries, report.weights, known).gain() < 0.02
-}
 
 // A number from 10^low to 10^high, with either sign.
 fn draw_size(edit rng: Rng, low: F64, high: F64) -> F32 {
@@ -33,7 +30,7 @@ test "a placeholder in any one of a query's signals" (seed: Int) {
   }
 
   known = formula.judges_weights(4) + [F32(1)]
-  expect_near_known(queries, List.filled(5, F32(1)), known, draw_limits(edit rng, known), seed)
+  expect_near_known(queries, List.filled(5, F32(1)), known, seed, draw_limits(edit rng, known))
 }
 
 test "a decisive penalty of any size, in any units, for few results or many" (seed: Int) {
@@ -42,13 +39,9 @@ test "a decisive penalty of any size, in any units, for few results or many" (se
   var queries = formula.queries(12, 4)
   (share, level_count) = ([0.005, 0.1, 0.4][rng.below(3)], rng.between(1, 3))
   unit = draw_size(edit rng, -3.0, 3.0)
-  for edit query in queries {
-    for edit candidate in query.candidates {
-      is_out = rng.chance(share)
-      candidate.signals.push(if is_out { unit * F32(rng.between(1, level_count)) } else { 0.0 })
-      if is_out { candidate.grade = 0 }
-    }
-  }
+  add_flag(edit queries, (_, _) => {
+    if rng.chance(share) { unit * F32(rng.between(1, level_count)) } else { 0.0 }
+  })
 
   penalty = -draw_size(edit rng, 1.5, 11.0).abs() / unit
   known = formula.judges_weights(4) + [penalty]
@@ -60,7 +53,7 @@ test "a decisive penalty of any size, in any units, for few results or many" (se
     highest: if penalty < 0.0 or rng.chance(0.5) { penalty } else { none },
   })
 
-  expect_near_known(queries, draw_values(edit rng, :smooth, 4) + [penalty], known, limits, seed)
+  expect_near_known(queries, draw_values(edit rng, :smooth, 4) + [penalty], known, seed, limits)
 }
 
 test "two signals that nearly copy each other, in any units and any places" (seed: Int) {
@@ -72,16 +65,14 @@ test "two signals that nearly copy each other, in any units and any places" (see
   (other, factor) = (rng.below(4), draw_size(edit rng, 1.0, 3.5))
   unit = if rng.chance(0.5) { F32(1) } else { draw_size(edit rng, -6.0, 6.0) }
   place = rng.below(5)
+  set_signal(edit queries, other, signals => signals[other] + signals[4] * factor)
+  scale_signal(edit queries, 4, factor * unit)
   for edit query in queries {
-    for edit candidate in query.candidates {
-      candidate.signals[other] += candidate.signals[4] * factor
-      candidate.signals[4] *= factor * unit
-      candidate.signals.swap(place, 4)
-    }
+    for edit candidate in query.candidates { candidate.signals.swap(place, 4) }
   }
 
   known[4] = -known[other] / unit
   known.swap(place, 4)
   limits = if rng.chance(0.8) { draw_limits(edit rng, known) } else { Limits {} }
-  expect_near_known(queries, draw_values(edit rng, :smooth, 5), known, limits, seed)
+  expect_near_known(queries, draw_values(edit rng, :smooth, 5), known, seed, limits)
 }

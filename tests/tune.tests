@@ -1,5 +1,6 @@
 import ranksweep { Options, Query, compare, tune }
 import /src/bench/synthetic
+import ./edits { scale_signal }
 import ./samples { query_of }
 
 // Ranks perfectly exactly when its one weight is negative.
@@ -21,10 +22,7 @@ test "tuning comes close to the judges' own weights, on queries that it never sa
 test "so it does when a signal is too small for any weight on the starting scale" {
   var training = synthetic.queries(1, 20, 20, 4)
   known = compare(training, synthetic.true_weights(4), synthetic.true_weights(4)).after
-  for edit query in training {
-    for edit candidate in query.candidates { candidate.signals[0] *= 1.0e-25 }
-  }
-
+  scale_signal(edit training, 0, 1.0e-25)
   start = List.filled(4, F32(each(0, 1)))
   expect tune(training, [], start, Options { sets_per_round: 32 }).training.after > known - 0.01
 }

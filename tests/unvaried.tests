@@ -4,7 +4,7 @@ import random
 import ranksweep { Digits, Limits, Options, Order, Range, tune }
 import ./plain_limits
 import ./plain_search
-import ./samples { Values, draw_limits, draw_query, draw_values, hold_constant, query_of }
+import ./samples { Values, brief, draw_limits, draw_query, draw_values, hold_constant, query_of }
 
 test "rounding a weight past the end of its range doesn't push another" {
   set_time_limit(120s)
@@ -41,8 +41,7 @@ test "it's as near its moved start as the other weights allow, with or without d
   hidden = draw_values(edit rng, :smooth, 5)
   start = hidden.map(weight => if rng.chance(0.5) { weight } else { F32(rng.normal()) })
   limits = draw_limits(edit rng, hidden)
-  report =
-    tune(training, [], start, Options { rounds: 2, sets_per_round: 16, seed, digits }, limits)
+  report = tune(training, [], start, brief(seed, digits), limits)
 
   varying = List.filled_by(5, at => at).filter(at => plain_search.spread_of(training, at) > 0.0)
   for order in limits.orders {

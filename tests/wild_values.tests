@@ -1,7 +1,8 @@
 // Tests that tuning does about as well as known weights, whatever a few of the values are.
 
 import random { Rng }
-import ranksweep { Options, Query, Weights, compare, tune }
+import ranksweep { Query, Weights }
+import ./expectations { expect_near_known }
 import ./formula
 import ./plain
 
@@ -38,8 +39,7 @@ test "a few wild values don't stall the search" (seed: Int, is_sorted: Bool) {
 
   judges = formula.judges_weights(4)
   known: Weights = List.filled_by(4, signal => judges[signal] / units[signal])
-  report = tune(queries, [], units.map(unit => 1.0 / unit), Options { sets_per_round: 64, seed })
-  expect compare(queries, report.weights, known).gain() < 0.02
+  expect_near_known(queries, units.map(unit => 1.0 / unit), known, seed)
 }
 
 test "a rare flag is tuned in any units, even if it has a wild value" (
@@ -61,6 +61,5 @@ test "a rare flag is tuned in any units, even if it has a wild value" (
 
   if is_spoiled { spoil(edit rng, edit queries, 4, unit) }
   known = formula.judges_weights(4) + [-10.0 / unit]
-  report = tune(queries, [], [1.0, 1.0, 1.0, 1.0, 0.0], Options { sets_per_round: 64, seed })
-  expect compare(queries, report.weights, known).gain() < 0.02
+  expect_near_known(queries, [1.0, 1.0, 1.0, 1.0, 0.0], known, seed)
 }

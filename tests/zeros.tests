@@ -1,11 +1,12 @@
 // Tests that tuning doesn't gain by tying every score, which leaves the ranking to the numbers.
 
 import random
-import ranksweep { Digits, Limits, Options, Query, Range, Report, tune }
+import ranksweep { Digits, Limits, Query, Range, Report, tune }
 import ./formula { number_by_grade }
 import ./plain_search
 import ./samples {
-  Values, draw_limits, draw_query, draw_values, hold_constant, is_near, protect_one, query_of,
+  Values, brief, draw_limits, draw_query, draw_values, hold_constant, is_near, protect_one,
+  query_of,
 }
 
 // The relevant result is only first if the two tie.
@@ -46,8 +47,7 @@ test "however well ties do, a signal that varies has a weight, unless the start 
   zeros = List.filled(signal_count, F32(0))
   if rng.chance(0.3) { protect_one(edit rng, edit training[0], zeros) }
   (start, limits) = (draw_values(edit rng, kind, signal_count), draw_limits(edit rng, zeros))
-  options = Options { rounds: 2, sets_per_round: 16, seed, digits }
-  report = tune(training, [], start, options, limits) catch :displaced(_, _) { return }
+  report = tune(training, [], start, brief(seed, digits), limits) catch :displaced(_, _) { return }
 
   varying =
     List.filled_by(signal_count, at => at).filter(at => plain_search.spread_of(training, at) > 0.0)
