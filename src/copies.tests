@@ -30,7 +30,7 @@ test "a copy is near if from a 50,000th to an eighth of it is its own" {
   expect found_in(with_copy(20, 3, 0.7, F32(share))).size == count
 }
 
-test "it takes 16 pairs of results, and signals at most 256 apart" {
+test "finding a near copy takes 16 pairs of results, and signals at most 256 apart" {
   (result_count, signal_count, count) = each((32, 257, 1), (32, 258, 0), (31, 2, 0))
   var queries = with_copy(1, signal_count, 1.0, 0.01)
   queries[0].candidates.truncate(result_count)

@@ -17,7 +17,7 @@ test "a decimal that would be printed with more digits is passed over" {
   expect round(-3.671e9, 3) == -3.68e9 and round(8.59e9, 2) == 8.4e9
 }
 
-test "the tests count digits as the ticket does" {
+test "the tests count significant digits, and not the zeros around them" {
   expect [F32(0.21), -0.0013, 2.0, 570_000.0, 0.0, 0.205, 1.0e15, 1.5e-30].map(plain_digits.count)
     == [2, 2, 1, 2, 0, 3, 1, 2]
 }
@@ -41,7 +41,7 @@ test "any weight is rounded to a short one nearby" (seed: Int, kind: Values, dig
   for weight in draw_values(edit rng, kind, 20) { expect_rounded(weight, digits) }
 }
 
-test "so are the weights around each power of ten, and the smallest ones" {
+test "the smallest weights, and those around each power of ten, are rounded to short ones nearby" {
   digits = each(1..=6)
   for exponent in -45..=14 {
     power = F32(F64(10).powi(exponent))

@@ -88,7 +88,7 @@ test "a signal that never varies is only pushed as far as the rounded weights" {
   expect fitted_to_two_digits(under_first, start, [0.779, 2.0, 0.777]) == [0.78, 2.0, 0.777]
 }
 
-test "of any proposal, such a weight is only pushed as far as the fitted ones" (
+test "in any proposal, a signal that never varies is only pushed as far as the fitted weights" (
   seed: Int,
   digits: Digits,
 ) {

@@ -17,7 +17,7 @@ fn is_answered(query: Query, anchor: Weights, weight_sets: [Weights]) -> Bool {
   true
 }
 
-test "any gains that it gives are exact" (seed: Int, kind: Values, weight_kind: Values) {
+test "any gains that fused ranking gives are exact" (seed: Int, kind: Values, weight_kind: Values) {
   var rng = random.new(seed)
   (size, signal_count, set_count) = (rng.between(1, 20), rng.between(1, 40), rng.between(1, 16))
   anchor = draw_values(edit rng, weight_kind, signal_count)
@@ -25,7 +25,9 @@ test "any gains that it gives are exact" (seed: Int, kind: Values, weight_kind: 
   _ = is_answered(query, anchor, draw_around(edit rng, anchor, set_count))
 }
 
-test "it settles one close pair at any place, whichever way rounding takes it" (seed: Int) {
+test "fused ranking settles one close pair at any place, whichever way rounding takes it" (
+  seed: Int,
+) {
   var rng = random.new(seed)
   var results: List<(Weights, Grade)> =
     List.filled_by(13, at => ([F32(at), 0.0, 0.0], u8(rng.below(256))))
@@ -39,7 +41,7 @@ test "it settles one close pair at any place, whichever way rounding takes it" (
   expect is_answered(query_of("tea", results), [0.25, 0.2, 0.1], [[0.3, 0.1, 0.1], [0.7, 0.3, 0.3]])
 }
 
-test "it answers ordinary queries itself" {
+test "fused ranking answers ordinary queries itself" {
   var rng = random.new(1)
   start = web.start()
   weight_sets =
@@ -47,12 +49,12 @@ test "it answers ordinary queries itself" {
   expect web.queries(1, 6, none, 0.0).all(query => is_answered(query, start, weight_sets))
 }
 
-test "it gives up if its error is too large for an F32" {
+test "fused ranking gives up if its error is too large for an F32" {
   weights = List.filled(40_000, F32(1.0e15))
   expect not is_answered(query_of("tea", [(weights, 1)]), weights, [weights])
 }
 
-test "it settles a pair that every rounding helps to reorder" {
+test "fused ranking settles a pair that every rounding helps to reorder" {
   (trap, signal_count) = (each(Trap.all), each(3, 40, 1000, 3000))
   var query = trap_query(trap, signal_count, 1)
   query.candidates[1].number = 0
@@ -70,7 +72,7 @@ test "a grade in a key's last bits doesn't outweigh a tiny score" {
   expect is_answered(query_of("tea", results), [1.0], [[1.0]])
 }
 
-test "nor does it outweigh a small lead in a large score" {
+test "a grade in a key's last bits doesn't outweigh a small lead in a large score" {
   lead = F32(each(1, 2, 30, 100, 255)) * F32.epsilon()
   query = query_of("tea", [([1.0 + lead], 0), ([1.0], 255), ([each(F32(-2.1), -3.3, -4.7)], 0)])
   expect is_answered(query, [1.0], [[1.0]])

@@ -19,7 +19,7 @@ test "results are put in order of their numbers" {
     == [[1.0, 0.1], [2.0, 0.2], [5.0, 0.5], [7.0, 0.7], [9.0, 0.9]]
 }
 
-test "so they are however far apart the numbers are" (drawn: Set<Int>, shift: u8) {
+test "results are put in order however far apart their numbers are" (drawn: Set<Int>, shift: u8) {
   wanted = Set.of(drawn.map(number => number >> (shift % 64))).keys()
   query = Query {
     name: "tea",

@@ -21,7 +21,7 @@ test "a result that's too low passes the last one that can make room" {
   expect swap_for([(1, :at(1)), (2, :at(1))]) is none
 }
 
-test "one that's too high is passed by the first that can be above it" {
+test "a result that's too high is passed by the first that can be above it" {
   expect swap_for([(1, :at(3))]) == (2, 1)
   expect swap_for([(1, :at(3)), (2, :at(4))]) == (3, 1)
   expect swap_for([(1, :at(3))], twins: [1, 2]) == (3, 1)

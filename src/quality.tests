@@ -10,7 +10,7 @@ test "the lanes' quotients are the integer ones" (drawn: u32, gain: u32) {
   for lane, total in totals { expect total == Int(gains[lane]) * perfect.units / ideal }
 }
 
-test "so is one that falls short of a whole number by less than an F64 can show" {
+test "a quotient is exact even if it's short of a whole number by less than an F64 can show" {
   // 1,000,000,000 times this gain is one less than a multiple of the ideal.
   var totals = [0; lane_count]
   add_ndcgs(edit totals, [142_857_144; lane_count], 1_000_000_007)

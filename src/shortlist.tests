@@ -36,7 +36,7 @@ test "a shortlist has every lane's top ten" (seed: Int, kind: Values, weight_kin
   }
 }
 
-test "it has few others, if the sets are near the anchor" {
+test "a shortlist has few others, if the sets are near the anchor" {
   var rng = random.new(1)
   start = web.start()
   weight_sets =
@@ -46,7 +46,7 @@ test "it has few others, if the sets are near the anchor" {
   }
 }
 
-test "it allows for the rounding of the weights, when the codes are exact" {
+test "a shortlist allows for the rounding of the weights, when the codes are exact" {
   // The weights round to 127, 1, 0 and 0, which put the first two kinds in the wrong order.
   kinds: List<Weights> = [[1, 1, -1, -1], [1, -1, 1, 1], [-1, -1, 1, 1], [-1, 1, -1, -1]]
   query = query_of("tea", List.filled_by(40, at => (kinds[at / 10], 0)))
@@ -97,13 +97,13 @@ test "every score is within its bounds" (seed: Int, kind: Values, weight_kind: V
   expect_true_bounds(query, start, List.filled(signal_count, 0.0), [anchor])
 }
 
-test "so it is when every rounding goes the same way" {
+test "a score is within its bounds when every rounding goes the same way" {
   (trap, signal_count) = (each(Trap.all), each(3, 40, 300))
   weights = List.filled(signal_count, trap.weight)
   expect_true_bounds(trap_query(trap, signal_count, 12), weights, weights, [weights])
 }
 
-test "so it is when many weights are too small for even the anchor's second rounding" {
+test "a score is within its bounds when many weights are too small for even the second rounding" {
   // These signals' codes are exact, so their blur covers nothing else.
   query = query_of("tea", List.filled_by(24, at => (List.filled(100, F32(at % 2 * 2 - 1)), 0)))
   var weights = List.filled(100, F32(0.0019))

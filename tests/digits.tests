@@ -70,7 +70,7 @@ test "a signal that never varies keeps all of its digits" (seed: Int, digits: Di
   expect report.weights[1] == report.moved_start[1]
 }
 
-test "but not once it has shrunk for a tiny signal's sake" {
+test "a signal that never varies is rounded once it has shrunk for a tiny signal's sake" {
   tea = query_of("tea", [([1.0, 1.0e-20, 0.0], 0), ([0.0, 0.0, 0.0], 1)])
   report = tune([tea], [], [1.0, 1.0, -0.12345], Options { digits: 2 })
   expect report.training.after == 1 and report.weights[2] == -1.2e-6

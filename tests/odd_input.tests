@@ -61,7 +61,7 @@ test "odd input gets the plain search's report" (seed: Int, kind: Values, weight
   })
 }
 
-test "so it does within odd limits" (seed: Int, kind: Values) {
+test "odd input gets the plain search's report within odd limits" (seed: Int, kind: Values) {
   var rng = random.new(seed)
   signal_count = rng.between(1, 5)
   start = List.filled_by(signal_count, _ => draw_value(edit rng))
@@ -71,7 +71,11 @@ test "so it does within odd limits" (seed: Int, kind: Values) {
   expect_plain_report([query], start, Options { rounds: 2, sets_per_round: 8, seed }, limits)
 }
 
-test "so it does with digits" (seed: Int, kind: Values, digits: Digits) {
+test "odd input gets the plain search's report with digits" (
+  seed: Int,
+  kind: Values,
+  digits: Digits,
+) {
   var rng = random.new(seed)
   signal_count = rng.between(1, 5)
   start = List.filled_by(signal_count, _ => draw_value(edit rng))
@@ -84,7 +88,7 @@ test "so it does with digits" (seed: Int, kind: Values, digits: Digits) {
   expect_plain_report([query], start, options, limits)
 }
 
-test "so does every mix of the largest and smallest numbers" {
+test "every mix of the largest and smallest numbers gets the plain search's report" {
   values: [F32; 5] = [1.0e15, -1.0e15, 1.0, F32.from_bits(1), -0.0]
   (usual, rare, weight) = (each(values), each(values), each(values))
   query = query_of(
@@ -94,7 +98,7 @@ test "so does every mix of the largest and smallest numbers" {
   expect_plain_report([query], [weight, usual], Options { rounds: 2, sets_per_round: 4 })
 }
 
-test "so do the largest and smallest result numbers and seeds" {
+test "the largest and smallest result numbers and seeds get the plain search's report" {
   var query = query_of("tea", List.filled_by(12, at => ([F32(at % 3)], u8(at))))
   (query.candidates[0].number, query.candidates[9].number) = (Int.max_value(), Int.min_value())
   seed = each(Int.min_value(), Int.max_value())

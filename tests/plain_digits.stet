@@ -7,7 +7,7 @@ pub fn count(weight: F32) -> Int {
   weight.abs().without_exponent().replace(".", "").trim_chars("0").size
 }
 
-// The ticket's rule for the weights that tuning returns.
+// Whether each weight has at most that many digits, or is a number that the caller wrote.
 pub fn are_short(weights: [F32], digits: Int, start: [F32], limits: Limits = Limits {}) -> Bool {
   weights.all(weight => {
     count(weight) <= digits

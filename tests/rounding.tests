@@ -18,7 +18,7 @@ test "a comparison finds a leader that only rounding puts first" {
   expect compare([query], other, weights).queries[0].top_ten_after == top
 }
 
-test "so does the search" {
+test "the search finds a leader that only rounding puts first" {
   trap = each(Trap.all)
   var query = trap_query(trap, 40, 12)
   query.candidates[12].required = each(none, some(:at(1)))

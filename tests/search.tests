@@ -25,7 +25,11 @@ test "tuning chooses what the plain search does" (seed: Int, kind: Values, prote
   expect_plain_report_or_refusal(training, start, brief(seed))
 }
 
-test "so it does when the start displaces many results" (seed: Int, kind: Values, can_clash: Bool) {
+test "tuning chooses what the plain search does when the start displaces many results" (
+  seed: Int,
+  kind: Values,
+  can_clash: Bool,
+) {
   var rng = random.new(seed)
   signal_count = rng.between(1, 8)
   var hidden = draw_values(edit rng, :smooth, signal_count)
@@ -41,7 +45,11 @@ test "so it does when the start displaces many results" (seed: Int, kind: Values
   expect_plain_report_or_refusal(training, start, brief(seed))
 }
 
-test "so it does within limits" (seed: Int, kind: Values, weight_kind: Values) {
+test "tuning chooses what the plain search does within limits" (
+  seed: Int,
+  kind: Values,
+  weight_kind: Values,
+) {
   var rng = random.new(seed)
   signal_count = rng.between(1, 5)
   (start, hidden) =
@@ -62,7 +70,11 @@ test "so it does within limits" (seed: Int, kind: Values, weight_kind: Values) {
   )
 }
 
-test "so it does beside penalties" (seed: Int, kind: Values, digits: Digits?) {
+test "tuning chooses what the plain search does beside penalties" (
+  seed: Int,
+  kind: Values,
+  digits: Digits?,
+) {
   var rng = random.new(seed)
   var training = List.filled_by(2, at => draw_query(edit rng, "q{at}", kind, 14, 2))
   for edit query in training {
@@ -83,7 +95,12 @@ test "so it does beside penalties" (seed: Int, kind: Values, digits: Digits?) {
   expect_plain_report_or_refusal(training, draw_values(edit rng, kind, 4), options, limits)
 }
 
-test "so it does with near copies" (seed: Int, kind: Values, weight_kind: Values, digits: Digits?) {
+test "tuning chooses what the plain search does with near copies" (
+  seed: Int,
+  kind: Values,
+  weight_kind: Values,
+  digits: Digits?,
+) {
   var rng = random.new(seed)
   var training = List.filled_by(2, at => draw_query(edit rng, "q{at}", kind, 20, 4))
   for _ in 0..2 {
@@ -100,7 +117,12 @@ test "so it does with near copies" (seed: Int, kind: Values, weight_kind: Values
   expect_plain_report_or_refusal(training, draw_values(edit rng, kind, 4), options, limits)
 }
 
-test "so it does with digits" (seed: Int, kind: Values, weight_kind: Values, digits: Digits) {
+test "tuning chooses what the plain search does with digits" (
+  seed: Int,
+  kind: Values,
+  weight_kind: Values,
+  digits: Digits,
+) {
   var rng = random.new(seed)
   signal_count = rng.between(1, 5)
   (start, hidden) =
@@ -115,7 +137,7 @@ test "so it does with digits" (seed: Int, kind: Values, weight_kind: Values, dig
   expect_plain_report_or_refusal(training, start, options, limits)
 }
 
-test "so it does on a web search engine's queries" {
+test "tuning chooses what the plain search does on a web search engine's queries" {
   training = web.queries(1, 5, :at(1), each(0.0, 0.2))
   expect_plain_report_or_refusal(training, web.start(), Options { rounds: 2, sets_per_round: 40 })
 }

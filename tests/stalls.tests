@@ -14,7 +14,7 @@ fn draw_size(edit rng: Rng, low: F64, high: F64) -> F32 {
   if rng.chance(0.5) { size } else { -size }
 }
 
-test "a placeholder in any one of a query's signals" (seed: Int) {
+test "a placeholder in any one of a query's signals doesn't stall the search" (seed: Int) {
   set_time_limit(120s)
   var rng = random.new(seed)
   var queries = formula.queries(12, 4)
@@ -33,7 +33,7 @@ test "a placeholder in any one of a query's signals" (seed: Int) {
   expect_near_known(queries, List.filled(5, F32(1)), known, seed, draw_limits(edit rng, known))
 }
 
-test "a decisive penalty of any size, in any units, for few results or many" (seed: Int) {
+test "no decisive penalty stalls the search, in any units, for few results or many" (seed: Int) {
   set_time_limit(120s)
   var rng = random.new(seed)
   var queries = formula.queries(12, 4)
@@ -56,7 +56,7 @@ test "a decisive penalty of any size, in any units, for few results or many" (se
   expect_near_known(queries, draw_values(edit rng, :smooth, 4) + [penalty], known, seed, limits)
 }
 
-test "two signals that nearly copy each other, in any units and any places" (seed: Int) {
+test "two near copies don't stall the search, in any units and any places" (seed: Int) {
   set_time_limit(120s)
   var rng = random.new(seed)
   var queries = formula.queries(12, 5), known = formula.judges_weights(5)

@@ -14,7 +14,7 @@ test "every top ten is a plain stable sort's" (seed: Int, kind: Values, size: u8
   expect_plain_order(seed, kind, size, shape % 7, shape / 7)
 }
 
-test "so it is at every size around a block, a top ten and a batch" {
+test "a top ten is a plain sort's at every size around a block, a top ten and a batch" {
   expect_plain_order(1, each(Values.all), each(0..=21), 3, each(1, 15, 16, 17, 33))
 }
 

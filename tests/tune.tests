@@ -19,7 +19,7 @@ test "tuning comes close to the judges' own weights, on queries that it never sa
   expect report.progress[0] < report.progress[19] and report.progress[19] == report.training.after
 }
 
-test "so it does when a signal is too small for any weight on the starting scale" {
+test "tuning comes close to the judges when a signal is too small for the starting scale" {
   var training = synthetic.queries(1, 20, 20, 4)
   known = compare(training, synthetic.true_weights(4), synthetic.true_weights(4)).after
   scale_signal(edit training, 0, 1.0e-25)
@@ -39,7 +39,7 @@ test "weights that can't be beaten are returned unchanged" {
   expect tune([query_of("empty", [])], [], [0.3]).weights == [0.3]
 }
 
-test "so are weights that get no trials" {
+test "weights that get no trials are returned unchanged" {
   expect tune([backward("tea")], [], [1.0], Options { rounds: 0 }).weights == [1.0]
 }
 

@@ -19,14 +19,14 @@ test "rounding a weight past the end of its range doesn't push another" {
   expect (report.limits_met.orders == limits.orders) == (report.weights[0] == 2.75)
 }
 
-test "nor does shrinking the others for a tiny signal's sake" {
+test "shrinking for a tiny signal's sake doesn't move an ordered signal that never varies" {
   tea = query_of("tea", [([1.0, 1.0e-20, 0.0], 0), ([0.0, 0.0, 0.0], 1)])
   above_first = Limits { orders: [Order { higher: 2, lower: 0 }] }
   report = tune([tea], [], [1.0, 1.0, 2.75], limits: above_first)
   expect report.training.after == 1 and report.weights[2] == 2.75
 }
 
-test "it's as near its moved start as the other weights allow, with or without digits" (
+test "a signal that never varies is as near its moved start as the other weights allow" (
   seed: Int,
   kind: Values,
   digits: Digits?,

@@ -21,11 +21,11 @@ test "a weight of 0 isn't chosen for the sake of a tie" {
   expect report.weights == [1.0] and is_near(report.training.after, 0.63092975)
 }
 
-test "it comes back if it's the moved start" {
+test "a weight of 0 comes back if it's the moved start" {
   expect tune_from(each(0.0, -1.0), best_if_tied()).weights == [0.0]
 }
 
-test "nor is it chosen to put a protected result in place" {
+test "a weight of 0 isn't chosen to put a protected result in place" {
   var pinned = best_if_tied()
   pinned.candidates[0].required = :at(1)
   expect tune_from(1.0, pinned) fails :displaced("tea", 1)
