@@ -264,9 +264,9 @@ fails, so does `tune`, with `:displaced`. If another does, the search has a bug,
 - If you ask for digits, each weight is the F32 that you get by typing a decimal with at most that
   many, or is a number from your start or your ranges.
 
-Only tested, mostly against the plain model in tests/plain.stet:
+Only tested, mostly against the plain model in tests/models/plain.stet:
 - The search and all of the shortcuts above. `tune` chooses the very weights that the plain search in
-  tests/plain_search.stet does, and reports the same `progress`, with or without limits or digits.
+  tests/models/plain_search.stet does, and reports the same `progress`, with or without limits or digits.
   If the moved start keeps the protected training results in place, it finds weights that do. So it
   does from other starts, on random pins that some weights keep, on one set of pins with limits, and
   on one with two digits.

@@ -1,6 +1,6 @@
 import random
 import ./input { Range }
-import /tests/plain_digits
+import /tests/models/plain_digits
 import /tests/samples { Values, draw_values }
 
 test "a weight is rounded to the very value that its decimal is typed as" {

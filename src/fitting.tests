@@ -3,7 +3,7 @@ import ./copies { Pair }
 import ./fixtures { gauge_of, setup_of }
 import ./input { Limits, Order, Range }
 import ./limits
-import /tests/plain_limits
+import /tests/models/plain_limits
 import /tests/samples { Values, draw_around, draw_limits, draw_values }
 
 // The first two signals vary alike, and the third never does.

@@ -1,6 +1,6 @@
 import random
 import ./input { Range }
-import /tests/plain_limits
+import /tests/models/plain_limits
 import /tests/samples { Values, draw_limits, draw_values }
 
 fn with_ranges(ranges: List<Range>) -> Limits { Limits { ranges } }

@@ -1,6 +1,6 @@
 import random
 import ./fixtures { gauge_of }
-import /tests/plain_limits
+import /tests/models/plain_limits
 import /tests/samples { Values, draw_limits, draw_values }
 
 fn at_least(pairs: [(Int, Int)]) -> List<Order> {

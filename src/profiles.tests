@@ -1,5 +1,5 @@
 import random
-import /tests/plain_search
+import /tests/models/plain_statistics
 import /tests/samples { Values, draw_query, query_of }
 
 test "differences between queries don't count" {
@@ -18,9 +18,9 @@ test "every deviation and gap is the plain one" (seed: Int, kind: Values, shape:
   found = survey(judged.check_all(queries, signal_count), signal_count)
   expect found.size == signal_count
   for signal, profile in found {
-    expect profile.deviation == plain_search.spread_of(queries, signal)
-    expect profile.usual_gap == plain_search.usual_gap(queries, signal)
-    expect profile.narrow_gap == plain_search.narrow_gap(queries, signal)
+    expect profile.deviation == plain_statistics.deviation_of(queries, signal)
+    expect profile.usual_gap == plain_statistics.usual_gap(queries, signal)
+    expect profile.narrow_gap == plain_statistics.narrow_gap(queries, signal)
   }
 }
 

@@ -1,8 +1,8 @@
 import random
 import /src/input { Placement, Query }
 import /src/profiles
-import /tests/plain
-import /tests/plain_search
+import /tests/models/plain
+import /tests/models/plain_ndcg
 import /tests/samples {
   Values, draw_around, draw_query, draw_values, is_near, protect_one, query_of,
 }
@@ -32,7 +32,7 @@ test "every total is the plain one" (seed: Int, kind: Values, weight_kind: Value
   checked = judged.check_all(queries, signal_count)
   frame = Frame.new(profiles.survey(checked, signal_count), draw_around(edit rng, anchor, 1)[0])
   expect Screen.new(checked, frame).totals(anchor, weight_sets).map(total => total.units)
-    == weight_sets.map(weights => queries.sum(query => plain_search.billionths(query, weights)))
+    == weight_sets.map(weights => queries.sum(query => plain_ndcg.billionths(query, weights)))
 }
 
 test "a sweep agrees with the plain model" (seed: Int, kind: Values) {
@@ -83,7 +83,7 @@ test "one team's shortlist can be short while another's is too long to copy" {
   })
 
   expect sweep(queries, weight_sets).map(outcome => outcome.total.units)
-    == weight_sets.map(weights => plain_search.billionths(queries[0], weights))
+    == weight_sets.map(weights => plain_ndcg.billionths(queries[0], weights))
 }
 
 test "a shortlist that's too long to sort still has its ties broken by number" {
@@ -91,7 +91,7 @@ test "a shortlist that's too long to sort still has its ties broken by number" {
   var query = draw_query(edit rng, "tea", :often_tied, 4 * most_finalists, 1)
   for _ in 0..3 { protect_one(edit rng, edit query, [1.0]) }
   expect sweep([query], [[1.0]])
-    == [Outcome { total: Ndcg.units(plain_search.billionths(query, [1.0])) }]
+    == [Outcome { total: Ndcg.units(plain_ndcg.billionths(query, [1.0])) }]
 }
 
 test "a sweep is the plain one with so many signals that the weights get fewer steps" {

@@ -3,7 +3,7 @@ import /src/bench/web
 import /src/input { Query }
 import /src/judged
 import /src/profiles
-import /tests/plain
+import /tests/models/plain
 import /tests/samples { Trap, Values, draw_around, draw_query, draw_values, query_of, trap_query }
 
 // Returns the shortlist as result numbers.

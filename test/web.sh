@@ -1,7 +1,7 @@
 #!/bin/sh
 set -e
 
-# These are checksums of runs that chose what tests/plain_search.stet does. Unlike the other
+# These are checksums of runs that chose what tests/models/plain_search.stet does. Unlike the other
 # tests, this one runs on real vector instructions and threads, with hundreds of queries.
 check() {
   expected=$1

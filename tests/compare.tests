@@ -1,6 +1,6 @@
 import random { Rng }
 import ranksweep { Grade, Options, Query, compare, tune }
-import ./plain
+import ./models/plain
 import ./samples { Values, draw_query, draw_values, is_near, query_of }
 
 test "a comparison agrees with the plain model" (seed: Int, kind: Values) {

@@ -2,10 +2,10 @@
 
 import random
 import ranksweep { Digits, Limits, Options, Query, compare, tune }
-import ./plain
-import ./plain_digits
-import ./plain_limits
-import ./plain_search { billionths }
+import ./models/plain
+import ./models/plain_digits
+import ./models/plain_limits
+import ./models/plain_ndcg { billionths }
 import ./samples {
   Shape, Values, brief, draw_limits, draw_queries, draw_values, hold_constant, is_near, pair,
   protect_one, query_of,

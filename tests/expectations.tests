@@ -1,8 +1,8 @@
 // What several files' tests expect of `tune`.
 
 import ranksweep { Limits, Options, Query, Weights, compare, tune }
-import ./plain
-import ./plain_search { Choice }
+import ./models/plain
+import ./models/plain_search { Choice }
 
 // Tuning succeeds, and reports what the plain search chooses.
 pub fn expect_plain_report(

@@ -2,9 +2,9 @@
 
 import random
 import ranksweep { EndMet, Limits, Options, Order, Range, compare, tune }
-import ./plain
-import ./plain_limits
-import ./plain_search { billionths }
+import ./models/plain
+import ./models/plain_limits
+import ./models/plain_ndcg { billionths }
 import ./samples {
   Shape, Values, brief, draw_limits, draw_queries, draw_values, hold_constant, is_near, pair,
   protect_one, query_of,

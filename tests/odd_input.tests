@@ -4,7 +4,7 @@
 import random { Rng }
 import ranksweep { Digits, Limits, Options, Query }
 import ./expectations { expect_plain_report, expect_plain_report_or_refusal }
-import ./plain_limits
+import ./models/plain_limits
 import ./samples { Values, draw_limits, draw_query, draw_values, protect_one, query_of }
 
 // How one signal varies among a query's results.

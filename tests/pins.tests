@@ -3,7 +3,7 @@
 import random { Rng }
 import ranksweep { Options, Query, Weights, tune }
 import ./edits { scale_signal }
-import ./plain
+import ./models/plain
 import ./samples { Values, draw_query, draw_values, protect_one, query_of }
 
 // Queries with random grades, and up to three pins each that some hidden weights keep.

@@ -1,7 +1,7 @@
 // Random roundings mostly cancel, so they never come near the shortcuts' bounds. These don't.
 
 import ranksweep { Candidate, Options, compare, tune }
-import ./plain
+import ./models/plain
 import ./samples { Trap, trap_query }
 
 test "a comparison finds a leader that only rounding puts first" {

@@ -4,8 +4,8 @@ import random
 import ranksweep { Options, Placement, Query, compare, tune }
 import /src/bench/synthetic
 import ./edits { scale_signal }
-import ./plain
-import ./plain_search { billionths }
+import ./models/plain
+import ./models/plain_ndcg { billionths }
 import ./samples {
   Shape, Values, brief, draw_queries, draw_query, draw_values, hold_constant, protect_one, query_of,
 }

@@ -5,7 +5,7 @@ import ranksweep {
   Candidate, Digits, Grade, Limits, Ndcg, Options, Order, Placement, Query, Range, Weights,
 }
 import ./edits { set_signal }
-import ./plain
+import ./models/plain
 
 // The kinds of number that ranking could get wrong.
 pub type Values =

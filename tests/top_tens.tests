@@ -1,6 +1,6 @@
 import random
 import ranksweep { top_tens }
-import ./plain
+import ./models/plain
 import ./samples { Values, draw_query, draw_values, query_of }
 
 fn expect_plain_order(seed: Int, kind: Values, size: Size, signal_count: Size, set_count: Size) {

@@ -2,8 +2,8 @@
 
 import random
 import ranksweep { Digits, Limits, Options, Order, Range, tune }
-import ./plain_limits
-import ./plain_search
+import ./models/plain_limits
+import ./models/plain_statistics
 import ./samples { Values, brief, draw_limits, draw_query, draw_values, hold_constant, query_of }
 
 test "rounding a weight past the end of its range doesn't push another" {
@@ -43,7 +43,7 @@ test "a signal that never varies is as near its moved start as the other weights
   limits = draw_limits(edit rng, hidden)
   report = tune(training, [], start, brief(seed, digits), limits)
 
-  varying = List.filled_by(5, at => at).filter(at => plain_search.spread_of(training, at) > 0.0)
+  varying = plain_statistics.varying(training, 5)
   for order in limits.orders {
     for signal in [order.higher, order.lower].filter(at => not varying.has(at)) {
       expect report.weights[signal]

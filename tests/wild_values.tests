@@ -4,7 +4,7 @@ import random { Rng }
 import ranksweep { Query, Weights }
 import ./expectations { expect_near_known }
 import ./formula
-import ./plain
+import ./models/plain
 
 fn draw_unit(edit rng: Rng) -> F32 { F32(F64(10).powi(rng.between(-6, 4))) }
 

@@ -3,7 +3,7 @@
 import random
 import ranksweep { Digits, Limits, Query, Range, Report, tune }
 import ./formula { number_by_grade }
-import ./plain_search
+import ./models/plain_statistics
 import ./samples {
   Values, brief, draw_limits, draw_query, draw_values, hold_constant, is_near, protect_one,
   query_of,
@@ -49,7 +49,6 @@ test "however well ties do, a signal that varies has a weight, unless the start 
   (start, limits) = (draw_values(edit rng, kind, signal_count), draw_limits(edit rng, zeros))
   report = tune(training, [], start, brief(seed, digits), limits) catch :displaced(_, _) { return }
 
-  varying =
-    List.filled_by(signal_count, at => at).filter(at => plain_search.spread_of(training, at) > 0.0)
+  varying = plain_statistics.varying(training, signal_count)
   expect report.weights == report.moved_start or varying.any(at => report.weights[at] != 0.0)
 }

@@ -2,7 +2,7 @@
 
 import random
 import ranksweep { Candidate, Digits, Limits, Options, Placement, Query, Range, Weights }
-import /tests/plain
+import /tests/models/plain
 import ./synthetic
 import ./web
 

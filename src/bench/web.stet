@@ -3,7 +3,7 @@
 import parallel
 import random { Rng }
 import ranksweep { Candidate, Placement, Query, Weights }
-import /tests/plain
+import /tests/models/plain
 
 pub const signal_count = 136
 

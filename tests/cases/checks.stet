@@ -3,9 +3,9 @@
 // run.sh builds and runs.
 
 import ranksweep { Digits, Limits, Ndcg, Options, Query, Report, Weights, compare, tune }
-import /tests/plain
-import /tests/plain_digits
-import /tests/plain_limits
+import /tests/models/plain
+import /tests/models/plain_digits
+import /tests/models/plain_limits
 
 // The rest of the queries are held back.
 pub const training_count = 300

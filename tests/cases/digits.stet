@@ -3,7 +3,7 @@
 import ranksweep { Digits, EndMet, Limits, Ndcg, Weights }
 import /tests/edits { add_signal, scale_signal, set_signal }
 import /tests/formula
-import /tests/plain_digits
+import /tests/models/plain_digits
 import ./checks { ensure, ensure_start, ensure_usual_start, tune_to }
 import ./inputs { formula_set, freezing, from_zero, ones, pin_top_threes, with_constant }
 

@@ -3,7 +3,7 @@
 import ranksweep { Limits, Query, Range, Weights }
 import /tests/edits { add_flag, add_signal, scale_signal, set_signal }
 import /tests/formula
-import /tests/plain
+import /tests/models/plain
 
 pub fn formula_set(signal_count: Size = 6) -> List<Query> { formula.queries(400, signal_count) }
 

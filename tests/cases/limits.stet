@@ -3,7 +3,7 @@
 import ranksweep { Limits, Options, Order, Range, tune }
 import /tests/edits { add_signal, scale_signal }
 import /tests/formula
-import /tests/plain_search
+import /tests/models/plain_search
 import ./checks { ensure, ensure_no_limit_met, ensure_usual_start, tune_to }
 import ./inputs { formula_set, freezing, from_zero, ones, with_constant }
 

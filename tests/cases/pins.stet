@@ -2,7 +2,7 @@
 
 import ranksweep { Candidate, Query, Range, tune }
 import /tests/formula
-import /tests/plain
+import /tests/models/plain
 import ./checks { Unmet, ensure, tune_to }
 import ./inputs { formula_set, freezing, ones, pin_top_threes }
 

@@ -3,7 +3,7 @@
 import ranksweep { Limits, Range }
 import /tests/edits { add_flag }
 import /tests/formula
-import /tests/plain
+import /tests/models/plain
 import ./checks { ensure, ensure_usual_start, tune_to }
 import ./inputs {
   add_placeholder, formula_set, freezing, from_zero, ones, pin_top_threes, within_ten,

@@ -7,6 +7,8 @@ import ./plain
 import ./plain_copies { Copies }
 import ./plain_digits
 import ./plain_limits
+import ./plain_ndcg { billionths }
+import ./plain_statistics { deviation_of, gaps_of, narrow_gap, usual_gap, usual_size }
 
 const limit = F64(F32(1.0e15))
 
@@ -36,7 +38,7 @@ pub fn choose(
 
   spreads = List.filled_by(
     start.size,
-    signal => min(spread_of(steering, signal), usual_gap(steering, signal)),
+    signal => min(deviation_of(steering, signal), usual_gap(steering, signal)),
   )
   ends = List.filled_by(start.size, signal => plain_limits.ends(limits, signal))
   copies = plain_copies.find(List.filled_by(start.size, at => gaps_of(steering, at)), spreads)
@@ -61,11 +63,9 @@ pub fn choose(
 
   var background = 0.0
   for signal, weight in shrunk {
-    if spreads[signal] > 0.0 or steering.is_empty() { continue }
-
-    // The largest tenth of the queries' values may be placeholders.
-    sizes = steering.map(query => query.candidates[0].signals[signal].abs()).sorted_by(size => size)
-    background += F64(weight.abs()) * sizes[max(sizes.size * 9 / 10, 1) - 1]
+    if spreads[signal] == 0.0 {
+      background += F64(weight.abs()) * usual_size(steering, signal)
+    }
   }
 
   var search = Search {
@@ -498,84 +498,6 @@ fn Search.run_trials(
 
   trials.sort_with((a, b) => a.beats(b))
   trials
-}
-
-// NDCG, with each discount rounded to whole 1,628,064ths and the quotient rounded down.
-pub fn billionths(query: Query, weights: [F32]) -> Int {
-  ideal = gain(query.candidates.map(candidate => candidate.grade).sorted().reversed())
-  if ideal == 0 {
-    0
-  } else {
-    gain(plain.top_grades(query, weights)) * 1_000_000_000 / ideal
-  }
-}
-
-fn gain(grades: [u8]) -> Int {
-  var sum = 0
-  for place, grade in grades.first_items(10) {
-    sum += grade * (1_628_064.0 / F64(place + 2).log2()).round().to_int_clamped(0, 1_628_064)
-  }
-
-  sum
-}
-
-// A signal's standard deviation within queries, added up in order of the results' numbers.
-pub fn spread_of(queries: [Query], signal: Int) -> F64 {
-  var squares = 0.0, result_count = 0
-  for query in queries {
-    values = values_by_number(query, signal)
-    var sum = 0.0
-    for value in values { sum += value }
-    for value in values { squares += (value - sum / F64(values.size)).powi(2) }
-    result_count += values.size
-  }
-
-  if result_count == 0 { 0.0 } else { (squares / F64(result_count)).sqrt() }
-}
-
-// Pairs each query's first result with its last, and so on.
-pub fn gaps_of(queries: [Query], signal: Int) -> List<F32> {
-  queries.flat_map(query => {
-    values = values_by_number(query, signal)
-    List.filled_by(values.size / 2, at => values[at] - values[values.size - 1 - at])
-  })
-}
-
-// The sizes of the gaps that aren't 0, each rounded up to a power of two.
-fn rising_sizes(gaps: [F32]) -> List<F64> {
-  gaps.filter(gap => gap != 0.0).map(gap => power_of_two_from(gap.abs())).sorted_by(size => size)
-}
-
-// The size a tenth of the way up, if one gap in twenty is 0.
-pub fn narrow_gap(queries: [Query], signal: Int) -> F64 {
-  gaps = gaps_of(queries, signal)
-  if 20 * gaps.count(gap => gap == 0.0) < gaps.size { return 0.0 }
-  rising = rising_sizes(gaps)
-  rising.get(rising.size / 10) else F64.infinity()
-}
-
-// The gaps' root mean square, once the largest tenth of their sizes are cut down.
-pub fn usual_gap(queries: [Query], signal: Int) -> F64 {
-  gaps = gaps_of(queries, signal)
-  rising = rising_sizes(gaps)
-  cap = rising[..rising.size * 9 / 10].last() else return F64.infinity()
-  var squares = 0.0
-  for same in rising.chunks_by(gap => gap.bits()) {
-    squares += F64(same.size) * min(same[0], cap).powi(2)
-  }
-
-  (squares / F64(gaps.size)).sqrt()
-}
-
-fn power_of_two_from(gap: F64) -> F64 {
-  var power = F64(2).powi(-126)
-  while power < gap { power *= 2.0 }
-  power
-}
-
-fn values_by_number(query: Query, signal: Int) -> List<F32> {
-  pairs = query.candidates.map(each => (each.number, each.signals[signal]))
-  pairs.sorted_by(pair => pair.0).map(pair => pair.1)
 }
 
 fn Search.step_all(edit self, weights: [F32]) -> Weights {
