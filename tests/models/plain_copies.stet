@@ -1,5 +1,17 @@
 // A slow and obvious model of README.md's rule for near copies. It shares nothing with the package.
 
+// Signals are compared on this many gaps, and have to differ in this many of those.
+const sample_size = 512
+const least_evidence = 16
+
+// A gap of more than this many spreads is wild.
+const widest_gap = 8.0
+
+// How much of a near copy is its own, and how far it may be from the other in the list.
+const least_share = 0.00002
+const most_share = 0.125
+const farthest_apart = 256
+
 // The `second` signal is `slope` times the `first`, plus a difference that's `share` of that size.
 // `spread` is the first's.
 pub data Copies { first: Int, second: Int, slope: F64, share: F64, spread: F64 }
@@ -7,23 +19,26 @@ pub data Copies { first: Int, second: Int, slope: F64, share: F64, spread: F64 }
 // `gaps` has each signal's gaps between all the pairs of results.
 pub fn find(gaps: [List<F32>], spreads: [F64]) -> List<Copies> {
   samples = gaps.map(all => {
-    count = min(all.size, 512)
+    count = min(all.size, sample_size)
     List.filled_by(count, at => F64(all[at * all.size / count]))
   })
 
   var closest = List<Copies>()
   for first in 0..gaps.size {
     var near = List<Copies>()
-    for second in first + 1..min(first + 257, gaps.size) {
+    for second in first + 1..min(first + farthest_apart + 1, gaps.size) {
       (xs, ys) = (samples[first][..], samples[second][..])
       tame = List
         .filled_by(xs.size, at => (xs[at], ys[at]))
-        .filter(((x, y)) => x.abs() <= 8.0 * spreads[first] and y.abs() <= 8.0 * spreads[second])
-      if tame.count(((x, y)) => x != 0.0 and y != 0.0) < 16 { continue }
+        .filter(
+          ((x, y)) => x.abs() <= widest_gap * spreads[first]
+            and y.abs() <= widest_gap * spreads[second]
+        )
+      if tame.count(((x, y)) => x != 0.0 and y != 0.0) < least_evidence { continue }
       products = tame.sum(((x, y)) => x * y)
       slope = products / tame.sum(((x, _)) => x * x)
       share = (tame.sum(((_, y)) => y * y) / (slope * products) - 1.0).sqrt()
-      if 0.00002 <= share <= 0.125 {
+      if least_share <= share <= most_share {
         near.push(Copies { first, second, slope, share, spread: spreads[first] })
       }
     }

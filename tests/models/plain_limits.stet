@@ -2,6 +2,13 @@
 
 import ranksweep { Limits, Weights }
 
+// No weight may be further from 0 than this.
+pub const largest: F32 = 1.0e15
+
+pub fn into_range(weights: [F64]) -> Weights {
+  weights.map(weight => F32(max(-F64(largest), min(weight, F64(largest)))))
+}
+
 pub fn are_met(limits: Limits, weights: [F32]) -> Bool {
   limits.orders.all(order => weights[order.higher] >= weights[order.lower])
     and limits.ranges.all(range => {
@@ -24,7 +31,7 @@ fn is_above(limits: Limits, higher: Int, lower: Int) -> Bool {
 
 // The least and the most that a signal's weight can be.
 pub fn ends(limits: Limits, signal: Int) -> (F32, F32) {
-  var low = F32(-1.0e15), high = F32(1.0e15)
+  var low = -largest, high = largest
   for range in limits.ranges {
     if is_above(limits, signal, range.signal) { low = max(low, range.lowest else low) }
     if is_above(limits, range.signal, signal) { high = min(high, range.highest else high) }

@@ -4,8 +4,7 @@
 import ranksweep { Query }
 import ./plain
 
-// The first position's discount. Six or so digits keep each NDCG within a millionth of the
-// textbook's, and this number keeps its ties.
+// The first position's discount. It divides by 2 and 3, so the third's and the seventh's are exact.
 const first_discount = 1_628_064
 
 // NDCG, with each discount rounded to a whole number and the quotient rounded down.
