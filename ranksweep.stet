@@ -14,7 +14,7 @@ import ./src/protection
 import ./src/quality
 import ./src/rules
 import ./src/search
-import ./src/sifting
+import ./src/report_sieve
 
 pub type LimitFlaw = input.LimitFlaw
 
@@ -117,7 +117,7 @@ pub fn tune(
   }
 
   claim if succeeds and every query in judged.check_all(training, start.size) {
-    sifting.keeps_top_tens(query, start, result.weights)
+    report_sieve.keeps_top_tens(query, start, result.weights)
   } {
     comparison.has_figures(result.training, training, start, result.weights)
   }
@@ -218,7 +218,7 @@ pub fn compare(queries: [Query], before: Weights, after: Weights) -> Comparison 
   }
 
   claim if succeeds and every query in judged.check_all(queries, before.size) {
-    sifting.keeps_top_tens(query, before, after)
+    report_sieve.keeps_top_tens(query, before, after)
   } {
     comparison.has_figures(result, queries, before, after)
   }

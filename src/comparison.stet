@@ -6,7 +6,7 @@ import ./lanes { Batch, TopTens }
 import ./judged { JudgedQuery }
 import ./quality { Ndcg }
 import ./rules
-import ./sifting { Sieve }
+import ./report_sieve { Sieve }
 
 // One query's NDCG and top ten, under the old weights and the new.
 pub data QueryChange {
@@ -90,7 +90,7 @@ pub fn changes_in(
   claim every change in result { change.before >= 0 and change.after >= 0 }
   claim every at, query in queries { result[at].name == query.name }
   claim every at, query in queries {
-    if scope is :every_result or sifting.keeps_top_tens(query, before, after) {
+    if scope is :every_result or report_sieve.keeps_top_tens(query, before, after) {
       describes(result[at], query.candidates, before, after)
     }
   }

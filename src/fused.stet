@@ -13,6 +13,7 @@ import ./lanes { Batch, lane_count, top_size }
 import ./lookahead { Lookahead }
 import ./quality { Gains }
 import ./vectors { Row, at_least, larger, smaller, width }
+import ./float_error
 
 // The finalists' signals are copied into *pages* of this many results. The lanes score a page at a
 // time, and find all its values for a signal at fixed distances from the first.
@@ -78,8 +79,8 @@ pub fn Shifts.new(anchor: [F32], weight_sets: [Weights]) -> Shifts {
   }
 
   // Errors compound, and the bound itself is rounded, so one rounding's share is taken generously.
-  error_share = F32(lanes.rounding_share(4 * count + 16) / F64(4 * count + 16))
-  error_floor = F32(lanes.underflow(4 * count + 256))
+  error_share = F32(float_error.rounding_share(4 * count + 16) / F64(4 * count + 16))
+  error_floor = F32(float_error.underflow(4 * count + 256))
   Shifts {
     run_length,
     places,

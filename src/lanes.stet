@@ -99,12 +99,6 @@ pub fn TopTens.numbers(self, lane: Int, query: JudgedQuery) -> List<Int> {
   List.filled_by(@size, place => query.number(@index_at(lane, place)))
 }
 
-// The most that `count` roundings in a row can change a number, as a share of it.
-pub fn rounding_share(count: Size) -> F64 { 1.01 * (F64(count) * F64(F32.epsilon()) / 2.0).expm1() }
-
-// The most that `count` products can lose by being too small for an F32.
-pub fn underflow(count: Size) -> F64 { F64(count) * 2.0e-45 }
-
 // Gives each set of weights a lane, and returns its top ten as result numbers.
 pub fn top_tens(query: JudgedQuery, weight_sets: [Weights]) -> List<List<Int>> {
   proved require rules.are_valid_sets(weight_sets, query.signal_count)

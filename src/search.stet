@@ -11,7 +11,7 @@ import ./limits { Region }
 import ./mending
 import ./proposals { Proposer }
 import ./quality { Ndcg }
-import ./screening { Screen }
+import ./sweeps { Sweeper }
 import ./setup { Setup }
 import ./sketch { Frame }
 import ./profiles
@@ -56,11 +56,11 @@ pub fn choose(
   signals = profiles.survey(steering, moved_start.size)
   setup = Setup.new(Gauge.new(signals, copies.find(steering, signals)), region, moved_start)
   fitter = Fitter.new(setup)
-  screen = Screen.new(steering, Frame.new(signals, moved_start))
+  sweeper = Sweeper.new(steering, Frame.new(signals, moved_start))
   var search = Search {
     setup,
     fitter,
-    screen,
+    sweeper,
     guarded: steering.filter(query => not query.protected.is_empty()),
     options,
     proposer: Proposer.new(setup, fitter, options.seed),
@@ -82,7 +82,7 @@ pub fn choose(
 type Search {
   setup: read Setup,
   fitter: read Fitter,
-  screen: read Screen,
+  sweeper: read Sweeper,
 
   // The queries that have a protected result.
   guarded: List<JudgedQuery>,
@@ -95,16 +95,16 @@ type Search {
 
 fn Search.run(edit self) -> Weights {
   start = @setup.moved_start
-  var best = @climb(Judge.new(@setup, @screen, @fitter), start)
+  var best = @climb(Judge.new(@setup, @sweeper, @fitter), start)
 
   // That climb may have left results displaced, and any that it put in place left it little room to
   // move. So the search climbs without them too, and looks near the summit for weights that keep
   // them.
-  if @screen.displaced_counts(start, [start])[0] > 0 {
-    summit = @climb(Judge.of_ndcg(@setup, @screen, @fitter), start)
+  if @sweeper.displaced_counts(start, [start])[0] > 0 {
+    summit = @climb(Judge.of_ndcg(@setup, @sweeper, @fitter), start)
     mended = @mend(summit.weights)
     leader = if mended.outcome.beats(best.outcome) { mended } else { best }
-    best = @climb(Judge.new(@setup, @screen, @fitter), leader.weights)
+    best = @climb(Judge.new(@setup, @sweeper, @fitter), leader.weights)
   }
 
   if @options.digits is some(digits) and best.weights != start {
@@ -154,7 +154,7 @@ fn Search.climb(edit self, take judge: Judge, start: Weights) -> Trial {
 
 // Runs rounds until a trial displaces nothing, or it's time to give up, and returns the best one.
 fn Search.mend(edit self, start: Weights) -> Trial {
-  var judge = Judge.new(@setup, @screen, @fitter)
+  var judge = Judge.new(@setup, @sweeper, @fitter)
   var best = judge.best(start, [start], 1)[0]
   center = @proposer.rescaled(start)
   var weight_sets = List.filled_by(lane_count - 1, _ => @proposer.move_all(center)) + [center]
@@ -186,7 +186,7 @@ fn Search.pass_count(self) -> Size {
 fn Search.shorten(edit self, long: Weights, digits: Digits) -> Weights {
   start = @setup.moved_start
   fitter = Fitter.new(@setup, digits)
-  var judge = Judge.new(@setup, @screen, fitter)
+  var judge = Judge.new(@setup, @sweeper, fitter)
   var best = judge.best(start, [start], 1)[0]
   var weight_sets: List<Weights> = [long]
   for _ in 0..=@options.rounds {

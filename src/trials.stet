@@ -3,7 +3,7 @@
 import ./fitting { Fitter }
 import ./input { Weights }
 import ./quality { Ndcg }
-import ./screening { Screen }
+import ./sweeps { Sweeper }
 import ./setup { Setup }
 
 // What counts before a set's NDCG: how many protected results it displaces, unless it's barred.
@@ -32,20 +32,20 @@ pub data Trial { weights: Weights, outcome: Outcome }
 // queries. Each call is fastest if most of its sets are near its `center`.
 pub type Judge {
   setup: read Setup,
-  screen: read Screen,
+  sweeper: read Sweeper,
   fitter: read Fitter,
   heeds_protected: Bool = true,
   standings: Memo<Standing> = Memo {},
   totals: Memo<Ndcg> = Memo {},
 }
 
-pub fn Judge.new(setup: Setup, screen: Screen, fitter: Fitter) -> Judge {
-  Judge { setup, screen, fitter }
+pub fn Judge.new(setup: Setup, sweeper: Sweeper, fitter: Fitter) -> Judge {
+  Judge { setup, sweeper, fitter }
 }
 
 // This judge goes by NDCG alone, as if no result were protected.
-pub fn Judge.of_ndcg(setup: Setup, screen: Screen, fitter: Fitter) -> Judge {
-  Judge { setup, screen, fitter, heeds_protected: false }
+pub fn Judge.of_ndcg(setup: Setup, sweeper: Sweeper, fitter: Fitter) -> Judge {
+  Judge { setup, sweeper, fitter, heeds_protected: false }
 }
 
 // Returns the sets that could be among the `count` best, in their order. A set with a worse
@@ -91,12 +91,12 @@ pub fn Judge.forget(edit self) { (@standings, @totals) = (Memo {}, Memo {}) }
 
 fn Judge.standings_of(edit self, center: [F32], weight_sets: [Weights]) -> List<Standing> {
   setup = @setup
-  screen = @screen
+  sweeper = @sweeper
   fitter = @fitter
   heeds_protected = @heeds_protected
   @standings.look_up(weight_sets, new_sets => fitter.with_fitted(new_sets, fitted => {
     counts = if heeds_protected {
-      screen.displaced_counts(fitter.fit(center), fitted)
+      sweeper.displaced_counts(fitter.fit(center), fitted)
     } else {
       List.filled(fitted.size, 0)
     }
@@ -114,10 +114,10 @@ fn is_barred(fitted: [F32], setup: Setup) -> Bool {
 }
 
 fn Judge.add_up(edit self, center: [F32], weight_sets: [Weights]) -> List<Ndcg> {
-  screen = @screen
+  sweeper = @sweeper
   fitter = @fitter
   @totals.look_up(weight_sets, new_sets => {
-    fitter.with_fitted(new_sets, fitted => screen.totals(fitter.fit(center), fitted))
+    fitter.with_fitted(new_sets, fitted => sweeper.totals(fitter.fit(center), fitted))
   })
 }
 

@@ -22,10 +22,10 @@ test "sets that displace a result fill up the best, fewest displaced and then hi
   checked = judged.check_all(queries, 3)
   count = each(1..=5)
   frame = Frame.new(profiles.survey(checked, 3), ranked[0])
-  screen = Screen.new(checked, frame)
+  sweeper = Sweeper.new(checked, frame)
   setup = setup_of(gauge_of([1.0, 1.0, 1.0]), ranked[0])
   fitter = Fitter.new(setup)
-  var judge = Judge.new(setup, screen, fitter)
+  var judge = Judge.new(setup, sweeper, fitter)
 
   // It makes no difference which sets were measured before.
   judge.prepare(ranked[4], ranked[each(0..=5)..])

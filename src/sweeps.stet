@@ -10,7 +10,7 @@ import ./lanes { Batch, TopTens, lane_count, top_size }
 import ./lookahead { Lookahead }
 import ./protection
 import ./quality { Gains, Ndcg }
-import ./shortlist { Anchor, Estimates, Offsets }
+import ./score_bounds { Anchor, Estimates, Offsets }
 import ./sketch { Frame, Sketch }
 
 // Enough parts to keep every core busy when queries differ in size.
@@ -23,10 +23,10 @@ const most_finalists = 1024
 type Entry { query: read JudgedQuery, sketch: Sketch? }
 
 // `guarded` has the positions of the entries that have a protected result.
-pub type Screen { entries: List<Entry>, guarded: List<Int>, frame: Frame }
+pub type Sweeper { entries: List<Entry>, guarded: List<Int>, frame: Frame }
 
 // The frame has to be from a survey that covered the queries.
-pub fn Screen.new(queries: [JudgedQuery], frame: Frame) -> Screen {
+pub fn Sweeper.new(queries: [JudgedQuery], frame: Frame) -> Sweeper {
   entries = parallel.filled_by(queries.size, at => {
     query = queries[at]
     upcoming = queries[min(at + 1, queries.size - 1)].candidates
@@ -36,7 +36,7 @@ pub fn Screen.new(queries: [JudgedQuery], frame: Frame) -> Screen {
 
   guarded =
     List.filled_by(entries.size, at => at).filter(at => not entries[at].query.protected.is_empty())
-  Screen { entries, guarded, frame }
+  Sweeper { entries, guarded, frame }
 }
 
 // Up to `lane_count` sets: their positions in the sweep, and the forms that the lanes need.
@@ -44,7 +44,7 @@ type Team { members: List<Int>, offsets: Offsets, shifts: Shifts, batch: Batch }
 
 // Returns how many protected results each set displaces. Any anchor gives the same counts, but a
 // near one is faster.
-pub fn Screen.displaced_counts(self, anchor_weights: [F32], weight_sets: [Weights]) -> List<Int> {
+pub fn Sweeper.displaced_counts(self, anchor_weights: [F32], weight_sets: [Weights]) -> List<Int> {
   if @guarded.is_empty() { return List.filled(weight_sets.size, 0) }
   anchor = Anchor.new(anchor_weights, weight_sets, @frame)
   teams = form_teams(anchor, weight_sets)
@@ -53,7 +53,7 @@ pub fn Screen.displaced_counts(self, anchor_weights: [F32], weight_sets: [Weight
 }
 
 // Returns each set's total NDCG, whatever the anchor.
-pub fn Screen.totals(self, anchor_weights: [F32], weight_sets: [Weights]) -> List<Ndcg> {
+pub fn Sweeper.totals(self, anchor_weights: [F32], weight_sets: [Weights]) -> List<Ndcg> {
   anchor = Anchor.new(anchor_weights, weight_sets, @frame)
   teams = form_teams(anchor, weight_sets)
   parts = @entries.chunks(part_size(@entries.size)).list()

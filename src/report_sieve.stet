@@ -7,8 +7,9 @@ import ./input { Weights }
 import ./judged { JudgedQuery, lead }
 import ./lanes { top_size }
 import ./rules
-import ./selection
+import ./cutoff
 import ./vectors { Row, larger, smaller, width }
+import ./float_error
 
 // `sets` has the weights as `vectors.for_rows` lays out signals. Two scores that are further apart
 // than `error_floor`, plus `error_share` of their products' magnitudes, are in their true order.
@@ -25,8 +26,8 @@ pub fn Sieve.new(first: [F32], second: [F32]) -> Sieve {
   roundings = 4 * first.size + 32
   Sieve {
     sets: [vectors.rows_of(first), vectors.rows_of(second)],
-    error_share: F32(lanes.rounding_share(roundings)),
-    error_floor: F32(lanes.underflow(roundings)),
+    error_share: F32(float_error.rounding_share(roundings)),
+    error_floor: F32(float_error.underflow(roundings)),
   }
 }
 
@@ -79,7 +80,7 @@ pub simd fn Sieve.could_lead(self, query: JudgedQuery) -> List<u32> {
   var bars = [F32(0); 2]
   for set in 0..2 {
     error = vectors.total(magnitudes[set]) * @error_share + @error_floor
-    bars[set] = selection.tenth_best(scores[set], lowest[set], highest[set]) - error
+    bars[set] = cutoff.tenth_best(scores[set], lowest[set], highest[set]) - error
   }
 
   query.order.filter(index => not (scores[0][index] < bars[0] and scores[1][index] < bars[1]))

@@ -13,9 +13,9 @@ data Outcome { displaced_count: Int = 0, total: Ndcg = 0 }
 fn sweep(queries: [Query], weight_sets: [Weights]) -> List<Outcome> {
   anchor = weight_sets[0]
   checked = judged.check_all(queries, anchor.size)
-  screen = Screen.new(checked, Frame.new(profiles.survey(checked, anchor.size), anchor))
+  sweeper = Sweeper.new(checked, Frame.new(profiles.survey(checked, anchor.size), anchor))
   (counts, totals) =
-    (screen.displaced_counts(anchor, weight_sets), screen.totals(anchor, weight_sets))
+    (sweeper.displaced_counts(anchor, weight_sets), sweeper.totals(anchor, weight_sets))
   List.filled_by(counts.size, at => Outcome { displaced_count: counts[at], total: totals[at] })
 }
 
@@ -31,7 +31,7 @@ test "every total is the plain one" (seed: Int, kind: Values, weight_kind: Value
   weight_sets = draw_around(edit rng, anchor, set_count)
   checked = judged.check_all(queries, signal_count)
   frame = Frame.new(profiles.survey(checked, signal_count), draw_around(edit rng, anchor, 1)[0])
-  expect Screen.new(checked, frame).totals(anchor, weight_sets).map(total => total.units)
+  expect Sweeper.new(checked, frame).totals(anchor, weight_sets).map(total => total.units)
     == weight_sets.map(weights => queries.sum(query => plain_ndcg.billionths(query, weights)))
 }
 

@@ -9,9 +9,10 @@ import cpu/simd512
 import ./input { Weights }
 import ./lanes { lane_count, top_size }
 import ./lookahead { Lookahead }
-import ./selection { select, tenth_best }
+import ./cutoff { select, tenth_best }
 import ./sketch { Codes, Frame, Sketch, group_size, most_steps, overrun, zero_code }
 import ./vectors { Row, at_least, larger, row_at, smaller, width }
+import ./float_error
 
 // The lanes estimate this many results together, so that their sums don't wait for each other.
 const block_size = 8
@@ -95,8 +96,9 @@ pub fn Anchor.new(weights: [F32], weight_sets: [Weights], frame: Frame) -> Ancho
   fine = round(rest)
 
   magnitude = List.filled_by(count, signal => F64(reach[signal]) * frame.peaks[signal]).sum()
-  rounding = (lanes.rounding_share(count + 1) * magnitude + lanes.underflow(count)) / unit
-  lean_blur = (lanes.rounding_share(count + 8) + spare_share) * lean.abs()
+  rounding =
+    (float_error.rounding_share(count + 1) * magnitude + float_error.underflow(count)) / unit
+  lean_blur = (float_error.rounding_share(count + 8) + spare_share) * lean.abs()
   Anchor {
     lean: F32(lean),
     coarse: groups_of(coarse.multiples),
