@@ -209,19 +209,19 @@ set takes about 8 s, or 20 s to give up on 120 of them.
 
 None of its shortcuts changes an answer:
 - Sets of weights that displace too many protected results to be among a round's best are dropped
-  before their NDCG is worked out (src/trials.stet).
+  before their NDCG is worked out (src/search/trials.stet).
 - A one-byte sketch of the signals puts bounds on every score, and only the results that could reach
-  a top ten are ranked (src/shortlist.stet).
+  a top ten are ranked (src/shortcuts/score_bounds.stet).
 - The lanes rank those with fused multiply-adds, and score again in the exact way wherever rounding
-  could change the order (src/fused.stet).
+  could change the order (src/shortcuts/fused.stet).
 - When a round's outcome can be guessed, the next round shares its pass over the data
-  (src/search.stet).
+  (src/search/search.stet).
 - `compare`, and `tune`'s report on the training queries, only rank the results that a rough score
-  lets through a *sieve* (src/sifting.stet).
+  lets through a *sieve* (src/shortcuts/report_sieve.stet).
 
 ## What's proved, checked and tested
 
-The claims are in ranksweep.stet and proved.stet. src/rules.stet says what they mean by valid input,
+The claims are in ranksweep.stet and proved.stet. src/core/rules.stet says what they mean by valid input,
 keeping a limit, a weight's digits, a top ten and an NDCG.
 
 Two gaps run through all of this:
@@ -274,8 +274,8 @@ Only tested, mostly against the plain model in tests/models/plain.stet:
 - Where a start outside the limits is moved to, and what `limits_met` lists.
 - The shortcuts' bounds, on random numbers and on sums whose every rounding goes the same way. Some
   small margins in them are spare on all of those inputs, so no test would notice their loss:
-  `spare_share`, `lean_blur`, the `1.0e-25` and the errors' part of `length` in src/shortlist.stet,
-  the anchor's exposure in src/fused.stet, and the `+ 32` in src/sifting.stet.
+  `spare_share`, `lean_blur`, the `1.0e-25` and the errors' part of `length` in src/shortcuts/score_bounds.stet,
+  the anchor's exposure in src/shortcuts/fused.stet, and the `+ 32` in src/shortcuts/report_sieve.stet.
 - That valid input never makes `tune` panic. The search's indexes and conversions have run-time
   guards, which tests/odd_input.tests tries to reach. One would fail with over 2^28 signals.
 - The NDCG formula, which rounds each discount, is within a millionth of the textbook's. So `worse`

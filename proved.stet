@@ -1,7 +1,7 @@
 // Laws that compare several calls. This file is only here for its proofs.
 
 import ./ranksweep { Candidate, Limits, Options, Query, Weights, tune }
-import ./src/rules
+import ./src/core/rules
 
 // Whichever queries are held back, tuning chooses the same weights.
 pub fn held_back_queries_have_no_say(

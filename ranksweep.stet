@@ -4,17 +4,17 @@
 
 pub module
 
-import ./src/comparison
-import ./src/decimals
-import ./src/input
-import ./src/lanes
-import ./src/limits as limiting
-import ./src/judged { JudgedQuery }
-import ./src/protection
-import ./src/quality
-import ./src/rules
-import ./src/search
-import ./src/report_sieve
+import ./src/core/comparison
+import ./src/core/decimals
+import ./src/core/input
+import ./src/core/judged { JudgedQuery }
+import ./src/core/lanes
+import ./src/core/limits as limiting
+import ./src/core/protection
+import ./src/core/quality
+import ./src/core/rules
+import ./src/search/search
+import ./src/shortcuts/report_sieve
 
 pub type LimitFlaw = input.LimitFlaw
 

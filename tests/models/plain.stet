@@ -4,7 +4,7 @@
 part proofs/plain
 
 import ranksweep { Candidate, Query }
-import /src/rules
+import /src/core/rules
 
 pub fn score(candidate: Candidate, weights: [F32]) -> F32 {
   claim identical(result, rules.score(candidate.signals, weights))
