@@ -7,12 +7,13 @@ pub module
 import ./src/core/comparison
 import ./src/core/decimals
 import ./src/core/input
-import ./src/core/judged { JudgedQuery }
+import ./src/core/judged
 import ./src/core/lanes
 import ./src/core/limits as limiting
 import ./src/core/protection
 import ./src/core/quality
 import ./src/core/rules
+import ./src/core/safeguards
 import ./src/search/search
 import ./src/shortcuts/report_sieve
 
@@ -141,6 +142,7 @@ pub fn tune(
         or changes.sum(each => each.after.units) > changes.sum(each => each.before.units))
   }
 
+  // 1. Check the input.
   if start.is_empty() { fail :no_weights }
   if training.is_empty() { fail :no_training_queries }
   input.check_weights(start)
@@ -149,29 +151,28 @@ pub fn tune(
   checked_training = judged.check_all(training, start.size)
   checked_held_back = judged.check_all(held_back, start.size)
 
+  // 2. Choose the weights, from the training queries alone.
   moved_start = region.move_inside(start)
   choice = search.choose(checked_training, moved_start, region, options)
   weights = choice.weights
-  if options.digits is some(digits) and not decimals.are_short(weights, digits, start, limits) {
-    panic("every weight that the search works out is rounded")
-  }
 
-  if weights != moved_start and not weighs_a_difference(weights, training) {
-    panic("the search never chooses weights that are 0 for every signal that varies")
-  }
-
+  // 3. Check them. Trying other weights after a held-back query has refused these would let it
+  // into the choice.
+  safeguards.check_digits(weights, options.digits, start, limits)
+  safeguards.check_not_all_zero(weights, moved_start, training)
   protection.check(checked_training, weights)
-
-  // Trying other weights after this fails would let held-back queries into the choice.
   protection.check(checked_held_back, weights)
 
+  // 4. Measure them against the start.
   on_held_back = comparison.changes_in(checked_held_back, start, weights, :every_result)
   on_training = comparison.changes_in(checked_training, start, weights, :sifted)
+
+  // 5. Check that they do better than the moved start.
   if region.allows(start) {
-    check_gain(checked_training, start, weights, on_training)
+    safeguards.check_gain(weights, start, checked_training, on_training)
   } else {
     from_moved = comparison.changes_in(checked_training, moved_start, weights, :sifted)
-    check_gain(checked_training, moved_start, weights, from_moved)
+    safeguards.check_gain(weights, moved_start, checked_training, from_moved)
   }
 
   Report {
@@ -181,32 +182,6 @@ pub fn tune(
     held_back: comparison.summarize(on_held_back),
     training: comparison.summarize(on_training),
     progress: choice.progress,
-  }
-}
-
-fn weighs_a_difference(weights: [F32], queries: [Query]) -> Bool {
-  claim if result { rules.weighs_a_difference(weights, queries) }
-
-  for query in queries {
-    for signal, weight in weights {
-      if weight == 0.0 { continue }
-      results = query.candidates
-      if results.any(each => each.signals[signal] != results[0].signals[signal]) { return true }
-    }
-  }
-
-  false
-}
-
-// The search measures NDCG by shortcuts that the report doesn't take. If a bug in one makes it give
-// up good starting weights for nothing, this stops the caller from getting that choice.
-fn check_gain(training: [JudgedQuery], start: Weights, chosen: Weights, changes: [QueryChange]) {
-  proved require rules.are_in_range(start)
-
-  (before, after) = comparison.totals(changes)
-  if after > before or (after == before and chosen == start) { return }
-  if training.all(query => protection.first_displaced(query, start) is none) {
-    panic("the search only gives up the starting weights for better ones")
   }
 }
 
