@@ -1,7 +1,7 @@
 // Reports what a change of weights does to some queries.
 
 import parallel
-import /src/shortcuts/report_sieve { Sieve }
+import ../shortcuts/report_sieve { Sieve }
 import ./input { Candidate, Query, Weights }
 import ./judged { JudgedQuery }
 import ./lanes { Batch, TopTens }

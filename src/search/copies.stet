@@ -3,7 +3,7 @@
 // independent: what the signals have in common, and their difference.
 
 import parallel
-import /src/core/judged { JudgedQuery }
+import ../core/judged { JudgedQuery }
 import ./profiles { Profile }
 
 // Signals are compared on this many pairs of results, spread evenly over the queries.

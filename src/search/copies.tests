@@ -1,4 +1,4 @@
-import /src/core/input { Query }
+import ../core/input { Query }
 import /tests/edits { set_signal }
 import /tests/formula
 

@@ -6,8 +6,8 @@
 // their average would keep pushing a weight off the limit where it belongs.
 
 import parallel
-import /src/core/decimals { Digits }
-import /src/core/input { Weights }
+import ../core/decimals { Digits }
+import ../core/input { Weights }
 import ./pooling
 import ./scaling { Ends, Scaler }
 import ./setup { Setup }

@@ -1,6 +1,6 @@
 import random
-import /src/core/input { Limits, Order, Range }
-import /src/core/limits
+import ../core/input { Limits, Order, Range }
+import ../core/limits
 import /tests/models/plain_limits
 import /tests/samples { Values, draw_around, draw_limits, draw_values }
 import ./copies { Pair }

@@ -1,7 +1,7 @@
 // Builds the search's setup for unit tests, with no queries to measure.
 
-import /src/core/input { Limits }
-import /src/core/limits
+import ../core/input { Limits }
+import ../core/limits
 import ./copies { Pair }
 import ./gauge { Gauge }
 import ./profiles { Profile }

@@ -1,9 +1,9 @@
 // Moves weights so as to put protected results in place. With many signals, random steps seldom do.
 // But a score is linear in the weights, so the way to swap two results can be worked out.
 
-import /src/core/input { Weights }
-import /src/core/judged { JudgedQuery }
-import /src/core/lanes { Batch }
+import ../core/input { Weights }
+import ../core/judged { JudgedQuery }
+import ../core/lanes { Batch }
 import ./fitting { Fitter }
 import ./proposals { Proposer }
 

@@ -1,4 +1,4 @@
-import /src/core/input { Placement }
+import ../core/input { Placement }
 import /tests/samples { query_of }
 
 // Results 1 to 12 are in that order. This returns the numbers of the rising and the falling one.

@@ -3,8 +3,8 @@
 // order the results that its signal leaves tied, and more of it changes nothing. So proposals have
 // it no larger than that, which keeps their steps on the others' scale, and fitting puts it back.
 
-import /src/core/input { Order, Weights, max_magnitude }
-import /src/core/limits { Region }
+import ../core/input { Order, Weights, max_magnitude }
+import ../core/limits { Region }
 import ./gauge { Gauge }
 
 // A weight is decisive if one stride of its signal is worth this many spreads of the other scores.

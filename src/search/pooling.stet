@@ -2,8 +2,8 @@
 // whatever their units, so it's the weight that matters less to the scores that moves more.
 
 import graph { UnionFind }
-import /src/core/input { Order, Weights }
-import /src/core/limits
+import ../core/input { Order, Weights }
+import ../core/limits
 import ./gauge { Gauge }
 
 // Signals that share one weight. Each counts toward the `mass` by the square of its spread.

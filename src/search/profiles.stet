@@ -3,8 +3,8 @@
 
 import parallel
 import cpu/simd512
-import /src/core/judged { JudgedQuery }
-import /src/core/vectors
+import ../core/judged { JudgedQuery }
+import ../core/vectors
 import ./gaps { Gaps }
 
 // A sum of floats depends on its order, so the cores divide up the signals and not the queries.

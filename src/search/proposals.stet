@@ -2,9 +2,9 @@
 // is measured by how much it moves the scores.
 
 import random { Rng }
-import /src/core/decimals { Digits }
-import /src/core/input { Weights, max_magnitude }
-import /src/core/lanes { lane_count }
+import ../core/decimals { Digits }
+import ../core/input { Weights, max_magnitude }
+import ../core/lanes { lane_count }
 import ./fitting { Fitter }
 import ./setup { Setup }
 

@@ -1,4 +1,4 @@
-import /src/core/judged
+import ../core/judged
 import /tests/samples { Values, draw_query, draw_values }
 import ./fixtures { gauge_of, setup_of }
 import ./gauge { Gauge }

@@ -1,7 +1,7 @@
 // Brings weights within their ranges. Only the weights' ratios matter, so where one is held, the
 // others grow or shrink instead.
 
-import /src/core/input { Weights }
+import ../core/input { Weights }
 import ./setup { Setup }
 
 // A part of the scores that's this small hardly changes a ranking.

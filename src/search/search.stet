@@ -1,13 +1,13 @@
 // Improves weights over several rounds. Nothing here is given a held-back query.
 
-import /src/core/decimals { Digits }
-import /src/core/input { Weights }
-import /src/core/judged { JudgedQuery }
-import /src/core/lanes { lane_count }
-import /src/core/limits { Region }
-import /src/core/quality { Ndcg }
-import /src/shortcuts/sketch { Frame }
-import /src/shortcuts/sweeps { Sweeper }
+import ../core/decimals { Digits }
+import ../core/input { Weights }
+import ../core/judged { JudgedQuery }
+import ../core/lanes { lane_count }
+import ../core/limits { Region }
+import ../core/quality { Ndcg }
+import ../shortcuts/sketch { Frame }
+import ../shortcuts/sweeps { Sweeper }
 import ./copies
 import ./fitting { Fitter }
 import ./gauge { Gauge }

@@ -1,7 +1,7 @@
 // Works out what stays the same throughout a search, for those that propose and fit its weights.
 
-import /src/core/input { Weights, max_magnitude }
-import /src/core/limits { Region }
+import ../core/input { Weights, max_magnitude }
+import ../core/limits { Region }
 import ./gauge { Gauge }
 import ./penalties { Penalties }
 

@@ -1,8 +1,8 @@
 // Finds the best few of many sets of weights.
 
-import /src/core/input { Weights }
-import /src/core/quality { Ndcg }
-import /src/shortcuts/sweeps { Sweeper }
+import ../core/input { Weights }
+import ../core/quality { Ndcg }
+import ../shortcuts/sweeps { Sweeper }
 import ./fitting { Fitter }
 import ./setup { Setup }
 

@@ -1,5 +1,5 @@
-import /src/core/judged
-import /src/shortcuts/sketch { Frame }
+import ../core/judged
+import ../shortcuts/sketch { Frame }
 import /tests/samples { query_of }
 import ./fixtures { gauge_of, setup_of }
 import ./profiles

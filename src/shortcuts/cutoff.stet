@@ -1,8 +1,8 @@
 // Picks results out of a list of estimates that's padded with minus infinity to whole vectors.
 
 import masks
-import /src/core/lanes { top_size }
-import /src/core/vectors { at_least, row_at, width }
+import ../core/lanes { top_size }
+import ../core/vectors { at_least, row_at, width }
 
 // The search for the tenth best estimate halves its range at most this often. Stopping short only
 // makes a shortlist longer.

@@ -7,11 +7,11 @@
 
 import masks
 import cpu/simd512
-import /src/core/input { Weights }
-import /src/core/judged { JudgedQuery }
-import /src/core/lanes { Batch, lane_count, top_size }
-import /src/core/quality { Gains }
-import /src/core/vectors { Row, at_least, larger, smaller, width }
+import ../core/input { Weights }
+import ../core/judged { JudgedQuery }
+import ../core/lanes { Batch, lane_count, top_size }
+import ../core/quality { Gains }
+import ../core/vectors { Row, at_least, larger, smaller, width }
 import ./float_error
 import ./lookahead { Lookahead }
 

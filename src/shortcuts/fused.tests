@@ -1,6 +1,6 @@
 import random
-import /src/bench/web
-import /src/core/input { Grade, Query }
+import ../bench/web
+import ../core/input { Grade, Query }
 import /tests/samples { Trap, Values, draw_around, draw_query, draw_values, query_of, trap_query }
 
 // Ranks all of the query's results, expects any answer to be the exact lanes', and says whether

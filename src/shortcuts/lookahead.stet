@@ -1,7 +1,7 @@
 // Loads the next queries' data into the cache while the lanes work on this one. A core can only
 // wait for a few lines of memory at once, so each pass of a hot loop asks for a part of one.
 
-import /src/core/judged
+import ../core/judged
 import ./sketch { Codes }
 
 // A cache line has 64 bytes.

@@ -3,11 +3,11 @@
 // instead.
 
 import cpu/simd512
-import /src/core/input { Weights }
-import /src/core/judged { JudgedQuery, lead }
-import /src/core/lanes { top_size }
-import /src/core/rules
-import /src/core/vectors { Row, larger, smaller, width }
+import ../core/input { Weights }
+import ../core/judged { JudgedQuery, lead }
+import ../core/lanes { top_size }
+import ../core/rules
+import ../core/vectors { Row, larger, smaller, width }
 import ./cutoff
 import ./float_error
 

@@ -1,5 +1,5 @@
-import /src/bench/web
-import /src/core/input { Query }
+import ../bench/web
+import ../core/input { Query }
 import /tests/samples { Trap, query_of }
 
 fn count_let_through(query: Query, weights: [F32]) -> Size {

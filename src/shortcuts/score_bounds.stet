@@ -6,9 +6,9 @@
 // result is only left out if, in every lane, ten others are sure to score strictly more.
 
 import cpu/simd512
-import /src/core/input { Weights }
-import /src/core/lanes { lane_count, top_size }
-import /src/core/vectors { Row, at_least, larger, row_at, smaller, width }
+import ../core/input { Weights }
+import ../core/lanes { lane_count, top_size }
+import ../core/vectors { Row, at_least, larger, row_at, smaller, width }
 import ./cutoff { select, tenth_best }
 import ./float_error
 import ./lookahead { Lookahead }

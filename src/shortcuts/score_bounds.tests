@@ -1,8 +1,8 @@
 import random
-import /src/bench/web
-import /src/core/input { Query }
-import /src/core/judged
-import /src/search/profiles
+import ../bench/web
+import ../core/input { Query }
+import ../core/judged
+import ../search/profiles
 import /tests/models/plain
 import /tests/samples { Trap, Values, draw_around, draw_query, draw_values, query_of, trap_query }
 

@@ -6,10 +6,10 @@
 // for the whole query, and so rank alike.
 
 import cpu/simd512
-import /src/core/input { Candidate }
-import /src/core/judged { JudgedQuery, lead }
-import /src/core/vectors { larger, row_at, width }
-import /src/search/profiles { Profile }
+import ../core/input { Candidate }
+import ../core/judged { JudgedQuery, lead }
+import ../core/vectors { larger, row_at, width }
+import ../search/profiles { Profile }
 
 // Four signals of one result, which one instruction multiplies and adds up.
 pub const group_size = 4

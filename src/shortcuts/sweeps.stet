@@ -3,11 +3,11 @@
 
 import parallel
 import cpu/simd512
-import /src/core/input { Weights }
-import /src/core/judged { JudgedQuery }
-import /src/core/lanes { Batch, TopTens, lane_count, top_size }
-import /src/core/protection
-import /src/core/quality { Gains, Ndcg }
+import ../core/input { Weights }
+import ../core/judged { JudgedQuery }
+import ../core/lanes { Batch, TopTens, lane_count, top_size }
+import ../core/protection
+import ../core/quality { Gains, Ndcg }
 import ./fused { Finals, Shifts }
 import ./lookahead { Lookahead }
 import ./score_bounds { Anchor, Estimates, Offsets }

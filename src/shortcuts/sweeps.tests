@@ -1,6 +1,6 @@
 import random
-import /src/core/input { Placement, Query }
-import /src/search/profiles
+import ../core/input { Placement, Query }
+import ../search/profiles
 import /tests/models/plain
 import /tests/models/plain_ndcg
 import /tests/samples {
