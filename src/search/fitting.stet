@@ -22,9 +22,7 @@ pub fn Fitter.new(setup: Setup, digits: Digits? = none) -> Fitter {
 // Returns allowed weights that rank results much as the proposal does. The moved start isn't
 // changed.
 pub fn Fitter.fit(self, proposal: [F32]) -> Weights {
-  if not @has_limits or proposal == @setup.moved_start {
-    return List.filled_by(proposal.size, signal => @rounded(signal, proposal[signal]))
-  }
+  if not @has_limits or proposal == @setup.moved_start { return @all_rounded(proposal) }
 
   // 1. Penalties are judged on the proposal, since the next two steps change the weights' ratios.
   are_decisive = @setup.penalties.are_decisive(proposal)
@@ -66,27 +64,26 @@ fn Fitter.ends_for(self, are_decisive: [Bool]) -> Ends {
 // Rounds the weights, and then moves them inside the limits, which rounding could have broken. That
 // also gives the penalties their full size. A signal that never varies waits at its lowest weight,
 // where it raises no other.
-fn Fitter.settled(self, weights: [F32]) -> Weights {
-  region = @setup.region
-  region.move_inside(List.filled_by(weights.size, signal => {
-    if @setup.gauge.varies(signal) {
-      @rounded(signal, weights[signal])
-    } else {
-      region.lows[signal]
-    }
-  }))
+fn Fitter.settled(self, take weights: Weights) -> Weights {
+  for signal in @setup.gauge.unvaried { weights[signal] = @setup.region.lows[signal] }
+  @setup.region.move_inside(@all_rounded(weights))
 }
 
 // A signal that never varies has no say in a ranking, so it isn't scaled, and only an order moves
 // its weight. That only gives it the value of another, or of an end, so it needs no more digits.
 fn Fitter.place_unvaried(self, edit weights: [F32], proposal: [F32]) {
   region = @setup.region
-  for signal, edit weight in weights {
-    if @setup.gauge.varies(signal) { continue }
-    weight = @rounded(signal, proposal[signal]).clamp(region.lows[signal], region.highs[signal])
+  for signal in @setup.gauge.unvaried {
+    wanted = @rounded(signal, proposal[signal])
+    weights[signal] = wanted.clamp(region.lows[signal], region.highs[signal])
   }
 
   pooling.give_way(edit weights, region.orders, @setup.gauge)
+}
+
+fn Fitter.all_rounded(self, take weights: Weights) -> Weights {
+  for signal, edit weight in weights { weight = @rounded(signal, weight) }
+  weights
 }
 
 // A weight that's still as the caller wrote it isn't rounded, and nor is one at an end of its

@@ -9,6 +9,9 @@ pub type Gauge {
   pub readonly signals: List<Profile>,
   pub readonly pairs: List<Pair>,
 
+  // The signals that never vary.
+  pub readonly unvaried: List<Int>,
+
   // Each signal's spread, or 0 if it's in a pair.
   pub readonly lone_spreads: List<F64>,
 }
@@ -19,7 +22,8 @@ pub fn Gauge.new(signals: [Profile], pairs: [Pair]) -> Gauge {
     (lone_spreads[pair.first], lone_spreads[pair.second]) = (0.0, 0.0)
   }
 
-  Gauge { signals, pairs, lone_spreads }
+  unvaried = List.filled_by(signals.size, at => at).filter(at => not signals[at].varies())
+  Gauge { signals, pairs, unvaried, lone_spreads }
 }
 
 pub fn Gauge.varies(self, signal: Int) -> Bool { @signals[signal].varies() }

@@ -52,10 +52,5 @@ fn shrink(weights: [F32], wanted_factor: F64, region: Region) -> Weights {
 }
 
 fn background_of(weights: [F32], gauge: Gauge) -> F64 {
-  var sum = 0.0
-  for signal, profile in gauge.signals {
-    if not profile.varies() { sum += F64(weights[signal].abs()) * profile.usual_size }
-  }
-
-  sum
+  gauge.unvaried.sum(signal => F64(weights[signal].abs()) * gauge.signals[signal].usual_size)
 }

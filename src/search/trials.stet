@@ -60,6 +60,7 @@ pub fn Judge.contenders(
   require 1 <= count <= weight_sets.size
 
   standings = @standings_of(center, weight_sets)
+  if standings.all(each => each == standings[0]) { return weight_sets }
   var best_first = copy standings
   best_first.sort_with(is_ahead)
   List
