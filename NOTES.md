@@ -32,9 +32,18 @@ These use README.md's terms, such as *moved start* and a signal that *never vari
 - Every query counts toward its mean. That includes one with nothing relevant, whose NDCG is 0, and
   a training query that can't influence the weights. With no held-back queries, their means and
   their gain are 0.
+- If my moved start displaces a training pin, three stages follow the usual rounds. The search tunes
+  for `rounds` as if nothing were pinned, swaps displaced results with their rivals for at most
+  seven times `rounds`, and then tunes the best weights for `rounds` more. `progress` has them all.
+- To tell wild values from the rest, each query's results are paired off. Of the pairs in which a
+  signal differs, the widest tenth (rounded up) count as no wider than the others.
 - A limit needn't bind anything. A range with no ends, a repeated order and an order of a signal
   with itself are all accepted.
 - `limits_met` goes by the limits as I gave them. So it leaves out a range whose two ends are equal,
   but not one that only a chain of orders holds to one value.
+- With digits, the usual search's weights are scaled and rounded in 64 ways, and the best on the
+  training queries is taken. If none keeps the pins and beats the moved start, the best are adjusted
+  and rounded again, up to `rounds` times. As a last resort, some weights stay as they were in the
+  moved start while the others are tuned.
 - A short weight is also printed as short. So tuning never works out one of the few decimals, such
   as 9e9, that lie exactly halfway between two F32s.
